@@ -1,0 +1,99 @@
+// An array with a small directory that finds the least value of any range in constant time.
+//
+// The values are cut into blocks, and the directory is a sparse table over the whole ones: entry b
+// of level k is the least value in the 2^k blocks that start at block b. Two entries cover the
+// whole blocks of any range, and only its ragged ends are scanned.
+//
+// It's written as packed arrays: the values, and then each level.
+
+import cursor { Cursor }
+import ./damage { Damaged }
+import ./packed { Packed, Value }
+
+const block_size = 64
+
+pub type RangeMin { pub readonly values: Packed, levels: List<Packed> }
+  claim 1 << @levels.size > @values.size / block_size
+  claim every k, level in @levels { level.size == @values.size / block_size - (1 << k) + 1 }
+
+pub fn write(values: [Value], edit output: List<u8>) {
+  packed.write(values, edit output)
+
+  var level: List<Value> = List.filled_by(values.size / block_size, block => {
+    values[block * block_size..(block + 1) * block_size].min() else panic("a block isn't empty")
+  })
+
+  var span = 1
+  while not level.is_empty() {
+    packed.write(level, edit output)
+    next_size = max(level.size - span, 0)
+    for block in 0..next_size { level[block] = min(level[block], level[block + span]) }
+    level.truncate(next_size)
+    span *= 2
+  }
+}
+
+pub fn RangeMin.read(edit input: Cursor) -> RangeMin {
+  claim never panics
+
+  values = Packed.read(edit input)
+  block_count = values.size / block_size
+  var levels = List<Packed>()
+  for k in 0..u64(block_count).bit_width() {
+    level = Packed.read(edit input)
+    if level.size != block_count - (1 << k) + 1 { fail Damaged {} }
+    levels.push(level)
+  }
+
+  RangeMin { values, levels }
+}
+
+// Returns the least of the values in from..to.
+pub fn RangeMin.least(self, from: Int, to: Int) -> Value {
+  require 0 <= from < to <= @values.size
+  claim never panics
+  claim if @has_true_directory() { is_least(result, @values, from, to) }
+
+  first_block = from.ceil_div(block_size)
+  end_block = to / block_size
+  if first_block >= end_block { return scan(@values, from, to) }
+
+  k = u64(end_block - first_block).bit_width() - 1
+  middle = min(@levels[k].at(first_block), @levels[k].at(end_block - (1 << k)))
+  left = scan(@values, from, first_block * block_size)
+  right = scan(@values, end_block * block_size, to)
+  min(middle, min(left, right))
+}
+
+fn scan(values: Packed, from: Int, to: Int) -> Value {
+  require 0 <= from <= to <= values.size
+  claim if from < to { is_least(result, values, from, to) } else { result == packed.max_value }
+
+  var least: Value = packed.max_value
+  for index in from..to {
+    invariant if from < index {
+      is_least(least, values, from, index)
+    } else {
+      least == packed.max_value
+    }
+
+    least = min(least, values.at(index))
+  }
+
+  least
+}
+
+spec fn is_least(least: Int, values: Packed, from: Int, to: Int) -> Bool {
+  0 <= from
+    and to <= values.size
+    and (every index in from..to { least <= values.at(index) })
+    and (any index in from..to { least == values.at(index) })
+}
+
+spec fn RangeMin.has_true_directory(self) -> Bool {
+  every k, level in @levels {
+    every block in 0..level.size {
+      is_least(level.at(block), @values, block * block_size, (block + (1 << k)) * block_size)
+    }
+  }
+}

@@ -1,0 +1,42 @@
+import random
+
+fn expect_plain_minima(values: [Value], stride: Int) {
+  var bytes = List<u8>()
+  write(values, edit bytes)
+  var input = cursor.new(bytes)
+  array = RangeMin.read(edit input)
+  for from in 0..values.size by stride {
+    var least = values[from]
+    for last in from..values.size {
+      least = min(least, values[last])
+      expect array.least(from, last + 1) == least
+    }
+  }
+}
+
+test "every range of a short array" (values: List<Value>) { expect_plain_minima(values, 1) }
+
+// In a rising or falling array the answer is at one end of the range, so an error of one shows.
+test "ranges that start and end around the edges of blocks and levels" {
+  size = each(63, 64, 65, 128, 191, 256, 600)
+  var rng = random.new(size)
+  expect_plain_minima(List.filled_by(size, i => i), 9)
+  expect_plain_minima(List.filled_by(size, i => size - i), 16)
+  expect_plain_minima(List.filled_by(size, _ => rng.below(1_000_000)), 13)
+}
+
+test "the directory adds under a fifth to 100,000 values" {
+  values: List<Value> = List.filled_by(100_000, i => i)
+  var plain = List<u8>(), with_directory = List<u8>()
+  packed.write(values, edit plain)
+  write(values, edit with_directory)
+  expect with_directory.size < plain.size * 6 / 5
+}
+
+test "a level of the wrong size is refused" {
+  var bytes = List<u8>()
+  packed.write(List.filled(64, 1), edit bytes)
+  packed.write([1, 1], edit bytes)
+  var input = cursor.new(bytes)
+  expect RangeMin.read(edit input) fails Damaged {}
+}
