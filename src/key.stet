@@ -1,0 +1,71 @@
+// A key is one number that stands for a segment and its clearance. A worse clearance has a smaller
+// key, so the least key in a range gives both the width and the bottleneck.
+
+import ./packed { Value }
+import ./passage { Clearance, Width, max_width }
+
+// With this many, every key still fits in a packed value.
+pub const max_segments = 250_000_000
+pub type SegmentCount = Int where 0 <= it <= max_segments
+
+// The key between two corners that no sidewalk of any kind connects.
+pub const unconnected = 0
+
+// Clearances in order, from worst to best. An unmeasured segment is worse than any measured one,
+// so it's the bottleneck of every route that uses it, unless that route has steps too.
+pub type Grade = u32 where it <= max_width + 2
+
+pub fn grade_of(clearance: Clearance) -> Grade {
+  match clearance {
+    :steps => 0
+    :unmeasured => 1
+    :step_free(width) => u32(width + 2)
+  }
+}
+
+fn clearance_of(grade: Size) -> Clearance? {
+  match grade {
+    0 => :steps
+    1 => :unmeasured
+    else => :step_free(try Width.of(grade - 2))
+  }
+}
+
+pub fn encode(grade: Grade, segment: Int, segment_count: SegmentCount) -> Value {
+  require 0 <= segment < segment_count
+  claim result > unconnected
+
+  1 + Int(grade) * segment_count + segment
+}
+
+// Returns none for a number that `encode` never gives.
+pub fn decode(key: Value, segment_count: Size) -> (Clearance, Int)? {
+  claim if result is some((_, segment)) { 0 <= segment < segment_count }
+
+  if key == unconnected or segment_count == 0 { return none }
+  (try clearance_of((key - 1) / segment_count), (key - 1) % segment_count)
+}
+
+pub proof fn key_reads_back(clearance: Clearance, segment: Int, count: SegmentCount) {
+  require 0 <= segment < count
+  claim decode(encode(grade_of(clearance), segment, count), count) == (clearance, segment)
+}
+
+// If some chair gets past one segment and not another, the one that stops it has the smaller key.
+pub proof fn obstacle_has_smaller_key(
+  open: Width,
+  obstacle: Clearance,
+  a: Int,
+  b: Int,
+  count: SegmentCount,
+) {
+  require 0 <= a < count, 0 <= b < count
+  require if obstacle is :step_free(width) { width < open }
+  claim encode(grade_of(obstacle), a, count) < encode(grade_of(:step_free(open)), b, count)
+}
+
+test "numbers that aren't keys are refused" {
+  expect decode(unconnected, 5) is none and decode(1, 0) is none
+  expect decode(encode(max_width + 2, 4, 5), 5) == (:step_free(max_width), 4)
+  expect decode(encode(max_width + 2, 4, 5) + 1, 5) is none
+}
