@@ -1,0 +1,40 @@
+fn written(names: [Text]) -> List<u8> {
+  var bytes = List<u8>()
+  write(names.map(name => name[..]), edit bytes)
+  bytes
+}
+
+fn opened(bytes: [u8]) -> Names {
+  var input = cursor.new(bytes)
+  Names.read(edit input)
+}
+
+fn expect_same_as_list(sorted: [Text], others: [Text]) {
+  bytes = written(sorted)
+  names = opened(bytes)
+  expect names.size == sorted.size
+  for number, name in sorted {
+    expect names.at(number) == name and names.find(name) == number
+  }
+
+  for name in others { expect names.find(name) == sorted.find(name) }
+}
+
+test "agrees with a plain list" (names: Set<Text>, others: List<Text>) {
+  expect_same_as_list(names.keys().sorted(), others)
+}
+
+test "names that are prefixes of each other, at the edges of buckets" {
+  sorted = List.filled_by(each(0, 1, 15, 16, 17, 32, 33, 500), i => "c{i}").sorted()
+  expect_same_as_list(sorted, ["", "b", "c", "c00", "c155x", "d"])
+}
+
+test "a shared prefix may end inside a character" { expect_same_as_list(["è", "é", "ê"], ["ë"]) }
+
+test "an entry that shares more than there is, or runs off the end, is damage" {
+  var bytes = written(["ab", "ac"])
+  expect bytes.ends_with([0, 2, 'a', 'b', 1, 1, 'c'])
+  bytes[bytes.size - each(2, 3)] = 9
+  expect opened(bytes).at(1) fails Damaged {}
+  expect opened(bytes).find("ac") fails Damaged {}
+}
