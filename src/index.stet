@@ -112,3 +112,11 @@ pub fn Index.passage(self, from: Int, to: Int) -> Passage fails Damaged {
   (clearance, segment) = key.decode(worst, @segments.size) else fail Damaged {}
   :limited(clearance, @segments.at(segment))
 }
+
+// Returns a number that's greater for a better passage, without looking up its segment.
+pub fn Index.route_rank(self, from: Int, to: Int) -> Int {
+  require 0 <= from < @corner_count(), 0 <= to < @corner_count()
+  claim never panics
+
+  if from == to { Int.max_value() } else { @gaps.least(min(from, to), max(from, to)) }
+}

@@ -5,15 +5,19 @@ import system
 import ./damage { Damaged }
 import ./index { Index }
 import ./passage { ChairWidth }
+import ./polling { Place }
 import ./report
 import ./sheet { Mistake }
 import ./survey { Survey }
 
 // Tells how wide a wheelchair can get between the corners of a county's sidewalks.
 type Command =
-  | build(segments: cli.File, Build)  // index a CSV of segment,from,to,width_mm,steps
-  // the widest passage between two corners
+  // index a CSV of segment,from,to,width_mm,steps
+  | build(segments: cli.File, Build)
+  // give the widest passage between two corners
   | width(index: cli.File, from: Text, to: Text, MaybeChair)
+  // give it from a corner to each place in a CSV of place,corner
+  | places(index: cli.File, places: cli.File, from: Text, MaybeChair)
 
 data Build {
   out: cli.File,  // where to save the index
@@ -57,6 +61,9 @@ fn run(command: Command) -> Text {
     :width(file, from, to, options) => with_index(file, reach => {
       report.answer(reach.passage(locate(reach, from), locate(reach, to)), options.chair)
     })
+    :places(file, places, from, options) => with_index(file, reach => {
+      report.places(reach, load_places(places, reach), locate(reach, from), options.chair)
+    })
   }
 }
 
@@ -75,6 +82,10 @@ fn with_index(file: cli.File, ask: fn(Index) -> Text fails Damaged | Refused | i
   bytes = io.read(file.path())
   reach = Index.open(bytes) catch e { fail Refused { message: "{file.text()}: {e}" } }
   ask(reach) catch Damaged(e) { fail Refused { message: "{file.text()}: {e}" } }
+}
+
+fn load_places(file: cli.File, reach: Index) -> Map<Text, Place> {
+  polling.read_places(io.read_text(file.path()), reach) catch Mistake(e) { fail refusal(file, e) }
 }
 
 fn locate(reach: Index, corner: Str) -> Int {

@@ -5,6 +5,7 @@ import server/scenarios {
 }
 
 const segments: Str = embed "../demo/segments.csv"
+const places: Str = embed "../demo/places.csv"
 const resurvey = "segment,from,to,width_mm,steps\nnew,elm-1st,main-1st,2000,0\n"
 
 // Runs a test's commands on a machine where the demo's index has been built.
@@ -12,7 +13,7 @@ fn with_town(scene: fn()) {
   scenarios.run(
     main,
     autostart: false,
-    files: [("segments.csv", segments), ("resurvey.csv", resurvey)],
+    files: [("segments.csv", segments), ("places.csv", places), ("resurvey.csv", resurvey)],
     () => {
       expect run_command("build segments.csv --out town").exit_code == 0
       scene()
@@ -49,6 +50,29 @@ test "width gives each kind of answer" with scenarios {
       == prints("no route: no sidewalks connect them")
     expect run_command("width town hill-top hill-top --chair 900")
       == prints("same corner: nothing limits the width\nfits a chair of 900 mm: yes")
+  })
+}
+
+test "places gives the best way into each" with scenarios {
+  with_town(() => {
+    expect run_command("places town places.csv elm-1st --chair 915") == prints("""
+      place,entrance,limit,width_mm,segment,fits
+      Library,library-side,width,915,second-100,yes
+      School,school-gym,width,815,school-path,no
+      Hill Church,hill-top,steps,,hill-stairs,no
+      """)
+
+    write_file("odd.csv", "place,corner\n\"Barn, North\",farm-north\nMill,creek-end\n=1,elm-1st\n")
+    expect run_command("places town odd.csv elm-1st") == prints("""
+      place,entrance,limit,width_mm,segment
+      "Barn, North",farm-north,unconnected,,
+      Mill,creek-end,unmeasured,,creek-bridge
+      "'=1","elm-1st","none","",""
+      """)
+
+    write_file("typo.csv", "place,corner\nSchool,school-jim\n")
+    expect run_command("places town typo.csv elm-1st")
+      == refuses("typo.csv:2: no segment ends at corner \"school-jim\"")
   })
 }
 

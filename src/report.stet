@@ -1,5 +1,8 @@
 // Puts the program's answers into words.
+import csv
+import ./index { Index }
 import ./passage { ChairWidth, Passage }
+import ./polling { Place }
 import ./survey { Survey }
 
 pub fn summary(survey: Survey, index_size: Size) -> Text {
@@ -31,4 +34,42 @@ fn describe(passage: Passage) -> Text {
 
 fn verdict(passage: Passage, chair: ChairWidth) -> Str {
   if passage.fits(chair) { "yes" } else { "no" }
+}
+
+// Returns a table of the best route to each place from the corner at position `from`.
+pub fn places(reach: Index, by_name: Map<Text, Place>, from: Int, chair: ChairWidth?) -> Text {
+  var heading: List<Text> = ["place", "entrance", "limit", "width_mm", "segment"]
+  if chair is not none { heading.push("fits") }
+
+  var rows = new_table(heading)
+  for name, place in by_name {
+    approach = place.approach(reach, from)
+    rows.write_cell(name)
+    rows.write_cell(approach.entrance)
+    write_passage(edit rows, approach.passage)
+    if chair is some(width) { rows.write_cell(verdict(approach.passage, width)) }
+    rows.end_row()
+  }
+
+  rows.take_text()
+}
+
+fn new_table(heading: [Text]) -> csv.Writer {
+  var rows = csv.Writer.for_people(',', line_ending: :lf)
+  rows.write_row(heading)
+  rows
+}
+
+fn write_passage(edit rows: csv.Writer, passage: Passage) {
+  match passage {
+    :same_corner => write_limit(edit rows, "none")
+    :limited(:step_free(width), segment) => write_limit(edit rows, "width", "{width}", segment)
+    :limited(:unmeasured, segment) => write_limit(edit rows, "unmeasured", segment: segment)
+    :limited(:steps, segment) => write_limit(edit rows, "steps", segment: segment)
+    :unconnected => write_limit(edit rows, "unconnected")
+  }
+}
+
+fn write_limit(edit rows: csv.Writer, limit: Str, width: Str = "", segment: Str = "") {
+  for cell in [limit, width, segment] { rows.write_cell(cell) }
 }

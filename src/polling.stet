@@ -1,0 +1,43 @@
+// Polling places, and the best way into each.
+import ./damage { Damaged }
+import ./index { Index }
+import ./passage { Passage }
+import ./sheet { Mistake, Sheet }
+
+pub data Entrance { corner: Text, position: Int }
+
+// The entrances are sorted by their positions in the index.
+pub type Place { entrances: List<Entrance> } where entrances.size > 0
+
+pub data Approach { entrance: Str, passage: Passage }
+
+// Reads a row for each entrance, and returns the places by name, in the order of the file.
+pub fn read_places(text: Str, reach: Index) -> Map<Text, Place> fails Mistake | Damaged {
+  var rows = Sheet.open(text)
+  (place_column, corner_column) = (rows.column("place"), rows.column("corner"))
+
+  var entrances = Map<Text, List<Entrance>>()
+  while rows.next() {
+    corner = rows.id(corner_column)
+    position =
+      reach.position(corner) else fail rows.mistake("no segment ends at corner \"{corner}\"")
+    entrances.get_or_insert(rows.id(place_column), []).push(Entrance { corner, position })
+  }
+
+  var places = Map<Text, Place>()
+  for name, unsorted in entrances {
+    places[name] = Place { entrances: unsorted.sorted_by(entrance => entrance.position) }
+  }
+
+  places
+}
+
+// Returns the entrance with the best route from the corner at position `from`.
+pub fn Place.approach(self, reach: Index, from: Int) -> Approach fails Damaged {
+  // A longer range can't have a greater minimum, so only the nearest entrance on each side counts.
+  after = @entrances.partition_point(entrance => entrance.position < from)
+  nearest = @entrances[max(after - 1, 0)..min(after + 1, @entrances.size)]
+  best = nearest.max_by(entrance => reach.route_rank(from, entrance.position))
+    else panic("a place has an entrance")
+  Approach { entrance: best.corner, passage: reach.passage(from, best.position) }
+}
