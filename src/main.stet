@@ -18,6 +18,8 @@ type Command =
   | width(index: cli.File, from: Text, to: Text, MaybeChair)
   // give it from a corner to each place in a CSV of place,corner
   | places(index: cli.File, places: cli.File, from: Text, MaybeChair)
+  // list the cut-off blocks in a CSV of block,corner,place
+  | cut_off(index: cli.File, places: cli.File, blocks: cli.File, Chair)
 
 data Build {
   out: cli.File,  // where to save the index
@@ -27,9 +29,14 @@ data MaybeChair {
   chair: ChairWidth?,  // also say whether a chair that needs this width fits
 }
 
+data Chair {
+  chair: ChairWidth,  // the width that the chair needs
+}
+
 Command is cli.Cli
 Build is cli.Cli { out as "-o --out INDEX" }
 MaybeChair is cli.Cli { chair as "--chair MM" }
+Chair is cli.Cli { chair as "--chair MM" }
 
 // A problem with what the files hold, or with what was asked of them.
 data Refused { message: Text }
@@ -63,6 +70,12 @@ fn run(command: Command) -> Text {
     })
     :places(file, places, from, options) => with_index(file, reach => {
       report.places(reach, load_places(places, reach), locate(reach, from), options.chair)
+    })
+    :cut_off(file, places, blocks, options) => with_index(file, reach => {
+      by_name = load_places(places, reach)
+      report.cut_off(reach, by_name, io.read_text(blocks.path()), options.chair) catch Mistake(e) {
+        fail refusal(blocks, e)
+      }
     })
   }
 }

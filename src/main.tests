@@ -6,6 +6,7 @@ import server/scenarios {
 
 const segments: Str = embed "../demo/segments.csv"
 const places: Str = embed "../demo/places.csv"
+const blocks: Str = embed "../demo/blocks.csv"
 const resurvey = "segment,from,to,width_mm,steps\nnew,elm-1st,main-1st,2000,0\n"
 
 // Runs a test's commands on a machine where the demo's index has been built.
@@ -13,7 +14,12 @@ fn with_town(scene: fn()) {
   scenarios.run(
     main,
     autostart: false,
-    files: [("segments.csv", segments), ("places.csv", places), ("resurvey.csv", resurvey)],
+    files: [
+      ("segments.csv", segments),
+      ("places.csv", places),
+      ("blocks.csv", blocks),
+      ("resurvey.csv", resurvey),
+    ],
     () => {
       expect run_command("build segments.csv --out town").exit_code == 0
       scene()
@@ -73,6 +79,25 @@ test "places gives the best way into each" with scenarios {
     write_file("typo.csv", "place,corner\nSchool,school-jim\n")
     expect run_command("places town typo.csv elm-1st")
       == refuses("typo.csv:2: no segment ends at corner \"school-jim\"")
+  })
+}
+
+test "cut-off gives each reason, and leaves out a block that the chair just fits" with scenarios {
+  with_town(() => {
+    expect run_command("cut-off town places.csv blocks.csv --chair 915") == prints("""
+      block,corner,place,limit,width_mm,segment
+      1003,main-3rd,School,width,815,school-path
+      1004,creek-end,Library,unmeasured,,creek-bridge
+      1005,main-2nd,Hill Church,steps,,hill-stairs
+      1006,farm-south,School,unconnected,,
+      1007,quarry-road,School,unmapped,,
+      """)
+    wider = run_command("cut-off town places.csv blocks.csv --chair 916")
+    expect wider.stdout.lines()[1] == "1002,elm-1st,Library,width,915,second-100"
+
+    write_file("typo.csv", blocks + "1008,main-1st,Libary\n")
+    expect run_command("cut-off town places.csv typo.csv --chair 915")
+      == refuses("typo.csv:10: there's no polling place named \"Libary\"")
   })
 }
 

@@ -1,7 +1,7 @@
-// Polling places, and the best way into each.
+// Polling places, the best way into each, and the blocks that are cut off from theirs.
 import ./damage { Damaged }
 import ./index { Index }
-import ./passage { Passage }
+import ./passage { ChairWidth, Passage }
 import ./sheet { Mistake, Sheet }
 
 pub data Entrance { corner: Text, position: Int }
@@ -40,4 +40,29 @@ pub fn Place.approach(self, reach: Index, from: Int) -> Approach fails Damaged {
   best = nearest.max_by(entrance => reach.route_rank(from, entrance.position))
     else panic("a place has an entrance")
   Approach { entrance: best.corner, passage: reach.passage(from, best.position) }
+}
+
+// `passage` is none if no segment ends at the corner, as where a block has no sidewalks at all.
+pub data CutOff { block: Str, corner: Str, place: Str, passage: Passage? }
+
+// Reads a row for each corner of each block, and passes on those from which the chair can't get
+// into that block's own polling place.
+pub fn each_cut_off(
+  text: Str,
+  reach: Index,
+  places: Map<Text, Place>,
+  chair: ChairWidth,
+  visit: fn(CutOff),
+) fails Mistake | Damaged {
+  var rows = Sheet.open(text)
+  block_column = rows.column("block")
+  (corner_column, place_column) = (rows.column("corner"), rows.column("place"))
+
+  while rows.next() {
+    (block, corner, name) = (rows.id(block_column), rows.id(corner_column), rows.id(place_column))
+    place = places.get(name) else fail rows.mistake("there's no polling place named \"{name}\"")
+    passage = reach.position(corner).map(from => place.approach(reach, from).passage)
+    if passage is some(best) and best.fits(chair) { continue }
+    visit(CutOff { block, corner, place: name, passage })
+  }
 }

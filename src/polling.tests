@@ -28,3 +28,30 @@ test "a chair gets into a place if it gets to any entrance, and then by the one 
     expect usable.is_empty() or usable.any(door => "c{door}" == approach.entrance)
   }
 }
+
+test "the blocks that are listed are those that the model can't get to their own place" (
+  links: Links,
+  doors: List<(SmallCorner, Bool)>,
+  chair: SmallChair,
+) {
+  county = County.small(links)
+  var places = "place,corner\n", blocks = "block,corner,place\n", expected = List<Text>()
+  for name in ["Hall", "Gym"] {
+    own_doors = doors
+      .filter(((corner, is_hall)) => is_hall == (name == "Hall") and county.has_corner(corner))
+      .map(((corner, _)) => corner)
+    if own_doors.is_empty() { continue }
+    places.add(entrance_rows(name, own_doors))
+    for home in 0..county.corner_count {
+      blocks.add("{name}{home},c{home},{name}\n")
+      can_vote = own_doors.any(door => county.connects(home, door, walk => walk.admits(chair)))
+      if not can_vote { expected.push("{name}{home}") }
+    }
+  }
+
+  bytes = index.build(Survey.read(county.csv()))
+  reach = Index.open(bytes)
+  var listed = List<Text>()
+  each_cut_off(blocks, reach, read_places(places, reach), chair, found => listed.push(found.block))
+  expect listed == expected
+}

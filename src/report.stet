@@ -54,6 +54,22 @@ pub fn places(reach: Index, by_name: Map<Text, Place>, from: Int, chair: ChairWi
   rows.take_text()
 }
 
+// Returns a table of the rows in `blocks` that are cut off from their polling places.
+pub fn cut_off(reach: Index, by_name: Map<Text, Place>, blocks: Str, chair: ChairWidth) -> Text {
+  var rows = new_table(["block", "corner", "place", "limit", "width_mm", "segment"])
+  polling.each_cut_off(blocks, reach, by_name, chair, found => {
+    for cell in [found.block, found.corner, found.place] { rows.write_cell(cell) }
+    match found.passage {
+      some(best) => write_passage(edit rows, best)
+      none => write_limit(edit rows, "unmapped")
+    }
+
+    rows.end_row()
+  })
+
+  rows.take_text()
+}
+
 fn new_table(heading: [Text]) -> csv.Writer {
   var rows = csv.Writer.for_people(',', line_ending: :lf)
   rows.write_row(heading)
