@@ -15,3 +15,19 @@
 4. If my chair needs exactly the width that there is, it fits.
 5. Every block that's cut off from its own polling place is listed, and no other.
 6. A mistake in a file, or damage to the index, is reported and never becomes an answer.
+
+## Other rules
+- A segment can be traveled both ways. Several may join the same two corners, or a corner to itself.
+- A segment's id may appear only once, since a second row could hide a narrower measurement.
+- If several segments tie as the bottleneck, one is named, so widening it alone may not help. The
+  order of the survey's rows doesn't change which.
+- A segment with steps counts as having steps, even if its width is blank.
+- A width of 0 is a measurement, and is reported as one. A chair needs at least 1 mm.
+- A polling place can be reached if any of its entrances can.
+- An entrance at an unknown corner, or a block with an unknown polling place, is a mistake. The first
+  mistake stops the command, and no part of the report is printed.
+- Spaces around a cell, and blank rows, are ignored. Case matters in ids, but not in headings. An id
+  can't be blank or hold a control character.
+- Reports keep the order of the input. A cell that a spreadsheet would run as a formula gets a `'`.
+- `build` replaces the file that `--out` names, unless that's the segments file.
+- The index's 56-bit keys allow 250 million segments, and widths up to 250 km. More is refused.
