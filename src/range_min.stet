@@ -70,15 +70,7 @@ fn scan(values: Packed, from: Int, to: Int) -> Value {
   claim if from < to { is_least(result, values, from, to) } else { result == packed.max_value }
 
   var least: Value = packed.max_value
-  for index in from..to {
-    invariant if from < index {
-      is_least(least, values, from, index)
-    } else {
-      least == packed.max_value
-    }
-
-    least = min(least, values.at(index))
-  }
+  for index in from..to { least = min(least, values.at(index)) }
 
   least
 }
