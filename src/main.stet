@@ -8,6 +8,8 @@ import ./passage { ChairWidth }
 import ./polling { Place }
 import ./report
 import ./sheet { Mistake }
+import ./sheets { NotUtf8 }
+import ./source { Source }
 import ./survey { Survey }
 
 // Tells how wide a wheelchair can get between the corners of a county's sidewalks.
@@ -73,9 +75,7 @@ fn run(command: Command) -> Text {
     })
     :cut_off(file, places, blocks, options) => with_index(file, reach => {
       by_name = load_places(places, reach)
-      report.cut_off(reach, by_name, io.read_text(blocks.path()), options.chair) catch Mistake(e) {
-        fail refusal(blocks, e)
-      }
+      with_csv(blocks, rows => report.cut_off(reach, by_name, rows, options.chair))
     })
   }
 }
@@ -85,7 +85,7 @@ fn build(segments: cli.File, out: Path) -> Text {
     fail Refused { message: "--out would overwrite the segments" }
   }
 
-  county = Survey.read(io.read_text(segments.path())) catch Mistake(e) { fail refusal(segments, e) }
+  county = with_csv(segments, rows => Survey.read(rows))
   bytes = index.build(county)
   io.save(out, bytes)
   report.summary(county, bytes.size)
@@ -98,13 +98,20 @@ fn with_index(file: cli.File, ask: fn(Index) -> Text fails Damaged | Refused | i
 }
 
 fn load_places(file: cli.File, reach: Index) -> Map<Text, Place> {
-  polling.read_places(io.read_text(file.path()), reach) catch Mistake(e) { fail refusal(file, e) }
+  with_csv(file, rows => polling.read_places(rows, reach))
 }
 
 fn locate(reach: Index, corner: Str) -> Int {
   reach.position(corner) else fail Refused { message: "no segment ends at corner \"{corner}\"" }
 }
 
-fn refusal(file: cli.File, mistake: Mistake) -> Refused {
-  Refused { message: "{file.text()}:{mistake.line}: {mistake.message}" }
+inline fn with_csv<T: Owned, E>(
+  file: cli.File,
+  work: fn(Source) -> T fails E | Mistake | NotUtf8 | io.Error,
+) -> T {
+  (source.with_file(file.path(), work) catch NotUtf8(_) {
+    fail io.error(file.path(), :not_utf8)
+  }) catch Mistake(e) {
+    fail Refused { message: "{file.text()}:{e.line}: {e.message}" }
+  }
 }

@@ -2,7 +2,8 @@
 import ./damage { Damaged }
 import ./index { Index }
 import ./passage { ChairWidth, Passage }
-import ./sheet { Mistake, Sheet }
+import ./sheets { Sheets }
+import ./source { Source }
 
 pub data Entrance { corner: Text, position: Int }
 
@@ -12,16 +13,22 @@ pub type Place { entrances: List<Entrance> } where entrances.size > 0
 pub data Approach { entrance: Str, passage: Passage }
 
 // Reads a row for each entrance, and returns the places by name, in the order of the file.
-pub fn read_places(text: Str, reach: Index) -> Map<Text, Place> fails Mistake | Damaged {
-  var rows = Sheet.open(text)
-  (place_column, corner_column) = (rows.column("place"), rows.column("corner"))
+pub fn read_places(source: Source, reach: Index) -> Map<Text, Place> {
+  sheets = Sheets.divide(source)
+  (place_column, corner_column) = (sheets.heading.column("place"), sheets.heading.column("corner"))
 
   var entrances = Map<Text, List<Entrance>>()
-  while rows.next() {
-    corner = rows.id(corner_column)
-    position =
-      reach.position(corner) else fail rows.mistake("no segment ends at corner \"{corner}\"")
-    entrances.get_or_insert(rows.id(place_column), []).push(Entrance { corner, position })
+  for piece in sheets.pieces {
+    rows = sheets.read(source, piece)
+    for row in 0..rows.row_count {
+      corner = rows.id(row, corner_column).text()
+      position =
+        reach.position(corner) else fail rows.mistake(row, "no segment ends at corner \"{corner}\"")
+      entrances.get_or_insert(rows.id(row, place_column).text(), [])
+        .push(Entrance { corner, position })
+    }
+
+    if rows.broken_row is some(mistake) { fail mistake }
   }
 
   var places = Map<Text, Place>()
@@ -48,21 +55,28 @@ pub data CutOff { block: Str, corner: Str, place: Str, passage: Passage? }
 // Reads a row for each corner of each block, and passes on those from which the chair can't get
 // into that block's own polling place.
 pub fn each_cut_off(
-  text: Str,
+  source: Source,
   reach: Index,
   places: Map<Text, Place>,
   chair: ChairWidth,
   visit: fn(CutOff),
-) fails Mistake | Damaged {
-  var rows = Sheet.open(text)
-  block_column = rows.column("block")
-  (corner_column, place_column) = (rows.column("corner"), rows.column("place"))
+) {
+  sheets = Sheets.divide(source)
+  block_column = sheets.heading.column("block")
+  (corner_column, place_column) = (sheets.heading.column("corner"), sheets.heading.column("place"))
 
-  while rows.next() {
-    (block, corner, name) = (rows.id(block_column), rows.id(corner_column), rows.id(place_column))
-    place = places.get(name) else fail rows.mistake("there's no polling place named \"{name}\"")
-    passage = reach.position(corner).map(from => place.approach(reach, from).passage)
-    if passage is some(best) and best.fits(chair) { continue }
-    visit(CutOff { block, corner, place: name, passage })
+  for piece in sheets.pieces {
+    rows = sheets.read(source, piece)
+    for row in 0..rows.row_count {
+      (block, corner) = (rows.id(row, block_column).text(), rows.id(row, corner_column).text())
+      name = rows.id(row, place_column).text()
+      place =
+        places.get(name) else fail rows.mistake(row, "there's no polling place named \"{name}\"")
+      passage = reach.position(corner).map(from => place.approach(reach, from).passage)
+      if passage is some(best) and best.fits(chair) { continue }
+      visit(CutOff { block, corner, place: name, passage })
+    }
+
+    if rows.broken_row is some(mistake) { fail mistake }
   }
 }

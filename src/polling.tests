@@ -15,9 +15,9 @@ test "a chair gets into a place if it gets to any entrance, and then by the one 
 ) {
   county = County.small(links)
   doors = corners.filter(corner => county.has_corner(corner))
-  bytes = index.build(Survey.read(county.csv()))
+  bytes = index.build(Survey.read(Source.of(county.csv().bytes)))
   reach = Index.open(bytes)
-  places = read_places("place,corner\n" + entrance_rows("Hall", doors), reach)
+  places = read_places(Source.of(concat(["place,corner\n", entrance_rows("Hall", doors)])), reach)
   expect places.has("Hall") == (doors.size > 0)
 
   hall = places.get("Hall") else return
@@ -49,9 +49,15 @@ test "the blocks that are listed are those that the model can't get to their own
     }
   }
 
-  bytes = index.build(Survey.read(county.csv()))
+  bytes = index.build(Survey.read(Source.of(county.csv().bytes)))
   reach = Index.open(bytes)
   var listed = List<Text>()
-  each_cut_off(blocks, reach, read_places(places, reach), chair, found => listed.push(found.block))
+  each_cut_off(
+    Source.of(blocks.bytes),
+    reach,
+    read_places(Source.of(places.bytes), reach),
+    chair,
+    found => listed.push(found.block),
+  )
   expect listed == expected
 }

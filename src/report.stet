@@ -3,6 +3,7 @@ import csv
 import ./index { Index }
 import ./passage { ChairWidth, Passage }
 import ./polling { Place }
+import ./source { Source }
 import ./survey { Survey }
 
 pub fn summary(survey: Survey, index_size: Size) -> Text {
@@ -55,7 +56,7 @@ pub fn places(reach: Index, by_name: Map<Text, Place>, from: Int, chair: ChairWi
 }
 
 // Returns a table of the rows in `blocks` that are cut off from their polling places.
-pub fn cut_off(reach: Index, by_name: Map<Text, Place>, blocks: Str, chair: ChairWidth) -> Text {
+pub fn cut_off(reach: Index, by_name: Map<Text, Place>, blocks: Source, chair: ChairWidth) -> Text {
   var rows = new_table(["block", "corner", "place", "limit", "width_mm", "segment"])
   polling.each_cut_off(blocks, reach, by_name, chair, found => {
     for cell in [found.block, found.corner, found.place] { rows.write_cell(cell) }

@@ -12,13 +12,18 @@ fn outcome<E>(write: fn() -> List<u8> fails Mistake | E) -> List<u8> {
 }
 
 fn expect_same_as_plain(files: Files, chair: ChairWidth) {
-  bytes = outcome(() => index.build(Survey.read(files.segments)))
+  bytes = outcome(() => index.build(Survey.read(Source.of(files.segments.bytes))))
   expect bytes == outcome(() => Tree.read(files.segments).index())
   tree = Tree.read(files.segments) catch _ { return }
   reach = Index.open(bytes)
 
   expect outcome(() => {
-    cut_off(reach, polling.read_places(files.places, reach), files.blocks, chair).into_bytes()
+    cut_off(
+      reach,
+      polling.read_places(Source.of(files.places.bytes), reach),
+      Source.of(files.blocks.bytes),
+      chair,
+    ).into_bytes()
   }) == outcome(() => tree.cut_off(files.places, files.blocks, chair).into_bytes())
 
   for number, corner in files.corners.first_items(4) {
@@ -26,7 +31,8 @@ fn expect_same_as_plain(files: Files, chair: ChairWidth) {
     from = reach.position(corner) else continue
     asked: ChairWidth? = if number == 0 { none } else { chair }
     expect outcome(() => {
-      places(reach, polling.read_places(files.places, reach), from, asked).into_bytes()
+      places(reach, polling.read_places(Source.of(files.places.bytes), reach), from, asked)
+        .into_bytes()
     }) == outcome(() => tree.places(files.places, corner, asked).into_bytes())
   }
 }

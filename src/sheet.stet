@@ -1,64 +1,246 @@
-// Reads a CSV file whose first row names its columns, and says on which line a mistake is.
+// Reads rows of CSV under a heading that names their columns, and says on which line a mistake is.
+//
+// Rows without quotes are cut into cells 64 bytes at a time, and left where they are. Anything else
+// goes through the csv library, which also words the mistakes.
 import csv
+import masks
+import ./id { Id }
+
+const stride = 64
+const byte_order_mark = "\u{feff}"
 
 pub data Mistake { line: Int, message: Text }
 
-pub type Sheet { reader: csv.Reader }
-pub type Column { name: Text, index: Int }
+// `text` is the start of the file, up to the end of its first row.
+pub type Heading { pub readonly text: Text, names: List<Text>, line: Int }
+pub type Column { name: Text, index: Size }
 
-pub fn Sheet.open(text: Str) -> Sheet fails Mistake {
-  var reader = csv.named_reader(text, ',') catch e { fail from_csv(e) }
-  reader.rename_columns(name => name.trim().lower_ascii()) catch e { fail from_csv(e) }
-  Sheet { reader }
+// `start` is the start of the file, and has to hold all of its first row.
+pub fn Heading.read(start: [u8]) -> Heading fails Mistake {
+  text = start[..heading_size(start)].utf8_lossy()
+  var reader = csv.named_reader(text, ',') catch e { fail from_csv(e, 0) }
+  reader.rename_columns(name => name.trim().lower_ascii()) catch e { fail from_csv(e, 0) }
+  Heading { text: copy text, names: reader.names, line: reader.line }
 }
 
-pub fn Sheet.column(self, name: Str) -> Column fails Mistake {
-  index = @reader.names.find_where(heading => heading == name)
-    else fail @mistake("there's no column named {name}")
+fn heading_size(start: [u8]) -> Size {
+  var is_quoted = false
+  for at in blank_start_size(start)..start.size {
+    if start[at] == '"' { is_quoted = not is_quoted }
+    if start[at] == '\n' and not is_quoted { return at + 1 }
+  }
+
+  start.size
+}
+
+const line_breaks = ascii_set("\r\n")
+
+// Returns how many bytes come before a file's first row.
+pub fn blank_start_size(start: [u8]) -> Size {
+  start.skip(if start.starts_with(byte_order_mark) { byte_order_mark.size } else { 0 }, line_breaks)
+}
+
+pub fn Heading.column(self, name: Str) -> Column fails Mistake {
+  index = @names.find_where(heading => heading == name)
+    else fail Mistake { line: @line, message: "there's no column named {name}" }
   Column { name, index }
 }
 
-// Goes to the next row, past any that a spreadsheet left blank. Returns false at the end.
-pub fn Sheet.next(edit self) -> Bool fails Mistake {
-  loop {
-    has_row = @reader.next() catch e { fail from_csv(e) }
-    if not has_row { return false }
-    if @reader.row.any(cell => not cell.is_blank()) { return true }
+pub fn Heading.next_line(self) -> Int { 1 + @text.count("\n") }
+
+// The line on which each row starts.
+pub type Lines = counted_from(Int) | listed(List<Int>)
+
+pub fn Lines.of_row(self, row: Int) -> Int {
+  match self {
+    :counted_from(first) => first + row
+    :listed(lines) => lines[row]
   }
 }
 
-pub fn Sheet.line(self) -> Int { @reader.line }
+// Some rows, without those that a spreadsheet left blank.
+pub type Sheet {
+  bytes: List<u8>,
+  // Where each cell starts, row by row, and then the end. One byte divides a cell from the next.
+  starts: List<Size>,
+  column_count: Size,
+  // If this is true, no cell needs checking for control characters.
+  is_printable: Bool,
+  pub readonly row_count: Size,
+  pub readonly lines: Lines,
+  // What's wrong with the row after the last, if that isn't valid CSV. A mistake in a cell comes
+  // earlier in the file, so report this only once the rows have been read.
+  pub readonly broken_row: Mistake?,
+}
 
-pub fn Sheet.id(self, column: Column) -> Str fails Mistake {
-  id = @cell(column)
-  if id.is_empty() { fail @mistake("{column.name} is blank") }
+// Room to leave after the rows' bytes, so that `Sheet.read` needn't move them.
+pub const spare_room = 1 + stride
 
-  // A line break here most likely means that stray quotes have swallowed some rows.
-  if id.chars.any(char => char < ' ' or char.is_unsafe_to_print()) {
-    fail @mistake("{column.name} has a control character in it")
+// `bytes` has whole rows of UTF-8, which start on `first_line`.
+pub fn Sheet.read(heading: Heading, take bytes: List<u8>, first_line: Int) -> Sheet {
+  (size, column_count) = (bytes.size, heading.names.size)
+  if bytes.last() is some(last) and last is not '\n' | '\r' { bytes.push('\n') }
+  end = bytes.size
+  bytes.grow_by(stride, ' ')
+
+  Cuts { starts, row_count, is_simple, is_printable } = cut(bytes)
+  if is_simple and starts.last() == end and has_full_rows(bytes, starts, row_count, column_count) {
+    lines = Lines.counted_from(first_line)
+    Sheet { bytes, starts, column_count, is_printable, row_count, lines, broken_row: none }
+  } else {
+    read_by_library(heading, bytes[..size], first_line)
+  }
+}
+
+// `is_simple` says that there are no quotes, and that each CR comes just before an LF.
+data Cuts { starts: List<Size>, row_count: Size, is_simple: Bool, is_printable: Bool }
+
+// Cuts at each comma and LF, apart from any in the last `bytes.size % stride` bytes.
+simd fn cut(bytes: [u8]) -> Cuts {
+  var starts: List<Size> = List.filled(bytes.size / 8 + stride + 1, 0), count: Size = 1
+  var row_count: Size = 0, awkward = u64(0), unprintable = u64(0), ended_in_return = u64(0)
+  for at in 0..=bytes.size - stride by stride {
+    block = bytes[at..at + stride]
+    feeds = masks.bitmask_x64(k => block[k] == '\n')
+    returns = masks.bitmask_x64(k => block[k] == '\r')
+    awkward |= masks.bitmask_x64(k => block[k] == '"')
+    awkward |= ((returns <<% 1) | ended_in_return) & ~feeds
+    ended_in_return = returns >> 63
+    unprintable |= masks.bitmask_x64(k => block[k] -% ' ' > '~' - ' ') & ~(feeds | returns)
+    row_count += feeds.count_ones()
+
+    // Starts are stored eight at a time, since a loop over just the real ones is hard to predict.
+    if count + stride > starts.size { starts.grow_by(starts.size, 0) }
+    var cuts = masks.bitmask_x64(k => block[k] == ',') | feeds, next = count
+    count += cuts.count_ones()
+    while cuts != 0 {
+      edit eight = starts[next..next + 8]
+      for k in 0..8 {
+        eight[k] = at + 1 + masks.first_set_bit(cuts)
+        cuts = masks.clear_first_set_bit(cuts)
+      }
+
+      next += 8
+    }
   }
 
-  id
+  starts.truncate(count)
+  Cuts { starts, row_count, is_simple: awkward == 0, is_printable: unprintable == 0 }
+}
+
+// Whether each line has a cell for each column, and isn't blank.
+fn has_full_rows(bytes: [u8], starts: [Size], row_count: Size, column_count: Size) -> Bool {
+  if column_count == 0 or (starts.size - 1) / column_count != row_count { return false }
+  for first in 0..row_count * column_count by column_count {
+    (start, end) = (starts[first], starts[first + column_count])
+    if bytes[end - 1] != '\n' { return false }
+    if bytes[start] is not '-'..='~' and is_blank_row(bytes[start..end]) { return false }
+  }
+
+  starts.size == row_count * column_count + 1
+}
+
+fn is_blank_row(line: [u8]) -> Bool {
+  line.split(',').all(cell => cell.utf8()?.is_blank() else false)
+}
+
+fn read_by_library(heading: Heading, rows: [u8], first_line: Int) -> Sheet {
+  text = heading.text + rows.utf8_lossy()
+  lines_skipped = first_line - heading.next_line()
+  var bytes = List<u8>(), starts: List<Size> = [0], lines = List<Int>(), broken_row: Mistake? = none
+  {
+    var reader = csv.named_reader(text, ',')
+    while reader.next() {
+      if reader.row.all(cell => cell.is_blank()) { continue }
+      lines.push(reader.line + lines_skipped)
+      for cell in reader.row {
+        bytes.extend(cell)
+        bytes.push(',')
+        starts.push(bytes.size)
+      }
+    }
+  } catch e {
+    broken_row = from_csv(e, lines_skipped)
+  }
+
+  bytes.grow_by(id.slack, ' ')
+  Sheet {
+    is_printable: bytes.count(byte => byte is not ' '..='~') == 0,
+    bytes,
+    starts,
+    column_count: heading.names.size,
+    row_count: lines.size,
+    lines: :listed(lines),
+    broken_row,
+  }
+}
+
+pub inline fn Sheet.id(self, row: Size, column: Column) -> Id fails Mistake {
+  found = @cell(row, column)
+  if found.size == 0 or not @is_printable { @check_id(row, column, found.bytes()) }
+  found
+}
+
+fn Sheet.check_id(self, row: Size, column: Column, bytes: [u8]) fails Mistake {
+  if bytes.is_empty() { fail @mistake(row, "{column.name} is blank") }
+
+  // A line break here most likely means that stray quotes have swallowed some rows.
+  text = bytes.utf8() else fail @mistake(row, "{column.name} isn't UTF-8")
+  if text.chars.any(char => char < ' ' or char.is_unsafe_to_print()) {
+    fail @mistake(row, "{column.name} has a control character in it")
+  }
 }
 
 // Returns none if the cell is blank.
-pub fn Sheet.number(self, column: Column) -> Size? fails Mistake {
-  digits = @cell(column)
-  if digits.is_empty() { return none }
-  if not digits.bytes.all(byte => byte.is_digit()) {
-    fail @mistake("{column.name} has to be a whole number or blank, not \"{digits}\"")
+pub inline fn Sheet.number(self, row: Size, column: Column) -> Size? fails Mistake {
+  digits = @cell(row, column)
+  if digits.size == 0 { return none }
+  if digits.size <= 4 and short_number(digits.padded.load_le32(0), digits.size) is some(number) {
+    return number
+  }
+
+  @long_number(row, column, digits.bytes())
+}
+
+// Reads the first `size` bytes of a little-endian word, if they're all digits.
+inline fn short_number(word: u32, size: Size) -> Size? {
+  require 1 <= size <= 4
+
+  digits = (word ^ 0x3030_3030) <<% (32 - 8 * size)
+  if ((digits +% 0x0606_0606) | digits) & 0xf0f0_f0f0 != 0 { return none }
+  pairs = (digits *% 10 +% (digits >> 8)) & 0x00ff_00ff
+  Int(pairs & 0xff) * 100 + Int(pairs >> 16)
+}
+
+fn Sheet.long_number(self, row: Size, column: Column, digits: [u8]) -> Size fails Mistake {
+  if not digits.all(byte => byte.is_digit()) {
+    shown = digits.utf8_lossy()
+    fail @mistake(row, "{column.name} has to be a whole number or blank, not \"{shown}\"")
   }
 
   if digits.parse_digits(10) is some(number) and Size.of(number) is some(size) { return size }
-  fail @too_large(column)
+  fail @too_large(row, column)
 }
 
-pub fn Sheet.too_large(self, column: Column) -> Mistake { @mistake("{column.name} is too large") }
+pub fn Sheet.too_large(self, row: Size, column: Column) -> Mistake {
+  @mistake(row, "{column.name} is too large")
+}
 
-pub fn Sheet.mistake(self, take message: Text) -> Mistake { Mistake { line: @line(), message } }
+pub fn Sheet.mistake(self, row: Size, take message: Text) -> Mistake {
+  Mistake { line: @lines.of_row(row), message }
+}
 
-fn Sheet.cell(self, column: Column) -> Str { @reader.row[column.index].trim() }
+// Returns the cell without the spaces around it, or the CR that may end its line.
+inline fn Sheet.cell(self, row: Size, column: Column) -> Id {
+  number = row * @column_count + column.index
+  var start = @starts[number], end = @starts[number + 1] - 1
+  while start < end and is_trimmed(@bytes[start]) { start += 1 }
+  while start < end and is_trimmed(@bytes[end - 1]) { end -= 1 }
+  Id { padded: @bytes[start..], size: end - start }
+}
 
-fn from_csv(e: csv.ParseError) -> Mistake {
-  Mistake { line: e.line, message: "{e.kind.message()}" }
+inline fn is_trimmed(byte: u8) -> Bool { byte <= ' ' and byte is ' ' | '\t' | '\n' | '\r' | 0x0c }
+
+fn from_csv(e: csv.ParseError, lines_skipped: Int) -> Mistake {
+  Mistake { line: e.line + lines_skipped, message: "{e.kind.message()}" }
 }

@@ -1,12 +1,14 @@
 const header = "segment,from,to,width_mm,steps\n"
 
 fn mistake_in(text: Str) -> Text {
-  _ = Survey.read(text) catch e { return "{e.line}: {e.message}" }
+  _ = Survey.read(Source.of(text.bytes)) catch Mistake(e) { return "{e.line}: {e.message}" }
   "no mistake"
 }
 
 test "each kind of segment" {
-  survey = Survey.read("{header}d,A,B,900,0\nc,B,C,,0\nb,C,A,900,\na,A,A,900,2\ne,A,B,0,0")
+  survey = Survey.read(
+    Source.of("{header}d,A,B,900,0\nc,B,C,,0\nb,C,A,900,\na,A,A,900,2\ne,A,B,0,0".bytes)
+  )
   expect survey.corners == ["A", "B", "C"]
   expect survey.segments == [
     Segment { id: "a", from: 0, to: 0, clearance: :steps, line: 5 },
@@ -19,7 +21,9 @@ test "each kind of segment" {
 
 test "a file as a spreadsheet saves it" {
   survey = Survey.read(
-    "\u{feff}Steps,Note, Width_mm ,To,From,Segment\r\n,,,,,\r\n0,ok, 915 ,\"Elm, N\", Oak ,s1\r\n"
+    Source.of(
+      "\u{feff}Steps,Note, Width_mm ,To,From,Segment\r\n,,,,,\r\n0,ok, 915 ,\"Elm, N\", Oak ,s1\r\n".bytes
+    )
   )
   expect survey.corners == ["Oak", "Elm, N"]
   expect survey.segments

@@ -1,0 +1,116 @@
+import ./plain_sheet
+import ./source { PieceSize }
+
+// Lists each row's line, id and number, and then the first mistake.
+fn rows_in(bytes: [u8], piece_size: PieceSize) -> List<Text> {
+  var found = List<Text>()
+  source = Source.of(bytes, piece_size)
+  {
+    sheets = Sheets.divide(source)
+    (id, number) = (sheets.heading.column("id"), sheets.heading.column("n"))
+    for piece in sheets.pieces {
+      rows = sheets.read(source, piece)
+      for row in 0..rows.row_count {
+        found.push(
+          "{rows.lines.of_row(row)} {rows.id(row, id).text()} {rows.number(row, number) else -1}"
+        )
+      }
+
+      if rows.broken_row is some(mistake) { fail mistake }
+    }
+  } catch Mistake(e) {
+    found.push("{e.line}: {e.message}")
+  }
+
+  found
+}
+
+fn plain_rows_in(text: Str) -> List<Text> {
+  var found = List<Text>()
+  {
+    var rows = plain_sheet.Sheet.open(text)
+    (id, number) = (rows.column("id"), rows.column("n"))
+    while rows.next() {
+      found.push("{rows.line()} {rows.id(id)} {rows.number(number) else -1}")
+    }
+  } catch e {
+    found.push("{e.line}: {e.message}")
+  }
+
+  found
+}
+
+table Fragment    | text: Str {
+  heading         | "id,n\n"
+  row             | "corner,1220\n"
+  windows_row     | "b,7\r\n"
+  quoted_row      | "\"a,\"\"b\",\"\n5\"\n"
+  letter          | "x"
+  digit           | "9"
+  comma           | ","
+  quote           | "\""
+  feed            | "\n"
+  carriage_return | "\r"
+  space           | " "
+  form_feed       | "\u{c}"
+  vertical_tab    | "\u{b}"
+  null            | "\u{0}"
+  delete          | "\u{7f}"
+  wide            | "😀"
+  mark            | "\u{feff}"
+}
+
+test "any mix of rows and scraps is read as the plain reader does, however it's divided" (
+  before: List<Fragment>,
+  after: List<Fragment>,
+  size: u8,
+) {
+  fragments = before.first_items(size % 3).list() + [Fragment.heading] + after
+  text = fragments.map(fragment => fragment.text).join("")
+  expect rows_in(text, each(1 + size % 16, 1000)) == plain_rows_in(text)
+}
+
+test "so is each pair of scraps, around the heading and in either cell" {
+  for a in Fragment.all {
+    for b in Fragment.all {
+      pair = a.text + b.text
+      for text in [
+        pair,
+        "{pair}id,n\na,1\n",
+        "id,n{pair}",
+        "id,n\na,1\n{pair}",
+        "id,n\n{pair},\n",
+        "id,n\na,{pair}\nb,2",
+      ] {
+        expect rows_in(text, 1000) == plain_rows_in(text)
+          and rows_in(text, 2) == plain_rows_in(text)
+      }
+    }
+  }
+}
+
+test "a CR is seen wherever it falls in a block of 64 bytes" {
+  text = "id,n\n{"x".repeat(each(58..66))},1\r{each("", "\n", "2\n")}"
+  expect rows_in(text, 1000) == plain_rows_in(text)
+}
+
+test "tiny cells, of which there are more than there's room for at first" {
+  text = "id,n\n" + "a,\n".repeat(300)
+  expect rows_in(text, 1000) == plain_rows_in(text)
+}
+
+test "every short number, and the bytes on each side of the digits" {
+  text = "id,n\n" + List.filled_by(10_001, n => "a,{n}\n").join("")
+  expect rows_in(text, 20_000) == plain_rows_in(text)
+  for cell in ["/", ":", "1:", "12/4", "123:", "1 2"] {
+    expect rows_in("id,n\na,{cell}", 1000) == plain_rows_in("id,n\na,{cell}")
+  }
+}
+
+test "bytes that aren't UTF-8 are refused, wherever the file is divided" {
+  for bad in [[0xf0, 0x9f, 0x98, 'x', 'x'], [0xf0, 0x9f, 0x98, 0x80, 0x80], [u8(0x80); 5]] {
+    for piece_size in 1..12 {
+      expect rows_in(concat(["id,n\n", bad, ",1\n"]), piece_size) fails NotUtf8 {}
+    }
+  }
+}

@@ -1,0 +1,68 @@
+// An input file, which several cores can each read a piece of.
+import io
+import system
+
+// A piece, and what's made from it, should fit in a core's own cache.
+const usual_piece_size = 256 * 1024
+const max_attempts = 3
+
+pub type PieceSize = Size where it > 0
+
+pub type Source {
+  pub readonly size: Size,
+  // How much of it a core takes at a time. Tests make this small, to have many pieces.
+  pub readonly piece_size: PieceSize,
+  content: Content,
+}
+
+type Content = on_disk(io.File) | in_memory(List<u8>)
+
+pub fn Source.of(take bytes: List<u8>, piece_size: PieceSize = usual_piece_size) -> Source {
+  Source { size: bytes.size, piece_size, content: :in_memory(bytes) }
+}
+
+// Passes the file to `work`. If another program changes it meanwhile, the work is done again, so
+// that neither an answer nor a complaint comes from a mix of old and new bytes.
+pub inline fn with_file<T: Owned, E>(path: Path, work: fn(Source) -> T fails E | io.Error) -> T
+    fails E | io.Error {
+  for _ in 0..max_attempts {
+    file = io.open(path)
+    before = file.stat()
+    source = if before.kind is :file and before.size > usual_piece_size {
+      Source { size: before.size, piece_size: usual_piece_size, content: :on_disk(file) }
+    } else {
+      Source.of(file.read_all())
+    }
+
+    answer = work(source) catch e {
+      if source.has_changed(before) { continue }
+      fail e
+    }
+
+    if not source.has_changed(before) { return answer }
+  }
+
+  fail io.error(path, :changed)
+}
+
+fn Source.has_changed(self, before: system.Stat) -> Bool {
+  :on_disk(file) = @content else return false
+  now = file.stat()
+  now.size != before.size or now.modified != before.modified
+}
+
+// Returns the bytes in start..end, followed by `padding` zeros.
+pub fn Source.read(self, start: Size, end: Size, padding: Size = 0) -> List<u8> fails io.Error {
+  require start <= end <= @size
+  claim if succeeds { result.size == end - start + padding }
+
+  var bytes = List.filled(end - start + padding, u8(0))
+  match @content {
+    :in_memory(all) => bytes[..end - start].copy_from(all[start..end])
+    :on_disk(file) => if file.read_at(start, edit bytes[..end - start]) < end - start {
+      fail file.error(:changed)
+    }
+  }
+
+  bytes
+}
