@@ -11,14 +11,16 @@
 
 import crc
 import cursor
+import parallel
 import ./damage { Damaged }
 import ./key
-import ./kruskal { Edge, Join }
+import ./kruskal { Rows }
 import ./names { Names }
 import ./packed { Packed, Value }
 import ./passage { Passage }
 import ./range_min { RangeMin }
-import ./survey { Segment, Survey }
+import ./subset { Subset }
+import ./survey { Survey }
 
 const magic = "STEPFRE1"
 const checksum_size = 4
@@ -34,38 +36,58 @@ pub type Index { corners: Names, positions: Packed, segments: Names, gaps: Range
 
 fn gap_count(corner_count: Size) -> Size { max(corner_count - 1, 0) }
 
-pub fn build(survey: Survey) -> List<u8> {
-  edges = List.filled_by(survey.segments.size, number => {
-    Segment { from, to, clearance, .. } = survey.segments[number]
-    Edge { segment: u32(number), from, to, grade: key.grade_of(clearance) }
+// Returns the index's bytes, in sections.
+pub fn build(take survey: Survey, job_size: Size = 4096) -> List<List<u8>> {
+  Survey { corner_ids, corners_by_id, corners_as_seen, corner_limit, segment_ids, edges, counts } =
+    take survey
+  var rows = Rows.join(corner_limit, edges, job_size)
+
+  // Only the segments that made a join are kept. They're numbered again in the same order, so that
+  // their keys still break ties as the joining did.
+  kept = Subset(counts.segments, add => rows.each_segment(add))
+
+  ((positions, gaps), (corner_names, segment_names)) = parallel.both_complete(
+    () => write_order(edit rows, kept, corners_as_seen, corners_by_id),
+    () => (
+      names.write(corner_ids, _ => true, number => number),
+      names.write(segment_ids, number => kept.has(number), number => kept.count_below(number)),
+    ),
+  )
+
+  var sections: List<List<u8>> = [copy magic.bytes, corner_names, positions, segment_names, gaps]
+  var checksum = u32(0)
+  for section in sections { checksum = crc.crc32c(checksum, section) }
+  sections.push(checksum.le_bytes().list())
+  sections
+}
+
+// Returns the sections that have the corners' positions and the gaps' keys.
+simd fn write_order(
+  edit rows: Rows,
+  kept: Subset,
+  corners_as_seen: [List<u32>],
+  corners_by_id: [List<u32>],
+) -> (List<u8>, List<u8>) {
+  (corner_count, join_count) = (corners_by_id.sum(part => part.size), rows.join_count())
+  var keys: List<Value> = List.filled(gap_count(corner_count), key.unconnected)
+  positions = rows.lay_out(corners_as_seen, join => {
+    keys[join.gap] = key.encode(join.grade, kept.count_below(join.segment), join_count)
   })
 
-  order = kruskal.leaf_order(survey.corners.size, edges)
+  var position_bytes = List<u8>(), gap_bytes = List<u8>()
+  _ = parallel.both_complete(
+    () => {
+      var in_order = List<Value>()
+      in_order.reserve_exact(corner_count)
+      for part in corners_by_id {
+        for corner in part { in_order.push(positions[corner]) }
+      }
 
-  var output = copy magic.bytes
-  write_corners(survey.corners, order.positions, edit output)
-  write_gaps(survey.segments, order.joins, gap_count(survey.corners.size), edit output)
-  output.put_le32(crc.crc32c(0, output))
-  output
-}
-
-fn write_corners(ids: [Text], positions: [u32], edit output: List<u8>) {
-  var corners = List.filled_by(ids.size, corner => (ids[corner][..], positions[corner]))
-  corners.sort_by(((id, _)) => id)
-  names.write(corners.map(((id, _)) => id), edit output)
-  packed.write(corners.map(((_, position)) => Value(position)), edit output)
-}
-
-// Only the segments that made a join are kept. They're numbered again in the same order, so that
-// their keys still break ties as the joining did.
-fn write_gaps(segments: [Segment], joins: [Join], count: Size, edit output: List<u8>) {
-  var by_segment = copy joins
-  by_segment.sort_by_int(join => join.segment)
-  var keys: List<Value> = List.filled(count, key.unconnected)
-  for number, join in by_segment { keys[join.gap] = key.encode(join.grade, number, joins.size) }
-
-  names.write(by_segment.map(join => segments[join.segment].id[..]), edit output)
-  range_min.write(keys, edit output)
+      packed.write(in_order, edit position_bytes)
+    },
+    () => range_min.write(keys, edit gap_bytes),
+  )
+  (position_bytes, gap_bytes)
 }
 
 pub fn Index.open(bytes: [u8]) -> Index fails NotAnIndex | Damaged {

@@ -5,7 +5,7 @@ import ./source { Source }
 const header = "segment,from,to,width_mm,steps\n"
 const sample = header + "ab,A,B,900,0\nbc,B,C,1200,0\nac,A,C,800,0\ncd,C,D,,0\nef,E,F,1500,3\n"
 
-fn built(text: Str) -> List<u8> { build(Survey.read(Source.of(text.bytes))) }
+fn built(text: Str) -> List<u8> { build(Survey.read(Source.of(text.bytes))).flatten() }
 
 fn ask(bytes: [u8], from: Str, to: Str) -> Passage? {
   index = Index.open(bytes)

@@ -4,83 +4,224 @@
 // after the other, with the joining segment in the gap between them. That leaves the corners in the
 // order of the tree's leaves. Of the gaps between two corners, the one that was filled last is
 // their lowest common ancestor: the worst segment on the best route between them.
+//
+// The joins have to be made in order, but most of the time goes on finding each corner's row. So
+// the edges are taken in waves: every core looks up rows as they were when the wave began, and
+// drops the edges that are inside one. A single core then makes the joins from what's left.
 
+import parallel
+import sorted/numbers
 import ./key { Grade }
 
-pub data Edge { segment: u32, from: u32, to: u32, grade: Grade }
+const jobs_per_wave = 16
 
-pub data LeafOrder {
-  positions: List<u32>,  // For each corner.
-  joins: List<Join>,     // A gap that has no join is between two networks that don't touch.
+pub data Edge { from: u32, to: u32, grade: Grade }
+
+// Consecutive segments, in the order in which they'll be joined. A link's `segment` counts from the
+// first of them, and each tier is the links of one grade.
+pub type Edges { links: List<Link>, tiers: List<Tier> }
+data Link { from: u32, to: u32, segment: u32 }
+data Tier { grade: Grade, start: u32, end: u32 }
+
+// `edges` has to be in order of segment number.
+pub fn Edges.new(edges: [Edge]) -> Edges {
+  // Edges are joined in exactly the falling order of their keys. If ties went any other way, a
+  // range's least key could name a segment of the right width that's off the route.
+  var keys = List.filled_by(edges.size, k => (u64(edges[k].grade) << 32) | u64(k))
+  numbers.sort_u64s(edit keys)
+
+  var links = List<Link>(), tiers = List<Tier>(), start = u32(0)
+  links.reserve_exact(edges.size)
+  for k, key in reverse keys {
+    segment = u32.wrap(key)
+    Edge { from, to, grade } = edges[segment]
+    links.push(Link { from, to, segment })
+    if k == 0 or keys[k - 1] >> 32 != key >> 32 {
+      tiers.push(Tier { grade, start, end: u32(links.size) })
+      start = u32(links.size)
+    }
+  }
+
+  Edges { links, tiers }
 }
 
 // Gap i is between positions i and i + 1.
 pub data Join { gap: u32, segment: u32, grade: Grade }
 
-// The row that starts with `child` was put `offset` places after `parent`.
-data Merge { parent: u32, child: u32, offset: u32, segment: u32, grade: Grade }
+// An edge whose corners were in the rows that started with `from` and `to`.
+data Candidate { from: u32, to: u32, segment: u32, grade: Grade }
 
-// A union-find in which each group's root is the first corner of its row.
-type Rows { parents: List<u32>, sizes: List<u32> }
+// The row that starts with `child` was put `offset` places after its parent.
+data Merge { child: u32, offset: u32, segment: u32, grade: Grade }
 
-fn Rows.new(corner_count: Size) -> Rows {
-  Rows {
-    parents: List.filled_by(corner_count, corner => u32(corner)),
-    sizes: List.filled(corner_count, u32(1)),
+// A union-find in which each group's root is the first corner of its row. In place of a parent, a
+// root has `root_mark` plus its row's size. Paths aren't shortened, since `lay_out` needs them.
+pub type Rows { parents: List<u32>, merges: List<Merge> }
+
+const root_mark: u32 = 0x8000_0000
+
+// A tier, and which of the parts it's in.
+data Turn { part: u32, tier: Tier }
+
+// Joins the corners that are numbered below `corner_limit`. `parts` has to be in order of segment
+// number. A core takes about `job_size` edges at a time.
+pub fn Rows.join(corner_limit: Size, take parts: List<Edges>, job_size: Size) -> Rows {
+  var turns = List<Turn>(), first_segments: List<u32> = [0]
+  for k, part in parts {
+    first_segments.push(first_segments[k] + u32(part.links.size))
+  }
+
+  for k, part in reverse parts {
+    for tier in part.tiers { turns.push(Turn { part: u32(k), tier }) }
+  }
+
+  parallel.sort_by_int(edit turns, turn => -Int(turn.tier.grade))
+
+  var rows = Rows { parents: List.filled(corner_limit, root_mark + 1), merges: [] }
+  rows.merges.reserve_exact(corner_limit)
+  for wave in jobs(turns, job_size).chunks(jobs_per_wave) {
+    found = parallel.map(wave, job => candidates(job, parts, first_segments, rows.parents))
+    for batch in found { rows.merge(batch) }
+  }
+
+  rows
+}
+
+fn jobs(turns: [Turn], job_size: Size) -> List<[Turn]> {
+  var found = List<[Turn]>(), start = 0, size = 0
+  for k, turn in turns {
+    size += turn.tier.end - turn.tier.start
+    if size >= job_size or k + 1 == turns.size {
+      found.push(turns[start..k + 1])
+      (start, size) = (k + 1, 0)
+    }
+  }
+
+  found
+}
+
+simd fn candidates(
+  job: [Turn],
+  parts: [Edges],
+  first_segments: [u32],
+  parents: [u32],
+) -> List<Candidate> {
+  var found = List<Candidate>()
+  found.reserve_exact(job.sum(turn => Int(turn.tier.end - turn.tier.start)))
+  for k, turn in job {
+    if job.get(k + 8) is some(later) { parts[later.part].links.prefetch(later.tier.start) }
+    Turn { part, tier } = turn
+    first_segment = first_segments[part]
+    for link in parts[part].links[tier.start..tier.end] {
+      segment = first_segment + link.segment
+      found.push(Candidate { from: link.from, to: link.to, segment, grade: tier.grade })
+    }
+  }
+
+  climb_to_roots(edit found, parents)
+  var kept = 0
+  for k in 0..found.size {
+    candidate = found[k]
+    found[kept] = candidate
+    kept += Int(candidate.from != candidate.to)
+  }
+
+  found.truncate(kept)
+  found
+}
+
+// All the edges climb a step at a time, with no branches, so that their reads of memory overlap.
+inline fn climb_to_roots(edit edges: [Candidate], parents: [u32]) {
+  var climbing = List.filled_by(edges.size, k => u32(k))
+  while not climbing.is_empty() {
+    var kept = 0
+    for k in 0..climbing.size {
+      if climbing.get(k + 24) is some(later) {
+        parents.prefetch(edges[later].from)
+        parents.prefetch(edges[later].to)
+      }
+
+      number = climbing[k]
+      edit edge = edges[number]
+      (a, b) = (parents[edge.from], parents[edge.to])
+      edge.from = step_up(edge.from, a)
+      edge.to = step_up(edge.to, b)
+      climbing[kept] = number
+      kept += Int((a & b < root_mark) & (edge.from != edge.to))
+    }
+
+    climbing.truncate(kept)
   }
 }
 
-fn Rows.root(edit self, corner: u32) -> u32 {
-  var at = corner
-  while @parents[at] != at {
-    @parents[at] = @parents[@parents[at]]
-    at = @parents[at]
-  }
+inline fn step_up(corner: u32, parent: u32) -> u32 {
+  is_root = parent / root_mark
+  corner * is_root + parent * (1 - is_root)
+}
 
+simd fn Rows.merge(edit self, batch: [Candidate]) {
+  for k, candidate in batch {
+    if batch.get(k + 16) is some(later) {
+      @parents.prefetch(later.from)
+      @parents.prefetch(later.to)
+    }
+
+    (a, b) = (@root(candidate.from), @root(candidate.to))
+    if a == b { continue }
+    (a_size, b_size) = (@parents[a] - root_mark, @parents[b] - root_mark)
+
+    // The longer row goes first. Which that is can't be predicted, so this doesn't branch.
+    swap_bits = (a ^ b) * u32(a_size < b_size)
+    (parent, child) = (a ^ swap_bits, b ^ swap_bits)
+    @parents[child] = parent
+    @parents[parent] = root_mark + a_size + b_size
+    offset = max(a_size, b_size)
+    @merges.push(Merge { child, offset, segment: candidate.segment, grade: candidate.grade })
+  }
+}
+
+inline fn Rows.root(self, corner: u32) -> u32 {
+  var at = corner
+  while @parents[at] < root_mark { at = @parents[at] }
   at
 }
 
-// Returns none if the edge's corners are in one row already.
-fn Rows.merge(edit self, edge: Edge) -> Merge? {
-  (a, b) = (@root(edge.from), @root(edge.to))
-  if a == b { return none }
-  (parent, child) = if @sizes[a] >= @sizes[b] { (a, b) } else { (b, a) }
-  offset = @sizes[parent]
-  @parents[child] = parent
-  @sizes[parent] += @sizes[child]
-  Merge { parent, child, offset, segment: edge.segment, grade: edge.grade }
+pub fn Rows.join_count(self) -> Size { @merges.size }
+
+// Passes on the number of each segment that made a join.
+pub inline fn Rows.each_segment(self, visit: fn(Size)) {
+  for merge in @merges { visit(merge.segment) }
 }
 
-// `edges` has to be in order of segment number.
-pub fn leaf_order(corner_count: Size, take edges: List<Edge>) -> LeafOrder {
-  // The sort is stable, so edges are joined in exactly the falling order of their keys. If ties
-  // went any other way, a range's least key could name a segment of the right width that's off the
-  // route.
-  edges.sort_by_int(edge => edge.grade)
-  var rows = Rows(corner_count), merges = List<Merge>()
-  for edge in reverse edges {
-    if rows.merge(edge) is some(merge) { merges.push(merge) }
+// Puts the finished rows end to end, in the order that `corners` lists their first corners. Then it
+// goes back through the merges, so that each parent has its position before its children need it.
+// Returns each corner's position, and leaves no rows. A gap that gets no join is between two
+// networks that don't touch.
+pub inline fn Rows.lay_out(edit self, corners: [List<u32>], visit: fn(Join)) -> List<u32> {
+  roots = parallel.map(
+    corners,
+    some_corners => some_corners.filter(corner => @parents[corner] >= root_mark),
+  )
+  merges = @merges.take()
+
+  // Each corner's position takes the place of its parent.
+  var positions = @parents.take(), next = u32(0)
+  for root in roots.flatten() {
+    size = positions[root] - root_mark
+    positions[root] = next
+    next += size
   }
 
-  lay_out(rows, merges)
-}
+  for k, merge in reverse merges {
+    if k >= 32 {
+      positions.prefetch(merges[k - 32].child)
+      positions.prefetch(positions[merges[k - 16].child])
+    }
 
-// Puts the finished rows end to end, and then goes back through the merges, so that each parent has
-// its position before its children need it.
-fn lay_out(rows: Rows, merges: [Merge]) -> LeafOrder {
-  var positions = List.filled(rows.parents.size, u32(0)), next = u32(0)
-  for corner, parent in rows.parents {
-    if parent != corner { continue }
-    positions[corner] = next
-    next += rows.sizes[corner]
-  }
-
-  var joins = List<Join>()
-  for merge in reverse merges {
-    position = positions[merge.parent] + merge.offset
+    position = positions[positions[merge.child]] + merge.offset
     positions[merge.child] = position
-    joins.push(Join { gap: position - 1, segment: merge.segment, grade: merge.grade })
+    visit(Join { gap: position - 1, segment: merge.segment, grade: merge.grade })
   }
 
-  LeafOrder { positions, joins }
+  positions
 }

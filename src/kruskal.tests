@@ -2,11 +2,22 @@ const corner_count = 7
 type Corner = u32 where it < corner_count
 type FewGrades = u32 where it < 4
 
+data LeafOrder { positions: List<u32>, joins: List<Join> }
+
 fn numbered(links: [(Corner, Corner, FewGrades)]) -> List<Edge> {
-  List.filled_by(links.size, i => {
-    (from, to, grade) = links[i]
-    Edge { segment: u32(i), from, to, grade }
-  })
+  links.map(((from, to, grade)) => Edge { from, to, grade })
+}
+
+fn leaf_order(count: Size, edges: [Edge], part_size: Int = 3, job_size: Size = 1) -> LeafOrder {
+  var rows = Rows.join(count, edges.chunks(part_size).map(part => Edges(part)), job_size)
+  var joins = List<Join>()
+  positions = rows.lay_out([List.filled_by(count, corner => u32(corner))], join => joins.push(join))
+  LeafOrder { positions, joins }
+}
+
+test "how the work is divided changes nothing" (links: List<(Corner, Corner, FewGrades)>) {
+  edges = numbered(links)
+  expect leaf_order(corner_count, edges, 1, 1) == leaf_order(corner_count, edges, 1000, 1000)
 }
 
 test "a triangle leaves out its narrowest side, and a lone corner has no join" {

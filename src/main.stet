@@ -86,9 +86,10 @@ fn build(segments: cli.File, out: Path) -> Text {
   }
 
   county = with_csv(segments, rows => Survey.read(rows))
-  bytes = index.build(county)
-  io.save(out, bytes)
-  report.summary(county, bytes.size)
+  counts = county.counts
+  sections = index.build(county)
+  io.save_with(out, add => for section in sections { add(section) })
+  report.summary(counts, sections.sum(section => section.size))
 }
 
 fn with_index(file: cli.File, ask: fn(Index) -> Text fails Damaged | Refused | io.Error) -> Text {

@@ -8,32 +8,174 @@
 
 import cursor { Cursor }
 import leb128
+import parallel
 import ./damage { Damaged }
+import ./id { Buffer, Id }
 import ./packed { Count, Packed, Value }
 
 const bucket_size = 16
+const max_short_varint = 127
 
 pub type Names { pub readonly size: Count, bucket_starts: Packed, entries: [u8] }
   where bucket_starts.size == size.ceil_div(bucket_size)
 
-// The names have to be in increasing order.
-pub fn write(names: [Str], edit output: List<u8>) {
-  var bucket_starts = List<Value>(), entries = List<u8>()
-  for number, name in names {
-    var shared_size = 0
-    if number % bucket_size == 0 {
-      bucket_starts.push(entries.size)
-    } else {
-      shared_size = name.bytes.common_prefix(names[number - 1]).size
-    }
+// Sorted names that are waiting to be written, as entries with no buckets.
+pub type Run {
+  entries: Buffer,
+  size: Size,
+  // The first name that's the same as the one before it.
+  pub readonly first_repeat: Size?,
+}
 
-    leb128.put(edit entries, u64(shared_size))
-    cursor.put_length_prefixed(edit entries, name.bytes[shared_size..])
+pub inline fn Run.of(size: Size, name_at: fn(Size) -> Id) -> Run {
+  var entries = Buffer(4 * size), first_repeat: Size? = none
+  if size > 0 {
+    var before = name_at(0)
+    add_entry(edit entries, before, 0)
+    for number in 1..size {
+      name = name_at(number)
+      shared_size = name.shared_size(before)
+      if shared_size == name.size and first_repeat is none { first_repeat = number }
+      add_entry(edit entries, name, shared_size)
+      before = name
+    }
   }
 
-  output.put_le32(u32(names.size))
+  Run { entries, size, first_repeat }
+}
+
+inline fn add_entry(edit entries: Buffer, name: Id, shared_size: Size) {
+  rest = Id { padded: name.padded[shared_size..], size: name.size - shared_size }
+  if name.size > max_short_varint {
+    return add_long_entry(edit entries, rest.bytes(), shared_size)
+  }
+
+  entries.add(2 + rest.size, (edit room) => {
+    (room[0], room[1]) = (u8(shared_size), u8(rest.size))
+    rest.copy_to(edit room, 2)
+  })
+}
+
+fn add_long_entry(edit entries: Buffer, rest: [u8], shared_size: Size) {
+  var entry = List<u8>()
+  leb128.put(edit entry, u64(shared_size))
+  cursor.put_length_prefixed(edit entry, rest)
+  entries.extend(entry)
+}
+
+// The names of a run that are kept. The first has no entry yet, since that depends on the last name
+// of the run before.
+data Kept {
+  first_number: Size,
+  first: Buffer,
+  last: Buffer,
+  entries: Buffer,
+  bucket_starts: List<Size>,
+}
+
+// Writes some of the runs' names. `kept_below(n)` is how many of the first n are to be kept.
+pub inline fn write(
+  runs: [Run],
+  is_kept: pure fn(Size) -> Bool,
+  kept_below: pure fn(Size) -> Size,
+) -> List<u8> {
+  var starts: List<Size> = [0]
+  for k, run in runs { starts.push(starts[k] + run.size) }
+
+  parts = parallel.filled_by(runs.size, k => {
+    start = starts[k]
+    runs[k].keep(kept_below(start), kept_below(starts[k + 1]), index => is_kept(start + index))
+  })
+
+  write_parts(parts, kept_below(starts[runs.size]))
+}
+
+// The names that are kept get the numbers in first_number..end_number.
+inline fn Run.keep(self, first_number: Size, end_number: Size, is_kept: fn(Size) -> Bool) -> Kept? {
+  var first = Buffer()
+  var entries = Buffer(5 * (end_number - first_number))
+  var bucket_starts = List<Size>()
+  var name = Buffer(), at: Size = 0, number = first_number, shared_size: Size = 0
+  for index in 0..@size {
+    entry = entry_at(@entries, at) catch _ { panic("`Run.of` wrote these entries") }
+    name.truncate(entry.shared_size)
+    name.add_id(entry.rest)
+    (at, shared_size) = (entry.end, min(shared_size, entry.shared_size))
+    if not is_kept(index) { continue }
+
+    if number == first_number {
+      first = copy name
+    } else if number % bucket_size == 0 {
+      bucket_starts.push(entries.size)
+      add_entry(edit entries, name.whole(), 0)
+    } else {
+      add_entry(edit entries, name.whole(), shared_size)
+    }
+
+    (number, shared_size) = (number + 1, name.size)
+    if number == end_number {
+      return Kept { first_number, first, last: name, entries, bucket_starts }
+    }
+  }
+
+  none
+}
+
+fn write_parts(parts: [Kept?], size: Size) -> List<u8> {
+  var bucket_starts = List<Value>(), first_entries = List<Buffer>(), entries_size: Size = 0
+  var before = Buffer()
+  for found in parts {
+    var entry = Buffer()
+    if found is some(part) {
+      starts_bucket = part.first_number % bucket_size == 0
+      if starts_bucket { bucket_starts.push(entries_size) }
+      first = part.first.whole()
+      add_entry(
+        edit entry,
+        first,
+        if starts_bucket { 0 } else { first.shared_size(before.whole()) },
+      )
+      for start in part.bucket_starts { bucket_starts.push(entries_size + entry.size + start) }
+      entries_size += entry.size + part.entries.size
+      before = part.last
+    }
+
+    first_entries.push(entry)
+  }
+
+  var output = List<u8>()
+  output.put_le32(u32(size))
   packed.write(bucket_starts, edit output)
-  cursor.put_length_prefixed(edit output, entries)
+  leb128.put(edit output, u64(entries_size))
+  output.reserve_exact(entries_size)
+  for k, found in parts {
+    output.extend(first_entries[k].bytes())
+    if found is some(part) { output.extend(part.entries.bytes()) }
+  }
+
+  output
+}
+
+data Entry { shared_size: Size, rest: Id, end: Size }
+
+inline fn entry_at(entries: Buffer, at: Size) -> Entry fails Damaged {
+  if at + 2 > entries.size { fail Damaged {} }
+  var shared_size: Size = entries.bytes()[at], size: Size = entries.bytes()[at + 1], start = at + 2
+  if shared_size | size > max_short_varint {
+    (shared_size, size, start) = long_sizes_at(entries, at)
+  }
+
+  if start + size > entries.size { fail Damaged {} }
+  Entry { shared_size, rest: entries.id(start, size), end: start + size }
+}
+
+// Returns an entry's two sizes, and where its bytes start.
+fn long_sizes_at(entries: Buffer, at: Size) -> (Size, Size, Size) fails Damaged {
+  require at <= entries.size
+
+  var input = cursor.new(entries.bytes()[at..])
+  (shared_size, size) = (input.varint_size(), input.varint_size()) catch _ { fail Damaged {} }
+  (shared_size, size, Size.of(entries.size - input.rest.size) else fail Damaged {})
 }
 
 pub fn Names.read(edit input: Cursor) -> Names {

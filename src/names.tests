@@ -1,7 +1,23 @@
-fn written(names: [Text]) -> List<u8> {
-  var bytes = List<u8>()
-  write(names.map(name => name[..]), edit bytes)
-  bytes
+import ./plain
+
+fn runs_of(names: [Text], run_size: Int) -> List<Run> {
+  buffers = names.map(name => Buffer.of(name))
+  buffers.chunks(run_size).map(run => Run.of(run.size, k => run[k].whole()))
+}
+
+fn written(names: [Text]) -> List<u8> { write(runs_of(names, 20), _ => true, number => number) }
+
+test "the names that are kept are written as the plain writer does, however the runs fall" {
+  prefix = "x".repeat(each(0, 30, 125, 300))
+  sorted = List.filled_by(120, i => "{prefix}{i}").sorted()
+  step = each(1, 3, 200)
+  var expected = List<u8>()
+  plain.write_names(
+    List.filled_by(sorted.size.ceil_div(step), k => sorted[k * step]),
+    edit expected,
+  )
+  runs = runs_of(sorted, each(1, 16, 50))
+  expect write(runs, number => number % step == 0, number => number.ceil_div(step)) == expected
 }
 
 fn opened(bytes: [u8]) -> Names {

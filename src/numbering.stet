@@ -11,7 +11,7 @@ pub type Mentions { piles: List<Records<0>> }
 
 // `size` is about how many bytes their ids will take in all.
 pub fn Mentions.new(size: Size) -> Mentions {
-  Mentions { piles: List.filled_by(table_count, _ => Records<0>.new(size / table_count)) }
+  Mentions { piles: List.filled_by(table_count, _ => Records<0>.new(size * 5 / 4 / table_count)) }
 }
 
 // Returns a ticket, which `Numbers.of_ticket` turns into the id's number.

@@ -4,13 +4,12 @@ import ./index { Index }
 import ./passage { ChairWidth, Passage }
 import ./polling { Place }
 import ./source { Source }
-import ./survey { Survey }
+import ./survey { Counts }
 
-pub fn summary(survey: Survey, index_size: Size) -> Text {
-  unmeasured = survey.segments.count(segment => segment.clearance is :unmeasured)
-  with_steps = survey.segments.count(segment => segment.clearance is :steps)
-  "corners: {survey.corners.size}\n"
-    + "segments: {survey.segments.size} ({with_steps} with steps, {unmeasured} unmeasured)\n"
+pub fn summary(counts: Counts, index_size: Int) -> Text {
+  Counts { corners, segments, with_steps, unmeasured } = counts
+  "corners: {corners}\n"
+    + "segments: {segments} ({with_steps} with steps, {unmeasured} unmeasured)\n"
     + "index: {index_size} bytes\n"
 }
 

@@ -2,6 +2,8 @@
 import ./messy { Files }
 import ./plain { Tree }
 import ./sheet { Mistake }
+import ./source { PieceSize }
+import ./survey { Survey }
 
 const demo_segments: Str = embed "../demo/segments.csv"
 const demo_places: Str = embed "../demo/places.csv"
@@ -11,8 +13,11 @@ fn outcome<E>(write: fn() -> List<u8> fails Mistake | E) -> List<u8> {
   write() catch Mistake(e) { "{e.line}: {e.message}".into_bytes() }
 }
 
-fn expect_same_as_plain(files: Files, chair: ChairWidth) {
-  bytes = outcome(() => index.build(Survey.read(Source.of(files.segments.bytes))))
+fn expect_same_as_plain(files: Files, chair: ChairWidth, piece_size: PieceSize) {
+  bytes = outcome(
+    () => index.build(Survey.read(Source.of(files.segments.bytes, piece_size)), piece_size / 50)
+      .flatten()
+  )
   expect bytes == outcome(() => Tree.read(files.segments).index())
   tree = Tree.read(files.segments) catch _ { return }
   reach = Index.open(bytes)
@@ -40,11 +45,17 @@ fn expect_same_as_plain(files: Files, chair: ChairWidth) {
 test "the demo town gets the plain version's answers" {
   corners: List<Text> = ["elm-1st", "hill-top", "nowhere", "farm-south"]
   demo = Files { segments: demo_segments, places: demo_places, blocks: demo_blocks, corners }
-  expect_same_as_plain(demo, each(1, 815, 915, 916, Int.max_value()))
+  expect_same_as_plain(demo, each(1, 815, 915, 916, Int.max_value()), each(7, 1000))
 }
 
 test "messy counties get the plain version's answers and mistakes" (seed: u32) {
-  expect_same_as_plain(messy.files(seed, 1 + seed / 2 % 40), 900 + seed / 80 % 3 * 15)
+  expect_same_as_plain(
+    messy.files(seed, 1 + seed / 2 % 40),
+    900 + seed / 80 % 3 * 15,
+    each(1 + seed % 199, 100_000),
+  )
 }
 
-test "larger messy counties do too" { expect_same_as_plain(messy.files(each(0..8), 600), 915) }
+test "larger messy counties do too" {
+  expect_same_as_plain(messy.files(each(0..8), 600), 915, each(300, 5000))
+}

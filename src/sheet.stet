@@ -222,6 +222,16 @@ fn Sheet.long_number(self, row: Size, column: Column, digits: [u8]) -> Size fail
   fail @too_large(row, column)
 }
 
+// Returns the bytes in a column, with one more for each cell.
+pub fn Sheet.column_size(self, column: Column) -> Size {
+  var size = 0
+  for number in column.index..@starts.size - 1 by @column_count {
+    size += @starts[number + 1] - @starts[number]
+  }
+
+  size
+}
+
 pub fn Sheet.too_large(self, row: Size, column: Column) -> Mistake {
   @mistake(row, "{column.name} is too large")
 }

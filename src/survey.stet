@@ -1,59 +1,195 @@
 // Reads the county's sidewalk segments.
-import ./key
+import cores
+import parallel
+import ./key { Grade }
+import ./kruskal { Edge, Edges }
+import ./names { Run }
+import ./numbering { Mentions, Numbering, Numbers }
 import ./passage { Clearance, Width }
+import ./records { Records }
 import ./sheet { Column, Mistake, Sheet }
 import ./sheets { Sheets }
+import ./sorting
 import ./source { Source }
 
-// `from` and `to` are places in the survey's list of corners.
-pub data Segment { id: Text, from: u32, to: u32, clearance: Clearance, line: Int }
+// A corner's id is only held more than once until the end of the round that read it.
+const pieces_per_round = 32
 
-// The corners are in the order that they were first seen, and the segments are sorted by id.
-pub type Survey { pub readonly corners: List<Text>, pub readonly segments: List<Segment> }
+// The fields of a segment's record.
+const from_field = 0
+const to_field = 1
+const grade_field = 2
 
-pub fn Survey.read(source: Source) -> Survey {
+// Each of its lists is in parts, as the cores made them.
+pub data Survey {
+  corner_ids: List<Run>,  // In order.
+  corners_by_id: List<List<u32>>,
+  corners_as_seen: List<List<u32>>,
+  corner_limit: Size,      // Every corner's number is below this.
+  segment_ids: List<Run>,  // In order of id, which is also the order of their numbers.
+  edges: List<Edges>,
+  counts: Counts,
+}
+
+pub data Counts { corners: Int, segments: Int, with_steps: Int, unmeasured: Int }
+
+data Columns { id: Column, from: Column, to: Column, width: Column, steps: Column }
+
+// The rows of one piece, as far as its first mistake. Their corners are tickets for `mentions`.
+data Batch { segments: Records<3>, mentions: Mentions, mistake: Mistake? }
+
+data Corners { ids: Run, numbers: List<u32> }
+data Segments { ids: Run, edges: Edges, with_steps: Int, unmeasured: Int, repeated_id: Text? }
+
+pub fn Survey.read(source: Source, max_segments: Size = key.max_segments) -> Survey {
   sheets = Sheets.divide(source)
   heading = sheets.heading
-  (id, from, to) = (heading.column("segment"), heading.column("from"), heading.column("to"))
-  (width, steps) = (heading.column("width_mm"), heading.column("steps"))
-
-  var corners = Map<Text, u32>(), segments = List<Segment>()
-  for piece in sheets.pieces {
-    rows = sheets.read(source, piece)
-    for row in 0..rows.row_count {
-      if segments.size == key.max_segments { fail rows.mistake(row, "there are too many segments") }
-      segments.push(Segment {
-        id: rows.id(row, id).text(),
-        from: corner_number(edit corners, rows.id(row, from).text()),
-        to: corner_number(edit corners, rows.id(row, to).text()),
-        clearance: Clearance.of(read_width(rows, row, width), rows.number(row, steps)),
-        line: rows.lines.of_row(row),
-      })
-    }
-
-    if rows.broken_row is some(mistake) { fail mistake }
+  columns = Columns {
+    id: heading.column("segment"),
+    from: heading.column("from"),
+    to: heading.column("to"),
+    width: heading.column("width_mm"),
+    steps: heading.column("steps"),
   }
 
-  segments.sort_by(segment => segment.id[..])
-  refuse_repeated_ids(segments)
-  Survey { corners: corners.keys(), segments }
+  var numbering = Numbering(), blocks = List<Records<3>>(), corners_as_seen = List<List<u32>>()
+  var count = 0
+  for round in sheets.pieces.chunks(pieces_per_round) {
+    batches = cores.map(round, piece => read_batch(sheets.read(source, piece), columns))
+    var segments = List<Records<3>>(), mentions = List<Mentions>()
+    for k, batch in take batches {
+      if count + batch.segments.count > max_segments {
+        fail sheets.read(source, round[k])
+          .mistake(max_segments - count, "there are too many segments")
+      }
+
+      if batch.mistake is some(mistake) { fail mistake }
+      count += batch.segments.count
+      segments.push(take batch.segments)
+      mentions.push(take batch.mentions)
+    }
+
+    numbers = numbering.add(mentions)
+    var seen = List.filled(segments.size, List<u32>())
+    parallel.each_index(segments.size, k => {
+      seen[k] = redeem_tickets(edit segments[k], numbers, k)
+    })
+
+    blocks.append(segments)
+    corners_as_seen.append(seen)
+  }
+
+  (corner_limit, part_size) = (numbering.limit(), 2 * source.piece_size)
+  corners = sorting.in_parts(numbering.into_records(), part_size, sorted_corners)
+  parts = sorting.in_parts(blocks, part_size, sorted_segments)
+
+  counts = Counts {
+    corners: corners.sum(part => part.numbers.size),
+    segments: count,
+    with_steps: parts.sum(part => part.with_steps),
+    unmeasured: parts.sum(part => part.unmeasured),
+  }
+
+  var segment_ids = List<Run>(), edges = List<Edges>()
+  for part in take parts {
+    if part.repeated_id is some(id) { fail repetition(sheets, source, columns.id, id) }
+    segment_ids.push(take part.ids)
+    edges.push(take part.edges)
+  }
+
+  var corner_ids = List<Run>(), corners_by_id = List<List<u32>>()
+  for part in take corners {
+    corner_ids.push(take part.ids)
+    corners_by_id.push(take part.numbers)
+  }
+
+  Survey { corner_ids, corners_by_id, corners_as_seen, corner_limit, segment_ids, edges, counts }
 }
 
-fn corner_number(edit corners: Map<Text, u32>, id: Str) -> u32 {
-  corners.get_or_insert(id, u32(corners.size))
+simd fn read_batch(rows: Sheet, columns: Columns) -> Batch {
+  var segments = Records<3>.new(rows.column_size(columns.id) + 12 * rows.row_count)
+  var mentions = Mentions(rows.column_size(columns.from) + rows.column_size(columns.to))
+  var mistake = rows.broken_row
+  {
+    for row in 0..rows.row_count {
+      id = rows.id(row, columns.id)
+      from = mentions.add(rows.id(row, columns.from))
+      to = mentions.add(rows.id(row, columns.to))
+      clearance =
+        Clearance.of(read_width(rows, row, columns.width), rows.number(row, columns.steps))
+      segments.push(id, [from, to, key.grade_of(clearance)])
+    }
+  } catch e {
+    mistake = e
+  }
+
+  Batch { segments, mentions, mistake }
 }
 
-fn read_width(rows: Sheet, row: Size, column: Column) -> Width? fails Mistake {
+inline fn read_width(rows: Sheet, row: Size, column: Column) -> Width? fails Mistake {
   number = try rows.number(row, column)
   Width.of(number) else fail rows.too_large(row, column)
 }
 
-// Two rows for one segment would act as two sidewalks, and the wider would hide the narrower.
-fn refuse_repeated_ids(sorted: [Segment]) fails Mistake {
-  for i in 1..sorted.size {
-    if sorted[i].id == sorted[i - 1].id {
-      message = "segment \"{sorted[i].id}\" is already on line {sorted[i - 1].line}"
-      fail Mistake { line: sorted[i].line, message }
+// Puts each corner's number in place of its ticket, and returns the corners that are new.
+fn redeem_tickets(edit segments: Records<3>, numbers: Numbers, batch: Size) -> List<u32> {
+  var new_corners = List.filled(2 * segments.count, u32(0)), new_count = 0, at: Size = 0
+  for _ in 0..segments.count {
+    for field in from_field..=to_field {
+      corner = numbers.of_ticket(batch, segments.field(at, field))
+      segments.set_field(at, field, corner.number)
+      new_corners[new_count] = corner.number
+      new_count += Int(corner.is_first_mention)
+    }
+
+    at = segments.after(at)
+  }
+
+  copy new_corners[..new_count]
+}
+
+fn sorted_corners(part: Records<1>, offsets: [u64]) -> Corners {
+  Corners {
+    ids: Run.of(offsets.size, k => part.id(Size(offsets[k]))),
+    numbers: offsets.map(at => part.field(Size(at), 0)),
+  }
+}
+
+fn sorted_segments(part: Records<3>, offsets: [u64]) -> Segments {
+  edges = offsets.map(offset => {
+    at = Size(offset)
+    Edge {
+      from: part.field(at, from_field),
+      to: part.field(at, to_field),
+      grade: Grade(part.field(at, grade_field)),
+    }
+  })
+
+  ids = Run.of(offsets.size, k => part.id(Size(offsets[k])))
+  Segments {
+    repeated_id: ids.first_repeat.map(k => part.id(Size(offsets[k])).text()),
+    ids,
+    edges: Edges(edges),
+    with_steps: edges.count(edge => edge.grade == key.grade_of(:steps)),
+    unmeasured: edges.count(edge => edge.grade == key.grade_of(:unmeasured)),
+  }
+}
+
+// Two rows for one segment would act as two sidewalks, and the wider would hide the narrower. Lines
+// aren't kept with the segments, so this reads the file again to find them.
+fn repetition(sheets: Sheets, source: Source, column: Column, id: Str) -> Mistake {
+  var first_line: Int? = none
+  for piece in sheets.pieces {
+    rows = sheets.read(source, piece)
+    for row in 0..rows.row_count {
+      if rows.id(row, column).bytes() != id.bytes { continue }
+      if first_line is some(line) {
+        return rows.mistake(row, "segment \"{id}\" is already on line {line}")
+      }
+
+      first_line = rows.lines.of_row(row)
     }
   }
+
+  Mistake { line: 1, message: "the file changed while it was being read" }
 }

@@ -1,3 +1,6 @@
+import ./index { Index }
+import ./passage { Passage }
+
 const header = "segment,from,to,width_mm,steps\n"
 
 fn mistake_in(text: Str) -> Text {
@@ -5,29 +8,40 @@ fn mistake_in(text: Str) -> Text {
   "no mistake"
 }
 
+// Builds the index, since that's how to see what a survey holds.
+fn passages(text: Str, routes: [(Str, Str)]) -> List<Passage?> {
+  bytes = index.build(Survey.read(Source.of(text.bytes))).flatten()
+  reach = Index.open(bytes)
+  routes.map(((from, to)) => some(reach.passage(try reach.position(from), try reach.position(to))))
+}
+
 test "each kind of segment" {
-  survey = Survey.read(
-    Source.of("{header}d,A,B,900,0\nc,B,C,,0\nb,C,A,900,\na,A,A,900,2\ne,A,B,0,0".bytes)
-  )
-  expect survey.corners == ["A", "B", "C"]
-  expect survey.segments == [
-    Segment { id: "a", from: 0, to: 0, clearance: :steps, line: 5 },
-    Segment { id: "b", from: 2, to: 0, clearance: :unmeasured, line: 4 },
-    Segment { id: "c", from: 1, to: 2, clearance: :unmeasured, line: 3 },
-    Segment { id: "d", from: 0, to: 1, clearance: :step_free(900), line: 2 },
-    Segment { id: "e", from: 0, to: 1, clearance: :step_free(0), line: 6 },
+  text = "{header}d,A,B,900,0\nc,A,C,,0\nb,D,A,900,\na,A,E,900,2\nf,A,A,900,2\ne,A,F,0,0"
+  expect Survey.read(Source.of(text.bytes)).counts
+    == Counts { corners: 6, segments: 6, with_steps: 2, unmeasured: 2 }
+  expect passages(text, [("A", "B"), ("A", "C"), ("A", "D"), ("A", "E"), ("A", "F")]) == [
+    Passage.limited(:step_free(900), "d"),
+    Passage.limited(:unmeasured, "c"),
+    Passage.limited(:unmeasured, "b"),
+    Passage.limited(:steps, "a"),
+    Passage.limited(:step_free(0), "e"),
   ]
 }
 
 test "a file as a spreadsheet saves it" {
-  survey = Survey.read(
-    Source.of(
-      "\u{feff}Steps,Note, Width_mm ,To,From,Segment\r\n,,,,,\r\n0,ok, 915 ,\"Elm, N\", Oak ,s1\r\n".bytes
-    )
-  )
-  expect survey.corners == ["Oak", "Elm, N"]
-  expect survey.segments
-    == [Segment { id: "s1", from: 0, to: 1, clearance: :step_free(915), line: 3 }]
+  text =
+    "\u{feff}Steps,Note, Width_mm ,To,From,Segment\r\n,,,,,\r\n0,ok, 915 ,\"Elm, N\", Oak ,s1\r\n"
+  expect passages(text, [("Oak", "Elm, N")]) == [Passage.limited(:step_free(915), "s1")]
+  expect mistake_in("{text}0,,1,a,b,s1") == "4: segment \"s1\" is already on line 3"
+}
+
+test "the segment after the most that are allowed is refused" {
+  source = Source.of("{header}a,A,B,1,0\nb,A,B,1,0\n\nc,A,B,1,0\n".bytes, each(4, 1000))
+  expect Survey.read(source, max_segments: 3).counts.segments == 3
+  expect Survey.read(source, max_segments: 2) fails Mistake {
+    line: 5,
+    message: "there are too many segments",
+  }
 }
 
 test "a number that isn't plain digits is refused" {
