@@ -54,6 +54,11 @@ pub inline fn Id.shared_size(self, other: Id) -> Size {
   limit
 }
 
+pub inline fn Id.less(self, other: Id) -> Bool {
+  at = @shared_size(other)
+  at < other.size and (at == @size or @padded[at] < other.padded[at])
+}
+
 pub inline fn Id.hash(self) -> u64 {
   var hash = u64(0), at: Size = 0
   loop {
@@ -87,6 +92,13 @@ pub fn Buffer.of(bytes: [u8]) -> Buffer {
   var buffer = Buffer(bytes.size)
   buffer.extend(bytes)
   buffer
+}
+
+// The last `slack` of the bytes are the slack.
+pub fn Buffer.of_padded(take padded: List<u8>) -> Buffer {
+  require padded.size >= slack
+
+  Buffer { size: padded.size - slack, padded }
 }
 
 pub inline fn Buffer.bytes(self) -> edit [u8] { @padded[..@size] }

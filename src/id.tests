@@ -13,6 +13,7 @@ test "ids compare and hash as their bytes do, whatever follows them" (
   expect first.equals(second) == (a == second.bytes())
   expect (first.hash() == second.hash()) == (a == second.bytes())
   expect first.shared_size(second) == a.common_prefix(second.bytes()).size
+  expect first.less(second) == a.less(second.bytes())
   expect (first.sorting_word(0) < second.sorting_word(0))
     == a.first_items(8).less(second.bytes().first_items(8))
 }

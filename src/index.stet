@@ -1,40 +1,26 @@
 // The reach index: how it's written, and how it answers from its bytes without unpacking them.
-//
-//   8 bytes       "STEPFRE1"
-//   names         the corners' ids
-//   packed array  each corner's position in the leaf order
-//   names         the ids of the segments that the tree uses
-//   range-min     the key in each gap between two adjacent positions
-//   4 bytes       a CRC-32C of all the above
-//
-// Numbers are little-endian throughout.
+// layout.stet describes the file.
 
+import cores
 import crc
-import cursor
+import io
 import parallel
 import ./damage { Damaged }
+import ./id { Buffer }
 import ./key
 import ./kruskal { Rows }
+import ./layout { Layout, NotAnIndex, gap_count, magic }
 import ./names { Names }
 import ./packed { Packed, Value }
 import ./passage { Passage }
 import ./range_min { RangeMin }
+import ./reader { Reader }
+import ./source { Source }
 import ./subset { Subset }
 import ./survey { Survey }
 
-const magic = "STEPFRE1"
-const checksum_size = 4
-
-pub data NotAnIndex {}
-
-NotAnIndex is Shown {
-  fn text(self) -> LogLine { "this isn't an index that `stepfree build` wrote" }
-}
-
 pub type Index { corners: Names, positions: Packed, segments: Names, gaps: RangeMin }
   where positions.size == corners.size, gaps.values.size == gap_count(corners.size)
-
-fn gap_count(corner_count: Size) -> Size { max(corner_count - 1, 0) }
 
 // Returns the index's bytes, in sections.
 pub fn build(take survey: Survey, job_size: Size = 4096) -> List<List<u8>> {
@@ -90,24 +76,43 @@ simd fn write_order(
   (position_bytes, gap_bytes)
 }
 
-pub fn Index.open(bytes: [u8]) -> Index fails NotAnIndex | Damaged {
-  claim never panics
+type SectionName = gaps | segments | corners | positions
+type Section = names(Names) | positions(Packed) | gaps(RangeMin)
 
-  if not bytes.starts_with(magic) { fail NotAnIndex {} }
-  end = bytes.size - checksum_size
-  if end < magic.size or bytes.load_le32(end) != crc.crc32c(0, bytes[..end]) { fail Damaged {} }
-  read_sections(bytes[magic.size..end]) catch _ { fail Damaged {} }
+// Reads the whole index into memory, with a section for each core.
+pub fn Index.open(source: Source) -> Index fails NotAnIndex | Damaged | io.Error {
+  layout = Layout.read(source)
+  var sections = cores.map(SectionName.all, name => read_section(source, layout, name))
+
+  var reader = Reader(source)
+  reader.add(layout.share)
+  for (_, share) in sections { reader.add(share) }
+  reader.check()
+  assemble(edit sections) else fail Damaged {}
 }
 
-fn read_sections(bytes: [u8]) -> Index {
-  var input = cursor.new(bytes)
-  corners = Names.read(edit input)
-  positions = Packed.read(edit input)
-  segments = Names.read(edit input)
-  gaps = RangeMin.read(edit input)
+fn read_section(source: Source, layout: Layout, name: SectionName) -> (Section, u32) {
+  claim never panics
 
-  sizes_agree = positions.size == corners.size and gaps.values.size == gap_count(corners.size)
-  if not sizes_agree or not input.is_at_end() { fail Damaged {} }
+  var reader = Reader(source)
+  section: Section = match name {
+    :corners => :names(layout.corners.read(edit reader, 0, layout.corners.size))
+    :positions => :positions(layout.positions.read(edit reader, 0, layout.positions.size))
+    :segments => :names(layout.segments.read(edit reader, 0, layout.segments.size))
+    :gaps => :gaps(layout.gaps.read(edit reader))
+  }
+
+  (section, reader.share)
+}
+
+fn assemble(edit sections: List<(Section, u32)>) -> Index? {
+  claim never panics
+
+  some((:positions(positions), _)) = sections.pop() else return none
+  some((:names(corners), _)) = sections.pop() else return none
+  some((:names(segments), _)) = sections.pop() else return none
+  some((:gaps(gaps), _)) = sections.pop() else return none
+  if positions.size != corners.size or gaps.values.size != gap_count(corners.size) { return none }
   Index { corners, positions, segments, gaps }
 }
 
@@ -118,7 +123,8 @@ pub fn Index.position(self, corner: Str) -> Int? fails Damaged {
   claim never panics
   claim if succeeds and result is some(found) { 0 <= found < @corner_count() }
 
-  position = @positions.at(try @corners.find(corner))
+  var scratch = Buffer()
+  position = @positions.at(try @corners.find(Buffer.of(corner).whole(), edit scratch))
   if position >= @corner_count() { fail Damaged {} }
   position
 }

@@ -7,8 +7,9 @@ const sample = header + "ab,A,B,900,0\nbc,B,C,1200,0\nac,A,C,800,0\ncd,C,D,,0\ne
 
 fn built(text: Str) -> List<u8> { build(Survey.read(Source.of(text.bytes))).flatten() }
 
-fn ask(bytes: [u8], from: Str, to: Str) -> Passage? {
-  index = Index.open(bytes)
+fn opened(text: Str) -> Index { Index.open(Source.of(built(text))) }
+
+fn ask(index: Index, from: Str, to: Str) -> Passage? {
   index.passage(try index.position(from), try index.position(to))
 }
 
@@ -40,10 +41,10 @@ fn expect_true_of(county: County, from: Int, to: Int, answer: Passage?) {
 }
 
 fn expect_every_pair_right(county: County) {
-  bytes = built(county.csv())
+  index = opened(county.csv())
   for from in 0..county.corner_count {
     for to in 0..county.corner_count {
-      answer = ask(bytes, "c{from}", "c{to}")
+      answer = ask(index, "c{from}", "c{to}")
       expect_true_of(county, from, to, answer)
       if answer is some(:limited(:step_free(width), id)) {
         expect county.has_route_along(id, from, to, width)
@@ -66,21 +67,21 @@ test "among tied segments, the one that's named is on a widest route" (
 
 test "counties that are large enough to need the directory agree with the model" {
   county = County.random(each(1, 2), 700, each(600, 1400), widths: each(3, 2000))
-  bytes = built(county.csv())
+  index = opened(county.csv())
   for i in 0..40 {
     (from, to) = (i * 17, (i * 331 + 5) % 700)
-    expect_true_of(county, from, to, ask(bytes, "c{from}", "c{to}"))
+    expect_true_of(county, from, to, ask(index, "c{from}", "c{to}"))
   }
 }
 
 test "each kind of answer" {
-  bytes = built(sample)
-  expect ask(bytes, "A", "C") == Passage.limited(:step_free(900), "ab")
-  expect ask(bytes, "D", "A") == Passage.limited(:unmeasured, "cd")
-  expect ask(bytes, "E", "F") == Passage.limited(:steps, "ef")
-  expect ask(bytes, "A", "F") == Passage.unconnected
-  expect ask(bytes, "A", "A") == Passage.same_corner
-  expect ask(bytes, "A", "Z") is none and ask(built(header), "A", "A") is none
+  index = opened(sample)
+  expect ask(index, "A", "C") == Passage.limited(:step_free(900), "ab")
+  expect ask(index, "D", "A") == Passage.limited(:unmeasured, "cd")
+  expect ask(index, "E", "F") == Passage.limited(:steps, "ef")
+  expect ask(index, "A", "F") == Passage.unconnected
+  expect ask(index, "A", "A") == Passage.same_corner
+  expect ask(index, "A", "Z") is none and ask(opened(header), "A", "A") is none
 }
 
 test "the order of the survey's rows changes no answer" (
@@ -90,8 +91,8 @@ test "the order of the survey's rows changes no answer" (
 ) {
   county = County.small(links)
   backward = County { ..county, walks: county.walks.reversed() }
-  expect ask(built(county.csv()), "c{from}", "c{to}")
-    == ask(built(backward.csv()), "c{from}", "c{to}")
+  expect ask(opened(county.csv()), "c{from}", "c{to}")
+    == ask(opened(backward.csv()), "c{from}", "c{to}")
 }
 
 // If this fails, saved indexes may be misread, so change the digit in `magic`.
@@ -109,14 +110,14 @@ test "the format hasn't changed" {
 
 test "any flipped bit, lost end or extra byte is noticed" {
   bytes = built(sample)
-  expect Index.open(sample) fails NotAnIndex {}
-  expect Index.open(bytes + [0]) fails Damaged {}
+  expect Index.open(Source.of(sample.bytes)) fails NotAnIndex {}
+  expect Index.open(Source.of(bytes + [0])) fails Damaged {}
   for at in magic.size..bytes.size {
-    expect Index.open(bytes[..at]) fails Damaged {}
+    expect Index.open(Source.of(bytes[..at])) fails Damaged {}
     for bit in 0..8 {
       var flipped = copy bytes
       flipped[at] ^= u8(1) << bit
-      expect Index.open(flipped) fails Damaged {}
+      expect Index.open(Source.of(flipped)) fails Damaged {}
     }
   }
 }

@@ -93,8 +93,13 @@ fn build(segments: cli.File, out: Path) -> Text {
 }
 
 fn with_index(file: cli.File, ask: fn(Index) -> Text fails Damaged | Refused | io.Error) -> Text {
-  bytes = io.read(file.path())
-  reach = Index.open(bytes) catch e { fail Refused { message: "{file.text()}: {e}" } }
+  reach = source.with_file(file.path(), bytes => Index.open(bytes)) catch e {
+    match e {
+      io.Error(error) => fail error
+      else => fail Refused { message: "{file.text()}: {e}" }
+    }
+  }
+
   ask(reach) catch Damaged(e) { fail Refused { message: "{file.text()}: {e}" } }
 }
 

@@ -6,17 +6,20 @@
 //   entries       for each name, varints for the bytes that it shares with the name before and for
 //                 the bytes that follow, and then those. The first in a bucket shares none.
 
-import cursor { Cursor }
+import cursor
+import io
 import leb128
 import parallel
 import ./damage { Damaged }
 import ./id { Buffer, Id }
 import ./packed { Count, Packed, Value }
+import ./reader { Reader }
 
-const bucket_size = 16
+pub const bucket_size = 16
 const max_short_varint = 127
 
-pub type Names { pub readonly size: Count, bucket_starts: Packed, entries: [u8] }
+// `skipped` is how many bytes of the stored entries come before these.
+pub type Names { pub readonly size: Count, bucket_starts: Packed, skipped: Value, entries: Buffer }
   where bucket_starts.size == size.ceil_div(bucket_size)
 
 // Sorted names that are waiting to be written, as entries with no buckets.
@@ -178,70 +181,122 @@ fn long_sizes_at(entries: Buffer, at: Size) -> (Size, Size, Size) fails Damaged 
   (shared_size, size, Size.of(entries.size - input.rest.size) else fail Damaged {})
 }
 
-pub fn Names.read(edit input: Cursor) -> Names {
+// Names that are still in the file.
+pub type Stored {
+  pub readonly size: Count,
+  bucket_starts: packed.Stored,
+  entries_start: Size,
+  entries_size: Size,
+} where bucket_starts.size == size.ceil_div(bucket_size)
+
+// Moves `at` past some names, and reads only their sizes.
+pub fn Stored.locate(edit reader: Reader, edit at: Size) -> Stored fails Damaged | io.Error {
   claim never panics
 
-  size: Count = input.le32()
-  bucket_starts = Packed.read(edit input)
+  size: Count = reader.read(at, 4).load_le32(0)
+  at = Size.of(at + 4) else fail Damaged {}
+  bucket_starts = packed.Stored.locate(edit reader, edit at)
   if bucket_starts.size != size.ceil_div(bucket_size) { fail Damaged {} }
-  Names { size, bucket_starts, entries: input.length_prefixed() }
+
+  ahead = reader.read(at, 0, peeked: 10)
+  var input = cursor.new(ahead)
+  entries_size = input.varint_size() catch _ { fail Damaged {} }
+  varint = reader.read(at, Size.of(ahead.size - input.rest.size) else fail Damaged {})
+  entries_start = Size.of(at + varint.size) else fail Damaged {}
+  at = Size.of(entries_start + entries_size) else fail Damaged {}
+  Stored { size, bucket_starts, entries_start, entries_size }
+}
+
+// A part has to start at a multiple of this, and end at one or at the last name.
+pub const part_unit = 8 * bucket_size
+
+// Reads the names in from..to as a list of their own.
+pub fn Stored.read(self, edit reader: Reader, from: Size, to: Size) -> Names
+    fails Damaged | io.Error {
+  require from <= to <= @size, from % part_unit == 0
+  claim never panics
+  claim if succeeds { result.size == to - from }
+
+  bucket_starts = @bucket_starts.read(edit reader, from / bucket_size, to.ceil_div(bucket_size))
+  skipped = if from == 0 or from == to { 0 } else { bucket_starts.at(0) }
+  end = if to == @size { @entries_size } else { bucket_starts.following() }
+  start = Size.of(@entries_start + skipped) else fail Damaged {}
+  entries = reader.read(start, Size.of(end - skipped) else fail Damaged {}, peeked: id.slack)
+  Names { size: to - from, bucket_starts, skipped, entries: Buffer.of_padded(entries) }
+}
+
+// Adds the name to the end of `output`.
+pub inline fn Names.add_name(self, number: Int, edit output: Buffer) fails Damaged {
+  require 0 <= number < @size
+
+  start = output.size
+  var at = @bucket_start(number / bucket_size)
+  for _ in 0..=number % bucket_size { at = @read_next(at, edit output, start) }
 }
 
 pub fn Names.at(self, number: Int) -> Text fails Damaged {
   require 0 <= number < @size
   claim never panics
 
-  var entries = @entries_from(number / bucket_size), name = List<u8>()
-  for _ in 0..=number % bucket_size { read_next(edit entries, edit name) }
-  name.into_text() else fail Damaged {}
+  var name = Buffer(id.slack)
+  @add_name(number, edit name)
+  name.bytes().utf8() else fail Damaged {}
 }
 
-// Returns the name's number, which is its place in the sorted list.
-pub fn Names.find(self, wanted: Str) -> Int? fails Damaged {
+// Returns the name's number, which is its place in the sorted list. `scratch` is overwritten.
+pub fn Names.find(self, wanted: Id, edit scratch: Buffer) -> Int? fails Damaged {
   claim never panics
   claim if succeeds and result is some(number) { 0 <= number < @size }
 
   if @size == 0 { return none }
-  bucket = @bucket_for(wanted)
-  var entries = @entries_from(bucket), name = List<u8>()
+  @find_in_bucket(@bucket_for(wanted, 0, @bucket_starts.size), wanted, edit scratch)
+}
+
+inline fn Names.find_in_bucket(self, bucket: Int, wanted: Id, edit name: Buffer) -> Int?
+    fails Damaged {
+  require 0 <= bucket < @bucket_starts.size
+
+  var at = @bucket_start(bucket)
+  name.truncate(0)
   for number in bucket * bucket_size..min((bucket + 1) * bucket_size, @size) {
-    read_next(edit entries, edit name)
-    if name == wanted.bytes { return number }
+    at = @read_next(at, edit name, 0)
+    if name.whole().equals(wanted) { return number }
   }
 
   none
 }
 
-// Returns the only bucket that could hold the name.
-fn Names.bucket_for(self, wanted: [u8]) -> Int {
-  require @size > 0
-  claim if succeeds { 0 <= result < @bucket_starts.size }
+// Returns the only bucket in first..end that could hold the name.
+fn Names.bucket_for(self, wanted: Id, first: Int, end: Int) -> Int fails Damaged {
+  require 0 <= first < end <= @bucket_starts.size
+  claim if succeeds { first <= result < end }
 
-  var low = 0, high: Int = @bucket_starts.size
+  var low = first, high = end
   while high - low > 1 {
     middle = (low + high) / 2
-    var entries = @entries_from(middle)
-    (_, first_name) = read_entry(edit entries)
-    if wanted.less(first_name) { high = middle } else { low = middle }
+    if wanted.less(@first_name(middle)) { high = middle } else { low = middle }
   }
 
   low
 }
 
-fn Names.entries_from(self, bucket: Int) -> Cursor {
+pub inline fn Names.first_name(self, bucket: Int) -> Id fails Damaged {
+  require 0 <= bucket < @size.ceil_div(bucket_size)
+
+  entry_at(@entries, @bucket_start(bucket)).rest
+}
+
+inline fn Names.bucket_start(self, bucket: Int) -> Size fails Damaged {
   require 0 <= bucket < @bucket_starts.size
 
-  cursor.new(@entries.slice(@bucket_starts.at(bucket), @entries.size) else fail Damaged {})
+  Size.of(@bucket_starts.at(bucket) - @skipped) else fail Damaged {}
 }
 
-// Turns `name` into the name that follows it.
-fn read_next(edit entries: Cursor, edit name: List<u8>) {
-  (shared_size, rest) = read_entry(edit entries)
-  if shared_size > name.size { fail Damaged {} }
-  name.truncate(shared_size)
-  name.extend(rest)
-}
-
-fn read_entry(edit entries: Cursor) -> (Size, [u8]) {
-  (entries.varint_size(), entries.length_prefixed()) catch _ { fail Damaged {} }
+// Turns the name in `output[start..]` into the one whose entry is at `at`. Returns the entry's end.
+inline fn Names.read_next(self, at: Size, edit output: Buffer, start: Size) -> Size fails Damaged {
+  entry = entry_at(@entries, at)
+  if start + entry.shared_size > output.size { fail Damaged {} }
+  output.truncate(start + entry.shared_size)
+  output.add_id(entry.rest)
+  entry.end
 }

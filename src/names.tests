@@ -1,4 +1,5 @@
 import ./plain
+import ./source { Source }
 
 fn runs_of(names: [Text], run_size: Int) -> List<Run> {
   buffers = names.map(name => Buffer.of(name))
@@ -21,8 +22,15 @@ test "the names that are kept are written as the plain writer does, however the 
 }
 
 fn opened(bytes: [u8]) -> Names {
-  var input = cursor.new(bytes)
-  Names.read(edit input)
+  source = Source.of(concat([bytes, "crc!"]))
+  var reader = Reader(source), at: Size = 0
+  stored = Stored.locate(edit reader, edit at)
+  stored.read(edit reader, 0, stored.size)
+}
+
+fn Names.number_of(self, name: Str) -> Int? {
+  var scratch = Buffer()
+  @find(Buffer.of(name).whole(), edit scratch)
 }
 
 fn expect_same_as_list(sorted: [Text], others: [Text]) {
@@ -30,10 +38,10 @@ fn expect_same_as_list(sorted: [Text], others: [Text]) {
   names = opened(bytes)
   expect names.size == sorted.size
   for number, name in sorted {
-    expect names.at(number) == name and names.find(name) == number
+    expect names.at(number) == name and names.number_of(name) == number
   }
 
-  for name in others { expect names.find(name) == sorted.find(name) }
+  for name in others { expect names.number_of(name) == sorted.find(name) }
 }
 
 test "agrees with a plain list" (names: Set<Text>, others: List<Text>) {
@@ -52,5 +60,5 @@ test "an entry that shares more than there is, or runs off the end, is damage" {
   expect bytes.ends_with([0, 2, 'a', 'b', 1, 1, 'c'])
   bytes[bytes.size - each(2, 3)] = 9
   expect opened(bytes).at(1) fails Damaged {}
-  expect opened(bytes).find("ac") fails Damaged {}
+  expect opened(bytes).number_of("ac") fails Damaged {}
 }

@@ -1,12 +1,16 @@
+import ./source { Source }
+
 fn written(values: [Value]) -> List<u8> {
   var bytes = List<u8>()
   write(values, edit bytes)
   bytes
 }
 
-fn read_back(bytes: [u8]) -> List<Value> {
-  var input = cursor.new(bytes)
-  array = Packed.read(edit input)
+fn read_back(bytes: [u8], from: Size = 0) -> List<Value> {
+  source = Source.of(concat([bytes, "crc!"]))
+  var reader = Reader(source), at: Size = 0
+  stored = Stored.locate(edit reader, edit at)
+  array = stored.read(edit reader, from, stored.size)
   List.filled_by(array.size, index => array.at(index))
 }
 
@@ -21,11 +25,12 @@ test "every number of bits, at every offset in a byte" {
     values: List<Value> = List.filled_by(27, i => if i % 3 == 1 { 0 } else { (1 << bits) - 1 })
     expect written(values)[4] == bits
     expect read_back(written(values)) == values
+    expect read_back(written(values), from: 16) == values[16..]
   }
 }
 
 test "an array that's cut short, or has too many bits, is refused" {
   bytes = written([1, 2, 3])
-  for size in 0..bytes.size { expect read_back(bytes[..size]) fails cursor.Error { .. } }
+  for size in 0..bytes.size { expect read_back(bytes[..size]) fails Damaged {} }
   expect read_back([0, 0, 0, 0, 57, 0, 0, 0, 0, 0, 0, 0, 0]) fails Damaged {}
 }

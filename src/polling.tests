@@ -16,7 +16,7 @@ test "a chair gets into a place if it gets to any entrance, and then by the one 
   county = County.small(links)
   doors = corners.filter(corner => county.has_corner(corner))
   bytes = index.build(Survey.read(Source.of(county.csv().bytes))).flatten()
-  reach = Index.open(bytes)
+  reach = Index.open(Source.of(bytes))
   places = read_places(Source.of(concat(["place,corner\n", entrance_rows("Hall", doors)])), reach)
   expect places.has("Hall") == (doors.size > 0)
 
@@ -50,7 +50,7 @@ test "the blocks that are listed are those that the model can't get to their own
   }
 
   bytes = index.build(Survey.read(Source.of(county.csv().bytes))).flatten()
-  reach = Index.open(bytes)
+  reach = Index.open(Source.of(bytes))
   var listed = List<Text>()
   each_cut_off(
     Source.of(blocks.bytes),

@@ -6,9 +6,10 @@
 //
 // It's written as packed arrays: the values, and then each level.
 
-import cursor { Cursor }
+import io
 import ./damage { Damaged }
 import ./packed { Packed, Value }
+import ./reader { Reader }
 
 const block_size = 64
 
@@ -33,19 +34,33 @@ pub fn write(values: [Value], edit output: List<u8>) {
   }
 }
 
-pub fn RangeMin.read(edit input: Cursor) -> RangeMin {
+// An array and its directory, still in the file.
+pub type Stored { pub readonly values: packed.Stored, pub readonly levels: List<packed.Stored> }
+  claim 1 << @levels.size > @values.size / block_size
+  claim every k, level in @levels { level.size == @values.size / block_size - (1 << k) + 1 }
+
+pub fn Stored.locate(edit reader: Reader, edit at: Size) -> Stored fails Damaged | io.Error {
   claim never panics
 
-  values = Packed.read(edit input)
+  values = packed.Stored.locate(edit reader, edit at)
   block_count = values.size / block_size
-  var levels = List<Packed>()
+  var levels = List<packed.Stored>()
   for k in 0..u64(block_count).bit_width() {
-    level = Packed.read(edit input)
+    level = packed.Stored.locate(edit reader, edit at)
     if level.size != block_count - (1 << k) + 1 { fail Damaged {} }
     levels.push(level)
   }
 
-  RangeMin { values, levels }
+  Stored { values, levels }
+}
+
+pub fn Stored.read(self, edit reader: Reader) -> RangeMin fails Damaged | io.Error {
+  claim never panics
+  claim if succeeds { result.values.size == @values.size }
+
+  var levels = List<Packed>()
+  for level in @levels { levels.push(level.read(edit reader, 0, level.size)) }
+  RangeMin { values: @values.read(edit reader, 0, @values.size), levels }
 }
 
 // Returns the least of the values in from..to.

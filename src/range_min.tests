@@ -1,10 +1,16 @@
 import random
+import ./source { Source }
+
+fn opened(bytes: [u8]) -> RangeMin {
+  source = Source.of(concat([bytes, "crc!"]))
+  var reader = Reader(source), at: Size = 0
+  Stored.locate(edit reader, edit at).read(edit reader)
+}
 
 fn expect_plain_minima(values: [Value], stride: Int) {
   var bytes = List<u8>()
   write(values, edit bytes)
-  var input = cursor.new(bytes)
-  array = RangeMin.read(edit input)
+  array = opened(bytes)
   for from in 0..values.size by stride {
     var least = values[from]
     for last in from..values.size {
@@ -37,6 +43,5 @@ test "a level of the wrong size is refused" {
   var bytes = List<u8>()
   packed.write(List.filled(64, 1), edit bytes)
   packed.write([1, 1], edit bytes)
-  var input = cursor.new(bytes)
-  expect RangeMin.read(edit input) fails Damaged {}
+  expect opened(bytes) fails Damaged {}
 }

@@ -20,7 +20,7 @@ fn expect_same_as_plain(files: Files, chair: ChairWidth, piece_size: PieceSize) 
   )
   expect bytes == outcome(() => Tree.read(files.segments).index())
   tree = Tree.read(files.segments) catch _ { return }
-  reach = Index.open(bytes)
+  reach = Index.open(Source.of(bytes))
 
   expect outcome(() => {
     cut_off(

@@ -1,0 +1,51 @@
+// Where an index's sections are in its file.
+//
+//   8 bytes       "STEPFRE1"
+//   names         the corners' ids
+//   packed array  each corner's position in the leaf order
+//   names         the ids of the segments that the tree uses
+//   range-min     the key in each gap between two adjacent positions
+//   4 bytes       a CRC-32C of all the above
+//
+// Numbers are little-endian throughout.
+import io
+import ./damage { Damaged }
+import ./names
+import ./packed
+import ./range_min
+import ./reader { Reader }
+import ./source { Source }
+
+pub const magic = "STEPFRE1"
+
+pub data NotAnIndex {}
+
+NotAnIndex is Shown {
+  fn text(self) -> LogLine { "this isn't an index that `stepfree build` wrote" }
+}
+
+pub data Layout {
+  corners: names.Stored,
+  positions: packed.Stored,
+  segments: names.Stored,
+  gaps: range_min.Stored,
+  share: u32,  // The checksum's share of the bytes around the sections' contents.
+} where positions.size == corners.size, gaps.values.size == gap_count(corners.size)
+
+pub fn gap_count(corner_count: Size) -> Size { max(corner_count - 1, 0) }
+
+pub fn Layout.read(source: Source) -> Layout fails NotAnIndex | Damaged | io.Error {
+  claim never panics
+
+  if source.read(0, min(magic.size, source.size)) != magic.bytes { fail NotAnIndex {} }
+  var reader = Reader(source), at: Size = magic.size
+  _ = reader.read(0, at)
+  corners = names.Stored.locate(edit reader, edit at)
+  positions = packed.Stored.locate(edit reader, edit at)
+  segments = names.Stored.locate(edit reader, edit at)
+  gaps = range_min.Stored.locate(edit reader, edit at)
+
+  sizes_agree = positions.size == corners.size and gaps.values.size == gap_count(corners.size)
+  if not sizes_agree or at != reader.end() { fail Damaged {} }
+  Layout { corners, positions, segments, gaps, share: reader.share }
+}
