@@ -130,7 +130,7 @@ pub fn Index.position(self, corner: Str) -> Int? fails Damaged {
 }
 
 // Returns the best route between the corners at two positions.
-pub fn Index.passage(self, from: Int, to: Int) -> Passage fails Damaged {
+pub fn Index.passage(self, from: Int, to: Int) -> Passage<Text> fails Damaged {
   require 0 <= from < @corner_count(), 0 <= to < @corner_count()
   claim never panics
 

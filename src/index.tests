@@ -9,11 +9,11 @@ fn built(text: Str) -> List<u8> { build(Survey.read(Source.of(text.bytes))).flat
 
 fn opened(text: Str) -> Index { Index.open(Source.of(built(text))) }
 
-fn ask(index: Index, from: Str, to: Str) -> Passage? {
+fn ask(index: Index, from: Str, to: Str) -> Passage<Text>? {
   index.passage(try index.position(from), try index.position(to))
 }
 
-fn expect_true_of(county: County, from: Int, to: Int, answer: Passage?) {
+fn expect_true_of(county: County, from: Int, to: Int, answer: Passage<Text>?) {
   expect (answer is not none) == (county.has_corner(from) and county.has_corner(to))
   match answer else return {
     :same_corner => expect from == to
@@ -79,8 +79,8 @@ test "each kind of answer" {
   expect ask(index, "A", "C") == Passage.limited(:step_free(900), "ab")
   expect ask(index, "D", "A") == Passage.limited(:unmeasured, "cd")
   expect ask(index, "E", "F") == Passage.limited(:steps, "ef")
-  expect ask(index, "A", "F") == Passage.unconnected
-  expect ask(index, "A", "A") == Passage.same_corner
+  expect ask(index, "A", "F") == Passage<Text>.unconnected
+  expect ask(index, "A", "A") == Passage<Text>.same_corner
   expect ask(index, "A", "Z") is none and ask(opened(header), "A", "A") is none
 }
 

@@ -2,7 +2,7 @@
 // key, so the least key in a range gives both the width and the bottleneck.
 
 import ./packed { Value }
-import ./passage { Clearance, Width, max_width }
+import ./passage { Clearance, Passage, Width, max_width }
 
 // With this many, every key still fits in a packed value.
 pub const max_segments = 250_000_000
@@ -44,6 +44,20 @@ pub fn decode(key: Value, segment_count: Size) -> (Clearance, Int)? {
 
   if key == unconnected or segment_count == 0 { return none }
   (try clearance_of((key - 1) / segment_count), (key - 1) % segment_count)
+}
+
+// A number that's greater for a better passage: its bottleneck's key, or `same_corner`.
+pub type Rank = Int where 0 <= it <= same_corner
+pub const same_corner = packed.max_value + 1
+
+// Returns none for a number that isn't a rank.
+pub inline fn passage_of(rank: Rank, segment_count: Size) -> Passage<Int>? {
+  claim if result is some(:limited(_, segment)) { 0 <= segment < segment_count }
+
+  if rank == same_corner { return :same_corner }
+  if rank == unconnected { return :unconnected }
+  (clearance, segment) = try decode(rank, segment_count)
+  :limited(clearance, segment)
 }
 
 pub proof fn key_reads_back(clearance: Clearance, segment: Int, count: SegmentCount) {

@@ -4,6 +4,7 @@ import io
 import system
 import ./damage { Damaged }
 import ./index { Index }
+import ./layout { NotAnIndex }
 import ./passage { ChairWidth }
 import ./polling { Place }
 import ./report
@@ -11,6 +12,7 @@ import ./sheet { Mistake }
 import ./sheets { NotUtf8 }
 import ./source { Source }
 import ./survey { Survey }
+import ./sweep { Sweep, Unmapped }
 
 // Tells how wide a wheelchair can get between the corners of a county's sidewalks.
 type Command =
@@ -67,9 +69,8 @@ fn complain(exit_code: u8, message: Str) -> u8 {
 fn run(command: Command) -> Text {
   match command {
     :build(segments, options) => build(segments, options.out.path())
-    :width(file, from, to, options) => with_index(file, reach => {
-      report.answer(reach.passage(locate(reach, from), locate(reach, to)), options.chair)
-    })
+    :width(file, from, to, options) =>
+      with_sweep(file, (edit sweep) => { report.answer(sweep.between(from, to), options.chair) })
     :places(file, places, from, options) => with_index(file, reach => {
       report.places(reach, load_places(places, reach), locate(reach, from), options.chair)
     })
@@ -101,6 +102,19 @@ fn with_index(file: cli.File, ask: fn(Index) -> Text fails Damaged | Refused | i
   }
 
   ask(reach) catch Damaged(e) { fail Refused { message: "{file.text()}: {e}" } }
+}
+
+inline fn with_sweep(
+  file: cli.File,
+  ask: fn(edit Sweep) -> Text fails Damaged | Unmapped | io.Error,
+) -> Text {
+  source.with_file(file.path(), bytes => sweep.with_index(bytes, ask)) catch e {
+    match e {
+      Damaged(_) | NotAnIndex(_) => fail Refused { message: "{file.text()}: {e}" }
+      Unmapped(unmapped) => fail Refused { message: unmapped.message() }
+      io.Error(error) => fail error
+    }
+  }
 }
 
 fn load_places(file: cli.File, reach: Index) -> Map<Text, Place> {

@@ -24,8 +24,18 @@ pub fn Clearance.of(width: Width?, step_count: Size?) -> Clearance {
   }
 }
 
-// The best route between two corners. `limited` has the worst segment on that route, and its id.
-pub type Passage = same_corner | limited(Clearance, segment: Text) | unconnected
+// The best route between two corners. `limited` has the worst segment on that route, by its
+// number or its id.
+pub type Passage<Name> = same_corner | limited(Clearance, segment: Name) | unconnected
+
+pub inline fn Passage.renamed<Name, New, E>(self, rename: fn(Name) -> New fails E) -> Passage<New>
+    fails E {
+  match self {
+    :same_corner => :same_corner
+    :limited(clearance, segment) => :limited(clearance, rename(segment))
+    :unconnected => :unconnected
+  }
+}
 
 pub fn Passage.fits(self, chair: ChairWidth) -> Bool {
   match self {
@@ -45,7 +55,7 @@ pub proof fn fits_only_what_was_measured(
 ) {
   claim Passage.limited(Clearance.of(width, step_count), segment).fits(chair)
     == (step_count == 0 and width is some(measured) and measured >= chair)
-  claim not Passage.unconnected.fits(chair)
+  claim not Passage<Text>.unconnected.fits(chair)
 }
 
 test "a chair that needs exactly the width fits, and one a millimeter wider doesn't" {

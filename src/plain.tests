@@ -115,13 +115,13 @@ pub fn write_names(names: [Text], edit output: List<u8>) {
 
 pub fn Tree.has_corner(self, corner: Str) -> Bool { @positions.has(corner) }
 
-pub fn Tree.width(self, from: Str, to: Str) -> Passage? {
+pub fn Tree.width(self, from: Str, to: Str) -> Passage<Text>? {
   @passage(try @positions.get(from), try @positions.get(to))
 }
 
 fn Tree.worst_key(self, from: Int, to: Int) -> Value? { @keys[min(from, to)..max(from, to)].min() }
 
-fn Tree.passage(self, from: Int, to: Int) -> Passage {
+fn Tree.passage(self, from: Int, to: Int) -> Passage<Text> {
   worst = @worst_key(from, to) else return :same_corner
   (clearance, segment) = key.decode(worst, @segment_ids.size) else return :unconnected
   :limited(clearance, @segment_ids[segment])
@@ -192,7 +192,7 @@ pub fn Tree.cut_off(self, places_text: Str, blocks: Str, chair: ChairWidth) -> T
   output.take_text()
 }
 
-fn limit_cells(passage: Passage?) -> List<Text> {
+fn limit_cells(passage: Passage<Text>?) -> List<Text> {
   match passage else return ["unmapped", "", ""] {
     :same_corner => ["none", "", ""]
     :limited(:step_free(width), segment) => ["width", "{width}", segment]

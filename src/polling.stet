@@ -10,7 +10,7 @@ pub data Entrance { corner: Text, position: Int }
 // The entrances are sorted by their positions in the index.
 pub type Place { entrances: List<Entrance> } where entrances.size > 0
 
-pub data Approach { entrance: Str, passage: Passage }
+pub data Approach { entrance: Str, passage: Passage<Text> }
 
 // Reads a row for each entrance, and returns the places by name, in the order of the file.
 pub fn read_places(source: Source, reach: Index) -> Map<Text, Place> {
@@ -50,7 +50,7 @@ pub fn Place.approach(self, reach: Index, from: Int) -> Approach fails Damaged {
 }
 
 // `passage` is none if no segment ends at the corner, as where a block has no sidewalks at all.
-pub data CutOff { block: Str, corner: Str, place: Str, passage: Passage? }
+pub data CutOff { block: Str, corner: Str, place: Str, passage: Passage<Text>? }
 
 // Reads a row for each corner of each block, and passes on those from which the chair can't get
 // into that block's own polling place.

@@ -63,6 +63,44 @@ pub fn Stored.read(self, edit reader: Reader) -> RangeMin fails Damaged | io.Err
   RangeMin { values: @values.read(edit reader, 0, @values.size), levels }
 }
 
+// A part has to start at a multiple of this, so that its blocks start on a whole byte.
+pub const part_unit = 8 * block_size
+
+// Some of the values, with the least of each whole block among them.
+pub type Part { pub readonly values: Packed, blocks: Packed? }
+
+// Reads the values in from..to, which is one of the array's parts of `part_size`. A part is short
+// enough to need only the directory's first level, but the checksum needs them all, so the parts
+// share out the rest.
+pub fn Stored.read_part(self, edit reader: Reader, from: Size, to: Size, part_size: Size) -> Part
+    fails Damaged | io.Error {
+  require from < to <= @values.size, from % part_unit == 0, part_size > 0
+
+  for k in 1 + from / part_size..@levels.size by @values.size.ceil_div(part_size) {
+    _ = @levels[k].read(edit reader, 0, @levels[k].size)
+  }
+
+  var blocks: Packed? = none
+  if @levels.first() is some(level) {
+    blocks = level.read(edit reader, from / block_size, to / block_size)
+  }
+
+  Part { values: @values.read(edit reader, from, to), blocks }
+}
+
+pub inline fn Part.least(self, from: Int, to: Int) -> Value {
+  require 0 <= from < to <= @values.size
+
+  (first_block, end_block) = (from.ceil_div(block_size), to / block_size)
+  if first_block < end_block and @blocks is some(blocks) {
+    left = scan(@values, from, first_block * block_size)
+    right = scan(@values, end_block * block_size, to)
+    min(scan(blocks, first_block, end_block), min(left, right))
+  } else {
+    scan(@values, from, to)
+  }
+}
+
 // Returns the least of the values in from..to.
 pub fn RangeMin.least(self, from: Int, to: Int) -> Value {
   require 0 <= from < to <= @values.size

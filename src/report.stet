@@ -13,7 +13,7 @@ pub fn summary(counts: Counts, index_size: Int) -> Text {
     + "index: {index_size} bytes\n"
 }
 
-pub fn answer(passage: Passage, chair: ChairWidth?) -> Text {
+pub fn answer(passage: Passage<Text>, chair: ChairWidth?) -> Text {
   var text = describe(passage) + "\n"
   if chair is some(width) {
     text.add("fits a chair of {width} mm: {verdict(passage, width)}\n")
@@ -22,7 +22,7 @@ pub fn answer(passage: Passage, chair: ChairWidth?) -> Text {
   text
 }
 
-fn describe(passage: Passage) -> Text {
+fn describe(passage: Passage<Text>) -> Text {
   match passage {
     :same_corner => "same corner: nothing limits the width"
     :limited(:step_free(width), segment) => "{width} mm, limited by {segment}"
@@ -32,7 +32,7 @@ fn describe(passage: Passage) -> Text {
   }
 }
 
-fn verdict(passage: Passage, chair: ChairWidth) -> Str {
+fn verdict(passage: Passage<Text>, chair: ChairWidth) -> Str {
   if passage.fits(chair) { "yes" } else { "no" }
 }
 
@@ -76,7 +76,7 @@ fn new_table(heading: [Text]) -> csv.Writer {
   rows
 }
 
-fn write_passage(edit rows: csv.Writer, passage: Passage) {
+fn write_passage(edit rows: csv.Writer, passage: Passage<Text>) {
   match passage {
     :same_corner => write_limit(edit rows, "none")
     :limited(:step_free(width), segment) => write_limit(edit rows, "width", "{width}", segment)

@@ -9,7 +9,7 @@ fn mistake_in(text: Str) -> Text {
 }
 
 // Builds the index, since that's how to see what a survey holds.
-fn passages(text: Str, routes: [(Str, Str)]) -> List<Passage?> {
+fn passages(text: Str, routes: [(Str, Str)]) -> List<Passage<Text>?> {
   bytes = index.build(Survey.read(Source.of(text.bytes))).flatten()
   reach = Index.open(Source.of(bytes))
   routes.map(((from, to)) => some(reach.passage(try reach.position(from), try reach.position(to))))
