@@ -120,7 +120,7 @@ pub inline fn Buffer.truncate(edit self, size: Size) {
 // Adds `size` bytes, which `fill` writes at the start of a slice that has slack after them.
 pub inline fn Buffer.add(edit self, size: Size, fill: fn(edit [u8])) {
   (start, end) = (@size, @size + size)
-  if end + slack > @padded.size { @grow(end) }
+  @reserve(size)
   fill(edit @padded[start..end + slack])
   @size = end
 }
@@ -133,9 +133,13 @@ pub inline fn Buffer.extend(edit self, bytes: [u8]) {
   @add(bytes.size, (edit room) => room[..bytes.size].copy_from(bytes))
 }
 
+pub inline fn Buffer.reserve(edit self, more: Size) {
+  if @size + more + slack > @padded.size { @grow(@size + more) }
+}
+
 fn Buffer.grow(edit self, size: Size) {
   hint.no_inline()
-  more = size + size / 4 + slack - @padded.size
+  more = max(size, @size + @size / 2) + slack - @padded.size
   @padded.reserve_exact(more)
   @padded.grow_by(more, 0)
 }

@@ -6,8 +6,8 @@ import crc
 import io
 import parallel
 import ./damage { Damaged }
-import ./id { Buffer }
-import ./key
+import ./id { Buffer, Id }
+import ./key { Rank }
 import ./kruskal { Rows }
 import ./layout { Layout, NotAnIndex, gap_count, magic }
 import ./names { Names }
@@ -118,33 +118,48 @@ fn assemble(edit sections: List<(Section, u32)>) -> Index? {
 
 pub fn Index.corner_count(self) -> Size { @corners.size }
 
-// Returns none if no segment ends at such a corner.
-pub fn Index.position(self, corner: Str) -> Int? fails Damaged {
+// Returns each corner's position, or none if no segment ends there.
+pub fn Index.positions_of(self, corners: [Id]) -> List<u32?> fails Damaged {
   claim never panics
-  claim if succeeds and result is some(found) { 0 <= found < @corner_count() }
+  claim if succeeds {
+    every position in result {
+      if position is some(found) { found < @corner_count() }
+    }
+  }
 
-  var scratch = Buffer()
-  position = @positions.at(try @corners.find(Buffer.of(corner).whole(), edit scratch))
+  var scratch = Buffer(), positions = List<u32?>()
+  for corner in corners {
+    positions.push(@corners.find(corner, edit scratch).map(number => @position(number)))
+  }
+
+  positions
+}
+
+inline fn Index.position(self, corner: Int) -> u32 fails Damaged {
+  require 0 <= corner < @corner_count()
+
+  position = @positions.at(corner)
   if position >= @corner_count() { fail Damaged {} }
-  position
+  u32(position)
 }
 
-// Returns the best route between the corners at two positions.
-pub fn Index.passage(self, from: Int, to: Int) -> Passage<Text> fails Damaged {
+// Returns the rank of the best route between the corners at two positions.
+pub inline fn Index.rank(self, from: Int, to: Int) -> Rank {
   require 0 <= from < @corner_count(), 0 <= to < @corner_count()
   claim never panics
 
-  if from == to { return :same_corner }
-  worst = @gaps.least(min(from, to), max(from, to))
-  if worst == key.unconnected { return :unconnected }
-  (clearance, segment) = key.decode(worst, @segments.size) else fail Damaged {}
-  :limited(clearance, @segments.at(segment))
+  if from == to { key.same_corner } else { @gaps.least(min(from, to), max(from, to)) }
 }
 
-// Returns a number that's greater for a better passage, without looking up its segment.
-pub fn Index.route_rank(self, from: Int, to: Int) -> Int {
-  require 0 <= from < @corner_count(), 0 <= to < @corner_count()
+pub inline fn Index.passage(self, rank: Rank) -> Passage<Int> fails Damaged {
   claim never panics
 
-  if from == to { Int.max_value() } else { @gaps.least(min(from, to), max(from, to)) }
+  key.passage_of(rank, @segments.size) else fail Damaged {}
+}
+
+pub inline fn Index.add_segment_id(self, segment: Int, edit output: Buffer) fails Damaged {
+  require 0 <= segment < @segments.size
+  claim never panics
+
+  @segments.add_name(segment, edit output)
 }

@@ -1,17 +1,10 @@
 import codec
+import ./asking { ask, built, opened }
 import ./model { County, Finding, SmallCorner, SmallWidth }
 import ./source { Source }
 
 const header = "segment,from,to,width_mm,steps\n"
 const sample = header + "ab,A,B,900,0\nbc,B,C,1200,0\nac,A,C,800,0\ncd,C,D,,0\nef,E,F,1500,3\n"
-
-fn built(text: Str) -> List<u8> { build(Survey.read(Source.of(text.bytes))).flatten() }
-
-fn opened(text: Str) -> Index { Index.open(Source.of(built(text))) }
-
-fn ask(index: Index, from: Str, to: Str) -> Passage<Text>? {
-  index.passage(try index.position(from), try index.position(to))
-}
 
 fn expect_true_of(county: County, from: Int, to: Int, answer: Passage<Text>?) {
   expect (answer is not none) == (county.has_corner(from) and county.has_corner(to))

@@ -2,11 +2,13 @@
 import cli
 import io
 import system
+import ./cut_off
 import ./damage { Damaged }
+import ./id { Buffer }
 import ./index { Index }
 import ./layout { NotAnIndex }
 import ./passage { ChairWidth }
-import ./polling { Place }
+import ./polling { Listing }
 import ./report
 import ./sheet { Mistake }
 import ./sheets { NotUtf8 }
@@ -55,8 +57,10 @@ fn main() -> u8 {
   }
 
   // Nothing is printed until the whole answer is known, so a failure can't leave half a report.
-  io.write_stdout(output) catch e {
-    return if e.reason is :closed { 141 } else { complain(2, "the output is incomplete: {e}") }
+  for piece in output {
+    io.write_stdout(piece.bytes()) catch e {
+      return if e.reason is :closed { 141 } else { complain(2, "the output is incomplete: {e}") }
+    }
   }
 
   0
@@ -66,17 +70,31 @@ fn complain(exit_code: u8, message: Str) -> u8 {
   io.report(exit_code, "stepfree: {system.unquoted_line(message)}")
 }
 
-fn run(command: Command) -> Text {
+// Returns what's to be printed, in pieces.
+fn run(command: Command) -> List<Buffer> {
   match command {
-    :build(segments, options) => build(segments, options.out.path())
-    :width(file, from, to, options) =>
-      with_sweep(file, (edit sweep) => { report.answer(sweep.between(from, to), options.chair) })
-    :places(file, places, from, options) => with_index(file, reach => {
-      report.places(reach, load_places(places, reach), locate(reach, from), options.chair)
+    :build(segments, options) => [Buffer.of(build(segments, options.out.path()))]
+    :width(file, from, to, options) => with_index(file, bytes => {
+      passage = sweep.with_index(bytes, (edit pass) => pass.between(from, to))
+      [Buffer.of(report.answer(passage, options.chair))]
     })
-    :cut_off(file, places, blocks, options) => with_index(file, reach => {
-      by_name = load_places(places, reach)
-      with_csv(blocks, rows => report.cut_off(reach, by_name, rows, options.chair))
+    :places(file, places, from, options) => with_index(file, bytes => {
+      found = sweep.with_index(
+        bytes,
+        (edit pass) => polling.approaches(edit pass, read_places(places), from),
+      ) catch Mistake(e) {
+        fail refusal(places, e)
+      }
+
+      [report.places(found, options.chair)]
+    })
+    :cut_off(file, places, blocks, options) => with_index(file, bytes => {
+      reach = Index.open(bytes)
+      located = cut_off.locate_places(reach, read_places(places)) catch Mistake(e) {
+        fail refusal(places, e)
+      }
+
+      with_csv(blocks, rows => cut_off.list(rows, reach, located, options.chair))
     })
   }
 }
@@ -93,36 +111,20 @@ fn build(segments: cli.File, out: Path) -> Text {
   report.summary(counts, sections.sum(section => section.size))
 }
 
-fn with_index(file: cli.File, ask: fn(Index) -> Text fails Damaged | Refused | io.Error) -> Text {
-  reach = source.with_file(file.path(), bytes => Index.open(bytes)) catch e {
-    match e {
-      io.Error(error) => fail error
-      else => fail Refused { message: "{file.text()}: {e}" }
-    }
-  }
+fn read_places(file: cli.File) -> Listing { with_csv(file, rows => Listing.read(rows)) }
 
-  ask(reach) catch Damaged(e) { fail Refused { message: "{file.text()}: {e}" } }
-}
-
-inline fn with_sweep(
+fn with_index(
   file: cli.File,
-  ask: fn(edit Sweep) -> Text fails Damaged | Unmapped | io.Error,
-) -> Text {
-  source.with_file(file.path(), bytes => sweep.with_index(bytes, ask)) catch e {
+  ask: fn(Source) -> List<Buffer> fails NotAnIndex | Damaged | Unmapped | Refused | io.Error,
+) -> List<Buffer> {
+  source.with_file(file.path(), ask) catch e {
     match e {
-      Damaged(_) | NotAnIndex(_) => fail Refused { message: "{file.text()}: {e}" }
+      NotAnIndex(_) | Damaged(_) => fail Refused { message: "{file.text()}: {e}" }
       Unmapped(unmapped) => fail Refused { message: unmapped.message() }
+      Refused(refused) => fail refused
       io.Error(error) => fail error
     }
   }
-}
-
-fn load_places(file: cli.File, reach: Index) -> Map<Text, Place> {
-  with_csv(file, rows => polling.read_places(rows, reach))
-}
-
-fn locate(reach: Index, corner: Str) -> Int {
-  reach.position(corner) else fail Refused { message: "no segment ends at corner \"{corner}\"" }
 }
 
 inline fn with_csv<T: Owned, E>(
@@ -132,6 +134,10 @@ inline fn with_csv<T: Owned, E>(
   (source.with_file(file.path(), work) catch NotUtf8(_) {
     fail io.error(file.path(), :not_utf8)
   }) catch Mistake(e) {
-    fail Refused { message: "{file.text()}:{e.line}: {e.message}" }
+    fail refusal(file, e)
   }
+}
+
+fn refusal(file: cli.File, mistake: Mistake) -> Refused {
+  Refused { message: "{file.text()}:{mistake.line}: {mistake.message}" }
 }

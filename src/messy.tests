@@ -14,6 +14,7 @@ const prefixes: List<Text> = [
   "é",
   "Elm, N",
   "=",
+  "ID",
   "-",
   "a;+",
   "say \"",

@@ -2,6 +2,7 @@
 // so each core can take a whole table, with the pile of mentions that's been dealt to it.
 import parallel
 import ./id { Id }
+import ./id_table { IdTable }
 import ./records { Records }
 
 const table_count = 64
@@ -33,16 +34,16 @@ pub inline fn Numbers.of_ticket(self, batch: Size, ticket: u32) -> Numbered {
   Numbered { number: found / 2, is_first_mention: found % 2 == 1 }
 }
 
-pub type Numbering { tables: List<Table> }
+pub type Numbering { tables: List<IdTable> }
 
 pub fn Numbering.new() -> Numbering {
-  Numbering { tables: List.filled_by(table_count, _ => Table { ids: Records<1>.new() }) }
+  Numbering { tables: List.filled_by(table_count, _ => IdTable()) }
 }
 
 pub fn Numbering.add(edit self, batches: [Mentions]) -> Numbers {
   var numbers = List.filled(table_count, List<List<u32>>())
   edit tables = @tables[..]
-  parallel.each_index(table_count, k => { numbers[k] = tables[k].add_all(batches, k) })
+  parallel.each_index(table_count, k => { numbers[k] = number_piles(edit tables[k], k, batches) })
   Numbers { tables: numbers }
 }
 
@@ -54,76 +55,43 @@ pub fn Numbering.limit(self) -> Size {
 // Returns each id with its number.
 pub fn Numbering.into_records(take self) -> List<Records<1>> {
   var blocks = List<Records<1>>()
-  for table in take @tables { blocks.push(table.ids) }
+  for table in take @tables { blocks.push(table.into_records()) }
   blocks
 }
 
-// A hash table with linear probing. An empty slot is 0. Any other has one more than a record's
-// offset in the bits of `offset_mask`, and some of its id's hash in the rest.
-type Table { ids: Records<1>, slots: List<u32> = [], offset_mask: u32 = 0 }
-
-fn Table.add_all(edit self, batches: [Mentions], table: Size) -> List<List<u32>> {
+fn number_piles(edit table: IdTable, which: Size, batches: [Mentions]) -> List<List<u32>> {
   var numbers = List<List<u32>>(), hashes = List<u64>()
-  for batch in batches { numbers.push(@add(batch.piles[table], table, edit hashes)) }
+  for batch in batches {
+    numbers.push(number_pile(edit table, which, batch.piles[which], edit hashes))
+  }
+
   numbers
 }
 
 // The table isn't in the cache, so one pass fetches the slots and another the records.
-simd fn Table.add(edit self, pile: Records<0>, table: Size, edit hashes: List<u64>) -> List<u32> {
-  @make_room(pile)
+simd fn number_pile(
+  edit table: IdTable,
+  which: Size,
+  pile: Records<0>,
+  edit hashes: List<u64>,
+) -> List<u32> {
+  table.make_room(pile.count, pile.end())
   hashes.clear()
   pile.each((_, id) => {
     hash = id.hash()
-    @slots.prefetch(@home(hash))
+    table.prefetch_slot(hash)
     hashes.push(hash)
   })
 
-  for hash in hashes { @ids.prefetch(@slots[@home(hash)] & @offset_mask) }
+  for hash in hashes { table.prefetch_record(hash) }
 
   var numbers = List.filled(pile.count, u32(0)), at: Size = 0
   for k, hash in hashes {
-    numbers[k] = @number(pile.id(at), hash, table)
+    new_number = u32(table.ids.count * table_count + which)
+    number = table.find_or_add(pile.id(at), hash, new_number)
+    numbers[k] = number * 2 + u32(number == new_number)
     at = pile.after(at)
   }
 
   numbers
-}
-
-inline fn Table.number(edit self, id: Id, hash: u64, table: Size) -> u32 {
-  tag = @tag(hash)
-  var index = @home(hash)
-  while @slots[index] != 0 {
-    after = @slots[index] ^ tag
-    if after <= @offset_mask and @ids.id(after - 1).equals(id) {
-      return @ids.field(after - 1, 0) * 2
-    }
-
-    index = (index + 1) & (@slots.size - 1)
-  }
-
-  number = u32(@ids.count * table_count + table)
-  @slots[index] = tag | u32(@ids.end() + 1)
-  @ids.push(id, [number])
-  number * 2 + 1
-}
-
-inline fn Table.home(self, hash: u64) -> Int { Int(hash >> 26) & (@slots.size - 1) }
-
-inline fn Table.tag(self, hash: u64) -> u32 { u32.wrap(hash <<% 6) & ~@offset_mask }
-
-// Grows the table, if it would be too full once every id in the pile had been added.
-simd fn Table.make_room(edit self, pile: Records<0>) {
-  (count, end) = (@ids.count + pile.count, @ids.end() + pile.end() + 4 * pile.count)
-  if count * 8 <= @slots.size * 5 and end <= @offset_mask { return }
-
-  @slots = List.filled(1 << u64(count * 8 / 5).bit_width(), u32(0))
-  @offset_mask = u32((1 << u64(2 * end).bit_width()) - 1)
-  var at: Size = 0
-  while at < @ids.end() {
-    hash = @ids.id(at).hash()
-    var index = @home(hash)
-    while @slots[index] != 0 { index = (index + 1) & (@slots.size - 1) }
-    @slots[index] = @tag(hash) | u32(at + 1)
-    at = @ids.after(at)
-  }
 }

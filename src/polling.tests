@@ -1,5 +1,5 @@
+import ./asking
 import ./model { County, Finding, SmallCorner }
-import ./survey { Survey }
 
 type Links = List<(SmallCorner, SmallCorner, Finding)>
 type SmallChair = Int where 1 <= it <= 4
@@ -15,17 +15,17 @@ test "a chair gets into a place if it gets to any entrance, and then by the one 
 ) {
   county = County.small(links)
   doors = corners.filter(corner => county.has_corner(corner))
-  bytes = index.build(Survey.read(Source.of(county.csv().bytes))).flatten()
-  reach = Index.open(Source.of(bytes))
-  places = read_places(Source.of(concat(["place,corner\n", entrance_rows("Hall", doors)])), reach)
-  expect places.has("Hall") == (doors.size > 0)
-
-  hall = places.get("Hall") else return
+  bytes = asking.built(county.csv())
   for from in 0..county.corner_count {
-    approach = hall.approach(reach, reach.position("c{from}") else continue)
+    if not county.has_corner(from) { continue }
+    found = asking.approaches(bytes, "place,corner\n" + entrance_rows("Hall", doors), "c{from}")
+    expect found.passages.size == Int(doors.size > 0)
+
+    passage = found.passages.first() else continue
+    entrance = found.places.corner(found.entrances[0]).text()
     usable = doors.filter(door => county.connects(from, door, walk => walk.admits(chair)))
-    expect approach.passage.fits(chair) == (usable.size > 0)
-    expect usable.is_empty() or usable.any(door => "c{door}" == approach.entrance)
+    expect passage.fits(chair) == (usable.size > 0)
+    expect usable.is_empty() or usable.any(door => "c{door}" == entrance)
   }
 }
 
@@ -49,15 +49,6 @@ test "the blocks that are listed are those that the model can't get to their own
     }
   }
 
-  bytes = index.build(Survey.read(Source.of(county.csv().bytes))).flatten()
-  reach = Index.open(Source.of(bytes))
-  var listed = List<Text>()
-  each_cut_off(
-    Source.of(blocks.bytes),
-    reach,
-    read_places(Source.of(places.bytes), reach),
-    chair,
-    found => listed.push(found.block),
-  )
-  expect listed == expected
+  table = asking.cut_off_table(asking.built(county.csv()), places, blocks, chair)
+  expect table.lines()[1..].map(row => copy row.cut(',').0) == expected
 }

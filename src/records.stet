@@ -8,6 +8,7 @@ import hint
 import ./id { Buffer, Id }
 
 const long_mark = 255
+pub const max_size_bytes = 9
 
 pub type Records<n> { buffer: Buffer, pub readonly count: Size = 0 }
 
@@ -16,8 +17,10 @@ pub fn Records.new<n>(capacity: Size = 0) -> Records<n> { Records { buffer: Buff
 
 pub inline fn Records.end(self) -> Size { @buffer.size }
 
+pub fn Records.reserve(edit self, more_bytes: Size) { @buffer.reserve(more_bytes) }
+
 pub inline fn Records.push(edit self, id: Id, fields: [u32; n]) {
-  id_start = 4 * n + if id.size < long_mark { 1 } else { 9 }
+  id_start = 4 * n + if id.size < long_mark { 1 } else { max_size_bytes }
   @buffer.add(id_start + id.size, (edit room) => {
     for k in 0..n { room.store_le32(4 * k, fields[k]) }
     room[4 * n] = u8(min(id.size, long_mark))
@@ -51,7 +54,7 @@ inline fn Records.id_extent(self, at: Size) -> (Size, Size) {
   size = @buffer.bytes()[at + 4 * n]
   if size < long_mark { return (at + 4 * n + 1, size) }
   hint.cold_path()
-  (at + 4 * n + 9, Size(@buffer.bytes().load_le64(at + 4 * n + 1)))
+  (at + 4 * n + max_size_bytes, Size(@buffer.bytes().load_le64(at + 4 * n + 1)))
 }
 
 pub inline fn Records.prefetch(self, at: Size) { @buffer.bytes().prefetch(at) }

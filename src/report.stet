@@ -1,9 +1,10 @@
 // Puts the program's answers into words.
 import csv
-import ./index { Index }
+import masks
+import ./damage { Damaged }
+import ./id { Buffer, Id }
 import ./passage { ChairWidth, Passage }
-import ./polling { Place }
-import ./source { Source }
+import ./polling { Approaches }
 import ./survey { Counts }
 
 pub fn summary(counts: Counts, index_size: Int) -> Text {
@@ -32,60 +33,125 @@ fn describe(passage: Passage<Text>) -> Text {
   }
 }
 
-fn verdict(passage: Passage<Text>, chair: ChairWidth) -> Str {
+fn verdict<Name>(passage: Passage<Name>, chair: ChairWidth) -> Str {
   if passage.fits(chair) { "yes" } else { "no" }
 }
 
-// Returns a table of the best route to each place from the corner at position `from`.
-pub fn places(reach: Index, by_name: Map<Text, Place>, from: Int, chair: ChairWidth?) -> Text {
-  var heading: List<Text> = ["place", "entrance", "limit", "width_mm", "segment"]
-  if chair is not none { heading.push("fits") }
+pub const cut_off_heading = "block,corner,place,limit,width_mm,segment\n"
 
-  var rows = new_table(heading)
-  for name, place in by_name {
-    approach = place.approach(reach, from)
-    rows.write_cell(name)
-    rows.write_cell(approach.entrance)
-    write_passage(edit rows, approach.passage)
-    if chair is some(width) { rows.write_cell(verdict(approach.passage, width)) }
-    rows.end_row()
-  }
-
-  rows.take_text()
-}
-
-// Returns a table of the rows in `blocks` that are cut off from their polling places.
-pub fn cut_off(reach: Index, by_name: Map<Text, Place>, blocks: Source, chair: ChairWidth) -> Text {
-  var rows = new_table(["block", "corner", "place", "limit", "width_mm", "segment"])
-  polling.each_cut_off(blocks, reach, by_name, chair, found => {
-    for cell in [found.block, found.corner, found.place] { rows.write_cell(cell) }
-    match found.passage {
-      some(best) => write_passage(edit rows, best)
-      none => write_limit(edit rows, "unmapped")
+// Returns a table of the best route to each place.
+pub simd fn places(found: Approaches, chair: ChairWidth?) -> Buffer fails Damaged {
+  names = found.places.names.ids
+  var table = Buffer(names.end() + 40 * names.count), at: Size = 0
+  table.extend("place,entrance,limit,width_mm,segment")
+  table.extend(if chair is none { "\n" } else { ",fits\n" })
+  for k, passage in found.passages {
+    ids = [names.id(at), found.places.corner(found.entrances[k])]
+    fits = chair.map(width => verdict(passage, width))
+    match passage {
+      :limited(clearance, segment) =>
+        add_row(edit table, ids, Passage.limited(clearance, segment.whole()), fits)
+      :same_corner => add_row(edit table, ids, Passage<Id>.same_corner, fits)
+      :unconnected => add_row(edit table, ids, Passage<Id>.unconnected, fits)
     }
 
-    rows.end_row()
-  })
+    at = names.after(at)
+  }
 
-  rows.take_text()
+  table
 }
 
-fn new_table(heading: [Text]) -> csv.Writer {
-  var rows = csv.Writer.for_people(',', line_ending: :lf)
-  rows.write_row(heading)
-  rows
-}
+// Adds a row of the ids, the passage and any verdict. There's no passage from an unmapped corner.
+pub inline fn add_row<n>(
+  edit table: Buffer,
+  ids: [Id; n],
+  passage: Passage<Id>?,
+  verdict: Str? = none,
+) fails Damaged {
+  start = table.size
+  var are_plain = true
+  for k in 0..n {
+    are_plain &= is_plain(ids[k])
+    table.add_id(ids[k])
+    table.extend(",")
+  }
 
-fn write_passage(edit rows: csv.Writer, passage: Passage<Text>) {
-  match passage {
-    :same_corner => write_limit(edit rows, "none")
-    :limited(:step_free(width), segment) => write_limit(edit rows, "width", "{width}", segment)
-    :limited(:unmeasured, segment) => write_limit(edit rows, "unmeasured", segment: segment)
-    :limited(:steps, segment) => write_limit(edit rows, "steps", segment: segment)
-    :unconnected => write_limit(edit rows, "unconnected")
+  if passage is some(:limited(:step_free(width), _)) {
+    table.extend("width,")
+    add_number(edit table, width)
+    table.extend(",")
+  } else {
+    table.extend(limit(passage))
+    table.extend(",,")
+  }
+
+  if passage is some(:limited(_, segment)) {
+    are_plain &= is_plain(segment)
+    table.add_id(segment)
+  }
+
+  if verdict is some(word) {
+    table.extend(",")
+    table.extend(word)
+  }
+
+  table.extend("\n")
+  if not are_plain {
+    table.truncate(start)
+    table.extend(escaped_row(ids, passage, verdict))
   }
 }
 
-fn write_limit(edit rows: csv.Writer, limit: Str, width: Str = "", segment: Str = "") {
-  for cell in [limit, width, segment] { rows.write_cell(cell) }
+// Whether an id is sure to need neither quotes nor a guard against being run as a formula.
+inline fn is_plain(id: Id) -> Bool {
+  for at in 0..id.size by 32 {
+    block = id.padded[at..at + 32]
+    words = masks.bitmask_x32(k => is_letter_or_digit(block[k]))
+    hyphens_after_words = masks.bitmask_x32(k => block[k] == '-') & (words <<% 1)
+    others = ~(words | hyphens_after_words | masks.bitmask_x32(k => is_joiner(block[k])))
+    if others.trailing_zeros() < min(id.size - at, 32) { return false }
+  }
+
+  // The library quotes a cell that starts with ID, which Excel would take for another format.
+  starts_well =
+    is_letter_or_digit(id.padded[0]) and not (id.padded[0] == 'I' and id.padded[1] == 'D')
+  id.size > 0 and starts_well and id.padded[id.size - 1] != ' '
+}
+
+inline fn is_letter_or_digit(byte: u8) -> Bool { ((byte | 0x20) -% 'a' < 26) | (byte -% '0' < 10) }
+
+// A space, an underscore, a period or a slash.
+inline fn is_joiner(byte: u8) -> Bool { (byte == ' ') | (byte == '_') | (byte -% '.' < 2) }
+
+inline fn add_number(edit table: Buffer, number: Size) {
+  if number >= 10_000 { return table.extend("{number}") }
+  size = 1 + Int(number >= 10) + Int(number >= 100) + Int(number >= 1000)
+  digits =
+    number / 1000 + ((number / 100 % 10) << 8) + ((number / 10 % 10) << 16) + ((number % 10) << 24)
+  table.add(size, (edit room) => room.store_le32(0, u32((digits + 0x3030_3030) >> (32 - 8 * size))))
+}
+
+fn escaped_row(ids: [Id], passage: Passage<Id>?, verdict: Str?) -> Text fails Damaged {
+  var row = csv.Writer.for_people(',', line_ending: :lf)
+  for id in ids { row.write_cell(id.text()) }
+  row.write_cell(limit(passage))
+  row.write_cell(if passage is some(:limited(:step_free(width), _)) { "{width}" } else { "" })
+  if passage is some(:limited(_, segment)) {
+    row.write_cell(segment.bytes().utf8() else fail Damaged {})
+  } else {
+    row.write_cell("")
+  }
+
+  if verdict is some(word) { row.write_cell(word) }
+  row.take_text()
+}
+
+fn limit(passage: Passage<Id>?) -> Str {
+  match passage else return "unmapped" {
+    :same_corner => "none"
+    :limited(:step_free(_), _) => "width"
+    :limited(:unmeasured, _) => "unmeasured"
+    :limited(:steps, _) => "steps"
+    :unconnected => "unconnected"
+  }
 }

@@ -1,9 +1,10 @@
 // Compares everything that the program writes with what the plain version does.
+import ./asking
+import ./index { Index }
 import ./messy { Files }
 import ./plain { Tree }
 import ./sheet { Mistake }
-import ./source { PieceSize }
-import ./survey { Survey }
+import ./source { PieceSize, Source }
 
 const demo_segments: Str = embed "../demo/segments.csv"
 const demo_places: Str = embed "../demo/places.csv"
@@ -14,31 +15,50 @@ fn outcome<E>(write: fn() -> List<u8> fails Mistake | E) -> List<u8> {
 }
 
 fn expect_same_as_plain(files: Files, chair: ChairWidth, piece_size: PieceSize) {
-  bytes = outcome(
-    () => index.build(Survey.read(Source.of(files.segments.bytes, piece_size)), piece_size / 50)
-      .flatten()
-  )
+  bytes = outcome(() => asking.built(files.segments, piece_size))
   expect bytes == outcome(() => Tree.read(files.segments).index())
   tree = Tree.read(files.segments) catch _ { return }
-  reach = Index.open(Source.of(bytes))
 
-  expect outcome(() => {
-    cut_off(
-      reach,
-      polling.read_places(Source.of(files.places.bytes), reach),
-      Source.of(files.blocks.bytes),
-      chair,
-    ).into_bytes()
-  }) == outcome(() => tree.cut_off(files.places, files.blocks, chair).into_bytes())
+  expect outcome(
+    () => asking.cut_off_table(bytes, files.places, files.blocks, chair, piece_size).into_bytes()
+  ) == outcome(() => tree.cut_off(files.places, files.blocks, chair).into_bytes())
 
-  for number, corner in files.corners.first_items(4) {
-    expect (reach.position(corner) is not none) == tree.has_corner(corner)
-    from = reach.position(corner) else continue
+  for number, corner in files.corners.filter(corner => tree.has_corner(corner)).first_items(4) {
     asked: ChairWidth? = if number == 0 { none } else { chair }
-    expect outcome(() => {
-      places(reach, polling.read_places(Source.of(files.places.bytes), reach), from, asked)
-        .into_bytes()
-    }) == outcome(() => tree.places(files.places, corner, asked).into_bytes())
+    expect outcome(
+      () => copy places(asking.approaches(bytes, files.places, corner, piece_size), asked).bytes()
+    ) == outcome(() => tree.places(files.places, corner, asked).into_bytes())
+  }
+
+  reach = Index.open(Source.of(bytes))
+  for to in files.corners.first_items(20) {
+    expect asking.ask(reach, files.corners[0], to) == tree.width(files.corners[0], to)
+  }
+}
+
+fn expect_same_as_library(cell: [u8], width: passage.Width) {
+  buffer = Buffer.of(cell)
+  (id, limited) = (buffer.whole(), Passage.limited(:step_free(width), buffer.whole()))
+  var table = Buffer()
+  add_row(edit table, [id, id], limited, "no")
+  expect table.whole().text() == escaped_row([id, id], limited, "no")
+}
+
+test "a row is written as the csv library would, whatever its ids hold" {
+  for byte in u8(' ')..='~' {
+    for before in ["", "a", "a ", "a".repeat(31), "a".repeat(32)] {
+      expect_same_as_library(concat([before, [byte], "1"]), 0)
+    }
+  }
+
+  alphabet = "e1 _-./"
+  for n in 0..7 * 7 * 7 * 7 {
+    cell = [alphabet[n % 7], alphabet[n / 7 % 7], alphabet[n / 49 % 7], alphabet[n / 343]]
+    expect_same_as_library(cell, 5 * n)
+  }
+
+  for word in ["ID", "ID5", "id", "true", "sep"] {
+    expect_same_as_library(word, each(9, 99, 999, 9999))
   }
 }
 

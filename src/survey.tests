@@ -1,4 +1,4 @@
-import ./index { Index }
+import ./asking
 import ./passage { Passage }
 
 const header = "segment,from,to,width_mm,steps\n"
@@ -10,9 +10,8 @@ fn mistake_in(text: Str) -> Text {
 
 // Builds the index, since that's how to see what a survey holds.
 fn passages(text: Str, routes: [(Str, Str)]) -> List<Passage<Text>?> {
-  bytes = index.build(Survey.read(Source.of(text.bytes))).flatten()
-  reach = Index.open(Source.of(bytes))
-  routes.map(((from, to)) => some(reach.passage(try reach.position(from), try reach.position(to))))
+  reach = asking.opened(text)
+  routes.map(((from, to)) => asking.ask(reach, from, to))
 }
 
 test "each kind of segment" {

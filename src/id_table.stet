@@ -1,0 +1,69 @@
+// A hash table from ids to numbers, with linear probing.
+import ./id { Id }
+import ./records { Records }
+
+// An empty slot is 0. Any other has one more than a record's offset in the bits of `offset_mask`,
+// and some of its id's hash in the rest.
+pub type IdTable { pub readonly ids: Records<1>, slots: List<u32>, offset_mask: u32 }
+
+pub fn IdTable.new() -> IdTable {
+  IdTable { ids: Records<1>.new(), slots: [0], offset_mask: 0 }
+}
+
+pub fn IdTable.into_records(take self) -> Records<1> { take @ids }
+
+pub inline fn IdTable.find(self, id: Id) -> u32? {
+  slot = @slots[@probe(id, id.hash())]
+  if slot == 0 { none } else { @number_in(slot) }
+}
+
+// Returns the id's number, after adding it as `new_number` if it's new. Call `make_room` first.
+pub inline fn IdTable.find_or_add(edit self, id: Id, hash: u64, new_number: u32) -> u32 {
+  index = @probe(id, hash)
+  if @slots[index] != 0 { return @number_in(@slots[index]) }
+  @slots[index] = @tag(hash) | u32(@ids.end() + 1)
+  @ids.push(id, [new_number])
+  new_number
+}
+
+pub inline fn IdTable.prefetch_slot(self, hash: u64) { @slots.prefetch(@home(hash)) }
+
+pub inline fn IdTable.prefetch_record(self, hash: u64) {
+  @ids.prefetch(@slots[@home(hash)] & @offset_mask)
+}
+
+// Returns the index of the id's slot, or of the empty one where it would go.
+inline fn IdTable.probe(self, id: Id, hash: u64) -> Int {
+  tag = @tag(hash)
+  var index = @home(hash)
+  while @slots[index] != 0 {
+    untagged = @slots[index] ^ tag
+    if untagged <= @offset_mask and @ids.id(untagged - 1).equals(id) { break }
+    index = (index + 1) & (@slots.size - 1)
+  }
+
+  index
+}
+
+inline fn IdTable.number_in(self, slot: u32) -> u32 { @ids.field((slot & @offset_mask) - 1, 0) }
+
+inline fn IdTable.home(self, hash: u64) -> Int { Int(hash >> 26) & (@slots.size - 1) }
+
+inline fn IdTable.tag(self, hash: u64) -> u32 { u32.wrap(hash <<% 6) & ~@offset_mask }
+
+// Grows the table, if it would be too full with `more` ids, which take `more_bytes` in all.
+pub simd fn IdTable.make_room(edit self, more: Size, more_bytes: Size) {
+  (count, end) = (@ids.count + more, @ids.end() + more_bytes + more * (4 + records.max_size_bytes))
+  if count * 8 <= @slots.size * 5 and end <= @offset_mask { return }
+
+  @slots = List.filled(1 << u64(count * 8 / 5).bit_width(), u32(0))
+  @offset_mask = u32((1 << u64(2 * end).bit_width()) - 1)
+  var at: Size = 0
+  while at < @ids.end() {
+    hash = @ids.id(at).hash()
+    var index = @home(hash)
+    while @slots[index] != 0 { index = (index + 1) & (@slots.size - 1) }
+    @slots[index] = @tag(hash) | u32(at + 1)
+    at = @ids.after(at)
+  }
+}
