@@ -2,6 +2,7 @@
 import ./cut_off
 import ./id { Buffer }
 import ./index { Index }
+import ./key
 import ./passage { ChairWidth, Passage }
 import ./polling { Approaches, Listing }
 import ./source { PieceSize, Source }
@@ -17,7 +18,14 @@ pub fn opened(segments: Str) -> Index { Index.open(Source.of(built(segments))) }
 pub fn ask(reach: Index, from: Str, to: Str) -> Passage<Text>? {
   (a, b) = (Buffer.of(from), Buffer.of(to))
   positions = reach.positions_of([a.whole(), b.whole()])
-  reach.passage(reach.rank(try positions[0], try positions[1])).renamed(segment => {
+  (start, end) = (try positions[0], try positions[1])
+  rank = if start == end {
+    key.same_corner
+  } else {
+    reach.barriers(Int.max_value()).worst(start, end)
+  }
+
+  reach.passage(rank).renamed(segment => {
     var id = Buffer()
     reach.add_segment_id(segment, edit id)
     id.whole().text()

@@ -1,13 +1,17 @@
 // Finds the blocks that are cut off from their polling places.
 import cores
+import ./barriers { Barriers }
 import ./id { Buffer, Id }
 import ./index { Index }
-import ./passage { ChairWidth }
-import ./polling { Listing, Places }
+import ./key { Rank }
+import ./passage { ChairWidth, Passage }
+import ./polling { Entrance, Listing, Places }
 import ./report
 import ./sheet { Column, Mistake, Sheet }
 import ./sheets { Sheets }
 import ./source { Source }
+
+const rows_per_pass = 64
 
 data Columns { block: Column, corner: Column, place: Column }
 
@@ -37,9 +41,10 @@ pub fn list(source: Source, reach: Index, places: Places, chair: ChairWidth) -> 
     place: heading.column("place"),
   }
 
+  barriers = reach.barriers(chair)
   outcomes = cores.map(sheets.pieces, piece => {
     Outcome.listed(
-      cut_off_rows(sheets.read(source, piece), columns, reach, places, chair)
+      cut_off_rows(sheets.read(source, piece), columns, reach, places, barriers)
     ) catch Mistake(e) {
       :refused(e)
     }
@@ -61,7 +66,7 @@ simd fn cut_off_rows(
   columns: Columns,
   reach: Index,
   places: Places,
-  chair: ChairWidth,
+  barriers: Barriers,
 ) -> Buffer {
   var corners = List<Id>(), own_places = List<u32>()
   corners.reserve_exact(rows.row_count)
@@ -78,25 +83,52 @@ simd fn cut_off_rows(
 
   if rows.broken_row is some(mistake) { fail mistake }
 
-  var output = Buffer(), segment = Buffer()
-  for row, position in reach.positions_of(corners) {
-    (block, place) = (rows.id(row, columns.block), rows.id(row, columns.place))
-    from = position else {
-      report.add_row(edit output, [block, corners[row], place], none)
-      continue
+  // Each pass prefetches what the next will need, so they take only a few rows at a time.
+  var output = Buffer(), segment = Buffer(), named = -1
+  var stranded = List<(Int, u32?)>(), passages = List<Passage<Int>?>()
+  for first in 0..rows.row_count by rows_per_pass {
+    stranded.clear()
+    for k, position in reach.positions_of(corners[first..].first_items(rows_per_pass)) {
+      if position is some(from) {
+        if can_enter(barriers, from, places.entrances_of(own_places[first + k])) { continue }
+        barriers.prefetch(from)
+      }
+
+      stranded.push((first + k, position))
     }
 
-    var best = 0
-    for entrance in places.nearest(own_places[row], from) {
-      best = max(best, reach.rank(from, entrance.position))
+    passages.clear()
+    for (row, position) in stranded {
+      passage = position.map(
+        from => reach.passage(best_rank(barriers, from, places.nearest(own_places[row], from)))
+      )
+      if passage is some(:limited(_, number)) { reach.prefetch_segment_id(number) }
+      passages.push(passage)
     }
 
-    passage = reach.passage(best)
-    if passage.fits(chair) { continue }
-    segment.truncate(0)
-    if passage is :limited(_, number) { reach.add_segment_id(number, edit segment) }
-    report.add_row(edit output, [block, corners[row], place], passage.renamed(_ => segment.whole()))
+    for k, (row, _) in stranded {
+      // A block's corners are often stopped by the same segment.
+      if passages[k] is some(:limited(_, number)) and number != named {
+        segment.truncate(0)
+        reach.add_segment_id(number, edit segment)
+        named = number
+      }
+
+      ids = [rows.id(row, columns.block), corners[row], rows.id(row, columns.place)]
+      report.add_row(edit output, ids, passages[k]?.renamed(_ => segment.whole()))
+    }
   }
 
-  output
+  Buffer.of(output.bytes())
+}
+
+inline fn can_enter(barriers: Barriers, from: u32, entrances: [Entrance]) -> Bool {
+  region = barriers.region(from)
+  entrances.any(entrance => barriers.region(entrance.position) == region)
+}
+
+inline fn best_rank(barriers: Barriers, from: u32, entrances: [Entrance]) -> Rank {
+  var best: Rank = key.unconnected
+  for entrance in entrances { best = max(best, barriers.worst(from, entrance.position)) }
+  best
 }

@@ -5,22 +5,29 @@ import cores
 import crc
 import io
 import parallel
+import ./barriers { Barriers }
 import ./damage { Damaged }
+import ./finder { Finder, batch_size }
 import ./id { Buffer, Id }
 import ./key { Rank }
 import ./kruskal { Rows }
 import ./layout { Layout, NotAnIndex, gap_count, magic }
 import ./names { Names }
 import ./packed { Packed, Value }
-import ./passage { Passage }
+import ./passage { ChairWidth, Passage }
 import ./range_min { RangeMin }
 import ./reader { Reader }
 import ./source { Source }
 import ./subset { Subset }
 import ./survey { Survey }
 
-pub type Index { corners: Names, positions: Packed, segments: Names, gaps: RangeMin }
-  where positions.size == corners.size, gaps.values.size == gap_count(corners.size)
+pub type Index {
+  corners: Names,
+  positions: Packed,
+  segments: Names,
+  gaps: RangeMin,
+  finder: Finder,
+} where positions.size == corners.size, gaps.values.size == gap_count(corners.size)
 
 // Returns the index's bytes, in sections.
 pub fn build(take survey: Survey, job_size: Size = 4096) -> List<List<u8>> {
@@ -113,13 +120,13 @@ fn assemble(edit sections: List<(Section, u32)>) -> Index? {
   some((:names(segments), _)) = sections.pop() else return none
   some((:gaps(gaps), _)) = sections.pop() else return none
   if positions.size != corners.size or gaps.values.size != gap_count(corners.size) { return none }
-  Index { corners, positions, segments, gaps }
+  Index { finder: Finder(corners), corners, positions, segments, gaps }
 }
 
 pub fn Index.corner_count(self) -> Size { @corners.size }
 
 // Returns each corner's position, or none if no segment ends there.
-pub fn Index.positions_of(self, corners: [Id]) -> List<u32?> fails Damaged {
+pub simd fn Index.positions_of(self, corners: [Id]) -> List<u32?> fails Damaged {
   claim never panics
   claim if succeeds {
     every position in result {
@@ -127,12 +134,29 @@ pub fn Index.positions_of(self, corners: [Id]) -> List<u32?> fails Damaged {
     }
   }
 
+  if @corner_count() == 0 { return List.filled(corners.size, none) }
   var scratch = Buffer(), positions = List<u32?>()
-  for corner in corners {
-    positions.push(@corners.find(corner, edit scratch).map(number => @position(number)))
+  positions.reserve_exact(corners.size)
+  for batch in corners.chunks(batch_size) {
+    buckets = @finder.buckets(@corners, batch)
+    for bucket in buckets[..batch.size] {
+      @corners.prefetch(bucket)
+      @positions.prefetch(bucket * names.bucket_size)
+      @positions.prefetch(bucket * names.bucket_size + names.bucket_size - 1)
+    }
+
+    for k, corner in batch {
+      positions.push(
+        @corners.find_in_bucket(buckets[k], corner, edit scratch).map(number => @position(number))
+      )
+    }
   }
 
   positions
+}
+
+pub fn Index.barriers(self, chair: ChairWidth) -> Barriers {
+  Barriers(@gaps, key.least_fitting(chair, @segments.size))
 }
 
 inline fn Index.position(self, corner: Int) -> u32 fails Damaged {
@@ -143,18 +167,16 @@ inline fn Index.position(self, corner: Int) -> u32 fails Damaged {
   u32(position)
 }
 
-// Returns the rank of the best route between the corners at two positions.
-pub inline fn Index.rank(self, from: Int, to: Int) -> Rank {
-  require 0 <= from < @corner_count(), 0 <= to < @corner_count()
-  claim never panics
-
-  if from == to { key.same_corner } else { @gaps.least(min(from, to), max(from, to)) }
-}
-
 pub inline fn Index.passage(self, rank: Rank) -> Passage<Int> fails Damaged {
   claim never panics
 
   key.passage_of(rank, @segments.size) else fail Damaged {}
+}
+
+pub inline fn Index.prefetch_segment_id(self, segment: Int) {
+  require 0 <= segment < @segments.size
+
+  @segments.prefetch(segment / names.bucket_size)
 }
 
 pub inline fn Index.add_segment_id(self, segment: Int, edit output: Buffer) fails Damaged {

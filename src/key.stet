@@ -2,7 +2,7 @@
 // key, so the least key in a range gives both the width and the bottleneck.
 
 import ./packed { Value }
-import ./passage { Clearance, Passage, Width, max_width }
+import ./passage { ChairWidth, Clearance, Passage, Width, max_width }
 
 // With this many, every key still fits in a packed value.
 pub const max_segments = 250_000_000
@@ -39,7 +39,7 @@ pub fn encode(grade: Grade, segment: Int, segment_count: SegmentCount) -> Value 
 }
 
 // Returns none for a number that `encode` never gives.
-pub fn decode(key: Value, segment_count: Size) -> (Clearance, Int)? {
+pub inline fn decode(key: Value, segment_count: Size) -> (Clearance, Int)? {
   claim if result is some((_, segment)) { 0 <= segment < segment_count }
 
   if key == unconnected or segment_count == 0 { return none }
@@ -58,6 +58,23 @@ pub inline fn passage_of(rank: Rank, segment_count: Size) -> Passage<Int>? {
   if rank == unconnected { return :unconnected }
   (clearance, segment) = try decode(rank, segment_count)
   :limited(clearance, segment)
+}
+
+// The chair gets past exactly the segments whose keys are at least this.
+pub fn least_fitting(chair: ChairWidth, segment_count: packed.Count) -> Int {
+  1 + (min(chair, max_width + 1) + 2) * segment_count
+}
+
+pub proof fn least_fitting_agrees(
+  clearance: Clearance,
+  segment: Int,
+  count: SegmentCount,
+  chair: ChairWidth,
+) {
+  require 0 <= segment < count
+  claim (encode(grade_of(clearance), segment, count) >= least_fitting(chair, count))
+    == Passage.limited(clearance, segment).fits(chair)
+  claim unconnected < least_fitting(chair, count)
 }
 
 pub proof fn key_reads_back(clearance: Clearance, segment: Int, count: SegmentCount) {

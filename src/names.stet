@@ -252,9 +252,9 @@ pub fn Names.find(self, wanted: Id, edit scratch: Buffer) -> Int? fails Damaged 
   @find_in_bucket(@bucket_for(wanted, 0, @bucket_starts.size), wanted, edit scratch)
 }
 
-inline fn Names.find_in_bucket(self, bucket: Int, wanted: Id, edit name: Buffer) -> Int?
+pub inline fn Names.find_in_bucket(self, bucket: Int, wanted: Id, edit name: Buffer) -> Int?
     fails Damaged {
-  require 0 <= bucket < @bucket_starts.size
+  require 0 <= bucket < @bucket_count()
 
   var at = @bucket_start(bucket)
   name.truncate(0)
@@ -264,6 +264,30 @@ inline fn Names.find_in_bucket(self, bucket: Int, wanted: Id, edit name: Buffer)
   }
 
   none
+}
+
+pub inline fn Names.bucket_count(self) -> Size { @bucket_starts.size }
+
+pub inline fn Names.prefetch(self, bucket: Int) {
+  require 0 <= bucket < @bucket_count()
+
+  start = @bucket_starts.at(bucket) - @skipped
+  @entries.bytes().prefetch(start)
+  @entries.bytes().prefetch(start + 64)
+}
+
+// Returns the only bucket up to `last` that could hold the name, quickly if it's near there.
+pub fn Names.bucket_up_to(self, last: Int, wanted: Id) -> Int fails Damaged {
+  require 0 <= last < @bucket_count()
+  claim never panics
+  claim if succeeds { 0 <= result <= last }
+
+  var first = last, end = last + 1
+  while first > 0 and wanted.less(@first_name(first)) {
+    (first, end) = (max(first - 2 * (end - first), 0), first)
+  }
+
+  @bucket_for(wanted, first, end)
 }
 
 // Returns the only bucket in first..end that could hold the name.
@@ -281,13 +305,13 @@ fn Names.bucket_for(self, wanted: Id, first: Int, end: Int) -> Int fails Damaged
 }
 
 pub inline fn Names.first_name(self, bucket: Int) -> Id fails Damaged {
-  require 0 <= bucket < @size.ceil_div(bucket_size)
+  require 0 <= bucket < @bucket_count()
 
   entry_at(@entries, @bucket_start(bucket)).rest
 }
 
 inline fn Names.bucket_start(self, bucket: Int) -> Size fails Damaged {
-  require 0 <= bucket < @bucket_starts.size
+  require 0 <= bucket < @bucket_count()
 
   Size.of(@bucket_starts.at(bucket) - @skipped) else fail Damaged {}
 }

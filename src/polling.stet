@@ -106,10 +106,14 @@ fn unmapped_entrance(corners: Records<1>, lines: [(Size, Lines)], row: Int) -> M
 
 pub inline fn Places.corner(self, entrance: Entrance) -> Id { @corners.id(entrance.corner) }
 
+pub inline fn Places.entrances_of(self, place: u32) -> [Entrance] {
+  @entrances[@starts[place]..@starts[place + 1]]
+}
+
 // A longer range can't have a greater minimum, so only the nearest entrance on each side of a
 // position can be the best from there.
 pub inline fn Places.nearest(self, place: u32, from: u32) -> [Entrance] {
-  own = @entrances[@starts[place]..@starts[place + 1]]
+  own = @entrances_of(place)
   after = own.partition_point(entrance => entrance.position < from)
   own[max(after - 1, 0)..min(after + 1, own.size)]
 }

@@ -2,7 +2,7 @@
 //
 // The values are cut into blocks, and the directory is a sparse table over the whole ones: entry b
 // of level k is the least value in the 2^k blocks that start at block b. Two entries cover the
-// whole blocks of any range, and only its ragged ends are scanned.
+// whole blocks of any range, which leaves only its ragged ends.
 //
 // It's written as packed arrays: the values, and then each level.
 
@@ -11,7 +11,7 @@ import ./damage { Damaged }
 import ./packed { Packed, Value }
 import ./reader { Reader }
 
-const block_size = 64
+pub const block_size = 64
 
 pub type RangeMin { pub readonly values: Packed, levels: List<Packed> }
   claim 1 << @levels.size > @values.size / block_size
@@ -68,6 +68,7 @@ pub const part_unit = 8 * block_size
 
 // Some of the values, with the least of each whole block among them.
 pub type Part { pub readonly values: Packed, blocks: Packed? }
+  claim if @blocks is some(level) { level.size == @values.size / block_size }
 
 // Reads the values in from..to, which is one of the array's parts of `part_size`. A part is short
 // enough to need only the directory's first level, but the checksum needs them all, so the parts
@@ -90,6 +91,8 @@ pub fn Stored.read_part(self, edit reader: Reader, from: Size, to: Size, part_si
 
 pub inline fn Part.least(self, from: Int, to: Int) -> Value {
   require 0 <= from < to <= @values.size
+  claim never panics
+  claim if @has_true_blocks() { is_least(result, @values, from, to) }
 
   (first_block, end_block) = (from.ceil_div(block_size), to / block_size)
   if first_block < end_block and @blocks is some(blocks) {
@@ -101,21 +104,16 @@ pub inline fn Part.least(self, from: Int, to: Int) -> Value {
   }
 }
 
-// Returns the least of the values in from..to.
-pub fn RangeMin.least(self, from: Int, to: Int) -> Value {
-  require 0 <= from < to <= @values.size
+// Returns the least of the values in the blocks first..end.
+pub inline fn RangeMin.least_of_blocks(self, first: Int, end: Int) -> Value {
+  require 0 <= first < end <= @values.size / block_size
   claim never panics
-  claim if @has_true_directory() { is_least(result, @values, from, to) }
+  claim if @has_true_directory() {
+    is_least(result, @values, first * block_size, end * block_size)
+  }
 
-  first_block = from.ceil_div(block_size)
-  end_block = to / block_size
-  if first_block >= end_block { return scan(@values, from, to) }
-
-  k = u64(end_block - first_block).bit_width() - 1
-  middle = min(@levels[k].at(first_block), @levels[k].at(end_block - (1 << k)))
-  left = scan(@values, from, first_block * block_size)
-  right = scan(@values, end_block * block_size, to)
-  min(middle, min(left, right))
+  k = u64(end - first).bit_width() - 1
+  min(@levels[k].at(first), @levels[k].at(end - (1 << k)))
 }
 
 fn scan(values: Packed, from: Int, to: Int) -> Value {
@@ -133,6 +131,14 @@ spec fn is_least(least: Int, values: Packed, from: Int, to: Int) -> Bool {
     and to <= values.size
     and (every index in from..to { least <= values.at(index) })
     and (any index in from..to { least == values.at(index) })
+}
+
+spec fn Part.has_true_blocks(self) -> Bool {
+  if @blocks is some(level) {
+    every block in 0..level.size {
+      is_least(level.at(block), @values, block * block_size, (block + 1) * block_size)
+    }
+  }
 }
 
 spec fn RangeMin.has_true_directory(self) -> Bool {

@@ -1,4 +1,5 @@
 import random
+import ./barriers { Barriers }
 import ./source { Source }
 
 fn opened(bytes: [u8]) -> RangeMin {
@@ -11,11 +12,20 @@ fn expect_plain_minima(values: [Value], stride: Int) {
   var bytes = List<u8>()
   write(values, edit bytes)
   array = opened(bytes)
+  middle = copy (values.sorted().get(values.size / 8) else return)
+  (all, few) = (Barriers(array, Int.max_value()), Barriers(array, middle))
+  source = Source.of(concat([bytes, "crc!"]))
+  var reader = Reader(source), at: Size = 0
+  part = Stored.locate(edit reader, edit at).read_part(edit reader, 0, values.size, values.size)
+
   for from in 0..values.size by stride {
     var least = values[from]
     for last in from..values.size {
       least = min(least, values[last])
-      expect array.least(from, last + 1) == least
+      (a, b) = (u32(from), u32(last + 1))
+      expect part.least(a, b) == least and all.worst(a, b) == least
+      expect (few.region(a) != few.region(b)) == (least < middle)
+      expect least >= middle or few.worst(b, a) == least
     }
   }
 }
