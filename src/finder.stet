@@ -13,7 +13,8 @@ data Prefix { high: u64, low: u64 }
 const beyond_all = Prefix { high: u64.max_value(), low: u64.max_value() }
 
 inline fn Prefix.of(name: Id) -> Prefix {
-  Prefix { high: name.sorting_word(0), low: name.sorting_word(8) }
+  (high, low) = name.sorting_words(0)
+  Prefix { high, low }
 }
 
 // Node k's children are 2k and 2k + 1. In order, the nodes are buckets 1, 2, 3 and so on.

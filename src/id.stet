@@ -12,62 +12,72 @@ pub inline fn Id.bytes(self) -> [u8] { @padded[..@size] }
 
 pub fn Id.text(self) -> Text { @bytes().utf8_lossy() }
 
-const low_bytes: [u64; 9] = [
-  0, 0xff, 0xffff, 0xff_ffff, 0xffff_ffff, 0xff_ffff_ffff, 0xffff_ffff_ffff, 0xff_ffff_ffff_ffff,
-  0xffff_ffff_ffff_ffff,
-]
+// 16 bytes of ones and then 16 of zeros, from which a mask of any size can be loaded.
+const ones_then_zeros = concat([[u8(0xff); 16], [u8(0); 16]])
 
-// Returns the eight bytes from `at` on, little-endian, with zeros past the id's end. No id holds a
-// zero byte, so those can't be mistaken for part of it.
-pub inline fn Id.word(self, at: Size) -> u64 {
-  require at + 8 <= @size + slack
+// Returns the 16 bytes from `at` on as little-endian words, with zeros past the id's end. No id
+// holds a zero byte, so those can't be mistaken for part of it.
+inline fn Id.words(self, at: Size) -> (u64, u64) {
+  require at <= @size
 
-  @padded.load_le64(at) & low_bytes[(@size - at).clamp(0, 8)]
+  mask_at = 16 - min(@size - at, 16)
+  (
+    @padded.load_le64(at) & ones_then_zeros.load_le64(mask_at),
+    @padded.load_le64(at + 8) & ones_then_zeros.load_le64(mask_at + 8),
+  )
 }
 
-// The same bytes, as a number that sorts as they do.
-pub inline fn Id.sorting_word(self, at: Size) -> u64 {
-  require at + 8 <= @size + slack
+// The same bytes, as numbers that sort as they do.
+pub inline fn Id.sorting_words(self, at: Size) -> (u64, u64) {
+  require at <= @size
 
-  @word(at).swap_bytes()
+  (first, second) = @words(at)
+  (first.swap_bytes(), second.swap_bytes())
+}
+
+pub inline fn Id.after(self, size: Size) -> Id {
+  require size <= @size
+
+  Id { padded: @padded[size..], size: @size - size }
 }
 
 pub inline fn Id.equals(self, other: Id) -> Bool {
-  if @size != other.size { return false }
-  var at: Size = 0
-  loop {
-    if (@word(at) ^ other.word(at)) | (@word(at + 8) ^ other.word(at + 8)) != 0 { return false }
-    if at + 16 >= @size { return true }
-    at += 16
-  }
+  @size == other.size and @shared_size(other) == @size
 }
 
 // Returns how many bytes both ids start with.
 pub inline fn Id.shared_size(self, other: Id) -> Size {
-  limit = min(@size, other.size)
-  for at in 0..limit by 16 {
-    (ours, theirs) = (@padded[at..at + 16], other.padded[at..at + 16])
-    differences = masks.bitmask_x16(k => ours[k] != theirs[k])
-    if differences != 0 { return min(at + differences.trailing_zeros(), limit) }
-  }
+  claim result <= @size, result <= other.size
 
-  limit
+  limit = min(@size, other.size)
+  (ours, theirs) = (@padded[..16], other.padded[..16])
+  size = (u32(masks.bitmask_x16(k => ours[k] != theirs[k])) | 0x1_0000).trailing_zeros()
+  if limit > 16 and size == 16 { return long_shared_size(@bytes(), other.bytes()) }
+  min(size, limit)
+}
+
+fn long_shared_size(a: [u8], b: [u8]) -> Size {
+  claim result <= a.size, result <= b.size
+
+  hint.no_inline()
+  a.common_prefix(b).size
 }
 
 pub inline fn Id.less(self, other: Id) -> Bool {
   at = @shared_size(other)
-  at < other.size and (at == @size or @padded[at] < other.padded[at])
+  (at < other.size) & ((at == @size) | (@padded[at] < other.padded[at]))
 }
 
 pub inline fn Id.hash(self) -> u64 {
-  var hash = u64(0), at: Size = 0
-  loop {
-    // UTF-8 has no byte 0xf8 or 0xf9, so neither factor can be zero.
-    (a, b) = (@word(at) ^ 0xf837_79b9_7f4a_7c15, @word(at + 8) ^ 0xf958_476d_1ce4_e5b9)
-    hash = (hash.rotate_left(29) ^ (a *% b) ^ a.mul_high(b)) *% 0x9e37_79b9_7f4a_7c15
-    if at + 16 >= @size { return hash }
-    at += 16
-  }
+  var hash = mix(0, @words(0))
+  for at in 16..@size by 16 { hash = mix(hash, @words(at)) }
+  hash
+}
+
+inline fn mix(hash: u64, words: (u64, u64)) -> u64 {
+  // UTF-8 has no byte 0xf8 or 0xf9, so neither factor can be zero.
+  (a, b) = (words.0 ^ 0xf837_79b9_7f4a_7c15, words.1 ^ 0xf958_476d_1ce4_e5b9)
+  (hash.rotate_left(29) ^ (a *% b) ^ a.mul_high(b)) *% 0x9e37_79b9_7f4a_7c15
 }
 
 // Copies the id to `output[at..]`, and may overwrite up to `slack` bytes after it.
@@ -106,7 +116,7 @@ pub inline fn Buffer.bytes(self) -> edit [u8] { @padded[..@size] }
 pub inline fn Buffer.whole(self) -> Id { Id { padded: @padded, size: @size } }
 
 pub inline fn Buffer.id(self, at: Size, size: Size) -> Id {
-  require at + size <= @size
+  require size <= @size - at
 
   Id { padded: @padded[at..], size }
 }

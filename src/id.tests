@@ -14,8 +14,8 @@ test "ids compare and hash as their bytes do, whatever follows them" (
   expect (first.hash() == second.hash()) == (a == second.bytes())
   expect first.shared_size(second) == a.common_prefix(second.bytes()).size
   expect first.less(second) == a.less(second.bytes())
-  expect (first.sorting_word(0) < second.sorting_word(0))
-    == a.first_items(8).less(second.bytes().first_items(8))
+  expect (first.sorting_words(0) < second.sorting_words(0))
+    == a.first_items(16).less(second.bytes().first_items(16))
 }
 
 test "a buffer holds what was added" (parts: List<List<u8>>) {

@@ -2,12 +2,15 @@
 import ./id { Id }
 import ./records { Records }
 
+// A probe looks at this many slots at once, and starts at a multiple of it.
+const window = 8
+
 // An empty slot is 0. Any other has one more than a record's offset in the bits of `offset_mask`,
 // and some of its id's hash in the rest.
 pub type IdTable { pub readonly ids: Records<1>, slots: List<u32>, offset_mask: u32 }
 
 pub fn IdTable.new() -> IdTable {
-  IdTable { ids: Records<1>.new(), slots: [0], offset_mask: 0 }
+  IdTable { ids: Records<1>.new(), slots: List.filled(window, u32(0)), offset_mask: 0 }
 }
 
 pub fn IdTable.into_records(take self) -> Records<1> { take @ids }
@@ -26,28 +29,46 @@ pub inline fn IdTable.find_or_add(edit self, id: Id, hash: u64, new_number: u32)
   new_number
 }
 
-pub inline fn IdTable.prefetch_slot(self, hash: u64) { @slots.prefetch(@home(hash)) }
+pub inline fn IdTable.prefetch_slots(self, hash: u64) { @slots.prefetch(@home(hash)) }
 
+// This fetches the first record whose slot has the right tag, which is nearly always the id's.
 pub inline fn IdTable.prefetch_record(self, hash: u64) {
-  @ids.prefetch(@slots[@home(hash)] & @offset_mask)
+  home = @home(hash)
+  at = Int(@slots[home + @tag_matches(home, hash).trailing_zeros() % window] & @offset_mask)
+  @ids.prefetch(at)
+  @ids.prefetch(at + 19)
+}
+
+// Returns a bit for each slot in a window that's empty or has the hash's tag.
+inline fn IdTable.tag_matches(self, start: Int, hash: u64) -> u32 {
+  (slots, tag, tag_mask) = (@slots[start..start + window], @tag(hash), ~@offset_mask)
+  var matches: u32 = 0
+  for k in 0..window {
+    matches |= if (slots[k] & tag_mask == tag) | (slots[k] == 0) { u32(1) << k } else { 0 }
+  }
+
+  matches
 }
 
 // Returns the index of the id's slot, or of the empty one where it would go.
 inline fn IdTable.probe(self, id: Id, hash: u64) -> Int {
-  tag = @tag(hash)
-  var index = @home(hash)
-  while @slots[index] != 0 {
-    untagged = @slots[index] ^ tag
-    if untagged <= @offset_mask and @ids.id(untagged - 1).equals(id) { break }
-    index = (index + 1) & (@slots.size - 1)
-  }
+  var start = @home(hash)
+  loop {
+    var matches = @tag_matches(start, hash)
+    while matches != 0 {
+      index = start + matches.trailing_zeros()
+      slot = @slots[index]
+      if slot == 0 or @ids.id((slot & @offset_mask) - 1).equals(id) { return index }
+      matches &= matches - 1
+    }
 
-  index
+    start = (start + window) & (@slots.size - 1)
+  }
 }
 
 inline fn IdTable.number_in(self, slot: u32) -> u32 { @ids.field((slot & @offset_mask) - 1, 0) }
 
-inline fn IdTable.home(self, hash: u64) -> Int { Int(hash >> 26) & (@slots.size - 1) }
+inline fn IdTable.home(self, hash: u64) -> Int { Int(hash >> 26) & (@slots.size - window) }
 
 inline fn IdTable.tag(self, hash: u64) -> u32 { u32.wrap(hash <<% 6) & ~@offset_mask }
 
@@ -56,7 +77,7 @@ pub simd fn IdTable.make_room(edit self, more: Size, more_bytes: Size) {
   (count, end) = (@ids.count + more, @ids.end() + more_bytes + more * (4 + records.max_size_bytes))
   if count * 8 <= @slots.size * 5 and end <= @offset_mask { return }
 
-  @slots = List.filled(1 << u64(count * 8 / 5).bit_width(), u32(0))
+  @slots = List.filled(max(1 << u64(count * 8 / 5).bit_width(), window), u32(0))
   @offset_mask = u32((1 << u64(2 * end).bit_width()) - 1)
   var at: Size = 0
   while at < @ids.end() {

@@ -135,7 +135,7 @@ pub simd fn Index.positions_of(self, corners: [Id]) -> List<u32?> fails Damaged 
   }
 
   if @corner_count() == 0 { return List.filled(corners.size, none) }
-  var scratch = Buffer(), positions = List<u32?>()
+  var positions = List<u32?>()
   positions.reserve_exact(corners.size)
   for batch in corners.chunks(batch_size) {
     buckets = @finder.buckets(@corners, batch)
@@ -146,9 +146,7 @@ pub simd fn Index.positions_of(self, corners: [Id]) -> List<u32?> fails Damaged 
     }
 
     for k, corner in batch {
-      positions.push(
-        @corners.find_in_bucket(buckets[k], corner, edit scratch).map(number => @position(number))
-      )
+      positions.push(@corners.find_in_bucket(buckets[k], corner).map(number => @position(number)))
     }
   }
 

@@ -48,7 +48,7 @@ pub inline fn Run.of(size: Size, name_at: fn(Size) -> Id) -> Run {
 }
 
 inline fn add_entry(edit entries: Buffer, name: Id, shared_size: Size) {
-  rest = Id { padded: name.padded[shared_size..], size: name.size - shared_size }
+  rest = name.after(shared_size)
   if name.size > max_short_varint {
     return add_long_entry(edit entries, rest.bytes(), shared_size)
   }
@@ -234,33 +234,42 @@ pub inline fn Names.add_name(self, number: Int, edit output: Buffer) fails Damag
   for _ in 0..=number % bucket_size { at = @read_next(at, edit output, start) }
 }
 
-pub fn Names.at(self, number: Int) -> Text fails Damaged {
-  require 0 <= number < @size
-  claim never panics
+// For each name, returns the only bucket that could hold it. The searches go in step, so that none
+// has to branch.
+pub inline fn Names.buckets(self, wanted: [Id]) -> List<Int> fails Damaged {
+  require @size > 0
 
-  var name = Buffer(id.slack)
-  @add_name(number, edit name)
-  name.bytes().utf8() else fail Damaged {}
+  var buckets = List.filled(wanted.size, 0), span: Int = @bucket_count()
+  while span > 1 {
+    half = span / 2
+    for k, edit bucket in buckets {
+      bucket += half * Int(not wanted[k].less(@first_name(bucket + half)))
+    }
+
+    span -= half
+  }
+
+  buckets
 }
 
-// Returns the name's number, which is its place in the sorted list. `scratch` is overwritten.
-pub fn Names.find(self, wanted: Id, edit scratch: Buffer) -> Int? fails Damaged {
+// Returns the name's number, which is its place in the sorted list. The entries aren't decoded.
+// It's enough to keep track of how much of the wanted name each one starts with.
+pub inline fn Names.find_in_bucket(self, bucket: Int, wanted: Id) -> Int? fails Damaged {
+  require 0 <= bucket < @bucket_count()
   claim never panics
   claim if succeeds and result is some(number) { 0 <= number < @size }
 
-  if @size == 0 { return none }
-  @find_in_bucket(@bucket_for(wanted, 0, @bucket_starts.size), wanted, edit scratch)
-}
-
-pub inline fn Names.find_in_bucket(self, bucket: Int, wanted: Id, edit name: Buffer) -> Int?
-    fails Damaged {
-  require 0 <= bucket < @bucket_count()
-
-  var at = @bucket_start(bucket)
-  name.truncate(0)
+  var at = @bucket_start(bucket), matched: Size = 0, size = 0
   for number in bucket * bucket_size..min((bucket + 1) * bucket_size, @size) {
-    at = @read_next(at, edit name, 0)
-    if name.whole().equals(wanted) { return number }
+    Entry { shared_size, rest, end } = entry_at(@entries, at)
+    if shared_size > size { fail Damaged {} }
+    (at, size) = (end, shared_size + rest.size)
+
+    // If it shares more than was matched, it differs in the same place as the name before.
+    start = min(shared_size, wanted.size)
+    if_it_differs_sooner = start + rest.shared_size(wanted.after(start))
+    matched = if shared_size > matched { matched } else { if_it_differs_sooner }
+    if (matched == wanted.size) & (size == wanted.size) { return number }
   }
 
   none

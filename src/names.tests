@@ -29,8 +29,15 @@ fn opened(bytes: [u8]) -> Names {
 }
 
 fn Names.number_of(self, name: Str) -> Int? {
-  var scratch = Buffer()
-  @find(Buffer.of(name).whole(), edit scratch)
+  if @size == 0 { return none }
+  buffer = Buffer.of(name)
+  @find_in_bucket(@buckets([buffer.whole()])[0], buffer.whole())
+}
+
+fn Names.at(self, number: Int) -> Text {
+  var name = Buffer()
+  @add_name(number, edit name)
+  name.whole().text()
 }
 
 fn expect_same_as_list(sorted: [Text], others: [Text]) {

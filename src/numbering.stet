@@ -79,7 +79,7 @@ simd fn number_pile(
   hashes.clear()
   pile.each((_, id) => {
     hash = id.hash()
-    table.prefetch_slot(hash)
+    table.prefetch_slots(hash)
     hashes.push(hash)
   })
 

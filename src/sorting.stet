@@ -45,7 +45,7 @@ fn Dividers.choose<n>(blocks: [Records<n>], part_count: Size) -> Dividers {
 
   var shared = first.size
   for id in samples { shared = min(shared, first.shared_size(id)) }
-  sorted = samples.map(id => id.sorting_word(shared)).sorted()
+  sorted = samples.map(id => id.sorting_words(shared).0).sorted()
   for k in 1..part_count { words[k] = sorted[k * sorted.size / part_count] }
   Dividers { prefix: Buffer.of(first.bytes()[..shared]), words }
 }
@@ -70,7 +70,7 @@ simd fn Dividers.group<n>(self, edit block: Records<n>, part_count: Size) -> Lis
       return if id.bytes().less(prefix.bytes()) { 0 } else { u8(part_count - 1) }
     }
 
-    word = id.sorting_word(prefix.size)
+    word = id.sorting_words(prefix.size).0
     var part = 0
     for bit in reverse 0..8 { part += Int(@words[part + (1 << bit)] < word) << bit }
     u8(part)
@@ -105,7 +105,7 @@ simd fn sort_ties<n>(part: Records<n>, edit words: [u64], offset_mask: u64, roun
 
   for edit word in words {
     offset = word & offset_mask
-    word = (part.id(Size(offset)).sorting_word(shared) & ~offset_mask) | offset
+    word = (part.id(Size(offset)).sorting_words(shared).0 & ~offset_mask) | offset
   }
 
   numbers.sort_u64s(edit words)

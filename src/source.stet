@@ -56,6 +56,10 @@ pub fn Source.read(self, start: Size, end: Size, padding: Size = 0) -> List<u8> 
   require start <= end <= @size
   claim if succeeds { result.size == end - start + padding }
 
+  if padding == 0 and @content is :on_disk(file) {
+    return file.read_exact(start, end - start) else fail file.error(:changed)
+  }
+
   var bytes = List.filled(end - start + padding, u8(0))
   match @content {
     :in_memory(all) => bytes[..end - start].copy_from(all[start..end])

@@ -7,7 +7,7 @@ import cores
 import io
 import sorted/numbers
 import ./damage { Damaged }
-import ./id { Buffer }
+import ./id { Buffer, Id }
 import ./key { Rank }
 import ./layout { Layout }
 import ./names
@@ -85,16 +85,22 @@ simd fn find_corners(
 ) {
   ids = layout.corners.read(edit reader, from, to)
   positions = layout.positions.read(edit reader, from, to)
-  var last = Buffer(id.slack), scratch = Buffer(id.slack)
+  var last = Buffer(id.slack)
   first = ids.first_name(0)
   ids.add_name(ids.size - 1, edit last)
 
-  for offset in offsets[offsets.partition_point(at => wanted.id(Size(at)).less(first))..] {
-    corner = wanted.id(Size(offset))
+  start = offsets.partition_point(at => wanted.id(Size(at)).less(first))
+  var here = List<Id>()
+  for at in offsets[start..] {
+    corner = wanted.id(Size(at))
     if last.whole().less(corner) { break }
-    position = positions.at(ids.find(corner, edit scratch) else continue)
+    here.push(corner)
+  }
+
+  for k, bucket in ids.buckets(here) {
+    position = positions.at(ids.find_in_bucket(bucket, here[k]) else continue)
     if position >= layout.corners.size { fail Damaged {} }
-    found.push((wanted.field(Size(offset), 0), u32(position)))
+    found.push((wanted.field(Size(offsets[start + k]), 0), u32(position)))
   }
 }
 
