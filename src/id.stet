@@ -111,6 +111,8 @@ pub fn Buffer.of_padded(take padded: List<u8>) -> Buffer {
   Buffer { size: padded.size - slack, padded }
 }
 
+pub fn Buffer.into_padded(take self) -> List<u8> { take @padded }
+
 pub inline fn Buffer.bytes(self) -> edit [u8] { @padded[..@size] }
 
 pub inline fn Buffer.whole(self) -> Id { Id { padded: @padded, size: @size } }

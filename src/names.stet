@@ -225,6 +225,12 @@ pub fn Stored.read(self, edit reader: Reader, from: Size, to: Size) -> Names
   Names { size: to - from, bucket_starts, skipped, entries: Buffer.of_padded(entries) }
 }
 
+pub fn Names.recycle(take self, edit reader: Reader) {
+  Names { bucket_starts, entries, .. } = take self
+  reader.recycle(entries.into_padded())
+  bucket_starts.recycle(edit reader)
+}
+
 // Adds the name to the end of `output`.
 pub inline fn Names.add_name(self, number: Int, edit output: Buffer) fails Damaged {
   require 0 <= number < @size

@@ -69,6 +69,8 @@ pub fn Stored.read(self, edit reader: Reader, from: Size, to: Size) -> Packed
   Packed { size: to - from, bits: @bits, bytes }
 }
 
+pub fn Packed.recycle(take self, edit reader: Reader) { reader.recycle(take @bytes) }
+
 // For a part that was read up to a multiple of 8, returns the stored array's next number.
 pub fn Packed.following(self) -> Value {
   Int(@bytes.load_le64(@bytes.size - 8) & ((u64(1) << @bits) - 1))

@@ -77,16 +77,22 @@ pub fn Stored.read_part(self, edit reader: Reader, from: Size, to: Size, part_si
     fails Damaged | io.Error {
   require from < to <= @values.size, from % part_unit == 0, part_size > 0
 
-  for k in 1 + from / part_size..@levels.size by @values.size.ceil_div(part_size) {
-    _ = @levels[k].read(edit reader, 0, @levels[k].size)
-  }
-
   var blocks: Packed? = none
   if @levels.first() is some(level) {
     blocks = level.read(edit reader, from / block_size, to / block_size)
   }
 
+  for k in 1 + from / part_size..@levels.size by @values.size.ceil_div(part_size) {
+    @levels[k].read(edit reader, 0, @levels[k].size).recycle(edit reader)
+  }
+
   Part { values: @values.read(edit reader, from, to), blocks }
+}
+
+pub fn Part.recycle(take self, edit reader: Reader) {
+  Part { values, blocks } = take self
+  values.recycle(edit reader)
+  if take blocks is some(level) { level.recycle(edit reader) }
 }
 
 pub inline fn Part.least(self, from: Int, to: Int) -> Value {

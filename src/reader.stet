@@ -10,7 +10,11 @@ import ./source { Source }
 
 const checksum_size = 4
 
-pub type Reader { source: read Source, pub readonly share: u32 = 0 }
+pub type Reader {
+  source: read Source,
+  pub readonly share: u32 = 0,
+  spare_lists: List<List<u8>> = [],
+}
 
 pub fn Reader.new(source: read Source) -> Reader { Reader { source } }
 
@@ -25,11 +29,17 @@ pub fn Reader.read(edit self, at: Size, size: Size, peeked: u8 = 0) -> List<u8>
 
   end = at + size
   if end > @end() { fail Damaged {} }
-  available = min(end + peeked, @source.size)
-  bytes = @source.read(at, available, end + peeked - available)
+  var bytes = @spare_lists.pop() else []
+  bytes.reserve_exact(max(size + peeked - bytes.size, 0))
+  bytes.truncate(min(size + peeked, @source.size - at))
+  bytes.grow_to(size + peeked, 0)
+  @source.read_into(at, edit bytes.first_items(@source.size - at))
   @share ^= followed_by(crc.crc32c(0, bytes[..size]), @end() - end)
   bytes
 }
+
+// The next read will use this list, which saves clearing a new one.
+pub fn Reader.recycle(edit self, take bytes: List<u8>) { @spare_lists.push(bytes) }
 
 pub fn Reader.add(edit self, share: u32) { @share ^= share }
 

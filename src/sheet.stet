@@ -7,6 +7,7 @@ import masks
 import ./id { Id }
 
 const stride = 64
+const line_breaks = ascii_set("\r\n")
 const byte_order_mark = "\u{feff}"
 
 pub data Mistake { line: Int, message: Text }
@@ -15,29 +16,22 @@ pub data Mistake { line: Int, message: Text }
 pub type Heading { pub readonly text: Text, names: List<Text>, line: Int }
 pub type Column { name: Text, index: Size }
 
-// `start` is the start of the file, and has to hold all of its first row.
-pub fn Heading.read(start: [u8]) -> Heading fails Mistake {
-  text = start[..heading_size(start)].utf8_lossy()
+pub fn Heading.read(text: Str) -> Heading fails Mistake {
   var reader = csv.named_reader(text, ',') catch e { fail from_csv(e, 0) }
   reader.rename_columns(name => name.trim().lower_ascii()) catch e { fail from_csv(e, 0) }
-  Heading { text: copy text, names: reader.names, line: reader.line }
+  Heading { text, names: reader.names, line: reader.line }
 }
 
-fn heading_size(start: [u8]) -> Size {
+// Returns where a file's first row ends, if that's within `start`.
+pub fn heading_size(start: [u8]) -> Size? {
+  after_mark = if start.starts_with(byte_order_mark) { byte_order_mark.size } else { 0 }
   var is_quoted = false
-  for at in blank_start_size(start)..start.size {
+  for at in start.skip(after_mark, line_breaks)..start.size {
     if start[at] == '"' { is_quoted = not is_quoted }
     if start[at] == '\n' and not is_quoted { return at + 1 }
   }
 
-  start.size
-}
-
-const line_breaks = ascii_set("\r\n")
-
-// Returns how many bytes come before a file's first row.
-pub fn blank_start_size(start: [u8]) -> Size {
-  start.skip(if start.starts_with(byte_order_mark) { byte_order_mark.size } else { 0 }, line_breaks)
+  none
 }
 
 pub fn Heading.column(self, name: Str) -> Column fails Mistake {

@@ -46,20 +46,12 @@ pub fn Sheets.divide(source: Source) -> Sheets fails NotUtf8 | Mistake | io.Erro
 }
 
 fn take_heading(source: Source, edit pieces: List<Piece>) -> Heading {
-  var start = List<u8>()
-  for piece in pieces {
-    more = source.read(piece.start, piece.end)
-    has_a_row = if piece.start == 0 {
-      sheet.blank_start_size(more) < more.size
-    } else {
-      more.any(byte => byte is not '\r' | '\n')
-    }
-
-    start.append(more)
-    if has_a_row { break }
+  var start = source.read(0, min(256, source.size))
+  while start.size < source.size and sheet.heading_size(start) is none {
+    start = source.read(0, min(2 * start.size, source.size))
   }
 
-  heading = Heading.read(start)
+  heading = Heading.read(start[..sheet.heading_size(start) else start.size].utf8_lossy())
   pieces.retain(piece => piece.end > heading.text.size)
   if edit pieces.first() is some(first) {
     (first.start, first.first_line) = (heading.text.size, heading.next_line())
@@ -69,8 +61,10 @@ fn take_heading(source: Source, edit pieces: List<Piece>) -> Heading {
 }
 
 pub fn Sheets.read(self, source: Source, piece: Piece) -> Sheet fails io.Error {
-  var bytes = source.read(piece.start, piece.end, sheet.spare_room)
-  bytes.truncate(piece.end - piece.start)
+  size = piece.end - piece.start
+  var bytes = List.filled(size + sheet.spare_room, u8(0))
+  bytes.truncate(size)
+  source.read_into(piece.start, edit bytes)
   Sheet.read(@heading, bytes, piece.first_line)
 }
 

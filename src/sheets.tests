@@ -94,6 +94,11 @@ test "a CR is seen wherever it falls in a block of 64 bytes" {
   expect rows_in(text, 1000) == plain_rows_in(text)
 }
 
+test "a heading that's long, or comes after many blank lines" {
+  text = "{"\r\n".repeat(each(0, 128, 300))}id,n,\"{"\n".repeat(each(1, 600))}\"\na,1,\n,,x"
+  expect rows_in(text, 100) == plain_rows_in(text)
+}
+
 test "tiny cells, of which there are more than there's room for at first" {
   text = "id,n\n" + "a,\n".repeat(300)
   expect rows_in(text, 1000) == plain_rows_in(text)

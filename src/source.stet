@@ -51,22 +51,20 @@ fn Source.has_changed(self, before: system.Stat) -> Bool {
   now.size != before.size or now.modified != before.modified
 }
 
-// Returns the bytes in start..end, followed by `padding` zeros.
-pub fn Source.read(self, start: Size, end: Size, padding: Size = 0) -> List<u8> fails io.Error {
+pub fn Source.read(self, start: Size, end: Size) -> List<u8> fails io.Error {
   require start <= end <= @size
-  claim if succeeds { result.size == end - start + padding }
+  claim if succeeds { result.size == end - start }
 
-  if padding == 0 and @content is :on_disk(file) {
-    return file.read_exact(start, end - start) else fail file.error(:changed)
-  }
-
-  var bytes = List.filled(end - start + padding, u8(0))
-  match @content {
-    :in_memory(all) => bytes[..end - start].copy_from(all[start..end])
-    :on_disk(file) => if file.read_at(start, edit bytes[..end - start]) < end - start {
-      fail file.error(:changed)
-    }
-  }
-
+  var bytes = List.filled(end - start, u8(0))
+  @read_into(start, edit bytes)
   bytes
+}
+
+pub fn Source.read_into(self, start: Size, edit bytes: [u8]) fails io.Error {
+  require start + bytes.size <= @size
+
+  match @content {
+    :in_memory(all) => bytes.copy_from(all[start..start + bytes.size])
+    :on_disk(file) => if file.read_at(start, edit bytes) < bytes.size { fail file.error(:changed) }
+  }
 }

@@ -19,7 +19,7 @@ import ./records { Records }
 import ./sorting
 import ./source { Source }
 
-const parts_per_job = 4
+const parts_per_job = 8
 
 pub type Sweep { source: read Source, layout: Layout, share: u32 }
 
@@ -102,6 +102,9 @@ simd fn find_corners(
     if position >= layout.corners.size { fail Damaged {} }
     found.push((wanted.field(Size(offsets[start + k]), 0), u32(position)))
   }
+
+  positions.recycle(edit reader)
+  ids.recycle(edit reader)
 }
 
 // Returns the rank of the best route from one position to each of the others.
@@ -112,12 +115,9 @@ pub fn Sweep.ranks(edit self, origin: u32, targets: [u32]) -> List<Rank> {
     @source,
     @layout.gaps.values.size,
     (edit reader, from, to, edit output) => {
-      least_keys(
-        @layout.gaps.read_part(edit reader, from, to, part_size(@source)),
-        from,
-        stops,
-        edit output,
-      )
+      part = @layout.gaps.read_part(edit reader, from, to, part_size(@source))
+      least_keys(part, from, stops, edit output)
+      part.recycle(edit reader)
     },
   )
   @share ^= share
@@ -169,7 +169,9 @@ pub fn Sweep.passages(self, ranks: [Rank]) -> List<Passage<Buffer>> {
     @source,
     segments.size,
     (edit reader, from, to, edit output) => {
-      segment_ids(segments.read(edit reader, from, to), from, wanted, edit output)
+      part = segments.read(edit reader, from, to)
+      segment_ids(part, from, wanted, edit output)
+      part.recycle(edit reader)
     },
   )
 
@@ -209,8 +211,8 @@ inline fn position_of(word: u64) -> Size { Int(word >> 32) }
 
 inline fn number_of(word: u64) -> Size { u32.wrap(word) }
 
-// A name or a key takes about four bytes, so a part of a section is about a quarter of a piece.
-fn part_size(source: Source) -> Size { (source.piece_size / 16 + 1).round_up(range_min.part_unit) }
+// A name or a key takes about four bytes, so a part of a section is about half of a piece.
+fn part_size(source: Source) -> Size { (source.piece_size / 8 + 1).round_up(range_min.part_unit) }
 
 // Calls `work` on each part of 0..size. Returns all that it found, in order, and the checksum's
 // share of what it read.
