@@ -10,7 +10,7 @@ import ./damage { Damaged }
 import ./finder { Finder, batch_size }
 import ./id { Buffer, Id }
 import ./key { Rank }
-import ./kruskal { Rows }
+import ./kruskal { Join, LeafOrder, Rows }
 import ./layout { Layout, NotAnIndex, gap_count, magic }
 import ./names { Names }
 import ./packed { Packed, Value }
@@ -30,7 +30,7 @@ pub type Index {
 } where positions.size == corners.size, gaps.values.size == gap_count(corners.size)
 
 // Returns the index's bytes, in sections.
-pub fn build(take survey: Survey, job_size: Size = 4096) -> List<List<u8>> {
+pub fn build(take survey: Survey, job_size: Size = 8192) -> List<List<u8>> {
   Survey { corner_ids, corners_by_id, corners_as_seen, corner_limit, segment_ids, edges, counts } =
     take survey
   var rows = Rows.join(corner_limit, edges, job_size)
@@ -40,14 +40,18 @@ pub fn build(take survey: Survey, job_size: Size = 4096) -> List<List<u8>> {
   kept = Subset(counts.segments, add => rows.each_segment(add))
 
   ((positions, gaps), (corner_names, segment_names)) = parallel.both_complete(
-    () => write_order(edit rows, kept, corners_as_seen, corners_by_id),
+    () => write_order(rows.lay_out(corners_as_seen), kept, corners_by_id),
     () => (
       names.write(corner_ids, _ => true, number => number),
       names.write(segment_ids, number => kept.has(number), number => kept.count_below(number)),
     ),
   )
 
-  var sections: List<List<u8>> = [copy magic.bytes, corner_names, positions, segment_names, gaps]
+  var sections: List<List<u8>> = [copy magic.bytes, corner_names]
+  sections.append(positions)
+  sections.push(segment_names)
+  sections.append(gaps)
+
   var checksum = u32(0)
   for section in sections { checksum = crc.crc32c(checksum, section) }
   sections.push(checksum.le_bytes().list())
@@ -55,32 +59,58 @@ pub fn build(take survey: Survey, job_size: Size = 4096) -> List<List<u8>> {
 }
 
 // Returns the sections that have the corners' positions and the gaps' keys.
-simd fn write_order(
-  edit rows: Rows,
+fn write_order(
+  order: LeafOrder,
   kept: Subset,
-  corners_as_seen: [List<u32>],
   corners_by_id: [List<u32>],
-) -> (List<u8>, List<u8>) {
-  (corner_count, join_count) = (corners_by_id.sum(part => part.size), rows.join_count())
-  var keys: List<Value> = List.filled(gap_count(corner_count), key.unconnected)
-  positions = rows.lay_out(corners_as_seen, join => {
-    keys[join.gap] = key.encode(join.grade, kept.count_below(join.segment), join_count)
-  })
-
-  var position_bytes = List<u8>(), gap_bytes = List<u8>()
-  _ = parallel.both_complete(
-    () => {
-      var in_order = List<Value>()
-      in_order.reserve_exact(corner_count)
-      for part in corners_by_id {
-        for corner in part { in_order.push(positions[corner]) }
-      }
-
-      packed.write(in_order, edit position_bytes)
-    },
-    () => range_min.write(keys, edit gap_bytes),
+) -> (List<List<u8>>, List<List<u8>>) {
+  corner_count = corners_by_id.sum(part => part.size)
+  parallel.both_complete(
+    () => write_positions(order.positions, corners_by_id, corner_count),
+    () => write_gaps(order.joins, kept, gap_count(corner_count)),
   )
-  (position_bytes, gap_bytes)
+}
+
+simd fn write_positions(
+  positions: [u32],
+  corners_by_id: [List<u32>],
+  count: Size,
+) -> List<List<u8>> {
+  var array = Packed(count, gap_count(count)), number = 0
+  for part in corners_by_id {
+    for k, corner in part {
+      if part.get(k + 32) is some(later) { positions.prefetch(later) }
+      array.fill_in(number, positions[corner])
+      number += 1
+    }
+  }
+
+  array.into_pieces()
+}
+
+simd fn write_gaps(joins: [List<Join>], kept: Subset, count: Size) -> List<List<u8>> {
+  join_count = joins.sum(batch => batch.size)
+  var largest: Value = key.unconnected
+  if joins.last() is some(batch) and batch.last() is some(widest) {
+    largest = key_of(widest, kept, join_count)
+  }
+
+  var keys = Packed(count, largest)
+  for batch in joins {
+    for k, join in batch {
+      if batch.get(k + 24) is some(later) { keys.prefetch(later.gap) }
+      keys.fill_in(join.gap, key_of(join, kept, join_count))
+    }
+  }
+
+  directory = range_min.write_directory(keys)
+  var pieces = keys.into_pieces()
+  pieces.push(directory)
+  pieces
+}
+
+inline fn key_of(join: Join, kept: Subset, join_count: key.SegmentCount) -> Value {
+  key.encode(join.grade, kept.count_below(join.segment), join_count)
 }
 
 type SectionName = gaps | segments | corners | positions

@@ -45,6 +45,13 @@ pub fn Edges.new(edges: [Edge]) -> Edges {
   Edges { links, tiers }
 }
 
+pub data LeafOrder {
+  positions: List<u32>,  // For each corner.
+  // In batches, from the last that was made to the first. A gap that has no join is between two
+  // networks that don't touch.
+  joins: List<List<Join>>,
+}
+
 // Gap i is between positions i and i + 1.
 pub data Join { gap: u32, segment: u32, grade: Grade }
 
@@ -56,7 +63,7 @@ data Merge { child: u32, offset: u32, segment: u32, grade: Grade }
 
 // A union-find in which each group's root is the first corner of its row. In place of a parent, a
 // root has `root_mark` plus its row's size. Paths aren't shortened, since `lay_out` needs them.
-pub type Rows { parents: List<u32>, merges: List<Merge> }
+pub type Rows { parents: List<u32>, merges: List<List<Merge>> }
 
 const root_mark: u32 = 0x8000_0000
 
@@ -78,7 +85,6 @@ pub fn Rows.join(corner_limit: Size, take parts: List<Edges>, job_size: Size) ->
   parallel.sort_by_int(edit turns, turn => -Int(turn.tier.grade))
 
   var rows = Rows { parents: List.filled(corner_limit, root_mark + 1), merges: [] }
-  rows.merges.reserve_exact(corner_limit)
   for wave in jobs(turns, job_size).chunks(jobs_per_wave) {
     found = parallel.map(wave, job => candidates(job, parts, first_segments, rows.parents))
     for batch in found { rows.merge(batch) }
@@ -160,6 +166,8 @@ inline fn step_up(corner: u32, parent: u32) -> u32 {
 }
 
 simd fn Rows.merge(edit self, batch: [Candidate]) {
+  var merges = List<Merge>()
+  merges.reserve_exact(batch.size)
   for k, candidate in batch {
     if batch.get(k + 16) is some(later) {
       @parents.prefetch(later.from)
@@ -176,8 +184,10 @@ simd fn Rows.merge(edit self, batch: [Candidate]) {
     @parents[child] = parent
     @parents[parent] = root_mark + a_size + b_size
     offset = max(a_size, b_size)
-    @merges.push(Merge { child, offset, segment: candidate.segment, grade: candidate.grade })
+    merges.push(Merge { child, offset, segment: candidate.segment, grade: candidate.grade })
   }
+
+  if not merges.is_empty() { @merges.push(merges) }
 }
 
 inline fn Rows.root(self, corner: u32) -> u32 {
@@ -186,23 +196,21 @@ inline fn Rows.root(self, corner: u32) -> u32 {
   at
 }
 
-pub fn Rows.join_count(self) -> Size { @merges.size }
-
 // Passes on the number of each segment that made a join.
 pub inline fn Rows.each_segment(self, visit: fn(Size)) {
-  for merge in @merges { visit(merge.segment) }
+  for batch in @merges {
+    for merge in batch { visit(merge.segment) }
+  }
 }
 
 // Puts the finished rows end to end, in the order that `corners` lists their first corners. Then it
 // goes back through the merges, so that each parent has its position before its children need it.
-// Returns each corner's position, and leaves no rows. A gap that gets no join is between two
-// networks that don't touch.
-pub inline fn Rows.lay_out(edit self, corners: [List<u32>], visit: fn(Join)) -> List<u32> {
+// This leaves no rows.
+pub fn Rows.lay_out(edit self, corners: [List<u32>]) -> LeafOrder {
   roots = parallel.map(
     corners,
     some_corners => some_corners.filter(corner => @parents[corner] >= root_mark),
   )
-  merges = @merges.take()
 
   // Each corner's position takes the place of its parent.
   var positions = @parents.take(), next = u32(0)
@@ -212,16 +220,24 @@ pub inline fn Rows.lay_out(edit self, corners: [List<u32>], visit: fn(Join)) -> 
     next += size
   }
 
+  var joins = List<List<Join>>()
+  while @merges.pop() is some(batch) { joins.push(place_children(edit positions, batch)) }
+  LeafOrder { positions, joins }
+}
+
+fn place_children(edit positions: [u32], merges: [Merge]) -> List<Join> {
+  var joins = List<Join>()
+  joins.reserve_exact(merges.size)
   for k, merge in reverse merges {
-    if k >= 32 {
-      positions.prefetch(merges[k - 32].child)
-      positions.prefetch(positions[merges[k - 16].child])
+    if k >= 48 {
+      positions.prefetch(merges[k - 48].child)
+      positions.prefetch(positions[merges[k - 24].child])
     }
 
     position = positions[positions[merge.child]] + merge.offset
     positions[merge.child] = position
-    visit(Join { gap: position - 1, segment: merge.segment, grade: merge.grade })
+    joins.push(Join { gap: position - 1, segment: merge.segment, grade: merge.grade })
   }
 
-  positions
+  joins
 }

@@ -2,17 +2,16 @@ const corner_count = 7
 type Corner = u32 where it < corner_count
 type FewGrades = u32 where it < 4
 
-data LeafOrder { positions: List<u32>, joins: List<Join> }
+data FlatOrder { positions: List<u32>, joins: List<Join> }
 
 fn numbered(links: [(Corner, Corner, FewGrades)]) -> List<Edge> {
   links.map(((from, to, grade)) => Edge { from, to, grade })
 }
 
-fn leaf_order(count: Size, edges: [Edge], part_size: Int = 3, job_size: Size = 1) -> LeafOrder {
+fn leaf_order(count: Size, edges: [Edge], part_size: Int = 3, job_size: Size = 1) -> FlatOrder {
   var rows = Rows.join(count, edges.chunks(part_size).map(part => Edges(part)), job_size)
-  var joins = List<Join>()
-  positions = rows.lay_out([List.filled_by(count, corner => u32(corner))], join => joins.push(join))
-  LeafOrder { positions, joins }
+  order = rows.lay_out([List.filled_by(count, corner => u32(corner))])
+  FlatOrder { positions: order.positions, joins: order.joins.flatten() }
 }
 
 test "how the work is divided changes nothing" (links: List<(Corner, Corner, FewGrades)>) {
@@ -28,7 +27,7 @@ test "a triangle leaves out its narrowest side, and a lone corner has no join" {
 }
 
 test "no corners" {
-  expect leaf_order(0, []) == LeafOrder { positions: [], joins: [] }
+  expect leaf_order(0, []) == FlatOrder { positions: [], joins: [] }
 }
 
 test "each corner has its own position, and each join its own gap between its corners" (

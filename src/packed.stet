@@ -17,29 +17,39 @@ pub type Value = Int where 0 <= it <= max_value
 pub type Count = Int where 0 <= it < 1 << 32
 type Bits = Int where 0 <= it <= max_bits
 
-pub type Packed { pub readonly size: Count, bits: Bits, bytes: List<u8> }
+pub type Packed { pub readonly size: Count, pub readonly bits: Bits, bytes: List<u8> }
   where bytes.size == byte_size(size, bits)
 
 fn byte_size(count: Count, bits: Bits) -> Size { count * bits / 8 + 8 }
 
-pub fn write(values: [Value], edit output: List<u8>) {
-  var largest = 0
-  for value in values { largest = max(largest, value) }
+// Returns an array of zeros, with room for numbers up to `largest`.
+pub fn Packed.new(size: Count, largest: Value) -> Packed {
   bits = u64(largest).bit_width()
-  output.put_le32(u32(values.size))
-  output.push(u8(bits))
+  Packed { size, bits, bytes: List.filled(byte_size(size, bits), u8(0)) }
+}
 
-  start = output.size
-  output.grow_by(byte_size(values.size, bits), 0)
-  var at = start, pending = u64(0), pending_bits = 0
-  for value in values {
-    pending |= u64(value) << pending_bits
-    pending_bits += bits
-    output.store_le64(at, pending)
-    at += pending_bits / 8
-    pending >>= pending_bits / 8 * 8
-    pending_bits %= 8
-  }
+// Sets a number that's still zero.
+pub inline fn Packed.fill_in(edit self, index: Int, value: Value) {
+  require 0 <= index < @size, value >> @bits == 0
+
+  first_bit = index * @bits
+  word = @bytes.load_le64(first_bit / 8) | (u64(value) << (first_bit % 8))
+  @bytes.store_le64(first_bit / 8, word)
+}
+
+// Returns the array as it's stored, in two pieces, so that its numbers needn't be copied.
+pub fn Packed.into_pieces(take self) -> List<List<u8>> {
+  [concat([u32(@size).le_bytes(), [u8(@bits)]]), take @bytes]
+}
+
+pub fn Packed.of(values: [Value]) -> Packed {
+  var array = Packed(values.size, values.max() else 0)
+  for index, value in values { array.fill_in(index, value) }
+  array
+}
+
+pub fn write(values: [Value], edit output: List<u8>) {
+  for piece in Packed.of(values).into_pieces() { output.extend(piece) }
 }
 
 // An array that's still in the file. Its numbers start at byte `start`.

@@ -8,7 +8,6 @@ import ./key
 import ./packed { Value }
 import ./passage { ChairWidth, Clearance, Passage, Width }
 import ./plain_sheet { Sheet }
-import ./range_min
 import ./sheet { Mistake }
 
 data Segment { id: Text, from: Int, to: Int, clearance: Clearance, line: Int }
@@ -89,7 +88,7 @@ pub fn Tree.index(self) -> List<u8> {
   write_names(corners.map(entry => entry.key), edit output)
   packed.write(corners.map(entry => Value(entry.value)), edit output)
   write_names(@segment_ids, edit output)
-  range_min.write(@keys, edit output)
+  write_range_min(@keys, edit output)
   output.put_le32(crc.crc32c(0, output))
   output
 }
@@ -111,6 +110,23 @@ pub fn write_names(names: [Text], edit output: List<u8>) {
   output.put_le32(u32(names.size))
   packed.write(bucket_starts, edit output)
   cursor.put_length_prefixed(edit output, entries)
+}
+
+pub fn write_range_min(values: [Value], edit output: List<u8>) {
+  packed.write(values, edit output)
+
+  var level: List<Value> = List.filled_by(values.size / 64, block => {
+    values[block * 64..(block + 1) * 64].min() else panic("a block isn't empty")
+  })
+
+  var span = 1
+  while not level.is_empty() {
+    packed.write(level, edit output)
+    next_size = max(level.size - span, 0)
+    for block in 0..next_size { level[block] = min(level[block], level[block + span]) }
+    level.truncate(next_size)
+    span *= 2
+  }
 }
 
 pub fn Tree.has_corner(self, corner: Str) -> Bool { @positions.has(corner) }

@@ -7,6 +7,7 @@
 // It's written as packed arrays: the values, and then each level.
 
 import io
+import parallel
 import ./damage { Damaged }
 import ./packed { Packed, Value }
 import ./reader { Reader }
@@ -17,11 +18,11 @@ pub type RangeMin { pub readonly values: Packed, levels: List<Packed> }
   claim 1 << @levels.size > @values.size / block_size
   claim every k, level in @levels { level.size == @values.size / block_size - (1 << k) + 1 }
 
-pub fn write(values: [Value], edit output: List<u8>) {
-  packed.write(values, edit output)
-
-  var level: List<Value> = List.filled_by(values.size / block_size, block => {
-    values[block * block_size..(block + 1) * block_size].min() else panic("a block isn't empty")
+// Returns the bytes that follow the values'.
+pub fn write_directory(values: Packed) -> List<u8> {
+  var output = List<u8>()
+  var level: List<Value> = parallel.filled_by(values.size / block_size, block => {
+    scan(values, block * block_size, (block + 1) * block_size)
   })
 
   var span = 1
@@ -32,6 +33,8 @@ pub fn write(values: [Value], edit output: List<u8>) {
     level.truncate(next_size)
     span *= 2
   }
+
+  output
 }
 
 // An array and its directory, still in the file.

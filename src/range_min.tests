@@ -10,7 +10,8 @@ fn opened(bytes: [u8]) -> RangeMin {
 
 fn expect_plain_minima(values: [Value], stride: Int) {
   var bytes = List<u8>()
-  write(values, edit bytes)
+  packed.write(values, edit bytes)
+  bytes.extend(write_directory(Packed.of(values)))
   array = opened(bytes)
   middle = copy (values.sorted().get(values.size / 8) else return)
   (all, few) = (Barriers(array, Int.max_value()), Barriers(array, middle))
@@ -43,9 +44,9 @@ test "ranges that start and end around the edges of blocks and levels" {
 
 test "the directory adds under a fifth to 100,000 values" {
   values: List<Value> = List.filled_by(100_000, i => i)
-  var plain = List<u8>(), with_directory = List<u8>()
+  var plain = List<u8>()
   packed.write(values, edit plain)
-  write(values, edit with_directory)
+  with_directory = plain + write_directory(Packed.of(values))
   expect with_directory.size < plain.size * 6 / 5
 }
 
