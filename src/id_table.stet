@@ -5,12 +5,21 @@ import ./records { Records }
 // A probe looks at this many slots at once, and starts at a multiple of it.
 const window = 8
 
+// The first ids may be unusually long, so no more than this is reserved for each expected record.
+pub const max_guessed_size = 32
+
 // An empty slot is 0. Any other has one more than a record's offset in the bits of `offset_mask`,
 // and some of its id's hash in the rest.
-pub type IdTable { pub readonly ids: Records<1>, slots: List<u32>, offset_mask: u32 }
+pub type IdTable {
+  pub readonly ids: Records<1>,
+  slots: List<u32>,
+  offset_mask: u32,
+  expected: Size,
+}
 
-pub fn IdTable.new() -> IdTable {
-  IdTable { ids: Records<1>.new(), slots: List.filled(window, u32(0)), offset_mask: 0 }
+// Once it has seen how long its ids are, it will make room for `expected` of them.
+pub fn IdTable.new(expected: Size = 0) -> IdTable {
+  IdTable { ids: Records<1>.new(), slots: List.filled(window, u32(0)), offset_mask: 0, expected }
 }
 
 pub fn IdTable.into_records(take self) -> Records<1> { take @ids }
@@ -74,7 +83,13 @@ inline fn IdTable.tag(self, hash: u64) -> u32 { u32.wrap(hash <<% 6) & ~@offset_
 
 // Grows the table, if it would be too full with `more` ids, which take `more_bytes` in all.
 pub simd fn IdTable.make_room(edit self, more: Size, more_bytes: Size) {
-  (count, end) = (@ids.count + more, @ids.end() + more_bytes + more * (4 + records.max_size_bytes))
+  count = max(@ids.count + more, @expected)
+  var end = @ids.end() + more_bytes + more * (4 + records.max_size_bytes)
+  if @ids.count == 0 and more > 0 {
+    end = max(end, @expected * min(5 + more_bytes / more, max_guessed_size))
+    @ids.reserve(end)
+  }
+
   if count * 8 <= @slots.size * 5 and end <= @offset_mask { return }
 
   @slots = List.filled(max(1 << u64(count * 8 / 5).bit_width(), window), u32(0))

@@ -24,27 +24,40 @@ pub inline fn Mentions.add(edit self, id: Id) -> u32 {
   ticket
 }
 
-// For each table and each batch, every mention's number, doubled, plus 1 for an id's first mention.
-pub type Numbers { tables: List<List<List<u32>>> }
+// For each pile of one batch, every mention's number, doubled, plus 1 for an id's first mention.
+pub type Numbers { piles: List<List<u32>> }
 
 pub data Numbered { number: u32, is_first_mention: Bool }
 
-pub inline fn Numbers.of_ticket(self, batch: Size, ticket: u32) -> Numbered {
-  found = @tables[ticket % table_count][batch][ticket / table_count]
+pub inline fn Numbers.of_ticket(self, ticket: u32) -> Numbered {
+  found = @piles[ticket % table_count][ticket / table_count]
   Numbered { number: found / 2, is_first_mention: found % 2 == 1 }
+}
+
+pub fn Numbers.prefetch(self) {
+  for pile in @piles {
+    for k in 0..pile.size by 16 { pile.prefetch(k) }
+  }
 }
 
 pub type Numbering { tables: List<IdTable> }
 
-pub fn Numbering.new() -> Numbering {
-  Numbering { tables: List.filled_by(table_count, _ => IdTable()) }
+// `expected` is a guess at how many ids there will be, which saves growing the tables.
+pub fn Numbering.new(expected: Size = 0) -> Numbering {
+  Numbering { tables: List.filled_by(table_count, _ => IdTable(expected / table_count)) }
 }
 
-pub fn Numbering.add(edit self, batches: [Mentions]) -> Numbers {
-  var numbers = List.filled(table_count, List<List<u32>>())
+pub fn Numbering.add(edit self, batches: [Mentions]) -> List<Numbers> {
+  var by_table = List.filled(table_count, List<List<u32>>())
   edit tables = @tables[..]
-  parallel.each_index(table_count, k => { numbers[k] = number_piles(edit tables[k], k, batches) })
-  Numbers { tables: numbers }
+  parallel.each_index(table_count, k => { by_table[k] = number_piles(edit tables[k], k, batches) })
+
+  var by_batch = List.filled(batches.size, Numbers { piles: [] })
+  for piles in take by_table {
+    for k, pile in take piles { by_batch[k].piles.push(pile) }
+  }
+
+  by_batch
 }
 
 // Every number is below this. The tables take turns with the numbers, so a few go unused.
@@ -61,7 +74,8 @@ pub fn Numbering.into_records(take self) -> List<Records<1>> {
 
 fn number_piles(edit table: IdTable, which: Size, batches: [Mentions]) -> List<List<u32>> {
   var numbers = List<List<u32>>(), hashes = List<u64>()
-  for batch in batches {
+  for k, batch in batches {
+    if batches.get(k + 1) is some(next) { next.piles[which].prefetch_all() }
     numbers.push(number_pile(edit table, which, batch.piles[which], edit hashes))
   }
 

@@ -13,7 +13,7 @@ fn expect_like_a_map(ids: [Text]) {
 
     numbers = numbering.add(batches)
     for k, id in round {
-      found = numbers.of_ticket(k / batch_size, tickets[k])
+      found = numbers[k / batch_size].of_ticket(tickets[k])
       expect found.is_first_mention == not known.has(id)
       expect found.number == known.get_or_insert(id, found.number)
     }

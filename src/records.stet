@@ -59,6 +59,10 @@ inline fn Records.id_extent(self, at: Size) -> (Size, Size) {
 
 pub inline fn Records.prefetch(self, at: Size) { @buffer.bytes().prefetch(at) }
 
+pub fn Records.prefetch_all(self) {
+  for at in 0..@end() by 64 { @prefetch(at) }
+}
+
 pub inline fn Records.each(self, visit: fn(Size, Id)) {
   var at: Size = 0
   while at < @end() {

@@ -7,6 +7,9 @@ import masks
 import ./id { Id }
 
 const stride = 64
+
+// What follows the last row. Any byte that means nothing in CSV would do.
+const filler: u8 = '.'
 const line_breaks = ascii_set("\r\n")
 const byte_order_mark = "\u{feff}"
 
@@ -60,6 +63,8 @@ pub type Sheet {
   column_count: Size,
   // If this is true, no cell needs checking for control characters.
   is_printable: Bool,
+  // If this is true, no cell starts or ends with a space, or holds any other whitespace.
+  is_trimmed: Bool,
   pub readonly row_count: Size,
   pub readonly lines: Lines,
   // What's wrong with the row after the last, if that isn't valid CSV. A mistake in a cell comes
@@ -75,24 +80,40 @@ pub fn Sheet.read(heading: Heading, take bytes: List<u8>, first_line: Int) -> Sh
   (size, column_count) = (bytes.size, heading.names.size)
   if bytes.last() is some(last) and last is not '\n' | '\r' { bytes.push('\n') }
   end = bytes.size
-  bytes.grow_by(stride, ' ')
+  bytes.grow_by(stride, filler)
 
-  Cuts { starts, row_count, is_simple, is_printable } = cut(bytes)
+  Cuts { starts, row_count, is_simple, is_printable, is_trimmed } = cut(bytes)
   if is_simple and starts.last() == end and has_full_rows(bytes, starts, row_count, column_count) {
     lines = Lines.counted_from(first_line)
-    Sheet { bytes, starts, column_count, is_printable, row_count, lines, broken_row: none }
+    Sheet {
+      bytes,
+      starts,
+      column_count,
+      is_printable,
+      is_trimmed,
+      row_count,
+      lines,
+      broken_row: none,
+    }
   } else {
     read_by_library(heading, bytes[..size], first_line)
   }
 }
 
 // `is_simple` says that there are no quotes, and that each CR comes just before an LF.
-data Cuts { starts: List<Size>, row_count: Size, is_simple: Bool, is_printable: Bool }
+data Cuts {
+  starts: List<Size>,
+  row_count: Size,
+  is_simple: Bool,
+  is_printable: Bool,
+  is_trimmed: Bool,
+}
 
 // Cuts at each comma and LF, apart from any in the last `bytes.size % stride` bytes.
 simd fn cut(bytes: [u8]) -> Cuts {
   var starts: List<Size> = List.filled(bytes.size / 8 + stride + 1, 0), count: Size = 1
-  var row_count: Size = 0, awkward = u64(0), unprintable = u64(0), ended_in_return = u64(0)
+  var row_count: Size = 0, awkward = u64(0), unprintable = u64(0), untrimmed = u64(0)
+  var ended_in_return = u64(0), ended_in_space = u64(0), ended_in_cut = u64(1)
   for at in 0..=bytes.size - stride by stride {
     block = bytes[at..at + stride]
     feeds = masks.bitmask_x64(k => block[k] == '\n')
@@ -103,9 +124,16 @@ simd fn cut(bytes: [u8]) -> Cuts {
     unprintable |= masks.bitmask_x64(k => block[k] -% ' ' > '~' - ' ') & ~(feeds | returns)
     row_count += feeds.count_ones()
 
+    var cuts = masks.bitmask_x64(k => block[k] == ',') | feeds
+    spaces = masks.bitmask_x64(k => block[k] == ' ')
+    untrimmed |= returns
+      | (((cuts <<% 1) | ended_in_cut) & spaces)
+      | (((spaces <<% 1) | ended_in_space) & cuts)
+    (ended_in_cut, ended_in_space) = (cuts >> 63, spaces >> 63)
+
     // Starts are stored eight at a time, since a loop over just the real ones is hard to predict.
     if count + stride > starts.size { starts.grow_by(starts.size, 0) }
-    var cuts = masks.bitmask_x64(k => block[k] == ',') | feeds, next = count
+    var next = count
     count += cuts.count_ones()
     while cuts != 0 {
       edit eight = starts[next..next + 8]
@@ -119,7 +147,13 @@ simd fn cut(bytes: [u8]) -> Cuts {
   }
 
   starts.truncate(count)
-  Cuts { starts, row_count, is_simple: awkward == 0, is_printable: unprintable == 0 }
+  Cuts {
+    starts,
+    row_count,
+    is_simple: awkward == 0,
+    is_printable: unprintable == 0,
+    is_trimmed: unprintable | untrimmed == 0,
+  }
 }
 
 // Whether each line has a cell for each column, and isn't blank.
@@ -157,9 +191,10 @@ fn read_by_library(heading: Heading, rows: [u8], first_line: Int) -> Sheet {
     broken_row = from_csv(e, lines_skipped)
   }
 
-  bytes.grow_by(id.slack, ' ')
+  bytes.grow_by(id.slack, filler)
   Sheet {
     is_printable: bytes.count(byte => byte is not ' '..='~') == 0,
+    is_trimmed: false,
     bytes,
     starts,
     column_count: heading.names.size,
@@ -237,13 +272,21 @@ pub fn Sheet.mistake(self, row: Size, take message: Text) -> Mistake {
 // Returns the cell without the spaces around it, or the CR that may end its line.
 inline fn Sheet.cell(self, row: Size, column: Column) -> Id {
   number = row * @column_count + column.index
-  var start = @starts[number], end = @starts[number + 1] - 1
-  while start < end and is_trimmed(@bytes[start]) { start += 1 }
-  while start < end and is_trimmed(@bytes[end - 1]) { end -= 1 }
-  Id { padded: @bytes[start..], size: end - start }
+  (start, end) = (@starts[number], @starts[number + 1] - 1)
+  whole = Id { padded: @bytes[start..], size: end - start }
+  if @is_trimmed { whole } else { trimmed(whole) }
 }
 
-inline fn is_trimmed(byte: u8) -> Bool { byte <= ' ' and byte is ' ' | '\t' | '\n' | '\r' | 0x0c }
+inline fn trimmed(cell: Id) -> Id {
+  var start: Size = 0, end = cell.size
+  while start < end and is_whitespace(cell.padded[start]) { start += 1 }
+  while start < end and is_whitespace(cell.padded[end - 1]) { end -= 1 }
+  Id { padded: cell.padded[start..], size: end - start }
+}
+
+inline fn is_whitespace(byte: u8) -> Bool {
+  byte <= ' ' and byte is ' ' | '\t' | '\n' | '\r' | 0x0c
+}
 
 fn from_csv(e: csv.ParseError, lines_skipped: Int) -> Mistake {
   Mistake { line: e.line + lines_skipped, message: "{e.kind.message()}" }

@@ -8,7 +8,7 @@ import ./source { Source }
 pub data NotUtf8 {}
 
 pub type Piece { start: Size, end: Size, first_line: Int }
-pub data Sheets { heading: Heading, pieces: List<Piece> }
+pub data Sheets { heading: Heading, pieces: List<Piece>, line_count: Size }
 
 // Whether an LF ends a row depends on how many quotes come before it in the whole file. So the
 // cores first survey a stretch each, and note its first row's end for both cases.
@@ -42,7 +42,7 @@ pub fn Sheets.divide(source: Source) -> Sheets fails NotUtf8 | Mistake | io.Erro
 
   pieces.push(last)
   heading = take_heading(source, edit pieces)
-  Sheets { heading, pieces }
+  Sheets { heading, pieces, line_count: line - 1 }
 }
 
 fn take_heading(source: Source, edit pieces: List<Piece>) -> Heading {

@@ -89,8 +89,8 @@ test "so is each pair of scraps, around the heading and in either cell" {
   }
 }
 
-test "a CR is seen wherever it falls in a block of 64 bytes" {
-  text = "id,n\n{"x".repeat(each(58..66))},1\r{each("", "\n", "2\n")}"
+test "a CR or a space is seen wherever it falls in a block of 64 bytes" {
+  text = "id,n\n{"x".repeat(each(58..66))}{each(",1\r", ",1\r\n", ",1\r2\n", " ,1", ", 1")}"
   expect rows_in(text, 1000) == plain_rows_in(text)
 }
 

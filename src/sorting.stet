@@ -38,8 +38,10 @@ pub inline fn in_parts<n, T: Owned>(
 type Dividers { prefix: Buffer, words: [u64; max_parts] }
 
 fn Dividers.choose<n>(blocks: [Records<n>], part_count: Size) -> Dividers {
-  step = max(blocks.sum(block => block.count) / (part_count * samples_per_part), 1)
-  samples = parallel.map(blocks, block => sample(block, step)).flatten()
+  // A sample means walking its block, so most blocks are left out.
+  chosen = List.filled_by(blocks.size.ceil_div(4), k => 4 * k)
+  step = max(chosen.sum(k => blocks[k].count) / (part_count * samples_per_part), 1)
+  samples = parallel.map(chosen, k => sample(blocks[k], step)).flatten()
   var words = [u64.max_value(); max_parts]
   first = samples.first() else return Dividers { prefix: Buffer(), words }
 

@@ -1,6 +1,7 @@
 // Reads the county's sidewalk segments.
 import cores
 import parallel
+import ./id_table
 import ./key { Grade }
 import ./kruskal { Edge, Edges }
 import ./names { Run }
@@ -52,7 +53,9 @@ pub fn Survey.read(source: Source, max_segments: Size = key.max_segments) -> Sur
     steps: heading.column("steps"),
   }
 
-  var numbering = Numbering(), blocks = List<Records<3>>(), corners_as_seen = List<List<u32>>()
+  // Most corners have four segments, and a segment has two corners.
+  var numbering = Numbering(min(sheets.line_count / 2, source.size / id_table.max_guessed_size))
+  var blocks = List<Records<3>>(), corners_as_seen = List<List<u32>>()
   var count = 0
   for round in sheets.pieces.chunks(pieces_per_round) {
     batches = cores.map(round, piece => read_batch(sheets.read(source, piece), columns))
@@ -72,7 +75,7 @@ pub fn Survey.read(source: Source, max_segments: Size = key.max_segments) -> Sur
     numbers = numbering.add(mentions)
     var seen = List.filled(segments.size, List<u32>())
     parallel.each_index(segments.size, k => {
-      seen[k] = redeem_tickets(edit segments[k], numbers, k)
+      seen[k] = redeem_tickets(edit segments[k], numbers[k])
     })
 
     blocks.append(segments)
@@ -132,11 +135,12 @@ inline fn read_width(rows: Sheet, row: Size, column: Column) -> Width? fails Mis
 }
 
 // Puts each corner's number in place of its ticket, and returns the corners that are new.
-fn redeem_tickets(edit segments: Records<3>, numbers: Numbers, batch: Size) -> List<u32> {
+fn redeem_tickets(edit segments: Records<3>, numbers: Numbers) -> List<u32> {
+  numbers.prefetch()
   var new_corners = List.filled(2 * segments.count, u32(0)), new_count = 0, at: Size = 0
   for _ in 0..segments.count {
     for field in from_field..=to_field {
-      corner = numbers.of_ticket(batch, segments.field(at, field))
+      corner = numbers.of_ticket(segments.field(at, field))
       segments.set_field(at, field, corner.number)
       new_corners[new_count] = corner.number
       new_count += Int(corner.is_first_mention)
