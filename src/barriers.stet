@@ -68,7 +68,20 @@ pub inline fn Barriers.region(self, position: u32) -> Int {
   block.barriers_before + (block.barriers & bits_below(position)).count_ones()
 }
 
-pub inline fn Barriers.prefetch(self, position: u32) { @gaps.values.prefetch(position) }
+pub inline fn Barriers.prefetch_region(self, position: u32) {
+  @blocks.prefetch(position / block_size)
+}
+
+// Fetches what `worst` will need.
+pub inline fn Barriers.prefetch_worst(self, a: u32, b: u32) {
+  (from, to) = (min(a, b), max(a, b))
+  (first, last) = (Int(from) / block_size, Int(to) / block_size)
+  left = @blocks[first].least_from_here & ~bits_below(from)
+  right = @blocks[last].least_so_far & bits_below(to)
+  @gaps.values.prefetch(first * block_size + left.trailing_zeros())
+  @gaps.values.prefetch(last * block_size + right.bit_width())
+  if first + 1 < last { @gaps.prefetch_blocks(first + 1, last) }
+}
 
 // Returns the least key between two positions that are in different regions.
 pub inline fn Barriers.worst(self, a: u32, b: u32) -> Value {

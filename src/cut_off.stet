@@ -11,7 +11,8 @@ import ./sheet { Column, Mistake, Sheet }
 import ./sheets { Sheets }
 import ./source { Source }
 
-const rows_per_pass = 64
+// Each pass over the rows prefetches what the next will need, so they take only a few at a time.
+const rows_per_pass = 128
 
 data Columns { block: Column, corner: Column, place: Column }
 
@@ -83,52 +84,89 @@ simd fn cut_off_rows(
 
   if rows.broken_row is some(mistake) { fail mistake }
 
-  // Each pass prefetches what the next will need, so they take only a few rows at a time.
-  var output = Buffer(), segment = Buffer(), named = -1
-  var stranded = List<(Int, u32?)>(), passages = List<Passage<Int>?>()
+  var output = Buffer()
   for first in 0..rows.row_count by rows_per_pass {
-    stranded.clear()
-    for k, position in reach.positions_of(corners[first..].first_items(rows_per_pass)) {
-      if position is some(from) {
-        if can_enter(barriers, from, places.entrances_of(own_places[first + k])) { continue }
-        barriers.prefetch(from)
-      }
+    end = min(first + rows_per_pass, rows.row_count)
+    stranded = find_stranded(
+      reach.positions_of(corners[first..end]),
+      own_places[first..end],
+      places,
+      barriers,
+    )
+    if stranded.is_empty() { continue }
 
-      stranded.push((first + k, position))
-    }
-
-    passages.clear()
-    for (row, position) in stranded {
-      passage = position.map(
-        from => reach.passage(best_rank(barriers, from, places.nearest(own_places[row], from)))
-      )
-      if passage is some(:limited(_, number)) { reach.prefetch_segment_id(number) }
-      passages.push(passage)
-    }
-
-    for k, (row, _) in stranded {
-      // A block's corners are often stopped by the same segment.
-      if passages[k] is some(:limited(_, number)) and number != named {
+    // A block's corners are often stopped by the same segment, whose id is only decoded once.
+    var segment = Buffer(id.slack), decoded: Int? = none
+    for k, passage in best_passages(stranded, reach, barriers) {
+      if passage is some(:limited(_, number)) and decoded != number {
         segment.truncate(0)
         reach.add_segment_id(number, edit segment)
-        named = number
+        decoded = number
       }
 
+      row = first + stranded[k].row
       ids = [rows.id(row, columns.block), corners[row], rows.id(row, columns.place)]
-      report.add_row(edit output, ids, passages[k]?.renamed(_ => segment.whole()))
+      report.add_row(edit output, ids, passage?.renamed(_ => segment.whole()))
+    }
+
+    // The rest of the piece is likely to be listed at the same rate.
+    if first == 0 {
+      output.reserve(output.size * (rows.row_count / rows_per_pass) * 9 / 8)
     }
   }
 
   Buffer.of(output.bytes())
 }
 
-inline fn can_enter(barriers: Barriers, from: u32, entrances: [Entrance]) -> Bool {
-  region = barriers.region(from)
-  entrances.any(entrance => barriers.region(entrance.position) == region)
+// A row whose corner is at `from`, unless it's unmapped, with the entrances that could be its best.
+data Stranded { row: Size, from: u32?, entrances: [Entrance] }
+
+inline fn find_stranded(
+  positions: [u32?],
+  own_places: [u32],
+  places: Places,
+  barriers: Barriers,
+) -> List<Stranded> {
+  from places
+
+  for position in positions { barriers.prefetch_region(position else continue) }
+  for place in own_places {
+    barriers.prefetch_region(places.entrances_of(place)[0].position)
+  }
+
+  var stranded = List<Stranded>()
+  for row, position in positions {
+    from = position else {
+      stranded.push(Stranded { row, from: none, entrances: [] })
+      continue
+    }
+
+    (place, region) = (own_places[row], barriers.region(from))
+    if not places.entrances_of(place)
+        .any(entrance => barriers.region(entrance.position) == region) {
+      entrances = places.nearest(place, from)
+      for entrance in entrances { barriers.prefetch_worst(from, entrance.position) }
+      stranded.push(Stranded { row, from, entrances })
+    }
+  }
+
+  stranded
 }
 
-inline fn best_rank(barriers: Barriers, from: u32, entrances: [Entrance]) -> Rank {
-  var best: Rank = key.unconnected
-  for entrance in entrances { best = max(best, barriers.worst(from, entrance.position)) }
-  best
+inline fn best_passages(
+  stranded: [Stranded],
+  reach: Index,
+  barriers: Barriers,
+) -> List<Passage<Int>?> {
+  passages = stranded.map(row => row.from.map(from => {
+    var best: Rank = key.unconnected
+    for entrance in row.entrances { best = max(best, barriers.worst(from, entrance.position)) }
+    reach.passage(best)
+  }))
+
+  for passage in passages {
+    if passage is some(:limited(_, segment)) { reach.prefetch_segment_id(segment) }
+  }
+
+  passages
 }

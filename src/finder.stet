@@ -1,67 +1,78 @@
-// Finds many names at once. The first 16 bytes of each bucket's first name are kept as a binary
-// tree, which a batch of searches goes down in step, with no branches.
+// Finds many names at once. The first 16 bytes of each bucket's first name are kept in a tree whose
+// nodes are compared as vectors, and a batch of searches goes down it in step.
 import ./damage { Damaged }
 import ./id { Id }
 import ./names { Names }
 
-const prefix_size = 16
 pub const batch_size = 64
+const prefix_size = 16
+const fanout = 8
 
-data Prefix { high: u64, low: u64 }
+// The two halves of eight prefixes, in order. They're signed, which is how vectors compare.
+data Node { highs: [Int; fanout], lows: [Int; fanout] }
 
 // No UTF-8 sorts as high as this.
-const beyond_all = Prefix { high: u64.max_value(), low: u64.max_value() }
+const unused_node = Node { highs: [Int.max_value(); fanout], lows: [Int.max_value(); fanout] }
 
-inline fn Prefix.of(name: Id) -> Prefix {
+inline fn prefix_of(name: Id) -> (Int, Int) {
   (high, low) = name.sorting_words(0)
-  Prefix { high, low }
+  (Int.wrap(high ^ (1 << 63)), Int.wrap(low ^ (1 << 63)))
 }
 
-// Node k's children are 2k and 2k + 1. In order, the nodes are buckets 1, 2, 3 and so on.
-pub type Finder { depth: Int, tree: List<Prefix> }
+// The first level has a prefix for each bucket, and each later one has the first prefix of each
+// node in the level before.
+pub type Finder { levels: List<List<Node>> }
 
 pub fn Finder.new(names: Names) -> Finder fails Damaged {
-  depth = u64(max(names.bucket_count() - 1, 0)).bit_width()
-  var tree = List.filled(1 << depth, Prefix { high: 0, low: 0 })
-  tree[1..].parallel_chunks(4096, (start, edit nodes) => {
-    for k, edit node in nodes {
-      number = 1 + start + k
-      bucket = ((2 * number + 1) << (depth - u64(number).bit_width())) - (1 << depth)
-      node = if bucket < names.bucket_count() {
-        Prefix.of(names.first_name(bucket))
-      } else {
-        beyond_all
-      }
-    }
-  })
-
-  Finder { depth, tree }
-}
-
-// For each name, returns the only bucket that could hold it.
-pub simd fn Finder.buckets(self, names: Names, wanted: [Id]) -> [u32; batch_size] fails Damaged {
-  require wanted.size <= batch_size
-
-  var prefixes = [Prefix { high: 0, low: 0 }; batch_size], nodes = [u32(1); batch_size]
-  for k, name in wanted { prefixes[k] = Prefix.of(name) }
-  tree = @tree[..]
-  for _ in 0..@depth {
-    for k in 0..wanted.size {
-      (node, prefix) = (tree[nodes[k]], prefixes[k])
-      goes_right =
-        (node.high < prefix.high) | ((node.high == prefix.high) & (node.low <= prefix.low))
-      nodes[k] = u32(2 * Int(nodes[k]) + Int(goes_right))
-    }
+  var level = level_of(names.bucket_count(), bucket => prefix_of(names.first_name(bucket)))
+  var levels = List<List<Node>>()
+  while level.size > 1 {
+    above = level_of(level.size, k => (level[k].highs[0], level[k].lows[0]))
+    levels.push(replace(edit level, above))
   }
 
-  for k, name in wanted {
-    nodes[k] -= u32(tree.size)
+  levels.push(level)
+  Finder { levels }
+}
 
-    // Buckets whose first names have the same prefix as a long name may still come after it.
-    if name.size >= prefix_size and nodes[k] > 0 {
-      nodes[k] = u32(names.bucket_up_to(nodes[k], name))
-    }
+inline fn level_of<E>(count: Size, prefix_at: fn(Size) -> (Int, Int) fails E) -> List<Node>
+    fails E {
+  var nodes = List.filled(count.ceil_div(fanout), unused_node)
+  for k in 0..count {
+    edit node = nodes[k / fanout]
+    (node.highs[k % fanout], node.lows[k % fanout]) = prefix_at(k)
   }
 
   nodes
+}
+
+// For each name, returns the only bucket that could hold it.
+pub simd fn Finder.buckets(self, names: Names, wanted: [Id]) -> [Int; batch_size] fails Damaged {
+  require wanted.size <= batch_size, names.size > 0
+
+  var prefixes = [(0, 0); batch_size], places = [0; batch_size]
+  for k, name in wanted { prefixes[k] = prefix_of(name) }
+  for level in reverse @levels {
+    for k in 0..wanted.size {
+      places[k] = places[k] * fanout + max(level[places[k]].count_up_to(prefixes[k]) - 1, 0)
+    }
+  }
+
+  // Buckets whose first names have the same prefix as a long name may still come after it.
+  for k, name in wanted {
+    if name.size >= prefix_size { places[k] = names.bucket_up_to(places[k], name) }
+  }
+
+  places
+}
+
+inline fn Node.count_up_to(self, prefix: (Int, Int)) -> Int {
+  (high, low) = prefix
+  var above: u32 = 0
+  for k in 0..fanout {
+    is_above = (@highs[k] > high) | ((@highs[k] == high) & (@lows[k] > low))
+    above |= if is_above { u32(1) << k } else { 0 }
+  }
+
+  fanout - above.count_ones()
 }

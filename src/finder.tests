@@ -5,7 +5,7 @@ import ./source { Source }
 
 test "each name's bucket is found, even if many buckets start alike" {
   prefix = "x".repeat(each(0, 13, 14, 15, 40))
-  all = List.filled_by(each(0, 1, 32, 33, 128, 129, 700), i => "{prefix}{i}").sorted()
+  all = List.filled_by(each(2, 32, 34, 256, 258, 2100), i => "{prefix}{i}").sorted()
   var bytes = List<u8>(), at: Size = 0
   plain.write_names(List.filled_by(all.size / 2, k => all[2 * k + 1]), edit bytes)
   source = Source.of(concat([bytes, "crc!"]))

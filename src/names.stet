@@ -7,8 +7,10 @@
 //                 the bytes that follow, and then those. The first in a bucket shares none.
 
 import cursor
+import hint
 import io
 import leb128
+import masks
 import parallel
 import ./damage { Damaged }
 import ./id { Buffer, Id }
@@ -258,24 +260,44 @@ pub inline fn Names.buckets(self, wanted: [Id]) -> List<Int> fails Damaged {
   buckets
 }
 
-// Returns the name's number, which is its place in the sorted list. The entries aren't decoded.
-// It's enough to keep track of how much of the wanted name each one starts with.
+// Returns the name's number, which is its place in the sorted list.
 pub inline fn Names.find_in_bucket(self, bucket: Int, wanted: Id) -> Int? fails Damaged {
   require 0 <= bucket < @bucket_count()
   claim never panics
   claim if succeeds and result is some(number) { 0 <= number < @size }
 
-  var at = @bucket_start(bucket), matched: Size = 0, size = 0
-  for number in bucket * bucket_size..min((bucket + 1) * bucket_size, @size) {
-    Entry { shared_size, rest, end } = entry_at(@entries, at)
-    if shared_size > size { fail Damaged {} }
-    (at, size) = (end, shared_size + rest.size)
+  if wanted.size > 32 { return @decode_to_find(bucket, wanted) }
 
-    // If it shares more than was matched, it differs in the same place as the name before.
-    start = min(shared_size, wanted.size)
-    if_it_differs_sooner = start + rest.shared_size(wanted.after(start))
-    matched = if shared_size > matched { matched } else { if_it_differs_sooner }
-    if (matched == wanted.size) & (size == wanted.size) { return number }
+  // Short names needn't be decoded. Each entry is compared where its own bytes line up with the
+  // wanted name's, and keeps the differences of the name before for the bytes that it shares.
+  (entries, target, target_bits) =
+    (@entries.whole(), wanted.padded[..32], (u64(1) << wanted.size) - 1)
+  var at = @bucket_start(bucket), size = 0, differences = u64(0)
+  for number in bucket * bucket_size..min((bucket + 1) * bucket_size, @size) {
+    if at + 2 > entries.size { fail Damaged {} }
+    (shared_size, rest_size) = (Int(entries.padded[at]), Int(entries.padded[at + 1]))
+    if shared_size | rest_size > 63 { return @decode_to_find(bucket, wanted) }
+    if shared_size > size or at + 2 + rest_size > entries.size { fail Damaged {} }
+
+    lined_up = entries.padded[at + 2 - shared_size..][..32]
+    own = u64(masks.bitmask_x32(k => lined_up[k] != target[k]))
+    differences = own ^ ((differences ^ own) & ((u64(1) << shared_size) - 1))
+    (at, size) = (at + 2 + rest_size, shared_size + rest_size)
+    if differences & target_bits == 0 and size == wanted.size { return number }
+  }
+
+  none
+}
+
+fn Names.decode_to_find(self, bucket: Int, wanted: Id) -> Int? fails Damaged {
+  require 0 <= bucket < @bucket_count()
+  claim if succeeds and result is some(number) { 0 <= number < @size }
+
+  hint.no_inline()
+  var at = @bucket_start(bucket), name = Buffer(wanted.size)
+  for number in bucket * bucket_size..min((bucket + 1) * bucket_size, @size) {
+    at = @read_next(at, edit name, 0)
+    if name.bytes() == wanted.bytes() { return number }
   }
 
   none

@@ -125,6 +125,14 @@ pub inline fn RangeMin.least_of_blocks(self, first: Int, end: Int) -> Value {
   min(@levels[k].at(first), @levels[k].at(end - (1 << k)))
 }
 
+pub inline fn RangeMin.prefetch_blocks(self, first: Int, end: Int) {
+  require 0 <= first < end <= @values.size / block_size
+
+  k = u64(end - first).bit_width() - 1
+  @levels[k].prefetch(first)
+  @levels[k].prefetch(end - (1 << k))
+}
+
 fn scan(values: Packed, from: Int, to: Int) -> Value {
   require 0 <= from <= to <= values.size
   claim if from < to { is_least(result, values, from, to) } else { result == packed.max_value }
