@@ -1,6 +1,5 @@
 // The command line, the files and the exit codes. No other module uses a port.
 import cli
-import cores
 import io
 import system
 import ./cut_off
@@ -90,7 +89,6 @@ fn run(command: Command) -> List<Buffer> {
       [report.places(found, options.chair)]
     })
     :cut_off(file, places, blocks, options) => with_index(file, bytes => {
-      prepare_memory(bytes)
       reach = Index.open(bytes)
       located = cut_off.locate_places(reach, read_places(places)) catch Mistake(e) {
         fail refusal(places, e)
@@ -106,20 +104,12 @@ fn build(segments: cli.File, out: Path) -> Text {
     fail Refused { message: "--out would overwrite the segments" }
   }
 
-  county = with_csv(segments, rows => {
-    prepare_memory(rows)
-    Survey.read(rows)
-  })
+  county = with_csv(segments, rows => Survey.read(rows))
 
   counts = county.counts
   sections = index.build(county)
   io.save_with(out, add => for section in sections { add(section) })
   report.summary(counts, sections.sum(section => section.size))
-}
-
-// Huge pages make large tables quicker to fill and to search, but would only slow a small run down.
-fn prepare_memory(input: Source) {
-  if input.size > 8 << 20 { cores.use_huge_pages() }
 }
 
 fn read_places(file: cli.File) -> Listing { with_csv(file, rows => Listing.read(rows)) }
