@@ -10,7 +10,7 @@ import ./survey { Survey }
 import ./sweep
 
 pub fn built(segments: Str, piece_size: PieceSize = 100_000) -> List<u8> {
-  index.build(Survey.read(Source.of(segments.bytes, piece_size)), piece_size / 50).flatten()
+  index.build(Survey.read(Source.of(segments.bytes, piece_size)), piece_size / 50)
 }
 
 pub fn opened(segments: Str) -> Index { Index.open(Source.of(built(segments))) }

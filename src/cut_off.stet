@@ -141,10 +141,8 @@ inline fn find_stranded(
       continue
     }
 
-    (place, region) = (own_places[row], barriers.region(from))
-    if not places.entrances_of(place)
-        .any(entrance => barriers.region(entrance.position) == region) {
-      entrances = places.nearest(place, from)
+    (entrances, region) = (places.nearest(own_places[row], from), barriers.region(from))
+    if not entrances.any(entrance => barriers.region(entrance.position) == region) {
       for entrance in entrances { barriers.prefetch_worst(from, entrance.position) }
       stranded.push(Stranded { row, from, entrances })
     }

@@ -29,8 +29,8 @@ pub type Index {
   finder: Finder,
 } where positions.size == corners.size, gaps.values.size == gap_count(corners.size)
 
-// Returns the index's bytes, in sections.
-pub fn build(take survey: Survey, job_size: Size = 8192) -> List<List<u8>> {
+// `job_size` is how many edges a core takes at a time.
+pub fn build(take survey: Survey, job_size: Size = 8192) -> List<u8> {
   Survey { corner_ids, corners_by_id, corners_as_seen, corner_limit, segment_ids, edges, counts } =
     take survey
   var rows = Rows.join(corner_limit, edges, job_size)
@@ -52,10 +52,11 @@ pub fn build(take survey: Survey, job_size: Size = 8192) -> List<List<u8>> {
   sections.push(segment_names)
   sections.append(gaps)
 
-  var checksum = u32(0)
-  for section in sections { checksum = crc.crc32c(checksum, section) }
-  sections.push(checksum.le_bytes().list())
-  sections
+  var bytes = List<u8>()
+  bytes.reserve_exact(sections.sum(section => section.size) + reader.checksum_size)
+  for section in take sections { bytes.extend(section) }
+  bytes.put_le32(crc.crc32c(0, bytes))
+  bytes
 }
 
 // Returns the sections that have the corners' positions and the gaps' keys.
@@ -119,7 +120,11 @@ type Section = names(Names) | positions(Packed) | gaps(RangeMin)
 // Reads the whole index into memory, with a section for each core.
 pub fn Index.open(source: Source) -> Index fails NotAnIndex | Damaged | io.Error {
   layout = Layout.read(source)
-  var sections = cores.map(SectionName.all, name => read_section(source, layout, name))
+  var sections = if source.is_small() {
+    SectionName.all.map(name => read_section(source, layout, name))
+  } else {
+    cores.map(SectionName.all, name => read_section(source, layout, name))
+  }
 
   var reader = Reader(source)
   reader.add(layout.share)

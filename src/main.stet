@@ -1,5 +1,6 @@
 // The command line, the files and the exit codes. No other module uses a port.
 import cli
+import cores
 import io
 import system
 import ./cut_off
@@ -104,12 +105,17 @@ fn build(segments: cli.File, out: Path) -> Text {
     fail Refused { message: "--out would overwrite the segments" }
   }
 
-  county = with_csv(segments, rows => Survey.read(rows))
+  county = with_csv(segments, rows => {
+    if rows.is_small() { cores.at_most(1) }
+    Survey.read(rows)
+  })
 
   counts = county.counts
-  sections = index.build(county)
-  io.save_with(out, add => for section in sections { add(section) })
-  report.summary(counts, sections.sum(section => section.size))
+  bytes = index.build(county)
+
+  // One write leaves the file in large pages of the system's cache, which later runs read faster.
+  io.save(out, bytes)
+  report.summary(counts, bytes.size)
 }
 
 fn read_places(file: cli.File) -> Listing { with_csv(file, rows => Listing.read(rows)) }

@@ -8,7 +8,7 @@ import io
 import ./damage { Damaged }
 import ./source { Source }
 
-const checksum_size = 4
+pub const checksum_size = 4
 
 pub type Reader {
   source: read Source,

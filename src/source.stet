@@ -21,6 +21,9 @@ pub fn Source.of(take bytes: List<u8>, piece_size: PieceSize = usual_piece_size)
   Source { size: bytes.size, piece_size, content: :in_memory(bytes) }
 }
 
+// Whether starting other cores would take longer than the work.
+pub fn Source.is_small(self) -> Bool { @size <= @piece_size }
+
 // Passes the file to `work`. If another program changes it meanwhile, the work is done again, so
 // that neither an answer nor a complaint comes from a mix of old and new bytes.
 pub inline fn with_file<T: Owned, E>(path: Path, work: fn(Source) -> T fails E | io.Error) -> T
