@@ -49,17 +49,22 @@ inline fn level_of<E>(count: Size, prefix_at: fn(Size) -> (Int, Int) fails E) ->
 // For each name, returns the only bucket that could hold it.
 pub simd fn Finder.buckets(self, names: Names, wanted: [Id]) -> [Int; batch_size] fails Damaged {
   require wanted.size <= batch_size, names.size > 0
+  claim if succeeds {
+    every k in 0..wanted.size { 0 <= result[k] < names.bucket_count() }
+  }
 
   var prefixes = [(0, 0); batch_size], places = [0; batch_size]
   for k, name in wanted { prefixes[k] = prefix_of(name) }
   for level in reverse @levels {
     for k in 0..wanted.size {
-      places[k] = places[k] * fanout + max(level[places[k]].count_up_to(prefixes[k]) - 1, 0)
+      node = level.get(places[k]) else fail Damaged {}
+      places[k] = places[k] * fanout + max(node.count_up_to(prefixes[k]) - 1, 0)
     }
   }
 
   // Buckets whose first names have the same prefix as a long name may still come after it.
   for k, name in wanted {
+    if not 0 <= places[k] < names.bucket_count() { fail Damaged {} }
     if name.size >= prefix_size { places[k] = names.bucket_up_to(places[k], name) }
   }
 

@@ -1,6 +1,7 @@
 import codec
 import ./asking { ask, built, opened }
 import ./model { County, Finding, SmallCorner, SmallWidth }
+import ./sheet { Mistake }
 import ./source { Source }
 
 const header = "segment,from,to,width_mm,steps\n"
@@ -112,5 +113,24 @@ test "any flipped bit, lost end or extra byte is noticed" {
       flipped[at] ^= u8(1) << bit
       expect Index.open(Source.of(flipped)) fails Damaged {}
     }
+  }
+}
+
+test "a forged index, whose checksum is right, is answered or refused but never panics" (
+  changes: [(u16, u8); 2],
+) {
+  var bytes = built(County.random(1, 150, 300, 2000).csv())
+  end = bytes.size - reader.checksum_size
+  for (at, byte) in changes { bytes[magic.size + at % (end - magic.size)] = byte }
+  bytes.store_le32(end, crc.crc32c(0, bytes[..end]))
+
+  places = "place,corner\nHall,c1\nHall,c70\n"
+  blocks = "block,corner,place\n" + List.filled_by(150, k => "{k},c{k},Hall\n").join("")
+  _ = (asking.cut_off_table(bytes, places, blocks, 1500) catch Damaged(_) { "" }) catch Mistake(_) {
+    ""
+  }
+
+  _ = (asking.approaches(bytes, places, "c1") catch Damaged(_) { return }) catch Mistake(_) {
+    return
   }
 }

@@ -152,3 +152,21 @@ test "a reader that goes away ends the tool with 141" with scenarios {
     expect process.wait_for_exit(1m) == 141
   })
 }
+
+test "of several problems, the one that comes first is reported" with scenarios {
+  with_town(() => {
+    write_file("two.csv", "place,corner\nSchool,school-jim\nLibrary,\n")
+    expect run_command("places town two.csv oak")
+      == refuses("two.csv:2: no segment ends at corner \"school-jim\"")
+    expect run_command("places town places.csv oak") == refuses("no segment ends at corner \"oak\"")
+
+    var bytes = read_file_bytes("town") else panic("the index was saved")
+    bytes[bytes.size - 15] ^= 1
+    write_file("town", bytes)
+    expect run_command("places town lost.csv oak")
+      == refuses("town: the index is damaged, so build it again")
+
+    write_file("latin.csv", concat(["place\nCaf", [0xe9]]))
+    expect run_command("build latin.csv -o other").exit_code == 2
+  })
+}

@@ -274,12 +274,15 @@ pub inline fn Names.find_in_bucket(self, bucket: Int, wanted: Id) -> Int? fails 
     (@entries.whole(), wanted.padded[..32], (u64(1) << wanted.size) - 1)
   var at = @bucket_start(bucket), size = 0, differences = u64(0)
   for number in bucket * bucket_size..min((bucket + 1) * bucket_size, @size) {
+    invariant 0 <= size <= at
+
     if at + 2 > entries.size { fail Damaged {} }
     (shared_size, rest_size) = (Int(entries.padded[at]), Int(entries.padded[at + 1]))
     if shared_size | rest_size > 63 { return @decode_to_find(bucket, wanted) }
     if shared_size > size or at + 2 + rest_size > entries.size { fail Damaged {} }
 
-    lined_up = entries.padded[at + 2 - shared_size..][..32]
+    start = at + 2 - shared_size
+    lined_up = entries.padded[start..start + 32]
     own = u64(masks.bitmask_x32(k => lined_up[k] != target[k]))
     differences = own ^ ((differences ^ own) & ((u64(1) << shared_size) - 1))
     (at, size) = (at + 2 + rest_size, shared_size + rest_size)

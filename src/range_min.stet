@@ -107,7 +107,14 @@ pub inline fn Part.least(self, from: Int, to: Int) -> Value {
   if first_block < end_block and @blocks is some(blocks) {
     left = scan(@values, from, first_block * block_size)
     right = scan(@values, end_block * block_size, to)
-    min(scan(blocks, first_block, end_block), min(left, right))
+    middle = scan(blocks, first_block, end_block)
+    prove if @has_true_blocks() {
+      every index in first_block * block_size..end_block * block_size {
+        middle <= blocks.at(index / block_size) <= @values.at(index)
+      }
+    }
+
+    min(middle, min(left, right))
   } else {
     scan(@values, from, to)
   }

@@ -14,6 +14,7 @@ pub type Source {
   pub readonly piece_size: PieceSize,
   content: Content,
 }
+  claim if @content is :in_memory(bytes) { bytes.size == @size }
 
 type Content = on_disk(io.File) | in_memory(List<u8>)
 

@@ -83,6 +83,8 @@ simd fn find_corners(
   offsets: [u64],
   edit found: List<(u32, u32)>,
 ) {
+  require from < to <= layout.corners.size, from % names.part_unit == 0
+
   ids = layout.corners.read(edit reader, from, to)
   positions = layout.positions.read(edit reader, from, to)
   var last = Buffer(id.slack)

@@ -98,3 +98,12 @@ width, segment = run("width", "index", f"c{home}", f"c{away}").strip().split(" m
 check_bottleneck(segment, width)
 exact, wider = regions(int(width)), regions(int(width) + 1)
 assert exact[home] == exact[away] and wider[home] != wider[away]
+
+# A large index is never in memory all at once, but damage to any part of it is still reported.
+with open("index", "rb") as file:
+    good = file.read()
+for at in range(8, len(good), len(good) // 20):
+    with open("damaged", "wb") as file:
+        file.write(good[:at] + bytes([good[at] ^ 4]) + good[at + 1:])
+    refused = subprocess.run([os.environ["PROGRAM"], "width", "damaged", "c0", "c1"], capture_output=True)
+    assert (refused.returncode, refused.stdout) == (1, b"") and b"is damaged" in refused.stderr

@@ -10,3 +10,11 @@ code=0
 "$PROGRAM" width missing A C 2> err || code=$?
 test "$code" = 2
 grep -q 'no such file or folder' err
+
+# A pipe can't be read in pieces, so it's read whole.
+mkfifo pipe
+cat segments.csv > pipe &
+"$PROGRAM" build pipe --out piped > /dev/null
+cmp index piped
+cat index > pipe &
+test "$("$PROGRAM" width pipe A C)" = '900 mm, limited by ab'
