@@ -14,6 +14,8 @@ import ./source { Source }
 // Each pass over the rows prefetches what the next will need, so they take only a few at a time.
 const rows_per_pass = 128
 
+const usual_row_size = 64
+
 data Columns { block: Column, corner: Column, place: Column }
 
 // A mistake is a result, and not a failure, since one core's failure would cancel the others' reads
@@ -95,6 +97,9 @@ simd fn cut_off_rows(
     )
     if stranded.is_empty() { continue }
 
+    // The rest of the piece is likely to be listed at the same rate.
+    output.reserve(usual_row_size * stranded.size * (rows.row_count - first) / (end - first))
+
     // A block's corners are often stopped by the same segment, whose id is only decoded once.
     var segment = Buffer(id.slack), decoded: Int? = none
     for k, passage in best_passages(stranded, reach, barriers) {
@@ -108,13 +113,9 @@ simd fn cut_off_rows(
       ids = [rows.id(row, columns.block), corners[row], rows.id(row, columns.place)]
       report.add_row(edit output, ids, passage?.renamed(_ => segment.whole()))
     }
-
-    // The rest of the piece is likely to be listed at the same rate.
-    if first == 0 {
-      output.reserve(output.size * (rows.row_count / rows_per_pass) * 9 / 8)
-    }
   }
 
+  // The rows are held until the whole file has been read, so this drops the spare room.
   Buffer.of(output.bytes())
 }
 

@@ -1,6 +1,5 @@
 // An id that's borrowed from a larger buffer. Spare bytes always follow it, so that it can be
 // compared, hashed and copied in whole words, with no branch on its exact size.
-import hint
 import masks
 
 // How many bytes a buffer of ids needs after its last one.
@@ -59,7 +58,6 @@ pub inline fn Id.shared_size(self, other: Id) -> Size {
 fn long_shared_size(a: [u8], b: [u8]) -> Size {
   claim result <= a.size, result <= b.size
 
-  hint.no_inline()
   a.common_prefix(b).size
 }
 
@@ -150,7 +148,6 @@ pub inline fn Buffer.reserve(edit self, more: Size) {
 }
 
 fn Buffer.grow(edit self, size: Size) {
-  hint.no_inline()
   more = max(size, @size + @size / 2) + slack - @padded.size
   @padded.reserve_exact(more)
   @padded.grow_by(more, 0)

@@ -5,6 +5,8 @@ import ./records { Records }
 // A probe looks at this many slots at once, and starts at a multiple of it.
 const window = 8
 
+const usual_record_size = 19
+
 // The first ids may be unusually long, so no more than this is reserved for each expected record.
 pub const max_guessed_size = 32
 
@@ -45,7 +47,7 @@ pub inline fn IdTable.prefetch_record(self, hash: u64) {
   home = @home(hash)
   at = Int(@slots[home + @tag_matches(home, hash).trailing_zeros() % window] & @offset_mask)
   @ids.prefetch(at)
-  @ids.prefetch(at + 19)
+  @ids.prefetch(at + usual_record_size)  // It may run on into the next cache line.
 }
 
 // Returns a bit for each slot in a window that's empty or has the hash's tag.

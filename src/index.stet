@@ -1,5 +1,5 @@
-// The reach index: how it's written, and how it answers from its bytes without unpacking them.
-// layout.stet describes the file.
+// The reach index: how it's written, and how it's held in memory, still packed, to answer millions
+// of questions. sweep.stet answers a few without holding it, and layout.stet describes the file.
 
 import cores
 import crc
@@ -54,7 +54,7 @@ pub fn build(take survey: Survey, job_size: Size = 8192) -> List<u8> {
 
   var bytes = List<u8>()
   bytes.reserve_exact(sections.sum(section => section.size) + reader.checksum_size)
-  for section in take sections { bytes.extend(section) }
+  for section in sections { bytes.extend(section) }
   bytes.put_le32(crc.crc32c(0, bytes))
   bytes
 }

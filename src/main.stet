@@ -1,4 +1,4 @@
-// The command line, the files and the exit codes. No other module uses a port.
+// The command line, the files and the exit codes. Other modules read through a Source.
 import cli
 import cores
 import io

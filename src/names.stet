@@ -7,7 +7,6 @@
 //                 the bytes that follow, and then those. The first in a bucket shares none.
 
 import cursor
-import hint
 import io
 import leb128
 import masks
@@ -203,6 +202,9 @@ pub fn Stored.locate(edit reader: Reader, edit at: Size) -> Stored fails Damaged
   ahead = reader.read(at, 0, peeked: 10)
   var input = cursor.new(ahead)
   entries_size = input.varint_size() catch _ { fail Damaged {} }
+
+  // Each entry takes two bytes or more, so a forged count can't make us allocate without limit.
+  if entries_size < 2 * size { fail Damaged {} }
   varint = reader.read(at, Size.of(ahead.size - input.rest.size) else fail Damaged {})
   entries_start = Size.of(at + varint.size) else fail Damaged {}
   at = Size.of(entries_start + entries_size) else fail Damaged {}
@@ -296,7 +298,6 @@ fn Names.decode_to_find(self, bucket: Int, wanted: Id) -> Int? fails Damaged {
   require 0 <= bucket < @bucket_count()
   claim if succeeds and result is some(number) { 0 <= number < @size }
 
-  hint.no_inline()
   var at = @bucket_start(bucket), name = Buffer(wanted.size)
   for number in bucket * bucket_size..min((bucket + 1) * bucket_size, @size) {
     at = @read_next(at, edit name, 0)

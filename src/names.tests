@@ -69,3 +69,9 @@ test "an entry that shares more than there is, or runs off the end, is damage" {
   expect opened(bytes).at(1) fails Damaged {}
   expect opened(bytes).number_of("ac") fails Damaged {}
 }
+
+test "more names than the entries have room for is damage" {
+  var bytes = written(["a"])
+  bytes[0] = 2
+  expect opened(bytes) fails Damaged {}
+}

@@ -4,7 +4,6 @@
 //   4n bytes  the numbers
 //   1 byte    the id's size, or 255 and then the size in 8 more
 //   the rest  the id
-import hint
 import ./id { Buffer, Id }
 
 const long_mark = 255
@@ -53,7 +52,6 @@ pub inline fn Records.after(self, at: Size) -> Size {
 inline fn Records.id_extent(self, at: Size) -> (Size, Size) {
   size = @buffer.bytes()[at + 4 * n]
   if size < long_mark { return (at + 4 * n + 1, size) }
-  hint.cold_path()
   (at + 4 * n + max_size_bytes, Size(@buffer.bytes().load_le64(at + 4 * n + 1)))
 }
 
