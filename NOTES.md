@@ -7,6 +7,9 @@
 - **What does a blank `steps` cell mean?** It's taken to mean that nobody looked, so the segment
   counts as unmeasured, even if it has a width. A survey has to say 0 for "no steps".
 - **Which unit?** Whole millimeters, so that comparing a chair with a width never needs rounding.
+- **Does `width` have to report damage in parts of the index that it doesn't use?** Rule 6 is taken
+  to mean that it does, so every run reads the whole file. Checking only what's used would need a new
+  format, and might save 1.5 ms of a run's 2.5 ms on a very large county.
 
 ## Rules that always hold
 1. The width that I'm told is the best that any step-free route offers.
@@ -29,5 +32,7 @@
 - Spaces around a cell, and blank rows, are ignored. Case matters in ids, but not in headings. An id
   can't be blank or hold a control character.
 - Reports keep the order of the input. A cell that a spreadsheet would run as a formula gets a `'`.
+- A large file that changes while it's being read, even by growing, is read again. If it changes three
+  times, the command gives up as it does for a file that can't be read.
 - `build` replaces the file that `--out` names, unless that's the segments file.
 - The index's 56-bit keys allow 250 million segments, and widths up to 250 km. More is refused.
