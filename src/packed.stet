@@ -4,8 +4,10 @@
 //   1 byte    the bits in each, from 0 to 56
 //   the rest  the numbers, lowest bit first: their whole bytes and then 8 more, so that any number
 //             can be read with one 64-bit load
+part proofs/packed
 
 import io
+import cursor/low_bits { bit_at, number_at }
 import ./damage { Damaged }
 import ./reader { Reader }
 
@@ -22,19 +24,52 @@ pub type Packed { pub readonly size: Count, pub readonly bits: Bits, bytes: List
 
 fn byte_size(count: Count, bits: Bits) -> Size { count * bits / 8 + 8 }
 
+// The `size` numbers of `bits` bits each that start at byte `start`.
+spec fn numbers_in(bytes: [u8], start: Int, size: Int, bits: Int) -> [Int] {
+  opaque
+
+  claim result.size == max(size, 0)
+
+  range_list(0, size).map(index => number_at(bytes, 8 * start + index * bits, bits))
+}
+
+// What the array holds.
+pub spec fn Packed.numbers(self) -> [Int] {
+  opaque
+
+  claim result.size == @size
+  claim every number in result { 0 <= number <= max_value } by {
+    numbers_fit(@bytes, 0, @size, @bits)
+  }
+
+  numbers_in(@bytes, 0, @size, @bits)
+}
+
 // Returns an array of zeros, with room for numbers up to `largest`.
 pub fn Packed.new(size: Count, largest: Value) -> Packed {
+  claim result.size == size
+  claim every number in result.numbers() { number == 0 }
+
   bits = u64(largest).bit_width()
-  Packed { size, bits, bytes: List.filled(byte_size(size, bits), u8(0)) }
+  bytes = List.filled(byte_size(size, bits), u8(0))
+  proof zeros_hold_zeros(bytes, size, bits)
+  Packed { size, bits, bytes }
 }
 
 // Sets a number that's still zero.
 pub inline fn Packed.fill_in(edit self, index: Int, value: Value) {
   require 0 <= index < @size, value >> @bits == 0
+  claim @size == old @size
+  claim if (old self).numbers()[index] == 0 {
+    @numbers() == (old self).numbers().with_item_at(index, value)
+  }
 
+  spec before = @bytes
   first_bit = index * @bits
   word = @bytes.load_le64(first_bit / 8) | (u64(value) << (first_bit % 8))
   @bytes.store_le64(first_bit / 8, word)
+  proof store_adds_bits(before, @bytes, first_bit, u64(value), @bits)
+  proof added_bits_set_number(before, @bytes, @size, @bits, index, u64(value))
 }
 
 // Returns the array as it's stored, in two pieces, so that its numbers needn't be copied.
@@ -43,8 +78,18 @@ pub fn Packed.into_pieces(take self) -> List<List<u8>> {
 }
 
 pub fn Packed.of(values: [Value]) -> Packed {
+  claim result.numbers() == values
+
   var array = Packed(values.size, values.max() else 0)
-  for index, value in values { array.fill_in(index, value) }
+  for index, value in values {
+    invariant array.size == values.size
+    invariant every k in 0..values.size {
+      array.numbers()[k] == if k < index { values[k] } else { 0 }
+    }
+
+    array.fill_in(index, value)
+  }
+
   array
 }
 
@@ -91,8 +136,10 @@ pub inline fn Packed.prefetch(self, index: Count) { @bytes.prefetch(index * @bit
 pub inline fn Packed.at(self, index: Int) -> Value {
   require 0 <= index < @size
   claim never panics
+  claim result == @numbers()[index]
 
   first_bit = index * @bits
+  proof load_gives_number(@bytes, @size, @bits, index)
   word = @bytes.load_le64(first_bit / 8) >> (first_bit % 8)
   Int(word & ((u64(1) << @bits) - 1))
 }

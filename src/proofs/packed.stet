@@ -1,0 +1,117 @@
+// Why packed numbers read back as they were written.
+part of packed
+
+proof fn numbers_fit(bytes: [u8], start: Int, size: Int, bits: Int) {
+  require 0 <= bits <= max_bits
+  claim every number in numbers_in(bytes, start, size, bits) { 0 <= number <= max_value }
+
+  unfold numbers_in(bytes, start, size, bits)
+  prove pow2(bits) <= max_value + 1 by { cases bits }
+}
+
+proof fn is_zero_if_its_bits_are(bytes: [u8], first: Int, bits: Int) {
+  decreases bits
+  claim (number_at(bytes, first, bits) == 0)
+    == every at in first..first + bits { bit_at(bytes, at) == 0 }
+
+  if bits > 0 { is_zero_if_its_bits_are(bytes, first + 1, bits - 1) }
+}
+
+proof fn zeros_hold_zeros(bytes: [u8], size: Int, bits: Int) {
+  require every byte in bytes { byte == 0 }
+  claim every number in numbers_in(bytes, 0, size, bits) { number == 0 }
+
+  unfold numbers_in(bytes, 0, size, bits)
+  prove every index in 0..size { number_at(bytes, index * bits, bits) == 0 } by {
+    is_zero_if_its_bits_are(bytes, index * bits, bits)
+  }
+}
+
+proof fn load_gives_number(bytes: [u8], size: Int, bits: Int, index: Int) {
+  require 0 <= index < size, 0 <= bits <= max_bits, index * bits / 8 + 8 <= bytes.size
+
+  spec word = bytes.load_le64(index * bits / 8) >> (index * bits % 8)
+  claim numbers_in(bytes, 0, size, bits)[index] == word & ((u64(1) << bits) - 1)
+
+  unfold numbers_in(bytes, 0, size, bits)
+  low_bits.shifted_load_matches(bytes, index * bits)
+  low_bits.field_is_number(word, bytes, index * bits, 0, bits)
+}
+
+// `after` has the bits of `before`, and also those of `value` from bit `first` on.
+spec fn has_added_bits(before: [u8], after: [u8], first: Int, value: u64, bits: Int) -> Bool {
+  every at in 0..8 * after.size {
+    bit_at(after, at)
+      == if at < first + bits and has_bit(value, at - first) { 1 } else { bit_at(before, at) }
+  }
+}
+
+proof fn shifted_bit(word: u64, value: u64, shift: Int, bits: Int, k: Int) {
+  require 0 <= shift < 8, 0 <= bits <= max_bits, value >> bits == 0, 0 <= k < 64
+  claim has_bit(word | (value <<% shift), k)
+    == (has_bit(word, k) or (k < shift + bits and has_bit(value, k - shift))) by bits
+}
+
+proof fn store_adds_bits(before: [u8], after: [u8], first: Int, value: u64, bits: Int) {
+  spec at = first / 8
+
+  require 0 <= first, at + 8 <= before.size, after.size == before.size
+  require 0 <= bits <= max_bits, value >> bits == 0
+  require has_le64(after, at, before.load_le64(at) | (value <<% (first % 8)))
+  require every k in 0..after.size { at <= k < at + 8 or after[k] == before[k] }
+
+  claim has_added_bits(before, after, first, value, bits)
+
+  word = before.load_le64(at)
+  stored = word | (value <<% (first % 8))
+  low_bits.load_matches(before, at)
+  low_bits.stored_word_matches(stored, after, at)
+  prove every bit in 0..8 * after.size {
+    bit_at(after, bit)
+      == if bit < first + bits and has_bit(value, bit - first) { 1 } else { bit_at(before, bit) }
+  } by {
+    if 8 * at <= bit < 8 * at + 64 {
+      k = bit - 8 * at
+      shifted_bit(word, value, first % 8, bits, k)
+      prove Int(has_bit(word, k)) == bit_at(before, 8 * at + k)
+      prove Int(has_bit(stored, k)) == bit_at(after, 8 * at + k)
+    } else {
+      prove after[bit / 8] == before[bit / 8]
+    }
+  }
+}
+
+proof fn added_bits_set_number(
+  before: [u8],
+  after: [u8],
+  size: Int,
+  bits: Int,
+  index: Int,
+  value: u64,
+) {
+  require 0 <= index < size, 0 <= bits <= max_bits, value >> bits == 0
+  require size * bits <= 8 * after.size, has_added_bits(before, after, index * bits, value, bits)
+
+  spec was = numbers_in(before, 0, size, bits)
+  claim if was[index] == 0 {
+    numbers_in(after, 0, size, bits) == was.with_item_at(index, value)
+  }
+
+  unfold numbers_in(before, 0, size, bits)
+  unfold numbers_in(after, 0, size, bits)
+  first = index * bits
+  prove every other in 0..size {
+    other == index or number_at(after, other * bits, bits) == number_at(before, other * bits, bits)
+  } by {
+    prove other * bits + bits <= first or first + bits <= other * bits
+    prove 0 <= other * bits and other * bits + bits <= size * bits
+    low_bits.same_bits_give_same_number(after, other * bits, before, other * bits, bits)
+  }
+
+  if was[index] == 0 {
+    is_zero_if_its_bits_are(before, first, bits)
+    prove 0 <= first and first + bits <= size * bits
+    low_bits.field_is_number(value, after, first, 0, bits)
+    prove value & low_bits.low_mask(bits) == value by bits
+  }
+}
