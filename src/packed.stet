@@ -131,7 +131,7 @@ pub fn Packed.following(self) -> Value {
   Int(@bytes.load_le64(@bytes.size - 8) & ((u64(1) << @bits) - 1))
 }
 
-pub inline fn Packed.prefetch(self, index: Count) { @bytes.prefetch(index * @bits / 8) }
+pub inline fn Packed.prefetch(self, index: Size) { @bytes.prefetch(index * @bits / 8) }
 
 pub inline fn Packed.at(self, index: Int) -> Value {
   require 0 <= index < @size

@@ -101,7 +101,7 @@ pub fn Part.recycle(take self, edit reader: Reader) {
 pub inline fn Part.least(self, from: Int, to: Int) -> Value {
   require 0 <= from < to <= @values.size
   claim never panics
-  claim if @has_true_blocks() { is_least(result, @values, from, to) }
+  claim if @has_true_blocks() { is_least(result, @values.numbers(), from, to) }
 
   (first_block, end_block) = (from.ceil_div(block_size), to / block_size)
   if first_block < end_block and @blocks is some(blocks) {
@@ -110,7 +110,7 @@ pub inline fn Part.least(self, from: Int, to: Int) -> Value {
     middle = scan(blocks, first_block, end_block)
     prove if @has_true_blocks() {
       every index in first_block * block_size..end_block * block_size {
-        middle <= blocks.at(index / block_size) <= @values.at(index)
+        middle <= blocks.numbers()[index / block_size] <= @values.numbers()[index]
       }
     }
 
@@ -125,7 +125,7 @@ pub inline fn RangeMin.least_of_blocks(self, first: Int, end: Int) -> Value {
   require 0 <= first < end <= @values.size / block_size
   claim never panics
   claim if @has_true_directory() {
-    is_least(result, @values, first * block_size, end * block_size)
+    is_least(result, @values.numbers(), first * block_size, end * block_size)
   }
 
   k = u64(end - first).bit_width() - 1
@@ -134,6 +134,7 @@ pub inline fn RangeMin.least_of_blocks(self, first: Int, end: Int) -> Value {
 
 pub inline fn RangeMin.prefetch_blocks(self, first: Int, end: Int) {
   require 0 <= first < end <= @values.size / block_size
+  claim never panics
 
   k = u64(end - first).bit_width() - 1
   @levels[k].prefetch(first)
@@ -142,33 +143,45 @@ pub inline fn RangeMin.prefetch_blocks(self, first: Int, end: Int) {
 
 fn scan(values: Packed, from: Int, to: Int) -> Value {
   require 0 <= from <= to <= values.size
-  claim if from < to { is_least(result, values, from, to) } else { result == packed.max_value }
+  claim if from < to {
+    is_least(result, values.numbers(), from, to)
+  } else {
+    result == packed.max_value
+  }
 
   var least: Value = packed.max_value
-  for index in from..to { least = min(least, values.at(index)) }
+  for index in from..to {
+    invariant if from < index {
+      is_least(least, values.numbers(), from, index)
+    } else {
+      least == packed.max_value
+    }
+
+    least = min(least, values.at(index))
+  }
 
   least
 }
 
-spec fn is_least(least: Int, values: Packed, from: Int, to: Int) -> Bool {
+// Whether `least` is the least of the values in from..to.
+pub spec fn is_least(least: Int, values: [Int], from: Int, to: Int) -> Bool {
   0 <= from
     and to <= values.size
-    and (every index in from..to { least <= values.at(index) })
-    and (any index in from..to { least == values.at(index) })
+    and (every index in from..to { least <= values[index] })
+    and (any index in from..to { least == values[index] })
 }
 
-spec fn Part.has_true_blocks(self) -> Bool {
-  if @blocks is some(level) {
-    every block in 0..level.size {
-      is_least(level.at(block), @values, block * block_size, (block + 1) * block_size)
-    }
+// Whether each entry of a level is the least value in the `span` blocks that start at its own.
+spec fn is_true_level(level: [Int], values: [Int], span: Int) -> Bool {
+  every block in 0..level.size {
+    is_least(level[block], values, block * block_size, (block + span) * block_size)
   }
 }
 
-spec fn RangeMin.has_true_directory(self) -> Bool {
-  every k, level in @levels {
-    every block in 0..level.size {
-      is_least(level.at(block), @values, block * block_size, (block + (1 << k)) * block_size)
-    }
-  }
+pub spec fn Part.has_true_blocks(self) -> Bool {
+  if @blocks is some(level) { is_true_level(level.numbers(), @values.numbers(), 1) }
+}
+
+pub spec fn RangeMin.has_true_directory(self) -> Bool {
+  every k, level in @levels { is_true_level(level.numbers(), @values.numbers(), 1 << k) }
 }
