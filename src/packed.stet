@@ -72,9 +72,40 @@ pub inline fn Packed.fill_in(edit self, index: Int, value: Value) {
   proof added_bits_set_number(before, @bytes, @size, @bits, index, u64(value))
 }
 
+// The numbers of the array that's stored at `at` in a file.
+pub spec fn numbers_at(contents: [u8], at: Int) -> [Int] {
+  opaque
+
+  numbers_in(contents, at + 5, contents.le32(at) else 0, byte_or_zero(contents, at + 4))
+}
+
+// Where that array ends.
+pub spec fn end_at(contents: [u8], at: Int) -> Int {
+  opaque
+
+  at + 5 + Int(contents.le32(at) else 0) * Int(byte_or_zero(contents, at + 4)) / 8 + 8
+}
+
+// Whether these bytes read back as these numbers, wherever they are in a file.
+pub spec fn reads_back_as(bytes: [u8], numbers: [Int]) -> Bool {
+  every contents: List<u8> {
+    every at in 0..contents.size + 1 {
+      if appears_at(contents, bytes, at) {
+        numbers_at(contents, at) == numbers and end_at(contents, at) == at + bytes.size
+      }
+    }
+  }
+}
+
 // Returns the array as it's stored, in two pieces, so that its numbers needn't be copied.
 pub fn Packed.into_pieces(take self) -> List<List<u8>> {
-  [concat([u32(@size).le_bytes(), [u8(@bits)]]), take @bytes]
+  claim result.size == 2 and reads_back_as(result[0] + result[1], @numbers())
+
+  var header = List<u8>()
+  header.put_le32(u32(@size))
+  header.push(u8(@bits))
+  proof pieces_read_back(self, header)
+  [header, take @bytes]
 }
 
 pub fn Packed.of(values: [Value]) -> Packed {
@@ -94,15 +125,37 @@ pub fn Packed.of(values: [Value]) -> Packed {
 }
 
 pub fn write(values: [Value], edit output: List<u8>) {
-  for piece in Packed.of(values).into_pieces() { output.extend(piece) }
+  claim (old output).is_prefix_of(output) and reads_back_as(output[old output.size..], values)
+
+  spec before = output
+  pieces = Packed.of(values).into_pieces()
+  output.extend(pieces[0])
+  output.extend(pieces[1])
+  prove output[before.size..] == pieces[0] + pieces[1]
 }
 
 // An array that's still in the file. Its numbers start at byte `start`.
 pub type Stored { pub readonly size: Count, bits: Bits, start: Size }
 
+pub spec fn Stored.numbers(self, contents: [u8]) -> [Int] {
+  opaque
+
+  claim result.size == @size
+  claim every number in result { 0 <= number <= max_value } by {
+    numbers_fit(contents, @start, @size, @bits)
+  }
+
+  numbers_in(contents, @start, @size, @bits)
+}
+
 // Moves `at` past an array, and reads all of it but the numbers' whole bytes.
 pub fn Stored.locate(edit reader: Reader, edit at: Size) -> Stored fails Damaged | io.Error {
   claim never panics
+  claim every contents: List<u8> {
+    if succeeds and reader.source.holds(contents) {
+      result.numbers(contents) == numbers_at(contents, old at) and at == end_at(contents, old at)
+    }
+  }
 
   header = reader.read(at, 5)
   (size, bits) = (header.load_le32(0), Bits.of(header[4]) else fail Damaged {})
@@ -118,10 +171,22 @@ pub fn Stored.read(self, edit reader: Reader, from: Size, to: Size) -> Packed
   require from <= to <= @size, from % 8 == 0
   claim never panics
   claim if succeeds { result.size == to - from }
+  claim every contents: List<u8> {
+    if succeeds and reader.source.holds(contents) {
+      result.numbers() == @numbers(contents)[from..to]
+    }
+  }
 
   start = Size.of(@start + from * @bits / 8) else fail Damaged {}
   bytes = reader.read(start, (to - from) * @bits / 8, peeked: 8)
-  Packed { size: to - from, bits: @bits, bytes }
+  part = Packed { size: to - from, bits: @bits, bytes }
+  prove every contents: List<u8> {
+    if reader.source.holds(contents) { part.numbers() == @numbers(contents)[from..to] }
+  } by {
+    part_has_same_numbers(self, contents, part, from)
+  }
+
+  part
 }
 
 pub fn Packed.recycle(take self, edit reader: Reader) { reader.recycle(take @bytes) }

@@ -11,7 +11,7 @@ import ./source { Source }
 pub const checksum_size = 4
 
 pub type Reader {
-  source: read Source,
+  pub readonly source: read Source,
   pub readonly share: u32 = 0,
   spare_lists: List<List<u8>> = [],
 }
@@ -25,7 +25,12 @@ pub fn Reader.end(self) -> Int { @source.size - checksum_size }
 // added, and with zeros for any that are past the end of the file.
 pub fn Reader.read(edit self, at: Size, size: Size, peeked: u8 = 0) -> List<u8>
     fails Damaged | io.Error {
-  claim if succeeds { result.size == size + peeked }
+  claim if succeeds { result.size == size + peeked and at + size <= @end() }
+  claim every contents: List<u8> {
+    if succeeds and @source.holds(contents) {
+      every k in 0..min(result.size, contents.size - at) { result[k] == contents[at + k] }
+    }
+  }
 
   end = at + size
   if end > @end() { fail Damaged {} }

@@ -22,6 +22,14 @@ pub fn Source.of(take bytes: List<u8>, piece_size: PieceSize = usual_piece_size)
   Source { size: bytes.size, piece_size, content: :in_memory(bytes) }
 }
 
+// Whether all that's been read of it so far agrees with `contents`. A proof can't know that a file
+// stays as it is, so this is the condition of each claim about what's read.
+pub spec fn Source.holds(self, contents: [u8]) -> Bool {
+  contents.size == @size
+    and (if @content is :in_memory(bytes) { bytes == contents })
+    and (if @content is :on_disk(file) { io.holds(file.name, contents) })
+}
+
 // Whether starting other cores would take longer than the work.
 pub fn Source.is_small(self) -> Bool { @size <= @piece_size }
 
@@ -66,6 +74,10 @@ pub fn Source.read(self, start: Size, end: Size) -> List<u8> fails io.Error {
 
 pub fn Source.read_into(self, start: Size, edit bytes: [u8]) fails io.Error {
   require start + bytes.size <= @size
+  claim never uses files except [files.read]
+  claim every contents: List<u8> {
+    if succeeds and @holds(contents) { appears_at(contents, bytes, start) }
+  }
 
   match @content {
     :in_memory(all) => bytes.copy_from(all[start..start + bytes.size])

@@ -115,3 +115,77 @@ proof fn added_bits_set_number(
     prove value & low_bits.low_mask(bits) == value by bits
   }
 }
+
+proof fn same_bytes_give_number(a: [u8], b: [u8], start: Int, first: Int, bits: Int) {
+  require 0 <= start, 0 <= first, first + bits <= 8 * min(b.size, a.size - start)
+  require every k in 0..min(b.size, a.size - start) { b[k] == a[start + k] }
+  claim number_at(a, 8 * start + first, bits) == number_at(b, first, bits)
+
+  prove every k in 0..bits { bit_at(a, 8 * start + first + k) == bit_at(b, first + k) } by {
+    prove b[(first + k) / 8] == a[start + (first + k) / 8]
+  }
+
+  low_bits.same_bits_give_same_number(a, 8 * start + first, b, first, bits)
+}
+
+proof fn same_bytes_give_numbers(a: [u8], b: [u8], start: Int, size: Int, bits: Int) {
+  require 0 <= start, 0 <= bits, size * bits <= 8 * min(b.size, a.size - start)
+  require every k in 0..min(b.size, a.size - start) { b[k] == a[start + k] }
+  claim numbers_in(a, start, size, bits) == numbers_in(b, 0, size, bits)
+
+  unfold numbers_in(a, start, size, bits)
+  unfold numbers_in(b, 0, size, bits)
+  prove every index in 0..size {
+    number_at(a, 8 * start + index * bits, bits) == number_at(b, index * bits, bits)
+  } by {
+    prove 0 <= index * bits and index * bits + bits <= size * bits
+    same_bytes_give_number(a, b, start, index * bits, bits)
+  }
+}
+
+proof fn pieces_read_back(array: Packed, header: [u8]) {
+  require header.size == 5, header.le32(0) == array.size, header[4] == array.bits
+  claim reads_back_as(header + array.bytes, array.numbers())
+
+  prove every contents: List<u8> {
+    every at in 0..contents.size + 1 {
+      if appears_at(contents, header + array.bytes, at) {
+        numbers_at(contents, at) == array.numbers()
+          and end_at(contents, at) == at + 5 + array.bytes.size
+      }
+    }
+  } by {
+    prove every k in 0..5 { contents[at + k] == header[k] }
+    prove every k in 0..array.bytes.size { contents[at + 5 + k] == (header + array.bytes)[5 + k] }
+    prove contents.le32(at) == array.size and contents[at + 4] == array.bits
+    same_bytes_give_numbers(contents, array.bytes, at + 5, array.size, array.bits)
+  }
+}
+
+proof fn later_numbers(bytes: [u8], start: Int, size: Int, bits: Int, from: Int, to: Int) {
+  require 0 <= from <= to <= size, from % 8 == 0, 0 <= bits
+  claim numbers_in(bytes, start + from * bits / 8, to - from, bits)
+    == numbers_in(bytes, start, size, bits)[from..to]
+
+  unfold numbers_in(bytes, start + from * bits / 8, to - from, bits)
+  unfold numbers_in(bytes, start, size, bits)
+  prove from * bits == 8 * (from / 8 * bits)
+  prove every index in 0..to - from {
+    8 * (start + from * bits / 8) + index * bits == 8 * start + (from + index) * bits
+  }
+}
+
+proof fn part_has_same_numbers(stored: Stored, contents: [u8], part: Packed, from: Int) {
+  spec start = stored.start + from * stored.bits / 8
+
+  require 0 <= from, from + part.size <= stored.size, from % 8 == 0, part.bits == stored.bits
+  require start + part.size * part.bits / 8 < contents.size
+  require every k in 0..min(part.bytes.size, contents.size - start) {
+    part.bytes[k] == contents[start + k]
+  }
+
+  claim part.numbers() == stored.numbers(contents)[from..from + part.size]
+
+  same_bytes_give_numbers(contents, part.bytes, start, part.size, part.bits)
+  later_numbers(contents, stored.start, stored.size, stored.bits, from, from + part.size)
+}
