@@ -5,6 +5,7 @@
 // whole blocks of any range, which leaves only its ragged ends.
 //
 // It's written as packed arrays: the values, and then each level.
+part proofs/range_min
 
 import io
 import parallel
@@ -20,21 +21,80 @@ pub type RangeMin { pub readonly values: Packed, levels: List<Packed> }
 
 // Returns the bytes that follow the values'.
 pub fn write_directory(values: Packed) -> List<u8> {
+  claim every contents: List<u8> {
+    every at in 0..contents.size + 1 {
+      if appears_at(contents, result, at) { is_directory_at(contents, at, values.numbers()) }
+    }
+  }
+
   var output = List<u8>()
   var level: List<Value> = parallel.filled_by(values.size / block_size, block => {
     scan(values, block * block_size, (block + 1) * block_size)
   })
 
   var span = 1
+  spec var count = 0
   while not level.is_empty() {
+    invariant 0 <= count <= 32 and span == 1 << count
+    invariant level.size == max(values.size / block_size - span + 1, 0)
+    invariant is_true_level(level, values.numbers(), span)
+    invariant reads_back_as_levels(output, count, values.numbers())
+
+    spec before = output
     packed.write(level, edit output)
-    next_size = max(level.size - span, 0)
-    for block in 0..next_size { level[block] = min(level[block], level[block + span]) }
-    level.truncate(next_size)
+    proof one_more_level(before, output, count, level, values.numbers())
+    double_span(edit level, span, proof_only(values.numbers()))
     span *= 2
+    spec count += 1
   }
 
   output
+}
+
+// Turns a level into the next.
+fn double_span(edit level: List<Value>, span: Size, values: ProofOnly<List<Int>>) {
+  proved require span > 0, is_true_level(level, values, span)
+  claim level.size == max(old level.size - span, 0) and is_true_level(level, values, 2 * span)
+
+  spec before = level
+  next_size = max(level.size - span, 0)
+  for block in 0..next_size {
+    invariant level.size == before.size
+    invariant every k in 0..level.size {
+      level[k] == if k < block { min(before[k], before[k + span]) } else { before[k] }
+    }
+
+    level[block] = min(level[block], level[block + span])
+  }
+
+  level.truncate(next_size)
+  prove every k in 0..level.size {
+    is_least(level[k], values, k * block_size, (k + 2 * span) * block_size)
+  } by {
+    least_of_both(
+      before[k],
+      before[k + span],
+      values,
+      k * block_size,
+      (k + span) * block_size,
+      (k + 2 * span) * block_size,
+    )
+  }
+}
+
+// Whether the levels that start at `at` in a file are the true directory of these values.
+pub spec fn is_directory_at(contents: [u8], at: Int, values: [Int]) -> Bool {
+  every k in 0..32 {
+    if 1 << k <= values.size / block_size {
+      is_true_level(packed.numbers_at(contents, level_start(contents, at, k)), values, 1 << k)
+    }
+  }
+}
+
+spec fn level_start(contents: [u8], at: Int, k: Int) -> Int {
+  decreases k
+
+  if k <= 0 { at } else { packed.end_at(contents, level_start(contents, at, k - 1)) }
 }
 
 // An array and its directory, still in the file.
@@ -42,13 +102,40 @@ pub type Stored { pub readonly values: packed.Stored, pub readonly levels: List<
   claim 1 << @levels.size > @values.size / block_size
   claim every k, level in @levels { level.size == @values.size / block_size - (1 << k) + 1 }
 
+pub spec fn Stored.has_true_directory(self, contents: [u8]) -> Bool {
+  every k, level in @levels {
+    is_true_level(level.numbers(contents), @values.numbers(contents), 1 << k)
+  }
+}
+
 pub fn Stored.locate(edit reader: Reader, edit at: Size) -> Stored fails Damaged | io.Error {
   claim never panics
+  claim every contents: List<u8> {
+    if succeeds and reader.source.holds(contents) {
+      values = packed.numbers_at(contents, old at)
+      result.values.numbers(contents) == values
+        and if is_directory_at(contents, packed.end_at(contents, old at), values) {
+          result.has_true_directory(contents)
+        }
+    }
+  }
 
+  spec start = at
   values = packed.Stored.locate(edit reader, edit at)
+  spec first = at
   block_count = values.size / block_size
   var levels = List<packed.Stored>()
   for k in 0..u64(block_count).bit_width() {
+    invariant levels.size == k
+    invariant every j, level in levels { level.size == block_count - (1 << j) + 1 }
+    invariant every contents: List<u8> {
+      if reader.source.holds(contents) {
+        at == level_start(contents, first, k) and every j, level in levels {
+          level.numbers(contents) == packed.numbers_at(contents, level_start(contents, first, j))
+        }
+      }
+    }
+
     level = packed.Stored.locate(edit reader, edit at)
     if level.size != block_count - (1 << k) + 1 { fail Damaged {} }
     levels.push(level)
@@ -60,9 +147,25 @@ pub fn Stored.locate(edit reader: Reader, edit at: Size) -> Stored fails Damaged
 pub fn Stored.read(self, edit reader: Reader) -> RangeMin fails Damaged | io.Error {
   claim never panics
   claim if succeeds { result.values.size == @values.size }
+  claim every contents: List<u8> {
+    if succeeds and reader.source.holds(contents) {
+      result.values.numbers() == @values.numbers(contents)
+        and if @has_true_directory(contents) { result.has_true_directory() }
+    }
+  }
 
   var levels = List<Packed>()
-  for level in @levels { levels.push(level.read(edit reader, 0, level.size)) }
+  for k, level in @levels {
+    invariant levels.size == k and every j in 0..k { levels[j].size == @levels[j].size }
+    invariant every contents: List<u8> {
+      if reader.source.holds(contents) {
+        every j in 0..k { levels[j].numbers() == @levels[j].numbers(contents) }
+      }
+    }
+
+    levels.push(level.read(edit reader, 0, level.size))
+  }
+
   RangeMin { values: @values.read(edit reader, 0, @values.size), levels }
 }
 
@@ -79,6 +182,14 @@ pub type Part { pub readonly values: Packed, blocks: Packed? }
 pub fn Stored.read_part(self, edit reader: Reader, from: Size, to: Size, part_size: Size) -> Part
     fails Damaged | io.Error {
   require from < to <= @values.size, from % part_unit == 0, part_size > 0
+  claim never panics
+  claim if succeeds { result.values.size == to - from }
+  claim every contents: List<u8> {
+    if succeeds and reader.source.holds(contents) {
+      result.values.numbers() == @values.numbers(contents)[from..to]
+        and if @has_true_directory(contents) { result.has_true_blocks() }
+    }
+  }
 
   var blocks: Packed? = none
   if @levels.first() is some(level) {
@@ -89,7 +200,16 @@ pub fn Stored.read_part(self, edit reader: Reader, from: Size, to: Size, part_si
     @levels[k].read(edit reader, 0, @levels[k].size).recycle(edit reader)
   }
 
-  Part { values: @values.read(edit reader, from, to), blocks }
+  values = @values.read(edit reader, from, to)
+  prove every contents: List<u8> {
+    if reader.source.holds(contents) and @has_true_directory(contents) and blocks is some(level) {
+      is_true_level(level.numbers(), values.numbers(), 1)
+    }
+  } by {
+    part_of_level(@levels[0].numbers(contents), @values.numbers(contents), from, to)
+  }
+
+  Part { values, blocks }
 }
 
 pub fn Part.recycle(take self, edit reader: Reader) {
