@@ -24,6 +24,8 @@ inline fn prefix_of(name: Id) -> (Int, Int) {
 pub type Finder { levels: List<List<Node>> }
 
 pub fn Finder.new(names: Names) -> Finder fails Damaged {
+  claim never panics
+
   var level = level_of(names.bucket_count(), bucket => prefix_of(names.first_name(bucket)))
   var levels = List<List<Node>>()
   while level.size > 1 {

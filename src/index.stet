@@ -117,13 +117,31 @@ inline fn key_of(join: Join, kept: Subset, join_count: key.SegmentCount) -> Valu
 type SectionName = gaps | segments | corners | positions
 type Section = names(Names) | positions(Packed) | gaps(RangeMin)
 
+// Whether this has what the file says.
+pub spec fn Index.is_copy_of(self, contents: [u8]) -> Bool {
+  @positions.numbers() == layout.positions_in(contents)
+    and @gaps.values.numbers() == layout.keys_in(contents)
+    and if layout.has_true_directory(contents) { @gaps.has_true_directory() }
+}
+
 // Reads the whole index into memory, with a section for each core.
 pub fn Index.open(source: Source) -> Index fails NotAnIndex | Damaged | io.Error {
+  claim never panics
+  claim every contents: List<u8> {
+    if succeeds and source.holds(contents) { result.is_copy_of(contents) }
+  }
+
   layout = Layout.read(source)
   var sections = if source.is_small() {
     SectionName.all.map(name => read_section(source, layout, name))
   } else {
     cores.map(SectionName.all, name => read_section(source, layout, name))
+  }
+
+  prove every contents: List<u8> {
+    if source.holds(contents) {
+      every section in sections { section.0.is_copy_of(layout, contents) }
+    }
   }
 
   var reader = Reader(source)
@@ -133,8 +151,20 @@ pub fn Index.open(source: Source) -> Index fails NotAnIndex | Damaged | io.Error
   assemble(edit sections) else fail Damaged {}
 }
 
+spec fn Section.is_copy_of(self, layout: Layout, contents: [u8]) -> Bool {
+  match self {
+    :names(_) => true
+    :positions(positions) => positions.numbers() == layout.positions.numbers(contents)
+    :gaps(gaps) => gaps.values.numbers() == layout.gaps.values.numbers(contents)
+      and if layout.gaps.has_true_directory(contents) { gaps.has_true_directory() }
+  }
+}
+
 fn read_section(source: Source, layout: Layout, name: SectionName) -> (Section, u32) {
   claim never panics
+  claim every contents: List<u8> {
+    if succeeds and source.holds(contents) { result.0.is_copy_of(layout, contents) }
+  }
 
   var reader = Reader(source)
   section: Section = match name {

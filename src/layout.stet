@@ -34,8 +34,40 @@ pub data Layout {
 
 pub fn gap_count(corner_count: Size) -> Size { max(corner_count - 1, 0) }
 
+// What an index file says, by the table above.
+pub spec fn positions_start(contents: [u8]) -> Int { names.end_at(contents, magic.size) }
+
+pub spec fn segments_start(contents: [u8]) -> Int {
+  packed.end_at(contents, positions_start(contents))
+}
+
+pub spec fn keys_start(contents: [u8]) -> Int { names.end_at(contents, segments_start(contents)) }
+
+pub spec fn positions_in(contents: [u8]) -> [Int] {
+  packed.numbers_at(contents, positions_start(contents))
+}
+
+pub spec fn keys_in(contents: [u8]) -> [Int] { packed.numbers_at(contents, keys_start(contents)) }
+
+pub spec fn has_true_directory(contents: [u8]) -> Bool {
+  range_min.is_directory_at(
+    contents,
+    packed.end_at(contents, keys_start(contents)),
+    keys_in(contents),
+  )
+}
+
+pub spec fn Layout.describes(self, contents: [u8]) -> Bool {
+  @positions.numbers(contents) == positions_in(contents)
+    and @gaps.values.numbers(contents) == keys_in(contents)
+    and if has_true_directory(contents) { @gaps.has_true_directory(contents) }
+}
+
 pub fn Layout.read(source: Source) -> Layout fails NotAnIndex | Damaged | io.Error {
   claim never panics
+  claim every contents: List<u8> {
+    if succeeds and source.holds(contents) { result.describes(contents) }
+  }
 
   if source.read(0, min(magic.size, source.size)) != magic.bytes { fail NotAnIndex {} }
   var reader = Reader(source), at: Size = magic.size

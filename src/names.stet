@@ -190,9 +190,33 @@ pub type Stored {
   entries_size: Size,
 } where bucket_starts.size == size.ceil_div(bucket_size)
 
+// The bytes that a varint at `at` could take.
+spec fn varint_bytes(contents: [u8], at: Int) -> [u8] {
+  claim result.size == leb128.max_size
+
+  range_list(0, leb128.max_size).map(k => byte_or_zero(contents, at + k))
+}
+
+// Where the entries start, of the names that are stored at `at` in a file.
+spec fn entries_start_at(contents: [u8], at: Int) -> Int {
+  varint = packed.end_at(contents, at + 4)
+  varint + leb128.end(varint_bytes(contents, varint), 0)
+}
+
+// Where those names end.
+pub spec fn end_at(contents: [u8], at: Int) -> Int {
+  opaque
+
+  entries_start_at(contents, at)
+    + leb128.first(varint_bytes(contents, packed.end_at(contents, at + 4)))
+}
+
 // Moves `at` past some names, and reads only their sizes.
 pub fn Stored.locate(edit reader: Reader, edit at: Size) -> Stored fails Damaged | io.Error {
   claim never panics
+  claim every contents: List<u8> {
+    if succeeds and reader.source.holds(contents) { at == end_at(contents, old at) }
+  }
 
   size: Count = reader.read(at, 4).load_le32(0)
   at = Size.of(at + 4) else fail Damaged {}
@@ -200,6 +224,10 @@ pub fn Stored.locate(edit reader: Reader, edit at: Size) -> Stored fails Damaged
   if bucket_starts.size != size.ceil_div(bucket_size) { fail Damaged {} }
 
   ahead = reader.read(at, 0, peeked: 10)
+  prove every contents: List<u8> {
+    if reader.source.holds(contents) { ahead == varint_bytes(contents, at) }
+  }
+
   var input = cursor.new(ahead)
   entries_size = input.varint_size() catch _ { fail Damaged {} }
 

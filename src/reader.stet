@@ -28,7 +28,7 @@ pub fn Reader.read(edit self, at: Size, size: Size, peeked: u8 = 0) -> List<u8>
   claim if succeeds { result.size == size + peeked and at + size <= @end() }
   claim every contents: List<u8> {
     if succeeds and @source.holds(contents) {
-      every k in 0..min(result.size, contents.size - at) { result[k] == contents[at + k] }
+      every k in 0..result.size { result[k] == byte_or_zero(contents, at + k) }
     }
   }
 
