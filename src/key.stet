@@ -3,6 +3,7 @@
 
 import ./packed { Value }
 import ./passage { ChairWidth, Clearance, Passage, Width, max_width }
+import ./range_min { is_least }
 
 // With this many, every key still fits in a packed value.
 pub const max_segments = 250_000_000
@@ -49,6 +50,11 @@ pub inline fn decode(key: Value, segment_count: Size) -> (Clearance, Int)? {
 // A number that's greater for a better passage: its bottleneck's key, or `same_corner`.
 pub type Rank = Int where 0 <= it <= same_corner
 pub const same_corner = packed.max_value + 1
+
+// Whether this is the rank of the passage between two positions, given the key in each gap.
+pub spec fn is_rank(rank: Int, keys: [Int], a: Int, b: Int) -> Bool {
+  if a == b { rank == same_corner } else { is_least(rank, keys, min(a, b), max(a, b)) }
+}
 
 // Returns none for a number that isn't a rank.
 pub inline fn passage_of(rank: Rank, segment_count: Size) -> Passage<Int>? {

@@ -3,17 +3,19 @@
 // Every run checks the whole file's checksum, so every byte has to be read anyway. The cores take a
 // part of a section at a time, and answer the questions that fall in it while it's in their cache.
 // The steps are `positions`, `ranks` and `passages`, each taken once and in that order.
+part proofs/sweep
+
 import cores
 import io
 import sorted/numbers
 import ./damage { Damaged }
 import ./id { Buffer, Id }
-import ./key { Rank }
+import ./key { Rank, is_rank }
 import ./layout { Layout }
 import ./names
 import ./packed { Value }
 import ./passage { Passage }
-import ./range_min
+import ./range_min { is_least }
 import ./reader { Reader }
 import ./records { Records }
 import ./sorting
@@ -21,7 +23,12 @@ import ./source { Source }
 
 const parts_per_job = 8
 
-pub type Sweep { source: read Source, layout: Layout, share: u32 }
+pub type Sweep { pub readonly source: read Source, pub readonly layout: Layout, share: u32 }
+
+// Whether it's reading a file that has these contents.
+pub spec fn Sweep.is_over(self, contents: [u8]) -> Bool {
+  @source.holds(contents) and @layout.describes(contents)
+}
 
 // If `work` fails, the index is checked first, since damage may be why a corner wasn't found.
 pub inline fn with_index<T: Owned, E>(source: Source, work: fn(edit Sweep) -> T fails E) -> T {
@@ -34,6 +41,8 @@ pub inline fn with_index<T: Owned, E>(source: Source, work: fn(edit Sweep) -> T 
 }
 
 fn check_whole(source: Source) fails Damaged | io.Error {
+  claim never panics
+
   var reader = Reader(source)
   for at in 0..reader.end() by source.piece_size {
     _ = reader.read(at, min(source.piece_size, reader.end() - at))
@@ -109,34 +118,204 @@ simd fn find_corners(
   ids.recycle(edit reader)
 }
 
+pub spec fn are_ranks(ranks: [Int], keys: [Int], origin: Int, targets: [u32]) -> Bool {
+  opaque
+
+  ranks.size == targets.size and every k, target in targets {
+    if max(origin, target) <= keys.size { is_rank(ranks[k], keys, origin, target) }
+  }
+}
+
 // Returns the rank of the best route from one position to each of the others.
 pub fn Sweep.ranks(edit self, origin: u32, targets: [u32]) -> List<Rank> {
+  require targets.size <= u32.max_value()
+  claim never panics
+  claim if succeeds { result.size == targets.size }
+  claim every contents: List<u8> {
+    if succeeds and @is_over(contents) and layout.has_true_directory(contents) {
+      are_ranks(result, layout.keys_in(contents), origin, targets)
+    }
+  }
+
   // The origin and the targets cut the gaps into stretches, so each key is only looked at once.
-  stops = numbered_in_order(targets.size + 1, k => targets.get(k) else origin)
-  (found, share) = in_parts<(Size, Value)>(
-    @source,
-    @layout.gaps.values.size,
-    (edit reader, from, to, edit output) => {
-      part = @layout.gaps.read_part(edit reader, from, to, part_size(@source))
-      least_keys(part, from, stops, edit output)
-      part.recycle(edit reader)
-    },
-  )
+  positions = targets + [origin]
+  stops = numbered_in_order(positions)
+  jobs = jobs_for(@source, @layout.gaps.values.size)
+  results = cores.map(jobs, job => least_keys(@source, @layout.gaps, job, stops))
+  prove every contents: List<u8> {
+    if @source.holds(contents) and @layout.gaps.has_true_directory(contents) {
+      every k, job in jobs {
+        are_lows(results[k].0, @layout.gaps.values.numbers(contents), stops, job.start, job.end)
+      }
+    }
+  }
+
+  (found, share) = add_up_shares(results)
   @share ^= share
 
-  var stretches: List<Value> = List.filled(targets.size, packed.max_value)
-  for (number, least) in found { stretches[number] = min(stretches[number], least) }
+  stretches = least_of_each(found, stops.size - 1)
+  prove every contents: List<u8> {
+    if @is_over(contents) and layout.has_true_directory(contents) {
+      are_stretch_minima(stretches, layout.keys_in(contents), stops)
+    }
+  } by {
+    jobs_cover_stretches(found, jobs, stretches, layout.keys_in(contents), stops)
+  }
 
-  var ranks: List<Rank> = List.filled(targets.size, key.same_corner)
+  var ranks = ranks_from(origin, stops, stretches, positions)
+  spec with_origin = ranks
+  ranks.truncate(targets.size)
+  prove every contents: List<u8> {
+    if @is_over(contents) and layout.has_true_directory(contents) {
+      are_ranks(ranks, layout.keys_in(contents), origin, targets)
+    }
+  } by {
+    prove layout.keys_in(contents).size == @layout.gaps.values.size
+    prove are_ranks(with_origin, layout.keys_in(contents), origin, positions)
+    dropping_the_origin(with_origin, layout.keys_in(contents), origin, targets)
+  }
+
+  ranks
+}
+
+// The least key that a stretch has in one part. Stretch k is between stops k and k + 1.
+data Low { stretch: Size, key: Value }
+
+// Returns the lows of each of a job's parts, and the checksum's share of what it read.
+fn least_keys(source: Source, gaps: range_min.Stored, job: Job, stops: [u64]) -> (List<Low>, u32) {
+  claim never panics
+  claim if succeeds {
+    every low in result.0 { low.stretch < stops.size - 1 }
+  }
+
+  claim every contents: List<u8> {
+    if succeeds
+        and is_in_order(stops)
+        and source.holds(contents)
+        and gaps.has_true_directory(contents) {
+      are_lows(result.0, gaps.values.numbers(contents), stops, job.start, job.end)
+    }
+  }
+
+  (start, end) = job.within(gaps.values.size)
+  var reader = Reader(source)
+  step = part_size(reader.source)
+  var found = List<Low>(), from = start
+  while from < end {
+    invariant start <= from <= max(start, end) and (from == end or from % range_min.part_unit == 0)
+    invariant every low in found { low.stretch < stops.size - 1 }
+    invariant every contents: List<u8> {
+      if is_in_order(stops) and source.holds(contents) and gaps.has_true_directory(contents) {
+        are_lows(found, gaps.values.numbers(contents), stops, start, from)
+      }
+    }
+
+    to = min(from + step, end)
+    part = gaps.read_part(edit reader, from, to, step)
+    spec before = found
+    add_lows(part, from, stops, edit found)
+    prove every contents: List<u8> {
+      if is_in_order(stops) and source.holds(contents) and gaps.has_true_directory(contents) {
+        are_lows(found, gaps.values.numbers(contents), stops, start, to)
+      }
+    } by {
+      one_more_part(before, found, gaps.values.numbers(contents), stops, start, from, to)
+    }
+
+    part.recycle(edit reader)
+    from = to
+  }
+
+  (found, reader.share)
+}
+
+// For each stretch that has some of the part's gaps, adds the least of their keys.
+simd fn add_lows(part: range_min.Part, from: Size, stops: [u64], edit found: List<Low>) {
+  proved require from + part.values.size <= u32.max_value()
+  claim never panics
+  claim (old found).is_prefix_of(found)
+  claim every k in old found.size..found.size { found[k].stretch < stops.size - 1 }
+  claim if is_in_order(stops) and part.has_true_blocks() {
+    are_part_lows(found, old found.size, part.values.numbers(), from, stops, stops.size)
+  }
+
+  spec before = found
+  to = from + part.values.size
+  first = max(stops.partition_point(stop => position_of(stop) <= from), 1)
+  for k in first..stops.size {
+    invariant before.is_prefix_of(found)
+    invariant every j in before.size..found.size { found[j].stretch < stops.size - 1 }
+    invariant if is_in_order(stops) and part.has_true_blocks() {
+      are_part_lows(found, before.size, part.values.numbers(), from, stops, k)
+    }
+
+    (start, end) = (max(position_of(stops[k - 1]), from), min(position_of(stops[k]), to))
+    if start >= to { break }
+    if start < end {
+      found.push(Low { stretch: k - 1, key: part.least(start - from, end - from) })
+    }
+  }
+}
+
+// Returns the least of each stretch's lows.
+fn least_of_each(found: [List<Low>], count: Size) -> List<Value> {
+  proved require every lows in found {
+    every low in lows { low.stretch < count }
+  }
+
+  claim never panics
+  claim result.size == count and has_least_lows(result, found, found.size)
+
+  var stretches: List<Value> = List.filled(count, packed.max_value)
+  for job, lows in found {
+    invariant stretches.size == count and has_least_lows(stretches, found, job)
+
+    for k, low in lows {
+      invariant stretches.size == count and has_least_lows(stretches, found, job)
+      invariant every j in 0..k { stretches[lows[j].stretch] <= lows[j].key }
+
+      stretches[low.stretch] = min(stretches[low.stretch], low.key)
+    }
+  }
+
+  stretches
+}
+
+// Goes out from the origin in each direction, and returns the rank of each of the positions.
+fn ranks_from(origin: u32, stops: [u64], stretches: [Value], positions: [u32]) -> List<Rank> {
+  proved require is_numbered(stops, positions),
+    positions.has(origin),
+    stretches.size == stops.size - 1
+  claim never panics
+  claim result.size == stops.size
+  claim every keys: List<Int> {
+    if are_stretch_minima(stretches, keys, stops) { are_ranks(result, keys, origin, positions) }
+  }
+
+  var ranks: List<Rank> = List.filled(positions.size, key.same_corner)
   home = stops.partition_point(stop => position_of(stop) <= origin) - 1
+  prove home >= 0 and position_of(stops[home]) == origin
+
   var worst: Rank = key.same_corner
   for k in home + 1..stops.size {
+    invariant ranks.size == stops.size and is_ranked(worst, stretches, stops, home, k - 1)
+    invariant every j in home..k {
+      is_ranked(ranks[number_of(stops[j])], stretches, stops, home, j)
+    }
+
+    proof going_up(worst, stretches, stops, home, k)
     worst = min(worst, stretches[k - 1])
     ranks[number_of(stops[k])] = worst
   }
 
   worst = key.same_corner
   for k in reverse 0..home {
+    invariant ranks.size == stops.size and is_ranked(worst, stretches, stops, home, k)
+    invariant every j in k..stops.size {
+      is_ranked(ranks[number_of(stops[j])], stretches, stops, home, j)
+    }
+
+    proof going_down(worst, stretches, stops, home, k)
     if position_of(stops[k]) < origin { worst = min(worst, stretches[k]) }
     ranks[number_of(stops[k])] = worst
   }
@@ -144,28 +323,13 @@ pub fn Sweep.ranks(edit self, origin: u32, targets: [u32]) -> List<Rank> {
   ranks
 }
 
-// For each stretch that has some of the part's gaps, adds the least of their keys.
-simd fn least_keys(
-  part: range_min.Part,
-  from: Size,
-  stops: [u64],
-  edit found: List<(Size, Value)>,
-) {
-  to = from + part.values.size
-  for k in max(stops.partition_point(stop => position_of(stop) <= from), 1)..stops.size {
-    (start, end) = (max(position_of(stops[k - 1]), from), min(position_of(stops[k]), to))
-    if start >= to { break }
-    if start < end { found.push((k - 1, part.least(start - from, end - from))) }
-  }
-}
-
 // Returns the passage for each rank. It finishes the checksum, so these can be trusted.
 pub fn Sweep.passages(self, ranks: [Rank]) -> List<Passage<Buffer>> {
   segments = @layout.segments
   unnamed = ranks.map(rank => key.passage_of(rank, segments.size) else fail Damaged {})
-  wanted = numbered_in_order(ranks.size, k => {
-    if unnamed[k] is :limited(_, segment) { u32(segment) } else { u32.max_value() }
-  })
+  wanted = numbered_in_order(unnamed.map(passage => {
+    if passage is :limited(_, segment) { u32(segment) } else { u32.max_value() }
+  }))
 
   (found, share) = in_parts<Buffer>(
     @source,
@@ -203,9 +367,15 @@ simd fn segment_ids(part: names.Names, from: Size, wanted: [u64], edit found: Li
 }
 
 // Returns the positions in order, each in a word with its number.
-inline fn numbered_in_order(count: Size, position: fn(Size) -> u32) -> List<u64> {
-  var words = List.filled_by(count, k => (u64(position(k)) << 32) | u64(u32(k)))
+fn numbered_in_order(positions: [u32]) -> List<u64> {
+  require positions.size <= 1 << 32
+  claim never panics
+  claim is_numbered(result, positions)
+
+  var words = List.filled_by(positions.size, k => (u64(positions[k]) << 32) + u64(k))
+  spec unsorted = words
   numbers.sort_u64s(edit words)
+  proof sorting_keeps_numbers(unsorted, words, positions)
   words
 }
 
@@ -214,7 +384,59 @@ inline fn position_of(word: u64) -> Size { Int(word >> 32) }
 inline fn number_of(word: u64) -> Size { u32.wrap(word) }
 
 // A name or a key takes about four bytes, so a part of a section is about half of a piece.
-fn part_size(source: Source) -> Size { (source.piece_size / 8 + 1).round_up(range_min.part_unit) }
+fn part_size(source: Source) -> Size {
+  claim 0 < result <= 1 << 40, result % range_min.part_unit == 0
+
+  (min(source.piece_size / 8, 1 << 32) / range_min.part_unit + 1) * range_min.part_unit
+}
+
+// The parts of a section that one core takes at a time.
+data Job { start: Size, end: Size } where start % range_min.part_unit == 0
+
+// Every job is within its section, but a proof about other cores doesn't know that.
+fn Job.within(self, size: Size) -> (Size, Size) { (@start, min(@end, size)) }
+
+spec fn divides(jobs: [Job], size: Int) -> Bool {
+  every at in 0..size {
+    any job in jobs { job.start <= at < job.end }
+  }
+}
+
+fn jobs_for(source: Source, size: packed.Count) -> List<Job> {
+  claim never panics
+  claim divides(result, size)
+
+  step = parts_per_job * part_size(source)
+  var jobs = List<Job>(), start: Size = 0
+  while start < size {
+    invariant divides(jobs, start)
+      and start <= size
+      and (start == size or start % range_min.part_unit == 0)
+
+    end = min(start + step, size)
+    jobs.push(Job { start, end })
+    prove jobs[jobs.size - 1].start == start
+    start = end
+  }
+
+  jobs
+}
+
+// Separates what the jobs found from their shares of the checksum.
+fn add_up_shares<T: Owned>(take results: List<(T, u32)>) -> (List<T>, u32) {
+  claim result.0.size == results.size
+  claim every k, found in result.0 { identical(found, results[k].0) }
+
+  var all = List<T>(), total = u32(0)
+  for k, (found, share) in take results {
+    invariant all.size == k and every j in 0..k { identical(all[j], (old results)[j].0) }
+
+    all.push(found)
+    total ^= share
+  }
+
+  (all, total)
+}
 
 // Calls `work` on each part of 0..size. Returns all that it found, in order, and the checksum's
 // share of what it read.
