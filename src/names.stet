@@ -276,11 +276,22 @@ pub inline fn Names.add_name(self, number: Int, edit output: Buffer) fails Damag
 // has to branch.
 pub inline fn Names.buckets(self, wanted: [Id]) -> List<Int> fails Damaged {
   require @size > 0
+  claim never panics
+  claim if succeeds {
+    result.size == wanted.size and every bucket in result { 0 <= bucket < @bucket_count() }
+  }
 
   var buckets = List.filled(wanted.size, 0), span: Int = @bucket_count()
   while span > 1 {
+    invariant span >= 1 and buckets.size == wanted.size
+    invariant every bucket in buckets { 0 <= bucket <= @bucket_count() - span }
+
     half = span / 2
     for k, edit bucket in buckets {
+      invariant every j in 0..buckets.size {
+        0 <= buckets[j] <= @bucket_count() - span + if j < k { half } else { 0 }
+      }
+
       bucket += half * Int(not wanted[k].less(@first_name(bucket + half)))
     }
 

@@ -37,6 +37,15 @@ pub inline fn Passage.renamed<Name, New, E>(self, rename: fn(Name) -> New fails 
   }
 }
 
+// Whether two passages are the same, apart from how they name the segment.
+pub spec fn Passage.is_like<Name, Other>(self, other: Passage<Other>) -> Bool {
+  match self {
+    :same_corner => other is :same_corner
+    :limited(clearance, _) => other is :limited(same, _) and same == clearance
+    :unconnected => other is :unconnected
+  }
+}
+
 pub fn Passage.fits(self, chair: ChairWidth) -> Bool {
   match self {
     :same_corner => true

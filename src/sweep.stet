@@ -12,8 +12,8 @@ import ./damage { Damaged }
 import ./id { Buffer, Id }
 import ./key { Rank, is_rank }
 import ./layout { Layout }
-import ./names
-import ./packed { Value }
+import ./names { Names }
+import ./packed { Count, Packed, Value }
 import ./passage { Passage }
 import ./range_min { is_least }
 import ./reader { Reader }
@@ -68,54 +68,103 @@ pub fn Sweep.between(edit self, from: Str, to: Str) -> Passage<Text> {
 // Returns each corner's position, or none if no segment ends there. A record's field has to be its
 // place among the records.
 pub fn Sweep.positions(edit self, corners: Records<1>) -> List<u32?> {
-  offsets = sorting.order(corners)
-  (found, share) = in_parts<(u32, u32)>(
-    @source,
-    @layout.corners.size,
-    (edit reader, from, to, edit output) => {
-      find_corners(@layout, edit reader, from, to, corners, offsets, edit output)
-    },
-  )
-  @share ^= share
+  claim if succeeds { result.size == corners.count }
 
+  offsets = sorting.order(corners)
   var positions: List<u32?> = List.filled(corners.count, none)
-  for (number, position) in found { positions[number] = position }
+  for k, position in @find_positions(offsets.map(at => corners.id(Size(at)))) {
+    positions[corners.field(Size(offsets[k]), 0)] = position
+  }
+
   positions
 }
 
-simd fn find_corners(
-  layout: Layout,
-  edit reader: Reader,
-  from: Size,
-  to: Size,
-  wanted: Records<1>,
-  offsets: [u64],
-  edit found: List<(u32, u32)>,
-) {
-  require from < to <= layout.corners.size, from % names.part_unit == 0
+// `wanted` has to be in order.
+fn Sweep.find_positions(edit self, wanted: [Id]) -> List<u32?> {
+  claim never panics
+  claim if succeeds { result.size == wanted.size }
 
-  ids = layout.corners.read(edit reader, from, to)
-  positions = layout.positions.read(edit reader, from, to)
+  jobs = jobs_for(@source, @layout.corners.size)
+  results = cores.map(jobs, job => find_corners(@source, @layout, job, wanted))
+  prove every job in 0..jobs.size {
+    every (k, _) in results[job].0 { k < wanted.size }
+  }
+
+  (found, share) = add_up_shares(results)
+  @share ^= share
+  by_place(found, wanted.size)
+}
+
+fn by_place(found: [List<(Size, u32)>], count: Size) -> List<u32?> {
+  proved require every matches in found {
+    every (k, _) in matches { k < count }
+  }
+
+  claim never panics
+  claim result.size == count
+
+  var positions: List<u32?> = List.filled(count, none)
+  for matches in found {
+    for (k, position) in matches { positions[k] = position }
+  }
+
+  positions
+}
+
+// Returns each of the wanted corners that a job has, as its place among them and its position.
+fn find_corners(
+  source: Source,
+  layout: Layout,
+  job: Job,
+  wanted: [Id],
+) -> (List<(Size, u32)>, u32) {
+  claim never panics
+  claim if succeeds {
+    every (k, _) in result.0 { k < wanted.size }
+  }
+
+  (start, end) = job.within(layout.corners.size)
+  var reader = Reader(source), found = List<(Size, u32)>(), from = start
+  while from < end {
+    invariant from == end or from % range_min.part_unit == 0
+    invariant every (k, _) in found { k < wanted.size }
+
+    to = min(from + part_size(source), end)
+    ids = layout.corners.read(edit reader, from, to)
+    positions = layout.positions.read(edit reader, from, to)
+    add_corners(ids, positions, layout.corners.size, wanted, edit found)
+    positions.recycle(edit reader)
+    ids.recycle(edit reader)
+    from = to
+  }
+
+  (found, reader.share)
+}
+
+simd fn add_corners(
+  ids: Names,
+  positions: Packed,
+  corner_count: Count,
+  wanted: [Id],
+  edit found: List<(Size, u32)>,
+) {
+  require 0 < ids.size == positions.size
+  claim never panics
+  claim if every (k, _) in old found { k < wanted.size } {
+    every (k, _) in found { k < wanted.size }
+  }
+
   var last = Buffer(id.slack)
   first = ids.first_name(0)
   ids.add_name(ids.size - 1, edit last)
 
-  start = offsets.partition_point(at => wanted.id(Size(at)).less(first))
-  var here = List<Id>()
-  for at in offsets[start..] {
-    corner = wanted.id(Size(at))
-    if last.whole().less(corner) { break }
-    here.push(corner)
-  }
-
+  start = wanted.partition_point(corner => corner.less(first))
+  here = wanted[start..][..wanted[start..].partition_point(corner => not last.whole().less(corner))]
   for k, bucket in ids.buckets(here) {
     position = positions.at(ids.find_in_bucket(bucket, here[k]) else continue)
-    if position >= layout.corners.size { fail Damaged {} }
-    found.push((wanted.field(Size(offsets[start + k]), 0), u32(position)))
+    if position >= corner_count { fail Damaged {} }
+    found.push((start + k, u32(position)))
   }
-
-  positions.recycle(edit reader)
-  ids.recycle(edit reader)
 }
 
 pub spec fn are_ranks(ranks: [Int], keys: [Int], origin: Int, targets: [u32]) -> Bool {
@@ -325,44 +374,108 @@ fn ranks_from(origin: u32, stops: [u64], stretches: [Value], positions: [u32]) -
 
 // Returns the passage for each rank. It finishes the checksum, so these can be trusted.
 pub fn Sweep.passages(self, ranks: [Rank]) -> List<Passage<Buffer>> {
+  require ranks.size <= u32.max_value()
+  claim never panics
+  claim if succeeds {
+    result.size == ranks.size and every k, rank in ranks {
+      key.passage_of(rank, @layout.segments.size) is some(passage) and result[k].is_like(passage)
+    }
+  }
+
   segments = @layout.segments
   unnamed = ranks.map(rank => key.passage_of(rank, segments.size) else fail Damaged {})
   wanted = numbered_in_order(unnamed.map(passage => {
     if passage is :limited(_, segment) { u32(segment) } else { u32.max_value() }
   }))
 
-  (found, share) = in_parts<Buffer>(
-    @source,
-    segments.size,
-    (edit reader, from, to, edit output) => {
-      part = segments.read(edit reader, from, to)
-      segment_ids(part, from, wanted, edit output)
-      part.recycle(edit reader)
-    },
-  )
+  jobs = jobs_for(@source, segments.size)
+  results = cores.map(jobs, job => segment_ids(@source, segments, job, wanted))
+  prove every job in 0..jobs.size {
+    every item in results[job].0 { item.number < ranks.size }
+  }
+
+  (found, share) = add_up_shares(results)
 
   var reader = Reader(@source)
   reader.add(@share ^ share)
   reader.check()
+  with_ids(unnamed, found)
+}
 
-  var passages = unnamed.map(passage => {
-    if passage is :same_corner { Passage<Buffer>.same_corner } else { :unconnected }
-  })
+// A segment's id, and the number of the passage that wants it.
+data Named { number: Size, id: Buffer }
 
-  for k, segment in take found {
-    number = number_of(wanted[k])
-    if unnamed[number] is :limited(clearance, _) { passages[number] = :limited(clearance, segment) }
+fn with_ids(unnamed: [Passage<Int>], take found: List<List<Named>>) -> List<Passage<Buffer>> {
+  proved require every named in found {
+    every item in named { item.number < unnamed.size }
+  }
+
+  claim never panics
+  claim if succeeds {
+    result.size == unnamed.size and every k, passage in unnamed { result[k].is_like(passage) }
+  }
+
+  var ids: List<Buffer?> = List.filled(unnamed.size, none)
+  for named in take found {
+    for item in take named { ids[item.number] = take item.id }
+  }
+
+  var passages = List<Passage<Buffer>>()
+  for k, name in take ids {
+    passages.push(match unnamed[k] {
+      :same_corner => :same_corner
+      :limited(clearance, _) => :limited(clearance, take name else fail Damaged {})
+      :unconnected => :unconnected
+    })
   }
 
   passages
 }
 
-simd fn segment_ids(part: names.Names, from: Size, wanted: [u64], edit found: List<Buffer>) {
-  for item in wanted[wanted.partition_point(item => position_of(item) < from)..] {
-    if position_of(item) >= from + part.size { break }
+// Returns the ids of the wanted segments that a job has.
+fn segment_ids(
+  source: Source,
+  segments: names.Stored,
+  job: Job,
+  wanted: [u64],
+) -> (List<Named>, u32) {
+  claim never panics
+  claim if succeeds {
+    every item in result.0 {
+      any word in wanted { item.number == number_of(word) }
+    }
+  }
+
+  (start, end) = job.within(segments.size)
+  var reader = Reader(source), found = List<Named>(), from = start
+  while from < end {
+    invariant from == end or from % range_min.part_unit == 0
+    invariant every item in found {
+      any word in wanted { item.number == number_of(word) }
+    }
+
+    to = min(from + part_size(source), end)
+    part = segments.read(edit reader, from, to)
+    add_ids(part, from, wanted, edit found)
+    part.recycle(edit reader)
+    from = to
+  }
+
+  (found, reader.share)
+}
+
+simd fn add_ids(part: Names, from: Size, wanted: [u64], edit found: List<Named>) {
+  claim never panics
+  claim (old found).is_prefix_of(found)
+  claim every k in old found.size..found.size {
+    any word in wanted { found[k].number == number_of(word) }
+  }
+
+  for word in wanted[wanted.partition_point(word => position_of(word) < from)..] {
+    if not from <= position_of(word) < from + part.size { break }
     var name = Buffer(id.slack)
-    part.add_name(position_of(item) - from, edit name)
-    found.push(name)
+    part.add_name(position_of(word) - from, edit name)
+    found.push(Named { number: number_of(word), id: name })
   }
 }
 
@@ -402,7 +515,7 @@ spec fn divides(jobs: [Job], size: Int) -> Bool {
   }
 }
 
-fn jobs_for(source: Source, size: packed.Count) -> List<Job> {
+fn jobs_for(source: Source, size: Count) -> List<Job> {
   claim never panics
   claim divides(result, size)
 
@@ -432,34 +545,6 @@ fn add_up_shares<T: Owned>(take results: List<(T, u32)>) -> (List<T>, u32) {
     invariant all.size == k and every j in 0..k { identical(all[j], (old results)[j].0) }
 
     all.push(found)
-    total ^= share
-  }
-
-  (all, total)
-}
-
-// Calls `work` on each part of 0..size. Returns all that it found, in order, and the checksum's
-// share of what it read.
-inline fn in_parts<T: Owned + Copy>(
-  source: Source,
-  size: Size,
-  work: concurrent fn(edit Reader, Size, Size, edit List<T>) fails Damaged | io.Error,
-) -> (List<T>, u32) {
-  step = part_size(source)
-  job_size = parts_per_job * step
-  results = cores.map(List.filled_by(size.ceil_div(job_size), k => k * job_size), start => {
-    var reader = Reader(source), found = List<T>()
-    for from in start..min(start + job_size, size) by step {
-      work(edit reader, from, min(from + step, size), edit found)
-    }
-
-    (found, reader.share)
-  })
-
-  var all = List<T>(), total = u32(0)
-  all.reserve_exact(results.sum(((found, _)) => found.size))
-  for (found, share) in take results {
-    all.append(found)
     total ^= share
   }
 
