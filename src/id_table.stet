@@ -33,6 +33,8 @@ pub inline fn IdTable.find(self, id: Id) -> u32? {
 
 // Returns the id's number, after adding it as `new_number` if it's new. Call `make_room` first.
 pub inline fn IdTable.find_or_add(edit self, id: Id, hash: u64, new_number: u32) -> u32 {
+  claim @ids.count == old @ids.count or (@ids.count == old @ids.count + 1 and result == new_number)
+
   index = @probe(id, hash)
   if @slots[index] != 0 { return @number_in(@slots[index]) }
   @slots[index] = @tag(hash) | u32(@ids.end() + 1)
@@ -85,6 +87,8 @@ inline fn IdTable.tag(self, hash: u64) -> u32 { u32.wrap(hash <<% 6) & ~@offset_
 
 // Grows the table, if it would be too full with `more` ids, which take `more_bytes` in all.
 pub simd fn IdTable.make_room(edit self, more: Size, more_bytes: Size) {
+  claim @ids.count == old @ids.count
+
   count = max(@ids.count + more, @expected)
   var end = @ids.end() + more_bytes + more * (4 + records.max_size_bytes)
   if @ids.count == 0 and more > 0 {

@@ -1,7 +1,9 @@
 // Polling places, and the best way into each.
+part proofs/polling
+
 import ./id { Buffer, Id }
 import ./id_table { IdTable }
-import ./key { Rank }
+import ./key { Rank, is_rank }
 import ./passage { Passage }
 import ./records { Records }
 import ./sheet { Column, Lines, Mistake, Sheet }
@@ -12,12 +14,15 @@ import ./sweep { Sweep, Unmapped }
 // A row for each entrance, as far as the file's first mistake. Their corners are looked up later,
 // all at once, and an unknown one would come before that mistake.
 pub type Listing {
-  names: IdTable,                    // The places are numbered in the order of the file.
+  pub readonly names: IdTable,       // The places are numbered in the order of the file.
   pub readonly corners: Records<1>,  // Each has its row.
-  places: List<u32>,
+  pub readonly places: List<u32>,
   lines: List<(Size, Lines)>,  // Each sheet's, with its first row.
   mistake: Mistake?,
 }
+  claim every place in 0..@names.ids.count {
+    any own in @places { own == place }
+  }
 
 pub fn Listing.read(source: Source) -> Listing {
   sheets = Sheets.divide(source)
@@ -48,6 +53,10 @@ simd fn Listing.add(edit self, rows: Sheet, place_column: Column, corner_column:
   @corners.reserve(rows.column_size(corner_column) + 4 * rows.row_count + id.slack)
   @names.make_room(rows.row_count, rows.column_size(place_column))
   for row in 0..rows.row_count {
+    invariant every place in 0..@names.ids.count {
+      any own in @places { own == place }
+    }
+
     @corners.push(rows.id(row, corner_column), [u32(@corners.count)])
     name = rows.id(row, place_column)
     @places.push(@names.find_or_add(name, name.hash(), u32(@names.ids.count)))
@@ -57,40 +66,152 @@ simd fn Listing.add(edit self, rows: Sheet, place_column: Column, corner_column:
 // `corner` is where its id is among the listing's corners.
 pub data Entrance { corner: Size, position: u32 }
 
-// Place k's entrances are in starts[k]..starts[k + 1], sorted by position. It has at least one.
+// Place k's entrances are in starts[k]..starts[k + 1].
 pub type Places {
   pub readonly names: IdTable,
   corners: Records<1>,
   entrances: List<Entrance>,
   starts: List<u32>,
 }
+  claim @starts.size == @names.ids.count + 1
+  // Every place has an entrance.
+  claim every place in 0..@names.ids.count {
+    @starts[place] < @starts[place + 1] <= @entrances.size
+  }
+  claim every place in 0..@names.ids.count { is_in_order(group(@entrances, @starts, place)) }
+
+// The ways into a place.
+pub spec fn Places.doors(self, place: Int) -> [Entrance] { group(@entrances, @starts, place) }
+
+// Whether every entrance is at one of the positions up to `last`.
+pub spec fn Places.are_within(self, last: Int) -> Bool {
+  every place in 0..@names.ids.count {
+    every door in @doors(place) { door.position <= last }
+  }
+}
+
+// Whether each place's entrances are at exactly the positions of its rows.
+pub spec fn Places.are_listed_in(self, places: [u32], positions: [u32?]) -> Bool {
+  every place in 0..@names.ids.count {
+    (every door in @doors(place) {
+      any row, own in places {
+        own == place and positions.get(row) is some(some(position)) and position == door.position
+      }
+    })
+      and every row, own in places {
+        own != place or any door in @doors(place) {
+          positions.get(row) is some(some(position)) and position == door.position
+        }
+      }
+  }
+}
 
 // `positions` has one for each of the listing's corners.
 pub fn Places.new(take listing: Listing, positions: [u32?]) -> Places fails Mistake {
+  claim if succeeds {
+    result.names == listing.names and result.are_listed_in(listing.places, positions)
+  }
+
   Listing { names, corners, places, lines, mistake } = take listing
   if positions.find(none) is some(row) { fail unmapped_entrance(corners, lines, row) }
   if mistake is some(found) { fail found }
 
-  // Each place's entrances are filled in from the end, which leaves its start.
-  var starts = List.filled(names.ids.count + 1, u32(0))
-  for place in places { starts[place] += 1 }
-  for k in 1..starts.size { starts[k] += starts[k - 1] }
-  var entrances = List.filled(places.size, Entrance { corner: 0, position: 0 }), corner: Size = 0
-  for row, place in places {
-    starts[place] -= 1
-    entrances[starts[place]] = Entrance {
-      corner,
-      position: positions[row] else panic("it's mapped"),
-    }
-
-    corner = corners.after(corner)
-  }
-
-  for k in 1..starts.size {
-    entrances[starts[k - 1]..starts[k]].sort_with((a, b) => a.position < b.position)
+  rows = in_file_order(corners, positions[..places.size])
+  var starts = group_ends(places, names.ids.count)
+  var entrances = grouped(rows, places, edit starts)
+  sort_groups(edit entrances, starts, proof_only(rows), proof_only(places))
+  prove every place in 0..names.ids.count {
+    starts[place] < starts[place + 1] <= entrances.size
+  } by {
+    prove group(entrances, starts, place).size > 0
   }
 
   Places { names, corners, entrances, starts }
+}
+
+fn in_file_order(corners: Records<1>, positions: [u32?]) -> List<Entrance> {
+  claim result.size == positions.size
+  claim every row, entrance in result { positions[row] == entrance.position }
+
+  var rows = List<Entrance>(), corner: Size = 0
+  rows.reserve_exact(positions.size)
+  for position in positions {
+    rows.push(Entrance { corner, position: position else panic("it's mapped") })
+    corner = corners.after(corner)
+  }
+
+  rows
+}
+
+// Returns where each place's entrances will end.
+fn group_ends(places: [u32], count: Size) -> List<u32> {
+  claim every place in places { place < count }
+  claim result.size == count + 1 and every k, end in result { end == rows_before(places, k + 1) }
+
+  var ends = List.filled(count + 1, u32(0))
+  for row, place in places {
+    invariant ends.size == count + 1 and every j in 0..row { places[j] < count }
+    invariant every k in 0..ends.size { ends[k] == rows_of(places, k, row) }
+
+    ends[..count][place] += 1
+  }
+
+  proof groups_are_adjacent(places, 0)
+  for k in 1..ends.size {
+    invariant ends.size == count + 1
+    invariant every j in 0..ends.size {
+      ends[j] == if j < k { rows_before(places, j + 1) } else { rows_of(places, j, places.size) }
+    }
+
+    proof groups_are_adjacent(places, k)
+    ends[k] += ends[k - 1]
+  }
+
+  ends
+}
+
+// Fills in each place's entrances from the end, which turns the ends into starts.
+fn grouped(rows: [Entrance], places: [u32], edit starts: [u32]) -> List<Entrance> {
+  proved require rows.size == places.size, every place in places { place < starts.size - 1 }
+  proved require every k, end in starts { end == rows_before(places, k + 1) }
+  claim are_groups(result, starts, rows, places)
+
+  var entrances = List.filled(places.size, Entrance { corner: 0, position: 0 })
+  for row, place in places {
+    invariant entrances.size == places.size
+    invariant every k in 0..starts.size {
+      starts[k] == rows_before(places, k + 1) - rows_of(places, k, row)
+    }
+
+    invariant every done in 0..row { entrances.get(slot(places, done)) == rows[done] }
+
+    proof slot_is_free(places, row)
+    starts[place] -= 1
+    entrances[starts[place]] = rows[row]
+  }
+
+  proof slots_make_groups(entrances, starts, rows, places)
+  entrances
+}
+
+fn sort_groups(
+  edit entrances: [Entrance],
+  starts: [u32],
+  rows: ProofOnly<List<Entrance>>,
+  places: ProofOnly<List<u32>>,
+) {
+  proved require are_groups(entrances, starts, rows, places)
+  claim are_groups(entrances, starts, rows, places)
+  claim every place in 0..starts.size - 1 { is_in_order(group(entrances, starts, place)) }
+
+  for k in 0..starts.size - 1 {
+    invariant are_groups(entrances, starts, rows, places)
+    invariant every place in 0..k { is_in_order(group(entrances, starts, place)) }
+
+    spec before = entrances
+    entrances[starts[k]..starts[k + 1]].sort_with((a, b) => a.position < b.position)
+    proof sorting_keeps_groups(before, entrances, starts, rows, places, k)
+  }
 }
 
 fn unmapped_entrance(corners: Records<1>, lines: [(Size, Lines)], row: Int) -> Mistake {
@@ -107,15 +228,58 @@ fn unmapped_entrance(corners: Records<1>, lines: [(Size, Lines)], row: Int) -> M
 pub inline fn Places.corner(self, entrance: Entrance) -> Id { @corners.id(entrance.corner) }
 
 pub inline fn Places.entrances_of(self, place: u32) -> [Entrance] {
-  @entrances[@starts[place]..@starts[place + 1]]
+  require place < @names.ids.count
+  claim never panics
+  claim result == @doors(place) and result.size > 0
+
+  @entrances[@starts[place]..@starts[Int(place) + 1]]
 }
 
 // A longer range can't have a greater minimum, so only the nearest entrance on each side of a
 // position can be the best from there.
 pub inline fn Places.nearest(self, place: u32, from: u32) -> [Entrance] {
+  require place < @names.ids.count
+  claim never panics
+  claim 1 <= result.size <= 2 and are_nearest(result, @doors(place), from)
+
   own = @entrances_of(place)
   after = own.partition_point(entrance => entrance.position < from)
+  proof neighbors_are_nearest(own, from, after)
   own[max(after - 1, 0)..min(after + 1, own.size)]
+}
+
+// Whether they're some of the doors, and one of them is on the way from the position to each door.
+pub spec fn are_nearest(nearest: [Entrance], doors: [Entrance], from: Int) -> Bool {
+  (every entrance in nearest { doors.has(entrance) }) and every door in doors {
+    any entrance in nearest {
+      min(from, door.position) <= entrance.position <= max(from, door.position)
+    }
+  }
+}
+
+// Whether no door has a better rank from the position than this.
+pub spec fn is_unbeaten(rank: Int, keys: [Int], from: Int, doors: [Entrance]) -> Bool {
+  every door in doors {
+    every other: Rank {
+      if is_rank(other, keys, from, door.position) { other <= rank }
+    }
+  }
+}
+
+// The nearest entrances always include a best one.
+pub proof fn nearest_has_best(
+  rank: Rank,
+  keys: [Int],
+  from: Int,
+  nearest: [Entrance],
+  doors: [Entrance],
+) {
+  require are_nearest(nearest, doors, from)
+  require every entrance in nearest {
+    any own: Rank { is_rank(own, keys, from, entrance.position) and own <= rank }
+  }
+
+  claim is_unbeaten(rank, keys, from, doors)
 }
 
 // Each place's best entrance from one corner, and the route to it.
