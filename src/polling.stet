@@ -4,6 +4,7 @@ part proofs/polling
 import ./id { Buffer, Id }
 import ./id_table { IdTable }
 import ./key { Rank, is_rank }
+import ./layout
 import ./passage { Passage }
 import ./records { Records }
 import ./sheet { Column, Lines, Mistake, Sheet }
@@ -292,23 +293,121 @@ pub fn approaches(edit sweep: Sweep, take listing: Listing, corner: Str) -> Appr
   places = Places(listing, positions[..row_count])
   from = positions[row_count] else fail Unmapped { corner }
 
-  place_count = u32(places.names.ids.count)
-  var targets = List<u32>()
-  for place in 0..place_count {
-    for entrance in places.nearest(place, from) { targets.push(entrance.position) }
+  (entrances, ranks) = best_entrances(edit sweep, places, from)
+  Approaches { places, entrances, passages: sweep.passages(ranks) }
+}
+
+// Whether `rank` is that of the route to `entrance`, and no other door has a better one.
+pub spec fn is_best(
+  rank: Int,
+  entrance: Entrance,
+  keys: [Int],
+  from: Int,
+  doors: [Entrance],
+) -> Bool {
+  opaque
+
+  doors.has(entrance)
+    and is_rank(rank, keys, from, entrance.position)
+    and is_unbeaten(rank, keys, from, doors)
+}
+
+// Returns each place's best entrance, and the rank of the route to it.
+fn best_entrances(edit sweep: Sweep, places: Places, from: u32) -> (List<Entrance>, List<Rank>) {
+  require places.names.ids.count < 1 << 31
+  claim never panics
+  claim if succeeds { result.0.size == result.1.size == places.names.ids.count }
+  claim every contents: List<u8> {
+    if succeeds and sweep.is_over(contents) and layout.has_true_directory(contents) {
+      are_best(result.0, result.1, layout.keys_in(contents), from, places)
+    }
   }
 
+  (nearest, starts) = all_nearest(places, from)
+  targets = nearest.map(entrance => entrance.position)
   ranks = sweep.ranks(from, targets)
-  var entrances = List<Entrance>(), best_ranks = List<Rank>(), first = 0
-  entrances.reserve_exact(place_count)
-  best_ranks.reserve_exact(place_count)
-  for place in 0..place_count {
-    nearest = places.nearest(place, from)
-    best = Int(ranks[first + nearest.size - 1] > ranks[first])
-    entrances.push(nearest[best])
-    best_ranks.push(ranks[first + best])
-    first += nearest.size
+  best = better_of_each(nearest, starts, ranks)
+  prove every contents: List<u8> {
+    if sweep.is_over(contents) and layout.has_true_directory(contents) {
+      are_best(best.0, best.1, layout.keys_in(contents), from, places)
+    }
+  } by {
+    better_are_best(
+      best.0,
+      best.1,
+      nearest,
+      starts,
+      targets,
+      ranks,
+      layout.keys_in(contents),
+      from,
+      places,
+    )
   }
 
-  Approaches { places, entrances, passages: sweep.passages(best_ranks) }
+  best
+}
+
+pub spec fn are_best(
+  entrances: [Entrance],
+  ranks: [Int],
+  keys: [Int],
+  from: Int,
+  places: Places,
+) -> Bool {
+  opaque
+
+  entrances.size == ranks.size == places.names.ids.count
+    and if from <= keys.size and places.are_within(keys.size) {
+      every place, rank in ranks {
+        is_best(rank, entrances[place], keys, from, places.doors(place))
+      }
+    }
+}
+
+// Returns each place's nearest entrances, end to end, and where each place's start.
+fn all_nearest(places: Places, from: u32) -> (List<Entrance>, List<u32>) {
+  proved require places.names.ids.count < 1 << 31
+  claim never panics
+  claim result.1.size == places.names.ids.count + 1 and result.0.size <= 2 * places.names.ids.count
+  claim are_pairs(result.1, result.0.size) and has_nearest(result.0, result.1, places, from)
+
+  var nearest = List<Entrance>(), starts: List<u32> = [0]
+  nearest.reserve_exact(2 * places.names.ids.count)
+  starts.reserve_exact(places.names.ids.count)
+  for place in 0..places.names.ids.count {
+    invariant starts.size == place + 1 and starts[place] == nearest.size <= 2 * place
+    invariant are_pairs(starts, nearest.size) and has_nearest(nearest, starts, places, from)
+
+    own = places.nearest(u32(place), from)
+    proof one_more_place(nearest, starts, own, places, from)
+    nearest.extend(own)
+    starts.push(u32(nearest.size))
+  }
+
+  (nearest, starts)
+}
+
+fn better_of_each(
+  nearest: [Entrance],
+  starts: [u32],
+  ranks: [Rank],
+) -> (List<Entrance>, List<Rank>) {
+  proved require starts.size > 0, are_pairs(starts, nearest.size), ranks.size == nearest.size
+  claim never panics
+  claim result.0.size == starts.size - 1 and are_better(result.0, result.1, nearest, starts, ranks)
+
+  var entrances = List<Entrance>(), best_ranks = List<Rank>()
+  entrances.reserve_exact(starts.size - 1)
+  best_ranks.reserve_exact(starts.size - 1)
+  for place in 0..starts.size - 1 {
+    invariant entrances.size == place and are_better(entrances, best_ranks, nearest, starts, ranks)
+
+    (first, last) = (starts[place], starts[place + 1] - 1)
+    best = if ranks[last] > ranks[first] { last } else { first }
+    entrances.push(nearest[best])
+    best_ranks.push(ranks[best])
+  }
+
+  (entrances, best_ranks)
 }

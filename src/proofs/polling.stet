@@ -206,3 +206,110 @@ proof fn neighbors_are_nearest(own: [Entrance], from: Int, after: Int) {
   prove after == 0 or nearest[0] == own[after - 1]
   prove after == own.size or nearest[nearest.size - 1] == own[after]
 }
+
+// Whether each group has one or two of the `size` entrances.
+spec fn are_pairs(starts: [u32], size: Int) -> Bool {
+  every place in 0..starts.size - 1 {
+    starts[place] < starts[place + 1] <= min(starts[place] + 2, size)
+  }
+}
+
+spec fn has_nearest(nearest: [Entrance], starts: [u32], places: Places, from: Int) -> Bool {
+  opaque
+
+  every place in 0..starts.size - 1 {
+    are_nearest(group(nearest, starts, place), places.doors(place), from)
+  }
+}
+
+proof fn one_more_place(
+  nearest: [Entrance],
+  starts: [u32],
+  own: [Entrance],
+  places: Places,
+  from: Int,
+) {
+  require starts.size > 0,
+    starts[starts.size - 1] == nearest.size,
+    nearest.size + own.size <= u32.max_value()
+  require are_pairs(starts, nearest.size), has_nearest(nearest, starts, places, from)
+  require are_nearest(own, places.doors(starts.size - 1), from)
+
+  spec longer = starts + [u32(nearest.size + own.size)]
+  claim has_nearest(nearest + own, longer, places, from)
+
+  prove group(nearest + own, longer, starts.size - 1) == own
+  prove every place in 0..starts.size - 1 {
+    group(nearest + own, longer, place) == group(nearest, starts, place)
+  }
+}
+
+spec fn are_better(
+  entrances: [Entrance],
+  best: [Int],
+  nearest: [Entrance],
+  starts: [u32],
+  ranks: [Int],
+) -> Bool {
+  entrances.size == best.size < starts.size
+    and ranks.size == nearest.size
+    and are_pairs(starts, ranks.size)
+    and every place, rank in best {
+      (first, last) = (starts[place], starts[place + 1] - 1)
+      k = if ranks[last] > ranks[first] { last } else { first }
+      rank == ranks[k] and entrances[place] == nearest[k]
+    }
+}
+
+proof fn better_is_best(
+  own: [Entrance],
+  ranks: [Rank],
+  k: Int,
+  keys: [Int],
+  from: Int,
+  doors: [Entrance],
+) {
+  require 0 <= k < own.size == ranks.size, are_nearest(own, doors, from)
+  require every j, entrance in own {
+    is_rank(ranks[j], keys, from, entrance.position) and ranks[j] <= ranks[k]
+  }
+
+  claim is_best(ranks[k], own[k], keys, from, doors)
+
+  nearest_has_best(ranks[k], keys, from, own, doors)
+}
+
+proof fn better_are_best(
+  entrances: [Entrance],
+  best: [Int],
+  nearest: [Entrance],
+  starts: [u32],
+  targets: [u32],
+  ranks: [Rank],
+  keys: [Int],
+  from: Int,
+  places: Places,
+) {
+  require entrances.size == starts.size - 1 == places.names.ids.count
+  require are_better(entrances, best, nearest, starts, ranks),
+    has_nearest(nearest, starts, places, from)
+  require targets == nearest.map(entrance => entrance.position),
+    sweep.are_ranks(ranks, keys, from, targets)
+  claim are_best(entrances, best, keys, from, places)
+
+  if from <= keys.size and places.are_within(keys.size) {
+    prove every place, rank in best {
+      is_best(rank, entrances[place], keys, from, places.doors(place))
+    } by {
+      (first, last) = (starts[place], starts[place + 1] - 1)
+      own = nearest[first..last + 1]
+      prove are_nearest(own, places.doors(place), from)
+      prove own[0] == nearest[first] and own[last - first] == nearest[last]
+      prove targets[first] <= keys.size and targets[last] <= keys.size
+      prove is_rank(ranks[first], keys, from, targets[first])
+        and is_rank(ranks[last], keys, from, targets[last])
+      k = if ranks[last] > ranks[first] { last - first } else { 0 }
+      better_is_best(own, ranks[first..last + 1], k, keys, from, places.doors(place))
+    }
+  }
+}
