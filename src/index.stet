@@ -24,8 +24,8 @@ import ./survey { Survey }
 pub type Index {
   corners: Names,
   positions: Packed,
-  segments: Names,
-  gaps: RangeMin,
+  pub readonly segments: Names,
+  pub readonly gaps: RangeMin,
   finder: Finder,
 } where positions.size == corners.size, gaps.values.size == gap_count(corners.size)
 
@@ -199,10 +199,16 @@ pub simd fn Index.positions_of(self, corners: [Id]) -> List<u32?> fails Damaged 
     }
   }
 
+  claim if succeeds { result.size == corners.size }
+
   if @corner_count() == 0 { return List.filled(corners.size, none) }
   var positions = List<u32?>()
   positions.reserve_exact(corners.size)
-  for batch in corners.chunks(batch_size) {
+  while positions.size < corners.size {
+    invariant positions.size <= corners.size
+
+    first = positions.size
+    batch = corners[first..].first_items(batch_size)
     buckets = @finder.buckets(@corners, batch)
     for bucket in buckets[..batch.size] {
       @corners.prefetch(bucket)
@@ -211,6 +217,8 @@ pub simd fn Index.positions_of(self, corners: [Id]) -> List<u32?> fails Damaged 
     }
 
     for k, corner in batch {
+      invariant positions.size == first + k
+
       positions.push(@corners.find_in_bucket(buckets[k], corner).map(number => @position(number)))
     }
   }
@@ -219,6 +227,9 @@ pub simd fn Index.positions_of(self, corners: [Id]) -> List<u32?> fails Damaged 
 }
 
 pub fn Index.barriers(self, chair: ChairWidth) -> Barriers {
+  claim never panics
+  claim result.gaps == @gaps and result.least_fitting == key.least_fitting(chair, @segments.size)
+
   Barriers(@gaps, key.least_fitting(chair, @segments.size))
 }
 
@@ -232,12 +243,18 @@ inline fn Index.position(self, corner: Int) -> u32 fails Damaged {
 
 pub inline fn Index.passage(self, rank: Rank) -> Passage<Int> fails Damaged {
   claim never panics
+  claim if key.passage_of(rank, @segments.size) is some(passage) {
+    succeeds and result == passage
+  } else {
+    fails Damaged
+  }
 
   key.passage_of(rank, @segments.size) else fail Damaged {}
 }
 
 pub inline fn Index.prefetch_segment_id(self, segment: Int) {
   require 0 <= segment < @segments.size
+  claim never panics
 
   @segments.prefetch(segment / names.bucket_size)
 }

@@ -68,6 +68,8 @@ pub inline fn add_row<n>(
   passage: Passage<Id>?,
   verdict: Str? = none,
 ) fails Damaged {
+  claim never panics
+
   start = table.size
   var are_plain = true
   for k in 0..n {
