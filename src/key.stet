@@ -24,7 +24,7 @@ pub fn grade_of(clearance: Clearance) -> Grade {
   }
 }
 
-fn clearance_of(grade: Size) -> Clearance? {
+pub fn clearance_of(grade: Size) -> Clearance? {
   match grade {
     0 => :steps
     1 => :unmeasured

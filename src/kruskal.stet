@@ -12,6 +12,7 @@
 import parallel
 import sorted/numbers
 import ./key { Grade }
+import ./routes
 
 const jobs_per_wave = 16
 
