@@ -10,41 +10,10 @@
 // drops the edges that are inside one. A single core then makes the joins from what's left.
 
 import parallel
-import sorted/numbers
 import ./key { Grade }
-import ./routes
+import ./schedule { Candidate, Edges, Schedule }
 
 const jobs_per_wave = 16
-
-pub data Edge { from: u32, to: u32, grade: Grade }
-
-// Consecutive segments, in the order in which they'll be joined. A link's `segment` counts from the
-// first of them, and each tier is the links of one grade.
-pub type Edges { links: List<Link>, tiers: List<Tier> }
-data Link { from: u32, to: u32, segment: u32 }
-data Tier { grade: Grade, start: u32, end: u32 }
-
-// `edges` has to be in order of segment number.
-pub fn Edges.new(edges: [Edge]) -> Edges {
-  // Edges are joined in exactly the falling order of their keys. If ties went any other way, a
-  // range's least key could name a segment of the right width that's off the route.
-  var keys = List.filled_by(edges.size, k => (u64(edges[k].grade) << 32) | u64(k))
-  numbers.sort_u64s(edit keys)
-
-  var links = List<Link>(), tiers = List<Tier>(), start = u32(0)
-  links.reserve_exact(edges.size)
-  for k, key in reverse keys {
-    segment = u32.wrap(key)
-    Edge { from, to, grade } = edges[segment]
-    links.push(Link { from, to, segment })
-    if k == 0 or keys[k - 1] >> 32 != key >> 32 {
-      tiers.push(Tier { grade, start, end: u32(links.size) })
-      start = u32(links.size)
-    }
-  }
-
-  Edges { links, tiers }
-}
 
 pub data LeafOrder {
   positions: List<u32>,  // For each corner.
@@ -56,9 +25,6 @@ pub data LeafOrder {
 // Gap i is between positions i and i + 1.
 pub data Join { gap: u32, segment: u32, grade: Grade }
 
-// An edge whose corners were in the rows that started with `from` and `to`.
-data Candidate { from: u32, to: u32, segment: u32, grade: Grade }
-
 // The row that starts with `child` was put `offset` places after its parent.
 data Merge { child: u32, offset: u32, segment: u32, grade: Grade }
 
@@ -68,63 +34,25 @@ pub type Rows { parents: List<u32>, merges: List<List<Merge>> }
 
 const root_mark: u32 = 0x8000_0000
 
-// A tier, and which of the parts it's in.
-data Turn { part: u32, tier: Tier }
-
 // Joins the corners that are numbered below `corner_limit`. `parts` has to be in order of segment
 // number. A core takes about `job_size` edges at a time.
 pub fn Rows.join(corner_limit: Size, take parts: List<Edges>, job_size: Size) -> Rows {
-  var turns = List<Turn>(), first_segments: List<u32> = [0]
-  for k, part in parts {
-    first_segments.push(first_segments[k] + u32(part.links.size))
-  }
-
-  for k, part in reverse parts {
-    for tier in part.tiers { turns.push(Turn { part: u32(k), tier }) }
-  }
-
-  parallel.sort_by_int(edit turns, turn => -Int(turn.tier.grade))
-
+  schedule = Schedule(parts)
+  cuts = schedule.cuts(job_size)
   var rows = Rows { parents: List.filled(corner_limit, root_mark + 1), merges: [] }
-  for wave in jobs(turns, job_size).chunks(jobs_per_wave) {
-    found = parallel.map(wave, job => candidates(job, parts, first_segments, rows.parents))
+  for first in 0..cuts.size - 1 by jobs_per_wave {
+    found = parallel.filled_by(min(jobs_per_wave, cuts.size - 1 - first), k => {
+      candidates(schedule, cuts[first + k], cuts[first + k + 1], rows.parents)
+    })
+
     for batch in found { rows.merge(batch) }
   }
 
   rows
 }
 
-fn jobs(turns: [Turn], job_size: Size) -> List<[Turn]> {
-  var found = List<[Turn]>(), start = 0, size = 0
-  for k, turn in turns {
-    size += turn.tier.end - turn.tier.start
-    if size >= job_size or k + 1 == turns.size {
-      found.push(turns[start..k + 1])
-      (start, size) = (k + 1, 0)
-    }
-  }
-
-  found
-}
-
-simd fn candidates(
-  job: [Turn],
-  parts: [Edges],
-  first_segments: [u32],
-  parents: [u32],
-) -> List<Candidate> {
-  var found = List<Candidate>()
-  found.reserve_exact(job.sum(turn => Int(turn.tier.end - turn.tier.start)))
-  for k, turn in job {
-    if job.get(k + 8) is some(later) { parts[later.part].links.prefetch(later.tier.start) }
-    Turn { part, tier } = turn
-    first_segment = first_segments[part]
-    for link in parts[part].links[tier.start..tier.end] {
-      segment = first_segment + link.segment
-      found.push(Candidate { from: link.from, to: link.to, segment, grade: tier.grade })
-    }
-  }
-
+simd fn candidates(schedule: Schedule, start: Size, end: Size, parents: [u32]) -> List<Candidate> {
+  var found = schedule.candidates(start, end)
   climb_to_roots(edit found, parents)
   var kept = 0
   for k in 0..found.size {

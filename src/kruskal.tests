@@ -1,3 +1,5 @@
+import ./schedule { Edge }
+
 const corner_count = 7
 type Corner = u32 where it < corner_count
 type FewGrades = u32 where it < 4

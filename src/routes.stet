@@ -3,8 +3,9 @@
 part proofs/routes
 
 import ./key
-import ./kruskal { Edge, Join }
+import ./kruskal { Join }
 import ./passage { ChairWidth, Clearance, Passage }
+import ./schedule { Edge }
 
 // Segment k of a route is between its corners k and k + 1.
 pub spec data Route { corners: List<Int>, segments: List<Int> }

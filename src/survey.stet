@@ -3,11 +3,11 @@ import cores
 import parallel
 import ./id_table
 import ./key { Grade }
-import ./kruskal { Edge, Edges }
 import ./names { Run }
 import ./numbering { Mentions, Numbering, Numbers }
 import ./passage { Clearance, Width }
 import ./records { Records }
+import ./schedule { Edge, Edges }
 import ./sheet { Column, Mistake, Sheet }
 import ./sheets { Sheets }
 import ./sorting
