@@ -8,10 +8,12 @@
 // The joins have to be made in order, but most of the time goes on finding each corner's row. So
 // the edges are taken in waves: every core looks up rows as they were when the wave began, and
 // drops the edges that are inside one. A single core then makes the joins from what's left.
+part proofs/rows
 
 import parallel
 import ./key { Grade }
-import ./schedule { Candidate, Edges, Schedule }
+import ./routes { priority }
+import ./schedule { Candidate, Edge, Edges, Schedule, has_none, last_priority, no_bar, skip_none }
 
 const jobs_per_wave = 16
 
@@ -30,47 +32,107 @@ data Merge { child: u32, offset: u32, segment: u32, grade: Grade }
 
 // A union-find in which each group's root is the first corner of its row. In place of a parent, a
 // root has `root_mark` plus its row's size. Paths aren't shortened, since `lay_out` needs them.
-pub type Rows { parents: List<u32>, merges: List<List<Merge>> }
+pub type Rows { parents: List<u32>, merges: List<List<Merge>>, model: ProofOnly<Model> }
+  claim is_sound(@model, @parents) and @model.made == @merges.flat_map(batch => batch)
 
 const root_mark: u32 = 0x8000_0000
+
+// Whether these are the rows that are left once all of the edges have been joined.
+pub spec fn Rows.have_joined(self, edges: [Edge]) -> Bool {
+  @model.edges == edges and is_done_down_to(@model.spots, edges, 0)
+}
 
 // Joins the corners that are numbered below `corner_limit`. `parts` has to be in order of segment
 // number. A core takes about `job_size` edges at a time.
 pub fn Rows.join(corner_limit: Size, take parts: List<Edges>, job_size: Size) -> Rows {
-  schedule = Schedule(parts)
-  cuts = schedule.cuts(job_size)
-  var rows = Rows { parents: List.filled(corner_limit, root_mark + 1), merges: [] }
-  for first in 0..cuts.size - 1 by jobs_per_wave {
-    found = parallel.filled_by(min(jobs_per_wave, cuts.size - 1 - first), k => {
-      candidates(schedule, cuts[first + k], cuts[first + k + 1], rows.parents)
-    })
+  require corner_limit <= root_mark, parts.all(part => part.corner_limit <= corner_limit)
+  claim result.have_joined(schedule.all_edges(parts))
 
-    for batch in found { rows.merge(batch) }
+  proof schedule.all_are_below(parts, corner_limit)
+  plan = Schedule(parts)
+  cuts = plan.cuts(job_size)
+  parents = List.filled(corner_limit, root_mark + 1)
+  var rows = Rows { model: proof_only(first_model(plan.edges, parents)), parents, merges: [] }
+  var first = 0
+  while first < cuts.size - 1 {
+    invariant 0 <= first < cuts.size and rows.model.edges == plan.edges
+    invariant is_done_down_to(rows.model.spots, plan.edges, plan.bar(cuts[first]))
+
+    last = min(first + jobs_per_wave, cuts.size - 1)
+    rows.take_wave(plan, cuts[first..last + 1])
+    first = last
   }
 
   rows
 }
 
-simd fn candidates(schedule: Schedule, start: Size, end: Size, parents: [u32]) -> List<Candidate> {
-  var found = schedule.candidates(start, end)
-  climb_to_roots(edit found, parents)
-  var kept = 0
-  for k in 0..found.size {
-    candidate = found[k]
-    found[kept] = candidate
-    kept += Int(candidate.from != candidate.to)
+// Does the jobs between these cuts.
+fn Rows.take_wave(edit self, plan: Schedule, cuts: [Size]) {
+  proved require cuts.size > 0,
+    @model.edges == plan.edges,
+    is_done_down_to(@model.spots, plan.edges, plan.bar(cuts[0]))
+  claim @model.edges == plan.edges
+    and is_done_down_to(@model.spots, plan.edges, plan.bar(cuts[cuts.size - 1]))
+
+  spec seen = @model.spots
+  found = parallel.filled_by(cuts.size - 1, k => @candidates(plan, cuts[k], cuts[k + 1]))
+  prove every k, batch in found {
+    is_batch(batch, seen, plan.edges, plan.bar(cuts[k]), plan.bar(cuts[k + 1]))
   }
 
-  found.truncate(kept)
+  for k, batch in found {
+    invariant @model.edges == plan.edges and has_grown(seen, @model.spots)
+    invariant is_done_down_to(@model.spots, plan.edges, plan.bar(cuts[k]))
+
+    @merge(
+      batch,
+      proof_only(seen),
+      proof_only(plan.bar(cuts[k])),
+      proof_only(plan.bar(cuts[k + 1])),
+    )
+  }
+}
+
+// Returns the segments of some turns that are between two rows, with those rows' first corners.
+simd fn Rows.candidates(self, plan: Schedule, start: Size, end: Size) -> List<Candidate> {
+  claim is_batch(result, @model.spots, plan.edges, plan.bar(start), plan.bar(end))
+
+  var found = plan.candidates(start, end)
+  spec listed = found
+  climb_to_roots(edit found, @parents, proof_only(@model))
+  proof climbing_makes_batch(
+    listed,
+    found,
+    @model.spots,
+    plan.edges,
+    plan.bar(start),
+    plan.bar(end),
+  )
+  drop_inside(
+    edit found,
+    proof_only(@model.spots),
+    proof_only(plan.edges),
+    proof_only(plan.bar(start)),
+    proof_only(plan.bar(end)),
+  )
   found
 }
 
 // All the edges climb a step at a time, with no branches, so that their reads of memory overlap.
-inline fn climb_to_roots(edit edges: [Candidate], parents: [u32]) {
+inline fn climb_to_roots(edit edges: [Candidate], parents: [u32], model: ProofOnly<Model>) {
+  proved require is_sound(model, parents)
+  claim have_climbed(old edges, edges, model.spots)
+
+  spec listed = edges
+  proof parents_are_in_rows(model, parents)
   var climbing = List.filled_by(edges.size, k => u32(k))
   while not climbing.is_empty() {
+    invariant have_climbed(listed, edges, model.spots)
+
     var kept = 0
     for k in 0..climbing.size {
+      invariant have_climbed(listed, edges, model.spots)
+
       if climbing.get(k + 24) is some(later) {
         parents.prefetch(edges[later].from)
         parents.prefetch(edges[later].to)
@@ -90,39 +152,131 @@ inline fn climb_to_roots(edit edges: [Candidate], parents: [u32]) {
 }
 
 inline fn step_up(corner: u32, parent: u32) -> u32 {
+  claim result == if parent < root_mark { parent } else { corner }
+
   is_root = parent / root_mark
   corner * is_root + parent * (1 - is_root)
 }
 
-simd fn Rows.merge(edit self, batch: [Candidate]) {
+// Drops the edges whose corners are in one row.
+inline fn drop_inside(
+  edit found: List<Candidate>,
+  spots: ProofOnly<List<Spot>>,
+  edges: ProofOnly<List<Edge>>,
+  top: ProofOnly<Int>,
+  bottom: ProofOnly<Int>,
+) {
+  proved require edges.size <= 1 << 32, is_batch(found, spots, edges, top, bottom)
+  claim is_batch(found, spots, edges, top, bottom)
+
+  spec all = found
+  spec var left: List<Candidate> = []
+  var kept = 0
+  proof batch_starts_empty(spots, edges, top)
+  for k in 0..found.size {
+    invariant found.size == all.size and kept == left.size <= k
+    invariant every j in 0..found.size {
+      (j >= kept or found[j] == left[j]) and (j < k or found[j] == all[j])
+    }
+
+    invariant is_batch(left, spots, edges, top, last_priority(all, edges, top, k))
+
+    candidate = found[k]
+    proof keeping_or_dropping(all, left, spots, edges, top, bottom, k)
+    spec left = if candidate.from != candidate.to { left + [candidate] } else { left }
+    found[kept] = candidate
+    kept += Int(candidate.from != candidate.to)
+  }
+
+  found.truncate(kept)
+  prove found == left
+  proof batch_ends_alike(all, left, spots, edges, top, bottom)
+}
+
+// `seen` is the rows as they were when the batch was made. It has the priorities in bottom..top.
+simd fn Rows.merge(
+  edit self,
+  batch: [Candidate],
+  seen: ProofOnly<List<Spot>>,
+  top: ProofOnly<Int>,
+  bottom: ProofOnly<Int>,
+) {
+  spec edges = old @model.edges
+  proved require is_batch(batch, seen, edges, top, bottom),
+    has_grown(seen, @model.spots),
+    is_done_down_to(@model.spots, edges, top)
+  claim @model.edges == edges
+    and has_grown(seen, @model.spots)
+    and is_done_down_to(@model.spots, edges, bottom)
+
+  spec earlier = @model.made
+  spec var model = @model
   var merges = List<Merge>()
   merges.reserve_exact(batch.size)
   for k, candidate in batch {
+    invariant is_sound(model, @parents) and model.edges == edges and model.made == earlier + merges
+    invariant has_grown(seen, model.spots)
+      and is_done_down_to(model.spots, edges, last_priority(batch, edges, top, k))
+
     if batch.get(k + 16) is some(later) {
       @parents.prefetch(later.from)
       @parents.prefetch(later.to)
     }
 
-    (a, b) = (@root(candidate.from), @root(candidate.to))
-    if a == b { continue }
-    (a_size, b_size) = (@parents[a] - root_mark, @parents[b] - root_mark)
+    proof next_is_due(batch, seen, model.spots, edges, top, bottom, k)
+    a = root(@parents, candidate.from, proof_only(model))
+    b = root(@parents, candidate.to, proof_only(model))
+    if a == b {
+      proof one_more_done(model.spots, model.spots, edges, candidate)
+      continue
+    }
 
-    // The longer row goes first. Which that is can't be predicted, so this doesn't branch.
-    swap_bits = (a ^ b) * u32(a_size < b_size)
-    (parent, child) = (a ^ swap_bits, b ^ swap_bits)
-    @parents[child] = parent
-    @parents[parent] = root_mark + a_size + b_size
-    offset = max(a_size, b_size)
-    merges.push(Merge { child, offset, segment: candidate.segment, grade: candidate.grade })
+    spec before = @parents
+    merge = unite(edit @parents, a, b, candidate)
+    spec next = model.after(merge, a + b - merge.child)
+    proof uniting_is_sound(model, before, @parents, a, b, candidate, merge)
+    proof growing_again(seen, model.spots, next.spots)
+    proof one_more_done(model.spots, next.spots, edges, candidate)
+    spec model = next
+    merges.push(merge)
   }
 
+  proof batch_is_done(batch, seen, model.spots, edges, top, bottom)
   if not merges.is_empty() { @merges.push(merges) }
+  @model = proof_only(model)
 }
 
-inline fn Rows.root(self, corner: u32) -> u32 {
+inline fn root(parents: [u32], corner: u32, model: ProofOnly<Model>) -> u32 {
+  proved require is_sound(model, parents)
+  claim result < parents.size
+    and parents[result] >= root_mark
+    and result == root_of(model.spots, corner)
+
+  proof parents_are_in_rows(model, parents)
   var at = corner
-  while @parents[at] < root_mark { at = @parents[at] }
+  while parents[at] < root_mark {
+    invariant root_of(model.spots, at) == root_of(model.spots, corner)
+
+    at = parents[at]
+  }
+
   at
+}
+
+// Puts one of two rows after the other.
+inline fn unite(edit parents: [u32], a: u32, b: u32, candidate: Candidate) -> Merge {
+  proved require a != b
+  claim are_united(old parents, parents, a, b, candidate, result)
+
+  (a_size, b_size) = (parents[a] - root_mark, parents[b] - root_mark)
+
+  // The longer row goes first. Which that is can't be predicted, so this doesn't branch.
+  swap_bits = (a ^ b) * u32(a_size < b_size)
+  (parent, child) = (a ^ swap_bits, b ^ swap_bits)
+  prove if a_size < b_size { parent == b and child == a } else { parent == a and child == b }
+  parents[child] = parent
+  parents[parent] = root_mark + a_size + b_size
+  Merge { child, offset: max(a_size, b_size), segment: candidate.segment, grade: candidate.grade }
 }
 
 // Passes on the number of each segment that made a join.
@@ -151,6 +305,7 @@ pub fn Rows.lay_out(edit self, corners: [List<u32>]) -> LeafOrder {
 
   var joins = List<List<Join>>()
   while @merges.pop() is some(batch) { joins.push(place_children(edit positions, batch)) }
+  @model = proof_only(first_model([], []))
   LeafOrder { positions, joins }
 }
 

@@ -108,6 +108,11 @@ pub type Schedule {
 
 pub spec fn all_edges(parts: [Edges]) -> [Edge] { parts.flat_map(part => part.edges) }
 
+pub proof fn all_are_below(parts: [Edges], corner_limit: Int) {
+  require every part in parts { part.corner_limit <= corner_limit }
+  claim are_below(all_edges(parts), corner_limit)
+}
+
 // `parts` has to be in order of segment number.
 pub fn Schedule.new(take parts: List<Edges>) -> Schedule {
   require parts.size <= u32.max_value()
