@@ -2,6 +2,10 @@
 // around in, and only they can be the bottleneck between two regions.
 part proofs/barriers
 
+import ./bits {
+  below, flipping_a_bit, highest_bit, low_part, lowest_bit, masking_a_range, one_more_bit,
+  setting_a_bit,
+}
 import ./packed { Packed, Value }
 import ./range_min { RangeMin, block_size, is_least }
 

@@ -8,6 +8,7 @@ import parallel
 import ./barriers { Barriers }
 import ./damage { Damaged }
 import ./finder { Finder, batch_size }
+import ./gaps
 import ./id { Buffer, Id }
 import ./key { Rank }
 import ./kruskal { Join, LeafOrder, Rows }
@@ -68,7 +69,7 @@ fn write_order(
   corner_count = corners_by_id.sum(part => part.size)
   parallel.both_complete(
     () => write_positions(order.positions, corners_by_id, corner_count),
-    () => write_gaps(order.joins, kept, gap_count(corner_count)),
+    () => write_gaps(order, kept, gap_count(corner_count)),
   )
 }
 
@@ -89,29 +90,12 @@ simd fn write_positions(
   array.into_pieces()
 }
 
-simd fn write_gaps(joins: [List<Join>], kept: Subset, count: Size) -> List<List<u8>> {
-  join_count = joins.sum(batch => batch.size)
-  var largest: Value = key.unconnected
-  if joins.last() is some(batch) and batch.last() is some(widest) {
-    largest = key_of(widest, kept, join_count)
-  }
-
-  var keys = Packed(count, largest)
-  for batch in joins {
-    for k, join in batch {
-      if batch.get(k + 24) is some(later) { keys.prefetch(later.gap) }
-      keys.fill_in(join.gap, key_of(join, kept, join_count))
-    }
-  }
-
+fn write_gaps(order: LeafOrder, kept: Subset, count: Size) -> List<List<u8>> {
+  keys = gaps.keys_of(order, kept, order.joins.sum(batch => batch.size), count)
   directory = range_min.write_directory(keys)
   var pieces = keys.into_pieces()
   pieces.push(directory)
   pieces
-}
-
-inline fn key_of(join: Join, kept: Subset, join_count: key.SegmentCount) -> Value {
-  key.encode(join.grade, kept.count_below(join.segment), join_count)
 }
 
 type SectionName = gaps | segments | corners | positions

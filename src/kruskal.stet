@@ -8,11 +8,11 @@
 // The joins have to be made in order, but most of the time goes on finding each corner's row. So
 // the edges are taken in waves: every core looks up rows as they were when the wave began, and
 // drops the edges that are inside one. A single core then makes the joins from what's left.
-part proofs/rows
+part proofs/rows, proofs/leaf_order
 
 import parallel
 import ./key { Grade }
-import ./routes { priority }
+import ./routes { is_leaf_order, priority }
 import ./schedule { Candidate, Edge, Edges, Schedule, has_none, last_priority, no_bar, skip_none }
 
 const jobs_per_wave = 16
@@ -290,35 +290,116 @@ pub inline fn Rows.each_segment(self, visit: fn(Size)) {
 // goes back through the merges, so that each parent has its position before its children need it.
 // This leaves no rows.
 pub fn Rows.lay_out(edit self, corners: [List<u32>]) -> LeafOrder {
+  claim every edges: List<Edge> {
+    if (old self).have_joined(edges) { is_leaf_order(edges, result.positions, result.all_joins()) }
+  }
+
   roots = parallel.map(
     corners,
     some_corners => some_corners.filter(corner => @parents[corner] >= root_mark),
   )
 
-  // Each corner's position takes the place of its parent.
-  var positions = @parents.take(), next = u32(0)
-  for root in roots.flatten() {
-    size = positions[root] - root_mark
-    positions[root] = next
-    next += size
+  spec model = @model
+  (parents, merges) = (@parents.take(), @merges.take())
+  @model = proof_only(first_model([], []))
+  lay_out(parents, merges, roots.flatten(), proof_only(model))
+}
+
+pub spec fn LeafOrder.all_joins(self) -> [Join] { @joins.flat_map(batch => batch) }
+
+// A position is below the mark, so a row that isn't laid out, or is laid out twice, panics.
+type Position = u32 where it < root_mark
+
+fn lay_out(
+  take parents: List<u32>,
+  take merges: List<List<Merge>>,
+  roots: [u32],
+  model: ProofOnly<Model>,
+) -> LeafOrder {
+  proved require is_sound(model, parents), model.made == merges.flat_map(batch => batch)
+  claim if is_done_down_to(model.spots, model.edges, 0) {
+    is_leaf_order(model.edges, result.positions, result.all_joins())
   }
 
-  var joins = List<List<Join>>()
-  while @merges.pop() is some(batch) { joins.push(place_children(edit positions, batch)) }
-  @model = proof_only(first_model([], []))
+  // Each corner's position takes the place of its parent.
+  spec tree = parents
+  var positions = parents
+  place_roots(edit positions, roots)
+  spec starts = positions
+  proof roots_are_placed_first(model, tree, starts)
+
+  var joins = List<List<Join>>(), left = merges
+  spec var count = model.made.size
+  while not left.is_empty() {
+    invariant 0 <= count <= model.made.size and left.flat_map(batch => batch) == model.made[..count]
+    invariant is_placed_from(positions, model, starts, count)
+    invariant are_joins_from(joins.flat_map(batch => batch), model, starts, count)
+
+    spec (batches, earlier) = (left, joins)
+    batch = left.pop() else never
+    proof last_batch_is_next(batches, model.made, count)
+    placed = place_children(
+      edit positions,
+      batch,
+      proof_only(model),
+      proof_only(starts),
+      proof_only(model.made[..count - batch.size]),
+    )
+    proof more_joins(earlier, placed, model, starts, count)
+    spec count -= batch.size
+    joins.push(placed)
+  }
+
+  proof if is_done_down_to(model.spots, model.edges, 0) {
+    placing_gives_leaf_order(positions, joins.flat_map(batch => batch), model, tree, starts)
+  }
+
   LeafOrder { positions, joins }
 }
 
-fn place_children(edit positions: [u32], merges: [Merge]) -> List<Join> {
+fn place_roots(edit positions: [u32], roots: [u32]) {
+  claim are_starts(positions, old positions, root_mark - 1)
+
+  spec parents = positions
+  var next: Position = 0
+  for first in roots {
+    invariant are_starts(positions, parents, next)
+
+    size = positions[first] - root_mark
+    positions[first] = next
+    next += size
+  }
+}
+
+// `merges` come just after the `earlier` ones, and `starts` has each row's position.
+fn place_children(
+  edit positions: [u32],
+  merges: [Merge],
+  model: ProofOnly<Model>,
+  starts: ProofOnly<List<u32>>,
+  earlier: ProofOnly<List<Merge>>,
+) -> List<Join> {
+  spec first = earlier.size
+  spec end = first + merges.size
+  proved require end <= model.made.size, every k, merge in merges { merge == model.made[first + k] }
+  proved require is_placed_from(positions, model, starts, end)
+  claim is_placed_from(positions, model, starts, first)
+  claim result.size == merges.size
+    and every k, join in result { is_join(join, model, starts, end - 1 - k) }
+
   var joins = List<Join>()
   joins.reserve_exact(merges.size)
   for k, merge in reverse merges {
+    invariant is_placed_from(positions, model, starts, first + k) and joins.size == merges.size - k
+    invariant every j, join in joins { is_join(join, model, starts, end - 1 - j) }
+
     if k >= 48 {
       positions.prefetch(merges[k - 48].child)
       positions.prefetch(positions[merges[k - 24].child])
     }
 
-    position = positions[positions[merge.child]] + merge.offset
+    position: Position = positions[positions[merge.child]] + merge.offset
+    proof placing_a_child(positions, model, starts, first + k, position)
     positions[merge.child] = position
     joins.push(Join { gap: position - 1, segment: merge.segment, grade: merge.grade })
   }
