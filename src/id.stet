@@ -47,6 +47,7 @@ pub inline fn Id.equals(self, other: Id) -> Bool {
 // Returns how many bytes both ids start with.
 pub inline fn Id.shared_size(self, other: Id) -> Size {
   claim result <= @size, result <= other.size
+  claim every k in 0..result { @padded[k] == other.padded[k] }
 
   limit = min(@size, other.size)
   (ours, theirs) = (@padded[..16], other.padded[..16])
@@ -56,7 +57,7 @@ pub inline fn Id.shared_size(self, other: Id) -> Size {
 }
 
 fn long_shared_size(a: [u8], b: [u8]) -> Size {
-  claim result <= a.size, result <= b.size
+  claim result <= a.size, result <= b.size, a[..result] == b[..result]
 
   a.common_prefix(b).size
 }
@@ -81,6 +82,8 @@ inline fn mix(hash: u64, words: (u64, u64)) -> u64 {
 // Copies the id to `output[at..]`, and may overwrite up to `slack` bytes after it.
 pub inline fn Id.copy_to(self, edit output: [u8], at: Size) {
   require at + @size + slack <= output.size
+  claim every k in 0..at { output[k] == (old output)[k] }
+  claim every k in 0..@size { output[at + k] == @padded[k] }
 
   if @size <= slack {
     output[at..at + slack].copy_from(@padded[..slack])
@@ -136,10 +139,14 @@ pub inline fn Buffer.add(edit self, size: Size, fill: fn(edit [u8])) {
 }
 
 pub inline fn Buffer.add_id(edit self, id: Id) {
+  claim @bytes() == (old self).bytes() + id.bytes()
+
   @add(id.size, (edit room) => id.copy_to(edit room, 0))
 }
 
 pub inline fn Buffer.extend(edit self, bytes: [u8]) {
+  claim @bytes() == (old self).bytes() + bytes
+
   @add(bytes.size, (edit room) => room[..bytes.size].copy_from(bytes))
 }
 

@@ -42,10 +42,7 @@ pub fn build(take survey: Survey, job_size: Size = 8192) -> List<u8> {
 
   ((positions, gaps), (corner_names, segment_names)) = parallel.both_complete(
     () => write_order(rows.lay_out(corners_as_seen), kept, corners_by_id),
-    () => (
-      names.write(corner_ids, _ => true, number => number),
-      names.write(segment_ids, number => kept.has(number), number => kept.count_below(number)),
-    ),
+    () => (names.write(corner_ids, Subset.all(counts.corners)), names.write(segment_ids, kept)),
   )
 
   var sections: List<List<u8>> = [copy magic.bytes, corner_names]

@@ -5,6 +5,7 @@
 //   varint        the size of the entries
 //   entries       for each name, varints for the bytes that it shares with the name before and for
 //                 the bytes that follow, and then those. The first in a bucket shares none.
+part proofs/names
 
 import cursor
 import io
@@ -15,6 +16,7 @@ import ./damage { Damaged }
 import ./id { Buffer, Id }
 import ./packed { Count, Packed, Value }
 import ./reader { Reader }
+import ./subset { Subset }
 
 pub const bucket_size = 16
 const max_short_varint = 127
@@ -29,38 +31,65 @@ pub type Run {
   size: Size,
   // The first name that's the same as the one before it.
   pub readonly first_repeat: Size?,
+  coded: ProofOnly<List<Coded>>,
 }
+  claim @size == @coded.size and @entries.bytes() == spelling(@coded) and follow([], @coded)
+
+pub spec fn Run.names(self) -> [List<u8>] { names_of(@coded) }
 
 pub inline fn Run.of(size: Size, name_at: fn(Size) -> Id) -> Run {
+  claim result.names().size == size
+    and every k, name in result.names() { name == name_at(k).bytes() }
+
   var entries = Buffer(4 * size), first_repeat: Size? = none
+  spec var coded: List<Coded> = []
   if size > 0 {
     var before = name_at(0)
     add_entry(edit entries, before, 0)
+    proof one_more_entry([], coded, Coded { name: before.bytes(), shared: 0 })
+    spec coded = [Coded { name: before.bytes(), shared: 0 }]
     for number in 1..size {
+      invariant coded.size == number and entries.bytes() == spelling(coded) and follow([], coded)
+      invariant before.bytes() == coded[number - 1].name
+      invariant every k in 0..number { coded[k].name == name_at(k).bytes() }
+
       name = name_at(number)
       shared_size = name.shared_size(before)
       if shared_size == name.size and first_repeat is none { first_repeat = number }
       add_entry(edit entries, name, shared_size)
+      spec next = Coded { name: name.bytes(), shared: shared_size }
+      proof one_more_entry([], coded, next)
+      spec coded += [next]
       before = name
     }
   }
 
-  Run { entries, size, first_repeat }
+  Run { entries, size, first_repeat, coded: proof_only(coded) }
 }
 
 inline fn add_entry(edit entries: Buffer, name: Id, shared_size: Size) {
+  claim entries.bytes()
+    == (old entries).bytes() + entry_for(Coded { name: name.bytes(), shared: shared_size })
+
   rest = name.after(shared_size)
+  prove rest.bytes() == name.bytes()[shared_size..]
   if name.size > max_short_varint {
     return add_long_entry(edit entries, rest.bytes(), shared_size)
   }
 
+  spec before = entries.bytes()
   entries.add(2 + rest.size, (edit room) => {
     (room[0], room[1]) = (u8(shared_size), u8(rest.size))
     rest.copy_to(edit room, 2)
   })
+
+  prove entries.bytes() == before + [u8(shared_size)] + [u8(rest.size)] + rest.bytes()
 }
 
 fn add_long_entry(edit entries: Buffer, rest: [u8], shared_size: Size) {
+  claim entries.bytes()
+    == (old entries).bytes() + leb128.encoding(shared_size) + leb128.encoding(rest.size) + rest
+
   var entry = List<u8>()
   leb128.put(edit entry, u64(shared_size))
   cursor.put_length_prefixed(edit entry, rest)
@@ -75,94 +104,244 @@ data Kept {
   last: Buffer,
   entries: Buffer,
   bucket_starts: List<Size>,
+  coded: ProofOnly<List<Coded>>,  // Those after the first.
 }
 
-// Writes some of the runs' names. `kept_below(n)` is how many of the first n are to be kept.
-pub inline fn write(
-  runs: [Run],
-  is_kept: pure fn(Size) -> Bool,
-  kept_below: pure fn(Size) -> Size,
-) -> List<u8> {
+pub spec fn all_names(runs: [Run]) -> [List<u8>] { runs.flat_map(run => run.names()) }
+
+// The names whose numbers are in the subset, if the first one's number is `start`.
+pub spec fn picked(names: [List<u8>], kept: Subset, start: Int) -> [List<u8>] {
+  decreases names.size
+
+  last = names.last() else return []
+  picked(names[..names.size - 1], kept, start)
+    + if kept.contains(start + names.size - 1) { [last] } else { [] }
+}
+
+// Whether these bytes read back as these names, wherever they are in a file.
+pub spec fn reads_back_as(bytes: [u8], names: [List<u8>]) -> Bool {
+  opaque
+
+  every contents: List<u8> {
+    every at in 0..contents.size + 1 {
+      if appears_at(contents, bytes, at) {
+        are_at(contents, at, names) and end_at(contents, at) == at + bytes.size
+      }
+    }
+  }
+}
+
+// Writes those of the runs' names whose numbers are kept.
+pub fn write(runs: [Run], kept: Subset) -> List<u8> {
+  claim reads_back_as(result, picked(all_names(runs), kept, 0))
+
+  starts = starts_of(runs)
+  parts = parallel.filled_by(runs.size, k => runs[k].keep(kept, starts[k]))
+  prove every k, part in parts { is_kept_from(part, runs[k], kept, starts[k]) }
+  proof parts_have_picked_names(parts, runs, starts, kept, runs.size)
+  write_parts(parts, kept.count_below(starts[runs.size]))
+}
+
+fn starts_of(runs: [Run]) -> List<Size> {
+  claim are_starts_of(result, runs)
+
   var starts: List<Size> = [0]
-  for k, run in runs { starts.push(starts[k] + run.size) }
+  for k, run in runs {
+    invariant starts.size == k + 1
+      and starts[0] == 0
+      and every j in 0..k { starts[j + 1] == starts[j] + runs[j].size }
 
-  parts = parallel.filled_by(runs.size, k => {
-    start = starts[k]
-    runs[k].keep(kept_below(start), kept_below(starts[k + 1]), index => is_kept(start + index))
-  })
+    starts.push(starts[k] + run.size)
+  }
 
-  write_parts(parts, kept_below(starts[runs.size]))
+  starts
 }
 
-// The names that are kept get the numbers in first_number..end_number.
-inline fn Run.keep(self, first_number: Size, end_number: Size, is_kept: fn(Size) -> Bool) -> Kept? {
-  var first = Buffer()
-  var entries = Buffer(5 * (end_number - first_number))
-  var bucket_starts = List<Size>()
+// The run's first name has the number `start`.
+simd fn Run.keep(self, kept: Subset, start: Size) -> Kept? {
+  claim is_kept_from(result, self, kept, start)
+
+  (first_number, end_number) = (kept.count_below(start), kept.count_below(start + @size))
+  if first_number == end_number {
+    proof picking_counts(@names(), kept, start)
+    return none
+  }
+
+  var part = Kept {
+    first_number,
+    first: Buffer(),
+    last: Buffer(),
+    entries: Buffer(5 * (end_number - first_number)),
+    bucket_starts: [],
+    coded: proof_only([]),
+  }
+
   var name = Buffer(), at: Size = 0, number = first_number, shared_size: Size = 0
+  spec var last: List<u8> = []
   for index in 0..@size {
+    invariant at == offset_of(@coded, index) and name.bytes() == name_before([], @coded, index)
+    invariant part.first_number == first_number and number < end_number
+    invariant is_keeping(part, picked(@names()[..index], kept, start), number)
+    invariant number == first_number or share(name.bytes(), last, shared_size)
+    invariant number == first_number
+      or last == name_before(part.first.bytes(), part.coded, part.coded.size)
+
+    proof entry_is_in_place([], @coded, index)
     entry = entry_at(@entries, at) catch _ { panic("`Run.of` wrote these entries") }
+    prove entry.is_for(@coded[index], at)
+    spec was = name.bytes()
     name.truncate(entry.shared_size)
     name.add_id(entry.rest)
-    (at, shared_size) = (entry.end, min(shared_size, entry.shared_size))
-    if not is_kept(index) { continue }
-
-    if number == first_number {
-      first = copy name
-    } else if number % bucket_size == 0 {
-      bucket_starts.push(entries.size)
-      add_entry(edit entries, name.whole(), 0)
-    } else {
-      add_entry(edit entries, name.whole(), shared_size)
+    prove name.bytes() == @coded[index].name
+    prove if number > first_number {
+      share(name.bytes(), last, min(shared_size, entry.shared_size))
     }
 
+    (at, shared_size) = (entry.end, min(shared_size, entry.shared_size))
+    proof picking_one_more(@names(), kept, start, index)
+    if not kept.has(start + index) { continue }
+
+    part.add(name, shared_size, number, proof_only(picked(@names()[..index], kept, start)))
     (number, shared_size) = (number + 1, name.size)
+    spec last = name.bytes()
     if number == end_number {
-      return Kept { first_number, first, last: name, entries, bucket_starts }
+      proof picking_stops(@names(), kept, start, index + 1)
+      part.last = name
+      return part
     }
   }
 
-  none
+  proof picking_counts(@names(), kept, start)
+  never
+}
+
+inline fn Kept.add(
+  edit self,
+  name: Buffer,
+  shared_size: Size,
+  number: Size,
+  earlier: ProofOnly<List<List<u8>>>,
+) {
+  proved require is_keeping(self, earlier, number)
+  proved require number == @first_number
+    or share(name.bytes(), name_before(@first.bytes(), @coded, @coded.size), shared_size)
+  claim @first_number == old @first_number
+    and is_keeping(self, earlier + [name.bytes()], number + 1)
+  claim name_before(@first.bytes(), @coded, @coded.size) == name.bytes()
+
+  if number == @first_number {
+    @first = name
+    return
+  }
+
+  starts_bucket = number % bucket_size == 0
+  spec next = Coded { name: name.bytes(), shared: if starts_bucket { 0 } else { shared_size } }
+  proof one_more_entry(@first.bytes(), @coded, next)
+  proof one_more_start(@bucket_starts, @coded, @first_number + 1, next)
+  if starts_bucket { @bucket_starts.push(@entries.size) }
+  add_entry(edit @entries, name.whole(), if starts_bucket { 0 } else { shared_size })
+  @coded = proof_only(@coded + [next])
 }
 
 fn write_parts(parts: [Kept?], size: Size) -> List<u8> {
+  proved require are_consecutive(parts), size == kept_names(parts).size
+  claim reads_back_as(result, kept_names(parts))
+
   var bucket_starts = List<Value>(), first_entries = List<Buffer>(), entries_size: Size = 0
   var before = Buffer()
-  for found in parts {
+  spec var coded: List<Coded> = []
+  spec var pieces: List<List<u8>> = []
+  for k, found in parts {
+    invariant names_of(coded) == kept_names(parts[..k])
+      and before.bytes() == name_before([], coded, coded.size)
+    invariant follow([], coded)
+      and are_bucket_starts(bucket_starts, coded, 0)
+      and entries_size == spelling(coded).size
+    invariant first_entries.size == k
+      and are_pieces(pieces, first_entries, parts)
+      and pieces.flat_map(piece => piece) == spelling(coded)
+
     var entry = Buffer()
+    proof next_part(parts, k)
     if found is some(part) {
       starts_bucket = part.first_number % bucket_size == 0
-      if starts_bucket { bucket_starts.push(entries_size) }
       first = part.first.whole()
-      add_entry(
-        edit entry,
-        first,
-        if starts_bucket { 0 } else { first.shared_size(before.whole()) },
-      )
-      for start in part.bucket_starts { bucket_starts.push(entries_size + entry.size + start) }
-      entries_size += entry.size + part.entries.size
+      shared_size = if starts_bucket { 0 } else { first.shared_size(before.whole()) }
+      add_entry(edit entry, first, shared_size)
+
+      spec next = Coded { name: first.bytes(), shared: shared_size }
+      proof one_more_entry([], coded, next)
+      proof one_more_start(bucket_starts, coded, 0, next)
+      if starts_bucket { bucket_starts.push(entries_size) }
+      entries_size += entry.size
+      spec earlier = bucket_starts
+      add_shifted(edit bucket_starts, part.bucket_starts, entries_size)
+      proof joining_entries(coded + [next], part.coded, earlier, part.bucket_starts, bucket_starts)
+      spec coded = coded + [next] + part.coded
+      entries_size += part.entries.size
       before = part.last
     }
 
+    spec piece = entry.bytes() + entries_of(found)
+    prove (pieces + [piece]).flat_map(each => each) == pieces.flat_map(each => each) + piece
+    spec pieces += [piece]
     first_entries.push(entry)
   }
 
-  var output = List<u8>()
-  output.put_le32(u32(size))
-  packed.write(bucket_starts, edit output)
-  leb128.put(edit output, u64(entries_size))
+  var output = write_header(size, bucket_starts, entries_size)
+  spec header = output
   output.reserve_exact(entries_size)
   for k, found in parts {
+    invariant output == header + pieces[..k].flat_map(piece => piece)
+
+    prove pieces[..k + 1].flat_map(piece => piece)
+      == pieces[..k].flat_map(piece => piece) + pieces[k]
     output.extend(first_entries[k].bytes())
     if found is some(part) { output.extend(part.entries.bytes()) }
   }
 
+  proof section_reads_back(header, coded, bucket_starts)
+  output
+}
+
+fn add_shifted(edit starts: List<Value>, more: [Size], shift: Size) {
+  claim starts == old starts + more.map(start => start + shift)
+
+  for start in more { starts.push(start + shift) }
+}
+
+fn write_header(size: Size, bucket_starts: [Value], entries_size: Size) -> List<u8> {
+  claim is_header(result, size, bucket_starts, entries_size)
+
+  var output = List<u8>()
+  output.put_le32(u32(size))
+  spec count = output
+  packed.write(bucket_starts, edit output)
+  spec array = output[4..]
+  leb128.put(edit output, u64(entries_size))
+  prove output == count + array + leb128.encoding(entries_size)
+  proof header_reads_back(count, array, size, bucket_starts, entries_size)
   output
 }
 
 data Entry { shared_size: Size, rest: Id, end: Size }
 
 inline fn entry_at(entries: Buffer, at: Size) -> Entry fails Damaged {
+  claim never panics
+  claim every coded: Coded {
+    if coded.is_valid() and appears_at(entries.bytes(), entry_for(coded), at) {
+      succeeds and result.is_for(coded, at)
+    }
+  }
+
+  prove every coded: Coded {
+    if coded.is_valid() and appears_at(entries.bytes(), entry_for(coded), at) {
+      is_parsed_at(entries.bytes(), at, coded)
+    }
+  } by {
+    entry_is_parsed(entries.bytes(), at, coded)
+  }
+
   if at + 2 > entries.size { fail Damaged {} }
   var shared_size: Size = entries.bytes()[at], size: Size = entries.bytes()[at + 1], start = at + 2
   if shared_size | size > max_short_varint {
@@ -176,6 +355,15 @@ inline fn entry_at(entries: Buffer, at: Size) -> Entry fails Damaged {
 // Returns an entry's two sizes, and where its bytes start.
 fn long_sizes_at(entries: Buffer, at: Size) -> (Size, Size, Size) fails Damaged {
   require at <= entries.size
+  claim never panics
+  claim every coded: Coded {
+    if has_sizes_at(entries.bytes(), at, coded) {
+      succeeds
+        and result.0 == coded.shared
+        and result.1 == coded.rest().size
+        and result.2 == at + coded.header_size()
+    }
+  }
 
   var input = cursor.new(entries.bytes()[at..])
   (shared_size, size) = (input.varint_size(), input.varint_size()) catch _ { fail Damaged {} }
@@ -209,6 +397,22 @@ pub spec fn end_at(contents: [u8], at: Int) -> Int {
 
   entries_start_at(contents, at)
     + leb128.first(varint_bytes(contents, packed.end_at(contents, at + 4)))
+}
+
+// Whether the names that are stored at `at` in a file are these.
+pub spec fn are_at(contents: [u8], at: Int, names: [List<u8>]) -> Bool {
+  opaque
+
+  contents.le32(at) == names.size and any coding: Coding {
+    names_of(coding.coded) == names
+      and is_stored(
+        coding.coded,
+        contents,
+        packed.numbers_at(contents, at + 4),
+        entries_start_at(contents, at),
+        end_at(contents, at),
+      )
+  }
 }
 
 // Moves `at` past some names, and reads only their sizes.

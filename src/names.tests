@@ -6,7 +6,7 @@ fn runs_of(names: [Text], run_size: Int) -> List<Run> {
   buffers.chunks(run_size).map(run => Run.of(run.size, k => run[k].whole()))
 }
 
-fn written(names: [Text]) -> List<u8> { write(runs_of(names, 20), _ => true, number => number) }
+fn written(names: [Text]) -> List<u8> { write(runs_of(names, 20), Subset.all(names.size)) }
 
 test "the names that are kept are written as the plain writer does, however the runs fall" {
   prefix = "x".repeat(each(0, 30, 125, 300))
@@ -18,7 +18,7 @@ test "the names that are kept are written as the plain writer does, however the 
     edit expected,
   )
   runs = runs_of(sorted, each(1, 16, 50))
-  expect write(runs, number => number % step == 0, number => number.ceil_div(step)) == expected
+  expect write(runs, Subset(120, add => for number in 0..120 by step { add(number) })) == expected
 }
 
 fn opened(bytes: [u8]) -> Names {

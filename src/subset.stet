@@ -29,7 +29,15 @@ pub inline fn Subset.new(limit: Size, fill: fn(fn(Size))) -> Subset {
   Subset.of_words(words)
 }
 
+pub fn Subset.all(limit: Size) -> Subset {
+  claim every number in 0..limit { result.contains(number) }
+
+  Subset.of_words(List.filled(limit / 64 + 1, u64.max_value()))
+}
+
 fn Subset.of_words(take words: List<u64>) -> Subset {
+  claim result.words == words
+
   var counts_before = List<u32>(), count = u32(0)
   for k, word in words {
     invariant counts_before.size == k and count == members_below(words, 64 * k).size
