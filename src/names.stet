@@ -5,13 +5,14 @@
 //   varint        the size of the entries
 //   entries       for each name, varints for the bytes that it shares with the name before and for
 //                 the bytes that follow, and then those. The first in a bucket shares none.
-part proofs/names
+part proofs/names, proofs/reading_names
 
 import cursor
 import io
 import leb128
 import masks
 import parallel
+import ./bits
 import ./damage { Damaged }
 import ./id { Buffer, Id }
 import ./packed { Count, Packed, Value }
@@ -24,6 +25,15 @@ const max_short_varint = 127
 // `skipped` is how many bytes of the stored entries come before these.
 pub type Names { pub readonly size: Count, bucket_starts: Packed, skipped: Value, entries: Buffer }
   where bucket_starts.size == size.ceil_div(bucket_size)
+
+// Whether it has exactly these names.
+pub spec fn Names.are(self, names: [List<u8>]) -> Bool {
+  opaque
+
+  claim if result { names.size == @size }
+
+  any coding: Coding { names_of(coding.coded) == names and @are_coded(coding.coded) }
+}
 
 // Sorted names that are waiting to be written, as entries with no buckets.
 pub type Run {
@@ -415,13 +425,40 @@ pub spec fn are_at(contents: [u8], at: Int, names: [List<u8>]) -> Bool {
   }
 }
 
+pub spec fn Stored.are(self, contents: [u8], names: [List<u8>]) -> Bool {
+  opaque
+
+  claim if result { names.size == @size }
+
+  names.size == @size and any coding: Coding {
+    names_of(coding.coded) == names
+      and is_stored(
+        coding.coded,
+        contents,
+        @bucket_starts.numbers(contents),
+        @entries_start,
+        @entries_start + @entries_size,
+      )
+  }
+}
+
+// Whether these are the names that are stored at `at`.
+pub spec fn Stored.is_at(self, contents: [u8], at: Int) -> Bool {
+  every names: List<List<u8>> {
+    if are_at(contents, at, names) { @are(contents, names) }
+  }
+}
+
 // Moves `at` past some names, and reads only their sizes.
 pub fn Stored.locate(edit reader: Reader, edit at: Size) -> Stored fails Damaged | io.Error {
   claim never panics
   claim every contents: List<u8> {
-    if succeeds and reader.source.holds(contents) { at == end_at(contents, old at) }
+    if succeeds and reader.source.holds(contents) {
+      result.is_at(contents, old at) and at == end_at(contents, old at)
+    }
   }
 
+  spec first = at
   size: Count = reader.read(at, 4).load_le32(0)
   at = Size.of(at + 4) else fail Damaged {}
   bucket_starts = packed.Stored.locate(edit reader, edit at)
@@ -440,11 +477,36 @@ pub fn Stored.locate(edit reader: Reader, edit at: Size) -> Stored fails Damaged
   varint = reader.read(at, Size.of(ahead.size - input.rest.size) else fail Damaged {})
   entries_start = Size.of(at + varint.size) else fail Damaged {}
   at = Size.of(entries_start + entries_size) else fail Damaged {}
-  Stored { size, bucket_starts, entries_start, entries_size }
+  stored = Stored { size, bucket_starts, entries_start, entries_size }
+  prove every contents: List<u8> {
+    if reader.source.holds(contents) {
+      stored.is_at(contents, first) and at == end_at(contents, first)
+    }
+  } by {
+    unfold end_at(contents, first)
+    located_names_agree(stored, contents, first)
+  }
+
+  stored
 }
 
 // A part has to start at a multiple of this, and end at one or at the last name.
 pub const part_unit = 8 * bucket_size
+
+pub spec fn Stored.is_part(self, from: Int, to: Int) -> Bool {
+  (from < to or to == 0 == @size) and (to == @size or to % part_unit == 0)
+}
+
+// Whether these are the stored names from number `first` on.
+pub spec fn Names.are_from(self, stored: Stored, contents: [u8], first: Int) -> Bool {
+  opaque
+
+  every names: List<List<u8>> {
+    if stored.are(contents, names) {
+      0 <= first <= names.size - @size and @are(names[first..first + @size])
+    }
+  }
+}
 
 // Reads the names in from..to as a list of their own.
 pub fn Stored.read(self, edit reader: Reader, from: Size, to: Size) -> Names
@@ -452,13 +514,25 @@ pub fn Stored.read(self, edit reader: Reader, from: Size, to: Size) -> Names
   require from <= to <= @size, from % part_unit == 0
   claim never panics
   claim if succeeds { result.size == to - from }
+  claim every contents: List<u8> {
+    if succeeds and reader.source.holds(contents) and @is_part(from, to) {
+      result.are_from(self, contents, from)
+    }
+  }
 
   bucket_starts = @bucket_starts.read(edit reader, from / bucket_size, to.ceil_div(bucket_size))
   skipped = if from == 0 or from == to { 0 } else { bucket_starts.at(0) }
   end = if to == @size { @entries_size } else { bucket_starts.following() }
   start = Size.of(@entries_start + skipped) else fail Damaged {}
   entries = reader.read(start, Size.of(end - skipped) else fail Damaged {}, peeked: id.slack)
-  Names { size: to - from, bucket_starts, skipped, entries: Buffer.of_padded(entries) }
+  part = Names { size: to - from, bucket_starts, skipped, entries: Buffer.of_padded(entries) }
+  prove every contents: List<u8> {
+    if reader.source.holds(contents) and @is_part(from, to) { part.are_from(self, contents, from) }
+  } by {
+    part_has_same_names(self, contents, part, from, end)
+  }
+
+  part
 }
 
 pub fn Names.recycle(take self, edit reader: Reader) {
@@ -470,10 +544,24 @@ pub fn Names.recycle(take self, edit reader: Reader) {
 // Adds the name to the end of `output`.
 pub inline fn Names.add_name(self, number: Int, edit output: Buffer) fails Damaged {
   require 0 <= number < @size
+  claim never panics
+  claim every names: List<List<u8>> {
+    if succeeds and @are(names) { output.bytes() == (old output).bytes() + names[number] }
+  }
 
+  spec before = output.bytes()
   start = output.size
+  first = number / bucket_size * bucket_size
   var at = @bucket_start(number / bucket_size)
-  for _ in 0..=number % bucket_size { at = @read_next(at, edit output, start) }
+  for k in first..number + 1 {
+    invariant start <= output.size and output.bytes()[..start] == before
+    invariant @is_decoding(k, at, output.bytes()[start..], k == first)
+
+    at = @read_next(at, edit output, start, proof_only(k), proof_only(k == first))
+  }
+
+  proof decoded_name(self, number, at, output.bytes()[start..])
+  prove output.bytes() == before + output.bytes()[start..]
 }
 
 // For each name, returns the only bucket that could hold it. The searches go in step, so that none
@@ -505,11 +593,27 @@ pub inline fn Names.buckets(self, wanted: [Id]) -> List<Int> fails Damaged {
   buckets
 }
 
+// Whether that's the number of the wanted name, or else the bucket doesn't have it.
+pub spec fn Names.is_answer(self, found: Int?, bucket: Int, wanted: [u8]) -> Bool {
+  opaque
+
+  every names: List<List<u8>> {
+    if @are(names) {
+      if found is some(number) {
+        0 <= number < @size and names[number] == wanted
+      } else {
+        every number, name in names { number / bucket_size != bucket or name != wanted }
+      }
+    }
+  }
+}
+
 // Returns the name's number, which is its place in the sorted list.
 pub inline fn Names.find_in_bucket(self, bucket: Int, wanted: Id) -> Int? fails Damaged {
   require 0 <= bucket < @bucket_count()
   claim never panics
   claim if succeeds and result is some(number) { 0 <= number < @size }
+  claim if succeeds { @is_answer(result, bucket, wanted.bytes()) }
 
   if wanted.size > 32 { return @decode_to_find(bucket, wanted) }
 
@@ -518,8 +622,11 @@ pub inline fn Names.find_in_bucket(self, bucket: Int, wanted: Id) -> Int? fails 
   (entries, target, target_bits) =
     (@entries.whole(), wanted.padded[..32], (u64(1) << wanted.size) - 1)
   var at = @bucket_start(bucket), size = 0, differences = u64(0)
+  spec var name: List<u8> = []
   for number in bucket * bucket_size..min((bucket + 1) * bucket_size, @size) {
-    invariant 0 <= size <= at
+    invariant 0 <= size <= at and name.size == size and are_differences(differences, name, target)
+    invariant @is_decoding(number, at, name, number == bucket * bucket_size)
+    invariant @lacks(bucket * bucket_size, number, wanted.bytes())
 
     if at + 2 > entries.size { fail Damaged {} }
     (shared_size, rest_size) = (Int(entries.padded[at]), Int(entries.padded[at + 1]))
@@ -529,24 +636,44 @@ pub inline fn Names.find_in_bucket(self, bucket: Int, wanted: Id) -> Int? fails 
     start = at + 2 - shared_size
     lined_up = entries.padded[start..start + 32]
     own = u64(masks.bitmask_x32(k => lined_up[k] != target[k]))
+    spec next = name[..shared_size] + @entries.bytes()[at + 2..at + 2 + rest_size]
+    proof decoding_short_entry(self, number, at, name, number == bucket * bucket_size)
+    proof keeping_differences(differences, own, name, next, shared_size, lined_up, target)
+    spec name = next
     differences = own ^ ((differences ^ own) & ((u64(1) << shared_size) - 1))
     (at, size) = (at + 2 + rest_size, shared_size + rest_size)
+    proof no_differences(differences, name, target, wanted.size)
+    proof comparing_name(self, bucket, number, at, name, wanted.bytes())
     if differences & target_bits == 0 and size == wanted.size { return number }
   }
 
+  proof bucket_lacks_name(self, bucket, wanted.bytes())
   none
 }
 
 fn Names.decode_to_find(self, bucket: Int, wanted: Id) -> Int? fails Damaged {
   require 0 <= bucket < @bucket_count()
+  claim never panics
   claim if succeeds and result is some(number) { 0 <= number < @size }
+  claim if succeeds { @is_answer(result, bucket, wanted.bytes()) }
 
   var at = @bucket_start(bucket), name = Buffer(wanted.size)
   for number in bucket * bucket_size..min((bucket + 1) * bucket_size, @size) {
-    at = @read_next(at, edit name, 0)
+    invariant @is_decoding(number, at, name.bytes(), number == bucket * bucket_size)
+    invariant @lacks(bucket * bucket_size, number, wanted.bytes())
+
+    at = @read_next(
+      at,
+      edit name,
+      0,
+      proof_only(number),
+      proof_only(number == bucket * bucket_size),
+    )
+    proof comparing_name(self, bucket, number, at, name.bytes(), wanted.bytes())
     if name.bytes() == wanted.bytes() { return number }
   }
 
+  proof bucket_lacks_name(self, bucket, wanted.bytes())
   none
 }
 
@@ -596,15 +723,35 @@ pub inline fn Names.first_name(self, bucket: Int) -> Id fails Damaged {
 
 inline fn Names.bucket_start(self, bucket: Int) -> Size fails Damaged {
   require 0 <= bucket < @bucket_count()
+  claim if succeeds { @is_decoding(bucket * bucket_size, result, [], true) }
 
+  proof bucket_starts_afresh(self, bucket)
   Size.of(@bucket_starts.at(bucket) - @skipped) else fail Damaged {}
 }
 
 // Turns the name in `output[start..]` into the one whose entry is at `at`. Returns the entry's end.
-inline fn Names.read_next(self, at: Size, edit output: Buffer, start: Size) -> Size fails Damaged {
+inline fn Names.read_next(
+  self,
+  at: Size,
+  edit output: Buffer,
+  start: Size,
+  number: ProofOnly<Int>,
+  is_first: ProofOnly<Bool>,
+) -> Size fails Damaged {
+  proved require start <= output.size,
+    0 <= number < @size,
+    @is_decoding(number, at, output.bytes()[start..], is_first)
+  claim start <= output.size and output.bytes()[..start] == (old output).bytes()[..start]
+  claim if succeeds {
+    @is_decoding(number + 1, result, output.bytes()[start..], false)
+  }
+
+  spec before = output.bytes()[start..]
   entry = entry_at(@entries, at)
   if start + entry.shared_size > output.size { fail Damaged {} }
   output.truncate(start + entry.shared_size)
   output.add_id(entry.rest)
+  prove output.bytes()[start..] == before[..entry.shared_size] + entry.rest.bytes()
+  proof decoding_one_more(self, number, at, before, is_first, entry)
   entry.end
 }

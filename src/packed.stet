@@ -177,6 +177,12 @@ pub fn Stored.read(self, edit reader: Reader, from: Size, to: Size) -> Packed
     }
   }
 
+  claim every contents: List<u8> {
+    if succeeds and reader.source.holds(contents) and to % 8 == 0 and to < @size {
+      result.following() == @numbers(contents)[to]
+    }
+  }
+
   start = Size.of(@start + from * @bits / 8) else fail Damaged {}
   bytes = reader.read(start, (to - from) * @bits / 8, peeked: 8)
   part = Packed { size: to - from, bits: @bits, bytes }
@@ -184,6 +190,14 @@ pub fn Stored.read(self, edit reader: Reader, from: Size, to: Size) -> Packed
     if reader.source.holds(contents) { part.numbers() == @numbers(contents)[from..to] }
   } by {
     part_has_same_numbers(self, contents, part, from)
+  }
+
+  prove every contents: List<u8> {
+    if reader.source.holds(contents) and to % 8 == 0 and to < @size {
+      part.following() == @numbers(contents)[to]
+    }
+  } by {
+    next_number_follows(self, contents, part, from)
   }
 
   part

@@ -189,3 +189,36 @@ proof fn part_has_same_numbers(stored: Stored, contents: [u8], part: Packed, fro
   same_bytes_give_numbers(contents, part.bytes, start, part.size, part.bits)
   later_numbers(contents, stored.start, stored.size, stored.bits, from, from + part.size)
 }
+
+proof fn next_number_follows(stored: Stored, contents: [u8], part: Packed, from: Int) {
+  spec start = stored.start + from * stored.bits / 8
+
+  require 0 <= from,
+    from + part.size < stored.size,
+    from % 8 == 0,
+    part.size % 8 == 0,
+    part.bits == stored.bits
+  require every k in 0..part.bytes.size { part.bytes[k] == byte_or_zero(contents, start + k) }
+
+  claim part.following() == stored.numbers(contents)[from + part.size]
+
+  (size, bits) = (part.size, part.bits)
+  prove size * bits == 8 * (size / 8 * bits)
+  load_gives_number(part.bytes, size + 1, bits, size)
+  prove every k in 0..bits {
+    bit_at(contents, 8 * start + size * bits + k) == bit_at(part.bytes, size * bits + k)
+  } by {
+    prove part.bytes[(size * bits + k) / 8] == byte_or_zero(contents, start + (size * bits + k) / 8)
+  }
+
+  low_bits.same_bits_give_same_number(
+    contents,
+    8 * start + size * bits,
+    part.bytes,
+    size * bits,
+    bits,
+  )
+  unfold numbers_in(part.bytes, 0, size + 1, bits)
+  unfold numbers_in(contents, start, size + 1, bits)
+  later_numbers(contents, stored.start, stored.size, bits, from, from + size + 1)
+}
