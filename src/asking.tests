@@ -1,4 +1,5 @@
 // Runs the program's commands on text, as main does on files.
+import ./builder
 import ./cut_off
 import ./id { Buffer }
 import ./index { Index }
@@ -10,7 +11,7 @@ import ./survey { Survey }
 import ./sweep
 
 pub fn built(segments: Str, piece_size: PieceSize = 100_000) -> List<u8> {
-  index.build(Survey.read(Source.of(segments.bytes, piece_size)), piece_size / 50)
+  builder.build(Survey.read(Source.of(segments.bytes, piece_size)), piece_size / 50)
 }
 
 pub fn opened(segments: Str) -> Index { Index.open(Source.of(built(segments))) }

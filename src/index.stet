@@ -1,26 +1,21 @@
-// The reach index: how it's written, and how it's held in memory, still packed, to answer millions
-// of questions. sweep.stet answers a few without holding it, and layout.stet describes the file.
+// The reach index: how it's held in memory, still packed, to answer millions of questions.
+// sweep.stet answers a few without holding it, builder.stet writes it, and layout.stet describes
+// the file.
 
 import cores
-import crc
 import io
-import parallel
 import ./barriers { Barriers }
 import ./damage { Damaged }
 import ./finder { Finder, batch_size }
-import ./gaps
 import ./id { Buffer, Id }
 import ./key { Rank }
-import ./kruskal { Join, LeafOrder, Rows }
-import ./layout { Layout, NotAnIndex, gap_count, magic }
+import ./layout { Layout, NotAnIndex, gap_count }
 import ./names { Names }
-import ./packed { Packed, Value }
+import ./packed { Packed }
 import ./passage { ChairWidth, Passage }
 import ./range_min { RangeMin }
 import ./reader { Reader }
 import ./source { Source }
-import ./subset { Subset }
-import ./survey { Survey }
 
 pub type Index {
   corners: Names,
@@ -29,71 +24,6 @@ pub type Index {
   pub readonly gaps: RangeMin,
   finder: Finder,
 } where positions.size == corners.size, gaps.values.size == gap_count(corners.size)
-
-// `job_size` is how many edges a core takes at a time.
-pub fn build(take survey: Survey, job_size: Size = 8192) -> List<u8> {
-  Survey { corner_ids, corners_by_id, corners_as_seen, corner_limit, segment_ids, edges, counts } =
-    take survey
-  var rows = Rows.join(corner_limit, edges, job_size)
-
-  // Only the segments that made a join are kept. They're numbered again in the same order, so that
-  // their keys still break ties as the joining did.
-  kept = Subset(counts.segments, add => rows.each_segment(add))
-
-  ((positions, gaps), (corner_names, segment_names)) = parallel.both_complete(
-    () => write_order(rows.lay_out(corners_as_seen), kept, corners_by_id),
-    () => (names.write(corner_ids, Subset.all(counts.corners)), names.write(segment_ids, kept)),
-  )
-
-  var sections: List<List<u8>> = [copy magic.bytes, corner_names]
-  sections.append(positions)
-  sections.push(segment_names)
-  sections.append(gaps)
-
-  var bytes = List<u8>()
-  bytes.reserve_exact(sections.sum(section => section.size) + reader.checksum_size)
-  for section in sections { bytes.extend(section) }
-  bytes.put_le32(crc.crc32c(0, bytes))
-  bytes
-}
-
-// Returns the sections that have the corners' positions and the gaps' keys.
-fn write_order(
-  order: LeafOrder,
-  kept: Subset,
-  corners_by_id: [List<u32>],
-) -> (List<List<u8>>, List<List<u8>>) {
-  corner_count = corners_by_id.sum(part => part.size)
-  parallel.both_complete(
-    () => write_positions(order.positions, corners_by_id, corner_count),
-    () => write_gaps(order, kept, gap_count(corner_count)),
-  )
-}
-
-simd fn write_positions(
-  positions: [u32],
-  corners_by_id: [List<u32>],
-  count: Size,
-) -> List<List<u8>> {
-  var array = Packed(count, gap_count(count)), number = 0
-  for part in corners_by_id {
-    for k, corner in part {
-      if part.get(k + 32) is some(later) { positions.prefetch(later) }
-      array.fill_in(number, positions[corner])
-      number += 1
-    }
-  }
-
-  array.into_pieces()
-}
-
-fn write_gaps(order: LeafOrder, kept: Subset, count: Size) -> List<List<u8>> {
-  keys = gaps.keys_of(order, kept, order.joins.sum(batch => batch.size), count)
-  directory = range_min.write_directory(keys)
-  var pieces = keys.into_pieces()
-  pieces.push(directory)
-  pieces
-}
 
 type SectionName = gaps | segments | corners | positions
 type Section = names(Names) | positions(Packed) | gaps(RangeMin)

@@ -1,5 +1,7 @@
 import codec
+import crc
 import ./asking { ask, built, opened }
+import ./layout { magic }
 import ./model { County, Finding, SmallCorner, SmallWidth }
 import ./sheet { Mistake }
 import ./source { Source }

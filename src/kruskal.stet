@@ -308,7 +308,7 @@ pub fn Rows.lay_out(edit self, corners: [List<u32>]) -> LeafOrder {
 pub spec fn LeafOrder.all_joins(self) -> [Join] { @joins.flat_map(batch => batch) }
 
 // A position is below the mark, so a row that isn't laid out, or is laid out twice, panics.
-type Position = u32 where it < root_mark
+pub type Position = u32 where it < root_mark
 
 fn lay_out(
   take parents: List<u32>,

@@ -3,6 +3,7 @@ import cli
 import cores
 import io
 import system
+import ./builder
 import ./cut_off
 import ./damage { Damaged }
 import ./id { Buffer }
@@ -111,7 +112,7 @@ fn build(segments: cli.File, out: Path) -> Text {
   })
 
   counts = county.counts
-  bytes = index.build(county)
+  bytes = builder.build(county)
 
   // One write leaves the file in large pages of the system's cache, which later runs read faster.
   io.save(out, bytes)

@@ -119,6 +119,19 @@ data Kept {
 
 pub spec fn all_names(runs: [Run]) -> [List<u8>] { runs.flat_map(run => run.names()) }
 
+pub fn name_count(runs: [Run]) -> Size {
+  claim result == all_names(runs).size
+
+  var count: Size = 0
+  for k, run in runs {
+    invariant count == all_names(runs[..k]).size
+
+    count += run.size
+  }
+
+  count
+}
+
 // The names whose numbers are in the subset, if the first one's number is `start`.
 pub spec fn picked(names: [List<u8>], kept: Subset, start: Int) -> [List<u8>] {
   decreases names.size

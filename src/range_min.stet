@@ -19,13 +19,18 @@ pub type RangeMin { pub readonly values: Packed, levels: List<Packed> }
   claim 1 << @levels.size > @values.size / block_size
   claim every k, level in @levels { level.size == @values.size / block_size - (1 << k) + 1 }
 
-// Returns the bytes that follow the values'.
-pub fn write_directory(values: Packed) -> List<u8> {
-  claim every contents: List<u8> {
+// Whether these bytes read back as the true directory of these values, wherever they are in a file.
+pub spec fn is_directory_of(bytes: [u8], values: [Int]) -> Bool {
+  every contents: List<u8> {
     every at in 0..contents.size + 1 {
-      if appears_at(contents, result, at) { is_directory_at(contents, at, values.numbers()) }
+      if appears_at(contents, bytes, at) { is_directory_at(contents, at, values) }
     }
   }
+}
+
+// Returns the bytes that follow the values'.
+pub fn write_directory(values: Packed) -> List<u8> {
+  claim is_directory_of(result, values.numbers())
 
   var output = List<u8>()
   var level: List<Value> = parallel.filled_by(values.size / block_size, block => {

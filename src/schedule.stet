@@ -108,6 +108,12 @@ pub type Schedule {
 
 pub spec fn all_edges(parts: [Edges]) -> [Edge] { parts.flat_map(part => part.edges) }
 
+pub fn edge_count(parts: [Edges]) -> Size {
+  claim result == all_edges(parts).size
+
+  first_segments_of(parts)[parts.size]
+}
+
 pub proof fn all_are_below(parts: [Edges], corner_limit: Int) {
   require every part in parts { part.corner_limit <= corner_limit }
   claim are_below(all_edges(parts), corner_limit)

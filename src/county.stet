@@ -1,0 +1,48 @@
+// What it means for an index file to be true of a county. None of it runs.
+import ./gaps { is_true_rank }
+import ./key { Rank, is_rank }
+import ./layout { keys_in, positions_in }
+import ./names
+import ./schedule { Edge }
+
+// What the survey found. Corner `corners[k]` has the id `corner_ids[k]`, and segment k is
+// `edges[k]`, with the id `segment_ids[k]`.
+pub spec data County {
+  corners: List<u32>,
+  corner_ids: List<List<u8>>,
+  edges: List<Edge>,
+  segment_ids: List<List<u8>>,
+}
+
+// The segments that an index names, in the order of their numbers there.
+pub spec data Kept { segments: List<Int> }
+
+// Whether the file has the county's corners, and the least key between any two is their passage.
+pub spec fn County.is_indexed_by(self, contents: [u8], kept: Kept) -> Bool {
+  positions = positions_in(contents)
+  positions.size == @corners.size
+    and positions.size == @corner_ids.size
+    and names.are_at(contents, layout.magic.size, @corner_ids)
+    and (every segment in kept.segments { 0 <= segment < @segment_ids.size })
+    and names.are_at(contents, layout.segments_start(contents), @ids_of(kept))
+    and layout.has_true_directory(contents)
+    and @has_true_ranks(positions, keys_in(contents), kept)
+}
+
+pub spec fn County.ids_of(self, kept: Kept) -> [List<u8>] {
+  kept.segments.map(segment => @segment_ids.get(segment) else [])
+}
+
+pub spec fn County.has_true_ranks(self, positions: [Int], keys: [Int], kept: Kept) -> Bool {
+  opaque
+
+  positions.size == @corners.size and every a, from in @corners {
+    every b, to in @corners {
+      every rank: Rank {
+        if is_rank(rank, keys, positions[a], positions[b]) {
+          is_true_rank(rank, kept.segments, @edges, from, to)
+        }
+      }
+    }
+  }
+}
