@@ -10,6 +10,7 @@
 // Numbers are little-endian throughout.
 import io
 import ./damage { Damaged }
+import ./id { Id }
 import ./names
 import ./packed
 import ./range_min
@@ -57,8 +58,32 @@ pub spec fn has_true_directory(contents: [u8]) -> Bool {
   )
 }
 
+// Whether the file gives the corner with this id this position.
+pub spec fn is_position_of(contents: [u8], corner: [u8], position: Int) -> Bool {
+  opaque
+
+  any number, own in positions_in(contents) {
+    own == position and names.is_name_at(contents, magic.size, number, corner)
+  }
+}
+
+// Whether each of the positions that's known is its corner's.
+pub spec fn are_positions_of(positions: [u32?], corners: [Id], contents: [u8]) -> Bool {
+  opaque
+
+  positions.size == corners.size and every k, known in positions {
+    if known is some(position) { is_position_of(contents, corners[k].bytes(), position) }
+  }
+}
+
+pub spec fn is_segment_id(contents: [u8], segment: Int, name: [u8]) -> Bool {
+  names.is_name_at(contents, segments_start(contents), segment, name)
+}
+
 pub spec fn Layout.describes(self, contents: [u8]) -> Bool {
-  @positions.numbers(contents) == positions_in(contents)
+  @corners.is_at(contents, magic.size)
+    and @segments.is_at(contents, segments_start(contents))
+    and @positions.numbers(contents) == positions_in(contents)
     and @gaps.values.numbers(contents) == keys_in(contents)
     and if has_true_directory(contents) { @gaps.has_true_directory(contents) }
 }

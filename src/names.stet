@@ -35,6 +35,15 @@ pub spec fn Names.are(self, names: [List<u8>]) -> Bool {
   any coding: Coding { names_of(coding.coded) == names and @are_coded(coding.coded) }
 }
 
+// Whether, if it has names at all, this is the one with that number.
+pub spec fn Names.has(self, number: Int, name: [u8]) -> Bool {
+  opaque
+
+  every names: List<List<u8>> {
+    if @are(names) { 0 <= number < @size and names[number] == name }
+  }
+}
+
 // Sorted names that are waiting to be written, as entries with no buckets.
 pub type Run {
   entries: Buffer,
@@ -457,6 +466,8 @@ pub spec fn Stored.are(self, contents: [u8], names: [List<u8>]) -> Bool {
 
 // Whether these are the names that are stored at `at`.
 pub spec fn Stored.is_at(self, contents: [u8], at: Int) -> Bool {
+  opaque
+
   every names: List<List<u8>> {
     if are_at(contents, at, names) { @are(contents, names) }
   }
@@ -521,6 +532,55 @@ pub spec fn Names.are_from(self, stored: Stored, contents: [u8], first: Int) -> 
   }
 }
 
+// Whether, if names are stored at `at` in a file, this is the one with that number.
+pub spec fn is_name_at(contents: [u8], at: Int, number: Int, name: [u8]) -> Bool {
+  opaque
+
+  every names: List<List<u8>> {
+    if are_at(contents, at, names) { 0 <= number < names.size and names[number] == name }
+  }
+}
+
+// Whether these are the names that are stored at `at` in a file, from number `first` on.
+pub spec fn Names.are_copy_of(self, contents: [u8], at: Int, first: Int) -> Bool {
+  opaque
+
+  every names: List<List<u8>> {
+    if are_at(contents, at, names) {
+      0 <= first <= names.size - @size and @are(names[first..first + @size])
+    }
+  }
+}
+
+pub proof fn part_is_a_copy(part: Names, stored: Stored, contents: [u8], at: Int, first: Int) {
+  require stored.is_at(contents, at), part.are_from(stored, contents, first)
+  claim part.are_copy_of(contents, at, first)
+}
+
+// What a copy has, the file has.
+pub proof fn name_is_in_file(
+  part: Names,
+  contents: [u8],
+  at: Int,
+  first: Int,
+  number: Int,
+  name: [u8],
+) {
+  require part.are_copy_of(contents, at, first), part.has(number, name)
+  claim is_name_at(contents, at, first + number, name)
+
+  unfold part.are_copy_of(contents, at, first)
+  unfold part.has(number, name)
+  unfold is_name_at(contents, at, first + number, name)
+  prove every names: List<List<u8>> {
+    if are_at(contents, at, names) {
+      0 <= first + number < names.size and names[first + number] == name
+    }
+  } by {
+    prove part.are(names[first..first + part.size])
+  }
+}
+
 // Reads the names in from..to as a list of their own.
 pub fn Stored.read(self, edit reader: Reader, from: Size, to: Size) -> Names
     fails Damaged | io.Error {
@@ -558,9 +618,8 @@ pub fn Names.recycle(take self, edit reader: Reader) {
 pub inline fn Names.add_name(self, number: Int, edit output: Buffer) fails Damaged {
   require 0 <= number < @size
   claim never panics
-  claim every names: List<List<u8>> {
-    if succeeds and @are(names) { output.bytes() == (old output).bytes() + names[number] }
-  }
+  claim (old output).bytes().is_prefix_of(output.bytes())
+  claim if succeeds { @has(number, output.bytes()[old output.size..]) }
 
   spec before = output.bytes()
   start = output.size
@@ -608,16 +667,10 @@ pub inline fn Names.buckets(self, wanted: [Id]) -> List<Int> fails Damaged {
 
 // Whether that's the number of the wanted name, or else the bucket doesn't have it.
 pub spec fn Names.is_answer(self, found: Int?, bucket: Int, wanted: [u8]) -> Bool {
-  opaque
-
-  every names: List<List<u8>> {
-    if @are(names) {
-      if found is some(number) {
-        0 <= number < @size and names[number] == wanted
-      } else {
-        every number, name in names { number / bucket_size != bucket or name != wanted }
-      }
-    }
+  if found is some(number) {
+    @has(number, wanted)
+  } else {
+    @lacks(bucket * bucket_size, min((bucket + 1) * bucket_size, @size), wanted)
   }
 }
 
@@ -660,7 +713,6 @@ pub inline fn Names.find_in_bucket(self, bucket: Int, wanted: Id) -> Int? fails 
     if differences & target_bits == 0 and size == wanted.size { return number }
   }
 
-  proof bucket_lacks_name(self, bucket, wanted.bytes())
   none
 }
 
@@ -686,7 +738,6 @@ fn Names.decode_to_find(self, bucket: Int, wanted: Id) -> Int? fails Damaged {
     if name.bytes() == wanted.bytes() { return number }
   }
 
-  proof bucket_lacks_name(self, bucket, wanted.bytes())
   none
 }
 

@@ -11,7 +11,7 @@ import sorted/numbers
 import ./damage { Damaged }
 import ./id { Buffer, Id }
 import ./key { Rank, is_rank }
-import ./layout { Layout }
+import ./layout { Layout, are_positions_of, is_segment_id, magic, segments_start }
 import ./names { Names }
 import ./packed { Count, Packed, Value }
 import ./passage { Passage }
@@ -82,30 +82,55 @@ pub fn Sweep.positions(edit self, corners: Records<1>) -> List<u32?> {
 // `wanted` has to be in order.
 fn Sweep.find_positions(edit self, wanted: [Id]) -> List<u32?> {
   claim never panics
-  claim if succeeds { result.size == wanted.size }
+  claim if succeeds {
+    result.size == wanted.size
+      and every position in result { (position else 0) <= @layout.gaps.values.size }
+  }
+
+  claim every contents: List<u8> {
+    if succeeds and @is_over(contents) { are_positions_of(result, wanted, contents) }
+  }
 
   jobs = jobs_for(@source, @layout.corners.size)
   results = cores.map(jobs, job => find_corners(@source, @layout, job, wanted))
   prove every job in 0..jobs.size {
-    every (k, _) in results[job].0 { k < wanted.size }
+    are_within(results[job].0, wanted.size, @layout.corners.size)
+  }
+
+  prove every contents: List<u8> {
+    if @is_over(contents) {
+      every job in 0..jobs.size { are_in_file(results[job].0, wanted, contents) }
+    }
   }
 
   (found, share) = add_up_shares(results)
   @share ^= share
-  by_place(found, wanted.size)
+  positions = by_place(found, wanted.size)
+  prove every contents: List<u8> {
+    if @is_over(contents) { are_positions_of(positions, wanted, contents) }
+  } by {
+    prove every job in 0..found.size { are_in_file(found[job], wanted, contents) }
+    placed_corners_are_in_file(positions, found, wanted, contents)
+  }
+
+  positions
 }
 
 fn by_place(found: [List<(Size, u32)>], count: Size) -> List<u32?> {
-  proved require every matches in found {
-    every (k, _) in matches { k < count }
-  }
+  require found.all(matches => matches.all(((k, _)) => k < count))
 
   claim never panics
-  claim result.size == count
+  claim result.size == count and are_among(result, found)
 
   var positions: List<u32?> = List.filled(count, none)
   for matches in found {
-    for (k, position) in matches { positions[k] = position }
+    invariant positions.size == count and are_among(positions, found)
+
+    for (k, position) in matches {
+      invariant positions.size == count and are_among(positions, found)
+
+      positions[k] = position
+    }
   }
 
   positions
@@ -119,20 +144,38 @@ fn find_corners(
   wanted: [Id],
 ) -> (List<(Size, u32)>, u32) {
   claim never panics
-  claim if succeeds {
-    every (k, _) in result.0 { k < wanted.size }
+  claim if succeeds { are_within(result.0, wanted.size, layout.corners.size) }
+  claim every contents: List<u8> {
+    if succeeds and source.holds(contents) and layout.describes(contents) {
+      are_in_file(result.0, wanted, contents)
+    }
   }
 
   (start, end) = job.within(layout.corners.size)
   var reader = Reader(source), found = List<(Size, u32)>(), from = start
   while from < end {
     invariant from == end or from % range_min.part_unit == 0
-    invariant every (k, _) in found { k < wanted.size }
+    invariant are_within(found, wanted.size, layout.corners.size)
+    invariant every contents: List<u8> {
+      if source.holds(contents) and layout.describes(contents) {
+        are_in_file(found, wanted, contents)
+      }
+    }
 
     to = min(from + part_size(source), end)
     ids = layout.corners.read(edit reader, from, to)
     positions = layout.positions.read(edit reader, from, to)
+    spec before = found
     add_corners(ids, positions, layout.corners.size, wanted, edit found)
+    prove every contents: List<u8> {
+      if source.holds(contents) and layout.describes(contents) {
+        are_in_file(found, wanted, contents)
+      }
+    } by {
+      names.part_is_a_copy(ids, layout.corners, contents, magic.size, from)
+      corners_are_in_file(before, found, wanted, ids, positions.numbers(), contents, from)
+    }
+
     positions.recycle(edit reader)
     ids.recycle(edit reader)
     from = to
@@ -150,10 +193,13 @@ simd fn add_corners(
 ) {
   require 0 < ids.size == positions.size
   claim never panics
-  claim if every (k, _) in old found { k < wanted.size } {
-    every (k, _) in found { k < wanted.size }
+  claim if are_within(old found, wanted.size, corner_count) {
+    are_within(found, wanted.size, corner_count)
   }
 
+  claim are_added_from(old found, found, wanted, ids, positions.numbers())
+
+  spec before = found
   var last = Buffer(id.slack)
   first = ids.first_name(0)
   ids.add_name(ids.size - 1, edit last)
@@ -161,7 +207,15 @@ simd fn add_corners(
   start = wanted.partition_point(corner => corner.less(first))
   here = wanted[start..][..wanted[start..].partition_point(corner => not last.whole().less(corner))]
   for k, bucket in ids.buckets(here) {
-    position = positions.at(ids.find_in_bucket(bucket, here[k]) else continue)
+    invariant if are_within(before, wanted.size, corner_count) {
+      are_within(found, wanted.size, corner_count)
+    }
+
+    invariant are_added_from(before, found, wanted, ids, positions.numbers())
+
+    number = ids.find_in_bucket(bucket, here[k]) else continue
+    position = positions.at(number)
+    prove ids.has(number, wanted[start + k].bytes())
     if position >= corner_count { fail Damaged {} }
     found.push((start + k, u32(position)))
   }
@@ -372,56 +426,65 @@ fn ranks_from(origin: u32, stops: [u64], stretches: [Value], positions: [u32]) -
   ranks
 }
 
+// Whether this is the passage, with the id that the file gives its segment.
+pub spec fn is_named(named: Passage<Buffer>, passage: Passage<Int>, contents: [u8]) -> Bool {
+  named.is_like(passage)
+    and if named is :limited(_, name) and passage is :limited(_, segment) {
+      is_segment_id(contents, segment, name.bytes())
+    }
+}
+
 // Returns the passage for each rank. It finishes the checksum, so these can be trusted.
 pub fn Sweep.passages(self, ranks: [Rank]) -> List<Passage<Buffer>> {
   require ranks.size <= u32.max_value()
   claim never panics
+  claim if succeeds { Reader.check returned _ }
   claim if succeeds {
     result.size == ranks.size and every k, rank in ranks {
       key.passage_of(rank, @layout.segments.size) is some(passage) and result[k].is_like(passage)
     }
   }
 
-  segments = @layout.segments
-  unnamed = ranks.map(rank => key.passage_of(rank, segments.size) else fail Damaged {})
-  wanted = numbered_in_order(unnamed.map(passage => {
-    if passage is :limited(_, segment) { u32(segment) } else { u32.max_value() }
-  }))
-
-  jobs = jobs_for(@source, segments.size)
-  results = cores.map(jobs, job => segment_ids(@source, segments, job, wanted))
-  prove every job in 0..jobs.size {
-    every item in results[job].0 { item.number < ranks.size }
+  claim every contents: List<u8> {
+    if succeeds and @is_over(contents) {
+      every k, rank in ranks {
+        key.passage_of(rank, @layout.segments.size) is some(passage)
+          and is_named(result[k], passage, contents)
+      }
+    }
   }
 
-  (found, share) = add_up_shares(results)
+  unnamed = ranks.map(rank => key.passage_of(rank, @layout.segments.size) else fail Damaged {})
+  segments = unnamed.map(passage => if passage is :limited(_, segment) {
+    u32(segment)
+  } else {
+    u32.max_value()
+  })
+
+  (ids, share) = @segment_ids(segments)
 
   var reader = Reader(@source)
   reader.add(@share ^ share)
   reader.check()
-  with_ids(unnamed, found)
+  with_ids(unnamed, ids)
 }
 
-// A segment's id, and the number of the passage that wants it.
-data Named { number: Size, id: Buffer }
-
-fn with_ids(unnamed: [Passage<Int>], take found: List<List<Named>>) -> List<Passage<Buffer>> {
-  proved require every named in found {
-    every item in named { item.number < unnamed.size }
-  }
-
+fn with_ids(unnamed: [Passage<Int>], take ids: List<Buffer?>) -> List<Passage<Buffer>> {
+  proved require ids.size == unnamed.size
   claim never panics
   claim if succeeds {
-    result.size == unnamed.size and every k, passage in unnamed { result[k].is_like(passage) }
-  }
-
-  var ids: List<Buffer?> = List.filled(unnamed.size, none)
-  for named in take found {
-    for item in take named { ids[item.number] = take item.id }
+    result.size == unnamed.size and every k, passage in result {
+      passage.is_like(unnamed[k]) and if passage is :limited(_, name) { ids[k] == name }
+    }
   }
 
   var passages = List<Passage<Buffer>>()
   for k, name in take ids {
+    invariant passages.size == k
+    invariant every j, passage in passages {
+      passage.is_like(unnamed[j]) and if passage is :limited(_, own) { (old ids)[j] == own }
+    }
+
     passages.push(match unnamed[k] {
       :same_corner => :same_corner
       :limited(clearance, _) => :limited(clearance, take name else fail Damaged {})
@@ -432,31 +495,101 @@ fn with_ids(unnamed: [Passage<Int>], take found: List<List<Named>>) -> List<Pass
   passages
 }
 
-// Returns the ids of the wanted segments that a job has.
-fn segment_ids(
-  source: Source,
-  segments: names.Stored,
-  job: Job,
-  wanted: [u64],
-) -> (List<Named>, u32) {
+// Returns each segment's id, or none if it's past the last, and the checksum's share of them all.
+fn Sweep.segment_ids(self, segments: [u32]) -> (List<Buffer?>, u32) {
+  proved require segments.size <= u32.max_value()
   claim never panics
-  claim if succeeds {
-    every item in result.0 {
-      any word in wanted { item.number == number_of(word) }
+  claim if succeeds { result.0.size == segments.size }
+  claim every contents: List<u8> {
+    if succeeds and @is_over(contents) { are_ids_of(result.0, segments, contents) }
+  }
+
+  wanted = numbered_in_order(segments)
+  jobs = jobs_for(@source, @layout.segments.size)
+  results = cores.map(jobs, job => find_ids(@source, @layout, job, wanted))
+  prove every job in 0..jobs.size {
+    every item in results[job].0 { item.is_for(segments) }
+  }
+
+  prove every contents: List<u8> {
+    if @is_over(contents) {
+      every job in 0..jobs.size { have_their_ids(results[job].0, contents) }
     }
   }
 
-  (start, end) = job.within(segments.size)
+  (found, share) = add_up_shares(results)
+  spec all = found
+  ids = by_number(found, segments)
+  prove every contents: List<u8> {
+    if @is_over(contents) { are_ids_of(ids, segments, contents) }
+  } by {
+    prove every job in 0..all.size { have_their_ids(all[job], contents) }
+    numbered_ids_are_in_file(ids, all, segments, contents)
+  }
+
+  (ids, share)
+}
+
+// A segment's id, and the word that asked for it.
+data Named { word: u64, id: Buffer }
+
+fn Named.is_for(self, segments: [u32]) -> Bool {
+  segments.get(number_of(@word)) is some(segment) and segment == position_of(@word)
+}
+
+fn by_number(take found: List<List<Named>>, segments: [u32]) -> List<Buffer?> {
+  require found.all(named => named.all(item => item.is_for(segments)))
+  claim never panics
+  claim are_ids_among(result, found, segments)
+
+  var ids: List<Buffer?> = List.filled(segments.size, none)
+  for job, named in take found {
+    invariant are_ids_among(ids, old found, segments)
+
+    for k, item in take named {
+      invariant are_ids_among(ids, old found, segments)
+
+      prove item == (old found)[job][k]
+      ids[number_of(item.word)] = take item.id
+    }
+  }
+
+  ids
+}
+
+// Returns the ids of the wanted segments that a job has.
+fn find_ids(source: Source, layout: Layout, job: Job, wanted: [u64]) -> (List<Named>, u32) {
+  claim never panics
+  claim if succeeds {
+    every item in result.0 { wanted.has(item.word) }
+  }
+
+  claim every contents: List<u8> {
+    if succeeds and source.holds(contents) and layout.describes(contents) {
+      have_their_ids(result.0, contents)
+    }
+  }
+
+  (start, end) = job.within(layout.segments.size)
   var reader = Reader(source), found = List<Named>(), from = start
   while from < end {
     invariant from == end or from % range_min.part_unit == 0
-    invariant every item in found {
-      any word in wanted { item.number == number_of(word) }
+    invariant every item in found { wanted.has(item.word) }
+    invariant every contents: List<u8> {
+      if source.holds(contents) and layout.describes(contents) { have_their_ids(found, contents) }
     }
 
     to = min(from + part_size(source), end)
-    part = segments.read(edit reader, from, to)
+    part = layout.segments.read(edit reader, from, to)
+    spec before = found
     add_ids(part, from, wanted, edit found)
+    prove every contents: List<u8> {
+      if source.holds(contents) and layout.describes(contents) { have_their_ids(found, contents) }
+    } by {
+      names.part_is_a_copy(part, layout.segments, contents, segments_start(contents), from)
+      ids_are_in_file(before, found, wanted, part, contents, from)
+    }
+
     part.recycle(edit reader)
     from = to
   }
@@ -466,16 +599,18 @@ fn segment_ids(
 
 simd fn add_ids(part: Names, from: Size, wanted: [u64], edit found: List<Named>) {
   claim never panics
-  claim (old found).is_prefix_of(found)
-  claim every k in old found.size..found.size {
-    any word in wanted { found[k].number == number_of(word) }
-  }
+  claim are_named_from(old found, found, wanted, part, from)
 
-  for word in wanted[wanted.partition_point(word => position_of(word) < from)..] {
+  spec before = found
+  for k in wanted.partition_point(word => position_of(word) < from)..wanted.size {
+    invariant are_named_from(before, found, wanted, part, from)
+
+    word = wanted[k]
     if not from <= position_of(word) < from + part.size { break }
     var name = Buffer(id.slack)
     part.add_name(position_of(word) - from, edit name)
-    found.push(Named { number: number_of(word), id: name })
+    prove part.has(position_of(word) - from, name.bytes())
+    found.push(Named { word, id: name })
   }
 }
 
@@ -504,9 +639,10 @@ fn part_size(source: Source) -> Size {
 }
 
 // The parts of a section that one core takes at a time.
-data Job { start: Size, end: Size } where start % range_min.part_unit == 0
+data Job { start: Size, end: Size }
+  where start % range_min.part_unit == 0, end % range_min.part_unit == 0
 
-// Every job is within its section, but a proof about other cores doesn't know that.
+// The last job goes past the end of its section.
 fn Job.within(self, size: Size) -> (Size, Size) { (@start, min(@end, size)) }
 
 spec fn divides(jobs: [Job], size: Int) -> Bool {
@@ -522,11 +658,9 @@ fn jobs_for(source: Source, size: Count) -> List<Job> {
   step = parts_per_job * part_size(source)
   var jobs = List<Job>(), start: Size = 0
   while start < size {
-    invariant divides(jobs, start)
-      and start <= size
-      and (start == size or start % range_min.part_unit == 0)
+    invariant divides(jobs, start) and start % range_min.part_unit == 0
 
-    end = min(start + step, size)
+    end = start + step
     jobs.push(Job { start, end })
     prove jobs[jobs.size - 1].start == start
     start = end

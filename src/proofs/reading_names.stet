@@ -230,9 +230,7 @@ proof fn decoding_short_entry(names: Names, number: Int, at: Int, name: [u8], is
 
 proof fn decoded_name(names: Names, number: Int, at: Int, name: [u8]) {
   require 0 <= number < names.size, names.is_decoding(number + 1, at, name, false)
-  claim every all: List<List<u8>> {
-    if names.are(all) { all[number] == name }
-  }
+  claim names.has(number, name)
 
   unfold names.is_decoding(number + 1, at, name, false)
   prove every all: List<List<u8>> {
@@ -264,12 +262,6 @@ proof fn comparing_name(names: Names, bucket: Int, number: Int, at: Int, name: [
   }
 
   decoded_name(names, number, at, name)
-}
-
-proof fn bucket_lacks_name(names: Names, bucket: Int, wanted: [u8]) {
-  require bucket >= 0,
-    names.lacks(bucket * bucket_size, min((bucket + 1) * bucket_size, names.size), wanted)
-  claim names.is_answer(none, bucket, wanted)
 }
 
 spec fn are_differences(differences: u64, name: [u8], target: [u8]) -> Bool {

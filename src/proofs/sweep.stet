@@ -206,3 +206,166 @@ proof fn dropping_the_origin(ranks: [Int], keys: [Int], origin: u32, targets: [u
 
   prove every k, target in targets { (targets + [origin])[k] == target }
 }
+
+spec fn are_within(found: [(Size, u32)], wanted_count: Int, corner_count: Int) -> Bool {
+  every (k, position) in found { k < wanted_count and position < corner_count }
+}
+
+spec fn are_in_file(found: [(Size, u32)], wanted: [Id], contents: [u8]) -> Bool {
+  every (k, position) in found {
+    k < wanted.size and layout.is_position_of(contents, wanted[k].bytes(), position)
+  }
+}
+
+spec fn are_among(positions: [u32?], found: [List<(Size, u32)>]) -> Bool {
+  every k, known in positions {
+    if known is some(position) {
+      any matches in found {
+        any (own, at) in matches { own == k and at == position }
+      }
+    }
+  }
+}
+
+spec fn is_in_part(corner: [u8], position: Int, ids: Names, positions: [Int]) -> Bool {
+  any number, own in positions { own == position and ids.has(number, corner) }
+}
+
+spec fn are_added_from(
+  before: [(Size, u32)],
+  after: [(Size, u32)],
+  wanted: [Id],
+  ids: Names,
+  positions: [Int],
+) -> Bool {
+  before.size <= after.size and every j, (k, position) in after {
+    if j < before.size {
+      after[j] == before[j]
+    } else {
+      k < wanted.size and is_in_part(wanted[k].bytes(), position, ids, positions)
+    }
+  }
+}
+
+proof fn corners_are_in_file(
+  before: [(Size, u32)],
+  after: [(Size, u32)],
+  wanted: [Id],
+  ids: Names,
+  positions: [Int],
+  contents: [u8],
+  from: Int,
+) {
+  spec all = layout.positions_in(contents)
+
+  require are_in_file(before, wanted, contents),
+    are_added_from(before, after, wanted, ids, positions)
+  require 0 <= from,
+    from + positions.size <= all.size,
+    positions == all[from..from + positions.size]
+  require ids.are_copy_of(contents, magic.size, from)
+
+  claim are_in_file(after, wanted, contents)
+
+  prove every j in before.size..after.size {
+    layout.is_position_of(contents, wanted[after[j].0].bytes(), after[j].1)
+  } by {
+    corner = wanted[after[j].0].bytes()
+    prove every number, own in positions {
+      if own == after[j].1 and ids.has(number, corner) {
+        layout.is_position_of(contents, corner, own)
+      }
+    } by {
+      names.name_is_in_file(ids, contents, magic.size, from, number, corner)
+      prove all[from + number] == own
+    }
+  }
+}
+
+spec fn have_their_ids(found: [Named], contents: [u8]) -> Bool {
+  every item in found {
+    is_segment_id(contents, position_of(item.word), item.id.bytes())
+  }
+}
+
+spec fn are_ids_among(ids: [Buffer?], found: [List<Named>], segments: [u32]) -> Bool {
+  ids.size == segments.size and every k, known in ids {
+    if known is some(name) {
+      any named in found {
+        any item in named { position_of(item.word) == segments[k] and item.id == name }
+      }
+    }
+  }
+}
+
+spec fn are_named_from(
+  before: [Named],
+  after: [Named],
+  wanted: [u64],
+  part: Names,
+  from: Int,
+) -> Bool {
+  before.size <= after.size and every k, item in after {
+    if k < before.size {
+      item == before[k]
+    } else {
+      wanted.has(item.word) and part.has(position_of(item.word) - from, item.id.bytes())
+    }
+  }
+}
+
+proof fn ids_are_in_file(
+  before: [Named],
+  after: [Named],
+  wanted: [u64],
+  part: Names,
+  contents: [u8],
+  from: Int,
+) {
+  require have_their_ids(before, contents), are_named_from(before, after, wanted, part, from)
+  require part.are_copy_of(contents, segments_start(contents), from)
+  claim have_their_ids(after, contents)
+
+  prove every k in before.size..after.size {
+    is_segment_id(contents, position_of(after[k].word), after[k].id.bytes())
+  } by {
+    names.name_is_in_file(
+      part,
+      contents,
+      segments_start(contents),
+      from,
+      position_of(after[k].word) - from,
+      after[k].id.bytes(),
+    )
+  }
+}
+
+proof fn placed_corners_are_in_file(
+  positions: [u32?],
+  found: [List<(Size, u32)>],
+  wanted: [Id],
+  contents: [u8],
+) {
+  require positions.size == wanted.size, are_among(positions, found)
+  require every matches in found { are_in_file(matches, wanted, contents) }
+  claim are_positions_of(positions, wanted, contents)
+}
+
+spec fn are_ids_of(ids: [Buffer?], segments: [u32], contents: [u8]) -> Bool {
+  opaque
+
+  ids.size == segments.size and every k, known in ids {
+    if known is some(name) { is_segment_id(contents, segments[k], name.bytes()) }
+  }
+}
+
+proof fn numbered_ids_are_in_file(
+  ids: [Buffer?],
+  found: [List<Named>],
+  segments: [u32],
+  contents: [u8],
+) {
+  require are_ids_among(ids, found, segments),
+    every named in found { have_their_ids(named, contents) }
+  claim are_ids_of(ids, segments, contents)
+}
