@@ -1,8 +1,12 @@
 // What it means for an index file to be true of a county. None of it runs.
+part proofs/county
+
 import ./gaps { is_true_rank }
 import ./key { Rank, is_rank }
-import ./layout { keys_in, positions_in }
+import ./layout { Layout, is_position_of, is_segment_id, keys_in, positions_in }
 import ./names
+import ./passage { Passage }
+import ./routes
 import ./schedule { Edge }
 
 // What the survey found. Corner `corners[k]` has the id `corner_ids[k]`, and segment k is
@@ -43,6 +47,45 @@ pub spec fn County.has_true_ranks(self, positions: [Int], keys: [Int], kept: Kep
           is_true_rank(rank, kept.segments, @edges, from, to)
         }
       }
+    }
+  }
+}
+
+// Whether this is the true passage between corners a and b, with its segment's id.
+pub spec fn County.has_passage(self, found: Passage<Text>, a: Int, b: Int) -> Bool {
+  require 0 <= a < @corners.size, 0 <= b < @corners.size
+
+  (from, to) = (@corners[a], @corners[b])
+  match found {
+    :same_corner => routes.is_true(:same_corner, @edges, from, to)
+    :unconnected => routes.is_true(:unconnected, @edges, from, to)
+    :limited(clearance, name) => any segment in 0..1 << 32 {
+      @segment_ids.get(segment) is some(own)
+        and own == name.bytes
+        and routes.is_true(:limited(clearance, segment), @edges, from, to)
+    }
+  }
+}
+
+// The same, between corners that have these ids.
+pub spec fn County.answers(self, found: Passage<Text>, from: [u8], to: [u8]) -> Bool {
+  @corner_ids.size == @corners.size and any a, first in @corner_ids {
+    any b, second in @corner_ids { first == from and second == to and @has_passage(found, a, b) }
+  }
+}
+
+// Whether an answer is true of the county that the index was built from.
+pub spec fn is_true_of_its_county(
+  found: Passage<Text>,
+  from: [u8],
+  to: [u8],
+  contents: [u8],
+) -> Bool {
+  opaque
+
+  every county: County {
+    every kept: Kept {
+      if county.is_indexed_by(contents, kept) { county.answers(found, from, to) }
     }
   }
 }

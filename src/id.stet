@@ -100,6 +100,8 @@ pub fn Buffer.new(capacity: Size = 0) -> Buffer {
 }
 
 pub fn Buffer.of(bytes: [u8]) -> Buffer {
+  claim result.bytes() == bytes
+
   var buffer = Buffer(bytes.size)
   buffer.extend(bytes)
   buffer

@@ -62,7 +62,9 @@ pub spec fn has_true_directory(contents: [u8]) -> Bool {
 pub spec fn is_position_of(contents: [u8], corner: [u8], position: Int) -> Bool {
   opaque
 
-  any number, own in positions_in(contents) {
+  claim if result { position <= keys_in(contents).size }
+
+  position <= keys_in(contents).size and any number, own in positions_in(contents) {
     own == position and names.is_name_at(contents, magic.size, number, corner)
   }
 }

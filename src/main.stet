@@ -77,8 +77,7 @@ fn run(command: Command) -> List<Buffer> {
   match command {
     :build(segments, options) => [Buffer.of(build(segments, options.out.path()))]
     :width(file, from, to, options) => with_index(file, bytes => {
-      passage = sweep.with_index(bytes, (edit pass) => pass.between(from, to))
-      [Buffer.of(report.answer(passage, options.chair))]
+      [Buffer.of(report.answer(sweep.between(bytes, from, to), options.chair))]
     })
     :places(file, places, from, options) => with_index(file, bytes => {
       found = sweep.with_index(

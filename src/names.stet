@@ -435,7 +435,9 @@ pub spec fn end_at(contents: [u8], at: Int) -> Int {
 pub spec fn are_at(contents: [u8], at: Int, names: [List<u8>]) -> Bool {
   opaque
 
-  contents.le32(at) == names.size and any coding: Coding {
+  claim if result { fit_in_lists(names) }
+
+  contents.le32(at) == names.size and fit_in_lists(names) and any coding: Coding {
     names_of(coding.coded) == names
       and is_stored(
         coding.coded,

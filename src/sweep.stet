@@ -8,6 +8,7 @@ part proofs/sweep
 import cores
 import io
 import sorted/numbers
+import ./county
 import ./damage { Damaged }
 import ./id { Buffer, Id }
 import ./key { Rank, is_rank }
@@ -55,14 +56,65 @@ pub data Unmapped { corner: Text }
 
 pub fn Unmapped.message(self) -> Text { "no segment ends at corner \"{@corner}\"" }
 
-// Takes all three steps, to find the best route between two corners.
-pub fn Sweep.between(edit self, from: Str, to: Str) -> Passage<Text> {
-  var corners = Records<1>.new()
-  for number, corner in [from, to] { corners.push(Buffer.of(corner).whole(), [u32(number)]) }
-  positions = @positions(corners)
-  origin = positions[0] else fail Unmapped { corner: from }
-  ranks = @ranks(origin, [positions[1] else fail Unmapped { corner: to }])
-  @passages(ranks)[0].renamed(segment => copy (segment.bytes().utf8() else fail Damaged {}))
+// The width command: returns the best route between two corners.
+pub fn between(source: Source, from: Str, to: Str) -> Passage<Text> {
+  claim never panics
+  claim if succeeds { Reader.check returned _ }
+  claim every contents: List<u8> {
+    if succeeds and source.holds(contents) {
+      county.is_true_of_its_county(result, from.bytes, to.bytes, contents)
+    }
+  }
+
+  with_index(source, (edit sweep) => sweep.between(from, to))
+}
+
+// Takes all three steps.
+fn Sweep.between(edit self, from: Str, to: Str) -> Passage<Text> {
+  claim never panics
+  claim if succeeds { Reader.check returned _ }
+  claim every contents: List<u8> {
+    if succeeds and @is_over(contents) {
+      county.is_true_of_its_county(result, from.bytes, to.bytes, contents)
+    }
+  }
+
+  (origin, target) = @find_both(from, to)
+  rank = @ranks(origin, [target])[0]
+  named = @passages([rank])[0]
+  passage = named.renamed(segment => copy (segment.bytes().utf8() else fail Damaged {}))
+  prove every contents: List<u8> {
+    if @is_over(contents) {
+      county.is_true_of_its_county(passage, from.bytes, to.bytes, contents)
+    }
+  } by {
+    prove max(origin, target) <= layout.keys_in(contents).size
+    prove if layout.has_true_directory(contents) {
+      is_rank(rank, layout.keys_in(contents), origin, target)
+    }
+
+    county.reading_gives_the_truth(
+      passage, from.bytes, to.bytes, contents, @layout, origin, target, rank,
+    )
+  }
+
+  passage
+}
+
+fn Sweep.find_both(edit self, from: Str, to: Str) -> (u32, u32) {
+  claim never panics
+  claim every contents: List<u8> {
+    if succeeds and @is_over(contents) {
+      layout.is_position_of(contents, from.bytes, result.0)
+        and layout.is_position_of(contents, to.bytes, result.1)
+    }
+  }
+
+  (a, b) = (Buffer.of(from), Buffer.of(to))
+  is_swapped = b.whole().less(a.whole())
+  found = @find_positions(if is_swapped { [b.whole(), a.whole()] } else { [a.whole(), b.whole()] })
+  origin = found[Int(is_swapped)] else fail Unmapped { corner: from }
+  (origin, found[Int(not is_swapped)] else fail Unmapped { corner: to })
 }
 
 // Returns each corner's position, or none if no segment ends there. A record's field has to be its
@@ -82,10 +134,7 @@ pub fn Sweep.positions(edit self, corners: Records<1>) -> List<u32?> {
 // `wanted` has to be in order.
 fn Sweep.find_positions(edit self, wanted: [Id]) -> List<u32?> {
   claim never panics
-  claim if succeeds {
-    result.size == wanted.size
-      and every position in result { (position else 0) <= @layout.gaps.values.size }
-  }
+  claim if succeeds { result.size == wanted.size }
 
   claim every contents: List<u8> {
     if succeeds and @is_over(contents) { are_positions_of(result, wanted, contents) }

@@ -5,7 +5,7 @@ part of names
 spec data Coded { name: List<u8>, shared: Int }
 spec data Coding { coded: List<Coded> }
 
-spec fn Coded.is_valid(self) -> Bool { 0 <= @shared <= @name.size <= Size.largest() }
+spec fn Coded.is_valid(self) -> Bool { 0 <= @shared <= @name.size <= Size.max_items() }
 
 spec fn Coded.rest(self) -> [u8] {
   if @is_valid() { @name[@shared..] } else { [] }
@@ -37,7 +37,7 @@ spec fn offset_of(coded: [Coded], count: Int) -> Int {
 // Whether two names start with the same `size` bytes.
 spec fn share(a: [u8], b: [u8], size: Int) -> Bool {
   0 <= size <= min(a.size, b.size)
-    and a.size <= Size.largest()
+    and a.size <= Size.max_items()
     and every k in 0..size { a[k] == b[k] }
 }
 
@@ -444,6 +444,7 @@ proof fn section_reads_back(header: [u8], coded: [Coded], bucket_starts: [Int]) 
     prove appears_at(contents, header, at)
       and appears_at(contents, spelling(coded), at + header.size)
     prove has_header_at(contents, at, header.size, coded.size, bucket_starts, spelling(coded).size)
+    prove fit_in_lists(names_of(coded)) by { unfold follow([], coded) }
     coding = Coding { coded }
     prove is_stored(
       coding.coded,

@@ -300,3 +300,19 @@ proof fn no_differences(differences: u64, name: [u8], target: [u8], size: Int) {
   zero_has_no_bits()
   if differences & bits.below(size) != 0 { bits.lowest_bit(differences & bits.below(size)) }
 }
+
+spec fn fit_in_lists(names: [List<u8>]) -> Bool {
+  names.size < 1 << 32 and every name in names { name.size <= Size.max_items() }
+}
+
+pub proof fn name_is_listed(contents: [u8], at: Int, names: [List<u8>], number: Int, name: [u8]) {
+  require are_at(contents, at, names), is_name_at(contents, at, number, name)
+  claim 0 <= number < names.size and names[number] == name
+}
+
+pub proof fn sizes_agree(stored: Stored, contents: [u8], at: Int, names: [List<u8>]) {
+  require are_at(contents, at, names), stored.is_at(contents, at)
+  claim stored.size == names.size
+
+  unfold stored.is_at(contents, at)
+}

@@ -264,6 +264,7 @@ proof fn corners_are_in_file(
     from + positions.size <= all.size,
     positions == all[from..from + positions.size]
   require ids.are_copy_of(contents, magic.size, from)
+  require are_within(after, wanted.size, layout.keys_in(contents).size + 1)
 
   claim are_in_file(after, wanted, contents)
 

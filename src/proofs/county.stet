@@ -1,0 +1,113 @@
+// Why what's read from a true index is true of its county.
+part of county
+
+// Whether this is what the file says of the route between two positions.
+spec fn is_read_from(
+  found: Passage<Text>,
+  contents: [u8],
+  segment_count: Size,
+  a: Int,
+  b: Int,
+  rank: Rank,
+) -> Bool {
+  (if layout.has_true_directory(contents) { is_rank(rank, keys_in(contents), a, b) })
+    and key.passage_of(rank, segment_count) is some(unnamed)
+    and found.is_like(unnamed)
+    and if found is :limited(_, name) and unnamed is :limited(_, segment) {
+      is_segment_id(contents, segment, name.bytes)
+    }
+}
+
+// Returns the number of the corner that has this id and this position.
+spec fn corner_at(county: County, kept: Kept, contents: [u8], corner: [u8], position: Int) -> Int {
+  require contents.size <= 1 << 48,
+    county.is_indexed_by(contents, kept),
+    is_position_of(contents, corner, position)
+  claim 0 <= result < county.corners.size
+    and county.corner_ids[result] == corner
+    and positions_in(contents)[result] == position
+
+  proof unfold is_position_of(contents, corner, position)
+
+  positions = positions_in(contents)
+  numbers = range_list(0, positions.size)
+  prove every number in 0..positions.size { numbers[number] == number }
+  found = numbers.first_where(
+    number => positions[number] == position
+      and names.is_name_at(contents, layout.magic.size, number, corner)
+  ) else never
+  proof names.name_is_listed(contents, layout.magic.size, county.corner_ids, found, corner)
+  found
+}
+
+proof fn reading_answers(
+  county: County,
+  kept: Kept,
+  found: Passage<Text>,
+  from: [u8],
+  to: [u8],
+  contents: [u8],
+  sections: Layout,
+  origin: Int,
+  target: Int,
+  rank: Rank,
+) {
+  require contents.size <= 1 << 48,
+    county.is_indexed_by(contents, kept),
+    sections.describes(contents)
+  require is_position_of(contents, from, origin), is_position_of(contents, to, target)
+  require is_read_from(found, contents, sections.segments.size, origin, target, rank)
+  claim county.answers(found, from, to)
+
+  (a, b) =
+    (corner_at(county, kept, contents, from, origin), corner_at(county, kept, contents, to, target))
+  names.sizes_agree(
+    sections.segments,
+    contents,
+    layout.segments_start(contents),
+    county.ids_of(kept),
+  )
+  unfold county.has_true_ranks(positions_in(contents), keys_in(contents), kept)
+  prove is_true_rank(rank, kept.segments, county.edges, county.corners[a], county.corners[b])
+  unfold is_true_rank(rank, kept.segments, county.edges, county.corners[a], county.corners[b])
+  if found is :limited(_, name)
+      and key.passage_of(rank, sections.segments.size) is some(:limited(_, number)) {
+    names.name_is_listed(
+      contents,
+      layout.segments_start(contents),
+      county.ids_of(kept),
+      number,
+      name.bytes,
+    )
+    prove county.segment_ids[kept.segments[number]] == name.bytes
+  }
+
+  prove county.has_passage(found, a, b)
+}
+
+pub proof fn reading_gives_the_truth(
+  found: Passage<Text>,
+  from: [u8],
+  to: [u8],
+  contents: [u8],
+  sections: Layout,
+  origin: Int,
+  target: Int,
+  rank: Rank,
+) {
+  require contents.size <= 1 << 48,
+    sections.describes(contents),
+    is_position_of(contents, from, origin),
+    is_position_of(contents, to, target)
+  require is_read_from(found, contents, sections.segments.size, origin, target, rank)
+  claim is_true_of_its_county(found, from, to, contents)
+
+  unfold is_true_of_its_county(found, from, to, contents)
+  prove every county: County {
+    every kept: Kept {
+      if county.is_indexed_by(contents, kept) { county.answers(found, from, to) }
+    }
+  } by {
+    reading_answers(county, kept, found, from, to, contents, sections, origin, target, rank)
+  }
+}
