@@ -74,7 +74,7 @@ pub fn build(take survey: Survey, job_size: Size = 8192) -> List<u8> {
 fn sizes_of(survey: Survey) -> (Size, Size) {
   spec county = county_of(survey)
   claim result.0 == county.corners.size == county.corner_ids.size
-  claim result.1 == county.edges.size == county.segment_ids.size
+  claim result.1 == county.edges.size == county.segment_ids.size, result.1 <= 1 << 32
 
   corners = survey.corners_by_id.sum(part => part.size)
   segments = schedule.edge_count(survey.edges)

@@ -1,11 +1,14 @@
 // What it means for an index file to be true of a county. None of it runs.
 part proofs/county
 
+import ./barriers
 import ./gaps { is_true_rank }
+import ./index { Index }
 import ./key { Rank, is_rank }
 import ./layout { Layout, is_position_of, is_segment_id, keys_in, positions_in }
 import ./names
-import ./passage { Passage }
+import ./packed
+import ./passage { ChairWidth, Passage }
 import ./routes
 import ./schedule { Edge }
 
@@ -24,7 +27,8 @@ pub spec data Kept { segments: List<Int> }
 // Whether the file has the county's corners, and the least key between any two is their passage.
 pub spec fn County.is_indexed_by(self, contents: [u8], kept: Kept) -> Bool {
   positions = positions_in(contents)
-  positions.size == @corners.size
+  @edges.size <= 1 << 32
+    and positions.size == @corners.size
     and positions.size == @corner_ids.size
     and names.are_at(contents, layout.magic.size, @corner_ids)
     and (every segment in kept.segments { 0 <= segment < @segment_ids.size })
@@ -88,4 +92,37 @@ pub spec fn is_true_of_its_county(
       if county.is_indexed_by(contents, kept) { county.answers(found, from, to) }
     }
   }
+}
+
+// Rule 5: corners a and b are in one region exactly when the chair can get between them.
+pub proof fn regions_are_where_the_chair_can_go(
+  county: County,
+  kept: Kept,
+  contents: List<u8>,
+  reach: Index,
+  chair: ChairWidth,
+  a: Size,
+  b: Size,
+) {
+  require contents.size <= Size.max_items(),
+    county.is_indexed_by(contents, kept),
+    reach.is_copy_of(contents),
+    max(a, b) < county.corners.size
+
+  spec from = positions_in(contents)[a]
+  spec to = positions_in(contents)[b]
+
+  require max(from, to) <= reach.gaps.values.size
+
+  spec regions = reach.barriers(chair)
+  claim (regions.region_of(from) == regions.region_of(to))
+    == routes.can_travel(county.edges, county.corners[a], county.corners[b], chair)
+
+  keys = keys_in(contents)
+  rank = rank_between(keys, from, to)
+  prove reach.segments.size == kept.segments.size
+  unfold county.has_true_ranks(positions_in(contents), keys, kept)
+  prove is_true_rank(rank, kept.segments, county.edges, county.corners[a], county.corners[b])
+  rank_decides(rank, kept.segments, county.edges, county.corners[a], county.corners[b], chair)
+  barriers.regions_end_at_barriers(regions, from, to)
 }

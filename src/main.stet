@@ -50,6 +50,9 @@ Chair is cli.Cli { chair as "--chair MM" }
 data Refused { message: Text }
 
 fn main() -> u8 {
+  // Nothing is printed until the whole answer is known, so a failure can't leave half a report.
+  claim before io.write_stdout(_) { run returned _ }
+
   command = cli.read<Command>("stepfree") catch e { return cli.report(e) }
   output = run(command) catch e {
     return match e {
@@ -58,7 +61,6 @@ fn main() -> u8 {
     }
   }
 
-  // Nothing is printed until the whole answer is known, so a failure can't leave half a report.
   for piece in output {
     io.write_stdout(piece.bytes()) catch e {
       return if e.reason is :closed { 141 } else { complain(2, "the output is incomplete: {e}") }

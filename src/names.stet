@@ -559,6 +559,21 @@ pub proof fn part_is_a_copy(part: Names, stored: Stored, contents: [u8], at: Int
   claim part.are_copy_of(contents, at, first)
 }
 
+// Whether these are all of the names that are stored at `at` in a file.
+pub spec fn Names.are_all_at(self, contents: [u8], at: Int) -> Bool {
+  @are_copy_of(contents, at, 0) and every names: List<List<u8>> {
+    if are_at(contents, at, names) { names.size == @size }
+  }
+}
+
+pub proof fn whole_is_a_copy(whole: Names, stored: Stored, contents: [u8], at: Int) {
+  require stored.is_at(contents, at), whole.are_from(stored, contents, 0), whole.size == stored.size
+  claim whole.are_all_at(contents, at)
+
+  part_is_a_copy(whole, stored, contents, at, 0)
+  unfold stored.is_at(contents, at)
+}
+
 // What a copy has, the file has.
 pub proof fn name_is_in_file(
   part: Names,

@@ -6,6 +6,7 @@ import ./id_table { IdTable }
 import ./key { Rank, is_rank }
 import ./layout
 import ./passage { Passage }
+import ./reader { Reader }
 import ./records { Records }
 import ./sheet { Column, Lines, Mistake, Sheet }
 import ./sheets { Sheets }
@@ -287,6 +288,8 @@ pub proof fn nearest_has_best(
 pub data Approaches { places: Places, entrances: List<Entrance>, passages: List<Passage<Buffer>> }
 
 pub fn approaches(edit sweep: Sweep, take listing: Listing, corner: Str) -> Approaches {
+  claim if succeeds { Reader.check returned _ }
+
   row_count = listing.corners.count
   listing.corners.push(Buffer.of(corner).whole(), [u32(row_count)])
   positions = sweep.positions(listing.corners)

@@ -109,7 +109,7 @@ pub type Schedule {
 pub spec fn all_edges(parts: [Edges]) -> [Edge] { parts.flat_map(part => part.edges) }
 
 pub fn edge_count(parts: [Edges]) -> Size {
-  claim result == all_edges(parts).size
+  claim result == all_edges(parts).size <= u32.max_value()
 
   first_segments_of(parts)[parts.size]
 }

@@ -111,3 +111,46 @@ pub proof fn reading_gives_the_truth(
     reading_answers(county, kept, found, from, to, contents, sections, origin, target, rank)
   }
 }
+
+spec fn rank_between(keys: [Int], a: Int, b: Int) -> Rank {
+  require 0 <= min(a, b),
+    max(a, b) <= keys.size,
+    every value in keys { 0 <= value <= packed.max_value }
+  decreases max(a, b) - min(a, b)
+  claim is_rank(result, keys, a, b)
+
+  if a == b { return key.same_corner }
+  min(keys[min(a, b)], rank_between(keys, min(a, b) + 1, max(a, b)))
+}
+
+proof fn rank_decides(
+  rank: Rank,
+  kept: [Int],
+  edges: [Edge],
+  from: Int,
+  to: Int,
+  chair: ChairWidth,
+) {
+  require edges.size <= 1 << 32,
+    kept.size <= key.max_segments,
+    is_true_rank(rank, kept, edges, from, to)
+  claim routes.can_travel(edges, from, to, chair)
+    == (rank == key.same_corner or rank >= key.least_fitting(chair, kept.size))
+
+  unfold is_true_rank(rank, kept, edges, from, to)
+  if key.passage_of(rank, kept.size) is some(found) {
+    if found is :limited(clearance, number) {
+      key.least_fitting_agrees(clearance, number, kept.size, chair)
+      prove rank == key.encode(key.grade_of(clearance), number, kept.size)
+      routes.fits_exactly_if_there_is_a_route(
+        :limited(clearance, kept[number]),
+        edges,
+        from,
+        to,
+        chair,
+      )
+    } else {
+      routes.fits_exactly_if_there_is_a_route(found, edges, from, to, chair)
+    }
+  }
+}
