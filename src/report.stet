@@ -34,6 +34,8 @@ fn describe(passage: Passage<Text>) -> Text {
 }
 
 fn verdict<Name>(passage: Passage<Name>, chair: ChairWidth) -> Str {
+  claim (result == "yes") == passage.fits(chair)
+
   if passage.fits(chair) { "yes" } else { "no" }
 }
 
@@ -126,11 +128,16 @@ inline fn is_letter_or_digit(byte: u8) -> Bool { ((byte | 0x20) -% 'a' < 26) | (
 inline fn is_joiner(byte: u8) -> Bool { (byte == ' ') | (byte == '_') | (byte -% '.' < 2) }
 
 inline fn add_number(edit table: Buffer, number: Size) {
+  claim table.bytes() == (old table).bytes() + "{number}"
+
   if number >= 10_000 { return table.extend("{number}") }
+  spec before = table.bytes()
   size = 1 + Int(number >= 10) + Int(number >= 100) + Int(number >= 1000)
   digits =
     number / 1000 + ((number / 100 % 10) << 8) + ((number / 10 % 10) << 16) + ((number % 10) << 24)
   table.add(size, (edit room) => room.store_le32(0, u32((digits + 0x3030_3030) >> (32 - 8 * size))))
+  prove table.bytes()[..before.size] == before
+  prove table.bytes()[before.size..] == "{number}" by { cases size }
 }
 
 fn escaped_row(ids: [Id], passage: Passage<Id>?, verdict: Str?) -> Text fails Damaged {

@@ -79,3 +79,7 @@ test "messy counties get the plain version's answers and mistakes" (seed: u32) {
 test "larger messy counties do too" {
   expect_same_as_plain(messy.files(each(0..8), 600), 915, each(300, 5000))
 }
+
+test "widths on both sides of each power of ten" {
+  expect_same_as_library("a", each(0, 9, 10, 99, 100, 999, 1000, 9999, 10_000, passage.max_width))
+}
