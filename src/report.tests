@@ -5,6 +5,7 @@ import ./messy { Files }
 import ./plain { Tree }
 import ./sheet { Mistake }
 import ./source { PieceSize, Source }
+import ./sweep { Unmapped }
 
 const demo_segments: Str = embed "../demo/segments.csv"
 const demo_places: Str = embed "../demo/places.csv"
@@ -12,6 +13,10 @@ const demo_blocks: Str = embed "../demo/blocks.csv"
 
 fn outcome<E>(write: fn() -> List<u8> fails Mistake | E) -> List<u8> {
   write() catch Mistake(e) { "{e.line}: {e.message}".into_bytes() }
+}
+
+fn width(bytes: [u8], from: Str, to: Str, piece_size: PieceSize) -> Passage<Text>? {
+  sweep.between(Source.of(bytes, piece_size), from, to) catch Unmapped(_) { none }
 }
 
 fn expect_same_as_plain(files: Files, chair: ChairWidth, piece_size: PieceSize) {
@@ -33,6 +38,10 @@ fn expect_same_as_plain(files: Files, chair: ChairWidth, piece_size: PieceSize) 
   reach = Index.open(Source.of(bytes))
   for to in files.corners.first_items(20) {
     expect asking.ask(reach, files.corners[0], to) == tree.width(files.corners[0], to)
+  }
+
+  for to in files.corners.first_items(4) {
+    expect width(bytes, to, files.corners[0], piece_size) == tree.width(to, files.corners[0])
   }
 }
 

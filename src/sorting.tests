@@ -31,3 +31,12 @@ test "numbered ids, with a few strays that a sample misses" {
 test "ids that stay tied for more rounds than are allowed" {
   expect_sorted(List.filled_by(2 * max_rounds, n => "{"a".repeat(8 * n)}b"), 100_000)
 }
+
+test "ids are still tied if their offsets differ in every bit" {
+  var part = Records<1>.new()
+  for id in ["a".repeat(10), "bbbbbbbbz", "c".repeat(206), "bbbbbbbba"] {
+    part.push(Buffer.of(id).whole(), [0])
+  }
+
+  expect order(part) == [0, 0xf0, 0x0f, 29]
+}

@@ -18,3 +18,15 @@ test "a file that changes is read again, unless it keeps changing" {
   expect size_seen(2) == usual_piece_size + 3
   expect size_seen(max_attempts) fails io.Error { reason: :changed, .. }
 }
+
+test "a complaint about a file that changed meanwhile is dropped" {
+  io.save("big", List.filled(usual_piece_size + 2, u8('a')))
+  var attempts = 0
+  last = with_file("big", source => {
+    attempts += 1
+    if attempts == 1 { io.open_to_write("big").resize(usual_piece_size + 1) }
+    source.read(usual_piece_size, source.size)
+  })
+
+  expect attempts == 2 and last == "a"
+}

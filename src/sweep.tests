@@ -1,3 +1,4 @@
+import ./asking
 import ./model { County }
 import ./plain { Tree }
 
@@ -35,4 +36,27 @@ test "damage anywhere is noticed, even where no question looks or a corner goes 
     flipped[at] ^= u8(1) << (at % 8)
     expect swept(flipped, corners, 4000) fails Damaged {}
   }
+}
+
+test "an index that takes several jobs is accepted, and damage in any of them is noticed" {
+  // The sections end at, and just after, the end of a job.
+  var path = County { corner_count: each(4096, 4097, 4098, 8200), walks: [] }
+  for k in 1..path.corner_count { path.add(k - 1, k, 1 + k * 7919 % 1000, 0) }
+  path.walks[3000].width = 0
+  var bytes = asking.built(path.csv())
+  last = "c{path.corner_count - 1}"
+  expect between(Source.of(bytes, 1), last, "c0") == Passage.limited(:step_free(0), "s3000")
+
+  for at in layout.magic.size..bytes.size by bytes.size / 25 {
+    bytes[at] ^= 1
+    expect between(Source.of(bytes, 1), last, "c0") fails Damaged {}
+    bytes[at] ^= 1
+  }
+}
+
+test "of two unmapped corners, the first is reported" {
+  source = Source.of(asking.built("segment,from,to,width_mm,steps\nab,A,B,900,0\n"))
+  expect between(source, "Z", "Y") fails Unmapped { corner: "Z" }
+  expect between(source, "Y", "Z") fails Unmapped { corner: "Y" }
+  expect between(source, "B", "0") fails Unmapped { corner: "0" }
 }
