@@ -120,15 +120,33 @@ fn Sweep.find_both(edit self, from: Str, to: Str) -> (u32, u32) {
 // Returns each corner's position, or none if no segment ends there. A record's field has to be its
 // place among the records.
 pub fn Sweep.positions(edit self, corners: Records<1>) -> List<u32?> {
-  claim if succeeds { result.size == corners.count }
+  // No index can panic it. The exceptions only put the question's own ids in order, and back again.
+  claim never panics except [
+    sorted_ids,
+    in_own_order,
+    sorting.order,
+    sorting.sort_ties,
+    Records.id,
+    Records.id_extent,
+    Records.field,
+    Records.each,
+    "deep recursion",
+  ]
 
+  (ids, fields) = sorted_ids(corners)
+  in_own_order(@find_positions(ids), fields)
+}
+
+// Returns the records' ids in order, and their fields.
+fn sorted_ids(corners: Records<1>) -> (List<Id>, List<u32>) {
   offsets = sorting.order(corners)
-  var positions: List<u32?> = List.filled(corners.count, none)
-  for k, position in @find_positions(offsets.map(at => corners.id(Size(at)))) {
-    positions[corners.field(Size(offsets[k]), 0)] = position
-  }
+  (offsets.map(at => corners.id(Size(at))), offsets.map(at => corners.field(Size(at), 0)))
+}
 
-  positions
+fn in_own_order(positions: [u32?], fields: [u32]) -> List<u32?> {
+  var ordered: List<u32?> = List.filled(fields.size, none)
+  for k, field in fields { ordered[field] = positions[k] }
+  ordered
 }
 
 // `wanted` has to be in order.
