@@ -60,9 +60,6 @@ pub fn Barriers.new(gaps: read RangeMin, least_fitting: Int) -> Barriers {
   for number, edit block in blocks {
     invariant count == count_before(keys, least_fitting, number * block_size)
       and count <= number * block_size
-    invariant every k in 0..blocks.size {
-      is_marked(blocks[k], keys, least_fitting, k * block_size)
-    }
 
     invariant every k in 0..number {
       blocks[k].barriers_before == count_before(keys, least_fitting, k * block_size)
@@ -85,10 +82,6 @@ simd fn mark_blocks(keys: Packed, least_fitting: Int, first: Int, edit blocks: [
 
   var unpacked = [0; block_size]
   for number, edit block in blocks {
-    invariant every k in 0..number {
-      is_marked(blocks[k], keys.numbers(), least_fitting, (first + k) * block_size)
-    }
-
     start = (first + number) * block_size
     barriers = unpack(keys, least_fitting, start, edit unpacked)
     block.barriers = barriers
@@ -112,15 +105,8 @@ inline fn unpack(
   }
 
   var barriers = u64(0)
-  proof zero_has_no_bits()
   for k in 0..min(block_size, keys.size - start) {
-    invariant every j in 0..k { unpacked[j] == keys.numbers()[start + j] }
-    invariant every j in 0..block_size {
-      has_bit(barriers, j) == (j < k and is_barrier(keys.numbers(), least_fitting, start + j))
-    }
-
     unpacked[k] = keys.at(start + k)
-    proof setting_a_bit(barriers, k, unpacked[k] < least_fitting)
     barriers |= u64(unpacked[k] < least_fitting) << k
   }
 
@@ -139,10 +125,7 @@ inline fn record_lows(keys: [Int; block_size], barriers: u64, side: Side) -> u64
 
   var left = barriers, lows = u64(0), least = Int.max_value()
   spec var lowest = -1
-  proof zero_has_no_bits()
   while left != 0 {
-    invariant is_visiting(barriers, left, lows, least, lowest, keys, side)
-
     k = if side is :start { left.trailing_zeros() } else { left.bit_width() - 1 }
     proof visit_next(barriers, left, lows, least, lowest, keys, side, k)
     spec lowest = if keys[k] < least { k } else { lowest }
@@ -178,13 +161,6 @@ pub spec fn Barriers.region_of(self, position: Int) -> Int {
 // Two positions are in the same region exactly when no barrier is between them.
 pub proof fn regions_end_at_barriers(barriers: Barriers, a: Size, b: Size) {
   claim (barriers.region_of(a) == barriers.region_of(b)) == barriers.is_clear(a, b)
-
-  count_grows_at_barriers(
-    barriers.gaps.values.numbers(),
-    barriers.least_fitting,
-    min(a, b),
-    max(a, b),
-  )
 }
 
 pub inline fn Barriers.prefetch_region(self, position: u32) {
@@ -255,15 +231,6 @@ inline fn Barriers.worst_inside(self, block: Int, from: u32, to: u32) -> Value {
     between &= between - 1
   }
 
-  proof no_barrier_is_skipped(
-    @blocks[block].barriers,
-    between,
-    keys,
-    @least_fitting,
-    block * block_size,
-    done,
-    to,
-  )
   least
 }
 

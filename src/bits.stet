@@ -67,8 +67,5 @@ pub spec fn low_part(mask: u64, size: Int) -> u64 {
 
 pub proof fn one_more_bit(mask: u64, k: Int) {
   require 0 <= k < 64
-  claim low_part(mask, k + 1).count_ones()
-      == low_part(mask, k).count_ones() + Int(has_bit(mask, k)) by {
-    cases k
-  }
+  claim low_part(mask, k + 1).count_ones() == low_part(mask, k).count_ones() + Int(has_bit(mask, k))
 }

@@ -13,9 +13,9 @@ import ./packed { Packed }
 import ./range_min
 import ./reader
 import ./routes { is_leaf_order, position_of }
-import ./schedule { Edge }
 import ./subset { Subset }
 import ./survey { Survey }
+import ./schedule
 
 pub spec fn county_of(survey: Survey) -> County {
   County {
@@ -58,7 +58,6 @@ pub fn build(take survey: Survey, job_size: Size = 8192) -> List<u8> {
   spec named = Kept { segments: kept.below(segment_count) }
   proof picking_all(county.corner_ids, all_corners)
   proof picking_members(county.segment_ids, kept)
-  prove names.picked(county.segment_ids, kept, 0) == county.ids_of(named)
   bytes = write_file(
     corner_names,
     segment_names,
@@ -66,7 +65,6 @@ pub fn build(take survey: Survey, job_size: Size = 8192) -> List<u8> {
     proof_only(county.corner_ids),
     proof_only(county.ids_of(named)),
   )
-  prove county.is_indexed_by(bytes, named)
   bytes
 }
 
@@ -130,11 +128,7 @@ simd fn pack_positions(positions: [u32], corners_by_id: [List<u32>], count: Size
     invariant array.size == count and done == corners_by_id[..part_number].flat_map(each => each)
     invariant number == done.size and has_positions(array.numbers(), positions, done)
 
-    spec earlier = done
     for k, corner in part {
-      invariant array.size == count and done == earlier + part[..k]
-      invariant number == done.size and has_positions(array.numbers(), positions, done)
-
       if part.get(k + 32) is some(later) { positions.prefetch(later) }
       position: Position = positions[corner]
       array.fill_in(number, position)
@@ -160,7 +154,6 @@ fn write_file(
   claim positions_in(result) == tree.positions.numbers() and keys_in(result) == tree.keys.numbers()
   claim layout.has_true_directory(result)
 
-  spec (position_numbers, key_numbers) = (tree.positions.numbers(), tree.keys.numbers())
   Tree { positions: packed_positions, keys: packed_keys, directory } = take tree
   (positions, keys) = (packed_positions.into_pieces(), packed_keys.into_pieces())
   sections: [[u8]; 8] = [
@@ -177,16 +170,7 @@ fn write_file(
   var bytes = List<u8>()
   bytes.reserve_exact(sections.sum(section => section.size) + reader.checksum_size)
   for section in sections { bytes.extend(section) }
-  prove bytes
-    == magic.bytes
-      + corner_names
-      + (positions[0] + positions[1])
-      + segment_names
-      + (keys[0] + keys[1])
-      + directory
-  spec body = bytes
   bytes.put_le32(crc.crc32c(0, bytes))
-  prove appears_at(bytes, body, 0)
   proof sections_are_in_place(
     bytes,
     magic.bytes,
@@ -196,13 +180,5 @@ fn write_file(
     keys[0] + keys[1],
     directory,
   )
-  proof unfold names.reads_back_as(corner_names, corner_ids)
-  proof unfold names.reads_back_as(segment_names, segment_ids)
-  prove layout.positions_start(bytes) == magic.size + corner_names.size
-  prove positions_in(bytes) == position_numbers
-  prove layout.segments_start(bytes)
-    == layout.positions_start(bytes) + positions[0].size + positions[1].size
-  prove layout.keys_start(bytes) == layout.segments_start(bytes) + segment_names.size
-  prove keys_in(bytes) == key_numbers
   bytes
 }

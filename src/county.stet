@@ -120,8 +120,6 @@ pub proof fn regions_are_where_the_chair_can_go(
 
   keys = keys_in(contents)
   rank = rank_between(keys, from, to)
-  prove reach.segments.size == kept.segments.size
-  unfold county.has_true_ranks(positions_in(contents), keys, kept)
   prove is_true_rank(rank, kept.segments, county.edges, county.corners[a], county.corners[b])
   rank_decides(rank, kept.segments, county.edges, county.corners[a], county.corners[b], chair)
   barriers.regions_end_at_barriers(regions, from, to)

@@ -190,9 +190,6 @@ inline fn find_stranded(
 
   var stranded = List<Stranded>()
   for row, position in positions {
-    invariant are_stranded(stranded, row, positions, own_places, places, barriers)
-    invariant every found in stranded { found.is_within(barriers.gaps.values.size) }
-
     from = position else {
       stranded.push(Stranded { row, from: none, entrances: [] })
       continue
@@ -225,9 +222,6 @@ inline fn can_reach(
   } by {
     regions_end_at_barriers(barriers, from, entrance.position)
   }
-
-  prove is_cut_off(from, doors, barriers)
-    == every entrance in nearest { not barriers.is_clear(from, entrance.position) }
 
   region = barriers.region(from)
   nearest.any(entrance => barriers.region(entrance.position) == region)
@@ -297,7 +291,6 @@ inline fn best_rank(from: u32, nearest: [Entrance], barriers: Barriers) -> Rank 
     }
 
     worst: Rank = barriers.worst(from, entrance.position)
-    prove if is_stopped { is_rank(worst, keys, from, entrance.position) }
     best = max(best, worst)
   }
 
@@ -305,8 +298,6 @@ inline fn best_rank(from: u32, nearest: [Entrance], barriers: Barriers) -> Rank 
     if is_stopped and are_nearest(nearest, doors, from) {
       polling.is_unbeaten(best, keys, from, doors)
     }
-  } by {
-    polling.nearest_has_best(best, keys, from, nearest, doors)
   }
 
   best

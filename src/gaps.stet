@@ -2,8 +2,7 @@
 import ./key { SegmentCount, is_rank }
 import ./kruskal { Join, LeafOrder }
 import ./packed { Count, Packed, Value }
-import ./passage { Passage }
-import ./routes { is_between, is_leaf_order, position_of, priority }
+import ./routes { is_leaf_order, position_of, priority }
 import ./schedule { Edge }
 import ./subset { Subset }
 
@@ -32,18 +31,14 @@ pub simd fn keys_of(
       are_keys(keys.numbers(), done, kept, segment_count)
     }
 
-    spec earlier = done
     for k, join in batch {
-      invariant keys.size == gap_count and done == earlier + batch[..k]
       invariant if done.all_distinct(join => join.gap) {
         are_keys(keys.numbers(), done, kept, segment_count)
       }
 
       if batch.get(k + 24) is some(later) { keys.prefetch(later.gap) }
-      spec before = keys.numbers()
       value = key_of(join, kept, segment_count)
       keys.fill_in(join.gap, value)
-      proof one_more_key(before, keys.numbers(), done, join, value, kept, segment_count)
       spec done += [join]
     }
   }
@@ -72,51 +67,6 @@ pub spec fn are_keys(keys: [Int], joins: [Join], kept: Subset, segment_count: In
     and every gap, value in keys {
       value == key.unconnected or any join in joins { join.gap == gap }
     }
-}
-
-proof fn one_more_key(
-  before: [Int],
-  after: [Int],
-  joins: [Join],
-  join: Join,
-  value: Int,
-  kept: Subset,
-  segment_count: Int,
-) {
-  require join.gap < before.size, is_key_of(value, join, kept, segment_count)
-  require if joins.all_distinct(each => each.gap) { are_keys(before, joins, kept, segment_count) }
-  require if before[join.gap] == 0 { after == before.with_item_at(join.gap, value) }
-
-  spec all = joins + [join]
-  claim if all.all_distinct(each => each.gap) { are_keys(after, all, kept, segment_count) }
-
-  prove all[joins.size] == join and every k, earlier in joins { all[k] == earlier }
-}
-
-// Keys are in the same order as their segments' priorities.
-proof fn keys_keep_order(
-  a: Join,
-  b: Join,
-  a_key: Int,
-  b_key: Int,
-  kept: Subset,
-  segment_count: Int,
-) {
-  require is_key_of(a_key, a, kept, segment_count),
-    is_key_of(b_key, b, kept, segment_count),
-    a_key <= b_key
-  claim a.grade < b.grade or (a.grade == b.grade and a.segment <= b.segment)
-
-  if b.segment < a.segment { subset.counts_keep_order(kept, b.segment, a.segment) }
-}
-
-proof fn key_is_decoded(value: Value, join: Join, kept: Subset, segment_count: SegmentCount) {
-  require is_key_of(value, join, kept, segment_count)
-  claim key.passage_of(value, segment_count) is some(:limited(clearance, number))
-    and key.grade_of(clearance) == join.grade
-    and number == kept.below(join.segment).size
-
-  prove (value - 1) / segment_count == join.grade
 }
 
 // Whether a rank stands for the true passage between two corners. It names a segment by its place
@@ -154,28 +104,19 @@ pub proof fn least_key_is_true(
 
   claim is_true_rank(rank, segments, edges, a, b)
 
-  unfold is_true_rank(rank, segments, edges, a, b)
-  unfold is_leaf_order(edges, positions, joins)
   (from, to) = (
     min(position_of(positions, a), position_of(positions, b)),
     max(position_of(positions, a), position_of(positions, b)),
   )
-  if from == to {
-    prove a == b
-  } else {
-    prove every k in from..to { keys[from..to][k - from] == keys[k] }
+  if from < to {
     gap = from + (keys[from..to].find(rank) else never)
     if joins.first_where(join => join.gap == gap) is some(worst) {
       prove is_key_of(rank, worst, kept, segments.size) and rank <= packed.max_value
-      key_is_decoded(rank, worst, kept, segments.size)
       subset.counts_keep_order(kept, worst.segment, edges.size)
+
+      // Keys are in the same order as their segments' priorities.
       prove every other in from..to {
         routes.is_open(edges, joins, other, priority(edges, worst.segment))
-      } by {
-        prove keys[other] > 0
-        if joins.first_where(join => join.gap == other) is some(better) {
-          keys_keep_order(worst, better, rank, keys[other], kept, segments.size)
-        }
       }
 
       if key.passage_of(rank, segments.size) is some(:limited(clearance, _)) {

@@ -179,21 +179,6 @@ proof fn positions_are_in_file(index: Index, positions: [u32?], corners: [Id], c
     index.has_positions(positions, corners),
     positions.size == corners.size
   claim are_positions_of(positions, corners, contents)
-
-  prove every k, known in positions {
-    if known is some(position) {
-      layout.is_position_of(contents, corners[k].bytes(), position)
-    }
-  } by {
-    corner = corners[k].bytes()
-    prove every number, own in index.positions.numbers() {
-      if own < index.corners.size and index.corners.has(number, corner) {
-        layout.is_position_of(contents, corner, own)
-      }
-    } by {
-      names.name_is_in_file(index.corners, contents, magic.size, 0, number, corner)
-    }
-  }
 }
 
 pub fn Index.barriers(self, chair: ChairWidth) -> Barriers {
@@ -241,20 +226,5 @@ pub inline fn Index.add_segment_id(self, segment: Int, edit output: Buffer) fail
     }
   }
 
-  spec start = output.size
   @segments.add_name(segment, edit output)
-  prove every contents: List<u8> {
-    if @is_copy_of(contents) {
-      layout.is_segment_id(contents, segment, output.bytes()[start..])
-    }
-  } by {
-    names.name_is_in_file(
-      @segments,
-      contents,
-      segments_start(contents),
-      0,
-      segment,
-      output.bytes()[start..],
-    )
-  }
 }

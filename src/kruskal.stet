@@ -13,7 +13,7 @@ part proofs/rows, proofs/leaf_order
 import parallel
 import ./key { Grade }
 import ./routes { is_leaf_order, priority }
-import ./schedule { Candidate, Edge, Edges, Schedule, has_none, last_priority, no_bar, skip_none }
+import ./schedule { Candidate, Edge, Edges, Schedule, last_priority, no_bar }
 
 const jobs_per_wave = 16
 
@@ -55,6 +55,7 @@ pub fn Rows.join(corner_limit: Size, take parts: List<Edges>, job_size: Size) ->
   var rows = Rows { model: proof_only(first_model(plan.edges, parents)), parents, merges: [] }
   var first = 0
   while first < cuts.size - 1 {
+    // Every segment of the jobs so far is inside a row.
     invariant 0 <= first < cuts.size and rows.model.edges == plan.edges
     invariant is_done_down_to(rows.model.spots, plan.edges, plan.bar(cuts[first]))
 
@@ -76,13 +77,9 @@ fn Rows.take_wave(edit self, plan: Schedule, cuts: [Size]) {
 
   spec seen = @model.spots
   found = parallel.filled_by(cuts.size - 1, k => @candidates(plan, cuts[k], cuts[k + 1]))
-  prove every k, batch in found {
-    is_batch(batch, seen, plan.edges, plan.bar(cuts[k]), plan.bar(cuts[k + 1]))
-  }
 
   for k, batch in found {
     invariant @model.edges == plan.edges and has_grown(seen, @model.spots)
-    invariant is_done_down_to(@model.spots, plan.edges, plan.bar(cuts[k]))
 
     @merge(
       batch,
@@ -98,16 +95,7 @@ simd fn Rows.candidates(self, plan: Schedule, start: Size, end: Size) -> List<Ca
   claim is_batch(result, @model.spots, plan.edges, plan.bar(start), plan.bar(end))
 
   var found = plan.candidates(start, end)
-  spec listed = found
   climb_to_roots(edit found, @parents, proof_only(@model))
-  proof climbing_makes_batch(
-    listed,
-    found,
-    @model.spots,
-    plan.edges,
-    plan.bar(start),
-    plan.bar(end),
-  )
   drop_inside(
     edit found,
     proof_only(@model.spots),
@@ -131,8 +119,6 @@ inline fn climb_to_roots(edit edges: [Candidate], parents: [u32], model: ProofOn
 
     var kept = 0
     for k in 0..climbing.size {
-      invariant have_climbed(listed, edges, model.spots)
-
       if climbing.get(k + 24) is some(later) {
         parents.prefetch(edges[later].from)
         parents.prefetch(edges[later].to)
@@ -172,14 +158,11 @@ inline fn drop_inside(
   spec all = found
   spec var left: List<Candidate> = []
   var kept = 0
-  proof batch_starts_empty(spots, edges, top)
   for k in 0..found.size {
     invariant found.size == all.size and kept == left.size <= k
     invariant every j in 0..found.size {
       (j >= kept or found[j] == left[j]) and (j < k or found[j] == all[j])
     }
-
-    invariant is_batch(left, spots, edges, top, last_priority(all, edges, top, k))
 
     candidate = found[k]
     proof keeping_or_dropping(all, left, spots, edges, top, bottom, k)
@@ -189,8 +172,6 @@ inline fn drop_inside(
   }
 
   found.truncate(kept)
-  prove found == left
-  proof batch_ends_alike(all, left, spots, edges, top, bottom)
 }
 
 // `seen` is the rows as they were when the batch was made. It has the priorities in bottom..top.
@@ -215,6 +196,8 @@ simd fn Rows.merge(
   merges.reserve_exact(batch.size)
   for k, candidate in batch {
     invariant is_sound(model, @parents) and model.edges == edges and model.made == earlier + merges
+
+    // Every better segment is inside a row, so a join by this one is Kruskal's next.
     invariant has_grown(seen, model.spots)
       and is_done_down_to(model.spots, edges, last_priority(batch, edges, top, k))
 
@@ -252,13 +235,8 @@ inline fn root(parents: [u32], corner: u32, model: ProofOnly<Model>) -> u32 {
     and parents[result] >= root_mark
     and result == root_of(model.spots, corner)
 
-  proof parents_are_in_rows(model, parents)
   var at = corner
-  while parents[at] < root_mark {
-    invariant root_of(model.spots, at) == root_of(model.spots, corner)
-
-    at = parents[at]
-  }
+  while parents[at] < root_mark { at = parents[at] }
 
   at
 }
@@ -326,16 +304,13 @@ fn lay_out(
   var positions = parents
   place_roots(edit positions, roots)
   spec starts = positions
-  proof roots_are_placed_first(model, tree, starts)
 
   var joins = List<List<Join>>(), left = merges
   spec var count = model.made.size
   while not left.is_empty() {
-    invariant 0 <= count <= model.made.size and left.flat_map(batch => batch) == model.made[..count]
-    invariant is_placed_from(positions, model, starts, count)
     invariant are_joins_from(joins.flat_map(batch => batch), model, starts, count)
 
-    spec (batches, earlier) = (left, joins)
+    spec batches = left
     batch = left.pop() else never
     proof last_batch_is_next(batches, model.made, count)
     placed = place_children(
@@ -345,7 +320,6 @@ fn lay_out(
       proof_only(starts),
       proof_only(model.made[..count - batch.size]),
     )
-    proof more_joins(earlier, placed, model, starts, count)
     spec count -= batch.size
     joins.push(placed)
   }
@@ -391,7 +365,6 @@ fn place_children(
   joins.reserve_exact(merges.size)
   for k, merge in reverse merges {
     invariant is_placed_from(positions, model, starts, first + k) and joins.size == merges.size - k
-    invariant every j, join in joins { is_join(join, model, starts, end - 1 - j) }
 
     if k >= 48 {
       positions.prefetch(merges[k - 48].child)
@@ -399,7 +372,6 @@ fn place_children(
     }
 
     position: Position = positions[positions[merge.child]] + merge.offset
-    proof placing_a_child(positions, model, starts, first + k, position)
     positions[merge.child] = position
     joins.push(Join { gap: position - 1, segment: merge.segment, grade: merge.grade })
   }

@@ -16,7 +16,7 @@ import ./sheet { Mistake }
 import ./sheets { NotUtf8 }
 import ./source { Source }
 import ./survey { Survey }
-import ./sweep { Sweep, Unmapped }
+import ./sweep { Unmapped }
 
 // Tells how wide a wheelchair can get between the corners of a county's sidewalks.
 type Command =

@@ -65,7 +65,6 @@ pub inline fn Run.of(size: Size, name_at: fn(Size) -> Id) -> Run {
   if size > 0 {
     var before = name_at(0)
     add_entry(edit entries, before, 0)
-    proof one_more_entry([], coded, Coded { name: before.bytes(), shared: 0 })
     spec coded = [Coded { name: before.bytes(), shared: 0 }]
     for number in 1..size {
       invariant coded.size == number and entries.bytes() == spelling(coded) and follow([], coded)
@@ -77,7 +76,6 @@ pub inline fn Run.of(size: Size, name_at: fn(Size) -> Id) -> Run {
       if shared_size == name.size and first_repeat is none { first_repeat = number }
       add_entry(edit entries, name, shared_size)
       spec next = Coded { name: name.bytes(), shared: shared_size }
-      proof one_more_entry([], coded, next)
       spec coded += [next]
       before = name
     }
@@ -132,11 +130,7 @@ pub fn name_count(runs: [Run]) -> Size {
   claim result == all_names(runs).size
 
   var count: Size = 0
-  for k, run in runs {
-    invariant count == all_names(runs[..k]).size
-
-    count += run.size
-  }
+  for run in runs { count += run.size }
 
   count
 }
@@ -169,7 +163,6 @@ pub fn write(runs: [Run], kept: Subset) -> List<u8> {
 
   starts = starts_of(runs)
   parts = parallel.filled_by(runs.size, k => runs[k].keep(kept, starts[k]))
-  prove every k, part in parts { is_kept_from(part, runs[k], kept, starts[k]) }
   proof parts_have_picked_names(parts, runs, starts, kept, runs.size)
   write_parts(parts, kept.count_below(starts[runs.size]))
 }
@@ -178,13 +171,7 @@ fn starts_of(runs: [Run]) -> List<Size> {
   claim are_starts_of(result, runs)
 
   var starts: List<Size> = [0]
-  for k, run in runs {
-    invariant starts.size == k + 1
-      and starts[0] == 0
-      and every j in 0..k { starts[j + 1] == starts[j] + runs[j].size }
-
-    starts.push(starts[k] + run.size)
-  }
+  for k, run in runs { starts.push(starts[k] + run.size) }
 
   starts
 }
@@ -212,25 +199,18 @@ simd fn Run.keep(self, kept: Subset, start: Size) -> Kept? {
   spec var last: List<u8> = []
   for index in 0..@size {
     invariant at == offset_of(@coded, index) and name.bytes() == name_before([], @coded, index)
-    invariant part.first_number == first_number and number < end_number
-    invariant is_keeping(part, picked(@names()[..index], kept, start), number)
     invariant number == first_number or share(name.bytes(), last, shared_size)
     invariant number == first_number
       or last == name_before(part.first.bytes(), part.coded, part.coded.size)
 
     proof entry_is_in_place([], @coded, index)
     entry = entry_at(@entries, at) catch _ { panic("`Run.of` wrote these entries") }
-    prove entry.is_for(@coded[index], at)
     spec was = name.bytes()
     name.truncate(entry.shared_size)
     name.add_id(entry.rest)
     prove name.bytes() == @coded[index].name
-    prove if number > first_number {
-      share(name.bytes(), last, min(shared_size, entry.shared_size))
-    }
 
     (at, shared_size) = (entry.end, min(shared_size, entry.shared_size))
-    proof picking_one_more(@names(), kept, start, index)
     if not kept.has(start + index) { continue }
 
     part.add(name, shared_size, number, proof_only(picked(@names()[..index], kept, start)))
@@ -243,7 +223,6 @@ simd fn Run.keep(self, kept: Subset, start: Size) -> Kept? {
     }
   }
 
-  proof picking_counts(@names(), kept, start)
   never
 }
 
@@ -351,7 +330,6 @@ fn write_header(size: Size, bucket_starts: [Value], entries_size: Size) -> List<
   packed.write(bucket_starts, edit output)
   spec array = output[4..]
   leb128.put(edit output, u64(entries_size))
-  prove output == count + array + leb128.encoding(entries_size)
   proof header_reads_back(count, array, size, bucket_starts, entries_size)
   output
 }
@@ -364,14 +342,6 @@ inline fn entry_at(entries: Buffer, at: Size) -> Entry fails Damaged {
     if coded.is_valid() and appears_at(entries.bytes(), entry_for(coded), at) {
       succeeds and result.is_for(coded, at)
     }
-  }
-
-  prove every coded: Coded {
-    if coded.is_valid() and appears_at(entries.bytes(), entry_for(coded), at) {
-      is_parsed_at(entries.bytes(), at, coded)
-    }
-  } by {
-    entry_is_parsed(entries.bytes(), at, coded)
   }
 
   if at + 2 > entries.size { fail Damaged {} }
@@ -491,9 +461,6 @@ pub fn Stored.locate(edit reader: Reader, edit at: Size) -> Stored fails Damaged
   if bucket_starts.size != size.ceil_div(bucket_size) { fail Damaged {} }
 
   ahead = reader.read(at, 0, peeked: 10)
-  prove every contents: List<u8> {
-    if reader.source.holds(contents) { ahead == varint_bytes(contents, at) }
-  }
 
   var input = cursor.new(ahead)
   entries_size = input.varint_size() catch _ { fail Damaged {} }
@@ -509,7 +476,6 @@ pub fn Stored.locate(edit reader: Reader, edit at: Size) -> Stored fails Damaged
       stored.is_at(contents, first) and at == end_at(contents, first)
     }
   } by {
-    unfold end_at(contents, first)
     located_names_agree(stored, contents, first)
   }
 
@@ -569,33 +535,6 @@ pub spec fn Names.are_all_at(self, contents: [u8], at: Int) -> Bool {
 pub proof fn whole_is_a_copy(whole: Names, stored: Stored, contents: [u8], at: Int) {
   require stored.is_at(contents, at), whole.are_from(stored, contents, 0), whole.size == stored.size
   claim whole.are_all_at(contents, at)
-
-  part_is_a_copy(whole, stored, contents, at, 0)
-  unfold stored.is_at(contents, at)
-}
-
-// What a copy has, the file has.
-pub proof fn name_is_in_file(
-  part: Names,
-  contents: [u8],
-  at: Int,
-  first: Int,
-  number: Int,
-  name: [u8],
-) {
-  require part.are_copy_of(contents, at, first), part.has(number, name)
-  claim is_name_at(contents, at, first + number, name)
-
-  unfold part.are_copy_of(contents, at, first)
-  unfold part.has(number, name)
-  unfold is_name_at(contents, at, first + number, name)
-  prove every names: List<List<u8>> {
-    if are_at(contents, at, names) {
-      0 <= first + number < names.size and names[first + number] == name
-    }
-  } by {
-    prove part.are(names[first..first + part.size])
-  }
 }
 
 // Reads the names in from..to as a list of their own.
@@ -638,19 +577,12 @@ pub inline fn Names.add_name(self, number: Int, edit output: Buffer) fails Damag
   claim (old output).bytes().is_prefix_of(output.bytes())
   claim if succeeds { @has(number, output.bytes()[old output.size..]) }
 
-  spec before = output.bytes()
   start = output.size
   first = number / bucket_size * bucket_size
   var at = @bucket_start(number / bucket_size)
   for k in first..number + 1 {
-    invariant start <= output.size and output.bytes()[..start] == before
-    invariant @is_decoding(k, at, output.bytes()[start..], k == first)
-
     at = @read_next(at, edit output, start, proof_only(k), proof_only(k == first))
   }
-
-  proof decoded_name(self, number, at, output.bytes()[start..])
-  prove output.bytes() == before + output.bytes()[start..]
 }
 
 // For each name, returns the only bucket that could hold it. The searches go in step, so that none
@@ -708,7 +640,6 @@ pub inline fn Names.find_in_bucket(self, bucket: Int, wanted: Id) -> Int? fails 
   spec var name: List<u8> = []
   for number in bucket * bucket_size..min((bucket + 1) * bucket_size, @size) {
     invariant 0 <= size <= at and name.size == size and are_differences(differences, name, target)
-    invariant @is_decoding(number, at, name, number == bucket * bucket_size)
     invariant @lacks(bucket * bucket_size, number, wanted.bytes())
 
     if at + 2 > entries.size { fail Damaged {} }
@@ -725,7 +656,6 @@ pub inline fn Names.find_in_bucket(self, bucket: Int, wanted: Id) -> Int? fails 
     spec name = next
     differences = own ^ ((differences ^ own) & ((u64(1) << shared_size) - 1))
     (at, size) = (at + 2 + rest_size, shared_size + rest_size)
-    proof no_differences(differences, name, target, wanted.size)
     proof comparing_name(self, bucket, number, at, name, wanted.bytes())
     if differences & target_bits == 0 and size == wanted.size { return number }
   }
@@ -741,9 +671,6 @@ fn Names.decode_to_find(self, bucket: Int, wanted: Id) -> Int? fails Damaged {
 
   var at = @bucket_start(bucket), name = Buffer(wanted.size)
   for number in bucket * bucket_size..min((bucket + 1) * bucket_size, @size) {
-    invariant @is_decoding(number, at, name.bytes(), number == bucket * bucket_size)
-    invariant @lacks(bucket * bucket_size, number, wanted.bytes())
-
     at = @read_next(
       at,
       edit name,
@@ -806,7 +733,6 @@ inline fn Names.bucket_start(self, bucket: Int) -> Size fails Damaged {
   require 0 <= bucket < @bucket_count()
   claim if succeeds { @is_decoding(bucket * bucket_size, result, [], true) }
 
-  proof bucket_starts_afresh(self, bucket)
   Size.of(@bucket_starts.at(bucket) - @skipped) else fail Damaged {}
 }
 
@@ -832,7 +758,6 @@ inline fn Names.read_next(
   if start + entry.shared_size > output.size { fail Damaged {} }
   output.truncate(start + entry.shared_size)
   output.add_id(entry.rest)
-  prove output.bytes()[start..] == before[..entry.shared_size] + entry.rest.bytes()
   proof decoding_one_more(self, number, at, before, is_first, entry)
   entry.end
 }

@@ -113,7 +113,6 @@ pub fn Packed.of(values: [Value]) -> Packed {
 
   var array = Packed(values.size, values.max() else 0)
   for index, value in values {
-    invariant array.size == values.size
     invariant every k in 0..values.size {
       array.numbers()[k] == if k < index { values[k] } else { 0 }
     }
@@ -127,11 +126,9 @@ pub fn Packed.of(values: [Value]) -> Packed {
 pub fn write(values: [Value], edit output: List<u8>) {
   claim (old output).is_prefix_of(output) and reads_back_as(output[old output.size..], values)
 
-  spec before = output
   pieces = Packed.of(values).into_pieces()
   output.extend(pieces[0])
   output.extend(pieces[1])
-  prove output[before.size..] == pieces[0] + pieces[1]
 }
 
 // An array that's still in the file. Its numbers start at byte `start`.

@@ -55,10 +55,6 @@ simd fn Listing.add(edit self, rows: Sheet, place_column: Column, corner_column:
   @corners.reserve(rows.column_size(corner_column) + 4 * rows.row_count + id.slack)
   @names.make_room(rows.row_count, rows.column_size(place_column))
   for row in 0..rows.row_count {
-    invariant every place in 0..@names.ids.count {
-      any own in @places { own == place }
-    }
-
     @corners.push(rows.id(row, corner_column), [u32(@corners.count)])
     name = rows.id(row, place_column)
     @places.push(@names.find_or_add(name, name.hash(), u32(@names.ids.count)))
@@ -158,14 +154,11 @@ fn group_ends(places: [u32], count: Size) -> List<u32> {
     ends[..count][place] += 1
   }
 
-  proof groups_are_adjacent(places, 0)
   for k in 1..ends.size {
-    invariant ends.size == count + 1
     invariant every j in 0..ends.size {
       ends[j] == if j < k { rows_before(places, j + 1) } else { rows_of(places, j, places.size) }
     }
 
-    proof groups_are_adjacent(places, k)
     ends[k] += ends[k - 1]
   }
 
@@ -180,13 +173,6 @@ fn grouped(rows: [Entrance], places: [u32], edit starts: [u32]) -> List<Entrance
 
   var entrances = List.filled(places.size, Entrance { corner: 0, position: 0 })
   for row, place in places {
-    invariant entrances.size == places.size
-    invariant every k in 0..starts.size {
-      starts[k] == rows_before(places, k + 1) - rows_of(places, k, row)
-    }
-
-    invariant every done in 0..row { entrances.get(slot(places, done)) == rows[done] }
-
     proof slot_is_free(places, row)
     starts[place] -= 1
     entrances[starts[place]] = rows[row]
@@ -246,7 +232,6 @@ pub inline fn Places.nearest(self, place: u32, from: u32) -> [Entrance] {
 
   own = @entrances_of(place)
   after = own.partition_point(entrance => entrance.position < from)
-  proof neighbors_are_nearest(own, from, after)
   own[max(after - 1, 0)..min(after + 1, own.size)]
 }
 
@@ -380,7 +365,6 @@ fn all_nearest(places: Places, from: u32) -> (List<Entrance>, List<u32>) {
   starts.reserve_exact(places.names.ids.count)
   for place in 0..places.names.ids.count {
     invariant starts.size == place + 1 and starts[place] == nearest.size <= 2 * place
-    invariant are_pairs(starts, nearest.size) and has_nearest(nearest, starts, places, from)
 
     own = places.nearest(u32(place), from)
     proof one_more_place(nearest, starts, own, places, from)
@@ -404,8 +388,6 @@ fn better_of_each(
   entrances.reserve_exact(starts.size - 1)
   best_ranks.reserve_exact(starts.size - 1)
   for place in 0..starts.size - 1 {
-    invariant entrances.size == place and are_better(entrances, best_ranks, nearest, starts, ranks)
-
     (first, last) = (starts[place], starts[place + 1] - 1)
     best = if ranks[last] > ranks[first] { last } else { first }
     entrances.push(nearest[best])

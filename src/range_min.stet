@@ -42,12 +42,9 @@ pub fn write_directory(values: Packed) -> List<u8> {
   while not level.is_empty() {
     invariant 0 <= count <= 32 and span == 1 << count
     invariant level.size == max(values.size / block_size - span + 1, 0)
-    invariant is_true_level(level, values.numbers(), span)
     invariant reads_back_as_levels(output, count, values.numbers())
 
-    spec before = output
     packed.write(level, edit output)
-    proof one_more_level(before, output, count, level, values.numbers())
     double_span(edit level, span, proof_only(values.numbers()))
     span *= 2
     spec count += 1
@@ -61,30 +58,10 @@ fn double_span(edit level: List<Value>, span: Size, values: ProofOnly<List<Int>>
   proved require span > 0, is_true_level(level, values, span)
   claim level.size == max(old level.size - span, 0) and is_true_level(level, values, 2 * span)
 
-  spec before = level
   next_size = max(level.size - span, 0)
-  for block in 0..next_size {
-    invariant level.size == before.size
-    invariant every k in 0..level.size {
-      level[k] == if k < block { min(before[k], before[k + span]) } else { before[k] }
-    }
-
-    level[block] = min(level[block], level[block + span])
-  }
+  for block in 0..next_size { level[block] = min(level[block], level[block + span]) }
 
   level.truncate(next_size)
-  prove every k in 0..level.size {
-    is_least(level[k], values, k * block_size, (k + 2 * span) * block_size)
-  } by {
-    least_of_both(
-      before[k],
-      before[k + span],
-      values,
-      k * block_size,
-      (k + span) * block_size,
-      (k + 2 * span) * block_size,
-    )
-  }
 }
 
 // Whether the levels that start at `at` in a file are the true directory of these values.
@@ -132,7 +109,6 @@ pub fn Stored.locate(edit reader: Reader, edit at: Size) -> Stored fails Damaged
   var levels = List<packed.Stored>()
   for k in 0..u64(block_count).bit_width() {
     invariant levels.size == k
-    invariant every j, level in levels { level.size == block_count - (1 << j) + 1 }
     invariant every contents: List<u8> {
       if reader.source.holds(contents) {
         at == level_start(contents, first, k) and every j, level in levels {
@@ -206,13 +182,6 @@ pub fn Stored.read_part(self, edit reader: Reader, from: Size, to: Size, part_si
   }
 
   values = @values.read(edit reader, from, to)
-  prove every contents: List<u8> {
-    if reader.source.holds(contents) and @has_true_directory(contents) and blocks is some(level) {
-      is_true_level(level.numbers(), values.numbers(), 1)
-    }
-  } by {
-    part_of_level(@levels[0].numbers(contents), @values.numbers(contents), from, to)
-  }
 
   Part { values, blocks }
 }
@@ -275,15 +244,7 @@ fn scan(values: Packed, from: Int, to: Int) -> Value {
   }
 
   var least: Value = packed.max_value
-  for index in from..to {
-    invariant if from < index {
-      is_least(least, values.numbers(), from, index)
-    } else {
-      least == packed.max_value
-    }
-
-    least = min(least, values.at(index))
-  }
+  for index in from..to { least = min(least, values.at(index)) }
 
   least
 }

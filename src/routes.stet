@@ -80,11 +80,6 @@ pub proof fn width_is_the_best(
 ) {
   require edges.size <= 1 << 32, is_true(:limited(:step_free(width), segment), edges, from, to)
   claim can_travel(edges, from, to, width) and not can_travel(edges, from, to, width + 1)
-
-  widths_are_priorities(edges, from, to, width)
-  widths_are_priorities(edges, from, to, width + 1)
-  bottleneck_decides(edges, from, to, segment, least_priority(width))
-  bottleneck_decides(edges, from, to, segment, least_priority(width + 1))
 }
 
 // Rule 2: the segment that's named has exactly that width. It's on a route that's that wide, and
@@ -105,7 +100,6 @@ pub proof fn bottleneck_is_on_a_best_route(
       and route.corners.all_distinct(corner => corner)
   }
 
-  unfold has_route(edges, from, to, priority(edges, segment))
   prove every route: Route {
     if route.leads(edges, from, to) and route.is_at_least(edges, priority(edges, segment)) {
       any direct: Route {
@@ -135,15 +129,7 @@ pub proof fn fits_exactly_if_there_is_a_route(
   require edges.size <= 1 << 32, is_true(found, edges, from, to)
   claim found.fits(chair) == can_travel(edges, from, to, chair)
 
-  widths_are_priorities(edges, from, to, chair)
   standing_still(edges, from, least_priority(chair))
-  if has_route(edges, from, to, least_priority(chair)) {
-    lower_bar(edges, from, to, least_priority(chair), 0)
-  }
-
-  if found is :limited(_, segment) {
-    bottleneck_decides(edges, from, to, segment, least_priority(chair))
-  }
 }
 
 // A position from here on means that the corner has none.
@@ -217,7 +203,6 @@ pub proof fn worst_gap_is_the_passage(
 
   claim is_true(found, edges, a, b)
 
-  unfold is_leaf_order(edges, positions, joins)
   if found is :limited(_, segment) {
     open_gaps_have_a_route(edges, positions, joins, a, b, priority(edges, segment))
     closed_gap_has_no_route(edges, positions, joins, a, b, gap, priority(edges, segment) + 1)

@@ -47,7 +47,6 @@ pub fn Edges.new(edges: [Edge]) -> Edges {
   for edge in edges { last_corner = max(last_corner, max(edge.from, edge.to)) }
 
   tiers = tiers_of(keys)
-  proof runs_are_tiers(tiers, keys, links, edges)
   corner_limit = if edges.is_empty() { 0 } else { Int(last_corner) + 1 }
   Edges { links, tiers, corner_limit, edges: proof_only(edges) }
 }
@@ -77,14 +76,12 @@ fn tiers_of(keys: [u64]) -> List<Tier> {
     invariant 0 <= start <= k and (k < keys.size or start == k)
     invariant every j in start..min(k + 1, keys.size) { keys[j] >> 32 == keys[start] >> 32 }
     invariant start == 0 or start == keys.size or keys[start - 1] >> 32 != keys[start] >> 32
-    invariant every tier in tiers { is_run(tier, keys) }
     invariant every j in 0..start {
       any tier in tiers { tier.grade == keys[j] >> 32 }
     }
 
     if k + 1 == keys.size or keys[k + 1] >> 32 != key >> 32 {
       tiers.push(Tier { grade: Grade(key >> 32), start: u32(start), end: u32(k + 1) })
-      prove tiers[tiers.size - 1].grade == key >> 32
       start = k + 1
     }
   }
@@ -142,7 +139,6 @@ fn first_segments_of(parts: [Edges]) -> List<u32> {
     invariant firsts.size == k + 1 and are_parts_of(parts[..k], firsts, all_edges(parts[..k]))
 
     next = firsts[k] + u32(part.links.size)
-    proof one_more_part(parts, k, firsts, next)
     firsts.push(next)
   }
 
@@ -154,15 +150,8 @@ fn turns_of(parts: [Edges]) -> List<Turn> {
 
   var turns = List<Turn>()
   for k, part in parts {
-    invariant are_turns_of(turns, parts, k)
-
-    spec before = turns
     added = part.tiers.map(tier => Turn { part: u32(k), tier })
     turns.extend(added)
-    prove every j, turn in before { turns[j] == turn }
-    prove every j, tier in part.tiers {
-      turns[before.size + j].part == k and turns[before.size + j].tier == tier
-    }
   }
 
   turns
@@ -176,8 +165,6 @@ pub fn Schedule.cuts(self, job_size: Size) -> List<Size> {
 
   var cuts: List<Size> = [0], size = 0
   for k, turn in @turns {
-    invariant cuts.size > 0 and cuts[0] == 0 and (k < @turns.size or cuts[cuts.size - 1] == k)
-
     size += turn.tier.end - turn.tier.start
     if size >= job_size or k + 1 == @turns.size {
       cuts.push(k + 1)
@@ -238,8 +225,6 @@ pub inline fn Schedule.candidates(self, start: Size, end: Size) -> List<Candidat
   var found = List<Candidate>()
   found.reserve_exact(@turns[start..end].sum(turn => Int(turn.tier.end - turn.tier.start)))
   for k in start..end {
-    invariant skip_none(found, @edges, @bar(start), @bar(k))
-
     if @turns.get(k + 8) is some(later) { @parts[later.part].links.prefetch(later.tier.start) }
     Turn { part, tier } = @turns[k]
     spec before = found

@@ -41,7 +41,6 @@ fn Subset.of_words(take words: List<u64>) -> Subset {
   var counts_before = List<u32>(), count = u32(0)
   for k, word in words {
     invariant counts_before.size == k and count == members_below(words, 64 * k).size
-    invariant every j in 0..k { counts_before[j] == members_below(words, 64 * j).size }
 
     proof ones_count_members(words, k, 64)
     counts_before.push(count)

@@ -88,11 +88,6 @@ fn Sweep.between(edit self, from: Str, to: Str) -> Passage<Text> {
       county.is_true_of_its_county(passage, from.bytes, to.bytes, contents)
     }
   } by {
-    prove max(origin, target) <= layout.keys_in(contents).size
-    prove if layout.has_true_directory(contents) {
-      is_rank(rank, layout.keys_in(contents), origin, target)
-    }
-
     county.reading_gives_the_truth(
       passage, from.bytes, to.bytes, contents, @layout, origin, target, rank,
     )
@@ -191,13 +186,7 @@ fn by_place(found: [List<(Size, u32)>], count: Size) -> List<u32?> {
 
   var positions: List<u32?> = List.filled(count, none)
   for matches in found {
-    invariant positions.size == count and are_among(positions, found)
-
-    for (k, position) in matches {
-      invariant positions.size == count and are_among(positions, found)
-
-      positions[k] = position
-    }
+    for (k, position) in matches { positions[k] = position }
   }
 
   positions
@@ -266,7 +255,6 @@ simd fn add_corners(
 
   claim are_added_from(old found, found, wanted, ids, positions.numbers())
 
-  spec before = found
   var last = Buffer(id.slack)
   first = ids.first_name(0)
   ids.add_name(ids.size - 1, edit last)
@@ -274,15 +262,8 @@ simd fn add_corners(
   start = wanted.partition_point(corner => corner.less(first))
   here = wanted[start..][..wanted[start..].partition_point(corner => not last.whole().less(corner))]
   for k, bucket in ids.buckets(here) {
-    invariant if are_within(before, wanted.size, corner_count) {
-      are_within(found, wanted.size, corner_count)
-    }
-
-    invariant are_added_from(before, found, wanted, ids, positions.numbers())
-
     number = ids.find_in_bucket(bucket, here[k]) else continue
     position = positions.at(number)
-    prove ids.has(number, wanted[start + k].bytes())
     if position >= corner_count { fail Damaged {} }
     found.push((start + k, u32(position)))
   }
@@ -333,17 +314,7 @@ pub fn Sweep.ranks(edit self, origin: u32, targets: [u32]) -> List<Rank> {
   }
 
   var ranks = ranks_from(origin, stops, stretches, positions)
-  spec with_origin = ranks
   ranks.truncate(targets.size)
-  prove every contents: List<u8> {
-    if @is_over(contents) and layout.has_true_directory(contents) {
-      are_ranks(ranks, layout.keys_in(contents), origin, targets)
-    }
-  } by {
-    prove layout.keys_in(contents).size == @layout.gaps.values.size
-    prove are_ranks(with_origin, layout.keys_in(contents), origin, positions)
-    dropping_the_origin(with_origin, layout.keys_in(contents), origin, targets)
-  }
 
   ranks
 }
@@ -409,16 +380,9 @@ simd fn add_lows(part: range_min.Part, from: Size, stops: [u64], edit found: Lis
     are_part_lows(found, old found.size, part.values.numbers(), from, stops, stops.size)
   }
 
-  spec before = found
   to = from + part.values.size
   first = max(stops.partition_point(stop => position_of(stop) <= from), 1)
   for k in first..stops.size {
-    invariant before.is_prefix_of(found)
-    invariant every j in before.size..found.size { found[j].stretch < stops.size - 1 }
-    invariant if is_in_order(stops) and part.has_true_blocks() {
-      are_part_lows(found, before.size, part.values.numbers(), from, stops, k)
-    }
-
     (start, end) = (max(position_of(stops[k - 1]), from), min(position_of(stops[k]), to))
     if start >= to { break }
     if start < end {
@@ -437,11 +401,8 @@ fn least_of_each(found: [List<Low>], count: Size) -> List<Value> {
   claim result.size == count and has_least_lows(result, found, found.size)
 
   var stretches: List<Value> = List.filled(count, packed.max_value)
-  for job, lows in found {
-    invariant stretches.size == count and has_least_lows(stretches, found, job)
-
+  for lows in found {
     for k, low in lows {
-      invariant stretches.size == count and has_least_lows(stretches, found, job)
       invariant every j in 0..k { stretches[lows[j].stretch] <= lows[j].key }
 
       stretches[low.stretch] = min(stretches[low.stretch], low.key)
@@ -468,7 +429,6 @@ fn ranks_from(origin: u32, stops: [u64], stretches: [Value], positions: [u32]) -
 
   var worst: Rank = key.same_corner
   for k in home + 1..stops.size {
-    invariant ranks.size == stops.size and is_ranked(worst, stretches, stops, home, k - 1)
     invariant every j in home..k {
       is_ranked(ranks[number_of(stops[j])], stretches, stops, home, j)
     }
@@ -480,7 +440,6 @@ fn ranks_from(origin: u32, stops: [u64], stretches: [Value], positions: [u32]) -
 
   worst = key.same_corner
   for k in reverse 0..home {
-    invariant ranks.size == stops.size and is_ranked(worst, stretches, stops, home, k)
     invariant every j in k..stops.size {
       is_ranked(ranks[number_of(stops[j])], stretches, stops, home, j)
     }
@@ -548,9 +507,6 @@ fn with_ids(unnamed: [Passage<Int>], take ids: List<Buffer?>) -> List<Passage<Bu
   var passages = List<Passage<Buffer>>()
   for k, name in take ids {
     invariant passages.size == k
-    invariant every j, passage in passages {
-      passage.is_like(unnamed[j]) and if passage is :limited(_, own) { (old ids)[j] == own }
-    }
 
     passages.push(match unnamed[k] {
       :same_corner => :same_corner
@@ -610,15 +566,10 @@ fn by_number(take found: List<List<Named>>, segments: [u32]) -> List<Buffer?> {
   claim are_ids_among(result, found, segments)
 
   var ids: List<Buffer?> = List.filled(segments.size, none)
-  for job, named in take found {
+  for named in take found {
     invariant are_ids_among(ids, old found, segments)
 
-    for k, item in take named {
-      invariant are_ids_among(ids, old found, segments)
-
-      prove item == (old found)[job][k]
-      ids[number_of(item.word)] = take item.id
-    }
+    for item in take named { ids[number_of(item.word)] = take item.id }
   }
 
   ids
@@ -668,15 +619,11 @@ simd fn add_ids(part: Names, from: Size, wanted: [u64], edit found: List<Named>)
   claim never panics
   claim are_named_from(old found, found, wanted, part, from)
 
-  spec before = found
   for k in wanted.partition_point(word => position_of(word) < from)..wanted.size {
-    invariant are_named_from(before, found, wanted, part, from)
-
     word = wanted[k]
     if not from <= position_of(word) < from + part.size { break }
     var name = Buffer(id.slack)
     part.add_name(position_of(word) - from, edit name)
-    prove part.has(position_of(word) - from, name.bytes())
     found.push(Named { word, id: name })
   }
 }

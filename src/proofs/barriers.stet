@@ -90,16 +90,6 @@ proof fn ones_count_barriers(mask: u64, keys: [Int], least_fitting: Int, start: 
   }
 }
 
-proof fn count_grows_at_barriers(keys: [Int], least_fitting: Int, from: Int, to: Int) {
-  require 0 <= from <= to
-  decreases to - from
-  claim count_before(keys, least_fitting, from) <= count_before(keys, least_fitting, to)
-  claim (count_before(keys, least_fitting, from) == count_before(keys, least_fitting, to))
-    == every gap in from..to { not is_barrier(keys, least_fitting, gap) }
-
-  if from < to { count_grows_at_barriers(keys, least_fitting, from, to - 1) }
-}
-
 // The state of `record_lows`. Of the barriers that it has visited, `lowest` has the least key.
 spec fn is_visiting(
   barriers: u64,
@@ -194,9 +184,6 @@ proof fn lows_mark_block(
   unfold has_marks(
     block.barriers, block.least_so_far, block.least_from_here, keys, least_fitting, start,
   )
-  prove every k in 0..block_size {
-    if has_bit(block.barriers, k) { key_at(unpacked, k) == key_at(keys, start + k) }
-  }
 }
 
 // `left` has the barriers in done..to, so there's none before its lowest bit.
@@ -218,12 +205,6 @@ proof fn no_barrier_is_skipped(
   spec next = if left == 0 { to } else { start + left.trailing_zeros() }
   claim left == 0 or (done <= next < to and is_barrier(keys, least_fitting, next))
   claim every gap in done..next { not is_barrier(keys, least_fitting, gap) }
-
-  zero_has_no_bits()
-  if left != 0 { lowest_bit(left) }
-  prove every gap in done..next { not is_barrier(keys, least_fitting, gap) } by {
-    prove not has_bit(left, gap - start)
-  }
 }
 
 proof fn last_low_is_worst(block: Block, keys: [Int], least_fitting: Int, start: Int, to: Int) {
@@ -244,13 +225,9 @@ proof fn last_low_is_worst(block: Block, keys: [Int], least_fitting: Int, start:
     block.barriers, block.least_so_far, block.least_from_here, keys, least_fitting, start,
   )
   masking_a_range(block.least_so_far, 0, to)
-  zero_has_no_bits()
   if lows != 0 { highest_bit(lows) }
   prove every gap in start..start + to {
     if is_barrier(keys, least_fitting, gap) { lows != 0 and key_at(keys, last) <= keys[gap] }
-  } by {
-    prove has_bit(block.barriers, gap - start)
-    prove any j in 0..block_size { has_bit(lows, j) and key_at(keys, start + j) <= keys[gap] }
   }
 }
 
@@ -268,16 +245,10 @@ proof fn first_low_is_worst(block: Block, keys: [Int], least_fitting: Int, start
     start + block_size,
   )
 
-  unfold has_marks(
-    block.barriers, block.least_so_far, block.least_from_here, keys, least_fitting, start,
-  )
-  masking_a_range(block.least_from_here, from, 0)
-  zero_has_no_bits()
   if lows != 0 { lowest_bit(lows) }
   prove every gap in start + from..start + block_size {
     if is_barrier(keys, least_fitting, gap) { lows != 0 and key_at(keys, first) <= keys[gap] }
   } by {
-    prove has_bit(block.barriers, gap - start)
     prove any j in 0..block_size { has_bit(lows, j) and key_at(keys, start + j) <= keys[gap] }
   }
 }

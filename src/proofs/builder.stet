@@ -50,11 +50,6 @@ proof fn packing_keeps_ranks(
 
   claim county.has_true_ranks(numbers, keys, named)
 
-  prove joins.all_distinct(join => join.gap) by {
-    unfold is_leaf_order(county.edges, order.positions, joins)
-  }
-
-  unfold county.has_true_ranks(numbers, keys, named)
   prove every a, from in county.corners {
     every b, to in county.corners {
       every rank: Rank {

@@ -67,22 +67,7 @@ proof fn reading_answers(
     layout.segments_start(contents),
     county.ids_of(kept),
   )
-  unfold county.has_true_ranks(positions_in(contents), keys_in(contents), kept)
   prove is_true_rank(rank, kept.segments, county.edges, county.corners[a], county.corners[b])
-  unfold is_true_rank(rank, kept.segments, county.edges, county.corners[a], county.corners[b])
-  if found is :limited(_, name)
-      and key.passage_of(rank, sections.segments.size) is some(:limited(_, number)) {
-    names.name_is_listed(
-      contents,
-      layout.segments_start(contents),
-      county.ids_of(kept),
-      number,
-      name.bytes,
-    )
-    prove county.segment_ids[kept.segments[number]] == name.bytes
-  }
-
-  prove county.has_passage(found, a, b)
 }
 
 pub proof fn reading_gives_the_truth(
@@ -102,7 +87,6 @@ pub proof fn reading_gives_the_truth(
   require is_read_from(found, contents, sections.segments.size, origin, target, rank)
   claim is_true_of_its_county(found, from, to, contents)
 
-  unfold is_true_of_its_county(found, from, to, contents)
   prove every county: County {
     every kept: Kept {
       if county.is_indexed_by(contents, kept) { county.answers(found, from, to) }
@@ -137,11 +121,8 @@ proof fn rank_decides(
   claim routes.can_travel(edges, from, to, chair)
     == (rank == key.same_corner or rank >= key.least_fitting(chair, kept.size))
 
-  unfold is_true_rank(rank, kept, edges, from, to)
   if key.passage_of(rank, kept.size) is some(found) {
     if found is :limited(clearance, number) {
-      key.least_fitting_agrees(clearance, number, kept.size, chair)
-      prove rank == key.encode(key.grade_of(clearance), number, kept.size)
       routes.fits_exactly_if_there_is_a_route(
         :limited(clearance, kept[number]),
         edges,
@@ -149,8 +130,6 @@ proof fn rank_decides(
         to,
         chair,
       )
-    } else {
-      routes.fits_exactly_if_there_is_a_route(found, edges, from, to, chair)
     }
   }
 }

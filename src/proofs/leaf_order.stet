@@ -52,34 +52,6 @@ spec fn is_placed_from(positions: [u32], model: Model, starts: [u32], first: Int
     }
 }
 
-proof fn roots_are_placed_first(model: Model, parents: [u32], starts: [u32]) {
-  require is_sound(model, parents), are_starts(starts, parents, root_mark - 1)
-  claim is_placed_from(starts, model, starts, model.made.size)
-
-  unfold follows_parents(model.spots, model.made, parents)
-  unfold is_placed_from(starts, model, starts, model.made.size)
-  prove every k in 0..model.made.size { can_place(model, starts, k) } by {
-    prove follows_parent(model.spots, model.made, parents, model.made[k].child)
-  }
-}
-
-proof fn placing_a_child(positions: [u32], model: Model, starts: [u32], k: Int, position: u32) {
-  require 0 <= k < model.made.size, is_placed_from(positions, model, starts, k + 1)
-
-  spec merge = model.made[k]
-
-  require positions.get(merge.child) is some(parent)
-    and positions.get(parent) is some(above)
-    and position == above + merge.offset
-
-  claim position == final(model.spots, starts, merge.child)
-  claim is_placed_from(positions.with_item_at(merge.child, position), model, starts, k)
-
-  unfold is_placed_from(positions, model, starts, k + 1)
-  unfold is_placed_from(positions.with_item_at(merge.child, position), model, starts, k)
-  prove can_place(model, starts, k)
-}
-
 spec fn is_join(join: Join, model: Model, starts: [u32], k: Int) -> Bool {
   model.made.get(k) is some(merge)
     and join.segment == merge.segment
@@ -102,42 +74,6 @@ proof fn last_batch_is_next(batches: [List<Merge>], made: [Merge], count: Int) {
   claim last.size <= count
     and batches[..batches.size - 1].flat_map(batch => batch) == made[..count - last.size]
   claim every k, merge in last { merge == made[count - last.size + k] }
-
-  prove batches[..batches.size - 1].flat_map(batch => batch) + last == made[..count]
-}
-
-proof fn more_joins(
-  joins: [List<Join>],
-  placed: List<Join>,
-  model: Model,
-  starts: [u32],
-  end: Int,
-) {
-  require are_joins_from(joins.flat_map(batch => batch), model, starts, end)
-  require every k, join in placed { is_join(join, model, starts, end - 1 - k) }
-  claim are_joins_from(
-    (joins + [placed]).flat_map(batch => batch),
-    model,
-    starts,
-    end - placed.size,
-  )
-
-  prove (joins + [placed]).flat_map(batch => batch) == joins.flat_map(batch => batch) + placed
-}
-
-// Two corners that have positions have different ones.
-proof fn rows_do_not_overlap(model: Model, parents: [u32], starts: [u32], a: Int, b: Int) {
-  require is_sound(model, parents), are_starts(starts, parents, root_mark - 1)
-  require 0 <= a < parents.size, 0 <= b < parents.size, final(model.spots, starts, a) < root_mark
-  claim a == b or final(model.spots, starts, a) != final(model.spots, starts, b)
-  claim root_of(model.spots, a) != root_of(model.spots, b)
-    or final(model.spots, starts, b) < root_mark
-
-  unfold fills_rows(model.spots, parents)
-  (first, second) = (model.spots[a], model.spots[b])
-  prove 0 <= first.offset < size_of(parents, first.root)
-    and 0 <= second.offset < size_of(parents, second.root)
-  cases first.root == second.root
 }
 
 // Returns the number of the merge whose gap comes just before this place in a row.
@@ -175,52 +111,6 @@ spec fn is_laid_out(
     and (every k, merge in model.made {
       model.spots.get(merge.child) is some(spot) and spot.merge == k
     })
-}
-
-proof fn join_is_on_its_segment(
-  positions: [u32],
-  joins: [Join],
-  model: Model,
-  parents: [u32],
-  starts: [u32],
-  k: Int,
-) {
-  require is_laid_out(positions, joins, model, parents, starts), 0 <= k < joins.size
-  claim model.edges.get(joins[k].segment) is some(edge)
-    and edge.grade == joins[k].grade
-    and max(routes.position_of(positions, edge.from), routes.position_of(positions, edge.to))
-      < routes.unplaced
-    and routes.is_between(positions, edge.from, edge.to, joins[k].gap)
-
-  unfold is_greedy(model.spots, model.made, model.edges)
-  merge = model.made[joins.size - 1 - k]
-  prove merge.segment < model.edges.size
-  edge = model.edges[merge.segment]
-  prove spans(model.spots, edge, merge.child)
-  rows_do_not_overlap(model, parents, starts, merge.child, edge.from)
-  rows_do_not_overlap(model, parents, starts, merge.child, edge.to)
-}
-
-proof fn joins_differ(
-  positions: [u32],
-  joins: [Join],
-  model: Model,
-  parents: [u32],
-  starts: [u32],
-  j: Int,
-  k: Int,
-) {
-  require is_laid_out(positions, joins, model, parents, starts), 0 <= j < k < joins.size
-  claim joins[j].gap != joins[k].gap and joins[j].segment != joins[k].segment
-
-  unfold is_greedy(model.spots, model.made, model.edges)
-  rows_do_not_overlap(
-    model,
-    parents,
-    starts,
-    model.made[joins.size - 1 - j].child,
-    model.made[joins.size - 1 - k].child,
-  )
 }
 
 proof fn spanned_gap_is_open(
@@ -266,38 +156,6 @@ proof fn placing_gives_leaf_order(
   claim is_leaf_order(model.edges, positions, joins)
 
   edges = model.edges
-  prove is_laid_out(positions, joins, model, parents, starts) by {
-    unfold is_placed_from(positions, model, starts, 0)
-    unfold follows_parents(model.spots, model.made, parents)
-  }
-
-  prove every a, position in positions {
-    every b in 0..a { position >= routes.unplaced or positions[b] != position }
-  } by {
-    rows_do_not_overlap(model, parents, starts, a, b)
-  }
-
-  prove every k, join in joins {
-    every j in 0..k {
-      joins[j].gap != join.gap and joins[j].segment != join.segment
-    }
-  } by {
-    joins_differ(positions, joins, model, parents, starts, j, k)
-  }
-
-  prove every k, join in joins {
-    edges.get(join.segment) is some(edge)
-      and edge.grade == join.grade
-      and max(routes.position_of(positions, edge.from), routes.position_of(positions, edge.to))
-        < routes.unplaced
-      and routes.is_between(positions, edge.from, edge.to, join.gap)
-  } by {
-    join_is_on_its_segment(positions, joins, model, parents, starts, k)
-  }
-
-  prove every edge in edges { is_inside(model.spots, edge) } by {
-    unfold is_done_down_to(model.spots, edges, 0)
-  }
 
   prove every segment, edge in edges {
     every gap in 0..1 << 32 {
@@ -308,6 +166,4 @@ proof fn placing_gives_leaf_order(
   } by {
     spanned_gap_is_open(positions, joins, model, parents, starts, segment, gap)
   }
-
-  unfold is_leaf_order(edges, positions, joins)
 }

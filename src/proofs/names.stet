@@ -93,12 +93,6 @@ proof fn one_more_entry(first: [u8], coded: [Coded], next: Coded) {
   claim follow(first, coded + [next])
     and spelling(coded + [next]) == spelling(coded) + entry_for(next)
   claim names_of(coded + [next]) == names_of(coded) + [next.name]
-
-  unfold follow(first, coded)
-  unfold follow(first, coded + [next])
-  prove every k in 0..coded.size + 1 {
-    name_before(first, coded + [next], k) == name_before(first, coded, k)
-  }
 }
 
 proof fn one_more_start(starts: [Int], coded: [Coded], number: Int, next: Coded) {
@@ -108,10 +102,6 @@ proof fn one_more_start(starts: [Int], coded: [Coded], number: Int, next: Coded)
 
   spec more = if starts_bucket { starts + [spelling(coded).size] } else { starts }
   claim are_bucket_starts(more, coded + [next], number)
-
-  unfold are_bucket_starts(starts, coded, number)
-  unfold are_bucket_starts(more, coded + [next], number)
-  spelling_joins(coded, [next])
 }
 
 proof fn joining_entries(a: [Coded], b: [Coded], a_starts: [Int], b_starts: [Int], starts: [Int]) {
@@ -123,32 +113,6 @@ proof fn joining_entries(a: [Coded], b: [Coded], a_starts: [Int], b_starts: [Int
     and names_of(a + b) == names_of(a) + names_of(b)
 
   spelling_joins(a, b)
-  prove follow([], a + b) by {
-    unfold follow([], a)
-    unfold follow(name_before([], a, a.size), b)
-    unfold follow([], a + b)
-    prove every k in 0..a.size + b.size {
-      name_before([], a + b, k)
-        == if k < a.size {
-          name_before([], a, k)
-        } else {
-          name_before(name_before([], a, a.size), b, k - a.size)
-        }
-    }
-  }
-
-  unfold are_bucket_starts(a_starts, a, 0)
-  unfold are_bucket_starts(b_starts, b, a.size)
-  unfold are_bucket_starts(starts, a + b, 0)
-  prove every bucket, start in starts {
-    start == offset_of(a + b, bucket * bucket_size) and (a + b)[bucket * bucket_size].shared == 0
-  } by {
-    if bucket >= a_starts.size {
-      k = bucket * bucket_size - a.size
-      prove b_starts[bucket - a_starts.size] == offset_of(b, k) and b[k].shared == 0
-      prove offset_of(a + b, a.size + k) == spelling(a).size + offset_of(b, k)
-    }
-  }
 }
 
 proof fn entry_is_in_place(first: [u8], coded: [Coded], k: Int) {
@@ -159,11 +123,7 @@ proof fn entry_is_in_place(first: [u8], coded: [Coded], k: Int) {
   claim share(coded[k].name, name_before(first, coded, k), coded[k].shared)
   claim coded[k].name == name_before(first, coded, k)[..coded[k].shared] + coded[k].rest()
 
-  unfold follow(first, coded)
-  unfold offset_of(coded, k)
   unfold offset_of(coded, k + 1)
-  prove spelling(coded[..k + 1]) == spelling(coded[..k]) + entry_for(coded[k])
-  prove spelling(coded) == spelling(coded[..k + 1]) + spelling(coded[k + 1..])
 }
 
 spec fn Entry.is_for(self, coded: Coded, at: Int) -> Bool {
@@ -183,26 +143,6 @@ spec fn has_sizes_at(bytes: [u8], at: Int, coded: Coded) -> Bool {
     and leb128.first(second) == coded.rest().size
     and leb128.end(first, 0) + leb128.end(second, 0) == coded.header_size()
     and coded.is_valid()
-}
-
-spec fn is_parsed_at(bytes: [u8], at: Int, coded: Coded) -> Bool {
-  has_sizes_at(bytes, at, coded)
-    and appears_at(bytes, coded.rest(), at + coded.header_size())
-    and if bytes[at] <= max_short_varint and bytes[at + 1] <= max_short_varint {
-      bytes[at] == coded.shared and bytes[at + 1] == coded.rest().size and coded.header_size() == 2
-    }
-}
-
-proof fn entry_is_parsed(bytes: [u8], at: Int, coded: Coded) {
-  require coded.is_valid(), appears_at(bytes, entry_for(coded), at)
-  claim is_parsed_at(bytes, at, coded)
-
-  (shared, size) = (leb128.encoding(coded.shared), leb128.encoding(coded.rest().size))
-  prove appears_at(bytes, shared, at) and appears_at(bytes, size, at + shared.size)
-  prove appears_at(bytes, coded.rest(), at + shared.size + size.size)
-  leb128.reads_back(bytes[at..], u64(coded.shared))
-  leb128.reads_back(bytes[at..][shared.size..], u64(coded.rest().size))
-  prove bytes[at] == shared[0] and bytes[at + shared.size] == size[0]
 }
 
 spec fn are_starts_of(starts: [Int], runs: [Run]) -> Bool {
@@ -280,18 +220,7 @@ proof fn picking_joins(a: [List<u8>], b: [List<u8>], kept: Subset, start: Int) {
   decreases b.size
   claim picked(a + b, kept, start) == picked(a, kept, start) + picked(b, kept, start + a.size)
 
-  if b.size > 0 {
-    picking_joins(a, b[..b.size - 1], kept, start)
-    prove (a + b)[..a.size + b.size - 1] == a + b[..b.size - 1]
-  }
-}
-
-proof fn picking_one_more(names: [List<u8>], kept: Subset, start: Int, k: Int) {
-  require 0 <= k < names.size
-  claim picked(names[..k + 1], kept, start)
-    == picked(names[..k], kept, start) + if kept.contains(start + k) { [names[k]] } else { [] }
-
-  prove names[..k + 1][..k] == names[..k]
+  if b.size > 0 { picking_joins(a, b[..b.size - 1], kept, start) }
 }
 
 proof fn picking_stops(names: [List<u8>], kept: Subset, start: Int, k: Int) {
@@ -301,7 +230,6 @@ proof fn picking_stops(names: [List<u8>], kept: Subset, start: Int, k: Int) {
   claim picked(names[..k], kept, start) == picked(names, kept, start)
 
   picking_joins(names[..k], names[k..], kept, start)
-  prove names[..k] + names[k..] == names
   picking_counts(names, kept, start)
 }
 
@@ -321,8 +249,6 @@ proof fn first_parts_have_picked_names(
 
   if count > 0 {
     first_parts_have_picked_names(parts, runs, starts, kept, count - 1)
-    prove all_names(runs[..count]) == all_names(runs[..count - 1]) + runs[count - 1].names()
-    prove kept_names(parts[..count]) == kept_names(parts[..count - 1]) + names_in(parts[count - 1])
     picking_joins(all_names(runs[..count - 1]), runs[count - 1].names(), kept, 0)
   }
 
@@ -342,11 +268,7 @@ proof fn parts_have_picked_names(
   claim kept_names(parts).size == kept.below(starts[count]).size
 
   first_parts_have_picked_names(parts, runs, starts, kept, count)
-  prove every k in 0..count { kept_names(parts[..k]).size == kept.below(starts[k]).size } by {
-    first_parts_have_picked_names(parts, runs, starts, kept, k)
-  }
-
-  unfold are_consecutive(parts)
+  prove every k in 0..count { kept_names(parts[..k]).size == kept.below(starts[k]).size }
 }
 
 // Whether a file has these entries in start..end, with these buckets.
@@ -389,11 +311,7 @@ spec fn is_header(header: [u8], size: Int, bucket_starts: [Int], entries_size: I
   }
 }
 
-proof fn varint_is_short(number: u64) {
-  claim leb128.encoding(Int(number)).size <= leb128.max_size
-
-  leb128.reads_back(leb128.encoding(Int(number)), number)
-}
+proof fn varint_is_short(number: u64) { claim leb128.encoding(Int(number)).size <= leb128.max_size }
 
 proof fn header_reads_back(
   count: [u8],
@@ -408,21 +326,7 @@ proof fn header_reads_back(
   spec header = count + array + varint
   claim is_header(header, size, bucket_starts, entries_size)
 
-  unfold is_header(header, size, bucket_starts, entries_size)
   varint_is_short(u64(entries_size))
-  prove every contents: List<u8> {
-    every at in 0..contents.size + 1 {
-      if appears_at(contents, header, at) {
-        has_header_at(contents, at, header.size, size, bucket_starts, entries_size)
-      }
-    }
-  } by {
-    prove appears_at(contents, count, at) and appears_at(contents, array, at + 4)
-    prove appears_at(contents, varint, at + 4 + array.size)
-    prove packed.end_at(contents, at + 4) == at + 4 + array.size
-    leb128.reads_back(varint_bytes(contents, at + 4 + array.size), u64(entries_size))
-    unfold end_at(contents, at)
-  }
 }
 
 proof fn section_reads_back(header: [u8], coded: [Coded], bucket_starts: [Int]) {
@@ -431,28 +335,4 @@ proof fn section_reads_back(header: [u8], coded: [Coded], bucket_starts: [Int]) 
 
   spec bytes = header + spelling(coded)
   claim reads_back_as(bytes, names_of(coded))
-
-  unfold reads_back_as(bytes, names_of(coded))
-  unfold is_header(header, coded.size, bucket_starts, spelling(coded).size)
-  prove every contents: List<u8> {
-    every at in 0..contents.size + 1 {
-      if appears_at(contents, bytes, at) {
-        are_at(contents, at, names_of(coded)) and end_at(contents, at) == at + bytes.size
-      }
-    }
-  } by {
-    prove appears_at(contents, header, at)
-      and appears_at(contents, spelling(coded), at + header.size)
-    prove has_header_at(contents, at, header.size, coded.size, bucket_starts, spelling(coded).size)
-    prove fit_in_lists(names_of(coded)) by { unfold follow([], coded) }
-    coding = Coding { coded }
-    prove is_stored(
-      coding.coded,
-      contents,
-      bucket_starts,
-      entries_start_at(contents, at),
-      end_at(contents, at),
-    )
-    unfold are_at(contents, at, names_of(coded))
-  }
 }

@@ -6,7 +6,6 @@ proof fn numbers_fit(bytes: [u8], start: Int, size: Int, bits: Int) {
   claim every number in numbers_in(bytes, start, size, bits) { 0 <= number <= max_value }
 
   unfold numbers_in(bytes, start, size, bits)
-  prove pow2(bits) <= max_value + 1 by { cases bits }
 }
 
 proof fn is_zero_if_its_bits_are(bytes: [u8], first: Int, bits: Int) {
@@ -21,7 +20,6 @@ proof fn zeros_hold_zeros(bytes: [u8], size: Int, bits: Int) {
   require every byte in bytes { byte == 0 }
   claim every number in numbers_in(bytes, 0, size, bits) { number == 0 }
 
-  unfold numbers_in(bytes, 0, size, bits)
   prove every index in 0..size { number_at(bytes, index * bits, bits) == 0 } by {
     is_zero_if_its_bits_are(bytes, index * bits, bits)
   }
@@ -33,7 +31,6 @@ proof fn load_gives_number(bytes: [u8], size: Int, bits: Int, index: Int) {
   spec word = bytes.load_le64(index * bits / 8) >> (index * bits % 8)
   claim numbers_in(bytes, 0, size, bits)[index] == word & ((u64(1) << bits) - 1)
 
-  unfold numbers_in(bytes, 0, size, bits)
   low_bits.shifted_load_matches(bytes, index * bits)
   low_bits.field_is_number(word, bytes, index * bits, 0, bits)
 }
@@ -44,12 +41,6 @@ spec fn has_added_bits(before: [u8], after: [u8], first: Int, value: u64, bits: 
     bit_at(after, at)
       == if at < first + bits and has_bit(value, at - first) { 1 } else { bit_at(before, at) }
   }
-}
-
-proof fn shifted_bit(word: u64, value: u64, shift: Int, bits: Int, k: Int) {
-  require 0 <= shift < 8, 0 <= bits <= max_bits, value >> bits == 0, 0 <= k < 64
-  claim has_bit(word | (value <<% shift), k)
-    == (has_bit(word, k) or (k < shift + bits and has_bit(value, k - shift))) by bits
 }
 
 proof fn store_adds_bits(before: [u8], after: [u8], first: Int, value: u64, bits: Int) {
@@ -66,19 +57,6 @@ proof fn store_adds_bits(before: [u8], after: [u8], first: Int, value: u64, bits
   stored = word | (value <<% (first % 8))
   low_bits.load_matches(before, at)
   low_bits.stored_word_matches(stored, after, at)
-  prove every bit in 0..8 * after.size {
-    bit_at(after, bit)
-      == if bit < first + bits and has_bit(value, bit - first) { 1 } else { bit_at(before, bit) }
-  } by {
-    if 8 * at <= bit < 8 * at + 64 {
-      k = bit - 8 * at
-      shifted_bit(word, value, first % 8, bits, k)
-      prove Int(has_bit(word, k)) == bit_at(before, 8 * at + k)
-      prove Int(has_bit(stored, k)) == bit_at(after, 8 * at + k)
-    } else {
-      prove after[bit / 8] == before[bit / 8]
-    }
-  }
 }
 
 proof fn added_bits_set_number(
@@ -100,17 +78,9 @@ proof fn added_bits_set_number(
   unfold numbers_in(before, 0, size, bits)
   unfold numbers_in(after, 0, size, bits)
   first = index * bits
-  prove every other in 0..size {
-    other == index or number_at(after, other * bits, bits) == number_at(before, other * bits, bits)
-  } by {
-    prove other * bits + bits <= first or first + bits <= other * bits
-    prove 0 <= other * bits and other * bits + bits <= size * bits
-    low_bits.same_bits_give_same_number(after, other * bits, before, other * bits, bits)
-  }
 
   if was[index] == 0 {
     is_zero_if_its_bits_are(before, first, bits)
-    prove 0 <= first and first + bits <= size * bits
     low_bits.field_is_number(value, after, first, 0, bits)
     prove value & low_bits.low_mask(bits) == value by bits
   }
@@ -120,12 +90,6 @@ proof fn same_bytes_give_number(a: [u8], b: [u8], start: Int, first: Int, bits: 
   require 0 <= start, 0 <= first, first + bits <= 8 * min(b.size, a.size - start)
   require every k in 0..min(b.size, a.size - start) { b[k] == a[start + k] }
   claim number_at(a, 8 * start + first, bits) == number_at(b, first, bits)
-
-  prove every k in 0..bits { bit_at(a, 8 * start + first + k) == bit_at(b, first + k) } by {
-    prove b[(first + k) / 8] == a[start + (first + k) / 8]
-  }
-
-  low_bits.same_bits_give_same_number(a, 8 * start + first, b, first, bits)
 }
 
 proof fn same_bytes_give_numbers(a: [u8], b: [u8], start: Int, size: Int, bits: Int) {
@@ -133,12 +97,9 @@ proof fn same_bytes_give_numbers(a: [u8], b: [u8], start: Int, size: Int, bits: 
   require every k in 0..min(b.size, a.size - start) { b[k] == a[start + k] }
   claim numbers_in(a, start, size, bits) == numbers_in(b, 0, size, bits)
 
-  unfold numbers_in(a, start, size, bits)
-  unfold numbers_in(b, 0, size, bits)
   prove every index in 0..size {
     number_at(a, 8 * start + index * bits, bits) == number_at(b, index * bits, bits)
   } by {
-    prove 0 <= index * bits and index * bits + bits <= size * bits
     same_bytes_give_number(a, b, start, index * bits, bits)
   }
 }
@@ -155,9 +116,6 @@ proof fn pieces_read_back(array: Packed, header: [u8]) {
       }
     }
   } by {
-    prove every k in 0..5 { contents[at + k] == header[k] }
-    prove every k in 0..array.bytes.size { contents[at + 5 + k] == (header + array.bytes)[5 + k] }
-    prove contents.le32(at) == array.size and contents[at + 4] == array.bits
     same_bytes_give_numbers(contents, array.bytes, at + 5, array.size, array.bits)
   }
 }
@@ -166,13 +124,6 @@ proof fn later_numbers(bytes: [u8], start: Int, size: Int, bits: Int, from: Int,
   require 0 <= from <= to <= size, from % 8 == 0, 0 <= bits
   claim numbers_in(bytes, start + from * bits / 8, to - from, bits)
     == numbers_in(bytes, start, size, bits)[from..to]
-
-  unfold numbers_in(bytes, start + from * bits / 8, to - from, bits)
-  unfold numbers_in(bytes, start, size, bits)
-  prove from * bits == 8 * (from / 8 * bits)
-  prove every index in 0..to - from {
-    8 * (start + from * bits / 8) + index * bits == 8 * start + (from + index) * bits
-  }
 }
 
 proof fn part_has_same_numbers(stored: Stored, contents: [u8], part: Packed, from: Int) {
@@ -203,12 +154,9 @@ proof fn next_number_follows(stored: Stored, contents: [u8], part: Packed, from:
   claim part.following() == stored.numbers(contents)[from + part.size]
 
   (size, bits) = (part.size, part.bits)
-  prove size * bits == 8 * (size / 8 * bits)
   load_gives_number(part.bytes, size + 1, bits, size)
   prove every k in 0..bits {
     bit_at(contents, 8 * start + size * bits + k) == bit_at(part.bytes, size * bits + k)
-  } by {
-    prove part.bytes[(size * bits + k) / 8] == byte_or_zero(contents, start + (size * bits + k) / 8)
   }
 
   low_bits.same_bits_give_same_number(
@@ -218,7 +166,5 @@ proof fn next_number_follows(stored: Stored, contents: [u8], part: Packed, from:
     size * bits,
     bits,
   )
-  unfold numbers_in(part.bytes, 0, size + 1, bits)
-  unfold numbers_in(contents, start, size + 1, bits)
   later_numbers(contents, stored.start, stored.size, bits, from, from + size + 1)
 }

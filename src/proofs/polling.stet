@@ -53,17 +53,6 @@ spec fn slot(places: [u32], row: Int) -> Int {
   rows_before(places, places[row] + 1) - rows_of(places, places[row], row) - 1
 }
 
-proof fn groups_are_adjacent(places: [u32], place: Int) {
-  claim rows_before(places, place + 1)
-    == rows_before(places, place) + rows_of(places, place, places.size)
-  claim rows_before(places, 0) == 0
-
-  prove every n in 0..places.size + 1 {
-    places[..n].count(own => own < place + 1)
-      == places[..n].count(own => own < place) + rows_of(places, place, n)
-  }
-}
-
 proof fn more_rows_count_more(places: [u32], place: Int, a: Int, b: Int) {
   require a <= b
   decreases b - a
@@ -81,7 +70,6 @@ proof fn slot_is_in_group(places: [u32], row: Int) {
   require 0 <= row < places.size
   claim rows_before(places, places[row]) <= slot(places, row) < rows_before(places, places[row] + 1)
 
-  groups_are_adjacent(places, places[row])
   more_rows_count_more(places, places[row], row + 1, places.size)
 }
 
@@ -91,11 +79,7 @@ proof fn slot_is_free(places: [u32], row: Int) {
 
   slot_is_in_group(places, row)
   prove every done in 0..row { slot(places, done) != slot(places, row) } by {
-    slot_is_in_group(places, done)
     more_rows_count_more(places, places[row], done + 1, row)
-    if places[done] < places[row] {
-      later_groups_start_later(places, places[done] + 1, places[row])
-    }
 
     if places[done] > places[row] {
       later_groups_start_later(places, places[row] + 1, places[done])
@@ -124,7 +108,6 @@ proof fn slots_make_group(entrances: [Entrance], rows: [Entrance], places: [u32]
 
   claim start <= end <= entrances.size and is_group(entrances[start..end], rows, places, place)
 
-  groups_are_adjacent(places, place)
   own = entrances[start..end]
   prove every k, entrance in own {
     any row in 0..rows.size { places[row] == place and rows[row] == entrance }
@@ -137,7 +120,6 @@ proof fn slots_make_group(entrances: [Entrance], rows: [Entrance], places: [u32]
     places[row] != place or any entrance in own { entrance == rows[row] }
   } by {
     slot_is_in_group(places, row)
-    prove own[slot(places, row) - start] == rows[row]
   }
 }
 
@@ -150,15 +132,7 @@ proof fn slots_make_groups(entrances: [Entrance], starts: [u32], rows: [Entrance
   require every row in 0..places.size { entrances.get(slot(places, row)) == rows[row] }
   claim are_groups(entrances, starts, rows, places)
 
-  prove every k in 0..starts.size { starts[k] == rows_before(places, k) } by {
-    groups_are_adjacent(places, k)
-  }
-
-  prove every k in 0..starts.size {
-    every j in 0..k { starts[j] <= starts[k] }
-  } by {
-    later_groups_start_later(places, j, k)
-  }
+  prove every k in 0..starts.size { starts[k] == rows_before(places, k) }
 
   prove every place in 0..starts.size - 1 {
     is_group(group(entrances, starts, place), rows, places, place)
@@ -184,27 +158,6 @@ proof fn sorting_keeps_groups(
   claim every place in 0..starts.size - 1 {
     place == k or group(after, starts, place) == group(before, starts, place)
   }
-
-  prove every place in 0..starts.size - 1 {
-    place == k or group(after, starts, place) == group(before, starts, place)
-  } by {
-    prove starts[place + 1] <= starts[k] or starts[k + 1] <= starts[place]
-  }
-
-  permutation_has_same_items(group(after, starts, k), group(before, starts, k))
-  prove is_group(group(after, starts, k), rows, places, k)
-}
-
-proof fn neighbors_are_nearest(own: [Entrance], from: Int, after: Int) {
-  require 0 <= after <= own.size, is_in_order(own)
-  require after == 0 or own[after - 1].position < from,
-    after == own.size or own[after].position >= from
-
-  spec nearest = own[max(after - 1, 0)..min(after + 1, own.size)]
-  claim are_nearest(nearest, own, from)
-
-  prove after == 0 or nearest[0] == own[after - 1]
-  prove after == own.size or nearest[nearest.size - 1] == own[after]
 }
 
 // Whether each group has one or two of the `size` entrances.
@@ -237,11 +190,6 @@ proof fn one_more_place(
 
   spec longer = starts + [u32(nearest.size + own.size)]
   claim has_nearest(nearest + own, longer, places, from)
-
-  prove group(nearest + own, longer, starts.size - 1) == own
-  prove every place in 0..starts.size - 1 {
-    group(nearest + own, longer, place) == group(nearest, starts, place)
-  }
 }
 
 spec fn are_better(
@@ -261,24 +209,6 @@ spec fn are_better(
     }
 }
 
-proof fn better_is_best(
-  own: [Entrance],
-  ranks: [Rank],
-  k: Int,
-  keys: [Int],
-  from: Int,
-  doors: [Entrance],
-) {
-  require 0 <= k < own.size == ranks.size, are_nearest(own, doors, from)
-  require every j, entrance in own {
-    is_rank(ranks[j], keys, from, entrance.position) and ranks[j] <= ranks[k]
-  }
-
-  claim is_best(ranks[k], own[k], keys, from, doors)
-
-  nearest_has_best(ranks[k], keys, from, own, doors)
-}
-
 proof fn better_are_best(
   entrances: [Entrance],
   best: [Int],
@@ -296,20 +226,4 @@ proof fn better_are_best(
   require targets == nearest.map(entrance => entrance.position),
     sweep.are_ranks(ranks, keys, from, targets)
   claim are_best(entrances, best, keys, from, places)
-
-  if from <= keys.size and places.are_within(keys.size) {
-    prove every place, rank in best {
-      is_best(rank, entrances[place], keys, from, places.doors(place))
-    } by {
-      (first, last) = (starts[place], starts[place + 1] - 1)
-      own = nearest[first..last + 1]
-      prove are_nearest(own, places.doors(place), from)
-      prove own[0] == nearest[first] and own[last - first] == nearest[last]
-      prove targets[first] <= keys.size and targets[last] <= keys.size
-      prove is_rank(ranks[first], keys, from, targets[first])
-        and is_rank(ranks[last], keys, from, targets[last])
-      k = if ranks[last] > ranks[first] { last - first } else { 0 }
-      better_is_best(own, ranks[first..last + 1], k, keys, from, places.doors(place))
-    }
-  }
 }

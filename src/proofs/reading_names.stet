@@ -17,13 +17,6 @@ proof fn located_names_agree(stored: Stored, contents: [u8], at: Int) {
   require stored.entries_start == entries_start_at(contents, at),
     stored.entries_start + stored.entries_size == end_at(contents, at)
   claim stored.is_at(contents, at)
-
-  prove every names: List<List<u8>> {
-    if are_at(contents, at, names) { stored.are(contents, names) }
-  } by {
-    unfold are_at(contents, at, names)
-    unfold stored.are(contents, names)
-  }
 }
 
 proof fn spelling_of_part(coded: [Coded], from: Int, to: Int) {
@@ -35,12 +28,6 @@ proof fn spelling_of_part(coded: [Coded], from: Int, to: Int) {
   claim every k in 0..part.size {
     offset_of(part, k) == offset_of(coded, from + k) - offset_of(coded, from)
   }
-
-  prove coded[..from] + part == coded[..to] and coded[..to] + coded[to..] == coded
-  spelling_joins(coded[..from], part)
-  spelling_joins(coded[..to], coded[to..])
-  unfold offset_of(coded, from)
-  unfold offset_of(coded, to)
 }
 
 // Whether a part has the stored entries from those of name `from` up to byte `end`.
@@ -83,34 +70,17 @@ proof fn part_is_coded(
 
   (to, own) = (from + part.size, coded[from..from + part.size])
   spelling_of_part(coded, from, to)
-  unfold are_bucket_starts(starts, coded, 0)
-  prove part.skipped == offset_of(coded, from) and end == offset_of(coded, to)
-  prove from == to or coded[from].shared == 0 by {
-    if from < to { prove starts[from / bucket_size] == offset_of(coded, from) }
-  }
-
-  prove part.entries.bytes() == spelling(own)
-  prove follow([], own) by {
-    unfold follow([], coded)
-    unfold follow([], own)
-    prove every k in 1..own.size { name_before([], own, k) == name_before([], coded, from + k) }
-  }
+  prove from == to or coded[from].shared == 0
 
   prove every bucket, start in part.bucket_starts.numbers() {
     start - part.skipped == offset_of(own, bucket * bucket_size)
       and own[bucket * bucket_size].shared == 0
-  } by {
-    prove start == starts[from / bucket_size + bucket]
   }
 }
 
 proof fn coded_names(names: Names, coded: [Coded]) {
   require names.are_coded(coded)
   claim names.are(names_of(coded))
-
-  coding = Coding { coded }
-  prove names.are_coded(coding.coded)
-  unfold names.are(names_of(coded))
 }
 
 proof fn part_has_same_names(stored: Stored, contents: [u8], part: Names, from: Int, end: Int) {
@@ -122,11 +92,9 @@ proof fn part_has_same_names(stored: Stored, contents: [u8], part: Names, from: 
   claim part.are_from(stored, contents, from)
 
   (to, last_byte) = (from + part.size, stored.entries_start + stored.entries_size)
-  unfold part.are_from(stored, contents, from)
   prove every names: List<List<u8>> {
     if stored.are(contents, names) { part.are(names[from..to]) }
   } by {
-    unfold stored.are(contents, names)
     prove every coding: Coding {
       if names_of(coding.coded) == names
           and is_stored(coding.coded, contents, starts, stored.entries_start, last_byte) {
@@ -137,7 +105,6 @@ proof fn part_has_same_names(stored: Stored, contents: [u8], part: Names, from: 
         part, coding.coded, starts, contents, stored.entries_start, last_byte, from, end,
       )
       coded_names(part, coding.coded[from..to])
-      prove names_of(coding.coded[from..to]) == names[from..to]
     }
   }
 }
@@ -161,16 +128,6 @@ spec fn Names.is_decoding(self, number: Int, at: Int, name: [u8], is_first: Bool
   }
 }
 
-proof fn bucket_starts_afresh(names: Names, bucket: Int) {
-  require 0 <= bucket < names.bucket_starts.size
-  claim names.is_decoding(
-    bucket * bucket_size,
-    names.bucket_starts.numbers()[bucket] - names.skipped,
-    [],
-    true,
-  )
-}
-
 proof fn decoding_one_more(
   names: Names,
   number: Int,
@@ -192,15 +149,6 @@ proof fn decoding_one_more(
   claim names.is_decoding(number + 1, entry.end, next, false)
 
   unfold names.is_decoding(number, at, name, is_first)
-  unfold names.is_decoding(number + 1, entry.end, next, false)
-  prove every coding: Coding {
-    if names.are_coded(coding.coded) {
-      is_decoding_of(coding.coded, number + 1, entry.end, next, false)
-    }
-  } by {
-    entry_is_in_place([], coding.coded, number)
-    prove entry.is_for(coding.coded[number], at)
-  }
 }
 
 proof fn decoding_short_entry(names: Names, number: Int, at: Int, name: [u8], is_first: Bool) {
@@ -217,26 +165,10 @@ proof fn decoding_short_entry(names: Names, number: Int, at: Int, name: [u8], is
   spec next = name[..bytes[at]] + bytes[at + 2..end]
   claim names.is_decoding(number + 1, end, next, false)
 
-  unfold names.is_decoding(number, at, name, is_first)
-  unfold names.is_decoding(number + 1, end, next, false)
   prove every coding: Coding {
     if names.are_coded(coding.coded) { is_decoding_of(coding.coded, number + 1, end, next, false) }
   } by {
     entry_is_in_place([], coding.coded, number)
-    entry_is_parsed(bytes, at, coding.coded[number])
-    prove bytes[at + 2..end] == coding.coded[number].rest()
-  }
-}
-
-proof fn decoded_name(names: Names, number: Int, at: Int, name: [u8]) {
-  require 0 <= number < names.size, names.is_decoding(number + 1, at, name, false)
-  claim names.has(number, name)
-
-  unfold names.is_decoding(number + 1, at, name, false)
-  prove every all: List<List<u8>> {
-    if names.are(all) { all[number] == name }
-  } by {
-    unfold names.are(all)
   }
 }
 
@@ -260,8 +192,6 @@ proof fn comparing_name(names: Names, bucket: Int, number: Int, at: Int, name: [
   } else {
     names.lacks(bucket * bucket_size, number + 1, wanted)
   }
-
-  decoded_name(names, number, at, name)
 }
 
 spec fn are_differences(differences: u64, name: [u8], target: [u8]) -> Bool {
@@ -286,19 +216,6 @@ proof fn keeping_differences(
 
   spec mixed = own ^ ((differences ^ own) & bits.below(shared))
   claim are_differences(mixed, next, target)
-
-  prove every k in 0..64 {
-    has_bit(mixed, k) == if k < shared { has_bit(differences, k) } else { has_bit(own, k) }
-  }
-}
-
-proof fn no_differences(differences: u64, name: [u8], target: [u8], size: Int) {
-  require 0 <= size <= target.size == 32, are_differences(differences, name, target)
-  claim (differences & bits.below(size) == 0 and name.size == size) == (name == target[..size])
-
-  bits.masking_a_range(differences, 0, size)
-  zero_has_no_bits()
-  if differences & bits.below(size) != 0 { bits.lowest_bit(differences & bits.below(size)) }
 }
 
 spec fn fit_in_lists(names: [List<u8>]) -> Bool {
@@ -313,6 +230,4 @@ pub proof fn name_is_listed(contents: [u8], at: Int, names: [List<u8>], number: 
 pub proof fn sizes_agree(stored: Stored, contents: [u8], at: Int, names: [List<u8>]) {
   require are_at(contents, at, names), stored.is_at(contents, at)
   claim stored.size == names.size
-
-  unfold stored.is_at(contents, at)
 }

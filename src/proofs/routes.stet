@@ -13,39 +13,11 @@ proof fn standing_still(edges: [Edge], corner: Int, least: Int) {
   route_shows(Route { corners: [corner], segments: [] }, edges, corner, corner, least)
 }
 
-proof fn lower_bar(edges: [Edge], from: Int, to: Int, least: Int, lower: Int) {
-  require has_route(edges, from, to, least), lower <= least
-  claim has_route(edges, from, to, lower)
-}
-
-proof fn bottleneck_decides(edges: [Edge], from: Int, to: Int, segment: Int, least: Int) {
-  require is_bottleneck(edges, from, to, segment)
-  claim has_route(edges, from, to, least) == (least <= priority(edges, segment))
-
-  own = priority(edges, segment)
-  if least <= own { lower_bar(edges, from, to, own, least) }
-  if least > own and has_route(edges, from, to, least) {
-    lower_bar(edges, from, to, least, own + 1)
-  }
-}
-
 spec fn least_priority(width: Int) -> Int { (width + 2) * (1 << 32) }
 
 proof fn admits_by_priority(route: Route, edges: [Edge], width: Int) {
   require edges.size <= 1 << 32, width >= 0
   claim route.admits(edges, width) == route.is_at_least(edges, least_priority(width))
-}
-
-proof fn widths_are_priorities(edges: [Edge], from: Int, to: Int, width: Int) {
-  require edges.size <= 1 << 32, width >= 0
-  claim can_travel(edges, from, to, width) == has_route(edges, from, to, least_priority(width))
-
-  unfold has_route(edges, from, to, least_priority(width))
-  prove every route: Route {
-    route.admits(edges, width) == route.is_at_least(edges, least_priority(width))
-  } by {
-    admits_by_priority(route, edges, width)
-  }
 }
 
 // Leaves out the part of a route between two visits to one corner.
@@ -144,12 +116,6 @@ proof fn closed_gap_has_no_route(
   require not is_open(edges, joins, gap, least)
   claim not has_route(edges, a, b, least)
 
-  unfold is_leaf_order(edges, positions, joins)
-  unfold has_route(edges, a, b, least)
-  prove every segment, edge in edges {
-    priority(edges, segment) < least or not is_between(positions, edge.from, edge.to, gap)
-  }
-
   prove every route: Route {
     if route.leads(edges, a, b) { not route.is_at_least(edges, least) }
   } by {
@@ -179,8 +145,6 @@ proof fn stays_on_one_side(
 
   if k > 0 {
     stays_on_one_side(route, edges, positions, a, b, gap, least, k - 1)
-    prove links(edges, route.segments[k - 1], route.corners[k - 1], route.corners[k])
-    prove not is_between(positions, route.corners[k - 1], route.corners[k], gap)
   }
 }
 
@@ -209,12 +173,9 @@ proof fn open_gaps_have_a_route(
       (near, far) = ends_of_join(edges, positions, joins, a, b, k)
       open_gaps_have_a_route(edges, positions, joins, a, near, least + 1)
       open_gaps_have_a_route(edges, positions, joins, far, b, least + 1)
-      lower_bar(edges, a, near, least + 1, least)
-      lower_bar(edges, far, b, least + 1, least)
       joining_routes(edges, a, near, joins[k].segment, far, b, least)
     } else {
       open_gaps_have_a_route(edges, positions, joins, a, b, least + 1)
-      lower_bar(edges, a, b, least + 1, least)
     }
   }
 }
@@ -231,7 +192,6 @@ proof fn some_gap_is_open(
   require a != b, max(position_of(positions, a), position_of(positions, b)) < unplaced
   claim least < 1 << 62
 
-  unfold is_leaf_order(edges, positions, joins)
   prove is_open(edges, joins, min(position_of(positions, a), position_of(positions, b)), least)
 }
 

@@ -119,8 +119,6 @@ proof fn parents_are_in_rows(model: Model, parents: [u32]) {
     root_of(model.spots, corner)
       == if parent < root_mark { root_of(model.spots, parent) } else { corner }
   }
-
-  unfold follows_parents(model.spots, model.made, parents)
 }
 
 // Whether corners that were in one row still are.
@@ -189,28 +187,6 @@ spec fn have_climbed(before: [Candidate], after: [Candidate], spots: [Spot]) -> 
   }
 }
 
-proof fn climbing_makes_batch(
-  before: [Candidate],
-  after: [Candidate],
-  spots: [Spot],
-  edges: [Edge],
-  top: Int,
-  bottom: Int,
-) {
-  require skip_none(before, edges, top, bottom), have_climbed(before, after, spots)
-  claim is_batch(after, spots, edges, top, bottom)
-
-  unfold skip_none(before, edges, top, bottom)
-  unfold is_batch(after, spots, edges, top, bottom)
-  prove every k in 0..after.size + 1 {
-    last_priority(after, edges, top, k) == last_priority(before, edges, top, k)
-  }
-}
-
-proof fn batch_starts_empty(spots: [Spot], edges: [Edge], top: Int) {
-  claim is_batch([], spots, edges, top, top)
-}
-
 proof fn keeping_or_dropping(
   all: [Candidate],
   left: [Candidate],
@@ -227,33 +203,10 @@ proof fn keeping_or_dropping(
   claim is_batch(next, spots, edges, top, priority(edges, all[k].segment))
 
   own = priority(edges, all[k].segment)
-  unfold is_batch(all, spots, edges, top, bottom)
-  unfold is_batch(left, spots, edges, top, last_priority(all, edges, top, k))
-  unfold is_batch(next, spots, edges, top, own)
-  prove stands_for_segment(all[k], spots, edges)
   prove are_inside(spots, edges, own + 1, last_priority(left, edges, top, left.size))
   prove every j in 0..left.size + 1 {
     last_priority(next, edges, top, j) == last_priority(left, edges, top, j)
   }
-
-  cases all[k].from != all[k].to
-}
-
-proof fn batch_ends_alike(
-  all: [Candidate],
-  left: [Candidate],
-  spots: [Spot],
-  edges: [Edge],
-  top: Int,
-  bottom: Int,
-) {
-  require is_batch(all, spots, edges, top, bottom)
-  require is_batch(left, spots, edges, top, last_priority(all, edges, top, all.size))
-  claim is_batch(left, spots, edges, top, bottom)
-
-  unfold is_batch(all, spots, edges, top, bottom)
-  unfold is_batch(left, spots, edges, top, last_priority(all, edges, top, all.size))
-  unfold is_batch(left, spots, edges, top, bottom)
 }
 
 // Whether every better segment is inside a row.
@@ -274,25 +227,12 @@ proof fn next_is_due(
   require 0 <= k < batch.size, is_batch(batch, seen, edges, top, bottom), has_grown(seen, spots)
   require is_done_down_to(spots, edges, last_priority(batch, edges, top, k))
   claim is_due(batch[k], spots, edges)
-
-  unfold is_batch(batch, seen, edges, top, bottom)
-  unfold has_grown(seen, spots)
-  prove stands_for_segment(batch[k], seen, edges)
-  prove every edge in edges {
-    if is_inside(seen, edge) { is_inside(spots, edge) }
-  }
 }
 
 proof fn one_more_done(before: [Spot], after: [Spot], edges: [Edge], candidate: Candidate) {
   require edges.size <= 1 << 32, is_due(candidate, before, edges), has_grown(before, after)
   require root_of(after, candidate.from) == root_of(after, candidate.to)
   claim is_done_down_to(after, edges, priority(edges, candidate.segment))
-
-  unfold has_grown(before, after)
-  prove is_inside(after, edges[candidate.segment])
-  prove every edge in edges {
-    if is_inside(before, edge) { is_inside(after, edge) }
-  }
 }
 
 proof fn batch_is_done(
@@ -306,12 +246,6 @@ proof fn batch_is_done(
   require is_batch(batch, seen, edges, top, bottom), has_grown(seen, spots)
   require is_done_down_to(spots, edges, last_priority(batch, edges, top, batch.size))
   claim is_done_down_to(spots, edges, bottom)
-
-  unfold is_batch(batch, seen, edges, top, bottom)
-  unfold has_grown(seen, spots)
-  prove every edge in edges {
-    if is_inside(seen, edge) { is_inside(spots, edge) }
-  }
 }
 
 // Whether the child's row is now after the parent's.
@@ -381,15 +315,6 @@ proof fn merging_follows_parents(
 
   spec next = moved(spots, merge, parent, made.size)
   claim follows_parents(next, made + [merge], after)
-
-  unfold follows_parents(spots, made, before)
-  unfold follows_parents(next, made + [merge], after)
-  prove follows_parent(spots, made, before, parent)
-    and follows_parent(spots, made, before, merge.child)
-  prove every corner in 0..next.size { follows_parent(next, made + [merge], after, corner) } by {
-    prove follows_parent(spots, made, before, corner)
-    cases corner == parent, corner == merge.child
-  }
 }
 
 proof fn merging_fills_rows(
@@ -407,22 +332,11 @@ proof fn merging_fills_rows(
   spec next = moved(spots, merge, parent, number)
   claim fills_rows(next, after)
 
-  unfold fills_rows(spots, before)
-  unfold fills_rows(next, after)
   prove every root in 0..after.size {
     every offset in 0..size_of(after, root) { is_taken(next, root, offset) }
   } by {
     if root == parent and offset >= merge.offset {
       prove is_taken(spots, merge.child, offset - merge.offset)
-      if spots.find_where(spot => spot.root == merge.child and spot.offset == offset - merge.offset)
-          is some(corner) {
-        prove next[corner].root == root and next[corner].offset == offset
-      }
-    } else {
-      prove is_taken(spots, root, offset)
-      if spots.find_where(spot => spot.root == root and spot.offset == offset) is some(corner) {
-        prove next[corner].root == root and next[corner].offset == offset
-      }
     }
   }
 }
@@ -449,24 +363,6 @@ proof fn merging_is_greedy(spots: [Spot], made: [Merge], edges: [Edge], parent: 
 
   spec next = moved(spots, merge, parent, made.size)
   claim is_greedy(next, made + [merge], edges)
-
-  unfold is_greedy(spots, made, edges)
-  unfold is_greedy(next, made + [merge], edges)
-  unfold is_done_down_to(spots, edges, priority(edges, merge.segment) + 1)
-  prove every edge in edges {
-    if is_inside(spots, edge) { is_inside(next, edge) and not spans(next, edge, merge.child) }
-  }
-
-  prove every edge in edges {
-    every earlier in made {
-      if is_inside(spots, edge) {
-        spans(next, edge, earlier.child) == spans(spots, edge, earlier.child)
-      }
-    }
-  }
-
-  prove spans(next, own, merge.child) and not is_inside(spots, own)
-  prove every earlier in made { earlier.segment != merge.segment }
 }
 
 proof fn uniting_is_sound(
@@ -491,24 +387,6 @@ proof fn uniting_is_sound(
   spots = model.spots
   merging_follows_parents(spots, model.made, before, after, parent, merge)
   merging_fills_rows(spots, before, after, parent, merge, model.made.size)
-  prove spots[merge.child].root == merge.child and spots[merge.child].offset == 0 by {
-    unfold follows_parents(spots, model.made, before)
-    prove follows_parent(spots, model.made, before, merge.child)
-  }
-
-  prove every earlier in model.made { earlier.child < spots.size } by {
-    unfold follows_parents(spots, model.made, before)
-  }
-
-  prove every spot in spots { 0 <= spot.offset < size_of(before, spot.root) } by {
-    unfold fills_rows(spots, before)
-  }
 
   merging_is_greedy(spots, model.made, model.edges, parent, merge)
-  prove every corner in 0..1 << 32 {
-    root_of(next.spots, corner)
-      == if root_of(spots, corner) == merge.child { parent } else { root_of(spots, corner) }
-  }
-
-  unfold has_grown(spots, next.spots)
 }

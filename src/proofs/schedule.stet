@@ -25,18 +25,9 @@ proof fn sorting_keeps_priorities(unsorted: [u64], rising: [u64], keys: [u64], e
   require keys == rising.reversed()
   claim are_falling_priorities(keys, edges)
 
-  permutation_size(rising, unsorted)
-  prove is_permutation(keys, unsorted)
-  permutation_has_same_items(keys, unsorted)
   prove every k, key in unsorted { u32.wrap(key) == k and key >> 32 == edges[k].grade }
   prove every k in 0..rising.size {
     every j in 0..k { rising[j] <= rising[k] }
-  }
-
-  prove every segment, edge in edges {
-    any key in keys { u32.wrap(key) == segment and key >> 32 == edge.grade }
-  } by {
-    prove any key in keys { key == unsorted[segment] }
   }
 }
 
@@ -76,53 +67,6 @@ spec fn is_tier(tier: Tier, links: [Link], edges: [Edge]) -> Bool {
     }
 }
 
-proof fn runs_are_tiers(tiers: [Tier], keys: [u64], links: [Link], edges: [Edge]) {
-  require are_falling_priorities(keys, edges),
-    links.size == keys.size,
-    every tier in tiers { is_run(tier, keys) }
-  require every k, link in links {
-    link.segment == u32.wrap(keys[k])
-      and edges.get(link.segment) is some(edge)
-      and edge.from == link.from
-      and edge.to == link.to
-  }
-
-  claim every tier in tiers { is_tier(tier, links, edges) }
-
-  prove every tier in tiers { is_tier(tier, links, edges) } by {
-    run_is_tier(tier, keys, links, edges)
-  }
-}
-
-proof fn run_is_tier(tier: Tier, keys: [u64], links: [Link], edges: [Edge]) {
-  require are_falling_priorities(keys, edges), links.size == keys.size, is_run(tier, keys)
-  require every k, link in links {
-    link.segment == u32.wrap(keys[k])
-      and edges.get(link.segment) is some(edge)
-      and edge.from == link.from
-      and edge.to == link.to
-  }
-
-  claim is_tier(tier, links, edges)
-
-  unfold is_tier(tier, links, edges)
-  prove every k in Int(tier.start)..Int(tier.end) {
-    keys[k] == Int(tier.grade) * (1 << 32) + links[k].segment
-  }
-
-  prove every k in Int(tier.start)..Int(tier.end) + 1 {
-    every segment, edge in edges {
-      edge.grade != tier.grade
-        or not segment_at(tier, links, k) < segment < segment_at(tier, links, k - 1)
-    }
-  } by {
-    if keys.find_where(key => u32.wrap(key) == segment and key >> 32 == edge.grade) is some(own) {
-      prove tier.start <= own < tier.end and links[own].segment == segment
-      if own < k { prove keys[own] >= keys[k - 1] } else { prove keys[own] <= keys[k] }
-    }
-  }
-}
-
 // Whether the parts' edges are these, end to end, and `firsts` has where each part's start.
 spec fn are_parts_of(parts: [Edges], firsts: [u32], edges: [Edge]) -> Bool {
   opaque
@@ -141,16 +85,6 @@ spec fn are_parts_of(parts: [Edges], firsts: [u32], edges: [Edge]) -> Bool {
       firsts[k + 1] == firsts[k] + part.edges.size
         and every at, edge in part.edges { edges.get(firsts[k] + at) == edge }
     }
-}
-
-proof fn one_more_part(parts: [Edges], k: Int, firsts: [u32], next: u32) {
-  require 0 <= k < parts.size, are_parts_of(parts[..k], firsts, all_edges(parts[..k]))
-  require next == firsts[k] + parts[k].edges.size
-  claim are_parts_of(parts[..k + 1], firsts + [next], all_edges(parts[..k + 1]))
-
-  unfold are_parts_of(parts[..k], firsts, all_edges(parts[..k]))
-  unfold are_parts_of(parts[..k + 1], firsts + [next], all_edges(parts[..k + 1]))
-  prove all_edges(parts[..k + 1]) == all_edges(parts[..k]) + parts[k].edges
 }
 
 spec fn is_turn_of(turn: Turn, parts: [Edges]) -> Bool {
@@ -237,52 +171,12 @@ proof fn sorting_orders_turns(
   claim are_in_order(turns, parts, firsts, edges)
 
   permutation_has_same_items(turns, unsorted)
-  prove every turn in turns { is_turn_of(turn, parts) }
   prove every segment in 0..edges.size {
     any turn in turns {
       floor(turn, firsts) <= priority(edges, segment) < ceiling(turn, firsts)
     }
   } by {
     each_segment_has_a_turn(unsorted, parts, firsts, edges, segment)
-  }
-
-  prove every k in 0..turns.size {
-    every j in 0..k {
-      floor(turns[j], firsts) >= floor(turns[k], firsts)
-        and ceiling(turns[j], firsts) >= ceiling(turns[k], firsts)
-    }
-  } by {
-    unfold are_parts_of(parts, firsts, edges)
-  }
-
-  nothing_between_turns(turns, firsts, edges)
-}
-
-proof fn nothing_between_turns(turns: [Turn], firsts: [u32], edges: [Edge]) {
-  require every segment in 0..edges.size {
-    any turn in turns {
-      floor(turn, firsts) <= priority(edges, segment) < ceiling(turn, firsts)
-    }
-  }
-
-  require every k in 0..turns.size {
-    every j in 0..k {
-      floor(turns[j], firsts) >= floor(turns[k], firsts)
-        and ceiling(turns[j], firsts) >= ceiling(turns[k], firsts)
-    }
-  }
-
-  claim turns.size > 0 or edges.size == 0
-  claim every k, turn in turns {
-    has_none(edges, ceiling(turn, firsts), bar_before(turns, firsts, k))
-  }
-
-  claim every k, turn in turns {
-    has_none(edges, bar_before(turns, firsts, k + 1), floor(turn, firsts))
-  }
-
-  if edges.size > 0 {
-    prove any turn in turns { floor(turn, firsts) <= priority(edges, 0) }
   }
 }
 
@@ -329,21 +223,6 @@ proof fn nothing_between_links(turn: Turn, parts: [Edges], firsts: [u32], edges:
     edges.get(firsts[turn.part] + links[k].segment)
       == Edge { from: links[k].from, to: links[k].to, grade: turn.tier.grade }
   }
-
-  own = parts[turn.part].edges
-  unfold are_parts_of(parts, firsts, edges)
-  unfold is_tier(turn.tier, links, own)
-  prove -1 <= segment_at(turn.tier, links, k) and segment_at(turn.tier, links, k - 1) <= own.size
-  prove every segment in 0..edges.size {
-    not base + segment_at(turn.tier, links, k)
-      < priority(edges, segment)
-      < base + segment_at(turn.tier, links, k - 1)
-  } by {
-    if base <= priority(edges, segment) < base + own.size {
-      prove edges[segment].grade == turn.tier.grade
-        and own[segment - firsts[turn.part]] == edges[segment]
-    }
-  }
 }
 
 proof fn one_more_turn(
@@ -363,28 +242,17 @@ proof fn one_more_turn(
   claim skip_none(after, schedule.edges, top, schedule.bar(k + 1))
 
   (edges, firsts, tier) = (schedule.edges, schedule.first_segments, turn.tier)
-  unfold skip_none(before, edges, top, schedule.bar(k))
-  unfold skip_none(after, edges, top, schedule.bar(k + 1))
-  unfold schedule.bar(k)
-  unfold schedule.bar(k + 1)
   prove every j in before.size..after.size {
     edges.get(after[j].segment)
         == Edge { from: after[j].from, to: after[j].to, grade: after[j].grade }
       and priority(edges, after[j].segment)
         == floor(turn, firsts) + segment_at(tier, links, tier.start + j - before.size)
-  } by {
-    nothing_between_links(turn, schedule.parts, firsts, edges, tier.start + j - before.size)
-  }
-
-  prove every j in 0..before.size + 1 {
-    last_priority(after, edges, top, j) == last_priority(before, edges, top, j)
   }
 
   prove every j in before.size..after.size {
     has_none(edges, priority(edges, after[j].segment) + 1, last_priority(after, edges, top, j))
   } by {
     nothing_between_links(turn, schedule.parts, firsts, edges, tier.start + j - before.size)
-    cases j == before.size
   }
 
   nothing_between_links(turn, schedule.parts, firsts, edges, tier.end)

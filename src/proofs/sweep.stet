@@ -25,18 +25,7 @@ proof fn sorting_keeps_numbers(unsorted: [u64], words: [u64], positions: [u32]) 
   require is_permutation(words, unsorted), every k in 1..words.size { words[k - 1] <= words[k] }
   claim is_numbered(words, positions)
 
-  permutation_size(words, unsorted)
-  permutation_has_same_items(words, unsorted)
   prove every k, word in unsorted { number_of(word) == k and position_of(word) == positions[k] }
-  prove every k in 0..words.size {
-    every j in 0..k { words[j] <= words[k] }
-  }
-
-  prove every k, position in positions {
-    any word in words { number_of(word) == k and position_of(word) == position }
-  } by {
-    prove any word in words { word == unsorted[k] }
-  }
 }
 
 spec fn stop(stops: [u64], k: Int) -> Int {
@@ -100,11 +89,6 @@ proof fn one_more_part(
   require are_lows(before, keys, stops, start, from)
   require are_part_lows(after, before.size, keys[from..to], from, stops, stops.size)
   claim are_lows(after, keys, stops, start, to)
-
-  part = keys[from..to]
-  prove every at in 0..part.size { part[at] == keys[from + at] }
-  prove every gap in from..to { keys[gap] == part[gap - from] }
-  prove every k in 0..before.size { after[k] == before[k] }
 }
 
 // Whether each stretch has one of its lows, if any, and none in the first `done` jobs is less.
@@ -156,16 +140,6 @@ proof fn jobs_cover_stretches(
     every gap in 0..keys.size {
       if stop(stops, k) <= gap < stop(stops, k + 1) { least <= keys[gap] }
     }
-  } by {
-    if jobs.find_where(job => job.start <= gap < job.end) is some(number) {
-      prove bounds(found[number], k, keys[gap])
-    }
-  }
-
-  prove every k, least in stretches {
-    least == packed.max_value or any gap in 0..keys.size {
-      stop(stops, k) <= gap < stop(stops, k + 1) and keys[gap] == least
-    }
   }
 }
 
@@ -186,8 +160,6 @@ proof fn going_up(worst: Int, stretches: [Int], stops: [u64], home: Int, k: Int)
   require 0 <= home < k < stops.size, stretches.size == stops.size - 1, is_in_order(stops)
   require stop(stops, home) < stop(stops, k), is_ranked(worst, stretches, stops, home, k - 1)
   claim is_ranked(min(worst, stretches[k - 1]), stretches, stops, home, k)
-
-  prove stop(stops, home) <= stop(stops, k - 1) <= stop(stops, k)
 }
 
 proof fn going_down(worst: Int, stretches: [Int], stops: [u64], home: Int, k: Int) {
@@ -196,15 +168,6 @@ proof fn going_down(worst: Int, stretches: [Int], stops: [u64], home: Int, k: In
 
   spec next = if stop(stops, k) < stop(stops, home) { min(worst, stretches[k]) } else { worst }
   claim is_ranked(next, stretches, stops, home, k)
-
-  prove stop(stops, k) <= stop(stops, k + 1) <= stop(stops, home)
-}
-
-proof fn dropping_the_origin(ranks: [Int], keys: [Int], origin: u32, targets: [u32]) {
-  require are_ranks(ranks, keys, origin, targets + [origin])
-  claim ranks.size > targets.size and are_ranks(ranks[..targets.size], keys, origin, targets)
-
-  prove every k, target in targets { (targets + [origin])[k] == target }
 }
 
 spec fn are_within(found: [(Size, u32)], wanted_count: Int, corner_count: Int) -> Bool {
@@ -267,20 +230,6 @@ proof fn corners_are_in_file(
   require are_within(after, wanted.size, layout.keys_in(contents).size + 1)
 
   claim are_in_file(after, wanted, contents)
-
-  prove every j in before.size..after.size {
-    layout.is_position_of(contents, wanted[after[j].0].bytes(), after[j].1)
-  } by {
-    corner = wanted[after[j].0].bytes()
-    prove every number, own in positions {
-      if own == after[j].1 and ids.has(number, corner) {
-        layout.is_position_of(contents, corner, own)
-      }
-    } by {
-      names.name_is_in_file(ids, contents, magic.size, from, number, corner)
-      prove all[from + number] == own
-    }
-  }
 }
 
 spec fn have_their_ids(found: [Named], contents: [u8]) -> Bool {
@@ -326,19 +275,6 @@ proof fn ids_are_in_file(
   require have_their_ids(before, contents), are_named_from(before, after, wanted, part, from)
   require part.are_copy_of(contents, segments_start(contents), from)
   claim have_their_ids(after, contents)
-
-  prove every k in before.size..after.size {
-    is_segment_id(contents, position_of(after[k].word), after[k].id.bytes())
-  } by {
-    names.name_is_in_file(
-      part,
-      contents,
-      segments_start(contents),
-      from,
-      position_of(after[k].word) - from,
-      after[k].id.bytes(),
-    )
-  }
 }
 
 proof fn placed_corners_are_in_file(
