@@ -13,9 +13,9 @@ import ./packed { Packed }
 import ./range_min
 import ./reader
 import ./routes { is_leaf_order, position_of }
+import ./schedule
 import ./subset { Subset }
 import ./survey { Survey }
-import ./schedule
 
 pub spec fn county_of(survey: Survey) -> County {
   County {
