@@ -67,3 +67,17 @@ test "other mistakes" {
   expect mistake_in("{header}s,A,B,900")
     == "2: a row has a different number of cells than the header"
 }
+
+test "two corners that were left as a no-break space aren't one corner" {
+  expect mistake_in("{header}a,A,\u{a0},900,0\nb,\u{a0},C,900,0") == "2: to is blank"
+}
+
+test "a no-break space after a segment's id doesn't hide that it's repeated" {
+  expect mistake_in("{header}a,A,B,600,0\na\u{a0},A,B,1800,0")
+    == "3: segment \"a\" is already on line 2"
+}
+
+test "a no-break space after a corner's id doesn't break the route" {
+  expect passages("{header}a,A,B\u{a0},900,0\nb,B,C,1200,0", [("A", "C")])
+    == [Passage.limited(:step_free(900), "a")]
+}
