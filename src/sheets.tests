@@ -119,3 +119,29 @@ test "bytes that aren't UTF-8 are refused, wherever the file is divided" {
     }
   }
 }
+
+// These say what's right without the plain reader, which could share a mistake.
+const blank_chars: List<Text> = List
+  .filled_by(0x1_0000, n => Char.of(u32(n)))
+  .filter_map(char => char.map(found => "{found}"))
+  .filter(char => char.is_blank() and char != "\r" and char != "\n")
+
+test "no kind of space around a heading or a cell changes how it's read" {
+  (quote, piece_size) = (each("", "\""), each(3, 1000))
+  for space in blank_chars {
+    for (before, after) in [(space, ""), ("", space), (" {space}{space}", "{space} {space}")] {
+      for padded in 0..4 {
+        var cells: List<Text> = ["id", "n", "é\u{a0}é", "915"]
+        cells[padded] = quote + before + cells[padded] + after + quote
+        text = "{cells[0]},{cells[1]}\n{cells[2]},{cells[3]}\n"
+        expect rows_in(text, piece_size) == ["2 é\u{a0}é 915"]
+      }
+    }
+  }
+}
+
+test "a cell that has only spaces, of any kind, is blank" {
+  for space in blank_chars {
+    expect rows_in("id,n\na,{space}\n{space} {space},1\n", 1000) == ["2 a -1", "3: id is blank"]
+  }
+}
