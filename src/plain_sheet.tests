@@ -7,7 +7,7 @@ pub type Column { name: Text, index: Int }
 
 pub fn Sheet.open(text: Str) -> Sheet fails Mistake {
   var reader = csv.named_reader(text, ',') catch e { fail from_csv(e) }
-  reader.rename_columns(name => name.trim().lower_ascii()) catch e { fail from_csv(e) }
+  reader.rename_columns(name => trim(name).lower_ascii()) catch e { fail from_csv(e) }
   Sheet { reader }
 }
 
@@ -28,7 +28,7 @@ pub fn Sheet.next(edit self) -> Bool fails Mistake {
 
 pub fn Sheet.line(self) -> Int { @reader.line }
 
-pub fn Sheet.id(self, column: Column) -> Str fails Mistake {
+pub fn Sheet.id(self, column: Column) -> Text fails Mistake {
   id = @cell(column)
   if id.is_empty() { fail @mistake("{column.name} is blank") }
 
@@ -56,7 +56,14 @@ pub fn Sheet.too_large(self, column: Column) -> Mistake { @mistake("{column.name
 
 pub fn Sheet.mistake(self, take message: Text) -> Mistake { Mistake { line: @line(), message } }
 
-fn Sheet.cell(self, column: Column) -> Str { @reader.row[column.index].trim() }
+fn Sheet.cell(self, column: Column) -> Text { trim(@reader.row[column.index]) }
+
+fn trim(text: Str) -> Text {
+  chars = text.char_list().map(char => "{char}")
+  first = chars.find_where(char => not char.is_blank()) else return ""
+  last = chars.find_last_where(char => not char.is_blank()) else first
+  chars[first..last + 1].join("")
+}
 
 fn from_csv(e: csv.ParseError) -> Mistake {
   Mistake { line: e.line, message: "{e.kind.message()}" }

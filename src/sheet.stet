@@ -21,7 +21,10 @@ pub type Column { name: Text, index: Size }
 
 pub fn Heading.read(text: Str) -> Heading fails Mistake {
   var reader = csv.named_reader(text, ',') catch e { fail from_csv(e, 0) }
-  reader.rename_columns(name => name.trim().lower_ascii()) catch e { fail from_csv(e, 0) }
+  reader.rename_columns(name => trim_end(trim_start(name)).lower_ascii()) catch e {
+    fail from_csv(e, 0)
+  }
+
   Heading { text, names: reader.names, line: reader.line }
 }
 
@@ -279,13 +282,36 @@ inline fn Sheet.cell(self, row: Size, column: Column) -> Id {
 
 inline fn trimmed(cell: Id) -> Id {
   var start: Size = 0, end = cell.size
-  while start < end and is_whitespace(cell.padded[start]) { start += 1 }
-  while start < end and is_whitespace(cell.padded[end - 1]) { end -= 1 }
-  Id { padded: cell.padded[start..], size: end - start }
+  while start < end and cell.padded[start] == ' ' { start += 1 }
+  while start < end and cell.padded[end - 1] is ' ' | '\r' { end -= 1 }
+  rest = Id { padded: cell.padded[start..], size: end - start }
+  has_plain_ends =
+    start == end or (cell.padded[start] is '!'..='~' and cell.padded[end - 1] is '!'..='~')
+  if has_plain_ends { rest } else { fully_trimmed(rest) }
 }
 
-inline fn is_whitespace(byte: u8) -> Bool {
-  byte <= ' ' and byte is ' ' | '\t' | '\n' | '\r' | 0x0c
+fn fully_trimmed(cell: Id) -> Id {
+  // The file was UTF-8 when it was divided. If it has changed since, it will be read again.
+  text = cell.bytes().utf8() else return cell
+  rest = trim_start(text)
+  Id { padded: cell.padded[text.size - rest.size..], size: trim_end(rest).size }
+}
+
+// These drop all that `is_blank` counts, such as no-break and zero-width spaces. `Str.trim` would
+// leave those, and two ids that look the same would differ.
+fn trim_start(text: Str) -> Str {
+  var rest = text
+  while not rest.is_empty() and rest.first_chars(1).is_blank() { _ = rest.next_char() }
+  rest
+}
+
+fn trim_end(text: Str) -> Str {
+  var rest = text
+  loop {
+    var shorter = rest
+    if shorter.next_back() is none or not rest[shorter.size..].is_blank() { return rest }
+    rest = shorter
+  }
 }
 
 fn from_csv(e: csv.ParseError, lines_skipped: Int) -> Mistake {

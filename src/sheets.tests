@@ -52,6 +52,7 @@ table Fragment    | text: Str {
   feed            | "\n"
   carriage_return | "\r"
   space           | " "
+  no_break_space  | "\u{a0}"
   form_feed       | "\u{c}"
   vertical_tab    | "\u{b}"
   null            | "\u{0}"
