@@ -81,3 +81,9 @@ test "a no-break space after a corner's id doesn't break the route" {
   expect passages("{header}a,A,B\u{a0},900,0\nb,B,C,1200,0", [("A", "C")])
     == [Passage.limited(:step_free(900), "a")]
 }
+
+test "a blank row needn't have a cell for each column, or come after the heading" {
+  text =
+    each("{header}a,A,B,900,0\n  \n", "{header},,\na,A,B,900,0\n", ",,,,\r\n{header}a,A,B,900,0\n")
+  expect mistake_in(text) == "no mistake"
+}
