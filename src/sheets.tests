@@ -146,3 +146,28 @@ test "a cell that has only spaces, of any kind, is blank" {
     expect rows_in("id,n\na,{space}\n{space} {space},1\n", 1000) == ["2 a -1", "3: id is blank"]
   }
 }
+
+table BlankCell | text: Str {
+  empty         | ""
+  spaces        | " \t"
+  wide_space    | "\u{3000}"
+  mark          | "\u{feff}"
+  empty_quotes  | "\"\""
+  quoted_lines  | "\" \n\r\n\""
+}
+
+test "blank rows of any length, anywhere, change nothing but the lines' numbers" (
+  blank_rows: [List<List<BlankCell>>; 4],
+  size: u8,
+) {
+  ending = each("\n", "\r\n")
+  gaps = blank_rows.map(rows => {
+    rows.map(row => row.map(cell => cell.text).join(",") + ending).join("")
+  })
+
+  first = "{gaps[0]}id,n{ending}{gaps[1]}"
+  second = "{first}a,1{ending}{gaps[2]}"
+  text = "{second}b,2{ending}{gaps[3].trim_suffix(each("", ending))}"
+  expect rows_in(text, each(1 + size % 16, 1000))
+    == ["{1 + first.count("\n")} a 1", "{1 + second.count("\n")} b 2"]
+}
