@@ -2,17 +2,23 @@
 import csv
 import ./sheet { Mistake }
 
-pub type Sheet { reader: csv.Reader }
+pub type Sheet { reader: csv.Reader, names: List<Text> = [] }
 pub type Column { name: Text, index: Int }
 
 pub fn Sheet.open(text: Str) -> Sheet fails Mistake {
-  var reader = csv.named_reader(text, ',') catch e { fail from_csv(e) }
-  reader.rename_columns(name => trim(name).lower_ascii()) catch e { fail from_csv(e) }
-  Sheet { reader }
+  var rows = Sheet { reader: csv.reader(text, ',') }
+  if not rows.next() { return Sheet { reader: csv.reader("", ',') } }
+  for cell in copy rows.reader.row {
+    name = trim(cell).lower_ascii()
+    if name != "" and rows.names.has(name) { fail rows.mistake("two columns have the same name") }
+    rows.names.push(name)
+  }
+
+  rows
 }
 
 pub fn Sheet.column(self, name: Str) -> Column fails Mistake {
-  index = @reader.names.find_where(heading => heading == name)
+  index = @names.find_where(heading => heading == name)
     else fail @mistake("there's no column named {name}")
   Column { name, index }
 }
@@ -22,7 +28,9 @@ pub fn Sheet.next(edit self) -> Bool fails Mistake {
   loop {
     has_row = @reader.next() catch e { fail from_csv(e) }
     if not has_row { return false }
-    if @reader.row.any(cell => not cell.is_blank()) { return true }
+    if @reader.row.all(cell => cell.is_blank()) { continue }
+    if @names.is_empty() or @reader.row.size == @names.size { return true }
+    fail @mistake("a row has a different number of cells than the header")
   }
 }
 

@@ -10,34 +10,51 @@ const stride = 64
 
 // What follows the last row. Any byte that means nothing in CSV would do.
 const filler: u8 = '.'
-const line_breaks = ascii_set("\r\n")
-const byte_order_mark = "\u{feff}"
 
 pub data Mistake { line: Int, message: Text }
 
-// `text` is the start of the file, up to the end of its first row.
+// `text` is the start of the file, up to the end of its first row that isn't blank.
 pub type Heading { pub readonly text: Text, names: List<Text>, line: Int }
 pub type Column { name: Text, index: Size }
 
 pub fn Heading.read(text: Str) -> Heading fails Mistake {
-  var reader = csv.named_reader(text, ',') catch e { fail from_csv(e, 0) }
-  reader.rename_columns(name => trim_end(trim_start(name)).lower_ascii()) catch e {
-    fail from_csv(e, 0)
+  var reader = csv.reader(text, ',')
+  has_row = next_row(edit reader) catch e { fail from_csv(e, 0) }
+  if not has_row { return Heading { text, names: [], line: 1 } }
+
+  names = reader.row.map(name => trim_end(trim_start(name)).lower_ascii())
+  given = names.filter(name => not name.is_empty())
+  if Set.of(given).size < given.size {
+    fail from_csv(csv.ParseError { line: reader.line, kind: :duplicate_column }, 0)
   }
 
-  Heading { text, names: reader.names, line: reader.line }
+  Heading { text, names, line: reader.line }
 }
 
-// Returns where a file's first row ends, if that's within `start`.
+// Returns where a file's heading ends, if that's within `start`. A row that isn't valid CSV counts
+// as the heading, so that `Heading.read` reports it.
 pub fn heading_size(start: [u8]) -> Size? {
-  after_mark = if start.starts_with(byte_order_mark) { byte_order_mark.size } else { 0 }
-  var is_quoted = false
-  for at in start.skip(after_mark, line_breaks)..start.size {
-    if start[at] == '"' { is_quoted = not is_quoted }
-    if start[at] == '\n' and not is_quoted { return at + 1 }
+  var is_quoted = false, row_start: Size = 0
+  for at, byte in start {
+    if byte == '"' { is_quoted = not is_quoted }
+    if byte != '\n' or is_quoted { continue }
+    row = start[row_start..at + 1].utf8_lossy()
+    var reader = csv.reader(row, ',')
+    is_heading = next_row(edit reader) catch _ { true }
+    if is_heading { return at + 1 }
+    row_start = at + 1
   }
 
   none
+}
+
+// Goes to the next row that isn't blank. Returns false at the end.
+fn next_row(edit reader: csv.Reader) -> Bool fails csv.ParseError {
+  while reader.next() {
+    if reader.row.any(cell => not cell.is_blank()) { return true }
+  }
+
+  false
 }
 
 pub fn Heading.column(self, name: Str) -> Column fails Mistake {
@@ -176,13 +193,16 @@ fn is_blank_row(line: [u8]) -> Bool {
 }
 
 fn read_by_library(heading: Heading, rows: [u8], first_line: Int) -> Sheet {
-  text = heading.text + rows.utf8_lossy()
-  lines_skipped = first_line - heading.next_line()
+  (text, lines_skipped) = (rows.utf8_lossy(), first_line - 1)
   var bytes = List<u8>(), starts: List<Size> = [0], lines = List<Int>(), broken_row: Mistake? = none
   {
-    var reader = csv.named_reader(text, ',')
-    while reader.next() {
-      if reader.row.all(cell => cell.is_blank()) { continue }
+    // `csv.reader` would drop a byte-order mark from the start of each piece.
+    var reader = csv.reader_with_blank_lines(text, ',')
+    while next_row(edit reader) {
+      if reader.row.size != heading.names.size {
+        fail csv.ParseError { line: reader.line, kind: :wrong_cell_count }
+      }
+
       lines.push(reader.line + lines_skipped)
       for cell in reader.row {
         bytes.extend(cell)
