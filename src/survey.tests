@@ -87,3 +87,8 @@ test "a blank row needn't have a cell for each column, or come after the heading
     each("{header}a,A,B,900,0\n  \n", "{header},,\na,A,B,900,0\n", ",,,,\r\n{header}a,A,B,900,0\n")
   expect mistake_in(text) == "no mistake"
 }
+
+test "a survey may have two columns of notes" {
+  expect mistake_in("segment,from,to,width_mm,note,steps,Note\na,A,B,900,tape,0,ramp")
+    == "no mistake"
+}
