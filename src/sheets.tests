@@ -171,3 +171,27 @@ test "blank rows of any length, anywhere, change nothing but the lines' numbers"
   expect rows_in(text, each(1 + size % 16, 1000))
     == ["{1 + first.count("\n")} a 1", "{1 + second.count("\n")} b 2"]
 }
+
+table OtherHeading | text: Str {
+  unnamed          | ""
+  space            | " "
+  note             | "note"
+  capital_note     | "Note "
+  quoted           | "\"id,n\""
+  longer           | "id2"
+}
+
+test "other columns change nothing, whatever they're named and wherever they are" (
+  others: [List<OtherHeading>; 3],
+) {
+  names = others.map(group => group.map(other => Text(other.text)))
+  cells = others.map(group => group.map(_ => Text("7")))
+  heading = (names[0] + ["id"] + names[1] + ["n"] + names[2]).join(",")
+  row = (cells[0] + ["a"] + cells[1] + ["1"] + cells[2]).join(",")
+  expect rows_in("{heading}\n{row}\n", each(3, 1000)) == ["2 a 1"]
+}
+
+test "a column that's read can't be given twice, since either could be meant" {
+  expect rows_in("\nid,n,{each("id", "n", " N", "\"Id\"")}\na,1,2\n", 1000)
+    == ["2: two columns have the same name"]
+}
