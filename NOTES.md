@@ -31,6 +31,7 @@
   mistake stops the command, and no part of the report is printed.
 - Spaces around a cell are ignored, including no-break and zero-width ones. So are blank rows,
   whatever their length, and even above the heading. Any other row needs a cell for each column.
+- A column that's read may appear only once. Other columns may share a heading.
 - Case matters in ids, but not in headings. An id can't be blank or hold a control character.
 - Reports keep the order of the input. A cell that a spreadsheet would run as a formula gets a `'`.
 - A large file that changes while it's being read, even by growing, is read again. If it changes three

@@ -8,18 +8,17 @@ pub type Column { name: Text, index: Int }
 pub fn Sheet.open(text: Str) -> Sheet fails Mistake {
   var rows = Sheet { reader: csv.reader(text, ',') }
   if not rows.next() { return Sheet { reader: csv.reader("", ',') } }
-  for cell in copy rows.reader.row {
-    name = trim(cell).lower_ascii()
-    if name != "" and rows.names.has(name) { fail rows.mistake("two columns have the same name") }
-    rows.names.push(name)
-  }
-
+  rows.names = rows.reader.row.map(cell => trim(cell).lower_ascii())
   rows
 }
 
 pub fn Sheet.column(self, name: Str) -> Column fails Mistake {
   index = @names.find_where(heading => heading == name)
     else fail @mistake("there's no column named {name}")
+  if @names.count(heading => heading == name) > 1 {
+    fail @mistake("two columns have the same name")
+  }
+
   Column { name, index }
 }
 

@@ -23,11 +23,6 @@ pub fn Heading.read(text: Str) -> Heading fails Mistake {
   if not has_row { return Heading { text, names: [], line: 1 } }
 
   names = reader.row.map(name => trim_end(trim_start(name)).lower_ascii())
-  given = names.filter(name => not name.is_empty())
-  if Set.of(given).size < given.size {
-    fail from_csv(csv.ParseError { line: reader.line, kind: :duplicate_column }, 0)
-  }
-
   Heading { text, names, line: reader.line }
 }
 
@@ -60,6 +55,10 @@ fn next_row(edit reader: csv.Reader) -> Bool fails csv.ParseError {
 pub fn Heading.column(self, name: Str) -> Column fails Mistake {
   index = @names.find_where(heading => heading == name)
     else fail Mistake { line: @line, message: "there's no column named {name}" }
+  if @names[index + 1..].has(name) {
+    fail Mistake { line: @line, message: "two columns have the same name" }
+  }
+
   Column { name, index }
 }
 
