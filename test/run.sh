@@ -18,3 +18,18 @@ cat segments.csv > pipe &
 cmp index piped
 cat index > pipe &
 test "$("$PROGRAM" width pipe A C)" = '900 mm, limited by ab'
+
+# A large index that changes is read again, but a pipe can be read only once. The writer's `>` waits
+# for the program to open the pipe, so the index changes in the middle of the run.
+{ echo segment,from,to,width_mm,steps; seq 50000 | sed 's/.*/s&,A,c&,900,0/'; } > large.csv
+"$PROGRAM" build large.csv --out large > /dev/null
+test "$(wc -c < large)" -gt 262144
+printf 'place,corner\nHall,A\n' > places.csv
+
+{ touch -t 200101010000 large; printf 'block,corner,place\n1,c7,Hall\n'; } > pipe &
+timeout 20 "$PROGRAM" cut-off large places.csv pipe --chair 915 > report
+grep -qx '1,c7,Hall,width,900,s7' report
+
+{ touch -t 200201010000 large; cat places.csv; } > pipe &
+timeout 20 "$PROGRAM" places large pipe c7 > report
+grep -qx 'Hall,A,width,900,s7' report
