@@ -37,6 +37,9 @@ pub fn Source.is_small(self) -> Bool { @size <= @piece_size }
 // that neither an answer nor a complaint comes from a mix of old and new bytes.
 pub inline fn with_file<T: Owned, E>(path: Path, work: fn(Source) -> T fails E | io.Error) -> T
     fails E | io.Error {
+  // Work that may be done again mustn't read another input, since a pipe can be read only once.
+  claim with_file never called
+
   for _ in 0..max_attempts {
     file = io.open(path)
     before = file.stat()
