@@ -35,6 +35,6 @@
 - Case matters in ids, but not in headings. An id can't be blank or hold a control character.
 - Reports keep the order of the input. A cell that a spreadsheet would run as a formula gets a `'`.
 - A large file that changes while it's being read, even by growing, is read again. If it changes three
-  times, the command gives up as it does for a file that can't be read.
+  times, the command gives up as it does for a file that can't be read. A pipe is read only once.
 - `build` replaces the file that `--out` names, unless that's the segments file.
 - The index's 56-bit keys allow 250 million segments, and widths up to 250 km. More is refused.

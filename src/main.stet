@@ -81,25 +81,44 @@ fn run(command: Command) -> List<Buffer> {
     :width(file, from, to, options) => with_index(file, bytes => {
       [Buffer.of(report.answer(sweep.between(bytes, from, to), options.chair))]
     })
-    :places(file, places, from, options) => with_index(file, bytes => {
-      found = sweep.with_index(
-        bytes,
-        (edit pass) => polling.approaches(edit pass, read_places(places), from),
-      ) catch Mistake(e) {
-        fail refusal(places, e)
+    :places(file, places, from, options) => [list_places(file, places, from, options.chair)]
+    :cut_off(file, places, blocks, options) => {
+      list_cut_off(open_index(file), places, blocks, options.chair) catch Damaged(e) {
+        fail Refused { message: "{file.text()}: {e}" }
       }
-
-      [report.places(found, options.chair)]
-    })
-    :cut_off(file, places, blocks, options) => with_index(file, bytes => {
-      reach = Index.open(bytes)
-      located = cut_off.locate_places(reach, read_places(places)) catch Mistake(e) {
-        fail refusal(places, e)
-      }
-
-      with_csv(blocks, rows => cut_off.list(rows, reach, located, options.chair))
-    })
+    }
   }
+}
+
+fn list_places(file: cli.File, places: cli.File, from: Str, chair: ChairWidth?) -> Buffer {
+  listing = read_places(places) catch e {
+    _ = open_index(file)  // As in the other commands, a problem with the index is reported first.
+    fail e
+  }
+
+  with_index(file, bytes => {
+    found = sweep.with_index(
+      bytes,
+      (edit pass) => polling.approaches(edit pass, listing, from),
+    ) catch Mistake(e) {
+      fail refusal(places, e)
+    }
+
+    report.places(found, chair)
+  })
+}
+
+fn list_cut_off(
+  reach: Index,
+  places: cli.File,
+  blocks: cli.File,
+  chair: ChairWidth,
+) -> List<Buffer> {
+  located = cut_off.locate_places(reach, read_places(places)) catch Mistake(e) {
+    fail refusal(places, e)
+  }
+
+  with_csv(blocks, rows => cut_off.list(rows, reach, located, chair))
 }
 
 fn build(segments: cli.File, out: Path) -> Text {
@@ -122,10 +141,12 @@ fn build(segments: cli.File, out: Path) -> Text {
 
 fn read_places(file: cli.File) -> Listing { with_csv(file, rows => Listing.read(rows)) }
 
-fn with_index(
+fn open_index(file: cli.File) -> Index { with_index(file, bytes => Index.open(bytes)) }
+
+fn with_index<T: Owned>(
   file: cli.File,
-  ask: fn(Source) -> List<Buffer> fails NotAnIndex | Damaged | Unmapped | Refused | io.Error,
-) -> List<Buffer> {
+  ask: fn(Source) -> T fails NotAnIndex | Damaged | Unmapped | Refused | io.Error,
+) -> T {
   source.with_file(file.path(), ask) catch e {
     match e {
       NotAnIndex(_) | Damaged(_) => fail Refused { message: "{file.text()}: {e}" }
