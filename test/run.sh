@@ -33,3 +33,6 @@ grep -qx '1,c7,Hall,width,900,s7' report
 { touch -t 200201010000 large; cat places.csv; } > pipe &
 timeout 20 "$PROGRAM" places large pipe c7 > report
 grep -qx 'Hall,A,width,900,s7' report
+
+# An index that's sent to standard output has nothing else mixed into it.
+"$PROGRAM" build segments.csv --out /dev/stdout | cmp index -
