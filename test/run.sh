@@ -35,4 +35,8 @@ timeout 20 "$PROGRAM" places large pipe c7 > report
 grep -qx 'Hall,A,width,900,s7' report
 
 # An index that's sent to standard output has nothing else mixed into it.
-"$PROGRAM" build segments.csv --out /dev/stdout | cmp index -
+for out in /dev/stdout /dev/fd/1; do
+  "$PROGRAM" build segments.csv --out "$out" | cmp index -
+  "$PROGRAM" build segments.csv --out "$out" > redirected
+  cmp index redirected
+done
