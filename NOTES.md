@@ -36,5 +36,6 @@
 - Reports keep the order of the input. A cell that a spreadsheet would run as a formula gets a `'`.
 - A large file that changes while it's being read, even by growing, is read again. If it changes three
   times, the command gives up as it does for a file that can't be read. A pipe is read only once.
-- `build` replaces the file that `--out` names, unless that's the segments file.
+- `build` replaces the file that `--out` names, unless that's the segments file. If it's standard
+  output, `build` prints the index alone, with no summary.
 - The index's 56-bit keys allow 250 million segments, and widths up to 250 km. More is refused.

@@ -136,7 +136,9 @@ fn build(segments: cli.File, out: Path) -> Text {
 
   // One write leaves the file in large pages of the system's cache, which later runs read faster.
   io.save(out, bytes)
-  report.summary(counts, bytes.size)
+
+  // A summary after the index would damage it.
+  if io.is_same_file(out, "/dev/stdout") { "" } else { report.summary(counts, bytes.size) }
 }
 
 fn read_places(file: cli.File) -> Listing { with_csv(file, rows => Listing.read(rows)) }
