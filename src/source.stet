@@ -38,7 +38,7 @@ pub fn Source.is_small(self) -> Bool { @size <= @piece_size }
 pub inline fn with_file<T: Owned, E>(path: Path, work: fn(Source) -> T fails E | io.Error) -> T
     fails E | io.Error {
   // Work that may be done again mustn't read another input, since a pipe can be read only once.
-  claim with_file never called
+  claim never uses with_file
 
   for _ in 0..max_attempts {
     file = io.open(path)
