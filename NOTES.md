@@ -10,6 +10,15 @@
 - **Does `width` have to report damage in parts of the index that it doesn't use?** Rule 6 is taken
   to mean that it does, so every run reads the whole file. Checking only what's used would need a new
   format, and might save 1.5 ms of a run's 2.5 ms on a very large county.
+- **Should a line break in an ignored column be refused?** It's allowed, since notes have them. But
+  a bare `"` typed as a ditto mark on two rows makes the second row part of the first one's note, so
+  a segment or a cut-off block is lost with no warning. A spreadsheet never saves a file that way.
+- **Should a CSV file have to end with a line break?** It needn't, since many don't. So one that's
+  cut short, or half written, can pass for whole, and a last cell of `c12` can be read as `c1`.
+- **Should ids that look the same be one id?** They're compared byte for byte, so `Café` with a
+  combining accent is another corner than `Café` without, and the route between them is lost.
+- **Should a width say that an unmeasured route might be wider?** It doesn't. A block with a 600 mm
+  route and an unmeasured one is listed as `width`, with no hint that a survey might clear it.
 
 ## Rules that always hold
 1. The width that I'm told is the best that any step-free route offers.
