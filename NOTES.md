@@ -1,24 +1,7 @@
 # Notes
 
 ## Open questions
-- **When is a block with several corners cut off?** The spec doesn't say. Each corner is judged by
-  itself, and the block is listed once for each that's cut off, since the people who live there
-  can't get round to a better corner either.
-- **What does a blank `steps` cell mean?** It's taken to mean that nobody looked, so the segment
-  counts as unmeasured, even if it has a width. A survey has to say 0 for "no steps".
-- **Which unit?** Whole millimeters, so that comparing a chair with a width never needs rounding.
-- **Does `width` have to report damage in parts of the index that it doesn't use?** Rule 6 is taken
-  to mean that it does, so every run reads the whole file. Checking only what's used would need a new
-  format, and might save 1.5 ms of a run's 2.5 ms on a very large county.
-- **Should a line break in an ignored column be refused?** It's allowed, since notes have them. But
-  a bare `"` typed as a ditto mark on two rows makes the second row part of the first one's note, so
-  a segment or a cut-off block is lost with no warning. A spreadsheet never saves a file that way.
-- **Should a CSV file have to end with a line break?** It needn't, since many don't. So one that's
-  cut short, or half written, can pass for whole, and a last cell of `c12` can be read as `c1`.
-- **Should ids that look the same be one id?** They're compared byte for byte, so `Café` with a
-  combining accent is another corner than `Café` without, and the route between them is lost.
-- **Should a width say that an unmeasured route might be wider?** It doesn't. A block with a 600 mm
-  route and an unmeasured one is listed as `width`, with no hint that a survey might clear it.
+None.
 
 ## Rules that always hold
 1. The width that I'm told is the best that any step-free route offers.
@@ -27,8 +10,16 @@
 4. If my chair needs exactly the width that there is, it fits.
 5. Every block that's cut off from its own polling place is listed, and no other.
 6. A mistake in a file, or damage to the index, is reported and never becomes an answer.
+7. If I do the work down to any line of a plan and build again, `cut-off` lists exactly
+   `still_cut_off` rows.
+8. A plan never goes over my budget, and never has a segment twice, one that already fits, or one
+   whose cost is blank.
 
 ## Other rules
+- Each corner of a block is judged alone, and the block is listed once for each that's cut off.
+- Every run checks the whole index, even the parts that its answer doesn't use.
+- A `width` row doesn't say that an unmeasured route might be wider.
+- A quoted cell may span lines, and a file needn't end with a line break. Ids match byte for byte.
 - A segment can be traveled both ways. Several may join the same two corners, or a corner to itself.
 - A segment's id may appear only once, since a second row could hide a narrower measurement.
 - If several segments tie as the bottleneck, one is named, so widening it alone may not help. The
@@ -48,3 +39,12 @@
 - `build` replaces the file that `--out` names, unless that's the segments file. If it's standard
   output, `build` prints the index alone, with no summary.
 - The index's 56-bit keys allow 250 million segments, and widths up to 250 km. More is refused.
+- In a plan, a segment that the chair doesn't fit needs `ramp` if it has steps, `widen` if its
+  measured width is too small, and `survey` if its width or steps is blank. After that work, it fits.
+- Its `cost` is from 1 to 1,000,000,000, or blank for never. `plan` checks the cost on every row, and
+  takes it as 1 if there's no such column. `build` ignores it.
+- Cut-off rows are a group if they have one place and the chair can get between their corners. A
+  group's job is its cheapest way to any entrance. The order of the survey's rows doesn't change which.
+- Each step is the whole job with the most rows in its group per unit of cost, of those that what's
+  left of the budget covers. A tie goes to the group with the earliest row. All is then worked out afresh.
+- `plan` reports a mistake in the segments before one in the places, and that before one in the blocks.
