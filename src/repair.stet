@@ -16,6 +16,9 @@ pub fn Work.text(self) -> Text {
   kinds.join("+")
 }
 
+// A segment that a plan may include. `from` and `to` are the regions that its work would join.
+pub data Repair { id: Text, from: u32, to: u32, work: Work, cost: Cost }
+
 // What a plan can do about a segment.
 pub type Need = nothing | repair(Work, Cost) | never_planned
 

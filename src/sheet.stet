@@ -62,6 +62,10 @@ pub fn Heading.column(self, name: Str) -> Column fails Mistake {
   Column { name, index }
 }
 
+pub fn Heading.optional_column(self, name: Str) -> Column? fails Mistake {
+  if @names.has(name) { @column(name) } else { none }
+}
+
 pub fn Heading.next_line(self) -> Int { 1 + @text.count("\n") }
 
 // The line on which each row starts.

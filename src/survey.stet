@@ -8,7 +8,7 @@ import ./numbering { Mentions, Numbering, Numbers }
 import ./passage { Clearance, Width }
 import ./records { Records }
 import ./schedule { Edge, Edges }
-import ./sheet { Column, Mistake, Sheet }
+import ./sheet { Column, Heading, Mistake, Sheet }
 import ./sheets { Sheets }
 import ./sorting
 import ./source { Source }
@@ -34,7 +34,17 @@ pub data Survey {
 
 pub data Counts { corners: Int, segments: Int, with_steps: Int, unmeasured: Int }
 
-data Columns { id: Column, from: Column, to: Column, width: Column, steps: Column }
+pub data Columns { id: Column, from: Column, to: Column, width: Column, steps: Column }
+
+pub fn Columns.of(heading: Heading) -> Columns {
+  Columns {
+    id: heading.column("segment"),
+    from: heading.column("from"),
+    to: heading.column("to"),
+    width: heading.column("width_mm"),
+    steps: heading.column("steps"),
+  }
+}
 
 // The rows of one piece, as far as its first mistake. Their corners are tickets for `mentions`.
 data Batch { segments: Records<3>, mentions: Mentions, mistake: Mistake? }
@@ -44,14 +54,7 @@ data Segments { ids: Run, edges: Edges, with_steps: Int, unmeasured: Int, repeat
 
 pub fn Survey.read(source: Source, max_segments: Size = key.max_segments) -> Survey {
   sheets = Sheets.divide(source)
-  heading = sheets.heading
-  columns = Columns {
-    id: heading.column("segment"),
-    from: heading.column("from"),
-    to: heading.column("to"),
-    width: heading.column("width_mm"),
-    steps: heading.column("steps"),
-  }
+  columns = Columns.of(sheets.heading)
 
   // Most corners have four segments, and a segment has two corners.
   var numbering = Numbering(min(sheets.line_count / 2, source.size / id_table.max_guessed_size))
@@ -129,7 +132,7 @@ simd fn read_batch(rows: Sheet, columns: Columns) -> Batch {
   Batch { segments, mentions, mistake }
 }
 
-inline fn read_width(rows: Sheet, row: Size, column: Column) -> Width? fails Mistake {
+pub inline fn read_width(rows: Sheet, row: Size, column: Column) -> Width? fails Mistake {
   number = try rows.number(row, column)
   Width.of(number) else fail rows.too_large(row, column)
 }
@@ -181,7 +184,7 @@ fn sorted_segments(part: Records<3>, offsets: [u64]) -> Segments {
 
 // Two rows for one segment would act as two sidewalks, and the wider would hide the narrower. Lines
 // aren't kept with the segments, so this reads the file again to find them.
-fn repetition(sheets: Sheets, source: Source, column: Column, id: Str) -> Mistake {
+pub fn repetition(sheets: Sheets, source: Source, column: Column, id: Str) -> Mistake {
   var first_line: Int? = none
   for piece in sheets.pieces {
     rows = sheets.read(source, piece)

@@ -1,0 +1,148 @@
+// Reads the survey as one chair finds it: regions that the chair can get around in, and the repairs
+// that would join them.
+import graph { UnionFind }
+import ./id { Id }
+import ./id_table { IdTable }
+import ./passage { ChairWidth }
+import ./records { Records }
+import ./repair { Cost, Need, Repair }
+import ./sheet { Column, Mistake, Sheet }
+import ./sheets { Sheets }
+import ./sorting
+import ./source { Source }
+import ./survey { Columns }
+
+// Regions and repairs are numbered by going through the segments in order of id. So nothing that's
+// worked out from them can depend on the order of the survey's rows.
+pub type Sidewalks {
+  corners: IdTable,
+  region_by_corner: List<u32>,
+  pub readonly region_count: Size,
+  pub readonly repairs: List<Repair>,
+}
+
+data Segment { from: u32, to: u32, need: Need }
+
+// Some of the segments in order of id. Only those that can be repaired still need their ids.
+data Part { segments: List<Segment>, repair_ids: List<Text>, repeated_id: Text? }
+
+pub fn Sidewalks.read(source: Source, chair: ChairWidth) -> Sidewalks {
+  sheets = Sheets.divide(source)
+  columns = Columns.of(sheets.heading)
+  cost_column = sheets.heading.optional_column("cost")
+
+  var corners = IdTable(), segments = List<Segment>(), ids = List<Records<1>>()
+  for piece in sheets.pieces {
+    rows = sheets.read(source, piece)
+    corners.make_room(
+      2 * rows.row_count,
+      rows.column_size(columns.from) + rows.column_size(columns.to),
+    )
+
+    var own_ids = Records<1>.new(rows.column_size(columns.id) + 4 * rows.row_count)
+    for row in 0..rows.row_count {
+      own_ids.push(rows.id(row, columns.id), [u32(segments.size)])
+      from = number_corner(edit corners, rows.id(row, columns.from))
+      to = number_corner(edit corners, rows.id(row, columns.to))
+      width = survey.read_width(rows, row, columns.width)
+      step_count = rows.number(row, columns.steps)
+      cost: Cost? = if cost_column is some(column) { read_cost(rows, row, column) } else { 1 }
+      segments.push(Segment { from, to, need: Need.of(width, step_count, cost, chair) })
+    }
+
+    if rows.broken_row is some(mistake) { fail mistake }
+    ids.push(own_ids)
+  }
+
+  parts = sorting.in_parts(
+    ids,
+    2 * source.piece_size,
+    (part, offsets) => sorted_part(part, offsets, segments),
+  )
+  for part in parts {
+    if part.repeated_id is some(id) { fail survey.repetition(sheets, source, columns.id, id) }
+  }
+
+  (region_by_corner, region_count) = number_regions(parts, corners.ids.count)
+  Sidewalks {
+    repairs: repairs_of(parts, region_by_corner),
+    corners,
+    region_by_corner,
+    region_count,
+  }
+}
+
+// Returns none if no segment ends at the corner.
+pub fn Sidewalks.region_of(self, corner: Id) -> u32? {
+  @region_by_corner[try @corners.find(corner)]
+}
+
+fn number_corner(edit corners: IdTable, corner: Id) -> u32 {
+  corners.find_or_add(corner, corner.hash(), u32(corners.ids.count))
+}
+
+fn read_cost(rows: Sheet, row: Size, column: Column) -> Cost? fails Mistake {
+  number = try rows.number(row, column)
+  if number == 0 { fail rows.mistake(row, "cost has to be at least 1") }
+  Cost.of(number) else fail rows.too_large(row, column)
+}
+
+// Each record has its segment's place in `in_file_order`.
+fn sorted_part(records: Records<1>, offsets: [u64], in_file_order: [Segment]) -> Part {
+  var part = Part { segments: [], repair_ids: [], repeated_id: none }
+  for k, offset in offsets {
+    (id, segment) = (records.id(Size(offset)), in_file_order[records.field(Size(offset), 0)])
+    if k > 0 and id.equals(records.id(Size(offsets[k - 1]))) {
+      part.repeated_id = id.text()
+      break
+    }
+
+    part.segments.push(segment)
+    if segment.need is :repair(_, _) { part.repair_ids.push(id.text()) }
+  }
+
+  part
+}
+
+// Returns each corner's region, and how many regions there are.
+fn number_regions(parts: [Part], corner_count: Size) -> (List<u32>, Size) {
+  var joined = UnionFind()
+  for part in parts {
+    for segment in part.segments {
+      if segment.need is :nothing { _ = joined.union(segment.from, segment.to) }
+    }
+  }
+
+  roots = List.filled_by(corner_count, corner => u32(joined.find(corner)))
+  var numbers: List<u32?> = List.filled(corner_count, none), count: Size = 0
+  for part in parts {
+    for segment in part.segments {
+      for corner in [segment.from, segment.to] {
+        if numbers[roots[corner]] is not none { continue }
+        numbers[roots[corner]] = u32(count)
+        count += 1
+      }
+    }
+  }
+
+  (roots.map(root => numbers[root] else panic("a segment ends at each corner")), count)
+}
+
+// Work within one region could never help, so it's left out.
+fn repairs_of(parts: [Part], region_by_corner: [u32]) -> List<Repair> {
+  var repairs = List<Repair>()
+  for part in parts {
+    var named = 0
+    for segment in part.segments {
+      :repair(work, cost) = segment.need else continue
+      (from, to) = (region_by_corner[segment.from], region_by_corner[segment.to])
+      if from != to {
+        repairs.push(Repair { id: part.repair_ids[named], from, to, work, cost })
+      }
+
+      named += 1
+    }
+  }
+
+  repairs
+}
