@@ -7,7 +7,7 @@ import ./key { Rank, is_rank }
 import ./passage { ChairWidth, Passage }
 import ./polling { Entrance, Listing, Places, are_nearest }
 import ./report
-import ./sheet { Column, Mistake, Sheet }
+import ./sheet { Column, Heading, Mistake, Sheet }
 import ./sheets { Sheets }
 import ./source { Source }
 
@@ -16,7 +16,15 @@ const rows_per_pass = 128
 
 const usual_row_size = 64
 
-data Columns { block: Column, corner: Column, place: Column }
+pub data Columns { block: Column, corner: Column, place: Column }
+
+pub fn Columns.of(heading: Heading) -> Columns {
+  Columns {
+    block: heading.column("block"),
+    corner: heading.column("corner"),
+    place: heading.column("place"),
+  }
+}
 
 // A mistake is a result, and not a failure, since one core's failure would cancel the others' reads
 // and could hide an earlier mistake.
@@ -41,13 +49,7 @@ pub fn list(source: Source, reach: Index, places: Places, chair: ChairWidth) -> 
   proved require places.are_within(reach.gaps.values.size)
 
   sheets = Sheets.divide(source)
-  heading = sheets.heading
-  columns = Columns {
-    block: heading.column("block"),
-    corner: heading.column("corner"),
-    place: heading.column("place"),
-  }
-
+  columns = Columns.of(sheets.heading)
   barriers = reach.barriers(chair)
   outcomes = cores.map(sheets.pieces, piece => {
     Outcome.listed(
@@ -68,14 +70,9 @@ pub fn list(source: Source, reach: Index, places: Places, chair: ChairWidth) -> 
   table
 }
 
-simd fn cut_off_rows(
-  rows: Sheet,
-  columns: Columns,
-  reach: Index,
-  places: Places,
-  barriers: Barriers,
-) -> Buffer {
-  proved require barriers.gaps == reach.gaps, places.are_within(reach.gaps.values.size)
+// Returns each row's corner, and the number of its place.
+pub inline fn read_rows(rows: Sheet, columns: Columns, places: Places) -> (List<Id>, List<u32>) {
+  from rows, columns
 
   var corners = List<Id>(), own_places = List<u32>()
   corners.reserve_exact(rows.row_count)
@@ -91,7 +88,19 @@ simd fn cut_off_rows(
   }
 
   if rows.broken_row is some(mistake) { fail mistake }
+  (corners, own_places)
+}
 
+simd fn cut_off_rows(
+  rows: Sheet,
+  columns: Columns,
+  reach: Index,
+  places: Places,
+  barriers: Barriers,
+) -> Buffer {
+  proved require barriers.gaps == reach.gaps, places.are_within(reach.gaps.values.size)
+
+  (corners, own_places) = read_rows(rows, columns, places)
   var output = Buffer()
   for first in 0..rows.row_count by rows_per_pass {
     end = min(first + rows_per_pass, rows.row_count)

@@ -1,0 +1,40 @@
+import random
+import ./asking
+import ./trial { Small, Trial, chair }
+
+// Does every repair that joins two regions, in any order.
+fn expect_kept_up(take trial: Trial, seed: Int) {
+  sidewalks = Sidewalks.read(Source.of(trial.segments().bytes), chair)
+  places = locate_places(sidewalks, Listing.read(Source.of(trial.places().bytes)))
+  var town = Town.read(Source.of(trial.blocks().bytes, 50), sidewalks, places)
+  expect_true_of(town, trial)
+
+  var repairs = copy sidewalks.repairs, rng = random.new(seed)
+  rng.shuffle(edit repairs)
+  for repair in repairs {
+    if town.current(repair.from) == town.current(repair.to) { continue }
+    town.join(repair)
+    _ = trial.mend(repair.id)
+    expect_true_of(town, trial)
+  }
+}
+
+fn expect_true_of(town: Town, trial: Trial) {
+  index = asking.built(trial.segments())
+  listed = asking.cut_off_table(index, trial.places(), trial.blocks(), chair).lines().size - 1
+  expect town.cut_off_count == listed
+  expect town.groups.map(group => group.rows).filter(rows => rows > 0)
+    == trial.groups().map(group => group.rows)
+}
+
+test "after each repair, the count is cut-off's and the groups are the model's" (
+  small: Small,
+  seed: u8,
+) {
+  expect_kept_up(small.trial(), seed)
+}
+
+test "the same, in larger counties" {
+  seed = each(0..30)
+  expect_kept_up(Trial.random(seed, 25), seed)
+}
