@@ -6,9 +6,11 @@ import ./index { Index }
 import ./key
 import ./passage { ChairWidth, Passage }
 import ./polling { Approaches, Listing }
+import ./sidewalks { Sidewalks }
 import ./source { PieceSize, Source }
 import ./survey { Survey }
 import ./sweep
+import ./town { Town }
 
 pub fn built(segments: Str, piece_size: PieceSize = 100_000) -> List<u8> {
   builder.build(Survey.read(Source.of(segments.bytes, piece_size)), piece_size / 50)
@@ -57,4 +59,9 @@ pub fn cut_off_table(
   located = cut_off.locate_places(reach, Listing.read(Source.of(places.bytes, piece_size)))
   table = cut_off.list(Source.of(rows.bytes, piece_size), reach, located, chair)
   table.map(piece => piece.whole().text()).join("")
+}
+
+pub fn town_of(sidewalks: Sidewalks, places: Str, rows: Str) -> Town {
+  located = town.locate_places(sidewalks, Listing.read(Source.of(places.bytes)))
+  Town.read(Source.of(rows.bytes, 50), sidewalks, located)
 }

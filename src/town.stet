@@ -11,7 +11,11 @@ import ./source { Source }
 // or has become part of an earlier group.
 pub data Group { region: u32, place: u32, rows: Size }
 
+// A way out of a region, by the repair that has this number.
+pub data Exit { to: u32, cost: u32, repair: u32 }
+
 type Region {
+  exits: List<Exit> = [],
   places: Set<u32> = Set(),       // Those that have an entrance here.
   groups: Map<u32, u32> = Map(),  // By place.
 }
@@ -20,8 +24,9 @@ type Region {
 pub type Town {
   joined: UnionFind,
   regions: List<Region>,
+  entrances: List<List<u32>>,        // Their regions, by place.
   pub readonly groups: List<Group>,  // In order of their first rows.
-  pub readonly cut_off_count: Size,  // Unmapped rows count too, though they're in no group.
+  pub readonly cut_off_count: Size,  // Rows that no work can help count too, but are in no group.
 }
 
 // Each entrance's `position` will be its region.
@@ -35,10 +40,13 @@ pub fn Town.read(blocks: Source, sidewalks: Sidewalks, places: Places) -> Town {
   sheets = Sheets.divide(blocks)
   columns = Columns.of(sheets.heading)
   var town = Town(sidewalks, places)
+  islands = Islands(sidewalks, town.entrances)
   for piece in sheets.pieces {
     rows = sheets.read(blocks, piece)
     (corners, own_places) = cut_off.read_rows(rows, columns, places)
-    for row, corner in corners { town.add_row(sidewalks.region_of(corner), own_places[row]) }
+    for row, corner in corners {
+      town.add_row(sidewalks.region_of(corner), own_places[row], islands)
+    }
   }
 
   town
@@ -46,29 +54,67 @@ pub fn Town.read(blocks: Source, sidewalks: Sidewalks, places: Places) -> Town {
 
 fn Town.new(sidewalks: Sidewalks, places: Places) -> Town {
   var regions = List.filled_by(sidewalks.region_count, _ => Region {})
-  for place in 0..u32(places.names.ids.count) {
-    for entrance in places.entrances_of(place) { regions[entrance.position].places.add(place) }
+  for number, repair in sidewalks.repairs {
+    for (from, to) in [(repair.from, repair.to), (repair.to, repair.from)] {
+      regions[from].exits.push(Exit { to, cost: u32(repair.cost), repair: u32(number) })
+    }
   }
 
-  Town { joined: UnionFind(), regions, groups: [], cut_off_count: 0 }
+  entrances = List.filled_by(
+    places.names.ids.count,
+    place => places.entrances_of(u32(place)).map(entrance => entrance.position),
+  )
+  for place, own in entrances {
+    for region in own { regions[region].places.add(u32(place)) }
+  }
+
+  Town { joined: UnionFind(), regions, entrances, groups: [], cut_off_count: 0 }
 }
 
-fn Town.add_row(edit self, mapped: u32?, place: u32) {
-  if mapped is some(region) {
-    if @has_entrance(region, place) { return }
-    group = @regions[region].groups.get_or_insert(place, u32(@groups.size))
-    if group == @groups.size { @groups.push(Group { region, place, rows: 0 }) }
-    @groups[group].rows += 1
+// What the regions would become if all the work were done, and the places that each would have.
+type Islands { by_region: List<Size>, places: Set<(Size, u32)> }
+
+fn Islands.new(sidewalks: Sidewalks, entrances: [List<u32>]) -> Islands {
+  var joined = UnionFind(), places = Set<(Size, u32)>()
+  for repair in sidewalks.repairs { _ = joined.union(repair.from, repair.to) }
+  by_region = List.filled_by(sidewalks.region_count, region => joined.find(region))
+  for place, own in entrances {
+    for region in own { places.add((by_region[region], u32(place))) }
   }
 
+  Islands { by_region, places }
+}
+
+fn Town.add_row(edit self, mapped: u32?, place: u32, islands: Islands) {
+  if mapped is some(region) and @regions[region].places.has(place) { return }
   @cut_off_count += 1
+  region = mapped else return
+  if not islands.places.has((islands.by_region[region], place)) { return }
+
+  group = @regions[region].groups.get_or_insert(place, u32(@groups.size))
+  if group == @groups.size { @groups.push(Group { region, place, rows: 0 }) }
+  @groups[group].rows += 1
 }
 
 pub fn Town.current(edit self, region: u32) -> u32 { u32(@joined.find(region)) }
 
-pub fn Town.has_entrance(self, region: u32, place: u32) -> Bool {
-  @regions[region].places.has(place)
+// Returns the regions where the place has an entrance, once each.
+pub fn Town.entrances_of(edit self, place: u32) -> edit [u32] {
+  for edit region in @entrances[place] { region = u32(@joined.find(region)) }
+  @entrances[place].sort()
+  @entrances[place].dedup()
+  @entrances[place]
 }
+
+// Returns the exits that still lead to another region.
+pub fn Town.exits_of(edit self, region: u32) -> edit [Exit] {
+  for edit exit in @regions[region].exits { exit.to = u32(@joined.find(exit.to)) }
+  @regions[region].exits.retain(exit => exit.to != region)
+  @regions[region].exits
+}
+
+// How many exits `exits_of` will have to look at.
+pub fn Town.exit_count(self, region: u32) -> Size { @regions[region].exits.size }
 
 // Does the work on one segment.
 pub fn Town.join(edit self, repair: Repair) {
@@ -80,6 +126,7 @@ pub fn Town.join(edit self, repair: Repair) {
   var smaller = replace(edit @regions[to], Region {})
   if larger.size() < smaller.size() { swap(edit larger, edit smaller) }
 
+  larger.exits.extend(smaller.exits)
   for place in smaller.places {
     larger.places.add(place)
     if larger.groups.swap_remove(place) is some(group) { @reconnect(group) }
@@ -103,4 +150,4 @@ pub fn Town.join(edit self, repair: Repair) {
 
 fn Town.reconnect(edit self, group: u32) { @cut_off_count -= replace(edit @groups[group].rows, 0) }
 
-fn Region.size(self) -> Int { @places.size + @groups.size }
+fn Region.size(self) -> Int { @exits.size + @places.size + @groups.size }

@@ -5,8 +5,7 @@ import ./trial { Small, Trial, chair }
 // Does every repair that joins two regions, in any order.
 fn expect_kept_up(take trial: Trial, seed: Int) {
   sidewalks = Sidewalks.read(Source.of(trial.segments().bytes), chair)
-  places = locate_places(sidewalks, Listing.read(Source.of(trial.places().bytes)))
-  var town = Town.read(Source.of(trial.blocks().bytes, 50), sidewalks, places)
+  var town = asking.town_of(sidewalks, trial.places(), trial.blocks())
   expect_true_of(town, trial)
 
   var repairs = copy sidewalks.repairs, rng = random.new(seed)
@@ -24,7 +23,7 @@ fn expect_true_of(town: Town, trial: Trial) {
   listed = asking.cut_off_table(index, trial.places(), trial.blocks(), chair).lines().size - 1
   expect town.cut_off_count == listed
   expect town.groups.map(group => group.rows).filter(rows => rows > 0)
-    == trial.groups().map(group => group.rows)
+    == trial.groups().filter(group => group.cost is not none).map(group => group.rows)
 }
 
 test "after each repair, the count is cut-off's and the groups are the model's" (

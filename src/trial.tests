@@ -130,3 +130,15 @@ pub fn Trial.groups(self) -> List<Stranded> {
 pub fn Trial.entrances(self, place: Int) -> List<Int> {
   @doors.filter(door => door.place == place).map(door => door.corner)
 }
+
+// Whether these segments lead, in this order, from an entrance of the row's place to its corner.
+pub fn Trial.is_way_out_to(self, row: Row, ids: [Text]) -> Bool {
+  var reached = @costs_to(@entrances(row.place))
+  for id in ids {
+    walk = @county.walks.first_where(walk => walk.id == id) else return false
+    if (reached[walk.from] == 0) == (reached[walk.to] == 0) { return false }
+    reached = @costs_to([if reached[walk.from] == 0 { walk.to } else { walk.from }])
+  }
+
+  reached[row.corner] == 0
+}

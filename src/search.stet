@@ -1,0 +1,116 @@
+// Finds a group's cheapest way to its place, by Dijkstra's search from both ends.
+//
+// Most of a county is usually one region, with a great many exits. Each turn goes to the end that
+// has less to do, so both ends stop at the edge of that region, and neither goes through its exits.
+import ./repair { Repair }
+import ./town { Group, Town }
+
+// How many more exits the group's end may look at than the place's.
+pub const usual_head_start = 64
+
+// The cheapest way to a region that's been found so far. It has no last step if it starts there.
+data Way { cost: Int, last: Step? }
+data Step { from: u32, repair: u32 }
+
+data Stop { cost: Int, region: u32 }
+
+fn is_nearer(a: Stop, b: Stop) -> Bool { (a.cost, a.region) < (b.cost, b.region) }
+
+// One end of a search. Its lists are kept from one search to the next.
+type End {
+  ways: List<Way?>,  // By region.
+  reached: List<u32> = [],
+  frontier: Heap<Stop> = Heap(),
+  effort: Int = 0,
+}
+
+pub type Search {
+  from_group: End,
+  from_place: End,
+  meeting: Stop?,  // The cheapest whole way so far, and where its halves meet.
+  head_start: Size,
+}
+
+pub fn Search.new(region_count: Size, head_start: Size) -> Search {
+  end = End { ways: List.filled(region_count, none) }
+  Search { from_group: end, from_place: end, meeting: none, head_start }
+}
+
+// Returns the cost of the group's job.
+pub fn Search.run(edit self, edit town: Town, group: Group) -> Int {
+  @from_group.restart([town.current(group.region)])
+  @from_place.restart(town.entrances_of(group.place))
+  @meeting = none
+
+  while @from_group.next() is some(near) and @from_place.next() is some(far) {
+    if @meeting is some(best) and best.cost <= near.cost + far.cost { break }
+
+    group_effort = @from_group.effort + town.exit_count(near.region)
+    place_effort = @from_place.effort + town.exit_count(far.region)
+    if group_effort <= place_effort + @head_start {
+      @from_group.explore(edit town, @from_place, edit @meeting)
+    } else {
+      @from_place.explore(edit town, @from_group, edit @meeting)
+    }
+  }
+
+  @best().cost
+}
+
+// Returns the job that the last search found, from the entrance outward.
+pub fn Search.job(self, repairs: [Repair]) -> List<Repair> {
+  middle = @best().region
+  numbers = @from_place.way_back(middle).reversed() + @from_group.way_back(middle)
+  numbers.map(number => repairs[number])
+}
+
+fn Search.best(self) -> Stop { @meeting else panic("a group has a way to its place") }
+
+fn End.restart(edit self, regions: [u32]) {
+  for region in @reached { @ways[region] = none }
+  @reached.clear()
+  @frontier.clear()
+  @effort = 0
+  for region in regions { @reach(region, Way { cost: 0, last: none }) }
+}
+
+fn End.reach(edit self, region: u32, way: Way) {
+  if @ways[region] is none { @reached.push(region) }
+  @ways[region] = way
+  @frontier.push(Stop { cost: way.cost, region }, is_nearer)
+}
+
+// Returns the nearest region that hasn't been explored.
+fn End.next(edit self) -> Stop? {
+  loop {
+    stop = try @frontier.peek()
+    if @ways[stop.region]?.cost == stop.cost { return stop }
+    @frontier.pop(is_nearer)
+  }
+}
+
+// Follows the exits of the region that `next` gave.
+fn End.explore(edit self, edit town: Town, other: End, edit meeting: Stop?) {
+  stop = @frontier.pop(is_nearer) else panic("there's a next region")
+  @effort += town.exit_count(stop.region)
+  for exit in town.exits_of(stop.region) {
+    cost = stop.cost + exit.cost
+    if @ways[exit.to] is some(known) and known.cost <= cost { continue }
+    @reach(exit.to, Way { cost, last: Step { from: stop.region, repair: exit.repair } })
+
+    rest = other.ways[exit.to] else continue
+    if meeting is some(best) and best.cost <= cost + rest.cost { continue }
+    meeting = Stop { cost: cost + rest.cost, region: exit.to }
+  }
+}
+
+// Returns the repairs on the way from a region back to where this end started.
+fn End.way_back(self, region: u32) -> List<u32> {
+  var repairs = List<u32>(), at = region
+  while @ways[at] is some(way) and way.last is some(step) {
+    repairs.push(step.repair)
+    at = step.from
+  }
+
+  repairs
+}
