@@ -1,0 +1,49 @@
+// Plans which sidewalks to fix first.
+import ./agenda { Agenda }
+import ./repair { Repair }
+import ./search { Search }
+import ./sidewalks { Sidewalks }
+import ./town { Town }
+
+pub type Budget = Int where it >= 0
+
+pub data Line {
+  step: Int,
+  place: u32,
+  repair: Repair,
+  spent: Int,
+  reconnected: Int,
+  still_cut_off: Size,
+}
+
+pub data Plan { cut_off_today: Size, lines: List<Line> }
+
+pub fn Plan.make(
+  sidewalks: Sidewalks,
+  take town: Town,
+  budget: Budget?,
+  head_start: Size = search.usual_head_start,
+) -> Plan {
+  cut_off_today = town.cut_off_count
+  var agenda = Agenda(Search(sidewalks.region_count, head_start))
+  var lines = List<Line>(), step = 0, spent = 0
+  limit = budget else Int.max_value()
+  while agenda.next_job(edit town, sidewalks.repairs, limit - spent) is some(job) {
+    step += 1
+    for repair in job.repairs {
+      before = town.cut_off_count
+      town.join(repair)
+      spent += repair.cost
+      lines.push(Line {
+        step,
+        place: job.place,
+        repair,
+        spent,
+        reconnected: before - town.cut_off_count,
+        still_cut_off: town.cut_off_count,
+      })
+    }
+  }
+
+  Plan { cut_off_today, lines }
+}

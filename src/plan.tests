@@ -1,0 +1,96 @@
+import random
+import ./asking
+import ./model { Walk }
+import ./source { Source }
+import ./trial { Small, Stranded, Trial, chair }
+
+fn planned(trial: Trial, budget: Budget?, head_start: Size) -> Plan {
+  sidewalks = Sidewalks.read(Source.of(trial.segments().bytes), chair)
+  town = asking.town_of(sidewalks, trial.places(), trial.blocks())
+  Plan.make(sidewalks, town, budget, head_start)
+}
+
+// Builds an index, and counts what `cut-off` lists.
+fn listed(trial: Trial) -> Int {
+  index = asking.built(trial.segments())
+  asking.cut_off_table(index, trial.places(), trial.blocks(), chair).lines().size - 1
+}
+
+fn best_group(trial: Trial, left: Int) -> Stranded? {
+  var best: Stranded? = none
+  for group in trial.groups() {
+    cost = group.cost else continue
+    if cost > left { continue }
+    if best is some(rival) and rival.rows * cost >= group.rows * (rival.cost else 0) { continue }
+    best = group
+  }
+
+  best
+}
+
+fn work_on(walk: Walk) -> Text {
+  var kinds = List<Text>()
+  if walk.has_steps() { kinds.push("ramp") }
+  if walk.width is some(width) and width < chair { kinds.push("widen") }
+  if walk.width is none or walk.steps is none { kinds.push("survey") }
+  kinds.join("+")
+}
+
+// Any of the cheapest jobs will do, so the model follows the plan and checks each choice.
+fn expect_as_the_ticket_says(take trial: Trial, budget: Budget?, plan: Plan) {
+  places = Set.of(trial.doors.map(door => door.place)).keys()
+  limit = budget else Int.max_value()
+  var spent = 0, cut_off = listed(trial), step = 0
+  expect plan.cut_off_today == cut_off
+
+  for job in plan.lines.chunks_by(line => line.step) {
+    step += 1
+    best = best_group(trial, limit - spent) else panic("step {step} is one too many")
+    expect job.sum(line => line.repair.cost) == best.cost
+    expect trial.is_way_out_to(best.first, job.map(line => line.repair.id))
+
+    for line in job {
+      walks = copy trial.county.walks
+      number = trial.mend(line.repair.id)
+      expect not walks[number].admits(chair) and line.repair.cost == trial.costs[number]
+      expect line.repair.work.text() == work_on(walks[number])
+
+      spent += line.repair.cost
+      expect line.step == step and places[line.place] == best.first.place
+      expect line.spent == spent and spent <= limit
+      expect line.still_cut_off == listed(trial)
+      expect line.reconnected == cut_off - line.still_cut_off
+      cut_off = line.still_cut_off
+    }
+  }
+
+  expect best_group(trial, limit - spent) is none
+}
+
+type SmallBudget = Int where 0 <= it <= 8
+
+test "a small county's plan is as the ticket says" (small: Small, budget: SmallBudget?) {
+  expect_as_the_ticket_says(small.trial(), budget, planned(small.trial(), budget, 0))
+}
+
+test "so is a larger county's, whole or with any share of its cost" {
+  seed = each(0..40)
+  (trial, head_start) = (Trial.random(seed, 40), [0, 4, search.usual_head_start][seed % 3])
+  whole = planned(trial, none, head_start)
+  expect_as_the_ticket_says(trial, none, whole)
+
+  budget = (whole.lines.last()?.spent else 0) * (1 + seed % 7) / 8
+  expect_as_the_ticket_says(trial, budget, planned(trial, budget, head_start))
+}
+
+test "the order of the survey's rows doesn't change the plan" {
+  seed = each(0..40)
+  trial = Trial.random(seed, 60)
+  var order = List.filled_by(trial.costs.size, k => k)
+  var rng = random.new(seed)
+  var shuffled = copy trial
+  rng.shuffle(edit order)
+  shuffled.county.walks = order.map(k => trial.county.walks[k])
+  shuffled.costs = order.map(k => trial.costs[k])
+  expect planned(shuffled, none, 4) == planned(trial, none, 4)
+}
