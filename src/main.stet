@@ -10,13 +10,16 @@ import ./id { Buffer }
 import ./index { Index }
 import ./layout { NotAnIndex }
 import ./passage { ChairWidth }
+import ./plan { Budget, Plan }
 import ./polling { Listing }
 import ./report
 import ./sheet { Mistake }
 import ./sheets { NotUtf8 }
+import ./sidewalks { Sidewalks }
 import ./source { Source }
 import ./survey { Survey }
 import ./sweep { Unmapped }
+import ./town { Town }
 
 // Tells how wide a wheelchair can get between the corners of a county's sidewalks.
 type Command =
@@ -28,6 +31,8 @@ type Command =
   | places(index: cli.File, places: cli.File, from: Text, MaybeChair)
   // list the cut-off blocks in a CSV of block,corner,place
   | cut_off(index: cli.File, places: cli.File, blocks: cli.File, Chair)
+  // plan which segments to fix first, by the survey's optional cost column
+  | plan(segments: cli.File, places: cli.File, blocks: cli.File, Planning)
 
 data Build {
   out: cli.File,  // where to save the index
@@ -41,10 +46,16 @@ data Chair {
   chair: ChairWidth,  // the width that the chair needs
 }
 
+data Planning {
+  chair: ChairWidth,  // the width that the chair needs
+  budget: Budget?,    // the most to spend
+}
+
 Command is cli.Cli
 Build is cli.Cli { out as "-o --out INDEX" }
 MaybeChair is cli.Cli { chair as "--chair MM" }
 Chair is cli.Cli { chair as "--chair MM" }
+Planning is cli.Cli { chair as "--chair MM", budget as "--budget N" }
 
 // A problem with what the files hold, or with what was asked of them.
 data Refused { message: Text }
@@ -87,6 +98,7 @@ fn run(command: Command) -> List<Buffer> {
         fail Refused { message: "{file.text()}: {e}" }
       }
     }
+    :plan(segments, places, blocks, options) => [list_plan(segments, places, blocks, options)]
   }
 }
 
@@ -119,6 +131,16 @@ fn list_cut_off(
   }
 
   with_csv(blocks, rows => cut_off.list(rows, reach, located, chair))
+}
+
+fn list_plan(segments: cli.File, places: cli.File, blocks: cli.File, options: Planning) -> Buffer {
+  surveyed = with_csv(segments, rows => Sidewalks.read(rows, options.chair))
+  located = town.locate_places(surveyed, read_places(places)) catch Mistake(e) {
+    fail refusal(places, e)
+  }
+
+  today = with_csv(blocks, rows => Town.read(rows, surveyed, located))
+  Buffer.of(report.plan_table(Plan.make(surveyed, today, options.budget), located))
 }
 
 fn build(segments: cli.File, out: Path) -> Text {

@@ -4,7 +4,8 @@ import masks
 import ./damage { Damaged }
 import ./id { Buffer, Id }
 import ./passage { ChairWidth, Passage }
-import ./polling { Approaches }
+import ./plan { Plan }
+import ./polling { Approaches, Places }
 import ./survey { Counts }
 
 pub fn summary(counts: Counts, index_size: Int) -> Text {
@@ -61,6 +62,31 @@ pub simd fn places(found: Approaches, chair: ChairWidth?) -> Buffer fails Damage
   }
 
   table
+}
+
+pub fn plan_table(plan: Plan, polling_places: Places) -> Text {
+  var names = List<Text>()
+  polling_places.names.ids.each((_, name) => names.push(name.text()))
+
+  var table = csv.Writer.for_people(',', line_ending: :lf)
+  table.write_row([
+    "step", "place", "segment", "work", "cost", "spent", "reconnected", "still_cut_off",
+  ])
+  table.write_row(["0", "", "", "", "", "", "", "{plan.cut_off_today}"])
+  for line in plan.lines {
+    table.write_row([
+      "{line.step}",
+      names[line.place],
+      line.repair.id,
+      line.repair.work.text(),
+      "{line.repair.cost}",
+      "{line.spent}",
+      "{line.reconnected}",
+      "{line.still_cut_off}",
+    ])
+  }
+
+  table.take_text()
 }
 
 // Adds a row of the ids, the passage and any verdict. There's no passage from an unmapped corner.
