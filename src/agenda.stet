@@ -1,4 +1,9 @@
-// Chooses each step of a plan.
+// Chooses each step of a plan, as if every group's job were worked out afresh.
+//
+// Each group bids with a cost that's never above its job's. Only the best bid is searched for. If
+// the job costs just what was bid, no other can be better. If not, the group bids again with what
+// the search showed. That stays true until there's work beside a region that the search explored,
+// and from then on the job can't get cheaper by more than is spent.
 import ./repair { Repair }
 import ./search { Search }
 import ./town { Town }
@@ -6,7 +11,6 @@ import ./town { Town }
 // The repairs are in order from the entrance outward.
 pub data Job { place: u32, repairs: List<Repair> }
 
-// What a group offers: its rows, for this cost.
 data Bid { group: u32, rows: Size, cost: Int }
 
 fn is_better(a: Bid, b: Bid) -> Bool {
@@ -19,24 +23,112 @@ fn is_better(a: Bid, b: Bid) -> Bool {
   if ours == theirs { a.group < b.group } else { ours > theirs }
 }
 
-pub type Agenda { search: Search }
+// The cost that a group bids, and why its job can't cost less.
+data Estimate { cost: Int = 1, basis: Basis = :floor(0) }
 
-pub fn Agenda.new(take search: Search) -> Agenda { Agenda { search } }
+type Basis =
+  | search(Size)  // This search showed it, and there's been no work beside what it explored.
+  | floor(Int)    // The job, and all that's been spent by then, will come to at least this.
 
-// Returns the best job that costs no more than `left`.
-pub fn Agenda.next_job(edit self, edit town: Town, repairs: [Repair], left: Int) -> Job? {
-  var best: Bid? = none
-  for number in 0..town.groups.size {
-    group = town.groups[number]
-    if group.rows == 0 { continue }
-    bid = Bid { group: u32(number), rows: group.rows, cost: @search.run(edit town, group) }
-    if bid.cost > left or (best is some(rival) and is_better(rival, bid)) { continue }
-    best = bid
+// When more than `due` has been spent, the group's bid has to be lowered.
+data Reminder { due: Int, group: u32 }
+
+fn is_due_sooner(a: Reminder, b: Reminder) -> Bool { a.due < b.due }
+
+// What's out of date is left in these lists and heaps, and ignored when it comes up.
+pub type Agenda {
+  search: Search,
+  estimates: List<Estimate>,  // By group.
+  bids: Heap<Bid> = Heap(),
+  searches_by_region: List<List<Size>>,    // Those that explored it.
+  groups_by_search: List<List<u32>> = [],  // Those whose estimates came from it.
+  reminders: Heap<Reminder> = Heap(),
+  spent: Int = 0,
+}
+
+pub fn Agenda.new(town: Town, region_count: Size, head_start: Size) -> Agenda {
+  var agenda = Agenda {
+    search: Search(region_count, head_start),
+    estimates: List.filled(town.groups.size, Estimate {}),
+    searches_by_region: List.filled(region_count, List<Size>()),
   }
 
-  group = town.groups[(try best).group]
-  _ = @search.run(edit town, group)
-  Job { place: group.place, repairs: @search.job(repairs) }
+  for group in 0..town.groups.size { agenda.bid(town, u32(group)) }
+  agenda
+}
+
+// Returns the best job that costs no more than `left`. Carry it out before asking for another.
+pub fn Agenda.next_job(edit self, edit town: Town, repairs: [Repair], left: Int) -> Job? {
+  while @bids.pop(is_better) is some(bid) {
+    if bid != @bid_of(town, bid.group) or bid.cost > left { continue }
+
+    // A bid that was lowered further than it had to be can be raised with no search.
+    if @estimates[bid.group].basis is :floor(floor) and floor - @spent > bid.cost {
+      @bid_from_floor(town, bid.group, floor, (bid.cost + floor - @spent).ceil_div(2))
+      continue
+    }
+
+    group = town.groups[bid.group]
+    match @search.run(edit town, repairs, group, bid.cost) {
+      :costs_at_least(cost) => @learn(town, bid.group, cost)
+      :job(found) => {
+        cost = found.sum(repair => repair.cost)
+        if cost == bid.cost { return Job { place: group.place, repairs: found } }
+        @learn(town, bid.group, cost)
+      }
+    }
+  }
+
+  none
+}
+
+// Notes what the last search showed: that the group's job costs at least this.
+fn Agenda.learn(edit self, town: Town, group: u32, cost: Int) {
+  search = @groups_by_search.size
+  for region in @search.explored() { @searches_by_region[region].push(search) }
+  @estimates[group] = Estimate { cost, basis: :search(search) }
+  @bid(town, group)
+  @groups_by_search.push([group])
+}
+
+// Does the work on one segment, and lowers each bid that might now be too high.
+pub fn Agenda.carry_out(edit self, edit town: Town, repair: Repair) {
+  for region in [town.current(repair.from), town.current(repair.to)] {
+    for search in replace(edit @searches_by_region[region], []) {
+      for group in replace(edit @groups_by_search[search], []) {
+        edit estimate = @estimates[group]
+        if estimate.basis != :search(search) { continue }
+        estimate.basis = :floor(@spent + estimate.cost)
+        @reminders.push(Reminder { due: @spent, group }, is_due_sooner)
+      }
+    }
+  }
+
+  @spent += repair.cost
+  for group in town.join(repair) { @bid(town, group) }
+  while @reminders.peek() is some(reminder) and reminder.due < @spent {
+    @reminders.pop(is_due_sooner)
+    estimate = @estimates[reminder.group]
+    if estimate.basis is :floor(floor) and floor - @spent < estimate.cost {
+      // Halving it leaves room for many more steps before it has to be lowered again.
+      @bid_from_floor(town, reminder.group, floor, max((floor - @spent) / 2, 1))
+    }
+  }
+}
+
+fn Agenda.bid_from_floor(edit self, town: Town, group: u32, floor: Int, cost: Int) {
+  if town.groups[group].rows == 0 { return }
+  @estimates[group].cost = cost
+  @bid(town, group)
+  if cost > 1 {
+    @reminders.push(Reminder { due: floor - cost, group }, is_due_sooner)
+  }
+}
+
+fn Agenda.bid(edit self, town: Town, group: u32) { @bids.push(@bid_of(town, group), is_better) }
+
+fn Agenda.bid_of(self, town: Town, group: u32) -> Bid {
+  Bid { group, rows: town.groups[group].rows, cost: @estimates[group].cost }
 }
 
 test "rows per unit of cost are compared exactly" {

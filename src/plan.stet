@@ -1,7 +1,7 @@
 // Plans which sidewalks to fix first.
 import ./agenda { Agenda }
 import ./repair { Repair }
-import ./search { Search }
+import ./search
 import ./sidewalks { Sidewalks }
 import ./town { Town }
 
@@ -25,14 +25,14 @@ pub fn Plan.make(
   head_start: Size = search.usual_head_start,
 ) -> Plan {
   cut_off_today = town.cut_off_count
-  var agenda = Agenda(Search(sidewalks.region_count, head_start))
+  var agenda = Agenda(town, sidewalks.region_count, head_start)
   var lines = List<Line>(), step = 0, spent = 0
   limit = budget else Int.max_value()
   while agenda.next_job(edit town, sidewalks.repairs, limit - spent) is some(job) {
     step += 1
     for repair in job.repairs {
       before = town.cut_off_count
-      town.join(repair)
+      agenda.carry_out(edit town, repair)
       spent += repair.cost
       lines.push(Line {
         step,

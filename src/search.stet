@@ -20,55 +20,68 @@ fn is_nearer(a: Stop, b: Stop) -> Bool { (a.cost, a.region) < (b.cost, b.region)
 type End {
   ways: List<Way?>,  // By region.
   reached: List<u32> = [],
+  explored: List<u32> = [],  // Those whose exits it has followed.
   frontier: Heap<Stop> = Heap(),
   effort: Int = 0,
 }
 
-pub type Search {
-  from_group: End,
-  from_place: End,
-  meeting: Stop?,  // The cheapest whole way so far, and where its halves meet.
-  head_start: Size,
-}
+pub type Search { from_group: End, from_place: End, head_start: Size }
 
 pub fn Search.new(region_count: Size, head_start: Size) -> Search {
   end = End { ways: List.filled(region_count, none) }
-  Search { from_group: end, from_place: end, meeting: none, head_start }
+  Search { from_group: end, from_place: end, head_start }
 }
 
-// Returns the cost of the group's job.
-pub fn Search.run(edit self, edit town: Town, group: Group) -> Int {
+// A job's repairs are in order from the entrance outward.
+pub type Outcome = job(List<Repair>) | costs_at_least(Int)
+
+// The group's job is known to cost at least `least_cost`. Once the search has shown that it costs
+// more, it goes on for as long again, and may then give up. So all the searches that it takes to
+// find one job are only a few times as long as the last.
+pub fn Search.run(
+  edit self,
+  edit town: Town,
+  repairs: [Repair],
+  group: Group,
+  least_cost: Int,
+) -> Outcome {
   @from_group.restart([town.current(group.region)])
   @from_place.restart(town.entrances_of(group.place))
-  @meeting = none
 
+  // The cheapest whole way so far, and where its halves meet.
+  var meeting: Stop? = none, max_effort: Int? = none
   while @from_group.next() is some(near) and @from_place.next() is some(far) {
-    if @meeting is some(best) and best.cost <= near.cost + far.cost { break }
+    bound = near.cost + far.cost
+    if meeting is some(best) and best.cost <= bound { break }
 
-    group_effort = @from_group.effort + town.exit_count(near.region)
-    place_effort = @from_place.effort + town.exit_count(far.region)
-    if group_effort <= place_effort + @head_start {
-      @from_group.explore(edit town, @from_place, edit @meeting)
+    effort = @from_group.effort + @from_place.effort
+    if bound > least_cost and max_effort is none { max_effort = 2 * effort + @head_start / 2 }
+
+    (near_exits, far_exits) = (town.exit_count(near.region), town.exit_count(far.region))
+    is_groups_turn = @from_group.effort + near_exits <= @from_place.effort + far_exits + @head_start
+    next_effort = effort + if is_groups_turn { near_exits } else { far_exits }
+    if max_effort is some(most) and next_effort > most { return :costs_at_least(bound) }
+
+    if is_groups_turn {
+      @from_group.explore(edit town, @from_place, edit meeting)
     } else {
-      @from_place.explore(edit town, @from_group, edit @meeting)
+      @from_place.explore(edit town, @from_group, edit meeting)
     }
   }
 
-  @best().cost
-}
-
-// Returns the job that the last search found, from the entrance outward.
-pub fn Search.job(self, repairs: [Repair]) -> List<Repair> {
-  middle = @best().region
+  middle = meeting?.region else panic("a group has a way to its place")
   numbers = @from_place.way_back(middle).reversed() + @from_group.way_back(middle)
-  numbers.map(number => repairs[number])
+  :job(numbers.map(number => repairs[number]))
 }
 
-fn Search.best(self) -> Stop { @meeting else panic("a group has a way to its place") }
+// The regions that the last search explored. The cost that it gave stays true until there's work
+// beside one of these, since a way through any other work has to get out of both ends' regions.
+pub fn Search.explored(self) -> List<u32> { @from_group.explored + @from_place.explored }
 
 fn End.restart(edit self, regions: [u32]) {
   for region in @reached { @ways[region] = none }
   @reached.clear()
+  @explored.clear()
   @frontier.clear()
   @effort = 0
   for region in regions { @reach(region, Way { cost: 0, last: none }) }
@@ -92,6 +105,7 @@ fn End.next(edit self) -> Stop? {
 // Follows the exits of the region that `next` gave.
 fn End.explore(edit self, edit town: Town, other: End, edit meeting: Stop?) {
   stop = @frontier.pop(is_nearer) else panic("there's a next region")
+  @explored.push(stop.region)
   @effort += town.exit_count(stop.region)
   for exit in town.exits_of(stop.region) {
     cost = stop.cost + exit.cost

@@ -116,8 +116,8 @@ pub fn Town.exits_of(edit self, region: u32) -> edit [Exit] {
 // How many exits `exits_of` will have to look at.
 pub fn Town.exit_count(self, region: u32) -> Size { @regions[region].exits.size }
 
-// Does the work on one segment.
-pub fn Town.join(edit self, repair: Repair) {
+// Does the work on one segment. Returns the groups that have taken in others.
+pub fn Town.join(edit self, repair: Repair) -> ignorable List<u32> {
   (from, to) = (@current(repair.from), @current(repair.to))
   if not @joined.union(from, to) { panic("a repair is only planned between two regions") }
 
@@ -132,6 +132,7 @@ pub fn Town.join(edit self, repair: Repair) {
     if larger.groups.swap_remove(place) is some(group) { @reconnect(group) }
   }
 
+  var grown = List<u32>()
   for place, group in smaller.groups {
     if larger.places.has(place) {
       @reconnect(group)
@@ -139,6 +140,7 @@ pub fn Town.join(edit self, repair: Repair) {
       (earlier, later) = (min(group, other), max(group, other))
       @groups[earlier].rows += replace(edit @groups[later].rows, 0)
       larger.groups[place] = earlier
+      grown.push(earlier)
     } else {
       larger.groups[place] = group
     }
@@ -146,6 +148,7 @@ pub fn Town.join(edit self, repair: Repair) {
 
   region = @current(from)
   @regions[region] = larger
+  grown
 }
 
 fn Town.reconnect(edit self, group: u32) { @cut_off_count -= replace(edit @groups[group].rows, 0) }
