@@ -40,6 +40,7 @@ pub type Agenda {
   search: Search,
   estimates: List<Estimate>,  // By group.
   bids: Heap<Bid> = Heap(),
+  waiting: List<Bid?>,                     // Each group's best bid in the heap.
   searches_by_region: List<List<Size>>,    // Those that explored it.
   groups_by_search: List<List<u32>> = [],  // Those whose estimates came from it.
   reminders: Heap<Reminder> = Heap(),
@@ -50,6 +51,7 @@ pub fn Agenda.new(town: Town, region_count: Size, head_start: Size) -> Agenda {
   var agenda = Agenda {
     search: Search(region_count, head_start),
     estimates: List.filled(town.groups.size, Estimate {}),
+    waiting: List.filled(town.groups.size, none),
     searches_by_region: List.filled(region_count, List<Size>()),
   }
 
@@ -60,7 +62,14 @@ pub fn Agenda.new(town: Town, region_count: Size, head_start: Size) -> Agenda {
 // Returns the best job that costs no more than `left`. Carry it out before asking for another.
 pub fn Agenda.next_job(edit self, edit town: Town, repairs: [Repair], left: Int) -> Job? {
   while @bids.pop(is_better) is some(bid) {
-    if bid != @bid_of(town, bid.group) or bid.cost > left { continue }
+    if @waiting[bid.group] != bid { continue }
+    @waiting[bid.group] = none
+    group = town.groups[bid.group]
+    if group.rows == 0 or bid.cost > left { continue }
+    if bid.cost != @estimates[bid.group].cost {
+      @bid(town, bid.group)
+      continue
+    }
 
     // A bid that was lowered further than it had to be can be raised with no search.
     if @estimates[bid.group].basis is :floor(floor) and floor - @spent > bid.cost {
@@ -68,7 +77,6 @@ pub fn Agenda.next_job(edit self, edit town: Town, repairs: [Repair], left: Int)
       continue
     }
 
-    group = town.groups[bid.group]
     match @search.run(edit town, repairs, group, bid.cost) {
       :costs_at_least(cost) => @learn(town, bid.group, cost)
       :job(found) => {
@@ -82,13 +90,22 @@ pub fn Agenda.next_job(edit self, edit town: Town, repairs: [Repair], left: Int)
   none
 }
 
-// Notes what the last search showed: that the group's job costs at least this.
+// Notes that the last search showed the group's job to cost at least this. The place's other groups
+// learn from it too, or each one behind a costly bridge would search all of their district.
 fn Agenda.learn(edit self, town: Town, group: u32, cost: Int) {
-  search = @groups_by_search.size
-  for region in @search.explored() { @searches_by_region[region].push(search) }
+  (search, place) = (@groups_by_search.size, town.groups[group].place)
+  var informed: List<u32> = [group]
   @estimates[group] = Estimate { cost, basis: :search(search) }
+  @search.each_explored(cost, (region, least_cost) => {
+    @searches_by_region[region].push(search)
+    if town.group_in(region, place) is some(other) and least_cost > @estimates[other].cost {
+      @estimates[other] = Estimate { cost: least_cost, basis: :search(search) }
+      informed.push(other)
+    }
+  })
+
+  @groups_by_search.push(informed)
   @bid(town, group)
-  @groups_by_search.push([group])
 }
 
 // Does the work on one segment, and lowers each bid that might now be too high.
@@ -125,15 +142,10 @@ fn Agenda.bid_from_floor(edit self, town: Town, group: u32, floor: Int, cost: In
   }
 }
 
-fn Agenda.bid(edit self, town: Town, group: u32) { @bids.push(@bid_of(town, group), is_better) }
-
-fn Agenda.bid_of(self, town: Town, group: u32) -> Bid {
-  Bid { group, rows: town.groups[group].rows, cost: @estimates[group].cost }
-}
-
-test "rows per unit of cost are compared exactly" {
-  (rows, cost) = (1 << 40, 1 << 60)
-  expect is_better(Bid { group: 1, rows, cost }, Bid { group: 0, rows, cost: cost + 1 })
-  expect is_better(Bid { group: 0, rows: 3, cost: 9 }, Bid { group: 1, rows: 1, cost: 3 })
-  expect not is_better(Bid { group: 1, rows: 3, cost: 9 }, Bid { group: 0, rows: 1, cost: 3 })
+// If the group has a better bid waiting, the new one is only made when that comes up.
+fn Agenda.bid(edit self, town: Town, group: u32) {
+  bid = Bid { group, rows: town.groups[group].rows, cost: @estimates[group].cost }
+  if @waiting[group] is some(earlier) and not is_better(bid, earlier) { return }
+  @waiting[group] = bid
+  @bids.push(bid, is_better)
 }

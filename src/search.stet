@@ -20,7 +20,7 @@ fn is_nearer(a: Stop, b: Stop) -> Bool { (a.cost, a.region) < (b.cost, b.region)
 type End {
   ways: List<Way?>,  // By region.
   reached: List<u32> = [],
-  explored: List<u32> = [],  // Those whose exits it has followed.
+  explored: List<Stop> = [],  // Those whose exits it has followed.
   frontier: Heap<Stop> = Heap(),
   effort: Int = 0,
 }
@@ -74,9 +74,13 @@ pub fn Search.run(
   :job(numbers.map(number => repairs[number]))
 }
 
-// The regions that the last search explored. The cost that it gave stays true until there's work
-// beside one of these, since a way through any other work has to get out of both ends' regions.
-pub fn Search.explored(self) -> List<u32> { @from_group.explored + @from_place.explored }
+// Given that the last search's job costs at least `cost`, visits each region that it explored, with
+// the least that a way from there to the same place can cost. All of these costs stay true until
+// there's work beside one of those regions, since a way by any other work has to leave both ends'.
+pub fn Search.each_explored(self, cost: Int, visit: fn(u32, Int)) {
+  for stop in @from_group.explored { visit(stop.region, cost - stop.cost) }
+  for stop in @from_place.explored { visit(stop.region, stop.cost) }
+}
 
 fn End.restart(edit self, regions: [u32]) {
   for region in @reached { @ways[region] = none }
@@ -105,7 +109,7 @@ fn End.next(edit self) -> Stop? {
 // Follows the exits of the region that `next` gave.
 fn End.explore(edit self, edit town: Town, other: End, edit meeting: Stop?) {
   stop = @frontier.pop(is_nearer) else panic("there's a next region")
-  @explored.push(stop.region)
+  @explored.push(stop)
   @effort += town.exit_count(stop.region)
   for exit in town.exits_of(stop.region) {
     cost = stop.cost + exit.cost

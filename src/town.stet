@@ -98,6 +98,8 @@ fn Town.add_row(edit self, mapped: u32?, place: u32, islands: Islands) {
 
 pub fn Town.current(edit self, region: u32) -> u32 { u32(@joined.find(region)) }
 
+pub fn Town.group_in(self, region: u32, place: u32) -> u32? { @regions[region].groups.get(place) }
+
 // Returns the regions where the place has an entrance, once each.
 pub fn Town.entrances_of(edit self, place: u32) -> edit [u32] {
   for edit region in @entrances[place] { region = u32(@joined.find(region)) }
