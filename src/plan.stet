@@ -18,19 +18,37 @@ pub data Line {
 
 pub data Plan { cut_off_today: Size, lines: List<Line> }
 
+spec fn has_running_totals(lines: [Line]) -> Bool {
+  every k, line in lines {
+    line.spent == line.repair.cost + if k == 0 { 0 } else { lines[k - 1].spent }
+  }
+}
+
 pub fn Plan.make(
   sidewalks: Sidewalks,
   take town: Town,
   budget: Budget?,
   head_start: Size = search.usual_head_start,
 ) -> Plan {
+  // Rule 8: the work never costs more than the budget.
+  claim if budget is some(most) { result.lines.sum(line => line.repair.cost) <= most }
+  claim has_running_totals(result.lines)
+
   cut_off_today = town.cut_off_count
   var agenda = Agenda(town, sidewalks.region_count, head_start)
   var lines = List<Line>(), step = 0, spent = 0
   limit = budget else Int.max_value()
   while agenda.next_job(edit town, sidewalks.repairs, limit - spent) is some(job) {
+    invariant spent == lines.sum(line => line.repair.cost) and spent <= limit
+    invariant has_running_totals(lines) and spent == (lines.last()?.spent else 0)
+
     step += 1
-    for repair in job.repairs {
+    spec spent_before = spent
+    for k, repair in job.repairs {
+      invariant spent == spent_before + job.repairs[..k].sum(each => each.cost)
+      invariant spent == lines.sum(line => line.repair.cost)
+      invariant has_running_totals(lines) and spent == (lines.last()?.spent else 0)
+
       before = town.cut_off_count
       agenda.carry_out(edit town, repair)
       spent += repair.cost
