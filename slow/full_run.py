@@ -76,6 +76,8 @@ def stages():
         yield f"cut-off {chair}", [f"cut-off index places.csv blocks.csv --chair {chair}"]
     yield "width", [f"width index {anywhere()} {anywhere()}" for _ in range(QUESTIONS)]
     yield "places", [f"places index places.csv {anywhere()} --chair 915" for _ in range(QUESTIONS)]
+    for chair in CHAIRS[1:]:
+        yield f"plan {chair}", [f"plan segments.csv places.csv blocks.csv --chair {chair}"]
 
 
 def run(program, command):
