@@ -48,3 +48,4 @@ None.
 - Each step is the whole job with the most rows in its group per unit of cost, of those that what's
   left of the budget covers. A tie goes to the group with the earliest row. All is then worked out afresh.
 - `plan` reports a mistake in the segments before one in the places, and that before one in the blocks.
+- A budget of 2^63 or more is refused as a wrong option, as such a chair is.
