@@ -1,7 +1,10 @@
 # Notes
 
 ## Open questions
-None.
+- **Is it right that `--work ramp` leaves out a segment that needs `ramp+widen`?** The ticket leaves
+  out only a segment that needs none of the given work, which suggests listing this one as `ramp`. But
+  after the ramp it would still be too narrow, so the plan would count rows as reconnected that aren't,
+  against rule 7. Its one cost also includes the widening. So for now it's left out.
 
 ## Rules that always hold
 1. The width that I'm told is the best that any step-free route offers.
@@ -14,6 +17,7 @@ None.
    `still_cut_off` rows.
 8. A plan never goes over my budget, and never has a segment twice, one that already fits, or one
    whose cost is blank.
+9. A plan never names a kind of work that I didn't give to `--work`.
 
 ## Other rules
 - Each corner of a block is judged alone, and the block is listed once for each that's cut off.
@@ -43,6 +47,10 @@ None.
   measured width is too small, and `survey` if its width or steps is blank. After that work, it fits.
 - Its `cost` is from 1 to 1,000,000,000, or blank for never. `plan` checks the cost on every row, and
   takes it as 1 if there's no such column. `build` ignores it.
+- `--work` takes one or more of those kinds, in lower case, joined by `+`, in any order and even twice.
+  Anything else is a wrong option. The default is all three, and of several `--work`s the last counts.
+- A segment that needs any kind of work that wasn't given is left out, as if its cost were blank. Its
+  cost is still checked, and step 0 still counts every cut-off row.
 - Cut-off rows are a group if they have one place and the chair can get between their corners. A
   group's job is its cheapest way to any entrance. The order of the survey's rows doesn't change which.
 - Each step is the whole job with the most rows in its group per unit of cost, of those that what's
