@@ -1,11 +1,12 @@
 import random
 import ./asking
 import ./model { Walk }
+import ./repair { Work, all_work }
 import ./source { Source }
 import ./trial { Small, Stranded, Trial, chair }
 
-fn planned(trial: Trial, budget: Budget?, head_start: Size) -> Plan {
-  sidewalks = Sidewalks.read(Source.of(trial.segments().bytes), chair)
+fn planned(trial: Trial, budget: Budget?, head_start: Size, allowed: Work = all_work) -> Plan {
+  sidewalks = Sidewalks.read(Source.of(trial.segments().bytes), chair, allowed)
   town = asking.town_of(sidewalks, trial.places(), trial.blocks())
   Plan.make(sidewalks, town, budget, head_start)
 }
@@ -81,6 +82,28 @@ test "so is a larger county's, whole or with any share of its cost" {
 
   budget = (whole.lines.last()?.spent else 0) * (1 + seed % 7) / 8
   expect_as_the_ticket_says(trial, budget, planned(trial, budget, head_start))
+}
+
+fn expect_plan_for(allowed: Work, trial: Trial, budget: Budget?, head_start: Size) {
+  kinds: List<Text> = allowed.text().split('+').map(kind => Text(kind))
+  plan = planned(trial, budget, head_start, allowed)
+  expect plan.lines.all(line => line.repair.work.text().split('+').all(kind => kinds.has(kind)))
+  expect_as_the_ticket_says(trial.paying_for(kinds), budget, plan)
+  expect plan == planned(trial.paying_for(kinds), budget, head_start)
+}
+
+test "a plan for some kinds of work is as if the other segments' costs were blank" (
+  allowed: Work,
+  small: Small,
+  budget: SmallBudget?,
+) {
+  expect_plan_for(allowed, small.trial(), budget, 0)
+}
+
+test "the same, in larger counties" {
+  allowed = Work { ramp: each(false, true), widen: each(false, true), survey: each(false, true) }
+  seed = each(0..12)
+  expect_plan_for(allowed, Trial.random(seed, 40), none, [0, 4, search.usual_head_start][seed % 3])
 }
 
 test "the order of the survey's rows doesn't change the plan" {

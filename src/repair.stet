@@ -8,6 +8,13 @@ pub type Cost = Int where 1 <= it <= max_cost
 
 pub data Work { ramp: Bool, widen: Bool, survey: Bool }
 
+pub const all_work = Work { ramp: true, widen: true, survey: true }
+
+// Whether this has every kind of work that's needed.
+pub fn Work.covers(self, needed: Work) -> Bool {
+  (@ramp or not needed.ramp) and (@widen or not needed.widen) and (@survey or not needed.survey)
+}
+
 pub fn Work.text(self) -> Text {
   var kinds = List<Str>()
   if @ramp { kinds.push("ramp") }

@@ -5,7 +5,7 @@ import ./id { Id }
 import ./id_table { IdTable }
 import ./passage { ChairWidth }
 import ./records { Records }
-import ./repair { Cost, Need, Repair }
+import ./repair { Cost, Need, Repair, Work, all_work }
 import ./sheet { Column, Mistake, Sheet }
 import ./sheets { Sheets }
 import ./sorting
@@ -26,7 +26,7 @@ data Segment { from: u32, to: u32, need: Need }
 // Some of the segments in order of id. Only those that can be repaired still need their ids.
 data Part { segments: List<Segment>, repair_ids: List<Text>, repeated_id: Text? }
 
-pub fn Sidewalks.read(source: Source, chair: ChairWidth) -> Sidewalks {
+pub fn Sidewalks.read(source: Source, chair: ChairWidth, allowed: Work = all_work) -> Sidewalks {
   sheets = Sheets.divide(source)
   columns = Columns.of(sheets.heading)
   cost_column = sheets.heading.optional_column("cost")
@@ -65,7 +65,7 @@ pub fn Sidewalks.read(source: Source, chair: ChairWidth) -> Sidewalks {
 
   (region_by_corner, region_count) = number_regions(parts, corners.ids.count)
   Sidewalks {
-    repairs: repairs_of(parts, region_by_corner),
+    repairs: repairs_of(parts, region_by_corner, allowed),
     corners,
     region_by_corner,
     region_count,
@@ -128,15 +128,16 @@ fn number_regions(parts: [Part], corner_count: Size) -> (List<u32>, Size) {
   (roots.map(root => numbers[root] else panic("a segment ends at each corner")), count)
 }
 
-// Work within one region could never help, so it's left out.
-fn repairs_of(parts: [Part], region_by_corner: [u32]) -> List<Repair> {
+// Work within one region could never help, so it's left out. So is a segment whose work isn't all
+// allowed, since the chair still wouldn't fit it after the part that is.
+fn repairs_of(parts: [Part], region_by_corner: [u32], allowed: Work) -> List<Repair> {
   var repairs = List<Repair>()
   for part in parts {
     var named = 0
     for segment in part.segments {
       :repair(work, cost) = segment.need else continue
       (from, to) = (region_by_corner[segment.from], region_by_corner[segment.to])
-      if from != to {
+      if from != to and allowed.covers(work) {
         repairs.push(Repair { id: part.repair_ids[named], from, to, work, cost })
       }
 

@@ -90,6 +90,23 @@ pub fn Trial.mend(edit self, id: Str) -> Int {
   number
 }
 
+// Blanks the cost of each walk that the chair wouldn't fit after just these kinds of work.
+pub fn Trial.paying_for(self, kinds: [Text]) -> Trial {
+  var trial = copy self
+  for k, walk in @county.walks {
+    var done = copy walk
+    if kinds.has("ramp") and walk.has_steps() { done.steps = 0 }
+    if kinds.has("widen") and walk.width is some(width) { done.width = max(width, chair) }
+    if kinds.has("survey") {
+      (done.width, done.steps) = (done.width else chair, done.steps else 0)
+    }
+
+    if not done.admits(chair) { trial.costs[k] = none }
+  }
+
+  trial
+}
+
 // Returns the cost of the cheapest work that gets the chair from each corner to one of the goals.
 fn Trial.costs_to(self, goals: [Int]) -> List<Int?> {
   var least: List<Int?> = List.filled(@county.corner_count, none), has_fallen = true
