@@ -12,6 +12,7 @@ import ./layout { NotAnIndex }
 import ./passage { ChairWidth }
 import ./plan { Budget, Plan }
 import ./polling { Listing }
+import ./repair { Work, all_work }
 import ./report
 import ./sheet { Mistake }
 import ./sheets { NotUtf8 }
@@ -47,15 +48,19 @@ data Chair {
 }
 
 data Planning {
-  chair: ChairWidth,  // the width that the chair needs
-  budget: Budget?,    // the most to spend
+  chair: ChairWidth,      // the width that the chair needs
+  budget: Budget?,        // the most to spend
+  work: Work = all_work,  // plan only these kinds of work, as in ramp or widen+ramp
 }
 
 Command is cli.Cli
 Build is cli.Cli { out as "-o --out INDEX" }
 MaybeChair is cli.Cli { chair as "--chair MM" }
 Chair is cli.Cli { chair as "--chair MM" }
-Planning is cli.Cli { chair as "--chair MM", budget as "--budget N" }
+
+Planning is cli.Cli {
+  chair as "--chair MM", budget as "--budget N", work as "--work KINDS"
+}
 
 // A problem with what the files hold, or with what was asked of them.
 data Refused { message: Text }
@@ -134,7 +139,7 @@ fn list_cut_off(
 }
 
 fn list_plan(segments: cli.File, places: cli.File, blocks: cli.File, options: Planning) -> Buffer {
-  surveyed = with_csv(segments, rows => Sidewalks.read(rows, options.chair))
+  surveyed = with_csv(segments, rows => Sidewalks.read(rows, options.chair, options.work))
   located = town.locate_places(surveyed, read_places(places)) catch Mistake(e) {
     fail refusal(places, e)
   }

@@ -15,12 +15,32 @@ pub fn Work.covers(self, needed: Work) -> Bool {
   (@ramp or not needed.ramp) and (@widen or not needed.widen) and (@survey or not needed.survey)
 }
 
-pub fn Work.text(self) -> Text {
-  var kinds = List<Str>()
-  if @ramp { kinds.push("ramp") }
-  if @widen { kinds.push("widen") }
-  if @survey { kinds.push("survey") }
-  kinds.join("+")
+pub Work is Shown {
+  fn text(self) -> Text {
+    var kinds = List<Str>()
+    if @ramp { kinds.push("ramp") }
+    if @widen { kinds.push("widen") }
+    if @survey { kinds.push("survey") }
+    kinds.join("+")
+  }
+}
+
+pub Work is FromText {
+  misfit = "has to be one or more of ramp, widen and survey, joined by +"
+
+  fn read(text: Str) -> Work? {
+    var work = Work { ramp: false, widen: false, survey: false }
+    for kind in text.split('+') {
+      match kind {
+        "ramp" => work.ramp = true
+        "widen" => work.widen = true
+        "survey" => work.survey = true
+        else => return none
+      }
+    }
+
+    work
+  }
 }
 
 // A segment that a plan may include. `from` and `to` are the regions that its work would join.
@@ -69,4 +89,9 @@ test "all the work that applies is given, in order" {
 
 test "a segment that the chair just fits needs nothing, whatever its cost" {
   expect Need.of(915, 0, each(none, some(7)), 915) is :nothing
+}
+
+test "any kinds of work are read back from their text" {
+  work = Work { ramp: each(false, true), widen: each(false, true), survey: each(false, true) }
+  if work.ramp or work.widen or work.survey { expect Work.read(work.text()) == work }
 }
