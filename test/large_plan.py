@@ -17,6 +17,8 @@ DISTRICT_SIDE = 120
 PLACES = 4
 CHAIR = 915
 MAX_SECONDS = 60  # They take a second or two, so this only catches a change in how the time grows.
+# The width and steps of segments that widening alone won't mend.
+OTHER_WORK = [(CHAIR, 2), (CHAIR - 1, 2), (None, 0), (CHAIR - 1, None)]
 GRID = [(c, c + 1) for c in range(CORNERS) if (c + 1) % SIDE]
 GRID += [(c, c + SIDE) for c in range(CORNERS - SIDE)]
 rng = random.Random(1)
@@ -48,9 +50,11 @@ def behind_a_costly_bridge(a, b):
     return (a, b, not is_in_district(a) and rng.random() < 0.7, rng.randint(1, 3))
 
 
-def write_survey(segments, done=(), order=None):
+def write_survey(segments, done=(), order=None, blanks_need_other_work=False):
     def row(n):
         a, b, fits, cost = segments[n]
+        if blanks_need_other_work and cost is None and not fits:
+            return (f"s{n}", f"c{a}", f"c{b}", *OTHER_WORK[n % len(OTHER_WORK)], 1)
         return (f"s{n}", f"c{a}", f"c{b}", CHAIR if fits or n in done else CHAIR - 1, 0, cost)
 
     write("segments.csv", "segment,from,to,width_mm,steps,cost", map(row, order or range(len(segments))))
@@ -122,6 +126,10 @@ def check(make_segment):
 
     write_survey(segments, order=rng.sample(range(len(segments)), len(segments)))
     assert run(command) == output
+
+    if any(cost is None for *_, cost in segments):
+        write_survey(segments, blanks_need_other_work=True)
+        assert run(f"{command} --work widen") == output != run(command)
 
     for count in [0, len(numbers) // 2, len(numbers)]:
         write_survey(segments, set(numbers[:count]))
