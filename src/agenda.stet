@@ -62,6 +62,9 @@ pub fn Agenda.new(town: Town, region_count: Size, head_start: Size) -> Agenda {
 // Returns the best job that costs no more than `left`. Carry it out before asking for another.
 pub fn Agenda.next_job(edit self, edit town: Town, repairs: [Repair], left: Int) -> Job? {
   claim if result is some(job) { job.repairs.sum(repair => repair.cost) <= left }
+  claim if result is some(job) {
+    every repair in job.repairs { repairs.has(repair) }
+  }
 
   while @bids.pop(is_better) is some(bid) {
     if @waiting[bid.group] != bid { continue }

@@ -34,6 +34,9 @@ pub fn Plan.make(
   claim if budget is some(most) { result.lines.sum(line => line.repair.cost) <= most }
   claim has_running_totals(result.lines)
 
+  // Rule 9 follows, since the sidewalks have only repairs whose work is allowed.
+  claim every line in result.lines { sidewalks.repairs.has(line.repair) }
+
   cut_off_today = town.cut_off_count
   var agenda = Agenda(town, sidewalks.region_count, head_start)
   var lines = List<Line>(), step = 0, spent = 0

@@ -45,6 +45,10 @@ pub fn Search.run(
   group: Group,
   least_cost: Int,
 ) -> Outcome {
+  claim if result is :job(job) {
+    every repair in job { repairs.has(repair) }
+  }
+
   @from_group.restart([town.current(group.region)])
   @from_place.restart(town.entrances_of(group.place))
 

@@ -5,7 +5,7 @@ import ./id { Id }
 import ./id_table { IdTable }
 import ./passage { ChairWidth }
 import ./records { Records }
-import ./repair { Cost, Need, Repair, Work, all_work }
+import ./repair { Cost, Need, Repair, Work, all_work, keep_to }
 import ./sheet { Column, Mistake, Sheet }
 import ./sheets { Sheets }
 import ./sorting
@@ -27,6 +27,8 @@ data Segment { from: u32, to: u32, need: Need }
 data Part { segments: List<Segment>, repair_ids: List<Text>, repeated_id: Text? }
 
 pub fn Sidewalks.read(source: Source, chair: ChairWidth, allowed: Work = all_work) -> Sidewalks {
+  claim if succeeds { keep_to(result.repairs, allowed) }
+
   sheets = Sheets.divide(source)
   columns = Columns.of(sheets.heading)
   cost_column = sheets.heading.optional_column("cost")
@@ -131,6 +133,8 @@ fn number_regions(parts: [Part], corner_count: Size) -> (List<u32>, Size) {
 // Work within one region could never help, so it's left out. So is a segment whose work isn't all
 // allowed, since the chair still wouldn't fit it after the part that is.
 fn repairs_of(parts: [Part], region_by_corner: [u32], allowed: Work) -> List<Repair> {
+  claim keep_to(result, allowed)
+
   var repairs = List<Repair>()
   for part in parts {
     var named = 0
