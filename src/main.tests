@@ -113,6 +113,34 @@ test "a refused build leaves the files as they were" with scenarios {
   })
 }
 
+fn refuses_to_replace(name: Str) -> CommandResult {
+  refuses("{name}: this isn't an index, so --out won't replace it")
+}
+
+test "build doesn't replace the polling places" with scenarios {
+  with_town(() => {
+    expect run_command("build segments.csv --out places.csv") == refuses_to_replace("places.csv")
+    expect read_file("places.csv") == places
+  })
+}
+
+test "build replaces a damaged index" with scenarios {
+  with_town(() => {
+    write_file(
+      "segments.csv",
+      """
+        segment,from,to,width_mm,steps,cost
+        walk,door,a,1200,0,
+        stoop,a,b,1200,2,500
+        """,
+    )
+    write_file("town.index", "STEPFRE1 and the rest is damaged\n")
+    expect run_command("build segments.csv --out town.index")
+      == prints("corners: 3\nsegments: 2 (1 with steps, 0 unmeasured)\nindex: 102 bytes")
+    expect run_command("width town.index door a") == prints("1200 mm, limited by walk")
+  })
+}
+
 test "a question that can't be answered prints no answer" with scenarios {
   with_town(() => {
     expect run_command("width town oak oak") == refuses("no segment ends at corner \"oak\"")
