@@ -1,7 +1,8 @@
 // These tests run the real main on a simulated machine, with the files in demo/.
+import file_details
 import server/scenarios {
-  CommandResult, check_all_or_nothing, check_concurrent, read_file, read_file_bytes, run_command,
-  start_command, write_file,
+  CommandResult, check_all_or_nothing, check_concurrent, main_host, read_file, read_file_bytes,
+  run_command, start_command, write_file,
 }
 
 const segments: Str = embed "../demo/segments.csv"
@@ -138,6 +139,38 @@ test "build replaces a damaged index" with scenarios {
     expect run_command("build segments.csv --out town.index")
       == prints("corners: 3\nsegments: 2 (1 with steps, 0 unmeasured)\nindex: 102 bytes")
     expect run_command("width town.index door a") == prints("1200 mm, limited by walk")
+  })
+}
+
+type MagicSize = Int where 0 <= it <= 8
+
+test "a file is replaced just if it's empty or begins as an index does" (
+  kept: MagicSize,
+  rest: List<u8>,
+) with scenarios {
+  with_town(() => {
+    mine = concat(["STEPFRE1"[..kept], rest])
+    write_file("mine", mine)
+    result = run_command("build segments.csv --out mine")
+    if mine.is_empty() or mine.starts_with("STEPFRE1") {
+      expect result.exit_code == 0 and read_file_bytes("mine") == read_file_bytes("town")
+    } else {
+      expect result == refuses_to_replace("mine") and read_file_bytes("mine") == mine
+    }
+  })
+}
+
+test "a file that can be written but not read is left as it was" with scenarios {
+  with_town(() => {
+    name = each("places.csv", "town")
+    before = read_file_bytes(name)
+    main_host().edit_disk(disk => {
+      with Fs, Disk, FileInfo, FileControl = edit disk { file_details.chmod("./{name}", 0o200) }
+    })
+
+    expect run_command("build resurvey.csv --out {name}")
+      == CommandResult { exit_code: 2, stderr: "stepfree: \"{name}\": access is denied\n" }
+    expect read_file_bytes(name) == before
   })
 }
 

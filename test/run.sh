@@ -40,3 +40,31 @@ for out in /dev/stdout /dev/fd/1; do
   "$PROGRAM" build segments.csv --out "$out" > redirected
   cmp index redirected
 done
+
+# What's already in standard output's file is kept, and a device takes the index.
+{ echo first; "$PROGRAM" build segments.csv --out /dev/stdout; } > redirected
+{ echo first; cat index; } | cmp redirected -
+"$PROGRAM" build segments.csv --out /dev/null > /dev/null
+
+# A file that isn't an index is kept, by whatever name --out reaches it, even if it's also where
+# standard output goes.
+cp places.csv mine
+ln mine hard-link
+ln -s mine link
+ln -s link link-to-link
+for out in mine hard-link link link-to-link /dev/fd/3; do
+  code=0
+  "$PROGRAM" build segments.csv --out "$out" >> mine 3>> mine 2> err || code=$?
+  test "$code" = 1
+  grep -q "$out" err
+  cmp places.csv "$out" 3< mine
+done
+
+# A link to an index, to an empty file or to nothing is followed.
+: > empty
+for target in large empty new; do
+  ln -sf "$target" link
+  "$PROGRAM" build segments.csv --out link > /dev/null
+  test -L link
+  cmp index "$target"
+done
