@@ -18,6 +18,7 @@
 8. A plan never goes over my budget, and never has a segment twice, one that already fits, or one
    whose cost is blank.
 9. A plan never names a kind of work that I didn't give to `--work`.
+10. `build` never destroys a file of mine that isn't an index.
 
 ## Other rules
 - Each corner of a block is judged alone, and the block is listed once for each that's cut off.
@@ -40,8 +41,10 @@
 - Reports keep the order of the input. A cell that a spreadsheet would run as a formula gets a `'`.
 - A large file that changes while it's being read, even by growing, is read again. If it changes three
   times, the command gives up as it does for a file that can't be read. A pipe is read only once.
-- `build` replaces the file that `--out` names, unless that's the segments file. If it's standard
-  output, `build` prints the index alone, with no summary.
+- `build` replaces an ordinary file only if it's empty or begins with `STEPFRE1`, and never the
+  segments. It checks just before it saves, so a mistake in the segments is reported first.
+- If `--out` is `/dev/stdout` or `/dev/fd/1`, `build` prints the index alone, with no summary, whatever
+  that file already holds. Any other link, even `/dev/stderr`, is judged by what it points to.
 - The index's 56-bit keys allow 250 million segments, and widths up to 250 km. More is refused.
 - In a plan, a segment that the chair doesn't fit needs `ramp` if it has steps, `widen` if its
   measured width is too small, and `survey` if its width or steps is blank. After that work, it fits.

@@ -8,7 +8,7 @@ import ./cut_off
 import ./damage { Damaged }
 import ./id { Buffer }
 import ./index { Index }
-import ./layout { NotAnIndex }
+import ./layout { NotAnIndex, magic }
 import ./passage { ChairWidth }
 import ./plan { Budget, Plan }
 import ./polling { Listing }
@@ -65,6 +65,11 @@ Planning is cli.Cli {
 // A problem with what the files hold, or with what was asked of them.
 data Refused { message: Text }
 
+// Rule 10: the only way that a file is changed is by a save, once it's been found to be
+// replaceable.
+claim before io.save(path, _, _) { last is_replaceable(path) returned true }
+claim never uses files except [files.read, io.save]
+
 fn main() -> u8 {
   // Nothing is printed until the whole answer is known, so a failure can't leave half a report.
   claim before io.write_stdout(_) { run returned _ }
@@ -93,7 +98,7 @@ fn complain(exit_code: u8, message: Str) -> u8 {
 // Returns what's to be printed, in pieces.
 fn run(command: Command) -> List<Buffer> {
   match command {
-    :build(segments, options) => [Buffer.of(build(segments, options.out.path()))]
+    :build(segments, options) => [Buffer.of(build(segments, options.out))]
     :width(file, from, to, options) => with_index(file, bytes => {
       [Buffer.of(report.answer(sweep.between(bytes, from, to), options.chair))]
     })
@@ -148,7 +153,8 @@ fn list_plan(segments: cli.File, places: cli.File, blocks: cli.File, options: Pl
   Buffer.of(report.plan_table(Plan.make(surveyed, today, options.budget), located))
 }
 
-fn build(segments: cli.File, out: Path) -> Text {
+fn build(segments: cli.File, index: cli.File) -> Text {
+  out = index.path()
   if io.is_same_file(segments.path(), out) {
     fail Refused { message: "--out would overwrite the segments" }
   }
@@ -161,11 +167,26 @@ fn build(segments: cli.File, out: Path) -> Text {
   counts = county.counts
   bytes = builder.build(county)
 
+  // This comes last, so that it also sees a file that appeared while the segments were being read.
+  if not is_replaceable(out) {
+    fail Refused { message: "{index.text()}: this isn't an index, so --out won't replace it" }
+  }
+
   // One write leaves the file in large pages of the system's cache, which later runs read faster.
   io.save(out, bytes)
 
   // A summary after the index would damage it.
   if io.is_same_file(out, "/dev/stdout") { "" } else { report.summary(counts, bytes.size) }
+}
+
+// Whether there's no ordinary file here that has anything but an index in it, even a damaged one.
+fn is_replaceable(path: Path) -> Bool {
+  // A save to these names just prints. By any other, it would replace standard output's file.
+  if path.display() is "/dev/stdout" | "/dev/fd/1" { return true }
+
+  found = io.stat(path) else return true
+  if found.kind is not :file or found.size == 0 { return true }
+  io.open(path).read_exact(0, magic.size) is some(start) and start == magic.bytes
 }
 
 fn read_places(file: cli.File) -> Listing { with_csv(file, rows => Listing.read(rows)) }
