@@ -4,24 +4,13 @@
 // the job costs just what was bid, no other can be better. If not, the group bids again with what
 // the search showed. That stays true until there's work beside a region that the search explored,
 // and from then on the job can't get cheaper by more than is spent.
+import ./bids { Bid, Bids }
 import ./repair { Repair }
 import ./search { Search }
 import ./town { Town }
 
 // The repairs are in order from the entrance outward.
 pub data Job { place: u32, repairs: List<Repair> }
-
-data Bid { group: u32, rows: Size, cost: Int }
-
-fn is_better(a: Bid, b: Bid) -> Bool {
-  // It has more rows for each unit of cost, or as many and an earlier first row.
-  claim result
-    == (a.rows * b.cost > b.rows * a.cost
-      or (a.rows * b.cost == b.rows * a.cost and a.group < b.group))
-
-  (ours, theirs) = (i128(a.rows) * b.cost, i128(b.rows) * a.cost)
-  if ours == theirs { a.group < b.group } else { ours > theirs }
-}
 
 // The cost that a group bids, and why its job can't cost less.
 data Estimate { cost: Int = 1, basis: Basis = :floor(0) }
@@ -39,8 +28,7 @@ fn is_due_sooner(a: Reminder, b: Reminder) -> Bool { a.due < b.due }
 pub type Agenda {
   search: Search,
   estimates: List<Estimate>,  // By group.
-  bids: Heap<Bid> = Heap(),
-  waiting: List<Bid?>,                     // Each group's best bid in the heap.
+  bids: Bids,
   searches_by_region: List<List<Size>>,    // Those that explored it.
   groups_by_search: List<List<u32>> = [],  // Those whose estimates came from it.
   reminders: Heap<Reminder> = Heap(),
@@ -51,7 +39,7 @@ pub fn Agenda.new(town: Town, region_count: Size, head_start: Size) -> Agenda {
   var agenda = Agenda {
     search: Search(region_count, head_start),
     estimates: List.filled(town.groups.size, Estimate {}),
-    waiting: List.filled(town.groups.size, none),
+    bids: Bids(town.groups.size),
     searches_by_region: List.filled(region_count, List<Size>()),
   }
 
@@ -66,13 +54,10 @@ pub fn Agenda.next_job(edit self, edit town: Town, repairs: [Repair], left: Int)
     every repair in job.repairs { repairs.has(repair) }
   }
 
-  while @bids.pop(is_better) is some(bid) {
-    if @waiting[bid.group] != bid { continue }
-    @waiting[bid.group] = none
+  while @bids.best() is some(bid) {
     group = town.groups[bid.group]
-    if group.rows == 0 or bid.cost > left { continue }
-    if bid.cost != @estimates[bid.group].cost {
-      @bid(town, bid.group)
+    if group.rows == 0 or bid.cost > left {
+      @bids.set(Bid { ..bid, rows: 0 })
       continue
     }
 
@@ -109,8 +94,8 @@ fn Agenda.learn(edit self, town: Town, group: u32, cost: Int) {
     }
   })
 
+  for member in informed { @bid(town, member) }
   @groups_by_search.push(informed)
-  @bid(town, group)
 }
 
 // Does the work on one segment, and lowers each bid that might now be too high.
@@ -147,10 +132,6 @@ fn Agenda.bid_from_floor(edit self, town: Town, group: u32, floor: Int, cost: In
   }
 }
 
-// If the group has a better bid waiting, the new one is only made when that comes up.
 fn Agenda.bid(edit self, town: Town, group: u32) {
-  bid = Bid { group, rows: town.groups[group].rows, cost: @estimates[group].cost }
-  if @waiting[group] is some(earlier) and not is_better(bid, earlier) { return }
-  @waiting[group] = bid
-  @bids.push(bid, is_better)
+  @bids.set(Bid { group, rows: town.groups[group].rows, cost: @estimates[group].cost })
 }

@@ -3,11 +3,14 @@ import ./sidewalks { Sidewalks }
 import ./source { Source }
 import ./trial { Trial, chair }
 
-test "rows per unit of cost are compared exactly" {
-  (rows, cost) = (1 << 40, 1 << 60)
-  expect is_better(Bid { group: 1, rows, cost }, Bid { group: 0, rows, cost: cost + 1 })
-  expect is_better(Bid { group: 0, rows: 3, cost: 9 }, Bid { group: 1, rows: 1, cost: 3 })
-  expect not is_better(Bid { group: 1, rows: 3, cost: 9 }, Bid { group: 0, rows: 1, cost: 3 })
+fn by_group(take bids: Bids) -> Map<u32, Bid> {
+  var waiting = Map<u32, Bid>()
+  while bids.best() is some(bid) {
+    waiting[bid.group] = bid
+    bids.set(Bid { ..bid, rows: 0 })
+  }
+
+  waiting
 }
 
 // A bid that's too high only changes a plan if its group should have come next, which is rare.
@@ -26,12 +29,11 @@ test "no bid is ever above its job's cost, and every group has one waiting" {
     costs = trial.groups().filter_map(group => group.cost)
     numbers = List.filled_by(town.groups.size, k => u32(k)).filter(k => town.groups[k].rows > 0)
     expect numbers.size == costs.size
+    waiting = by_group(agenda.bids)
     for k, group in numbers {
       expect agenda.estimates[group].cost <= costs[k]
-      truth = Bid { group, rows: town.groups[group].rows, cost: costs[k] }
-      expect agenda.waiting[group] is some(bid)
-        and agenda.bids.unordered().has(bid)
-        and not is_better(truth, bid)
+      expect waiting.get(group)
+        == Bid { group, rows: town.groups[group].rows, cost: agenda.estimates[group].cost }
     }
   }
 }
