@@ -108,9 +108,15 @@ pub fn Town.entrances_of(edit self, place: u32) -> edit [u32] {
   @entrances[place]
 }
 
-// Returns the exits that still lead to another region.
-pub fn Town.exits_of(edit self, region: u32) -> edit [Exit] {
+// Returns the region's exits, some of which may now lead back to it.
+pub fn Town.all_exits_of(edit self, region: u32) -> edit [Exit] {
   for edit exit in @regions[region].exits { exit.to = u32(@joined.find(exit.to)) }
+  @regions[region].exits
+}
+
+// Returns the exits that still lead to another region, and forgets the rest.
+pub fn Town.exits_of(edit self, region: u32) -> edit [Exit] {
+  _ = @all_exits_of(region)
   @regions[region].exits.retain(exit => exit.to != region)
   @regions[region].exits
 }

@@ -108,7 +108,7 @@ pub fn Trial.paying_for(self, kinds: [Text]) -> Trial {
 }
 
 // Returns the cost of the cheapest work that gets the chair from each corner to one of the goals.
-fn Trial.costs_to(self, goals: [Int]) -> List<Int?> {
+pub fn Trial.costs_to(self, goals: [Int]) -> List<Int?> {
   var least: List<Int?> = List.filled(@county.corner_count, none), has_fallen = true
   for goal in goals { least[goal] = 0 }
   while has_fallen {
