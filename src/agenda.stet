@@ -3,8 +3,9 @@
 // Each group bids with a cost that's never above its job's. Only the best bid is searched for. If
 // the job costs just what was bid, no other can be better. If not, the group bids again with what
 // the search showed. That stays true until there's work beside a region that the search explored,
-// and from then on the job can't get cheaper by more than is spent.
+// or a chart that it used changes. From then on, the job can't get cheaper by more than is spent.
 import ./bids { Bid, Bids }
+import ./charts { Stop }
 import ./repair { Repair }
 import ./search { Search }
 import ./town { Town }
@@ -16,8 +17,11 @@ pub data Job { place: u32, repairs: List<Repair> }
 data Estimate { cost: Int = 1, basis: Basis = :floor(0) }
 
 type Basis =
-  | search(Size)  // This search showed it, and there's been no work beside what it explored.
+  | search(Size)  // This search showed it, and nothing that it relied on has changed.
   | floor(Int)    // The job, and all that's been spent by then, will come to at least this.
+
+// A search explored a region, and showed that a way from there to its place costs at least this.
+data Watch { search: Size, least_cost: Int }
 
 // When more than `due` has been spent, the group's bid has to be lowered.
 data Reminder { due: Int, group: u32 }
@@ -29,8 +33,9 @@ pub type Agenda {
   search: Search,
   estimates: List<Estimate>,  // By group.
   bids: Bids,
-  searches_by_region: List<List<Size>>,    // Those that explored it.
-  groups_by_search: List<List<u32>> = [],  // Those whose estimates came from it.
+  watches: List<List<Watch>>,                       // By region.
+  searches_by_chart: Map<u32, List<Size>> = Map(),  // Those that used it.
+  groups_by_search: List<List<u32>> = [],           // Those whose estimates came from it.
   reminders: Heap<Reminder> = Heap(),
   spent: Int = 0,
 }
@@ -40,7 +45,7 @@ pub fn Agenda.new(town: Town, region_count: Size, head_start: Size) -> Agenda {
     search: Search(region_count, head_start),
     estimates: List.filled(town.groups.size, Estimate {}),
     bids: Bids(town.groups.size),
-    searches_by_region: List.filled(region_count, List<Size>()),
+    watches: List.filled(region_count, List<Watch>()),
   }
 
   for group in 0..town.groups.size { agenda.bid(town, u32(group)) }
@@ -87,28 +92,29 @@ fn Agenda.learn(edit self, town: Town, group: u32, cost: Int) {
   var informed: List<u32> = [group]
   @estimates[group] = Estimate { cost, basis: :search(search) }
   @search.each_explored(cost, (region, least_cost) => {
-    @searches_by_region[region].push(search)
+    @watches[region].push(Watch { search, least_cost })
     if town.group_in(region, place) is some(other) and least_cost > @estimates[other].cost {
       @estimates[other] = Estimate { cost: least_cost, basis: :search(search) }
       informed.push(other)
     }
   })
 
+  for chart in @search.charts_used() { @searches_by_chart.get_or_insert(chart, []).push(search) }
   for member in informed { @bid(town, member) }
   @groups_by_search.push(informed)
 }
 
 // Does the work on one segment, and lowers each bid that might now be too high.
 pub fn Agenda.carry_out(edit self, edit town: Town, repair: Repair) {
-  for region in [town.current(repair.from), town.current(repair.to)] {
-    for search in replace(edit @searches_by_region[region], []) {
-      for group in replace(edit @groups_by_search[search], []) {
-        edit estimate = @estimates[group]
-        if estimate.basis != :search(search) { continue }
-        estimate.basis = :floor(@spent + estimate.cost)
-        @reminders.push(Reminder { due: @spent, group }, is_due_sooner)
-      }
-    }
+  (from, to) = (town.current(repair.from), town.current(repair.to))
+  for region in [from, to] {
+    for watch in replace(edit @watches[region], []) { @doubt_search(watch.search) }
+  }
+
+  changes = @search.mend_charts(edit town, from, to)
+  for stop in changes.cheaper { @doubt_above(town, stop) }
+  for chart in changes.dropped {
+    for search in @searches_by_chart.swap_remove(chart) else [] { @doubt_search(search) }
   }
 
   @spent += repair.cost
@@ -121,6 +127,33 @@ pub fn Agenda.carry_out(edit self, edit town: Town, repair: Repair) {
       @bid_from_floor(town, reminder.group, floor, max((floor - @spent) / 2, 1))
     }
   }
+}
+
+// Doubts what was shown about a region, if a chart now gets there for less.
+fn Agenda.doubt_above(edit self, town: Town, stop: Stop) {
+  var watches = replace(edit @watches[stop.region], [])
+  for watch in watches {
+    if watch.least_cost > stop.cost { @doubt_search(watch.search) }
+  }
+
+  watches.retain(watch => watch.least_cost <= stop.cost)
+  @watches[stop.region] = watches
+  for _, group in town.groups_in(stop.region) {
+    if @estimates[group].cost > stop.cost { @doubt(group) }
+  }
+}
+
+fn Agenda.doubt_search(edit self, search: Size) {
+  for group in replace(edit @groups_by_search[search], []) {
+    if @estimates[group].basis == :search(search) { @doubt(group) }
+  }
+}
+
+// Stops relying on the group's search.
+fn Agenda.doubt(edit self, group: u32) {
+  if @estimates[group].basis is not :search(_) { return }
+  @estimates[group].basis = :floor(@spent + @estimates[group].cost)
+  @reminders.push(Reminder { due: @spent, group }, is_due_sooner)
 }
 
 fn Agenda.bid_from_floor(edit self, town: Town, group: u32, floor: Int, cost: Int) {

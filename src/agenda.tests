@@ -1,7 +1,8 @@
+import random
 import ./asking
 import ./sidewalks { Sidewalks }
 import ./source { Source }
-import ./trial { Trial, chair }
+import ./trial { Row, Trial, chair }
 
 fn by_group(take bids: Bids) -> Map<u32, Bid> {
   var waiting = Map<u32, Bid>()
@@ -14,12 +15,10 @@ fn by_group(take bids: Bids) -> Map<u32, Bid> {
 }
 
 // A bid that's too high only changes a plan if its group should have come next, which is rare.
-test "no bid is ever above its job's cost, and every group has one waiting" {
-  seed = each(0..60)
-  var trial = Trial.random(seed, 50)
+fn expect_low_bids(take trial: Trial, head_start: Size) {
   sidewalks = Sidewalks.read(Source.of(trial.segments().bytes), chair)
   var town = asking.town_of(sidewalks, trial.places(), trial.blocks())
-  var agenda = Agenda(town, sidewalks.region_count, [0, 4, 16][seed % 3])
+  var agenda = Agenda(town, sidewalks.region_count, head_start)
   while agenda.next_job(edit town, sidewalks.repairs, Int.max_value()) is some(job) {
     for repair in job.repairs {
       agenda.carry_out(edit town, repair)
@@ -36,4 +35,17 @@ test "no bid is ever above its job's cost, and every group has one waiting" {
         == Bid { group, rows: town.groups[group].rows, cost: agenda.estimates[group].cost }
     }
   }
+}
+
+test "no bid is ever above its job's cost, and every group has one waiting" {
+  seed = each(0..60)
+  expect_low_bids(Trial.random(seed, 50), [0, 4, 16][seed % 3])
+}
+
+// Only some regions are then large, so a search may go some way before it enters a chart.
+test "the same, with charts of a few regions and many entrances" {
+  seed = each(0..150)
+  var trial = Trial.random(seed, 40), rng = random.new(seed)
+  for door in copy trial.doors { trial.doors.push(Row { ..door, corner: rng.below(40) }) }
+  expect_low_bids(trial, 2 + seed % 4)
 }

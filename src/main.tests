@@ -397,6 +397,35 @@ test "plan has only step 0 if nobody is cut off" with scenarios {
   })
 }
 
+test "plan crosses a river when that's the best job" with scenarios {
+  with_town(() => {
+    write_files(
+      """
+        segment,from,to,width_mm,steps,cost
+        west-1,west-door,w1,800,0,30
+        west-2,w1,bank,800,0,50
+        up,bank,deck,1500,20,200
+        down,deck,e1,1500,20,210
+        east-1,e1,east-door,800,0,40
+        lane,w1,w2,,,90
+        ford,w2,e1,,,600
+        """,
+      "place,corner\nWest,west-door\nEast,east-door\n",
+      "block,corner,place\n1,bank,East\n2,w1,West\n3,bank,West\n4,e1,East\n5,w2,West\n",
+    )
+    expect run_command(plan_command) == prints("""
+      step,place,segment,work,cost,spent,reconnected,still_cut_off
+      0,,,,,,,5
+      1,West,west-1,widen,30,30,1,4
+      2,East,east-1,widen,40,70,1,3
+      3,West,west-2,widen,50,120,1,2
+      4,West,lane,survey,90,210,1,1
+      5,East,down,ramp,210,420,0,1
+      5,East,up,ramp,200,620,1,0
+      """)
+  })
+}
+
 test "a mistaken cost stops plan, but not build" with scenarios {
   with_town(() => {
     write_files(

@@ -1,4 +1,5 @@
 import ./asking
+import ./id { Buffer }
 import ./sidewalks { Sidewalks }
 import ./source { Source }
 import ./trial { Small, Trial, chair }
@@ -9,16 +10,27 @@ fn expect_cheapest_jobs(trial: Trial, head_start: Size) {
   var search = Search(sidewalks.region_count, head_start)
   for number, expected in trial.groups().filter(group => group.cost is not none) {
     (group, cost) = (copy town.groups[number], expected.cost else panic("it can be helped"))
-    var least_cost = 1
-    while search.run(edit town, sidewalks.repairs, group, least_cost) is :costs_at_least(bound) {
+    var least_cost = 1, outcome = search.run(edit town, sidewalks.repairs, group, least_cost)
+    while outcome is :costs_at_least(bound) {
       expect least_cost < bound <= cost
       least_cost = bound
+      outcome = search.run(edit town, sidewalks.repairs, group, least_cost)
     }
 
-    :job(job) =
-      search.run(edit town, sidewalks.repairs, group, least_cost) else panic("it was found")
+    :job(job) = outcome else panic("it was found")
     expect job.sum(repair => repair.cost) == cost
     expect trial.is_way_out_to(expected.first, job.map(repair => repair.id))
+
+    var truths = Map<u32, Int?>()
+    for corner, truth in trial.costs_to(trial.entrances(expected.first.place)) {
+      if sidewalks.region_of(Buffer.of("c{corner}").whole()) is some(region) {
+        truths[region] = truth
+      }
+    }
+
+    search.each_explored(cost, (region, least) => {
+      expect truths.get(region) is some(some(truth)) and least <= truth
+    })
   }
 }
 
@@ -29,5 +41,5 @@ test "ever higher bounds lead to a cheapest job for each group, from an entrance
 }
 
 test "the same, in larger counties" {
-  expect_cheapest_jobs(Trial.random(each(0..40), 60), each(0, usual_head_start))
+  expect_cheapest_jobs(Trial.random(each(0..40), 60), each(0, 2, 3, 5, usual_head_start))
 }

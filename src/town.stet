@@ -100,6 +100,9 @@ pub fn Town.current(edit self, region: u32) -> u32 { u32(@joined.find(region)) }
 
 pub fn Town.group_in(self, region: u32, place: u32) -> u32? { @regions[region].groups.get(place) }
 
+// Returns them by place.
+pub fn Town.groups_in(self, region: u32) -> read Map<u32, u32> { @regions[region].groups }
+
 // Returns the regions where the place has an entrance, once each.
 pub fn Town.entrances_of(edit self, place: u32) -> edit [u32] {
   for edit region in @entrances[place] { region = u32(@joined.find(region)) }
