@@ -20,6 +20,9 @@ type Basis =
   | search(Size)  // This search showed it, and nothing that it relied on has changed.
   | floor(Int)    // The job, and all that's been spent by then, will come to at least this.
 
+// The groups whose estimates came from a search.
+data Finding { groups: List<u32>, was_quick: Bool }
+
 // A search explored a region, and showed that a way from there to its place costs at least this.
 data Watch { search: Size, least_cost: Int }
 
@@ -35,7 +38,7 @@ pub type Agenda {
   bids: Bids,
   watches: List<List<Watch>>,                       // By region.
   searches_by_chart: Map<u32, List<Size>> = Map(),  // Those that used it.
-  groups_by_search: List<List<u32>> = [],           // Those whose estimates came from it.
+  findings: List<Finding> = [],                     // By search.
   reminders: Heap<Reminder> = Heap(),
   spent: Int = 0,
 }
@@ -88,7 +91,7 @@ pub fn Agenda.next_job(edit self, edit town: Town, repairs: [Repair], left: Int)
 // Notes that the last search showed the group's job to cost at least this. The place's other groups
 // learn from it too, or each one behind a costly bridge would search all of their district.
 fn Agenda.learn(edit self, town: Town, group: u32, cost: Int) {
-  (search, place) = (@groups_by_search.size, town.groups[group].place)
+  (search, place) = (@findings.size, town.groups[group].place)
   var informed: List<u32> = [group]
   @estimates[group] = Estimate { cost, basis: :search(search) }
   @search.each_explored(cost, (region, least_cost) => {
@@ -101,20 +104,20 @@ fn Agenda.learn(edit self, town: Town, group: u32, cost: Int) {
 
   for chart in @search.charts_used() { @searches_by_chart.get_or_insert(chart, []).push(search) }
   for member in informed { @bid(town, member) }
-  @groups_by_search.push(informed)
+  @findings.push(Finding { groups: informed, was_quick: @search.was_quick() })
 }
 
 // Does the work on one segment, and lowers each bid that might now be too high.
 pub fn Agenda.carry_out(edit self, edit town: Town, repair: Repair) {
   (from, to) = (town.current(repair.from), town.current(repair.to))
   for region in [from, to] {
-    for watch in replace(edit @watches[region], []) { @doubt_search(watch.search) }
+    for watch in replace(edit @watches[region], []) { @doubt_search(town, watch.search) }
   }
 
   changes = @search.mend_charts(edit town, from, to)
   for stop in changes.cheaper { @doubt_above(town, stop) }
   for chart in changes.dropped {
-    for search in @searches_by_chart.swap_remove(chart) else [] { @doubt_search(search) }
+    for search in @searches_by_chart.swap_remove(chart) else [] { @doubt_search(town, search) }
   }
 
   @spent += repair.cost
@@ -133,27 +136,32 @@ pub fn Agenda.carry_out(edit self, edit town: Town, repair: Repair) {
 fn Agenda.doubt_above(edit self, town: Town, stop: Stop) {
   var watches = replace(edit @watches[stop.region], [])
   for watch in watches {
-    if watch.least_cost > stop.cost { @doubt_search(watch.search) }
+    if watch.least_cost > stop.cost { @doubt_search(town, watch.search) }
   }
 
   watches.retain(watch => watch.least_cost <= stop.cost)
   @watches[stop.region] = watches
   for _, group in town.groups_in(stop.region) {
-    if @estimates[group].cost > stop.cost { @doubt(group) }
+    if @estimates[group].cost > stop.cost { @doubt(town, group) }
   }
 }
 
-fn Agenda.doubt_search(edit self, search: Size) {
-  for group in replace(edit @groups_by_search[search], []) {
-    if @estimates[group].basis == :search(search) { @doubt(group) }
+fn Agenda.doubt_search(edit self, town: Town, search: Size) {
+  for group in replace(edit @findings[search].groups, []) {
+    if @estimates[group].basis == :search(search) { @doubt(town, group) }
   }
 }
 
-// Stops relying on the group's search.
-fn Agenda.doubt(edit self, group: u32) {
-  if @estimates[group].basis is not :search(_) { return }
-  @estimates[group].basis = :floor(@spent + @estimates[group].cost)
-  @reminders.push(Reminder { due: @spent, group }, is_due_sooner)
+// Stops relying on the group's search. A quick one is less trouble to do again than a floor is.
+fn Agenda.doubt(edit self, town: Town, group: u32) {
+  :search(search) = @estimates[group].basis else return
+  if @findings[search].was_quick {
+    @estimates[group] = Estimate {}
+    @bid(town, group)
+  } else {
+    @estimates[group].basis = :floor(@spent + @estimates[group].cost)
+    @reminders.push(Reminder { due: @spent, group }, is_due_sooner)
+  }
 }
 
 fn Agenda.bid_from_floor(edit self, town: Town, group: u32, floor: Int, cost: Int) {

@@ -79,7 +79,7 @@ pub fn Search.run(
   while @from_group.next() is some(near) and @next_from_place() is some(far) {
     bound = near.cost + far.cost
     if @meeting is some(best) and best.cost <= bound { break }
-    if bound > least_cost and max_effort is none { max_effort = 2 * @effort() + @head_start / 2 }
+    if bound > least_cost and max_effort is none { max_effort = 2 * @effort() + @head_start / 4 }
 
     // Between two large regions, it's free to enter a chart that's been made. Exploring one by a
     // chart is paid for by the effort that this and earlier searches have put into the other end.
@@ -185,6 +185,9 @@ pub fn Search.mend_charts(edit self, edit town: Town, from: u32, to: u32) -> Cha
 }
 
 pub fn Search.charts_used(self) -> List<u32> { @entries.keys() }
+
+// Whether the last search would be cheap to do again.
+pub fn Search.was_quick(self) -> Bool { @effort() <= 4 * @head_start }
 
 // Given that the last search's job costs at least `cost`, visits each region that it explored, with
 // the least that a way from there to the same place can cost. All of these costs stay true until
