@@ -653,3 +653,29 @@ test "plan's help has --work, with an example" with scenarios {
       .contains("--work KINDS  plan only these kinds of work, as in ramp or widen+ramp")
   })
 }
+
+const no_costs = "stepfree: segments.csv has no cost column, so every segment counts as 1\n"
+
+fn prints_without_costs(lines: Str) -> CommandResult {
+  CommandResult { ..prints(lines), stderr: no_costs }
+}
+
+fn write_town_priced_under(heading: Str) {
+  write_files(
+    "segment,from,to,width_mm,steps,{heading}\nstoop,door,a,1200,2,5000\nneck,door,b,800,0,70\n",
+    "place,corner\nSchool,door\n",
+    "block,corner,place\n1,a,School\n2,b,School\n",
+  )
+}
+
+test "plan says that it found no costs, if they're headed cost_usd" with scenarios {
+  with_town(() => {
+    write_town_priced_under("cost_usd")
+    expect run_command("{plan_command} --budget 100") == prints_without_costs("""
+      step,place,segment,work,cost,spent,reconnected,still_cut_off
+      0,,,,,,,2
+      1,School,stoop,ramp,1,1,1,1
+      2,School,neck,widen,1,2,1,0
+      """)
+  })
+}
