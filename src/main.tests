@@ -679,3 +679,36 @@ test "plan says that it found no costs, if they're headed cost_usd" with scenari
       """)
   })
 }
+
+test "whatever the heading and options, a plan either has the prices or says that it hasn't"
+    with scenarios {
+  with_town(() => {
+    write_town_priced_under(each("cost", " COST ", "costs", "unit cost", "price", ""))
+    is_priced = run_command(plan_command).stdout.contains(",5000,")
+    for options in ["", "--budget 0", "--budget 100", "--work survey", "--chair 800"] {
+      result = run_command("{plan_command} {options}")
+      expect result.exit_code == 0 and result.stderr == if is_priced { "" } else { no_costs }
+    }
+  })
+}
+
+test "costs that are all blank or all 1, or no rows, aren't a missing column" with scenarios {
+  with_town(() => {
+    rows = each("", "ab,a,b,1,0,\n", "ab,a,b,1,0,1\n")
+    write_files(
+      "segment,from,to,width_mm,steps,cost\n{rows}",
+      "place,corner\n",
+      "block,corner,place\n",
+    )
+    expect run_command(plan_command)
+      == prints("step,place,segment,work,cost,spent,reconnected,still_cut_off\n0,,,,,,,0")
+  })
+}
+
+test "a reader that takes only part of a plan is still told of no costs" with scenarios {
+  with_town(() => {
+    process = start_command(plan_command)
+    process.close_output()
+    expect process.wait_for_exit(1m) == 141 and process.stderr() == no_costs
+  })
+}
