@@ -19,6 +19,7 @@
    whose cost is blank.
 9. A plan never names a kind of work that I didn't give to `--work`.
 10. `build` never destroys a file of mine that isn't an index.
+11. I'm told if a plan is made without prices.
 
 ## Other rules
 - Each corner of a block is judged alone, and the block is listed once for each that's cut off.
@@ -50,6 +51,8 @@
   measured width is too small, and `survey` if its width or steps is blank. After that work, it fits.
 - Its `cost` is from 1 to 1,000,000,000, or blank for never. `plan` checks the cost on every row, and
   takes it as 1 if there's no such column. `build` ignores it.
+- The warning that there's no such column follows the plan, even if its reader left early (exit code
+  141). A run that fails gives only its error.
 - `--work` takes one or more of those kinds, in lower case, joined by `+`, in any order and even twice.
   Anything else is a wrong option. The default is all three, and of several `--work`s the last counts.
 - A segment that needs any kind of work that wasn't given is left out, as if its cost were blank. Its

@@ -65,6 +65,9 @@ Planning is cli.Cli {
 // A problem with what the files hold, or with what was asked of them.
 data Refused { message: Text }
 
+// What's to be printed, in pieces, and what the user has to know about it.
+data Answer { output: List<Buffer>, warning: Text? = none }
+
 // Rule 10: the only way that a file is changed is by a save, once it's been found to be
 // replaceable.
 claim before io.save(path, _, _) { last is_replaceable(path) returned true }
@@ -75,29 +78,31 @@ fn main() -> u8 {
   claim before io.write_stdout(_) { run returned _ }
 
   command = cli.read<Command>("stepfree") catch e { return cli.report(e) }
-  output = run(command) catch e {
+  answer = run(command) catch e {
     return match e {
       Refused(refused) => complain(1, refused.message)
       io.Error(error) => complain(2, "{error}")
     }
   }
 
-  for piece in output {
-    io.write_stdout(piece.bytes()) catch e {
-      return if e.reason is :closed { 141 } else { complain(2, "the output is incomplete: {e}") }
-    }
+  var exit_code: u8 = 0
+  {
+    for piece in answer.output { io.write_stdout(piece.bytes()) }
+  } catch e {
+    if e.reason is not :closed { return complain(2, "the output is incomplete: {e}") }
+    exit_code = 141
   }
 
-  0
+  // It comes last so that it isn't scrolled away. A reader that left early needs it too.
+  if answer.warning is some(warning) { complain(exit_code, warning) } else { exit_code }
 }
 
 fn complain(exit_code: u8, message: Str) -> u8 {
   io.report(exit_code, "stepfree: {system.unquoted_line(message)}")
 }
 
-// Returns what's to be printed, in pieces.
-fn run(command: Command) -> List<Buffer> {
-  match command {
+fn run(command: Command) -> Answer {
+  output: List<Buffer> = match command {
     :build(segments, options) => [Buffer.of(build(segments, options.out))]
     :width(file, from, to, options) => with_index(file, bytes => {
       [Buffer.of(report.answer(sweep.between(bytes, from, to), options.chair))]
@@ -108,8 +113,10 @@ fn run(command: Command) -> List<Buffer> {
         fail Refused { message: "{file.text()}: {e}" }
       }
     }
-    :plan(segments, places, blocks, options) => [list_plan(segments, places, blocks, options)]
+    :plan(segments, places, blocks, options) => return list_plan(segments, places, blocks, options)
   }
+
+  Answer { output }
 }
 
 fn list_places(file: cli.File, places: cli.File, from: Str, chair: ChairWidth?) -> Buffer {
@@ -143,14 +150,19 @@ fn list_cut_off(
   with_csv(blocks, rows => cut_off.list(rows, reach, located, chair))
 }
 
-fn list_plan(segments: cli.File, places: cli.File, blocks: cli.File, options: Planning) -> Buffer {
+fn list_plan(segments: cli.File, places: cli.File, blocks: cli.File, options: Planning) -> Answer {
   surveyed = with_csv(segments, rows => Sidewalks.read(rows, options.chair, options.work))
   located = town.locate_places(surveyed, read_places(places)) catch Mistake(e) {
     fail refusal(places, e)
   }
 
   today = with_csv(blocks, rows => Town.read(rows, surveyed, located))
-  Buffer.of(report.plan_table(Plan.make(surveyed, today, options.budget), located))
+  output = Buffer.of(report.plan_table(Plan.make(surveyed, today, options.budget), located))
+  if surveyed.has_cost_column { return Answer { output: [output] } }
+  Answer {
+    output: [output],
+    warning: "{segments.text()} has no cost column, so every segment counts as 1",
+  }
 }
 
 fn build(segments: cli.File, index: cli.File) -> Text {

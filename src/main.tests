@@ -234,6 +234,12 @@ test "of several problems, the one that comes first is reported" with scenarios 
 
 const plan_command = "plan segments.csv places.csv blocks.csv --chair 915"
 
+const no_costs = "stepfree: segments.csv has no cost column, so every segment counts as 1\n"
+
+fn prints_without_costs(lines: Str) -> CommandResult {
+  CommandResult { ..prints(lines), stderr: no_costs }
+}
+
 fn write_files(segment_rows: Str, place_rows: Str, block_rows: Str) {
   write_file("segments.csv", segment_rows)
   write_file("places.csv", place_rows)
@@ -243,15 +249,16 @@ fn write_files(segment_rows: Str, place_rows: Str, block_rows: Str) {
 test "plan takes each cost as 1 if there are none, and counts rows that it can't help"
     with scenarios {
   with_town(() => {
-    expect run_command(plan_command) == prints("""
+    expect run_command(plan_command) == prints_without_costs("""
       step,place,segment,work,cost,spent,reconnected,still_cut_off
       0,,,,,,,5
       1,School,school-path,widen,1,1,1,4
       2,Library,creek-bridge,survey,1,2,1,3
       3,Hill Church,hill-stairs,ramp,1,3,1,2
       """)
-    expect run_command("{plan_command} --budget 0")
-      == prints("step,place,segment,work,cost,spent,reconnected,still_cut_off\n0,,,,,,,5")
+    expect run_command("{plan_command} --budget 0") == prints_without_costs(
+      "step,place,segment,work,cost,spent,reconnected,still_cut_off\n0,,,,,,,5"
+    )
   })
 }
 
@@ -390,7 +397,7 @@ test "plan has only step 0 if nobody is cut off" with scenarios {
         2,door,School
         """,
     )
-    expect run_command(plan_command) == prints("""
+    expect run_command(plan_command) == prints_without_costs("""
       step,place,segment,work,cost,spent,reconnected,still_cut_off
       0,,,,,,,0
       """)
@@ -483,7 +490,7 @@ test "plan refuses what the other commands do, file by file" with scenarios {
 
 test "--work leaves out the other kinds, but step 0 counts every row" with scenarios {
   with_town(() => {
-    expect run_command("{plan_command} --work ramp") == prints("""
+    expect run_command("{plan_command} --work ramp") == prints_without_costs("""
       step,place,segment,work,cost,spent,reconnected,still_cut_off
       0,,,,,,,5
       1,Hill Church,hill-stairs,ramp,1,1,1,4
@@ -652,12 +659,6 @@ test "plan's help has --work, with an example" with scenarios {
     expect run_command("plan --help").stdout
       .contains("--work KINDS  plan only these kinds of work, as in ramp or widen+ramp")
   })
-}
-
-const no_costs = "stepfree: segments.csv has no cost column, so every segment counts as 1\n"
-
-fn prints_without_costs(lines: Str) -> CommandResult {
-  CommandResult { ..prints(lines), stderr: no_costs }
 }
 
 fn write_town_priced_under(heading: Str) {

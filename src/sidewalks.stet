@@ -19,6 +19,7 @@ pub type Sidewalks {
   region_by_corner: List<u32>,
   pub readonly region_count: Size,
   pub readonly repairs: List<Repair>,
+  pub readonly has_cost_column: Bool,
 }
 
 data Segment { from: u32, to: u32, need: Need }
@@ -71,6 +72,7 @@ pub fn Sidewalks.read(source: Source, chair: ChairWidth, allowed: Work = all_wor
     corners,
     region_by_corner,
     region_count,
+    has_cost_column: cost_column is not none,
   }
 }
 
