@@ -713,3 +713,37 @@ test "a reader that takes only part of a plan is still told of no costs" with sc
     expect process.wait_for_exit(1m) == 141 and process.stderr() == no_costs
   })
 }
+
+fn write_town_with_each_need() {
+  write_files(
+    """
+      segment,from,to,width_mm,steps,cost
+      stile,door,a,600,2,90
+      gate,door,b,914,0,10
+      stoop,door,c,1000,1,60
+      old-stairs,door,d,,4,5
+      """,
+    "place,corner\nSchool,door\n",
+    "block,corner,place\n1,a,School\n2,b,School\n3,c,School\n4,d,School\n",
+  )
+}
+
+test "two --works add up, and the first is checked too" with scenarios {
+  with_town(() => {
+    write_town_with_each_need()
+    expect run_command("{plan_command} --work ramp --work widen") == prints("""
+      step,place,segment,work,cost,spent,reconnected,still_cut_off
+      0,,,,,,,4
+      1,School,gate,widen,10,10,1,3
+      2,School,stoop,ramp,60,70,1,2
+      3,School,stile,ramp+widen,90,160,1,1
+      """)
+    expect run_command("{plan_command} --work ramp") == prints("""
+      step,place,segment,work,cost,spent,reconnected,still_cut_off
+      0,,,,,,,4
+      1,School,stoop,ramp,60,60,1,3
+      """)
+    expect run_command("{plan_command} --work bogus --work widen")
+      == run_command("{plan_command} --work bogus")
+  })
+}
