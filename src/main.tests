@@ -747,3 +747,23 @@ test "two --works add up, and the first is checked too" with scenarios {
       == run_command("{plan_command} --work bogus")
   })
 }
+
+type Word = ramp | widen | survey | bogus
+
+// Each word after the first either joins the --work before it or starts another.
+test "however the words are divided among --works, it's as if one had them all" (
+  first: Word,
+  rest: List<(Word, Bool)>,
+) with scenarios {
+  with_town(() => {
+    write_town_with_each_need()
+    var divided = Text(first.name), joined = Text(first.name)
+    for (word, is_another) in rest.first_items(3) {
+      divided.add(if is_another { " --work {word.name}" } else { "+{word.name}" })
+      joined.add("+{word.name}")
+    }
+
+    expect run_command("{plan_command} --work {divided}")
+      == run_command("{plan_command} --work {joined}")
+  })
+}
