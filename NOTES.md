@@ -19,7 +19,7 @@
    whose cost is blank.
 9. A plan never names a kind of work that I didn't give to `--work`.
 10. `build` never destroys a file of mine that isn't an index.
-11. I'm told if a plan is made without prices.
+11. A plan is made with all the kinds of work that I gave, and I'm told if it's made without prices.
 
 ## Other rules
 - Each corner of a block is judged alone, and the block is listed once for each that's cut off.
@@ -54,7 +54,7 @@
 - The warning that there's no such column follows the plan, even if its reader left early (exit code
   141). A run that fails gives only its error.
 - `--work` takes one or more of those kinds, in lower case, joined by `+`, in any order and even twice.
-  Anything else is a wrong option. The default is all three, and of several `--work`s the last counts.
+  Anything else is a wrong option. The default is all three, and several `--work`s add up.
 - A segment that needs any kind of work that wasn't given is left out, as if its cost were blank. Its
   cost is still checked, and step 0 still counts every cut-off row.
 - Cut-off rows are a group if they have one place and the chair can get between their corners. A

@@ -12,7 +12,7 @@ import ./layout { NotAnIndex, magic }
 import ./passage { ChairWidth }
 import ./plan { Budget, Plan }
 import ./polling { Listing }
-import ./repair { Work, all_work }
+import ./repair { Work }
 import ./report
 import ./sheet { Mistake }
 import ./sheets { NotUtf8 }
@@ -48,9 +48,9 @@ data Chair {
 }
 
 data Planning {
-  chair: ChairWidth,      // the width that the chair needs
-  budget: Budget?,        // the most to spend
-  work: Work = all_work,  // plan only these kinds of work, as in ramp or widen+ramp
+  chair: ChairWidth,  // the width that the chair needs
+  budget: Budget?,    // the most to spend
+  work: List<Work>,   // plan only these kinds of work, as in ramp or widen+ramp (all by default)
 }
 
 Command is cli.Cli
@@ -151,7 +151,8 @@ fn list_cut_off(
 }
 
 fn list_plan(segments: cli.File, places: cli.File, blocks: cli.File, options: Planning) -> Answer {
-  surveyed = with_csv(segments, rows => Sidewalks.read(rows, options.chair, options.work))
+  allowed = Work.allowed_by(options.work)
+  surveyed = with_csv(segments, rows => Sidewalks.read(rows, options.chair, allowed))
   located = town.locate_places(surveyed, read_places(places)) catch Mistake(e) {
     fail refusal(places, e)
   }

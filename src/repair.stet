@@ -10,6 +10,16 @@ pub data Work { ramp: Bool, widen: Bool, survey: Bool }
 
 pub const all_work = Work { ramp: true, widen: true, survey: true }
 
+// Adds up the `--work`s. With none, every kind is allowed.
+pub fn Work.allowed_by(given: [Work]) -> Work {
+  if given.is_empty() { return all_work }
+  Work {
+    ramp: given.any(work => work.ramp),
+    widen: given.any(work => work.widen),
+    survey: given.any(work => work.survey),
+  }
+}
+
 // Whether this has every kind of work that's needed.
 pub fn Work.covers(self, needed: Work) -> Bool {
   (@ramp or not needed.ramp) and (@widen or not needed.widen) and (@survey or not needed.survey)
