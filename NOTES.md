@@ -1,10 +1,7 @@
 # Notes
 
 ## Open questions
-- **Is it right that `--work ramp` leaves out a segment that needs `ramp+widen`?** The ticket leaves
-  out only a segment that needs none of the given work, which suggests listing this one as `ramp`. But
-  after the ramp it would still be too narrow, so the plan would count rows as reconnected that aren't,
-  against rule 7. Its one cost also includes the widening. So for now it's left out.
+None.
 
 ## Rules that always hold
 1. The width that I'm told is the best that any step-free route offers.
@@ -48,7 +45,8 @@
   that file already holds. Any other link, even `/dev/stderr`, is judged by what it points to.
 - The index's 56-bit keys allow 250 million segments, and widths up to 250 km. More is refused.
 - In a plan, a segment that the chair doesn't fit needs `ramp` if it has steps, `widen` if its
-  measured width is too small, and `survey` if its width or steps is blank. After that work, it fits.
+  measured width is too small, and `survey` if its width or steps is blank. After that work, it fits,
+  so even a `survey` line counts its rows as reconnected.
 - Its `cost` is from 1 to 1,000,000,000, or blank for never. `plan` checks the cost on every row, and
   takes it as 1 if there's no such column. `build` ignores it.
 - The warning that there's no such column follows the plan, even if its reader left early (exit code

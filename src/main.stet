@@ -68,8 +68,7 @@ data Refused { message: Text }
 // What's to be printed, in pieces, and what the user has to know about it.
 data Answer { output: List<Buffer>, warning: Text? = none }
 
-// Rule 10: the only way that a file is changed is by a save, once it's been found to be
-// replaceable.
+// Rule 10: a file is only changed by a save, and only once it's been found to be replaceable.
 claim before io.save(path, _, _) { last is_replaceable(path) returned true }
 claim never uses files except [files.read, io.save]
 
