@@ -70,15 +70,16 @@ fn Charts.improve(edit self, region: u32, mark: Mark) -> Bool {
   true
 }
 
-// Returns the nearest region that hasn't been explored. Any that's nearer, now or after more work,
-// will be kept explored until the chart is dropped.
-pub fn Charts.edge(edit self, edit town: Town, chart: u32) -> Stop? {
-  stop = @next(edit town, chart)
+// Moves the chart's radius out to its edge, and returns that. Any region that's nearer, now or
+// after more work, will be kept explored until the chart is dropped.
+pub fn Charts.advance_to_edge(edit self, edit town: Town, chart: u32) -> ignorable Stop? {
+  stop = @edge(edit town, chart)
   @charts[chart].radius = stop?.cost else Int.max_value()
   stop
 }
 
-fn Charts.next(edit self, edit town: Town, chart: u32) -> Stop? {
+// Returns the nearest region that hasn't been explored. It only forgets stops that are out of date.
+fn Charts.edge(edit self, edit town: Town, chart: u32) -> Stop? {
   loop {
     stop = try @charts[chart].frontier.peek()
     (cost, region) = (stop.cost, town.current(stop.region))
@@ -90,7 +91,8 @@ fn Charts.next(edit self, edit town: Town, chart: u32) -> Stop? {
   }
 }
 
-// Explores the chart's edge, and visits each region that it finds a cheaper way to.
+// Explores the chart's edge, and visits each region that it finds a cheaper way to. The radius
+// stays where it was until `advance_to_edge`.
 pub fn Charts.extend(edit self, edit town: Town, chart: u32, visit: fn(Stop)) {
   stop = @edge(edit town, chart) else panic("the chart has an edge")
   @charts[chart].allowance += upkeep_factor * town.exit_count(stop.region)
@@ -139,7 +141,7 @@ pub fn Charts.join(edit self, edit town: Town, from: u32, to: u32) -> Changes {
 
 fn Charts.mend(edit self, edit town: Town, chart: u32, visit: fn(Stop)) {
   @charts[chart].allowance -= 1
-  while @next(edit town, chart) is some(stop) and stop.cost < @charts[chart].radius {
+  while @edge(edit town, chart) is some(stop) and stop.cost < @charts[chart].radius {
     @charts[chart].allowance -= town.exit_count(stop.region)
     if @charts[chart].allowance < 0 { break }
     @explore(edit town, chart, stop, visit)

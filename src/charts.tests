@@ -55,7 +55,7 @@ test "as work is done in any order, a chart is right up to its edge, and says wh
       }
     }
 
-    _ = charts.edge(edit town, chart)
+    charts.advance_to_edge(edit town, chart)
     charts.make_room()
     expect charts.marks.sum(marks => marks.size) <= max_marks_per_region * sidewalks.region_count
 
