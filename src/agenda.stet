@@ -7,7 +7,7 @@
 import ./bids { Bid, Bids }
 import ./charts { Stop }
 import ./repair { Repair }
-import ./search { Search }
+import ./search { Search, Tuning }
 import ./town { Town }
 
 // The repairs are in order from the entrance outward.
@@ -43,9 +43,9 @@ pub type Agenda {
   spent: Int = 0,
 }
 
-pub fn Agenda.new(town: Town, region_count: Size, head_start: Size) -> Agenda {
+pub fn Agenda.new(town: Town, region_count: Size, tuning: Tuning) -> Agenda {
   var agenda = Agenda {
-    search: Search(region_count, head_start),
+    search: Search(region_count, tuning),
     estimates: List.filled(town.groups.size, Estimate {}),
     bids: Bids(town.groups.size),
     watches: List.filled(region_count, List<Watch>()),

@@ -15,10 +15,10 @@ fn by_group(take bids: Bids) -> Map<u32, Bid> {
 }
 
 // A bid that's too high only changes a plan if its group should have come next, which is rare.
-fn expect_low_bids(take trial: Trial, head_start: Size) {
+fn expect_low_bids(take trial: Trial, scale: Size) {
   sidewalks = Sidewalks.read(Source.of(trial.segments().bytes), chair)
   var town = asking.town_of(sidewalks, trial.places(), trial.blocks())
-  var agenda = Agenda(town, sidewalks.region_count, head_start)
+  var agenda = Agenda(town, sidewalks.region_count, search.scaled(scale))
   while agenda.next_job(edit town, sidewalks.repairs, Int.max_value()) is some(job) {
     for repair in job.repairs {
       agenda.carry_out(edit town, repair)

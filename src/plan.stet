@@ -1,7 +1,7 @@
 // Plans which sidewalks to fix first.
 import ./agenda { Agenda }
 import ./repair { Repair }
-import ./search
+import ./search { Tuning }
 import ./sidewalks { Sidewalks }
 import ./town { Town }
 
@@ -28,7 +28,7 @@ pub fn Plan.make(
   sidewalks: Sidewalks,
   take town: Town,
   budget: Budget?,
-  head_start: Size = search.usual_head_start,
+  tuning: Tuning = Tuning {},
 ) -> Plan {
   // Rule 8: the work never costs more than the budget.
   claim if budget is some(most) { result.lines.sum(line => line.repair.cost) <= most }
@@ -38,7 +38,7 @@ pub fn Plan.make(
   claim every line in result.lines { sidewalks.repairs.has(line.repair) }
 
   cut_off_today = town.cut_off_count
-  var agenda = Agenda(town, sidewalks.region_count, head_start)
+  var agenda = Agenda(town, sidewalks.region_count, tuning)
   var lines = List<Line>(), step = 0, spent = 0
   limit = budget else Int.max_value()
   while agenda.next_job(edit town, sidewalks.repairs, limit - spent) is some(job) {

@@ -5,10 +5,10 @@ import ./repair { Work, all_work }
 import ./source { Source }
 import ./trial { Small, Stranded, Trial, chair }
 
-fn planned(trial: Trial, budget: Budget?, head_start: Size, allowed: Work = all_work) -> Plan {
+fn planned(trial: Trial, budget: Budget?, scale: Size, allowed: Work = all_work) -> Plan {
   sidewalks = Sidewalks.read(Source.of(trial.segments().bytes), chair, allowed)
   town = asking.town_of(sidewalks, trial.places(), trial.blocks())
-  Plan.make(sidewalks, town, budget, head_start)
+  Plan.make(sidewalks, town, budget, search.scaled(scale))
 }
 
 // Builds an index, and counts what `cut-off` lists.
@@ -76,20 +76,20 @@ test "a small county's plan is as the ticket says" (small: Small, budget: SmallB
 
 test "so is a larger county's, whole or with any share of its cost" {
   seed = each(0..40)
-  (trial, head_start) = (Trial.random(seed, 40), [0, 4, search.usual_head_start][seed % 3])
-  whole = planned(trial, none, head_start)
+  (trial, scale) = (Trial.random(seed, 40), [0, 4, search.usual_scale][seed % 3])
+  whole = planned(trial, none, scale)
   expect_as_the_ticket_says(trial, none, whole)
 
   budget = (whole.lines.last()?.spent else 0) * (1 + seed % 7) / 8
-  expect_as_the_ticket_says(trial, budget, planned(trial, budget, head_start))
+  expect_as_the_ticket_says(trial, budget, planned(trial, budget, scale))
 }
 
-fn expect_plan_for(allowed: Work, trial: Trial, budget: Budget?, head_start: Size) {
+fn expect_plan_for(allowed: Work, trial: Trial, budget: Budget?, scale: Size) {
   kinds: List<Text> = allowed.text().split('+').map(kind => Text(kind))
-  plan = planned(trial, budget, head_start, allowed)
+  plan = planned(trial, budget, scale, allowed)
   expect plan.lines.all(line => line.repair.work.text().split('+').all(kind => kinds.has(kind)))
   expect_as_the_ticket_says(trial.paying_for(kinds), budget, plan)
-  expect plan == planned(trial.paying_for(kinds), budget, head_start)
+  expect plan == planned(trial.paying_for(kinds), budget, scale)
 }
 
 test "a plan for some kinds of work is as if the other segments' costs were blank" (
@@ -103,7 +103,7 @@ test "a plan for some kinds of work is as if the other segments' costs were blan
 test "the same, in larger counties" {
   allowed = Work { ramp: each(false, true), widen: each(false, true), survey: each(false, true) }
   seed = each(0..12)
-  expect_plan_for(allowed, Trial.random(seed, 40), none, [0, 4, search.usual_head_start][seed % 3])
+  expect_plan_for(allowed, Trial.random(seed, 40), none, [0, 4, search.usual_scale][seed % 3])
 }
 
 test "the order of the survey's rows doesn't change the plan" {

@@ -4,10 +4,19 @@ import ./sidewalks { Sidewalks }
 import ./source { Source }
 import ./trial { Small, Trial, chair }
 
-fn expect_cheapest_jobs(trial: Trial, head_start: Size) {
+pub const usual_scale = 64
+
+// With a smaller scale, a small county has large regions, charts and searches that give up.
+pub fn scaled(scale: Size) -> Tuning {
+  Tuning { head_start: scale, large_region: scale, slack: scale / 4, quick_search: 4 * scale }
+}
+
+expect scaled(usual_scale) == Tuning {}
+
+fn expect_cheapest_jobs(trial: Trial, scale: Size) {
   sidewalks = Sidewalks.read(Source.of(trial.segments().bytes), chair)
   var town = asking.town_of(sidewalks, trial.places(), trial.blocks())
-  var search = Search(sidewalks.region_count, head_start)
+  var search = Search(sidewalks.region_count, scaled(scale))
   for number, expected in trial.groups().filter(group => group.cost is not none) {
     (group, cost) = (copy town.groups[number], expected.cost else panic("it can be helped"))
     var least_cost = 1, outcome = search.run(edit town, sidewalks.repairs, group, least_cost)
@@ -41,5 +50,5 @@ test "ever higher bounds lead to a cheapest job for each group, from an entrance
 }
 
 test "the same, in larger counties" {
-  expect_cheapest_jobs(Trial.random(each(0..40), 60), each(0, 2, 3, 5, usual_head_start))
+  expect_cheapest_jobs(Trial.random(each(0..40), 60), each(0, 2, 3, 5, usual_scale))
 }
