@@ -45,13 +45,7 @@ pub spec fn Names.has(self, number: Int, name: [u8]) -> Bool {
 }
 
 // Sorted names that are waiting to be written, as entries with no buckets.
-pub type Run {
-  entries: Buffer,
-  size: Size,
-  // The first name that's the same as the one before it.
-  pub readonly first_repeat: Size?,
-  coded: ProofOnly<List<Coded>>,
-}
+pub type Run { entries: Buffer, size: Size, coded: ProofOnly<List<Coded>> }
   claim @size == @coded.size and @entries.bytes() == spelling(@coded) and follow([], @coded)
 
 pub spec fn Run.names(self) -> [List<u8>] { names_of(@coded) }
@@ -60,7 +54,7 @@ pub inline fn Run.of(size: Size, name_at: fn(Size) -> Id) -> Run {
   claim result.names().size == size
     and every k, name in result.names() { name == name_at(k).bytes() }
 
-  var entries = Buffer(4 * size), first_repeat: Size? = none
+  var entries = Buffer(4 * size)
   spec var coded: List<Coded> = []
   if size > 0 {
     var before = name_at(0)
@@ -73,7 +67,6 @@ pub inline fn Run.of(size: Size, name_at: fn(Size) -> Id) -> Run {
 
       name = name_at(number)
       shared_size = name.shared_size(before)
-      if shared_size == name.size and first_repeat is none { first_repeat = number }
       add_entry(edit entries, name, shared_size)
       spec next = Coded { name: name.bytes(), shared: shared_size }
       spec coded += [next]
@@ -81,7 +74,7 @@ pub inline fn Run.of(size: Size, name_at: fn(Size) -> Id) -> Run {
     }
   }
 
-  Run { entries, size, first_repeat, coded: proof_only(coded) }
+  Run { entries, size, coded: proof_only(coded) }
 }
 
 inline fn add_entry(edit entries: Buffer, name: Id, shared_size: Size) {

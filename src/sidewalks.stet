@@ -6,11 +6,10 @@ import ./id_table { IdTable }
 import ./passage { ChairWidth }
 import ./records { Records }
 import ./repair { Cost, Need, Repair, Work, all_work, keep_to }
+import ./segment_rows { Cells, Columns }
 import ./sheet { Column, Mistake, Sheet }
 import ./sheets { Sheets }
-import ./sorting
 import ./source { Source }
-import ./survey { Columns }
 
 // Regions and repairs are numbered by going through the segments in order of id. So nothing that's
 // worked out from them can depend on the order of the survey's rows.
@@ -22,10 +21,12 @@ pub type Sidewalks {
   pub readonly has_cost_column: Bool,
 }
 
+// In these, `from` and `to` are corners.
 data Segment { from: u32, to: u32, need: Need }
+data Repairable { id: Text, from: u32, to: u32, work: Work, cost: Cost }
 
-// Some of the segments in order of id. Only those that can be repaired still need their ids.
-data Part { segments: List<Segment>, repair_ids: List<Text>, repeated_id: Text? }
+// Some of the segments in order of id, and again those that can be repaired, with their ids.
+data Part { segments: List<Segment>, repairables: List<Repairable> }
 
 pub fn Sidewalks.read(source: Source, chair: ChairWidth, allowed: Work = all_work) -> Sidewalks {
   claim if succeeds { keep_to(result.repairs, allowed) }
@@ -44,27 +45,23 @@ pub fn Sidewalks.read(source: Source, chair: ChairWidth, allowed: Work = all_wor
 
     var own_ids = Records<1>.new(rows.column_size(columns.id) + 4 * rows.row_count)
     for row in 0..rows.row_count {
-      own_ids.push(rows.id(row, columns.id), [u32(segments.size)])
-      from = number_corner(edit corners, rows.id(row, columns.from))
-      to = number_corner(edit corners, rows.id(row, columns.to))
-      width = survey.read_width(rows, row, columns.width)
-      step_count = rows.number(row, columns.steps)
+      cells = Cells.read(rows, row, columns)
       cost: Cost? = if cost_column is some(column) { read_cost(rows, row, column) } else { 1 }
-      segments.push(Segment { from, to, need: Need.of(width, step_count, cost, chair) })
+      own_ids.push(cells.id, [u32(segments.size)])
+      segments.push(Segment {
+        from: number_corner(edit corners, cells.from),
+        to: number_corner(edit corners, cells.to),
+        need: Need.of(cells.width, cells.step_count, cost, chair),
+      })
     }
 
     if rows.broken_row is some(mistake) { fail mistake }
     ids.push(own_ids)
   }
 
-  parts = sorting.in_parts(
-    ids,
-    2 * source.piece_size,
-    (part, offsets) => sorted_part(part, offsets, segments),
-  )
-  for part in parts {
-    if part.repeated_id is some(id) { fail survey.repetition(sheets, source, columns.id, id) }
-  }
+  parts = segment_rows.in_order_of_id(ids, sheets, source, columns, (part, offsets) => {
+    sorted_part(part, offsets, segments)
+  })
 
   (region_by_corner, region_count) = number_regions(parts, corners.ids.count)
   Sidewalks {
@@ -93,16 +90,13 @@ fn read_cost(rows: Sheet, row: Size, column: Column) -> Cost? fails Mistake {
 
 // Each record has its segment's place in `in_file_order`.
 fn sorted_part(records: Records<1>, offsets: [u64], in_file_order: [Segment]) -> Part {
-  var part = Part { segments: [], repair_ids: [], repeated_id: none }
-  for k, offset in offsets {
-    (id, segment) = (records.id(Size(offset)), in_file_order[records.field(Size(offset), 0)])
-    if k > 0 and id.equals(records.id(Size(offsets[k - 1]))) {
-      part.repeated_id = id.text()
-      break
-    }
-
+  var part = Part { segments: [], repairables: [] }
+  for offset in offsets {
+    segment = in_file_order[records.field(Size(offset), 0)]
     part.segments.push(segment)
-    if segment.need is :repair(_, _) { part.repair_ids.push(id.text()) }
+    :repair(work, cost) = segment.need else continue
+    id = records.id(Size(offset)).text()
+    part.repairables.push(Repairable { id, from: segment.from, to: segment.to, work, cost })
   }
 
   part
@@ -134,20 +128,15 @@ fn number_regions(parts: [Part], corner_count: Size) -> (List<u32>, Size) {
 
 // Work within one region could never help, so it's left out. So is a segment whose work isn't all
 // allowed, since the chair still wouldn't fit it after the part that is.
-fn repairs_of(parts: [Part], region_by_corner: [u32], allowed: Work) -> List<Repair> {
+fn repairs_of(take parts: List<Part>, region_by_corner: [u32], allowed: Work) -> List<Repair> {
   claim keep_to(result, allowed)
 
   var repairs = List<Repair>()
-  for part in parts {
-    var named = 0
-    for segment in part.segments {
-      :repair(work, cost) = segment.need else continue
+  for part in take parts {
+    for segment in take part.repairables {
       (from, to) = (region_by_corner[segment.from], region_by_corner[segment.to])
-      if from != to and allowed.covers(work) {
-        repairs.push(Repair { id: part.repair_ids[named], from, to, work, cost })
-      }
-
-      named += 1
+      if from == to or not allowed.covers(segment.work) { continue }
+      repairs.push(Repair { id: take segment.id, from, to, work: segment.work, cost: segment.cost })
     }
   }
 

@@ -5,10 +5,11 @@ import ./id_table
 import ./key { Grade }
 import ./names { Run }
 import ./numbering { Mentions, Numbering, Numbers }
-import ./passage { Clearance, Width }
+import ./passage { Clearance }
 import ./records { Records }
 import ./schedule { Edge, Edges }
-import ./sheet { Column, Heading, Mistake, Sheet }
+import ./segment_rows { Cells, Columns }
+import ./sheet { Mistake, Sheet }
 import ./sheets { Sheets }
 import ./sorting
 import ./source { Source }
@@ -34,23 +35,11 @@ pub data Survey {
 
 pub data Counts { corners: Int, segments: Int, with_steps: Int, unmeasured: Int }
 
-pub data Columns { id: Column, from: Column, to: Column, width: Column, steps: Column }
-
-pub fn Columns.of(heading: Heading) -> Columns {
-  Columns {
-    id: heading.column("segment"),
-    from: heading.column("from"),
-    to: heading.column("to"),
-    width: heading.column("width_mm"),
-    steps: heading.column("steps"),
-  }
-}
-
 // The rows of one piece, as far as its first mistake. Their corners are tickets for `mentions`.
 data Batch { segments: Records<3>, mentions: Mentions, mistake: Mistake? }
 
 data Corners { ids: Run, numbers: List<u32> }
-data Segments { ids: Run, edges: Edges, with_steps: Int, unmeasured: Int, repeated_id: Text? }
+data Segments { ids: Run, edges: Edges, with_steps: Int, unmeasured: Int }
 
 pub fn Survey.read(source: Source, max_segments: Size = key.max_segments) -> Survey {
   sheets = Sheets.divide(source)
@@ -85,9 +74,9 @@ pub fn Survey.read(source: Source, max_segments: Size = key.max_segments) -> Sur
     corners_as_seen.append(seen)
   }
 
-  (corner_limit, part_size) = (numbering.limit(), 2 * source.piece_size)
-  corners = sorting.in_parts(numbering.into_records(), part_size, sorted_corners)
-  parts = sorting.in_parts(blocks, part_size, sorted_segments)
+  corner_limit = numbering.limit()
+  corners = sorting.in_parts(numbering.into_records(), 2 * source.piece_size, sorted_corners)
+  parts = segment_rows.in_order_of_id(blocks, sheets, source, columns, sorted_segments)
 
   counts = Counts {
     corners: corners.sum(part => part.numbers.size),
@@ -98,7 +87,6 @@ pub fn Survey.read(source: Source, max_segments: Size = key.max_segments) -> Sur
 
   var segment_ids = List<Run>(), edges = List<Edges>()
   for part in take parts {
-    if part.repeated_id is some(id) { fail repetition(sheets, source, columns.id, id) }
     segment_ids.push(take part.ids)
     edges.push(take part.edges)
   }
@@ -118,23 +106,16 @@ simd fn read_batch(rows: Sheet, columns: Columns) -> Batch {
   var mistake = rows.broken_row
   {
     for row in 0..rows.row_count {
-      id = rows.id(row, columns.id)
-      from = mentions.add(rows.id(row, columns.from))
-      to = mentions.add(rows.id(row, columns.to))
-      clearance =
-        Clearance.of(read_width(rows, row, columns.width), rows.number(row, columns.steps))
-      segments.push(id, [from, to, key.grade_of(clearance)])
+      cells = Cells.read(rows, row, columns)
+      (from, to) = (mentions.add(cells.from), mentions.add(cells.to))
+      grade = key.grade_of(Clearance.of(cells.width, cells.step_count))
+      segments.push(cells.id, [from, to, grade])
     }
   } catch e {
     mistake = e
   }
 
   Batch { segments, mentions, mistake }
-}
-
-pub inline fn read_width(rows: Sheet, row: Size, column: Column) -> Width? fails Mistake {
-  number = try rows.number(row, column)
-  Width.of(number) else fail rows.too_large(row, column)
 }
 
 // Puts each corner's number in place of its ticket, and returns the corners that are new.
@@ -172,31 +153,10 @@ fn sorted_segments(part: Records<3>, offsets: [u64]) -> Segments {
     }
   })
 
-  ids = Run.of(offsets.size, k => part.id(Size(offsets[k])))
   Segments {
-    repeated_id: ids.first_repeat.map(k => part.id(Size(offsets[k])).text()),
-    ids,
+    ids: Run.of(offsets.size, k => part.id(Size(offsets[k]))),
     edges: Edges(edges),
     with_steps: edges.count(edge => edge.grade == key.grade_of(:steps)),
     unmeasured: edges.count(edge => edge.grade == key.grade_of(:unmeasured)),
   }
-}
-
-// Two rows for one segment would act as two sidewalks, and the wider would hide the narrower. Lines
-// aren't kept with the segments, so this reads the file again to find them.
-pub fn repetition(sheets: Sheets, source: Source, column: Column, id: Str) -> Mistake {
-  var first_line: Int? = none
-  for piece in sheets.pieces {
-    rows = sheets.read(source, piece)
-    for row in 0..rows.row_count {
-      if rows.id(row, column).bytes() != id.bytes { continue }
-      if first_line is some(line) {
-        return rows.mistake(row, "segment \"{id}\" is already on line {line}")
-      }
-
-      first_line = rows.lines.of_row(row)
-    }
-  }
-
-  Mistake { line: 1, message: "the file changed while it was being read" }
 }
