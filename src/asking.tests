@@ -10,7 +10,7 @@ import ./sidewalks { Sidewalks }
 import ./source { PieceSize, Source }
 import ./survey { Survey }
 import ./sweep
-import ./town { Town }
+import ./town { PlaceRegions, Town }
 
 pub fn built(segments: Str, piece_size: PieceSize = 100_000) -> List<u8> {
   builder.build(Survey.read(Source.of(segments.bytes, piece_size)), piece_size / 50)
@@ -62,6 +62,6 @@ pub fn cut_off_table(
 }
 
 pub fn town_of(sidewalks: Sidewalks, places: Str, rows: Str) -> Town {
-  located = town.locate_places(sidewalks, Listing.read(Source.of(places.bytes)))
+  located = PlaceRegions.locate(sidewalks, Listing.read(Source.of(places.bytes)))
   Town.read(Source.of(rows.bytes, 50), sidewalks, located)
 }

@@ -1,13 +1,14 @@
 // Finds the blocks that are cut off from their polling places.
 import cores
 import ./barriers { Barriers, regions_end_at_barriers }
+import ./block_rows { Columns }
 import ./id { Buffer, Id }
 import ./index { Index }
 import ./key { Rank, is_rank }
 import ./passage { ChairWidth, Passage }
 import ./polling { Entrance, Listing, Places, are_nearest }
 import ./report
-import ./sheet { Column, Heading, Mistake, Sheet }
+import ./sheet { Mistake, Sheet }
 import ./sheets { Sheets }
 import ./source { Source }
 
@@ -15,16 +16,6 @@ import ./source { Source }
 const rows_per_pass = 128
 
 const usual_row_size = 64
-
-pub data Columns { block: Column, corner: Column, place: Column }
-
-pub fn Columns.of(heading: Heading) -> Columns {
-  Columns {
-    block: heading.column("block"),
-    corner: heading.column("corner"),
-    place: heading.column("place"),
-  }
-}
 
 // A mistake is a result, and not a failure, since one core's failure would cancel the others' reads
 // and could hide an earlier mistake.
@@ -70,27 +61,6 @@ pub fn list(source: Source, reach: Index, places: Places, chair: ChairWidth) -> 
   table
 }
 
-// Returns each row's corner, and the number of its place.
-pub inline fn read_rows(rows: Sheet, columns: Columns, places: Places) -> (List<Id>, List<u32>) {
-  from rows, columns
-
-  var corners = List<Id>(), own_places = List<u32>()
-  corners.reserve_exact(rows.row_count)
-  own_places.reserve_exact(rows.row_count)
-  for row in 0..rows.row_count {
-    _ = rows.id(row, columns.block)
-    corners.push(rows.id(row, columns.corner))
-    name = rows.id(row, columns.place)
-    own_places.push(
-      places.names.find(name)
-        else fail rows.mistake(row, "there's no polling place named \"{name.text()}\"")
-    )
-  }
-
-  if rows.broken_row is some(mistake) { fail mistake }
-  (corners, own_places)
-}
-
 simd fn cut_off_rows(
   rows: Sheet,
   columns: Columns,
@@ -100,7 +70,7 @@ simd fn cut_off_rows(
 ) -> Buffer {
   proved require barriers.gaps == reach.gaps, places.are_within(reach.gaps.values.size)
 
-  (corners, own_places) = read_rows(rows, columns, places)
+  (corners, own_places) = block_rows.read(rows, columns, places.names)
   var output = Buffer()
   for first in 0..rows.row_count by rows_per_pass {
     end = min(first + rows_per_pass, rows.row_count)

@@ -20,7 +20,7 @@ import ./sidewalks { Sidewalks }
 import ./source { Source }
 import ./survey { Survey }
 import ./sweep { Unmapped }
-import ./town { Town }
+import ./town { PlaceRegions, Town }
 
 // Tells how wide a wheelchair can get between the corners of a county's sidewalks.
 type Command =
@@ -152,12 +152,12 @@ fn list_cut_off(
 fn list_plan(segments: cli.File, places: cli.File, blocks: cli.File, options: Planning) -> Answer {
   allowed = Work.allowed_by(options.work)
   surveyed = with_csv(segments, rows => Sidewalks.read(rows, options.chair, allowed))
-  located = town.locate_places(surveyed, read_places(places)) catch Mistake(e) {
+  located = PlaceRegions.locate(surveyed, read_places(places)) catch Mistake(e) {
     fail refusal(places, e)
   }
 
   today = with_csv(blocks, rows => Town.read(rows, surveyed, located))
-  output = Buffer.of(report.plan_table(Plan.make(surveyed, today, options.budget), located))
+  output = Buffer.of(report.plan_table(Plan.make(surveyed, today, options.budget), located.names))
   if surveyed.has_cost_column { return Answer { output: [output] } }
   Answer {
     output: [output],

@@ -61,7 +61,25 @@ simd fn Listing.add(edit self, rows: Sheet, place_column: Column, corner_column:
   }
 }
 
-// `corner` is where its id is among the listing's corners.
+// Fails with the file's first mistake, given the first row whose corner isn't on the map.
+pub fn Listing.check(self, first_unmapped: Size?) fails Mistake {
+  if first_unmapped is some(row) { fail @unmapped_entrance(row) }
+  if @mistake is some(found) { fail found }
+}
+
+fn Listing.unmapped_entrance(self, row: Int) -> Mistake {
+  var at: Size = 0
+  for _ in 0..row { at = @corners.after(at) }
+  (first_row, own_lines) =
+    @lines.last_where(((first, _)) => first <= row) else panic("it's in a sheet")
+  Mistake {
+    line: own_lines.of_row(row - first_row),
+    message: Unmapped { corner: @corners.id(at).text() }.message(),
+  }
+}
+
+// `position` is its corner's in the leaf order, and `corner` is where its id is among the listing's
+// corners.
 pub data Entrance { corner: Size, position: u32 }
 
 // Place k's entrances are in starts[k]..starts[k + 1].
@@ -110,10 +128,8 @@ pub fn Places.new(take listing: Listing, positions: [u32?]) -> Places fails Mist
     result.names == listing.names and result.are_listed_in(listing.places, positions)
   }
 
-  Listing { names, corners, places, lines, mistake } = take listing
-  if positions.find(none) is some(row) { fail unmapped_entrance(corners, lines, row) }
-  if mistake is some(found) { fail found }
-
+  listing.check(positions.find(none))
+  Listing { names, corners, places, .. } = take listing
   rows = in_file_order(corners, positions[..places.size])
   var starts = group_ends(places, names.ids.count)
   var entrances = grouped(rows, places, edit starts)
@@ -199,17 +215,6 @@ fn sort_groups(
     spec before = entrances
     entrances[starts[k]..starts[k + 1]].sort_with((a, b) => a.position < b.position)
     proof sorting_keeps_groups(before, entrances, starts, rows, places, k)
-  }
-}
-
-fn unmapped_entrance(corners: Records<1>, lines: [(Size, Lines)], row: Int) -> Mistake {
-  var at: Size = 0
-  for _ in 0..row { at = corners.after(at) }
-  (first_row, own_lines) =
-    lines.last_where(((first, _)) => first <= row) else panic("it's in a sheet")
-  Mistake {
-    line: own_lines.of_row(row - first_row),
-    message: Unmapped { corner: corners.id(at).text() }.message(),
   }
 }
 

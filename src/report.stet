@@ -3,9 +3,10 @@ import csv
 import masks
 import ./damage { Damaged }
 import ./id { Buffer, Id }
+import ./id_table { IdTable }
 import ./passage { ChairWidth, Passage }
 import ./plan { Plan }
-import ./polling { Approaches, Places }
+import ./polling { Approaches }
 import ./survey { Counts }
 
 pub fn summary(counts: Counts, index_size: Int) -> Text {
@@ -64,9 +65,9 @@ pub simd fn places(found: Approaches, chair: ChairWidth?) -> Buffer fails Damage
   table
 }
 
-pub fn plan_table(plan: Plan, polling_places: Places) -> Text {
+pub fn plan_table(plan: Plan, place_names: IdTable) -> Text {
   var names = List<Text>()
-  polling_places.names.ids.each((_, name) => names.push(name.text()))
+  place_names.ids.each((_, name) => names.push(name.text()))
 
   var table = csv.Writer.for_people(',', line_ending: :lf)
   table.write_row([

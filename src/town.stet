@@ -1,7 +1,8 @@
 // Keeps track of who is cut off, as repairs join one region to another.
 import graph { UnionFind }
-import ./cut_off { Columns }
-import ./polling { Listing, Places }
+import ./block_rows { Columns }
+import ./id_table { IdTable }
+import ./polling { Listing }
 import ./repair { Repair }
 import ./sheets { Sheets }
 import ./sidewalks { Sidewalks }
@@ -29,21 +30,27 @@ pub type Town {
   pub readonly cut_off_count: Size,  // Rows that no work can help count too, but are in no group.
 }
 
-// Each entrance's `position` will be its region.
-pub fn locate_places(sidewalks: Sidewalks, take listing: Listing) -> Places {
+// The polling places, with the regions of each one's entrances.
+pub data PlaceRegions { names: IdTable, by_place: List<List<u32>> }
+
+pub fn PlaceRegions.locate(sidewalks: Sidewalks, listing: Listing) -> PlaceRegions {
   var regions = List<u32?>()
   listing.corners.each((_, corner) => regions.push(sidewalks.region_of(corner)))
-  Places(listing, regions)
+  listing.check(regions.find(none))
+
+  var by_place = List.filled(listing.names.ids.count, List<u32>())
+  for row, place in listing.places { by_place[place].push(regions[row] else panic("it's mapped")) }
+  PlaceRegions { names: listing.names, by_place }
 }
 
-pub fn Town.read(blocks: Source, sidewalks: Sidewalks, places: Places) -> Town {
+pub fn Town.read(blocks: Source, sidewalks: Sidewalks, places: PlaceRegions) -> Town {
   sheets = Sheets.divide(blocks)
   columns = Columns.of(sheets.heading)
-  var town = Town(sidewalks, places)
+  var town = Town(sidewalks, places.by_place)
   islands = Islands(sidewalks, town.entrances)
   for piece in sheets.pieces {
     rows = sheets.read(blocks, piece)
-    (corners, own_places) = cut_off.read_rows(rows, columns, places)
+    (corners, own_places) = block_rows.read(rows, columns, places.names)
     for row, corner in corners {
       town.add_row(sidewalks.region_of(corner), own_places[row], islands)
     }
@@ -52,7 +59,7 @@ pub fn Town.read(blocks: Source, sidewalks: Sidewalks, places: Places) -> Town {
   town
 }
 
-fn Town.new(sidewalks: Sidewalks, places: Places) -> Town {
+fn Town.new(sidewalks: Sidewalks, take entrances: List<List<u32>>) -> Town {
   var regions = List.filled_by(sidewalks.region_count, _ => Region {})
   for number, repair in sidewalks.repairs {
     for (from, to) in [(repair.from, repair.to), (repair.to, repair.from)] {
@@ -60,10 +67,6 @@ fn Town.new(sidewalks: Sidewalks, places: Places) -> Town {
     }
   }
 
-  entrances = List.filled_by(
-    places.names.ids.count,
-    place => places.entrances_of(u32(place)).map(entrance => entrance.position),
-  )
   for place, own in entrances {
     for region in own { regions[region].places.add(u32(place)) }
   }
