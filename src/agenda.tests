@@ -1,8 +1,6 @@
 import random
 import ./asking
-import ./sidewalks { Sidewalks }
-import ./source { Source }
-import ./trial { Row, Trial, chair }
+import ./trial { Row, Trial }
 
 fn by_group(take bids: Bids) -> Map<u32, Bid> {
   var waiting = Map<u32, Bid>()
@@ -16,8 +14,7 @@ fn by_group(take bids: Bids) -> Map<u32, Bid> {
 
 // A bid that's too high only changes a plan if its group should have come next, which is rare.
 fn expect_low_bids(take trial: Trial, scale: Size) {
-  sidewalks = Sidewalks.read(Source.of(trial.segments().bytes), chair)
-  var town = asking.town_of(sidewalks, trial.places(), trial.blocks())
+  var (sidewalks, town) = asking.read_for_plan(trial)
   var agenda = Agenda(town, sidewalks.region_count, search.scaled(scale))
   while agenda.next_job(edit town, sidewalks.repairs, Int.max_value()) is some(job) {
     for repair in job.repairs {

@@ -6,11 +6,14 @@ import ./index { Index }
 import ./key
 import ./passage { ChairWidth, Passage }
 import ./polling { Approaches, Listing }
+import ./repair { Work, all_work }
+import ./sheet { Mistake }
 import ./sidewalks { Sidewalks }
 import ./source { PieceSize, Source }
 import ./survey { Survey }
 import ./sweep
 import ./town { PlaceRegions, Town }
+import ./trial { Trial, chair }
 
 pub fn built(segments: Str, piece_size: PieceSize = 100_000) -> List<u8> {
   builder.build(Survey.read(Source.of(segments.bytes, piece_size)), piece_size / 50)
@@ -52,16 +55,40 @@ pub fn cut_off_table(
   bytes: [u8],
   places: Str,
   rows: Str,
-  chair: ChairWidth,
+  chair_width: ChairWidth,
   piece_size: PieceSize = 100_000,
 ) -> Text {
   reach = Index.open(Source.of(bytes, piece_size))
   located = cut_off.locate_places(reach, Listing.read(Source.of(places.bytes, piece_size)))
-  table = cut_off.list(Source.of(rows.bytes, piece_size), reach, located, chair)
+  table = cut_off.list(Source.of(rows.bytes, piece_size), reach, located, chair_width)
   table.map(piece => piece.whole().text()).join("")
 }
 
-pub fn town_of(sidewalks: Sidewalks, places: Str, rows: Str) -> Town {
-  located = PlaceRegions.locate(sidewalks, Listing.read(Source.of(places.bytes)))
-  Town.read(Source.of(rows.bytes, 50), sidewalks, located)
+// Builds the trial's index, and counts the rows that `cut-off` lists.
+pub fn cut_off_count(trial: Trial) -> Int {
+  table = cut_off_table(built(trial.segments()), trial.places(), trial.blocks(), chair)
+  table.lines().size - 1
+}
+
+// Reads the trial's three files as `plan` does.
+pub fn read_for_plan(trial: Trial, allowed: Work = all_work) -> (Sidewalks, Town) {
+  sidewalks = Sidewalks.read(Source.of(trial.segments().bytes), chair, allowed)
+  places = PlaceRegions.locate(sidewalks, Listing.read(Source.of(trial.places().bytes)))
+  today = Town.read(Source.of(trial.blocks().bytes, 50), sidewalks, places)
+  (sidewalks, today)
+}
+
+// Returns the region of one of a model's corners, before any work.
+pub fn region_at(sidewalks: Sidewalks, corner: Int) -> u32? {
+  sidewalks.region_of(Buffer.of("c{corner}").whole())
+}
+
+// Returns the line and the message of the mistake that `read` finds.
+pub fn mistake_of<E>(read: fn() fails E | Mistake) -> Text {
+  read() catch Mistake(e) { return "{e.line}: {e.message}" }
+  "no mistake"
+}
+
+pub fn build_mistake_in(segments: Str) -> Text {
+  mistake_of(() => { _ = Survey.read(Source.of(segments.bytes)) })
 }

@@ -1,15 +1,13 @@
 import random
 import ./asking
-import ./id { Buffer }
 import ./sidewalks { Sidewalks }
-import ./source { Source }
-import ./trial { Trial, chair }
+import ./trial { Trial }
 
 // A chart, and a corner of the region that it starts from.
 data Started { chart: u32, corner: Int }
 
-fn region_at(edit town: Town, sidewalks: Sidewalks, corner: Int) -> u32 {
-  town.current(sidewalks.region_of(Buffer.of("c{corner}").whole()) else panic("it's on the map"))
+fn current_region(edit town: Town, sidewalks: Sidewalks, corner: Int) -> u32 {
+  town.current(asking.region_at(sidewalks, corner) else panic("it's on the map"))
 }
 
 fn expect_true_of(
@@ -20,7 +18,7 @@ fn expect_true_of(
   trial: Trial,
 ) {
   for corner, truth in trial.costs_to([started.corner]) {
-    region = region_at(edit town, sidewalks, corner)
+    region = current_region(edit town, sidewalks, corner)
     mark = charts.mark_at(region, started.chart)
     if truth is some(cost) and cost <= charts.charts[started.chart].radius {
       expect mark?.cost == cost
@@ -35,8 +33,7 @@ fn expect_true_of(
 test "as work is done in any order, a chart is right up to its edge, and says what changed" {
   seed = each(0..60)
   var trial = Trial.random(seed, 30), rng = random.new(seed)
-  sidewalks = Sidewalks.read(Source.of(trial.segments().bytes), chair)
-  var town = asking.town_of(sidewalks, trial.places(), trial.blocks())
+  var (sidewalks, town) = asking.read_for_plan(trial)
   var charts = Charts(sidewalks.region_count), kept = List<Started>()
   var repairs = copy sidewalks.repairs
   rng.shuffle(edit repairs)
@@ -45,7 +42,10 @@ test "as work is done in any order, a chart is right up to its edge, and says wh
     if from == to { continue }
     if kept.size < 6 {
       corner = rng.below(30)
-      kept.push(Started { chart: charts.start(region_at(edit town, sidewalks, corner)), corner })
+      kept.push(Started {
+        chart: charts.start(current_region(edit town, sidewalks, corner)),
+        corner,
+      })
     }
 
     chart = kept[rng.below(kept.size)].chart

@@ -1,5 +1,5 @@
 import ./plain
-import ./source { Source }
+import ./sections
 
 fn runs_of(names: [Text], run_size: Int) -> List<Run> {
   buffers = names.map(name => Buffer.of(name))
@@ -22,7 +22,7 @@ test "the names that are kept are written as the plain writer does, however the 
 }
 
 fn opened(bytes: [u8]) -> Names {
-  source = Source.of(concat([bytes, "crc!"]))
+  source = sections.source_of(bytes)
   var reader = Reader(source), at: Size = 0
   stored = Stored.locate(edit reader, edit at)
   stored.read(edit reader, 0, stored.size)

@@ -1,4 +1,4 @@
-import ./source { Source }
+import ./sections
 
 fn written(values: [Value]) -> List<u8> {
   var bytes = List<u8>()
@@ -7,7 +7,7 @@ fn written(values: [Value]) -> List<u8> {
 }
 
 fn read_back(bytes: [u8], from: Size = 0) -> List<Value> {
-  source = Source.of(concat([bytes, "crc!"]))
+  source = sections.source_of(bytes)
   var reader = Reader(source), at: Size = 0
   stored = Stored.locate(edit reader, edit at)
   array = stored.read(edit reader, from, stored.size)

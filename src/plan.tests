@@ -2,19 +2,11 @@ import random
 import ./asking
 import ./model { Walk }
 import ./repair { Work, all_work }
-import ./source { Source }
 import ./trial { Small, Stranded, Trial, chair }
 
 fn planned(trial: Trial, budget: Budget?, scale: Size, allowed: Work = all_work) -> Plan {
-  sidewalks = Sidewalks.read(Source.of(trial.segments().bytes), chair, allowed)
-  town = asking.town_of(sidewalks, trial.places(), trial.blocks())
+  (sidewalks, town) = asking.read_for_plan(trial, allowed)
   Plan.make(sidewalks, town, budget, search.scaled(scale))
-}
-
-// Builds an index, and counts what `cut-off` lists.
-fn listed(trial: Trial) -> Int {
-  index = asking.built(trial.segments())
-  asking.cut_off_table(index, trial.places(), trial.blocks(), chair).lines().size - 1
 }
 
 fn best_group(trial: Trial, left: Int) -> Stranded? {
@@ -41,7 +33,7 @@ fn work_on(walk: Walk) -> Text {
 fn expect_as_the_ticket_says(take trial: Trial, budget: Budget?, plan: Plan) {
   places = Set.of(trial.doors.map(door => door.place)).keys()
   limit = budget else Int.max_value()
-  var spent = 0, cut_off = listed(trial), step = 0
+  var spent = 0, cut_off = asking.cut_off_count(trial), step = 0
   expect plan.cut_off_today == cut_off
 
   for job in plan.lines.chunks_by(line => line.step) {
@@ -59,7 +51,7 @@ fn expect_as_the_ticket_says(take trial: Trial, budget: Budget?, plan: Plan) {
       spent += line.repair.cost
       expect line.step == step and places[line.place] == best.first.place
       expect line.spent == spent and spent <= limit
-      expect line.still_cut_off == listed(trial)
+      expect line.still_cut_off == asking.cut_off_count(trial)
       expect line.reconnected == cut_off - line.still_cut_off
       cut_off = line.still_cut_off
     }

@@ -1,9 +1,9 @@
 import random
 import ./barriers { Barriers }
-import ./source { Source }
+import ./sections
 
 fn opened(bytes: [u8]) -> RangeMin {
-  source = Source.of(concat([bytes, "crc!"]))
+  source = sections.source_of(bytes)
   var reader = Reader(source), at: Size = 0
   Stored.locate(edit reader, edit at).read(edit reader)
 }
@@ -15,7 +15,7 @@ fn expect_plain_minima(values: [Value], stride: Int) {
   array = opened(bytes)
   middle = copy (values.sorted().get(values.size / 8) else return)
   (all, few) = (Barriers(array, Int.max_value()), Barriers(array, middle))
-  source = Source.of(concat([bytes, "crc!"]))
+  source = sections.source_of(bytes)
   var reader = Reader(source), at: Size = 0
   part = Stored.locate(edit reader, edit at).read_part(edit reader, 0, values.size, values.size)
 

@@ -1,8 +1,5 @@
 import ./asking
-import ./id { Buffer }
-import ./sidewalks { Sidewalks }
-import ./source { Source }
-import ./trial { Small, Trial, chair }
+import ./trial { Small, Trial }
 
 pub const usual_scale = 64
 
@@ -14,8 +11,7 @@ pub fn scaled(scale: Size) -> Tuning {
 expect scaled(usual_scale) == Tuning {}
 
 fn expect_cheapest_jobs(trial: Trial, scale: Size) {
-  sidewalks = Sidewalks.read(Source.of(trial.segments().bytes), chair)
-  var town = asking.town_of(sidewalks, trial.places(), trial.blocks())
+  var (sidewalks, town) = asking.read_for_plan(trial)
   var search = Search(sidewalks.region_count, scaled(scale))
   for number, expected in trial.groups().filter(group => group.cost is not none) {
     (group, cost) = (copy town.groups[number], expected.cost else panic("it can be helped"))
@@ -32,9 +28,7 @@ fn expect_cheapest_jobs(trial: Trial, scale: Size) {
 
     var truths = Map<u32, Int?>()
     for corner, truth in trial.costs_to(trial.entrances(expected.first.place)) {
-      if sidewalks.region_of(Buffer.of("c{corner}").whole()) is some(region) {
-        truths[region] = truth
-      }
+      if asking.region_at(sidewalks, corner) is some(region) { truths[region] = truth }
     }
 
     search.each_explored(cost, (region, least) => {

@@ -1,8 +1,7 @@
-import ./id { Buffer }
+import ./asking { build_mistake_in, region_at }
 import ./messy
 import ./model { County, Finding, SmallCorner }
 import ./source { PieceSize }
-import ./survey { Survey }
 
 const header = "segment,from,to,width_mm,steps,cost\n"
 
@@ -10,16 +9,8 @@ fn read(text: Str, chair: ChairWidth = 915, piece_size: PieceSize = 1000) -> Sid
   Sidewalks.read(Source.of(text.bytes, piece_size), chair)
 }
 
-fn Sidewalks.region_at(self, corner: Int) -> u32? { @region_of(Buffer.of("c{corner}").whole()) }
-
 fn mistake_in(text: Str, piece_size: PieceSize = 1000) -> Text {
-  _ = read(text, 915, piece_size) catch Mistake(e) { return "{e.line}: {e.message}" }
-  "no mistake"
-}
-
-fn build_mistake_in(text: Str) -> Text {
-  _ = Survey.read(Source.of(text.bytes)) catch Mistake(e) { return "{e.line}: {e.message}" }
-  "no mistake"
+  asking.mistake_of(() => { _ = read(text, 915, piece_size) })
 }
 
 test "a cost is from 1 to a billion, or blank for never, and is 1 if there's no column" {
@@ -65,9 +56,9 @@ test "two corners are in one region if the chair can get between them" (
 ) {
   county = County.small(links)
   sidewalks = read(county.csv(), 2)
-  expect (sidewalks.region_at(a) is not none) == county.has_corner(a)
+  expect (region_at(sidewalks, a) is not none) == county.has_corner(a)
   if not county.has_corner(a) { return }
-  expect (sidewalks.region_at(a) == sidewalks.region_at(b))
+  expect (region_at(sidewalks, a) == region_at(sidewalks, b))
     == county.connects(a, b, walk => walk.admits(2))
 }
 
@@ -78,5 +69,5 @@ test "the order of the survey's rows changes no region's or repair's number" (
   backward = County { ..county, walks: county.walks.reversed() }
   (first, second) = (read(county.csv(), 2), read(backward.csv(), 2, 30))
   expect first.repairs == second.repairs
-  for corner in 0..6 { expect first.region_at(corner) == second.region_at(corner) }
+  for corner in 0..6 { expect region_at(first, corner) == region_at(second, corner) }
 }

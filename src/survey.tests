@@ -1,12 +1,7 @@
-import ./asking
+import ./asking { build_mistake_in }
 import ./passage { Passage }
 
 const header = "segment,from,to,width_mm,steps\n"
-
-fn mistake_in(text: Str) -> Text {
-  _ = Survey.read(Source.of(text.bytes)) catch Mistake(e) { return "{e.line}: {e.message}" }
-  "no mistake"
-}
 
 // Builds the index, since that's how to see what a survey holds.
 fn passages(text: Str, routes: [(Str, Str)]) -> List<Passage<Text>?> {
@@ -31,7 +26,7 @@ test "a file as a spreadsheet saves it" {
   text =
     "\u{feff}Steps,Note, Width_mm ,To,From,Segment\r\n,,,,,\r\n0,ok, 915 ,\"Elm, N\", Oak ,s1\r\n"
   expect passages(text, [("Oak", "Elm, N")]) == [Passage.limited(:step_free(915), "s1")]
-  expect mistake_in("{text}0,,1,a,b,s1") == "4: segment \"s1\" is already on line 3"
+  expect build_mistake_in("{text}0,,1,a,b,s1") == "4: segment \"s1\" is already on line 3"
 }
 
 test "the segment after the most that are allowed is refused" {
@@ -45,35 +40,35 @@ test "the segment after the most that are allowed is refused" {
 
 test "a number that isn't plain digits is refused" {
   cell = each("-1", "+900", "91.5", "36in", "n/a", "1e3")
-  expect mistake_in("{header}s,A,B,{cell},0")
+  expect build_mistake_in("{header}s,A,B,{cell},0")
     == "2: width_mm has to be a whole number or blank, not \"{cell}\""
-  expect mistake_in("{header}s,A,B,900,{cell}")
+  expect build_mistake_in("{header}s,A,B,900,{cell}")
     == "2: steps has to be a whole number or blank, not \"{cell}\""
 }
 
 test "the largest width" {
-  expect mistake_in("{header}s,A,B,250000000,0") == "no mistake"
-  expect mistake_in("{header}s,A,B,250000001,0") == "2: width_mm is too large"
-  expect mistake_in("{header}s,A,B,99999999999999999999,0") == "2: width_mm is too large"
+  expect build_mistake_in("{header}s,A,B,250000000,0") == "no mistake"
+  expect build_mistake_in("{header}s,A,B,250000001,0") == "2: width_mm is too large"
+  expect build_mistake_in("{header}s,A,B,99999999999999999999,0") == "2: width_mm is too large"
 }
 
 test "other mistakes" {
-  expect mistake_in("") == "1: there's no column named segment"
-  expect mistake_in("segment,from,to,width_mm\n") == "1: there's no column named steps"
-  expect mistake_in("{header}s,A, ,900,0") == "2: to is blank"
-  expect mistake_in("{header}s,\"A\nB\",C,900,0") == "2: from has a control character in it"
-  expect mistake_in("{header}s,A,B,900,0\nt,B,C,900,0\ns,A,B,600,0")
+  expect build_mistake_in("") == "1: there's no column named segment"
+  expect build_mistake_in("segment,from,to,width_mm\n") == "1: there's no column named steps"
+  expect build_mistake_in("{header}s,A, ,900,0") == "2: to is blank"
+  expect build_mistake_in("{header}s,\"A\nB\",C,900,0") == "2: from has a control character in it"
+  expect build_mistake_in("{header}s,A,B,900,0\nt,B,C,900,0\ns,A,B,600,0")
     == "4: segment \"s\" is already on line 2"
-  expect mistake_in("{header}s,A,B,900")
+  expect build_mistake_in("{header}s,A,B,900")
     == "2: a row has a different number of cells than the header"
 }
 
 test "two corners that were left as a no-break space aren't one corner" {
-  expect mistake_in("{header}a,A,\u{a0},900,0\nb,\u{a0},C,900,0") == "2: to is blank"
+  expect build_mistake_in("{header}a,A,\u{a0},900,0\nb,\u{a0},C,900,0") == "2: to is blank"
 }
 
 test "a no-break space after a segment's id doesn't hide that it's repeated" {
-  expect mistake_in("{header}a,A,B,600,0\na\u{a0},A,B,1800,0")
+  expect build_mistake_in("{header}a,A,B,600,0\na\u{a0},A,B,1800,0")
     == "3: segment \"a\" is already on line 2"
 }
 
@@ -85,10 +80,10 @@ test "a no-break space after a corner's id doesn't break the route" {
 test "a blank row needn't have a cell for each column, or come after the heading" {
   text =
     each("{header}a,A,B,900,0\n  \n", "{header},,\na,A,B,900,0\n", ",,,,\r\n{header}a,A,B,900,0\n")
-  expect mistake_in(text) == "no mistake"
+  expect build_mistake_in(text) == "no mistake"
 }
 
 test "a survey may have two columns of notes" {
-  expect mistake_in("segment,from,to,width_mm,note,steps,Note\na,A,B,900,tape,0,ramp")
+  expect build_mistake_in("segment,from,to,width_mm,note,steps,Note\na,A,B,900,tape,0,ramp")
     == "no mistake"
 }

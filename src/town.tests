@@ -1,11 +1,10 @@
 import random
 import ./asking
-import ./trial { Small, Trial, chair }
+import ./trial { Small, Trial }
 
 // Does every repair that joins two regions, in any order.
 fn expect_kept_up(take trial: Trial, seed: Int) {
-  sidewalks = Sidewalks.read(Source.of(trial.segments().bytes), chair)
-  var town = asking.town_of(sidewalks, trial.places(), trial.blocks())
+  var (sidewalks, town) = asking.read_for_plan(trial)
   expect_true_of(town, trial)
 
   var repairs = copy sidewalks.repairs, rng = random.new(seed)
@@ -19,9 +18,7 @@ fn expect_kept_up(take trial: Trial, seed: Int) {
 }
 
 fn expect_true_of(town: Town, trial: Trial) {
-  index = asking.built(trial.segments())
-  listed = asking.cut_off_table(index, trial.places(), trial.blocks(), chair).lines().size - 1
-  expect town.cut_off_count == listed
+  expect town.cut_off_count == asking.cut_off_count(trial)
   expect town.groups.map(group => group.rows).filter(rows => rows > 0)
     == trial.groups().filter(group => group.cost is not none).map(group => group.rows)
 }
