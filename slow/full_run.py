@@ -10,7 +10,9 @@ import multiprocessing
 import os
 import random
 import sys
-import time
+
+sys.path.insert(0, os.path.join(os.path.dirname(os.path.abspath(__file__)), "..", "test"))
+from harness import OUTPUT, run, write
 
 SIDE = 1415
 BLOCKS = 500_000
@@ -22,12 +24,6 @@ QUESTIONS = 200
 
 def corner(avenue, street):
     return f"ave{avenue}-st{street}"
-
-
-def write(name, heading, rows):
-    with open(name, "w") as file:
-        file.write(heading + "\n")
-        file.writelines(row + "\n" for row in rows)
 
 
 def segment_rows(rng):
@@ -80,18 +76,6 @@ def stages():
         yield f"plan {chair}", [f"plan segments.csv places.csv blocks.csv --chair {chair}"]
 
 
-def run(program, command):
-    """Returns the seconds and the megabytes that it took, and leaves what it printed in a file."""
-    with open("output", "wb") as output:
-        redirect = [(os.POSIX_SPAWN_DUP2, output.fileno(), 1)]
-        start = time.monotonic()
-        child = os.posix_spawn(program, [program, *command.split()], os.environ, file_actions=redirect)
-        _, status, usage = os.wait4(child, 0)
-        seconds = time.monotonic() - start
-    assert status == 0, command
-    return seconds, usage.ru_maxrss / 1024
-
-
 def add_file(digest, name):
     with open(name, "rb") as file:
         while piece := file.read(1 << 16):
@@ -105,12 +89,11 @@ def full_run(program):
     for name, commands in stages():
         costs = []
         for command in commands:
-            costs.append(run(program, command))
-            add_file(digest, "output")
-            os.remove("output")
-        seconds, megabytes = zip(*costs)
+            costs.append(run(command, program))
+            add_file(digest, OUTPUT)
+            os.remove(OUTPUT)
+        seconds, _, megabytes = zip(*costs)
         total += sum(seconds)
-        # A child's peak is never reported as less than this script's, which is about 15 MB.
         print(f"  {name:13}{sum(seconds):7.3f} s {max(megabytes):5.0f} MB")
     print(f"  {'in all':13}{total:7.3f} s")
     add_file(digest, "index")

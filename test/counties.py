@@ -1,8 +1,8 @@
-"""Makes counties like those in REVIEWS.md, in the working folder, and times $PROGRAM's plans."""
-import os
+"""Makes counties with rivers and unsurveyed districts, in the working folder, and times their plans."""
 import random
-import subprocess
 from dataclasses import dataclass
+
+from harness import OUTPUT, run, write
 
 WIDE, NARROW, STAIRS, UNSURVEYED = "1500,0", "800,0", "1500,20", ","
 
@@ -60,20 +60,10 @@ class County:
         write("blocks.csv", "block,corner,place", blocks)
 
 
-def write(name, heading, rows):
-    with open(name, "w") as file:
-        file.write(heading + "\n")
-        file.writelines(row + "\n" for row in rows)
-
-
-def plan(*options):
-    """Returns the processor's seconds, the megabytes, and how many rows are left cut off."""
-    command = [os.environ["PROGRAM"], *"plan segments.csv places.csv blocks.csv --chair 915".split()]
-    with open("plan.csv", "wb") as output:
-        child = subprocess.Popen([*command, *options], stdout=output, stderr=subprocess.DEVNULL)
-        _, status, usage = os.wait4(child.pid, 0)
-    assert status == 0, f"plan's status was {status}"
-    with open("plan.csv") as lines:
+def plan(options="", program=None):
+    """Returns the plan's Usage, and how many rows it leaves cut off."""
+    usage = run(f"plan segments.csv places.csv blocks.csv --chair 915 {options}", program)
+    with open(OUTPUT) as lines:
         for line in lines:
             still_cut_off = line.rsplit(",", 1)[1]
-    return usage.ru_utime + usage.ru_stime, usage.ru_maxrss / 1024, int(still_cut_off)
+    return usage, int(still_cut_off)

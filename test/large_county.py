@@ -6,9 +6,9 @@ The argument is the length of the grid's side. It writes its files in the workin
 import csv
 import os
 import random
-import subprocess
 import sys
-import time
+
+from harness import ERRORS, OUTPUT, crlf_row, read, run, write
 
 SIDE = int(sys.argv[1]) if len(sys.argv) > 1 else 500
 CORNERS = SIDE * SIDE
@@ -16,17 +16,9 @@ CHAIR = 915
 rng = random.Random(1)
 
 
-def run(*arguments):
-    start = time.monotonic()
-    output = subprocess.check_output([os.environ["PROGRAM"], *arguments], text=True)
-    print(f"{arguments[0]}: {time.monotonic() - start:.3f} s")
-    return output
-
-
-def write(name, heading, rows):
-    with open(name, "w", newline="") as file:
-        file.write(heading + "\n")
-        csv.writer(file).writerows(rows)
+def answer(command):
+    print(f"{command.split()[0]}: {run(command).seconds:.3f} s")
+    return read(OUTPUT)
 
 
 def random_segment(a, b):
@@ -65,11 +57,11 @@ doors = [rng.sample(range(CORNERS), 2) for _ in range(SIDE)]
 blocks = [(rng.randrange(CORNERS), rng.randrange(SIDE)) for _ in range(CORNERS // 4)]
 
 write("segments.csv", "segment,from,to,width_mm,steps",
-      ((f"s{n}", f"c{a}", f"c{b}", *found) for n, (a, b, *found) in enumerate(segments)))
+      (crlf_row(f"s{n}", f"c{a}", f"c{b}", *found) for n, (a, b, *found) in enumerate(segments)))
 write("places.csv", "place,corner",
-      ((f"p{n}", f"c{door}") for n, pair in enumerate(doors) for door in pair))
+      (crlf_row(f"p{n}", f"c{door}") for n, pair in enumerate(doors) for door in pair))
 write("blocks.csv", "block,corner,place",
-      ((n, f"c{corner}", f"p{place}") for n, (corner, place) in enumerate(blocks)))
+      (crlf_row(n, f"c{corner}", f"p{place}") for n, (corner, place) in enumerate(blocks)))
 
 neighbors = [[] for _ in range(CORNERS)]
 for a, b, width, steps in segments:
@@ -83,18 +75,18 @@ def can_enter(corner, place):
     return any(region[corner] == region[door] for door in doors[place])
 
 
-print(run("build", "segments.csv", "--out", "index"), end="")
+print(answer("build segments.csv --out index"), end="")
 assert os.path.getsize("index") < 16 * CORNERS
 
-rows = read_table(run("cut-off", "index", "places.csv", "blocks.csv", "--chair", str(CHAIR)))
+rows = read_table(answer(f"cut-off index places.csv blocks.csv --chair {CHAIR}"))
 expected = [n for n, block in enumerate(blocks) if not can_enter(*block)]
 assert expected and [int(row["block"]) for row in rows] == expected
 
 home, away = SIDE + 1, CORNERS - SIDE - 2
-rows = read_table(run("places", "index", "places.csv", f"c{home}", "--chair", str(CHAIR)))
+rows = read_table(answer(f"places index places.csv c{home} --chair {CHAIR}"))
 assert [row["fits"] == "yes" for row in rows] == [can_enter(home, place) for place in range(SIDE)]
 
-width, segment = run("width", "index", f"c{home}", f"c{away}").strip().split(" mm, limited by ")
+width, segment = answer(f"width index c{home} c{away}").strip().split(" mm, limited by ")
 check_bottleneck(segment, width)
 exact, wider = regions(int(width)), regions(int(width) + 1)
 assert exact[home] == exact[away] and wider[home] != wider[away]
@@ -105,5 +97,5 @@ with open("index", "rb") as file:
 for at in range(8, len(good), len(good) // 20):
     with open("damaged", "wb") as file:
         file.write(good[:at] + bytes([good[at] ^ 4]) + good[at + 1:])
-    refused = subprocess.run([os.environ["PROGRAM"], "width", "damaged", "c0", "c1"], capture_output=True)
-    assert (refused.returncode, refused.stdout) == (1, b"") and b"is damaged" in refused.stderr
+    run("width damaged c0 c1", exit_code=1)
+    assert read(OUTPUT) == "" and "is damaged" in read(ERRORS)

@@ -5,11 +5,10 @@ About a sixth of each town is cut off. It writes its files in the working folder
 """
 import csv
 import heapq
-import os
 import random
-import subprocess
-import time
 from fractions import Fraction
+
+from harness import OUTPUT, crlf_row, read, run, write
 
 SIDE = 317
 CORNERS = SIDE * SIDE
@@ -24,15 +23,9 @@ GRID += [(c, c + SIDE) for c in range(CORNERS - SIDE)]
 rng = random.Random(1)
 
 
-def run(command):
-    arguments = [os.environ["PROGRAM"], *command.split()]
-    return subprocess.check_output(arguments, text=True, timeout=MAX_SECONDS)
-
-
-def write(name, heading, rows):
-    with open(name, "w", newline="") as file:
-        file.write(heading + "\n")
-        csv.writer(file).writerows(rows)
+def answer(command):
+    run(command, max_seconds=MAX_SECONDS)
+    return read(OUTPUT)
 
 
 # A segment is (from, to, whether the chair fits it, cost).
@@ -54,10 +47,11 @@ def write_survey(segments, done=(), order=None, blanks_need_other_work=False):
     def row(n):
         a, b, fits, cost = segments[n]
         if blanks_need_other_work and cost is None and not fits:
-            return (f"s{n}", f"c{a}", f"c{b}", *OTHER_WORK[n % len(OTHER_WORK)], 1)
-        return (f"s{n}", f"c{a}", f"c{b}", CHAIR if fits or n in done else CHAIR - 1, 0, cost)
+            return crlf_row(f"s{n}", f"c{a}", f"c{b}", *OTHER_WORK[n % len(OTHER_WORK)], 1)
+        return crlf_row(f"s{n}", f"c{a}", f"c{b}", CHAIR if fits or n in done else CHAIR - 1, 0, cost)
 
-    write("segments.csv", "segment,from,to,width_mm,steps,cost", map(row, order or range(len(segments))))
+    rows = map(row, order or range(len(segments)))
+    write("segments.csv", "segment,from,to,width_mm,steps,cost", rows)
 
 
 def best_job(segments, done, doors, blocks):
@@ -105,13 +99,14 @@ def check(make_segment):
     doors = [rng.sample(outside, 3) for _ in range(PLACES)]
     blocks = [(rng.randrange(CORNERS), rng.randrange(PLACES)) for _ in range(CORNERS)]
     write_survey(segments)
-    write("places.csv", "place,corner", ((f"p{n}", f"c{c}") for n, own in enumerate(doors) for c in own))
-    write("blocks.csv", "block,corner,place", ((n, f"c{c}", f"p{p}") for n, (c, p) in enumerate(blocks)))
+    write("places.csv", "place,corner",
+          (crlf_row(f"p{n}", f"c{c}") for n, own in enumerate(doors) for c in own))
+    write("blocks.csv", "block,corner,place",
+          (crlf_row(n, f"c{c}", f"p{p}") for n, (c, p) in enumerate(blocks)))
 
     command = f"plan segments.csv places.csv blocks.csv --chair {CHAIR}"
-    start = time.monotonic()
-    output = run(command)
-    seconds = time.monotonic() - start
+    seconds = run(command, max_seconds=MAX_SECONDS).seconds
+    output = read(OUTPUT)
     lines = list(csv.DictReader(output.splitlines()))
     print(f"{make_segment.__name__}: {lines[0]['still_cut_off']} rows cut off, {seconds:.2f} s")
     assert int(lines[0]["still_cut_off"]) > CORNERS / 7
@@ -121,20 +116,20 @@ def check(make_segment):
     assert all(segments[n][2:] == (False, int(line["cost"])) for n, line in zip(numbers, lines[1:]))
 
     budget = int(lines[len(lines) // 3]["spent"]) - 1
-    limited = list(csv.DictReader(run(f"{command} --budget {budget}").splitlines()))
+    limited = list(csv.DictReader(answer(f"{command} --budget {budget}").splitlines()))
     assert 0 < sum(int(line["cost"]) for line in limited[1:]) <= budget
 
     write_survey(segments, order=rng.sample(range(len(segments)), len(segments)))
-    assert run(command) == output
+    assert answer(command) == output
 
     if any(cost is None for *_, cost in segments):
         write_survey(segments, blanks_need_other_work=True)
-        assert run(f"{command} --work widen") == output != run(command)
+        assert answer(f"{command} --work widen") == output != answer(command)
 
     for count in [0, len(numbers) // 2, len(numbers)]:
         write_survey(segments, set(numbers[:count]))
-        run("build segments.csv --out index")
-        listed = run(f"cut-off index places.csv blocks.csv --chair {CHAIR}").count("\n") - 1
+        answer("build segments.csv --out index")
+        listed = answer(f"cut-off index places.csv blocks.csv --chair {CHAIR}").count("\n") - 1
         assert listed == int(lines[count]["still_cut_off"])
 
     for step in [lines[len(lines) // 4]["step"], max(lines[1:], key=lambda line: int(line["cost"]))["step"]]:

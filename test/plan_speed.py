@@ -12,8 +12,9 @@ MAX_RATIO = 10  # They take from 1 to 4 times as long.
 
 def is_quick(county):
     county.write()
-    reading, _, _ = plan("--budget", "0")
-    seconds, _, still_cut_off = plan()
+    reading = plan("--budget 0")[0].processor_seconds
+    usage, still_cut_off = plan()
+    seconds = usage.processor_seconds
     print(f"{seconds:.2f} s, {seconds / reading:.0f} times the reading: {county}", flush=True)
     assert still_cut_off == 0
     return seconds < MAX_RATIO * reading
