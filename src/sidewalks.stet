@@ -23,10 +23,12 @@ pub type Sidewalks {
 
 // In these, `from` and `to` are corners.
 data Segment { from: u32, to: u32, need: Need }
+data Link { from: u32, to: u32, is_passable: Bool }
 data Repairable { id: Text, from: u32, to: u32, work: Work, cost: Cost }
 
-// Some of the segments in order of id, and again those that can be repaired, with their ids.
-data Part { segments: List<Segment>, repairables: List<Repairable> }
+// Some of the segments in order of id. Each is a link, and those that can be repaired are listed
+// again.
+data Part { links: List<Link>, repairables: List<Repairable> }
 
 pub fn Sidewalks.read(source: Source, chair: ChairWidth, allowed: Work = all_work) -> Sidewalks {
   claim if succeeds { keep_to(result.repairs, allowed) }
@@ -90,13 +92,20 @@ fn read_cost(rows: Sheet, row: Size, column: Column) -> Cost? fails Mistake {
 
 // Each record has its segment's place in `in_file_order`.
 fn sorted_part(records: Records<1>, offsets: [u64], in_file_order: [Segment]) -> Part {
-  var part = Part { segments: [], repairables: [] }
+  var part = Part { links: [], repairables: [] }
+  part.links.reserve_exact(offsets.size)
   for offset in offsets {
-    segment = in_file_order[records.field(Size(offset), 0)]
-    part.segments.push(segment)
-    :repair(work, cost) = segment.need else continue
-    id = records.id(Size(offset)).text()
-    part.repairables.push(Repairable { id, from: segment.from, to: segment.to, work, cost })
+    Segment { from, to, need } = in_file_order[records.field(Size(offset), 0)]
+    part.links.push(Link { from, to, is_passable: need is :nothing })
+    if need is :repair(work, cost) {
+      part.repairables.push(Repairable {
+        id: records.id(Size(offset)).text(),
+        from,
+        to,
+        work,
+        cost,
+      })
+    }
   }
 
   part
@@ -106,16 +115,16 @@ fn sorted_part(records: Records<1>, offsets: [u64], in_file_order: [Segment]) ->
 fn number_regions(parts: [Part], corner_count: Size) -> (List<u32>, Size) {
   var joined = UnionFind()
   for part in parts {
-    for segment in part.segments {
-      if segment.need is :nothing { _ = joined.union(segment.from, segment.to) }
+    for link in part.links {
+      if link.is_passable { _ = joined.union(link.from, link.to) }
     }
   }
 
   roots = List.filled_by(corner_count, corner => u32(joined.find(corner)))
   var numbers: List<u32?> = List.filled(corner_count, none), count: Size = 0
   for part in parts {
-    for segment in part.segments {
-      for corner in [segment.from, segment.to] {
+    for link in part.links {
+      for corner in [link.from, link.to] {
         if numbers[roots[corner]] is not none { continue }
         numbers[roots[corner]] = u32(count)
         count += 1
