@@ -1,4 +1,5 @@
-// The command line, the files and the exit codes. Other modules read through a Source.
+// The command line, the files and the exit codes. Other modules read through a Source, and
+// `build` writes through a Destination.
 import cli
 import cores
 import io
@@ -6,12 +7,14 @@ import system
 import ./builder
 import ./cut_off
 import ./damage { Damaged }
+import ./destination { Destination }
 import ./id { Buffer }
 import ./index { Index }
-import ./layout { NotAnIndex, magic }
+import ./layout { NotAnIndex }
 import ./passage { ChairWidth }
 import ./plan { Budget, Plan }
 import ./polling { Listing }
+import ./refused { Refused }
 import ./repair { Work }
 import ./report
 import ./sheet { Mistake }
@@ -62,14 +65,15 @@ Planning is cli.Cli {
   chair as "--chair MM", budget as "--budget N", work as "--work KINDS"
 }
 
-// A problem with what the files hold, or with what was asked of them.
-data Refused { message: Text }
-
 // What's to be printed, in pieces, and what the user has to know about it.
 data Answer { output: List<Buffer>, warning: Text? = none }
 
+fn Answer.of(text: Str, take warning: Text? = none) -> Answer {
+  Answer { output: [Buffer.of(text)], warning }
+}
+
 // Rule 10: a file is only changed by a save, and only once it's been found to be replaceable.
-claim before io.save(path, _, _) { last is_replaceable(path) returned true }
+claim before io.save(path, _, _) { last destination.is_replaceable(path) returned true }
 claim never uses files except [files.read, io.save]
 
 fn main() -> u8 {
@@ -93,32 +97,48 @@ fn main() -> u8 {
   }
 
   // It comes last so that it isn't scrolled away. A reader that left early needs it too.
-  if answer.warning is some(warning) { complain(exit_code, warning) } else { exit_code }
+  if answer.warning is some(warning) { tell(warning) }
+  exit_code
 }
 
+// Prints a line on standard error.
+fn tell(message: Str) { Log.line("stepfree: {system.unquoted_line(message)}") }
+
 fn complain(exit_code: u8, message: Str) -> u8 {
-  io.report(exit_code, "stepfree: {system.unquoted_line(message)}")
+  require exit_code != 0
+
+  tell(message)
+  exit_code
 }
 
 fn run(command: Command) -> Answer {
-  output: List<Buffer> = match command {
-    :build(segments, options) => [Buffer.of(build(segments, options.out))]
-    :width(file, from, to, options) => with_index(file, bytes => {
-      [Buffer.of(report.answer(sweep.between(bytes, from, to), options.chair))]
-    })
-    :places(file, places, from, options) => [list_places(file, places, from, options.chair)]
-    :cut_off(file, places, blocks, options) => {
-      list_cut_off(open_index(file), places, blocks, options.chair) catch Damaged(e) {
-        fail Refused { message: "{file.text()}: {e}" }
-      }
-    }
-    :plan(segments, places, blocks, options) => return list_plan(segments, places, blocks, options)
+  match command {
+    :build(segments, options) => build(segments, options.out)
+    :width(file, from, to, options) => find_width(file, from, to, options.chair)
+    :places(file, places, from, options) => list_places(file, places, from, options.chair)
+    :cut_off(file, places, blocks, options) => list_cut_off(file, places, blocks, options.chair)
+    :plan(segments, places, blocks, options) => list_plan(segments, places, blocks, options)
   }
-
-  Answer { output }
 }
 
-fn list_places(file: cli.File, places: cli.File, from: Str, chair: ChairWidth?) -> Buffer {
+fn build(segments: cli.File, out: cli.File) -> Answer {
+  target = Destination(out, segments)
+  county = with_csv(segments, rows => {
+    if rows.is_small() { cores.at_most(1) }
+    Survey.read(rows)
+  })
+
+  counts = county.counts
+  index = builder.build(county)
+  target.save(index)
+  Answer.of(if target.shares_standard_output() { "" } else { report.summary(counts, index.size) })
+}
+
+fn find_width(file: cli.File, from: Str, to: Str, chair: ChairWidth?) -> Answer {
+  Answer.of(report.answer(with_index(file, bytes => sweep.between(bytes, from, to)), chair))
+}
+
+fn list_places(file: cli.File, places: cli.File, from: Str, chair: ChairWidth?) -> Answer {
   listing = read_places(places) catch e {
     _ = open_index(file)  // As in the other commands, a problem with the index is reported first.
     fail e
@@ -132,21 +152,21 @@ fn list_places(file: cli.File, places: cli.File, from: Str, chair: ChairWidth?) 
       fail refusal(places, e)
     }
 
-    report.places(found, chair)
+    Answer { output: [report.places(found, chair)] }
   })
 }
 
-fn list_cut_off(
-  reach: Index,
-  places: cli.File,
-  blocks: cli.File,
-  chair: ChairWidth,
-) -> List<Buffer> {
-  located = cut_off.locate_places(reach, read_places(places)) catch Mistake(e) {
-    fail refusal(places, e)
-  }
+fn list_cut_off(file: cli.File, places: cli.File, blocks: cli.File, chair: ChairWidth) -> Answer {
+  {
+    reach = open_index(file)
+    located = cut_off.locate_places(reach, read_places(places)) catch Mistake(e) {
+      fail refusal(places, e)
+    }
 
-  with_csv(blocks, rows => cut_off.list(rows, reach, located, chair))
+    Answer { output: with_csv(blocks, rows => cut_off.list(rows, reach, located, chair)) }
+  } catch Damaged(e) {
+    fail Refused { message: "{file.text()}: {e}" }
+  }
 }
 
 fn list_plan(segments: cli.File, places: cli.File, blocks: cli.File, options: Planning) -> Answer {
@@ -157,48 +177,9 @@ fn list_plan(segments: cli.File, places: cli.File, blocks: cli.File, options: Pl
   }
 
   today = with_csv(blocks, rows => Town.read(rows, surveyed, located))
-  output = Buffer.of(report.plan_table(Plan.make(surveyed, today, options.budget), located.names))
-  if surveyed.has_cost_column { return Answer { output: [output] } }
-  Answer {
-    output: [output],
-    warning: "{segments.text()} has no cost column, so every segment counts as 1",
-  }
-}
-
-fn build(segments: cli.File, index: cli.File) -> Text {
-  out = index.path()
-  if io.is_same_file(segments.path(), out) {
-    fail Refused { message: "--out would overwrite the segments" }
-  }
-
-  county = with_csv(segments, rows => {
-    if rows.is_small() { cores.at_most(1) }
-    Survey.read(rows)
-  })
-
-  counts = county.counts
-  bytes = builder.build(county)
-
-  // This comes last, so that it also sees a file that appeared while the segments were being read.
-  if not is_replaceable(out) {
-    fail Refused { message: "{index.text()}: this isn't an index, so --out won't replace it" }
-  }
-
-  // One write leaves the file in large pages of the system's cache, which later runs read faster.
-  io.save(out, bytes)
-
-  // A summary after the index would damage it.
-  if io.is_same_file(out, "/dev/stdout") { "" } else { report.summary(counts, bytes.size) }
-}
-
-// Whether there's no ordinary file here that has anything but an index in it, even a damaged one.
-fn is_replaceable(path: Path) -> Bool {
-  // A save to these names just prints. By any other, it would replace standard output's file.
-  if path.display() is "/dev/stdout" | "/dev/fd/1" { return true }
-
-  found = io.stat(path) else return true
-  if found.kind is not :file or found.size == 0 { return true }
-  io.open(path).read_exact(0, magic.size) is some(start) and start == magic.bytes
+  table = report.plan_table(Plan.make(surveyed, today, options.budget), located.names)
+  if surveyed.has_cost_column { return Answer.of(table) }
+  Answer.of(table, warning: "{segments.text()} has no cost column, so every segment counts as 1")
 }
 
 fn read_places(file: cli.File) -> Listing { with_csv(file, rows => Listing.read(rows)) }
