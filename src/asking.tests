@@ -1,4 +1,4 @@
-// Runs the program's commands on text, as main does on files.
+// Puts the program's modules together on text, where main does so on files.
 import ./builder
 import ./cut_off
 import ./id { Buffer }
@@ -21,6 +21,8 @@ pub fn built(segments: Str, piece_size: PieceSize = 100_000) -> List<u8> {
 
 pub fn opened(segments: Str) -> Index { Index.open(Source.of(built(segments))) }
 
+// Looks up any two corners in a loaded index, as `cut-off` does for a row. `width` doesn't go this
+// way, but by `sweep.between`, which sweep.tests and report.tests try.
 pub fn ask(reach: Index, from: Str, to: Str) -> Passage<Text>? {
   (a, b) = (Buffer.of(from), Buffer.of(to))
   positions = reach.positions_of([a.whole(), b.whole()])

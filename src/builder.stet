@@ -26,15 +26,15 @@ pub spec fn county_of(survey: Survey) -> County {
   }
 }
 
-// `job_size` is how many edges a core takes at a time.
-pub fn build(take survey: Survey, job_size: Size = 8192) -> List<u8> {
+// `chunk_size` is how many edges a core takes at a time.
+pub fn build(take survey: Survey, chunk_size: Size = 8192) -> List<u8> {
   claim any kept: Kept { county_of(survey).is_indexed_by(result, kept) }
 
   spec county = county_of(survey)
   (corner_count, segment_count) = sizes_of(survey)
   Survey { corner_ids, corners_by_id, corners_as_seen, corner_limit, segment_ids, edges, .. } =
     take survey
-  var rows = Rows.join(corner_limit, edges, job_size)
+  var rows = Rows.join(corner_limit, edges, chunk_size)
 
   // Only the segments that made a join are kept. They're numbered again in the same order, so that
   // their keys still break ties as the joining did.

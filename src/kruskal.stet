@@ -13,9 +13,11 @@ part proofs/rows, proofs/leaf_order
 import parallel
 import ./key { Grade }
 import ./routes { is_leaf_order, priority }
-import ./schedule { Candidate, Edge, Edges, Schedule, last_priority, no_bar }
+import ./schedule {
+  Candidate, Edge, Edges, Schedule, all_are_below, all_edges, are_below, last_priority, no_bar,
+}
 
-const jobs_per_wave = 16
+const chunks_per_wave = 16
 
 pub data LeafOrder {
   positions: List<u32>,  // For each corner.
@@ -43,65 +45,65 @@ pub spec fn Rows.have_joined(self, edges: [Edge]) -> Bool {
 }
 
 // Joins the corners that are numbered below `corner_limit`. `parts` has to be in order of segment
-// number. A core takes about `job_size` edges at a time.
-pub fn Rows.join(corner_limit: Size, take parts: List<Edges>, job_size: Size) -> Rows {
+// number. A core takes about `chunk_size` edges at a time.
+pub fn Rows.join(corner_limit: Size, take parts: List<Edges>, chunk_size: Size) -> Rows {
   require corner_limit <= root_mark, parts.all(part => part.corner_limit <= corner_limit)
-  claim result.have_joined(schedule.all_edges(parts))
+  claim result.have_joined(all_edges(parts))
 
-  proof schedule.all_are_below(parts, corner_limit)
-  plan = Schedule(parts)
-  cuts = plan.cuts(job_size)
+  proof all_are_below(parts, corner_limit)
+  schedule = Schedule(parts)
+  cuts = schedule.cuts(chunk_size)
   parents = List.filled(corner_limit, root_mark + 1)
-  var rows = Rows { model: proof_only(first_model(plan.edges, parents)), parents, merges: [] }
+  var rows = Rows { model: proof_only(first_model(schedule.edges, parents)), parents, merges: [] }
   var first = 0
   while first < cuts.size - 1 {
-    // Every segment of the jobs so far is inside a row.
-    invariant 0 <= first < cuts.size and rows.model.edges == plan.edges
-    invariant is_done_down_to(rows.model.spots, plan.edges, plan.bar(cuts[first]))
+    // Every segment of the chunks so far is inside a row.
+    invariant 0 <= first < cuts.size and rows.model.edges == schedule.edges
+    invariant is_done_down_to(rows.model.spots, schedule.edges, schedule.bar(cuts[first]))
 
-    last = min(first + jobs_per_wave, cuts.size - 1)
-    rows.take_wave(plan, cuts[first..last + 1])
+    last = min(first + chunks_per_wave, cuts.size - 1)
+    rows.take_wave(schedule, cuts[first..last + 1])
     first = last
   }
 
   rows
 }
 
-// Does the jobs between these cuts.
-fn Rows.take_wave(edit self, plan: Schedule, cuts: [Size]) {
+// Does the chunks between these cuts.
+fn Rows.take_wave(edit self, schedule: Schedule, cuts: [Size]) {
   proved require cuts.size > 0,
-    @model.edges == plan.edges,
-    is_done_down_to(@model.spots, plan.edges, plan.bar(cuts[0]))
-  claim @model.edges == plan.edges
-    and is_done_down_to(@model.spots, plan.edges, plan.bar(cuts[cuts.size - 1]))
+    @model.edges == schedule.edges,
+    is_done_down_to(@model.spots, schedule.edges, schedule.bar(cuts[0]))
+  claim @model.edges == schedule.edges
+    and is_done_down_to(@model.spots, schedule.edges, schedule.bar(cuts[cuts.size - 1]))
 
   spec seen = @model.spots
-  found = parallel.filled_by(cuts.size - 1, k => @candidates(plan, cuts[k], cuts[k + 1]))
+  found = parallel.filled_by(cuts.size - 1, k => @candidates(schedule, cuts[k], cuts[k + 1]))
 
   for k, batch in found {
-    invariant @model.edges == plan.edges and has_grown(seen, @model.spots)
+    invariant @model.edges == schedule.edges and has_grown(seen, @model.spots)
 
     @merge(
       batch,
       proof_only(seen),
-      proof_only(plan.bar(cuts[k])),
-      proof_only(plan.bar(cuts[k + 1])),
+      proof_only(schedule.bar(cuts[k])),
+      proof_only(schedule.bar(cuts[k + 1])),
     )
   }
 }
 
 // Returns the segments of some turns that are between two rows, with those rows' first corners.
-simd fn Rows.candidates(self, plan: Schedule, start: Size, end: Size) -> List<Candidate> {
-  claim is_batch(result, @model.spots, plan.edges, plan.bar(start), plan.bar(end))
+simd fn Rows.candidates(self, schedule: Schedule, start: Size, end: Size) -> List<Candidate> {
+  claim is_batch(result, @model.spots, schedule.edges, schedule.bar(start), schedule.bar(end))
 
-  var found = plan.candidates(start, end)
+  var found = schedule.candidates(start, end)
   climb_to_roots(edit found, @parents, proof_only(@model))
   drop_inside(
     edit found,
     proof_only(@model.spots),
-    proof_only(plan.edges),
-    proof_only(plan.bar(start)),
-    proof_only(plan.bar(end)),
+    proof_only(schedule.edges),
+    proof_only(schedule.bar(start)),
+    proof_only(schedule.bar(end)),
   )
   found
 }

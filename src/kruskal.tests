@@ -10,8 +10,8 @@ fn numbered(links: [(Corner, Corner, FewGrades)]) -> List<Edge> {
   links.map(((from, to, grade)) => Edge { from, to, grade })
 }
 
-fn leaf_order(count: Size, edges: [Edge], part_size: Int = 3, job_size: Size = 1) -> FlatOrder {
-  var rows = Rows.join(count, edges.chunks(part_size).map(part => Edges(part)), job_size)
+fn leaf_order(count: Size, edges: [Edge], part_size: Int = 3, chunk_size: Size = 1) -> FlatOrder {
+  var rows = Rows.join(count, edges.chunks(part_size).map(part => Edges(part)), chunk_size)
   order = rows.lay_out([List.filled_by(count, corner => u32(corner))])
   FlatOrder { positions: order.positions, joins: order.joins.flatten() }
 }

@@ -34,7 +34,7 @@ pub fn Plan.make(
   claim if budget is some(most) { result.lines.sum(line => line.repair.cost) <= most }
   claim has_running_totals(result.lines)
 
-  // Rule 9 follows, since the sidewalks have only repairs whose work is allowed.
+  // So no line has work that isn't allowed (rule 9), since the sidewalks have no such repair.
   claim every line in result.lines { sidewalks.repairs.has(line.repair) }
 
   cut_off_today = town.cut_off_count

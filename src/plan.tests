@@ -29,8 +29,10 @@ fn work_on(walk: Walk) -> Text {
   kinds.join("+")
 }
 
-// Any of the cheapest jobs will do, so the model follows the plan and checks each choice.
-fn expect_as_the_ticket_says(take trial: Trial, budget: Budget?, plan: Plan) {
+// The rules are 7 and 8 in NOTES.md, and those for choosing each step under "Planning the work" in
+// README.md. Any of the cheapest jobs will do, so the model follows the plan and checks each
+// choice.
+fn expect_by_the_rules(take trial: Trial, budget: Budget?, plan: Plan) {
   places = Set.of(trial.doors.map(door => door.place)).keys()
   limit = budget else Int.max_value()
   var spent = 0, cut_off = asking.cut_off_count(trial), step = 0
@@ -62,25 +64,25 @@ fn expect_as_the_ticket_says(take trial: Trial, budget: Budget?, plan: Plan) {
 
 type SmallBudget = Int where 0 <= it <= 8
 
-test "a small county's plan is as the ticket says" (small: Small, budget: SmallBudget?) {
-  expect_as_the_ticket_says(small.trial(), budget, planned(small.trial(), budget, 0))
+test "a small county's plan follows the rules" (small: Small, budget: SmallBudget?) {
+  expect_by_the_rules(small.trial(), budget, planned(small.trial(), budget, 0))
 }
 
-test "so is a larger county's, whole or with any share of its cost" {
+test "so does a larger county's, whole or with any share of its cost" {
   seed = each(0..40)
   (trial, scale) = (Trial.random(seed, 40), [0, 4, search.usual_scale][seed % 3])
   whole = planned(trial, none, scale)
-  expect_as_the_ticket_says(trial, none, whole)
+  expect_by_the_rules(trial, none, whole)
 
   budget = (whole.lines.last()?.spent else 0) * (1 + seed % 7) / 8
-  expect_as_the_ticket_says(trial, budget, planned(trial, budget, scale))
+  expect_by_the_rules(trial, budget, planned(trial, budget, scale))
 }
 
 fn expect_plan_for(allowed: Work, trial: Trial, budget: Budget?, scale: Size) {
   kinds: List<Text> = allowed.text().split('+').map(kind => Text(kind))
   plan = planned(trial, budget, scale, allowed)
   expect plan.lines.all(line => line.repair.work.text().split('+').all(kind => kinds.has(kind)))
-  expect_as_the_ticket_says(trial.paying_for(kinds), budget, plan)
+  expect_by_the_rules(trial.paying_for(kinds), budget, plan)
   expect plan == planned(trial.paying_for(kinds), budget, scale)
 }
 

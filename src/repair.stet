@@ -56,7 +56,7 @@ pub Work is FromText {
 // A segment that a plan may include. `from` and `to` are the regions that its work would join.
 pub data Repair { id: Text, from: u32, to: u32, work: Work, cost: Cost }
 
-// Rule 9: none of these repairs has a kind of work that isn't allowed.
+// Part of rule 9: none of these repairs has a kind of work that isn't allowed.
 pub spec fn keep_to(repairs: [Repair], allowed: Work) -> Bool {
   every repair in repairs {
     (if repair.work.ramp { allowed.ramp })

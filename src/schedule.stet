@@ -159,14 +159,14 @@ fn turns_of(parts: [Edges]) -> List<Turn> {
 
 pub fn Schedule.turn_count(self) -> Size { @turns.size }
 
-// Divides the turns into jobs of about `job_size` edges. Job k is from cut k to cut k + 1.
-pub fn Schedule.cuts(self, job_size: Size) -> List<Size> {
+// Divides the turns into chunks of about `chunk_size` edges. Chunk k is from cut k to cut k + 1.
+pub fn Schedule.cuts(self, chunk_size: Size) -> List<Size> {
   claim result.size > 0 and result[0] == 0 and result[result.size - 1] == @turn_count()
 
   var cuts: List<Size> = [0], size = 0
   for k, turn in @turns {
     size += turn.tier.end - turn.tier.start
-    if size >= job_size or k + 1 == @turns.size {
+    if size >= chunk_size or k + 1 == @turns.size {
       cuts.push(k + 1)
       size = 0
     }

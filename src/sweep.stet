@@ -22,7 +22,7 @@ import ./records { Records }
 import ./sorting
 import ./source { Source }
 
-const parts_per_job = 8
+const parts_per_chunk = 8
 
 pub type Sweep { pub readonly source: read Source, pub readonly layout: Layout, share: u32 }
 
@@ -153,15 +153,15 @@ fn Sweep.find_positions(edit self, wanted: [Id]) -> List<u32?> {
     if succeeds and @is_over(contents) { are_positions_of(result, wanted, contents) }
   }
 
-  jobs = jobs_for(@source, @layout.corners.size)
-  results = cores.map(jobs, job => find_corners(@source, @layout, job, wanted))
-  prove every job in 0..jobs.size {
-    are_within(results[job].0, wanted.size, @layout.corners.size)
+  chunks = chunks_for(@source, @layout.corners.size)
+  results = cores.map(chunks, chunk => find_corners(@source, @layout, chunk, wanted))
+  prove every chunk in 0..chunks.size {
+    are_within(results[chunk].0, wanted.size, @layout.corners.size)
   }
 
   prove every contents: List<u8> {
     if @is_over(contents) {
-      every job in 0..jobs.size { are_in_file(results[job].0, wanted, contents) }
+      every chunk in 0..chunks.size { are_in_file(results[chunk].0, wanted, contents) }
     }
   }
 
@@ -171,7 +171,7 @@ fn Sweep.find_positions(edit self, wanted: [Id]) -> List<u32?> {
   prove every contents: List<u8> {
     if @is_over(contents) { are_positions_of(positions, wanted, contents) }
   } by {
-    prove every job in 0..found.size { are_in_file(found[job], wanted, contents) }
+    prove every chunk in 0..found.size { are_in_file(found[chunk], wanted, contents) }
     placed_corners_are_in_file(positions, found, wanted, contents)
   }
 
@@ -192,11 +192,11 @@ fn by_place(found: [List<(Size, u32)>], count: Size) -> List<u32?> {
   positions
 }
 
-// Returns each of the wanted corners that a job has, as its place among them and its position.
+// Returns each of the wanted corners that a chunk has, as its place among them and its position.
 fn find_corners(
   source: Source,
   layout: Layout,
-  job: Job,
+  chunk: Chunk,
   wanted: [Id],
 ) -> (List<(Size, u32)>, u32) {
   claim never panics
@@ -207,7 +207,7 @@ fn find_corners(
     }
   }
 
-  (start, end) = job.within(layout.corners.size)
+  (start, end) = chunk.within(layout.corners.size)
   var reader = Reader(source), found = List<(Size, u32)>(), from = start
   while from < end {
     invariant from == end or from % range_min.part_unit == 0
@@ -291,12 +291,12 @@ pub fn Sweep.ranks(edit self, origin: u32, targets: [u32]) -> List<Rank> {
   // The origin and the targets cut the gaps into stretches, so each key is only looked at once.
   positions = targets + [origin]
   stops = numbered_in_order(positions)
-  jobs = jobs_for(@source, @layout.gaps.values.size)
-  results = cores.map(jobs, job => least_keys(@source, @layout.gaps, job, stops))
+  chunks = chunks_for(@source, @layout.gaps.values.size)
+  results = cores.map(chunks, chunk => least_keys(@source, @layout.gaps, chunk, stops))
   prove every contents: List<u8> {
     if @source.holds(contents) and @layout.gaps.has_true_directory(contents) {
-      every k, job in jobs {
-        are_lows(results[k].0, @layout.gaps.values.numbers(contents), stops, job.start, job.end)
+      every k, chunk in chunks {
+        are_lows(results[k].0, @layout.gaps.values.numbers(contents), stops, chunk.start, chunk.end)
       }
     }
   }
@@ -310,7 +310,7 @@ pub fn Sweep.ranks(edit self, origin: u32, targets: [u32]) -> List<Rank> {
       are_stretch_minima(stretches, layout.keys_in(contents), stops)
     }
   } by {
-    jobs_cover_stretches(found, jobs, stretches, layout.keys_in(contents), stops)
+    chunks_cover_stretches(found, chunks, stretches, layout.keys_in(contents), stops)
   }
 
   var ranks = ranks_from(origin, stops, stretches, positions)
@@ -322,8 +322,13 @@ pub fn Sweep.ranks(edit self, origin: u32, targets: [u32]) -> List<Rank> {
 // The least key that a stretch has in one part. Stretch k is between stops k and k + 1.
 data Low { stretch: Size, key: Value }
 
-// Returns the lows of each of a job's parts, and the checksum's share of what it read.
-fn least_keys(source: Source, gaps: range_min.Stored, job: Job, stops: [u64]) -> (List<Low>, u32) {
+// Returns the lows of each of a chunk's parts, and the checksum's share of what it read.
+fn least_keys(
+  source: Source,
+  gaps: range_min.Stored,
+  chunk: Chunk,
+  stops: [u64],
+) -> (List<Low>, u32) {
   claim never panics
   claim if succeeds {
     every low in result.0 { low.stretch < stops.size - 1 }
@@ -334,11 +339,11 @@ fn least_keys(source: Source, gaps: range_min.Stored, job: Job, stops: [u64]) ->
         and is_in_order(stops)
         and source.holds(contents)
         and gaps.has_true_directory(contents) {
-      are_lows(result.0, gaps.values.numbers(contents), stops, job.start, job.end)
+      are_lows(result.0, gaps.values.numbers(contents), stops, chunk.start, chunk.end)
     }
   }
 
-  (start, end) = job.within(gaps.values.size)
+  (start, end) = chunk.within(gaps.values.size)
   var reader = Reader(source)
   step = part_size(reader.source)
   var found = List<Low>(), from = start
@@ -528,15 +533,15 @@ fn Sweep.segment_ids(self, segments: [u32]) -> (List<Buffer?>, u32) {
   }
 
   wanted = numbered_in_order(segments)
-  jobs = jobs_for(@source, @layout.segments.size)
-  results = cores.map(jobs, job => find_ids(@source, @layout, job, wanted))
-  prove every job in 0..jobs.size {
-    every item in results[job].0 { item.is_for(segments) }
+  chunks = chunks_for(@source, @layout.segments.size)
+  results = cores.map(chunks, chunk => find_ids(@source, @layout, chunk, wanted))
+  prove every chunk in 0..chunks.size {
+    every item in results[chunk].0 { item.is_for(segments) }
   }
 
   prove every contents: List<u8> {
     if @is_over(contents) {
-      every job in 0..jobs.size { have_their_ids(results[job].0, contents) }
+      every chunk in 0..chunks.size { have_their_ids(results[chunk].0, contents) }
     }
   }
 
@@ -546,7 +551,7 @@ fn Sweep.segment_ids(self, segments: [u32]) -> (List<Buffer?>, u32) {
   prove every contents: List<u8> {
     if @is_over(contents) { are_ids_of(ids, segments, contents) }
   } by {
-    prove every job in 0..all.size { have_their_ids(all[job], contents) }
+    prove every chunk in 0..all.size { have_their_ids(all[chunk], contents) }
     numbered_ids_are_in_file(ids, all, segments, contents)
   }
 
@@ -575,8 +580,8 @@ fn by_number(take found: List<List<Named>>, segments: [u32]) -> List<Buffer?> {
   ids
 }
 
-// Returns the ids of the wanted segments that a job has.
-fn find_ids(source: Source, layout: Layout, job: Job, wanted: [u64]) -> (List<Named>, u32) {
+// Returns the ids of the wanted segments that a chunk has.
+fn find_ids(source: Source, layout: Layout, chunk: Chunk, wanted: [u64]) -> (List<Named>, u32) {
   claim never panics
   claim if succeeds {
     every item in result.0 { wanted.has(item.word) }
@@ -588,7 +593,7 @@ fn find_ids(source: Source, layout: Layout, job: Job, wanted: [u64]) -> (List<Na
     }
   }
 
-  (start, end) = job.within(layout.segments.size)
+  (start, end) = chunk.within(layout.segments.size)
   var reader = Reader(source), found = List<Named>(), from = start
   while from < end {
     invariant from == end or from % range_min.part_unit == 0
@@ -653,37 +658,37 @@ fn part_size(source: Source) -> Size {
 }
 
 // The parts of a section that one core takes at a time.
-data Job { start: Size, end: Size }
+data Chunk { start: Size, end: Size }
   where start % range_min.part_unit == 0, end % range_min.part_unit == 0
 
-// The last job goes past the end of its section.
-fn Job.within(self, size: Size) -> (Size, Size) { (@start, min(@end, size)) }
+// The last chunk goes past the end of its section.
+fn Chunk.within(self, size: Size) -> (Size, Size) { (@start, min(@end, size)) }
 
-spec fn divides(jobs: [Job], size: Int) -> Bool {
+spec fn divides(chunks: [Chunk], size: Int) -> Bool {
   every at in 0..size {
-    any job in jobs { job.start <= at < job.end }
+    any chunk in chunks { chunk.start <= at < chunk.end }
   }
 }
 
-fn jobs_for(source: Source, size: Count) -> List<Job> {
+fn chunks_for(source: Source, size: Count) -> List<Chunk> {
   claim never panics
   claim divides(result, size)
 
-  step = parts_per_job * part_size(source)
-  var jobs = List<Job>(), start: Size = 0
+  step = parts_per_chunk * part_size(source)
+  var chunks = List<Chunk>(), start: Size = 0
   while start < size {
-    invariant divides(jobs, start) and start % range_min.part_unit == 0
+    invariant divides(chunks, start) and start % range_min.part_unit == 0
 
     end = start + step
-    jobs.push(Job { start, end })
-    prove jobs[jobs.size - 1].start == start
+    chunks.push(Chunk { start, end })
+    prove chunks[chunks.size - 1].start == start
     start = end
   }
 
-  jobs
+  chunks
 }
 
-// Separates what the jobs found from their shares of the checksum.
+// Separates what the chunks found from their shares of the checksum.
 fn add_up_shares<T: Owned>(take results: List<(T, u32)>) -> (List<T>, u32) {
   claim result.0.size == results.size
   claim every k, found in result.0 { identical(found, results[k].0) }

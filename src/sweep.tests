@@ -38,8 +38,8 @@ test "damage anywhere is noticed, even where no question looks or a corner goes 
   }
 }
 
-test "an index that takes several jobs is accepted, and damage in any of them is noticed" {
-  // The sections end at, and just after, the end of a job.
+test "an index that takes several chunks is accepted, and damage in any of them is noticed" {
+  // The sections end at, and just after, the end of a chunk.
   var path = County { corner_count: each(4096, 4097, 4098, 8200), walks: [] }
   for k in 1..path.corner_count { path.add(k - 1, k, 1 + k * 7919 % 1000, 0) }
   path.walks[3000].width = 0

@@ -1,5 +1,6 @@
 // A county with its costs, places and blocks, and a slow model of planning for it that's written
-// from the ticket. It calls nothing of the program's.
+// from NOTES.md's rules 7 to 9 and README.md's "Planning the work". It calls nothing of the
+// program's.
 import random
 import ./model { County, Finding, SmallCorner, Walk }
 

@@ -30,7 +30,7 @@ spec fn spans(spots: [Spot], edge: Edge, corner: Int) -> Bool {
 spec fn is_sound(model: Model, parents: [u32]) -> Bool {
   model.spots.size == parents.size <= root_mark
     and model.edges.size <= 1 << 32
-    and schedule.are_below(model.edges, parents.size)
+    and are_below(model.edges, parents.size)
     and follows_parents(model.spots, model.made, parents)
     and fills_rows(model.spots, parents)
     and is_greedy(model.spots, model.made, model.edges)
@@ -104,7 +104,7 @@ spec fn is_greedy(spots: [Spot], made: [Merge], edges: [Edge]) -> Bool {
 
 // Each corner is a row by itself.
 spec fn first_model(edges: [Edge], parents: [u32]) -> Model {
-  require parents.size <= root_mark, edges.size <= 1 << 32, schedule.are_below(edges, parents.size)
+  require parents.size <= root_mark, edges.size <= 1 << 32, are_below(edges, parents.size)
   require every parent in parents { parent == root_mark + 1 }
   claim is_sound(result, parents) and result.edges == edges and result.made == []
 
@@ -342,9 +342,7 @@ proof fn merging_fills_rows(
 }
 
 proof fn merging_is_greedy(spots: [Spot], made: [Merge], edges: [Edge], parent: Int, merge: Merge) {
-  require is_greedy(spots, made, edges),
-    schedule.are_below(edges, spots.size),
-    merge.segment < edges.size
+  require is_greedy(spots, made, edges), are_below(edges, spots.size), merge.segment < edges.size
   require is_done_down_to(spots, edges, priority(edges, merge.segment) + 1)
 
   spec own = edges[merge.segment]

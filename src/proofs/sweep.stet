@@ -91,10 +91,10 @@ proof fn one_more_part(
   claim are_lows(after, keys, stops, start, to)
 }
 
-// Whether each stretch has one of its lows, if any, and none in the first `done` jobs is less.
+// Whether each stretch has one of its lows, if any, and none in the first `done` chunks is less.
 spec fn has_least_lows(stretches: [Int], found: [List<Low>], done: Int) -> Bool {
-  (every job, lows in found {
-    job >= done or every low in lows {
+  (every chunk, lows in found {
+    chunk >= done or every low in lows {
       low.stretch < stretches.size and stretches[low.stretch] <= low.key
     }
   })
@@ -118,20 +118,20 @@ spec fn are_stretch_minima(stretches: [Int], keys: [Int], stops: [u64]) -> Bool 
   }
 }
 
-spec fn cover(found: [List<Low>], jobs: [Job], keys: [Int], stops: [u64]) -> Bool {
-  divides(jobs, keys.size)
-    and found.size == jobs.size
-    and every k, job in jobs { are_lows(found[k], keys, stops, job.start, job.end) }
+spec fn cover(found: [List<Low>], chunks: [Chunk], keys: [Int], stops: [u64]) -> Bool {
+  divides(chunks, keys.size)
+    and found.size == chunks.size
+    and every k, chunk in chunks { are_lows(found[k], keys, stops, chunk.start, chunk.end) }
 }
 
-proof fn jobs_cover_stretches(
+proof fn chunks_cover_stretches(
   found: [List<Low>],
-  jobs: [Job],
+  chunks: [Chunk],
   stretches: [Int],
   keys: [Int],
   stops: [u64],
 ) {
-  require cover(found, jobs, keys, stops), stretches.size == stops.size - 1
+  require cover(found, chunks, keys, stops), stretches.size == stops.size - 1
   require every key in keys { key <= packed.max_value },
     has_least_lows(stretches, found, found.size)
   claim are_stretch_minima(stretches, keys, stops)
