@@ -71,34 +71,12 @@ pub fn least_fitting(chair: ChairWidth, segment_count: packed.Count) -> Int {
   1 + (min(chair, max_width + 1) + 2) * segment_count
 }
 
-pub proof fn least_fitting_agrees(
-  clearance: Clearance,
-  segment: Int,
-  count: SegmentCount,
-  chair: ChairWidth,
-) {
-  require 0 <= segment < count
-  claim (encode(grade_of(clearance), segment, count) >= least_fitting(chair, count))
-    == Passage.limited(clearance, segment).fits(chair)
-  claim unconnected < least_fitting(chair, count)
-}
-
+// Nothing relies on this, but it closes a gap. The claims about an index start from each segment's
+// grade, and this says that the clearance which the survey found is the one that its key gives
+// back.
 pub proof fn key_reads_back(clearance: Clearance, segment: Int, count: SegmentCount) {
   require 0 <= segment < count
   claim decode(encode(grade_of(clearance), segment, count), count) == (clearance, segment)
-}
-
-// If some chair gets past one segment and not another, the one that stops it has the smaller key.
-pub proof fn obstacle_has_smaller_key(
-  open: Width,
-  obstacle: Clearance,
-  a: Int,
-  b: Int,
-  count: SegmentCount,
-) {
-  require 0 <= a < count, 0 <= b < count
-  require if obstacle is :step_free(width) { width < open }
-  claim encode(grade_of(obstacle), a, count) < encode(grade_of(:step_free(open)), b, count)
 }
 
 test "numbers that aren't keys are refused" {

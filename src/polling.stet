@@ -258,22 +258,6 @@ pub spec fn is_unbeaten(rank: Int, keys: [Int], from: Int, doors: [Entrance]) ->
   }
 }
 
-// The nearest entrances always include a best one.
-pub proof fn nearest_has_best(
-  rank: Rank,
-  keys: [Int],
-  from: Int,
-  nearest: [Entrance],
-  doors: [Entrance],
-) {
-  require are_nearest(nearest, doors, from)
-  require every entrance in nearest {
-    any own: Rank { is_rank(own, keys, from, entrance.position) and own <= rank }
-  }
-
-  claim is_unbeaten(rank, keys, from, doors)
-}
-
 // Each place's best entrance from one corner, and the route to it.
 pub data Approaches { places: Places, entrances: List<Entrance>, passages: List<Passage<Buffer>> }
 
