@@ -30,7 +30,6 @@
   file that isn't an index.
 - A large file that changes while it's being read, even by growing, is read again. If it changes three
   times, the command gives up as it does for a file that can't be read. A pipe is read only once.
-- The index's 56-bit keys allow 250 million segments, and widths up to 250 km. More is refused.
 
 ### Answers
 - A segment can be traveled both ways. Several may join the same two corners, or a corner to itself.
