@@ -25,7 +25,7 @@ pub type End {
 
 pub fn End.new(region_count: Size) -> End { End { ways: List.filled(region_count, none) } }
 
-pub fn End.restart(edit self, regions: [u32]) {
+pub inline fn End.restart(edit self, regions: [u32]) {
   for region in @reached { @ways[region] = none }
   @reached.clear()
   @explored.clear()
@@ -50,7 +50,7 @@ pub fn End.next(edit self) -> Stop? {
 }
 
 // Follows the exits of the region that `next` gave.
-pub fn End.explore(edit self, edit town: Town, other: End, edit meeting: Lead?) {
+pub inline fn End.explore(edit self, edit town: Town, other: End, edit meeting: Lead?) {
   stop = @frontier.pop(is_nearer) else panic("there's a next region")
   @explored.push(stop)
   @effort += town.exit_count(stop.region)
@@ -93,7 +93,7 @@ pub fn PlaceEnd.new(region_count: Size) -> PlaceEnd {
   PlaceEnd { direct: End(region_count), charts: Charts(region_count) }
 }
 
-pub fn PlaceEnd.restart(edit self, entrances: [u32]) {
+pub inline fn PlaceEnd.restart(edit self, entrances: [u32]) {
   @charts.make_room()
   @direct.restart(entrances)
   @entries.clear()
@@ -116,7 +116,7 @@ pub fn PlaceEnd.next(edit self) -> Lead? {
 }
 
 // Follows the exits of the region that `next` gave, which isn't a chart's edge.
-pub fn PlaceEnd.explore(edit self, edit town: Town, other: End, edit meeting: Lead?) {
+pub inline fn PlaceEnd.explore(edit self, edit town: Town, other: End, edit meeting: Lead?) {
   @direct.explore(edit town, other, edit meeting)
 }
 
